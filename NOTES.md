@@ -1,0 +1,29 @@
+# Notes
+
+## Open questions about the spec
+- **Can a customer's approval outlast their statement's permission?** Here it can't. It ends on the last day that the customer saw when they approved, or sooner if they shorten or withdraw the permission.
+- **Whose clock ends a permission?** Here it lasts through its last day in UTC, and the form says so.
+- **Who vouches that an account is really the customer's?** Only its email address is confirmed. Marketers see that address beside the name, and have to recognize it.
+
+## Rules that must always hold
+A *statement* is what a customer says. Its *terms* are the channels, the last day and the sentences that must stay in. A *quotation* is one use of it: one wording, in one place, on one channel.
+
+### Who may see and do what
+- A **customer** gives statements, changes their terms, withdraws them, and answers requests about them. They see their own statements and every use of them, and nothing of any other customer's.
+- A **marketer** sees every statement and every use. They submit quotations, record that a use has come down, and invite and disable customers.
+- An **admin** is a marketer who also gives out roles. An admin has no more say over a customer's words than a marketer has.
+- A **visitor** sees only how to sign in or join. Whoever joins is a customer.
+
+### Permission
+1. A quotation passes automatically only if it's made of whole sentences of the statement, unchanged and in order, with every required one included, for a channel that the customer allows.
+2. Only the quoted customer can approve anything else.
+3. Separate permissions never combine. A quotation is judged by one statement alone, and an approval covers just the wording, channel and place that the customer saw. It never helps another quotation to pass.
+4. Nothing is submitted or approved once the permission has ended or been withdrawn.
+5. Nobody can put words in a customer's mouth, or change a statement's words or credit afterwards. Only the customer can change its terms.
+6. A withdrawal is final.
+7. Nobody can change a quotation once it's submitted.
+8. Every use that has lost its permission is listed as one that must come down, until a marketer records that it's down.
+9. No statement, quotation or line of history is ever deleted, and history is never edited.
+
+## Other rules that a user would notice
+- Spaces and line breaks don't count as a change of wording. Everything else does, including capitals, punctuation and the shape of a quotation mark.
