@@ -11,9 +11,9 @@ pub data Visible<T> { id: Text, customer_id: Text, row: T }
 
 // This is the only way that a query or a mutation can look inside a customer's row.
 pub fn open<T: Copy + Owned>(user: User, id: Str, stored: Private<T>) -> Visible<T>? {
-  claim (result is not none) == (stored.owner == user.id or user.role >= Role.staff.rank())
+  claim (result is not none) == (stored.owner == user.id or user.role >= Role.marketer.rank())
 
-  if stored.owner != user.id and user.role < Role.staff.rank() { return none }
+  if stored.owner != user.id and user.role < Role.marketer.rank() { return none }
   row = try stored.read(private_rows.read_as(stored.owner))
   Visible { id, customer_id: stored.owner, row: copy row }
 }
