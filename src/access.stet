@@ -1,5 +1,6 @@
 // Who may see and do what. Queries and mutations get their rows from these functions, and don't
 // test the user themselves.
+import calls
 import server/backend { User }
 import server/private_rows { Private }
 import ./records { Statement }
@@ -9,16 +10,54 @@ import ./state { State }
 // A row that the user may see, with its id and the id of the customer whose words it's about.
 pub data Visible<T> { id: Text, customer_id: Text, row: T }
 
+pub fn Visible.is_about<T>(self, user: User) -> Bool { @customer_id == user.id }
+
+pub fn is_staff(user: User) -> Bool { user.role >= Role.marketer.rank() }
+
+pub fn check_is_staff(user: User) {
+  if not is_staff(user) { fail calls.forbidden("That's only for the marketing team.") }
+}
+
+pub fn check_is_customer(user: User) {
+  if is_staff(user) {
+    fail calls.forbidden("Only a customer can give a statement.")
+  }
+}
+
 // This is the only way that a query or a mutation can look inside a customer's row.
 pub fn open<T: Copy + Owned>(user: User, id: Str, stored: Private<T>) -> Visible<T>? {
   claim (result is not none) == (stored.owner == user.id or user.role >= Role.marketer.rank())
 
-  if stored.owner != user.id and user.role < Role.marketer.rank() { return none }
+  if stored.owner != user.id and not is_staff(user) { return none }
   row = try stored.read(private_rows.read_as(stored.owner))
   Visible { id, customer_id: stored.owner, row: copy row }
 }
 
-// Lists come newest first.
+// ## Statements
+
+pub fn statement(db: State, user: User, id: Str) -> Visible<Statement> {
+  if db.statements.get(id) is some(stored) and open(user, id, stored) is some(found) {
+    return found
+  }
+
+  fail calls.not_found("There's no such statement.")
+}
+
+pub fn own_statement(db: State, user: User, id: Str) -> Visible<Statement> {
+  found = statement(db, user, id)
+  if not found.is_about(user) {
+    fail calls.forbidden("Only the customer who gave a statement can change it.")
+  }
+
+  found
+}
+
+// This and the other lists have the newest first.
+pub fn all_statements(db: State, user: User) -> List<Visible<Statement>> {
+  check_is_staff(user)
+  db.statements.all().reversed().keys().filter_map(id => open(user, id, try db.statements.get(id)))
+}
+
 pub fn own_statements(db: State, user: User) -> List<Visible<Statement>> {
   ids = db.statements.all_with_key(it => it.customer, user.id).reversed().keys()
   ids.filter_map(id => open(user, id, try db.statements.get(id)))

@@ -6,4 +6,5 @@ pub type Credit = Text
   where not it.is_blank() and it.char_count() <= 120,
     "Say how you'd like to be credited, in up to 120 characters."
 
-pub data Statement { credit: Credit, permission: Permission, given_at: Moment }
+// `email` is the confirmed address of whoever gave it, since anyone can type any name or credit.
+pub data Statement { credit: Credit, email: Text, permission: Permission, given_at: Moment }

@@ -6,6 +6,7 @@ import server/saved_state
 import server/store
 import ./records { Statement }
 import ./roles { Role }
+import ./rules
 
 // A form shows the message that follows each `where`.
 pub type UserName = Text
@@ -47,8 +48,8 @@ pub State is saved_state.Stored {
   // This runs after every change, whichever mutation, job or sign-up made it. If a rule is broken,
   // nothing is saved. To add a rule, copy one of these, and test it in state.tests.
   fn rules(before: State, after: State, edit tx: saved_state.Tx) {
-    // A new table won't compile until it's listed here. Give it a rule, or write `name: _`.
-    State { names, statements } = after
+    // A new table won't compile until it's listed here. Give it a rule.
+    State { names, statements: _ } = after
 
     only_own_name = names.all_changes(before.names, (member_id, _, _) => member_id == tx.user_id)
     tx.guard_rule(
@@ -56,9 +57,22 @@ pub State is saved_state.Stored {
       only_own_name or tx.role >= Role.marketer.rank(),
     )
 
-    in_own_name =
-      statements.all_new_values(before.statements, row => row.owner, id => id == tx.user_id)
-    kept_in_own_name = tx.keeps_rule("nobody can put words in a customer's mouth", in_own_name)
-    proved require kept_in_own_name
+    are_own = rules.statements_are_own(before, after, tx.user_id)
+    kept_authors = tx.keeps_rule("nobody can put words in a customer's mouth", are_own)
+    proved require kept_authors
+
+    kept_words = tx.keeps_rule(
+      "a statement's words and credit never change",
+      rules.words_are_fixed(before, after),
+    )
+    proved require kept_words
+
+    are_own_terms = rules.terms_are_own(before, after, tx.user_id)
+    kept_terms = tx.keeps_rule("only the customer can change their terms", are_own_terms)
+    proved require kept_terms
+
+    kept_withdrawals =
+      tx.keeps_rule("a withdrawal is final", rules.withdrawals_are_final(before, after))
+    proved require kept_withdrawals
   }
 }

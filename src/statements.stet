@@ -1,12 +1,107 @@
-// The statements that customers give.
-import server/backend { User }
-import ../share/permission { Permission }
+// Giving a statement, changing its terms and withdrawing it.
+import calls { Edit }
+import time
+import server/backend { Now, Staff, Tx, User }
+import server/private_rows { Private }
+import ../share/permission { Channel, Permission, StatementText, Terms }
+import ../share/sentences { tidy }
 import ./access
+import ./records { Statement }
+import ./shown { ShownStatement }
 import ./state { State }
 
-pub data ShownStatement { key id: Text, credit: Text, permission: Permission }
+pub type Credit = records.Credit
 
-export query mine(user: User, db: State) -> List<ShownStatement> {
-  access.own_statements(db, user)
-    .map(it => ShownStatement { id: it.id, credit: it.row.credit, permission: it.row.permission })
+export query mine(user: User, now: Now, db: State) -> List<ShownStatement> {
+  access.own_statements(db, user).map(found => shown.statement(db, user, time.date(now), found))
+}
+
+export query library(user: User, now: Now, db: State) -> List<ShownStatement> {
+  access.all_statements(db, user).map(found => shown.statement(db, user, time.date(now), found))
+}
+
+export query one(user: User, now: Now, db: State, id: Text) -> ShownStatement {
+  shown.statement(db, user, time.date(now), access.statement(db, user, id))
+}
+
+// The page suggests where the sentences end, but the customer has the last word, so they arrive
+// already divided.
+export mutation give(
+  user: User,
+  edit db: State,
+  edit tx: Tx,
+  credit: Credit,
+  written: List<Text>,
+  terms: Terms,
+) -> Text {
+  access.check_is_customer(user)
+  said = written.map(sentence => tidy(sentence))
+  if said.any(sentence => sentence.is_empty()) or StatementText.of(said.join(" ")) is none {
+    fail calls.invalid("Write a statement of up to 2,000 characters, with no blank sentences.")
+  }
+
+  if terms.last_day < time.date(tx.now) { fail day_has_passed() }
+  statement = Statement {
+    credit,
+    email: tx.members.get(user.id)?.name else panic("whoever is signed in has an account"),
+    permission: Permission { sentences: said, terms: checked(terms, said.size) },
+    given_at: tx.now,
+  }
+
+  id = tx.new_id()
+  db.statements.insert(id, Private(user.id, statement))
+  id
+}
+
+export mutation change_terms(
+  user: User,
+  edit db: State,
+  edit tx: Tx,
+  id: Text,
+  change: Edit<Terms>,
+) -> Terms {
+  found = access.own_statement(db, user, id)
+  saved = found.row.permission
+  if saved.is_withdrawn {
+    fail calls.invalid("This statement has been withdrawn. To be quoted again, give a new one.")
+  }
+
+  terms = checked(change.over(saved.terms), saved.sentences.size)
+  if terms == saved.terms { return terms }
+  if terms.last_day < time.date(tx.now) { fail day_has_passed() }
+
+  var statement = copy found.row
+  statement.permission.terms = terms
+  db.statements.put(id, Private(found.customer_id, statement))
+  terms
+}
+
+// This takes an id and not what the customer saw, since nothing should get in a withdrawal's way.
+export mutation withdraw(user: User, edit db: State, id: Text) {
+  found = access.own_statement(db, user, id)
+  var statement = copy found.row
+  statement.permission.is_withdrawn = true
+  db.statements.put(id, Private(found.customer_id, statement))
+}
+
+// Returns the terms with their lists in order, and with nothing in them twice.
+fn checked(terms: Terms, sentence_count: Int) -> Terms {
+  if not terms.required.all(position => 0 <= position < sentence_count) {
+    fail calls.invalid("A sentence that must stay in isn't part of the statement.")
+  }
+
+  var required = List<Int>()
+  for position in 0..sentence_count {
+    if terms.required.has(position) { required.push(position) }
+  }
+
+  Terms {
+    required,
+    channels: Channel.all.filter(it => terms.channels.has(it)),
+    last_day: terms.last_day,
+  }
+}
+
+fn day_has_passed() -> calls.CallError {
+  calls.invalid("That day has passed. Choose a later one.", field: "last_day")
 }

@@ -1,10 +1,84 @@
-import server/scenarios { anonymous }
-import ./account { joined }
+import server/scenarios { TestClient, anonymous, wait }
+import ../share/permission { march, sample_permission }
+import ./account { joined, signed_in }
 import ./main { play }
 
-test "a new customer has no statements, and a visitor can't ask" with scenarios {
+// Gives the sample statement, and returns its id. A scene starts on March 1, and it ends on the
+// 10th.
+pub fn give_sample(customer: TestClient, credit: Credit = "Ann, Fernway") -> Text {
+  sample = sample_permission()
+  customer.send(Server.statements.give(credit, sample.sentences, sample.terms))
+}
+
+pub fn set_terms(customer: TestClient, id: Str, change: fn(edit Terms)) {
+  saved = customer.send(Server.statements.one(id)).permission.terms
+  var terms = copy saved
+  change(edit terms)
+  _ = customer.send(Server.statements.change_terms(id, Edit.of(saved, terms)))
+}
+
+test "a statement is seen by its customer and the staff, and by nobody else" with scenarios {
   play(() => {
-    expect joined("ann").send(Server.statements.mine()).is_empty()
+    (ann, bo) = (joined("ann"), joined("bo"))
+    id = give_sample(ann)
+    expect ann.send(Server.statements.mine())[0].permission == sample_permission()
+    expect signed_in("admin").send(Server.statements.library())[0].email == "ann@example.com"
+    expect bo.send(Server.statements.mine()).is_empty()
+    expect bo.send(Server.statements.one(id)) fails e and e.kind is :not_found
+    expect bo.send(Server.statements.library()) fails e and e.kind is :forbidden
     expect anonymous().send(Server.statements.mine()) fails e and e.kind is :signed_out
+  })
+}
+
+test "a statement is tidied, and one that makes no sense is refused" with scenarios {
+  play(() => {
+    ann = joined("ann")
+    terms = Terms { required: [1, 0, 1], channels: [:ads, :email, :ads], last_day: march(1) }
+    id = ann.send(Server.statements.give("Ann", [" It\nworks. ", "Yes."], terms))
+    expect ann.send(Server.statements.one(id)).permission == Permission {
+      sentences: ["It works.", "Yes."],
+      terms: Terms { required: [0, 1], channels: [:email, :ads], last_day: march(1) },
+    }
+
+    expect ann.send(Server.statements.give("Ann", [], terms)) fails e
+      and e.message.contains("Write a statement")
+    expect ann.send(Server.statements.give("Ann", ["Yes.", " "], terms)) fails e
+      and e.message.contains("blank")
+    expect ann.send(Server.statements.give("Ann", ["Yes.", "a".repeat(1_996)], terms)) fails e
+      and e.message.contains("2,000")
+    expect ann.send(Server.statements.give("Ann", ["Yes."], terms)) fails e
+      and e.message.contains("isn't part of")
+    wait(24h)
+    expect ann.send(Server.statements.give("Ann", ["Yes.", "No."], terms)) fails e
+      and e.message.contains("has passed")
+  })
+}
+
+test "not even an admin can give, change or withdraw a customer's statement" with scenarios {
+  play(() => {
+    (id, admin) = (give_sample(joined("ann")), signed_in("admin"))
+    expect not admin.send(Server.statements.one(id)).may_change
+    expect give_sample(admin) fails e and e.kind is :forbidden
+    expect set_terms(admin, id, terms => terms.channels.push(:ads)) fails e and e.kind is :forbidden
+    expect admin.send(Server.statements.withdraw(id)) fails e and e.kind is :forbidden
+  })
+}
+
+test "a permission that has ended can be renewed, but not one that's withdrawn" with scenarios {
+  play(() => {
+    ann = joined("ann")
+    id = give_sample(ann)
+    set_terms(ann, id, terms => { terms.last_day = march(1) })
+    wait(48h)
+    expect not ann.send(Server.statements.one(id)).is_in_force
+    expect set_terms(ann, id, terms => { terms.last_day = march(2) }) fails e
+      and e.message.contains("has passed")
+    set_terms(ann, id, terms => { terms.last_day = march(3) })
+    expect ann.send(Server.statements.one(id)).is_in_force
+
+    ann.send(Server.statements.withdraw(id))
+    expect not ann.send(Server.statements.one(id)).is_in_force
+    expect set_terms(ann, id, terms => { terms.last_day = march(9) }) fails e
+      and e.message.contains("withdrawn")
   })
 }
