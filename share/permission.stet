@@ -14,7 +14,7 @@ pub table Channel | label: Str {
   events          | "Events"
 }
 
-pub type StatementText = Text
+pub type Wording = Text
   where not it.is_blank() and it.char_count() <= 2_000, "Write between 1 and 2,000 characters."
 
 // `required` has the positions of the sentences that must stay in. With no channels, the customer

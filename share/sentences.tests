@@ -31,3 +31,11 @@ test "splitting loses nothing, and adds nothing" (picks: List<u8>, rest: Text) {
   expect split(text).join(" ") == tidy(text)
   expect split(text).all(sentence => not sentence.is_empty() and tidy(sentence) == sentence)
 }
+
+// A Wording can't be blank, so this means that tidying never leaves a quotation empty.
+test "only what's blank is tidied away" {
+  for code in 0..=0x3000 {
+    c = Char.of(code) else never
+    expect not is_space(c) or "{c}".is_blank()
+  }
+}

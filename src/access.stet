@@ -3,7 +3,7 @@
 import calls
 import server/backend { User }
 import server/private_rows { Private }
-import ./records { Statement }
+import ./records { Quotation, Statement }
 import ./roles { Role }
 import ./state { State }
 
@@ -61,4 +61,31 @@ pub fn all_statements(db: State, user: User) -> List<Visible<Statement>> {
 pub fn own_statements(db: State, user: User) -> List<Visible<Statement>> {
   ids = db.statements.all_with_key(it => it.customer, user.id).reversed().keys()
   ids.filter_map(id => open(user, id, try db.statements.get(id)))
+}
+
+// ## Quotations
+
+pub fn quotation(db: State, user: User, id: Str) -> Visible<Quotation> {
+  if db.quotations.get(id) is some(stored) and open(user, id, stored) is some(found) {
+    return found
+  }
+
+  fail calls.not_found("There's no such quotation.")
+}
+
+// A customer gets the quotations of their own words, and the staff get them all.
+pub fn quotations(db: State, user: User) -> List<Visible<Quotation>> {
+  ids = if is_staff(user) {
+    db.quotations.all().reversed().keys()
+  } else {
+    db.quotations.all_with_key(it => it.customer, user.id).reversed().keys()
+  }
+
+  ids.filter_map(id => open(user, id, try db.quotations.get(id)))
+}
+
+pub fn quotations_of(db: State, user: User, statement_id: Str) -> List<Visible<Quotation>> {
+  quoted = statement(db, user, statement_id)
+  ids = db.quotations.all_with_key(it => it.statement, quoted.id).reversed().keys()
+  ids.filter_map(id => open(user, id, try db.quotations.get(id)))
 }

@@ -1,9 +1,11 @@
 import server/access_test { Customer }
 import server/scenarios { anonymous }
 import server/two_worlds
+import ../share/permission { Channel, Terms, march }
 import ./account { joined, signed_in }
 import ./main { play }
 import ./people { invited }
+import ./quotations { quote }
 import ./statements { give_sample }
 
 // This fails if a user can see or change what's another's, or use what's only for staff. It finds
@@ -44,11 +46,13 @@ fn set_up_users(name: Str) -> Customer {
   expect signed_out.post("/_calls/sign_out", "").status() == 204
   ((clerk, _), (leaver, leaver_id)) =
     (invited("clerk-{name}", :marketer), invited("left-{name}", :marketer))
-  _ = give_sample(user, name)
+  terms = Terms { required: [0, 1], channels: copy Channel.all, last_day: march(31) }
+  _ = user.send(Server.statements.give(name, ["I'm {name}.", "It works."], terms))
+  _ = quote(clerk, give_sample(user, name), "So says {name}.")
   Customer {
     people: [user],
     staff: [copy admin, copy clerk],  // They may see every user's data.
-    staff_only: ["/_calls/people/*", "/_calls/statements/library"],
+    staff_only: ["/_calls/people/*", "/_calls/statements/library", "/_calls/quotations/submit"],
     refused: [(signed_out, "/_calls/account/my_name"), (clerk, only_for_admins)],
     leavers: [(leaver, admin.new_call(Server.people.set_disabled(leaver_id, true)))],
   }

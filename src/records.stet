@@ -1,10 +1,39 @@
 // The rows that the server saves.
+import calls
+import time { Date }
 import ../share/permission { Permission }
+import ../share/standing { Use }
 
 // A form shows the message that follows each `where`.
 pub type Credit = Text
   where not it.is_blank() and it.char_count() <= 120,
     "Say how you'd like to be credited, in up to 120 characters."
 
+pub type Place = Text
+  where not it.is_blank() and it.char_count() <= 200,
+    "Say where it will appear, in up to 200 characters."
+
+pub type Note = Text where it.char_count() <= 500, "Keep the note to 500 characters."
+
 // `email` is the confirmed address of whoever gave it, since anyone can type any name or credit.
 pub data Statement { credit: Credit, email: Text, permission: Permission, given_at: Moment }
+
+pub fn Statement.check_in_force(self, today: Date) {
+  if @permission.is_withdrawn {
+    fail calls.invalid("The permission to quote this statement has been withdrawn.")
+  }
+
+  if not @permission.is_in_force(today) {
+    fail calls.invalid("The permission to quote this statement has ended.")
+  }
+}
+
+// `place` says where to find it when it has to come down, and `note` is for the customer.
+pub data Quotation {
+  statement_id: Text,
+  marketer_id: Text,
+  use: Use,
+  place: Place,
+  note: Note,
+  submitted_at: Moment,
+}

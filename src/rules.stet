@@ -1,6 +1,10 @@
 // The tests behind `State.rules`. Each compares the State before a change with the State after it.
+import time { Date }
 import server/private_rows { Private }
+import ./roles { Role }
 import ./state { State }
+
+// ## Statements
 
 pub fn statements_are_own(before: State, after: State, user_id: Str) -> Bool {
   after.statements.all_new_values(before.statements, row => row.owner, id => id == user_id)
@@ -30,6 +34,42 @@ pub fn withdrawals_are_final(before: State, after: State) -> Bool {
     was = inside(old_row) else return true
     now = inside(new_row) else return true
     now.permission.is_withdrawn or not was.permission.is_withdrawn
+  })
+}
+
+// ## Quotations
+
+pub fn quotations_are_by_staff(before: State, after: State, user_id: Str, rank: Int) -> Bool {
+  after.quotations.all_changes(before.quotations, (_, old_row, new_row) => {
+    old_row is not none
+      or (inside(new_row)?.marketer_id == user_id and rank >= Role.marketer.rank())
+  })
+}
+
+pub fn quotations_pass_or_ask(before: State, after: State, today: Date) -> Bool {
+  after.quotations.all_changes(before.quotations, (_, old_row, new_row) => {
+    if old_row is not none { return true }
+    quotation = inside(new_row) else return true
+    quoted = after.statements.get(quotation.statement_id)
+    statement = inside(quoted) else return false
+    use = quotation.use
+    quoted?.owner == new_row?.owner and match use.consent {
+      :passed => statement.permission.passes(use.wording, use.channel, today)
+      :asked => statement.permission.is_in_force(today)
+      else => false
+    }
+  })
+}
+
+pub fn quotations_are_fixed(before: State, after: State) -> Bool {
+  after.quotations.all_changes(before.quotations, (_, old_row, new_row) => {
+    was = inside(old_row) else return true
+    var now = inside(new_row) else return false
+
+    // These two record what has become of it.
+    now.use.consent = was.use.consent
+    now.use.is_closed = was.use.is_closed
+    now == was and old_row?.owner == new_row?.owner
   })
 }
 

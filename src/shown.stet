@@ -1,10 +1,11 @@
 // What the page is told about each kind of row.
 import time { Date }
 import server/backend { User }
-import ../share/permission { Permission }
+import ../share/permission { Channel, Permission }
+import ../share/standing { Standing }
 import ./access { Visible }
 import ./account
-import ./records { Statement }
+import ./records { Quotation, Statement }
 import ./state { State }
 
 pub data ShownStatement {
@@ -27,5 +28,34 @@ pub fn statement(db: State, user: User, today: Date, found: Visible<Statement>) 
     permission: given,
     is_in_force: given.is_in_force(today),
     may_change: found.is_about(user) and not given.is_withdrawn,
+  }
+}
+
+pub data ShownQuotation {
+  key id: Text,
+  statement: ShownStatement,
+  wording: Text,
+  channel: Channel,
+  place: Text,
+  note: Text,
+  marketer: Text,
+  submitted_at: Moment,
+  standing: Standing,
+}
+
+pub fn quotation(db: State, user: User, today: Date, found: Visible<Quotation>) -> ShownQuotation {
+  (saved, use) = (found.row, found.row.use)
+  quoted = access.statement(db, user, saved.statement_id)
+  standing = use.standing(quoted.row.permission, today)
+  ShownQuotation {
+    id: found.id,
+    statement: statement(db, user, today, quoted),
+    wording: use.wording,
+    channel: use.channel,
+    place: saved.place,
+    note: saved.note,
+    marketer: account.name_of(db, saved.marketer_id),
+    submitted_at: saved.submitted_at,
+    standing,
   }
 }

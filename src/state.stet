@@ -1,10 +1,11 @@
 // What the server saves, and the rules that it follows. Rows are held in memory, and each change is
 // synced to a log on disk before the reply is sent.
+import time
 import server/members
 import server/private_rows { Private }
 import server/saved_state
 import server/store
-import ./records { Statement }
+import ./records { Quotation, Statement }
 import ./roles { Role }
 import ./rules
 
@@ -17,12 +18,23 @@ pub type State {
   pub names: store.Table<Text, UserName> = store.Table(),  // by user id
   pub statements: store.Table<Text, Private<Statement>, store.InMemory, StatementIndexes> =
     store.Table(),
+  pub quotations: store.Table<Text, Private<Quotation>, store.InMemory, QuotationIndexes> =
+    store.Table(),
 }
 
 pub data StatementIndexes { customer: store.Index<Text> }
 
 pub StatementIndexes is store.Indexes<Text, Private<Statement>> {
   fn add_keys(edit self, _id: Text, row: Private<Statement>) { @customer.add(row.owner) }
+}
+
+pub data QuotationIndexes { customer: store.Index<Text>, statement: store.Index<Text> }
+
+pub QuotationIndexes is store.Indexes<Text, Private<Quotation>> {
+  fn add_keys(edit self, _id: Text, row: Private<Quotation>) {
+    @customer.add(row.owner)
+    @statement.add(row.read_for_index(@statement).statement_id)
+  }
 }
 
 pub State is store.Tables
@@ -49,7 +61,7 @@ pub State is saved_state.Stored {
   // nothing is saved. To add a rule, copy one of these, and test it in state.tests.
   fn rules(before: State, after: State, edit tx: saved_state.Tx) {
     // A new table won't compile until it's listed here. Give it a rule.
-    State { names, statements: _ } = after
+    State { names, statements: _, quotations: _ } = after
 
     only_own_name = names.all_changes(before.names, (member_id, _, _) => member_id == tx.user_id)
     tx.guard_rule(
@@ -74,5 +86,19 @@ pub State is saved_state.Stored {
     kept_withdrawals =
       tx.keeps_rule("a withdrawal is final", rules.withdrawals_are_final(before, after))
     proved require kept_withdrawals
+
+    is_by_staff = rules.quotations_are_by_staff(before, after, tx.user_id, tx.role)
+    kept_submitters =
+      tx.keeps_rule("only a marketer can submit, and in their own name", is_by_staff)
+    proved require kept_submitters
+
+    passes_fairly = rules.quotations_pass_or_ask(before, after, time.date(tx.now))
+    kept_passing =
+      tx.keeps_rule("a quotation fits one permission, or the customer is asked", passes_fairly)
+    proved require kept_passing
+
+    kept_quotations =
+      tx.keeps_rule("a quotation never changes", rules.quotations_are_fixed(before, after))
+    proved require kept_quotations
   }
 }

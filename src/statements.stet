@@ -1,9 +1,9 @@
 // Giving a statement, changing its terms and withdrawing it.
 import calls { Edit }
 import time
-import server/backend { Now, Staff, Tx, User }
+import server/backend { Now, Tx, User }
 import server/private_rows { Private }
-import ../share/permission { Channel, Permission, StatementText, Terms }
+import ../share/permission { Channel, Permission, Terms, Wording }
 import ../share/sentences { tidy }
 import ./access
 import ./records { Statement }
@@ -36,7 +36,7 @@ export mutation give(
 ) -> Text {
   access.check_is_customer(user)
   said = written.map(sentence => tidy(sentence))
-  if said.any(sentence => sentence.is_empty()) or StatementText.of(said.join(" ")) is none {
+  if said.any(sentence => sentence.is_empty()) or Wording.of(said.join(" ")) is none {
     fail calls.invalid("Write a statement of up to 2,000 characters, with no blank sentences.")
   }
 

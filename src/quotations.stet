@@ -1,0 +1,77 @@
+// Submitting a quotation, and following what becomes of it.
+import calls { Seen }
+import time
+import unicode
+import server/backend { Now, Tx, User }
+import server/private_rows { Private }
+import ../share/permission { Channel, Terms, Wording }
+import ../share/sentences { tidy }
+import ../share/standing { Consent, Use }
+import ./access
+import ./records { Note, Place, Quotation }
+import ./shown { ShownQuotation }
+import ./state { State }
+
+export query list(user: User, now: Now, db: State) -> List<ShownQuotation> {
+  access.quotations(db, user).map(found => shown.quotation(db, user, time.date(now), found))
+}
+
+export query of_statement(user: User, now: Now, db: State, id: Text) -> List<ShownQuotation> {
+  access.quotations_of(db, user, id).map(found => shown.quotation(db, user, time.date(now), found))
+}
+
+export query one(user: User, now: Now, db: State, id: Text) -> ShownQuotation {
+  shown.quotation(db, user, time.date(now), access.quotation(db, user, id))
+}
+
+pub data Proposal { wording: Wording, channel: Channel, place: Place, note: Note = "" }
+
+// `seen` has the terms that the marketer went by, so that a quotation which they expected to pass
+// doesn't go to the customer without their knowing.
+export mutation submit(
+  user: User,
+  edit db: State,
+  edit tx: Tx,
+  statement_id: Text,
+  seen: Seen<Terms>,
+  proposal: Proposal,
+) -> Text {
+  access.check_is_staff(user)
+  statement = access.statement(db, user, statement_id)
+  (given, today) = (statement.row.permission, time.date(tx.now))
+  statement.row.check_in_force(today)
+  seen.check_unchanged(
+    given.terms,
+    "The customer has just changed their terms. Check them, and try again.",
+  )
+
+  wording = tidy(proposal.wording)
+  consent: Consent = if given.passes(wording, proposal.channel, today) { :passed } else { :asked }
+  quotation = Quotation {
+    statement_id,
+    marketer_id: user.id,
+    use: Use { wording, channel: proposal.channel, consent },
+    place: proposal.place,
+    note: proposal.note,
+    submitted_at: tx.now,
+  }
+
+  is_repeat = access.quotations_of(db, user, statement_id).any(other => {
+    is_same_use(other.row, quotation)
+      and other.row.use.standing(given, today) is :waiting | :cleared(_)
+  })
+
+  if is_repeat {
+    fail calls.invalid("That quotation has already been submitted for that place.")
+  }
+
+  id = tx.new_id()
+  db.quotations.insert(id, Private(statement.customer_id, quotation))
+  id
+}
+
+fn is_same_use(a: Quotation, b: Quotation) -> Bool {
+  a.use.wording == b.use.wording
+    and a.use.channel == b.use.channel
+    and unicode.equals_no_case(tidy(a.place), tidy(b.place))
+}
