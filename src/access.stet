@@ -73,6 +73,15 @@ pub fn quotation(db: State, user: User, id: Str) -> Visible<Quotation> {
   fail calls.not_found("There's no such quotation.")
 }
 
+pub fn quotation_to_answer(db: State, user: User, id: Str) -> Visible<Quotation> {
+  found = quotation(db, user, id)
+  if not found.is_about(user) {
+    fail calls.forbidden("Only the customer who is quoted can answer.")
+  }
+
+  found
+}
+
 // A customer gets the quotations of their own words, and the staff get them all.
 pub fn quotations(db: State, user: User) -> List<Visible<Quotation>> {
   ids = if is_staff(user) {

@@ -3,6 +3,7 @@ import server/scenarios { anonymous }
 import server/two_worlds
 import ../share/permission { Channel, Terms, march }
 import ./account { joined, signed_in }
+import ./answers { say_yes }
 import ./main { play }
 import ./people { invited }
 import ./quotations { quote }
@@ -48,7 +49,9 @@ fn set_up_users(name: Str) -> Customer {
     (invited("clerk-{name}", :marketer), invited("left-{name}", :marketer))
   terms = Terms { required: [0, 1], channels: copy Channel.all, last_day: march(31) }
   _ = user.send(Server.statements.give(name, ["I'm {name}.", "It works."], terms))
-  _ = quote(clerk, give_sample(user, name), "So says {name}.")
+  statement_id = give_sample(user, name)
+  say_yes(user, quote(clerk, statement_id, "{name} agrees."))
+  for channel in Channel.all { _ = quote(clerk, statement_id, "So says {name}.", channel) }
   Customer {
     people: [user],
     staff: [copy admin, copy clerk],  // They may see every user's data.

@@ -73,6 +73,29 @@ pub fn quotations_are_fixed(before: State, after: State) -> Bool {
   })
 }
 
+pub fn answers_are_own(before: State, after: State, user_id: Str) -> Bool {
+  after.quotations.all_changes(before.quotations, (_, old_row, new_row) => {
+    was = inside(old_row) else return true
+    now = inside(new_row) else return true
+    old_row?.owner == user_id or was.use.consent == now.use.consent
+  })
+}
+
+pub fn answers_are_in_turn(before: State, after: State, today: Date) -> Bool {
+  after.quotations.all_changes(before.quotations, (_, old_row, new_row) => {
+    was = inside(old_row) else return true
+    now = inside(new_row) else return true
+    match (was.use.consent, now.use.consent) {
+      (:asked, :approved(terms)) => not was.use.is_closed
+        and inside(after.statements.get(now.statement_id)) is some(statement)
+        and statement.permission.is_in_force(today)
+        and statement.permission.terms == terms
+      (:asked, :declined) | (:approved(_), :revoked) => true
+      else => was.use.consent == now.use.consent
+    }
+  })
+}
+
 // A claim in main.stet keeps everything but the rules from reaching this.
 fn inside<T: Copy + Owned>(row: Private<T>?) -> T? {
   stored = try row

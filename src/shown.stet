@@ -41,6 +41,9 @@ pub data ShownQuotation {
   marketer: Text,
   submitted_at: Moment,
   standing: Standing,
+  is_automatic: Bool,
+  may_answer: Bool,
+  may_revoke: Bool,
 }
 
 pub fn quotation(db: State, user: User, today: Date, found: Visible<Quotation>) -> ShownQuotation {
@@ -57,5 +60,8 @@ pub fn quotation(db: State, user: User, today: Date, found: Visible<Quotation>) 
     marketer: account.name_of(db, saved.marketer_id),
     submitted_at: saved.submitted_at,
     standing,
+    is_automatic: use.consent is :passed,
+    may_answer: found.is_about(user) and standing is :waiting,
+    may_revoke: found.is_about(user) and use.consent is :approved(_) and not use.is_closed,
   }
 }

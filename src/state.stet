@@ -100,5 +100,13 @@ pub State is saved_state.Stored {
     kept_quotations =
       tx.keeps_rule("a quotation never changes", rules.quotations_are_fixed(before, after))
     proved require kept_quotations
+
+    are_own_answers = rules.answers_are_own(before, after, tx.user_id)
+    kept_answers = tx.keeps_rule("only the quoted customer can answer", are_own_answers)
+    proved require kept_answers
+
+    are_in_turn = rules.answers_are_in_turn(before, after, time.date(tx.now))
+    kept_turns = tx.keeps_rule("a request is answered once, under the terms in force", are_in_turn)
+    proved require kept_turns
   }
 }

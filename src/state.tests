@@ -1,6 +1,7 @@
 // These tests break each rule in `State.rules` on purpose. The mutations never do, so nothing else
 // would notice if a rule were weakened or removed.
 import ../share/permission { march, sample_permission }
+import ../share/standing { Consent, Use }
 
 fn statement() -> Statement {
   Statement {
@@ -11,11 +12,32 @@ fn statement() -> Statement {
   }
 }
 
-// Ann has given two statements, and has withdrawn one.
+fn quotation(consent: Consent) -> Quotation {
+  Quotation {
+    statement_id: "given",
+    marketer_id: "mia",
+    use: Use { wording: "It's slow.", channel: :website, consent },
+    place: "Home page",
+    note: "",
+    submitted_at: Moment.epoch(),
+  }
+}
+
+fn approval() -> Consent { :approved(sample_permission().terms) }
+
+// Ann has given two statements, and has withdrawn one. Mia has quoted the other in several ways.
 fn sample_state() -> State {
   var db = State {}
   for id in ["given", "withdrawn"] { db.statements.put(id, Private("ann", statement())) }
   edit_statement(edit db, "withdrawn", it => { it.permission.is_withdrawn = true })
+  db.quotations.put("passed", Private("ann", quotation(:passed)))
+  db.quotations.put("asked", Private("ann", quotation(:asked)))
+  db.quotations.put("approved", Private("ann", quotation(approval())))
+  db.quotations.put("declined", Private("ann", quotation(:declined)))
+  db.quotations.put("canceled", edited(db.quotations.get("asked"), it => {
+    it.use.is_closed = true
+  }))
+
   db
 }
 
@@ -47,6 +69,19 @@ fn is_allowed(user_id: Str, day: Int = 1, make_edit: fn(edit State)) -> Bool {
 
 fn may_edit_statement(user_id: Str, id: Str, change: fn(edit Statement)) -> Bool {
   is_allowed(user_id, db => edit_statement(edit db, id, change))
+}
+
+fn may_edit_quotation(user_id: Str, id: Str, day: Int = 1, change: fn(edit Quotation)) -> Bool {
+  is_allowed(user_id, day, db => db.quotations.put(id, edited(db.quotations.get(id), change)))
+}
+
+// `change` is made to a quotation that passes.
+fn may_submit(user_id: Str = "mia", day: Int = 1, change: fn(edit Quotation)) -> Bool {
+  is_allowed(
+    user_id,
+    day,
+    db => db.quotations.put("new", edited(db.quotations.get("passed"), change)),
+  )
 }
 
 test "only staff can set someone else's name" {
@@ -83,4 +118,59 @@ test "only the customer can change their terms" {
 test "a withdrawal is final" {
   expect may_edit_statement("ann", "given", it => { it.permission.is_withdrawn = true })
   expect not may_edit_statement("ann", "withdrawn", it => { it.permission.is_withdrawn = false })
+}
+
+test "only a marketer can submit, and in their own name" {
+  expect may_submit("admin", it => { it.marketer_id = "admin" })
+  expect not may_submit("admin", _ => {})
+  expect not may_submit("ann", it => { it.marketer_id = "ann" })
+}
+
+test "a quotation fits one permission, or the customer is asked" {
+  expect may_submit(day: 10, _ => {})
+  expect may_submit(it => {
+    it.use = Use { wording: "Wow.", channel: :ads, consent: :asked }
+  })
+
+  expect not may_submit(it => { it.use.wording = "I love it." })
+  expect not may_submit(it => { it.use.channel = :ads })
+  expect not may_submit(it => { it.use.consent = approval() })
+
+  consent = each(Consent.passed, Consent.asked)
+  expect not may_submit(day: 11, it => { it.use.consent = consent })
+  for statement_id in ["withdrawn", "missing"] {
+    expect not may_submit(it => { it = Quotation { ..quotation(consent), statement_id } })
+  }
+
+  expect not is_allowed("mia", db => db.quotations.put("new", Private("bo", quotation(consent))))
+}
+
+test "a quotation never changes" {
+  user_id = each("ann", "mia")
+  expect not may_edit_quotation(user_id, "approved", it => { it.use.wording = "Wow." })
+  expect not may_edit_quotation(user_id, "approved", it => { it.use.channel = :ads })
+  expect not may_edit_quotation(user_id, "approved", it => { it.place = "Billboard" })
+  expect not is_allowed(user_id, db => db.quotations.remove("approved"))
+}
+
+test "only the quoted customer can answer" {
+  answer = each(approval(), Consent.declined)
+  expect may_edit_quotation("ann", "asked", it => { it.use.consent = answer })
+  expect not may_edit_quotation(each("bo", "mia", "admin", ""), "asked", it => {
+    it.use.consent = answer
+  })
+}
+
+test "a request is answered once, under the terms in force" {
+  expect may_edit_quotation("ann", "approved", it => { it.use.consent = :revoked })
+  expect not may_edit_quotation("ann", "approved", it => { it.use.consent = :declined })
+  expect not may_edit_quotation("ann", each("declined", "canceled"), it => {
+    it.use.consent = approval()
+  })
+
+  expect not may_edit_quotation("ann", "asked", day: 11, it => { it.use.consent = approval() })
+
+  var longer = copy sample_permission().terms
+  longer.last_day = march(31)
+  expect not may_edit_quotation("ann", "asked", it => { it.use.consent = :approved(longer) })
 }

@@ -1,0 +1,57 @@
+// A customer's answers to the quotations that didn't pass.
+import calls { Seen }
+import time { Date }
+import server/backend { Tx, User }
+import server/private_rows { Private }
+import ../share/permission { Terms }
+import ../share/standing { Consent }
+import ./access { Visible }
+import ./records { Quotation, Statement }
+import ./state { State }
+
+// A quotation never changes, so its id says what the customer saw of it. The terms can, and they
+// say how long the approval lasts.
+export mutation approve(user: User, edit db: State, edit tx: Tx, id: Text, seen: Seen<Terms>) {
+  found = access.quotation_to_answer(db, user, id)
+  statement = access.statement(db, user, found.row.statement_id).row
+  check_is_waiting(found.row, statement, time.date(tx.now))
+  seen.check_unchanged(
+    statement.permission.terms,
+    "Your terms have changed since this was shown. Check them, and try again.",
+  )
+  set_consent(edit db, found, :approved(statement.permission.terms))
+}
+
+export mutation decline(user: User, edit db: State, edit tx: Tx, id: Text) {
+  found = access.quotation_to_answer(db, user, id)
+  statement = access.statement(db, user, found.row.statement_id).row
+  check_is_waiting(found.row, statement, time.date(tx.now))
+  set_consent(edit db, found, :declined)
+}
+
+export mutation revoke(user: User, edit db: State, id: Text) {
+  found = access.quotation_to_answer(db, user, id)
+  if found.row.use.consent is not :approved(_) {
+    fail calls.invalid("There's no approval to take back.")
+  }
+
+  if found.row.use.is_closed { fail calls.invalid("This has already been taken down.") }
+  set_consent(edit db, found, :revoked)
+}
+
+fn check_is_waiting(quotation: Quotation, statement: Statement, today: Date) {
+  match quotation.use.consent {
+    :asked => {}
+    :passed => fail calls.invalid("This fitted your terms, so it needs no answer.")
+    else => fail calls.invalid("You've already answered this request.")
+  }
+
+  if quotation.use.is_closed { fail calls.invalid("This request has been canceled.") }
+  statement.check_in_force(today)
+}
+
+fn set_consent(edit db: State, found: Visible<Quotation>, consent: Consent) {
+  var quotation = copy found.row
+  quotation.use.consent = consent
+  db.quotations.put(found.id, Private(found.customer_id, quotation))
+}

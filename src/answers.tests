@@ -1,0 +1,82 @@
+import server/scenarios { TestClient, wait }
+import ../share/permission { march, sample_permission }
+import ./account { joined, signed_in }
+import ./main { play }
+import ./quotations { ann_and_mia, quote, standing_of }
+import ./statements { set_terms }
+
+// Approves from a screen that shows the sample's terms.
+pub fn say_yes(customer: TestClient, id: Str) {
+  customer.send(Server.answers.approve(id, Seen.of(sample_permission().terms)))
+}
+
+test "only the quoted customer can answer" with scenarios {
+  play(() => {
+    (ann, mia, id) = ann_and_mia()
+    (asked, approved) = (quote(mia, id, "I love it!"), quote(mia, id, "Buy it!"))
+    say_yes(ann, approved)
+    others: List<(TestClient, calls.CallErrorKind)> = [
+      (copy mia, :forbidden),
+      (signed_in("admin"), :forbidden),
+      (joined("bo"), :not_found),
+    ]
+    for (other, kind) in others {
+      expect say_yes(other, asked) fails e and e.kind == kind
+      expect other.send(Server.answers.decline(asked)) fails e and e.kind == kind
+      expect other.send(Server.answers.revoke(approved)) fails e and e.kind == kind
+    }
+
+    expect mia.send(Server.quotations.list()).all(it => not it.may_answer and not it.may_revoke)
+    expect standing_of(mia, asked) == :waiting
+    expect standing_of(mia, approved) == :cleared(march(10))
+  })
+}
+
+test "an approval covers one wording, on one channel, in one place" with scenarios {
+  play(() => {
+    (ann, mia, id) = ann_and_mia()
+    say_yes(ann, quote(mia, id, "I love it!", :website))
+    say_yes(ann, quote(mia, id, "It's slow.", :print))
+    expect standing_of(mia, quote(mia, id, "I love it!", :email)) == :waiting
+    expect standing_of(mia, quote(mia, id, "I love it!", :print)) == :waiting
+    expect standing_of(mia, quote(mia, id, "I love it!", :website, "Pricing page")) == :waiting
+    expect standing_of(mia, quote(mia, id, "I love it! It's slow.", :website)) == :waiting
+    expect standing_of(mia, quote(mia, id, "It's slow. Buy it.", :print)) == :waiting
+  })
+}
+
+test "an answer is given once, though an approval can be taken back" with scenarios {
+  play(() => {
+    (ann, mia, id) = ann_and_mia()
+    (first, second) = (quote(mia, id, "I love it!"), quote(mia, id, "Buy it!"))
+    ann.send(Server.answers.decline(first))
+    expect standing_of(mia, first) == :declined
+    expect ann.send(Server.answers.revoke(first)) fails e and e.message.contains("no approval")
+
+    say_yes(ann, second)
+    expect ann.send(Server.answers.decline(second)) fails e
+      and e.message.contains("already answered")
+    ann.send(Server.answers.revoke(second))
+    expect standing_of(mia, second) == :must_come_down(:revoked)
+    for use in [first, second] {
+      expect say_yes(ann, use) fails e and e.message.contains("already answered")
+    }
+
+    expect say_yes(ann, quote(mia, id, "It's slow.")) fails e
+      and e.message.contains("needs no answer")
+  })
+}
+
+test "nothing is approved from an old screen, or once the permission has stopped" with scenarios {
+  play(() => {
+    (ann, mia, id) = ann_and_mia()
+    asked = quote(mia, id, "I love it!")
+    set_terms(ann, id, terms => { terms.last_day = march(1) })
+    expect say_yes(ann, asked) fails e and e.message.contains("terms have changed")
+    wait(24h)
+    expect say_yes(ann, asked) fails e and e.message.contains("has ended")
+    ann.send(Server.statements.withdraw(id))
+    expect say_yes(ann, asked) fails e and e.message.contains("withdrawn")
+    expect standing_of(mia, asked) == :lapsed
+  })
+}
