@@ -82,6 +82,11 @@ pub fn quotation_to_answer(db: State, user: User, id: Str) -> Visible<Quotation>
   found
 }
 
+pub fn quotation_to_close(db: State, user: User, id: Str) -> Visible<Quotation> {
+  check_is_staff(user)
+  quotation(db, user, id)
+}
+
 // A customer gets the quotations of their own words, and the staff get them all.
 pub fn quotations(db: State, user: User) -> List<Visible<Quotation>> {
   ids = if is_staff(user) {

@@ -9,6 +9,7 @@ import ./quotations
 import ./reset
 import ./state { database }
 import ./statements
+import ./takedowns
 
 // To keep one user from filling the server, add `calls_per_tenant` (`stet doc OVERLOAD`).
 pub fn config() -> http.Config {
@@ -25,6 +26,7 @@ pub fn add(edit router: backend.Router) {
   quotations.add_routes(edit router)
   reset.add_routes(edit router)
   statements.add_routes(edit router)
+  takedowns.add_routes(edit router)
   backend.add_sign_out(edit router, database)
   router.background(() => account_mail.send_codes(database))
   router.background(() => account_mail.send_links(database))

@@ -96,6 +96,12 @@ pub fn answers_are_in_turn(before: State, after: State, today: Date) -> Bool {
   })
 }
 
+pub fn closing_is_by_staff(before: State, after: State, rank: Int) -> Bool {
+  after.quotations.all_changes(before.quotations, (_, old_row, new_row) => {
+    rank >= Role.marketer.rank() or inside(old_row)?.use.is_closed == inside(new_row)?.use.is_closed
+  })
+}
+
 // A claim in main.stet keeps everything but the rules from reaching this.
 fn inside<T: Copy + Owned>(row: Private<T>?) -> T? {
   stored = try row

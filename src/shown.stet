@@ -44,12 +44,15 @@ pub data ShownQuotation {
   is_automatic: Bool,
   may_answer: Bool,
   may_revoke: Bool,
+  may_cancel: Bool,
+  may_take_down: Bool,
 }
 
 pub fn quotation(db: State, user: User, today: Date, found: Visible<Quotation>) -> ShownQuotation {
   (saved, use) = (found.row, found.row.use)
   quoted = access.statement(db, user, saved.statement_id)
   standing = use.standing(quoted.row.permission, today)
+  may_close = access.is_staff(user) and not use.is_closed
   ShownQuotation {
     id: found.id,
     statement: statement(db, user, today, quoted),
@@ -63,5 +66,7 @@ pub fn quotation(db: State, user: User, today: Date, found: Visible<Quotation>) 
     is_automatic: use.consent is :passed,
     may_answer: found.is_about(user) and standing is :waiting,
     may_revoke: found.is_about(user) and use.consent is :approved(_) and not use.is_closed,
+    may_cancel: may_close and use.consent is :asked,
+    may_take_down: may_close and use.consent.was_given(),
   }
 }

@@ -108,5 +108,11 @@ pub State is saved_state.Stored {
     are_in_turn = rules.answers_are_in_turn(before, after, time.date(tx.now))
     kept_turns = tx.keeps_rule("a request is answered once, under the terms in force", are_in_turn)
     proved require kept_turns
+
+    kept_closers = tx.keeps_rule(
+      "only a marketer can close a use",
+      rules.closing_is_by_staff(before, after, tx.role),
+    )
+    proved require kept_closers
   }
 }

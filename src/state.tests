@@ -174,3 +174,8 @@ test "a request is answered once, under the terms in force" {
   longer.last_day = march(31)
   expect not may_edit_quotation("ann", "asked", it => { it.use.consent = :approved(longer) })
 }
+
+test "only a marketer can close a use" {
+  expect may_edit_quotation("mia", "passed", it => { it.use.is_closed = true })
+  expect not may_edit_quotation(each("ann", ""), "passed", it => { it.use.is_closed = true })
+}

@@ -1,0 +1,94 @@
+import calls { Seen }
+import tasks
+import server/scenarios { TestClient, kill, start, wait }
+import ../share/permission { march, sample_permission }
+import ./answers { say_yes }
+import ./main { play }
+import ./people { invited }
+import ./quotations { Proposal, ann_and_mia, quote, standing_of }
+import ./statements { give_sample, set_terms }
+
+fn to_take_down(marketer: TestClient) -> List<Text> {
+  uses = marketer.send(Server.quotations.list())
+  uses.filter(it => it.standing is :must_come_down(_)).map(it => it.id)
+}
+
+test "a withdrawal lists just the uses that may be up, until they're taken down" with scenarios {
+  play(() => {
+    (ann, mia, id) = ann_and_mia()
+    (passed, approved) = (quote(mia, id, "It's slow."), quote(mia, id, "Wow."))
+    say_yes(ann, approved)
+    _ = quote(mia, id, "Never answered.")
+    ann.send(Server.answers.decline(quote(mia, id, "Declined.")))
+    mia.send(Server.takedowns.mark_taken_down(quote(mia, id, "It's slow.", :email)))
+    _ = quote(mia, give_sample(ann), "It's slow.")
+    expect to_take_down(mia).is_empty()
+
+    ann.send(Server.statements.withdraw(id))
+    expect to_take_down(mia) == [copy approved, copy passed]
+    invited("max", :marketer).0.send(Server.takedowns.mark_taken_down(approved))
+    expect to_take_down(mia) == [passed]
+  })
+}
+
+test "a permission ends at midnight UTC, even while the server is down" with scenarios {
+  play(() => {
+    (ann, mia, id) = ann_and_mia()
+    use = quote(mia, id, "It's slow.")
+    set_terms(ann, id, terms => { terms.last_day = march(1) })
+    wait(14h + 55m)
+    expect to_take_down(mia).is_empty()
+    kill()
+    wait(5m)
+    start([])
+    expect standing_of(mia, use) == :must_come_down(:ended(march(1)))
+  })
+}
+
+test "a use is closed once, by the staff, and in the way that suits it" with scenarios {
+  play(() => {
+    (ann, mia, id) = ann_and_mia()
+    (passed, asked) = (quote(mia, id, "It's slow."), quote(mia, id, "Wow."))
+    expect mia.send(Server.takedowns.mark_taken_down(asked)) fails e
+      and e.message.contains("never cleared")
+    expect mia.send(Server.takedowns.cancel_request(passed)) fails e
+      and e.message.contains("decided")
+    for closing in [
+      Server.takedowns.mark_taken_down(passed),
+      Server.takedowns.cancel_request(asked),
+    ] {
+      expect ann.send(closing) fails e and e.kind is :forbidden
+      mia.send(closing)
+      expect mia.send(closing) fails e and e.message.contains("already")
+    }
+
+    expect say_yes(ann, asked) fails e and e.message == "This request has been canceled."
+    expect ann.send(Server.quotations.list()).map(it => it.standing) == [:canceled, :taken_down]
+  })
+}
+
+test "nothing stays cleared by racing a withdrawal" with scenarios {
+  play(() => {
+    (ann, mia, id) = ann_and_mia()
+    (asked, seen) = (quote(mia, id, "Wow."), Seen.of(sample_permission().terms))
+    proposal = Proposal { wording: "It's slow.", channel: :email, place: "Newsletter" }
+    replies = simulate(only: [], () => tasks.map_index(3, i => match i {
+      0 => mia.post_call(Server.quotations.submit(id, seen, proposal))
+      1 => ann.post_call(Server.answers.approve(asked, seen))
+      else => ann.post_call(Server.statements.withdraw(id))
+    }))
+
+    expect to_take_down(mia).size == replies[..2].count(reply => reply.status() == 200)
+    expect not mia.send(Server.quotations.list()).any(it => it.standing is :cleared(_) | :waiting)
+  })
+}
+
+test "a withdrawal that was confirmed survives a crash or a failing disk" with scenarios {
+  play(() => {
+    (ann, mia, id) = ann_and_mia()
+    use = quote(mia, id, "It's slow.")
+    reply = simulate(() => ann.post_call(Server.statements.withdraw(id)))
+    if reply.end is not :status(200) { ann.send(Server.statements.withdraw(id)) }
+    expect to_take_down(mia) == [use]
+  })
+}
