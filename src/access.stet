@@ -3,7 +3,7 @@
 import calls
 import server/backend { User }
 import server/private_rows { Private }
-import ./records { Quotation, Statement }
+import ./records { Entry, Quotation, Statement }
 import ./roles { Role }
 import ./state { State }
 
@@ -102,4 +102,11 @@ pub fn quotations_of(db: State, user: User, statement_id: Str) -> List<Visible<Q
   quoted = statement(db, user, statement_id)
   ids = db.quotations.all_with_key(it => it.statement, quoted.id).reversed().keys()
   ids.filter_map(id => open(user, id, try db.quotations.get(id)))
+}
+
+// ## History
+
+pub fn history_of(db: State, user: User, statement_id: Str) -> List<Visible<Entry>> {
+  keys = db.history.all().under(statement(db, user, statement_id).id).reversed().keys()
+  keys.filter_map(key => open(user, key.1, try db.history.get(key)))
 }

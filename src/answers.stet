@@ -2,10 +2,10 @@
 import calls { Seen }
 import time { Date }
 import server/backend { Tx, User }
-import server/private_rows { Private }
 import ../share/permission { Terms }
-import ../share/standing { Consent }
-import ./access { Visible }
+import ../share/standing { Use }
+import ./access
+import ./quotations { advance }
 import ./records { Quotation, Statement }
 import ./state { State }
 
@@ -19,24 +19,25 @@ export mutation approve(user: User, edit db: State, edit tx: Tx, id: Text, seen:
     statement.permission.terms,
     "Your terms have changed since this was shown. Check them, and try again.",
   )
-  set_consent(edit db, found, :approved(statement.permission.terms))
+  approved = Use { ..found.row.use, consent: :approved(statement.permission.terms) }
+  advance(edit db, edit tx, found, approved, :approved)
 }
 
 export mutation decline(user: User, edit db: State, edit tx: Tx, id: Text) {
   found = access.quotation_to_answer(db, user, id)
   statement = access.statement(db, user, found.row.statement_id).row
   check_is_waiting(found.row, statement, time.date(tx.now))
-  set_consent(edit db, found, :declined)
+  advance(edit db, edit tx, found, Use { ..found.row.use, consent: :declined }, :declined)
 }
 
-export mutation revoke(user: User, edit db: State, id: Text) {
+export mutation revoke(user: User, edit db: State, edit tx: Tx, id: Text) {
   found = access.quotation_to_answer(db, user, id)
   if found.row.use.consent is not :approved(_) {
     fail calls.invalid("There's no approval to take back.")
   }
 
   if found.row.use.is_closed { fail calls.invalid("This has already been taken down.") }
-  set_consent(edit db, found, :revoked)
+  advance(edit db, edit tx, found, Use { ..found.row.use, consent: :revoked }, :revoked)
 }
 
 fn check_is_waiting(quotation: Quotation, statement: Statement, today: Date) {
@@ -48,10 +49,4 @@ fn check_is_waiting(quotation: Quotation, statement: Statement, today: Date) {
 
   if quotation.use.is_closed { fail calls.invalid("This request has been canceled.") }
   statement.check_in_force(today)
-}
-
-fn set_consent(edit db: State, found: Visible<Quotation>, consent: Consent) {
-  var quotation = copy found.row
-  quotation.use.consent = consent
-  db.quotations.put(found.id, Private(found.customer_id, quotation))
 }

@@ -7,8 +7,9 @@ import server/private_rows { Private }
 import ../share/permission { Channel, Terms, Wording }
 import ../share/sentences { tidy }
 import ../share/standing { Consent, Use }
-import ./access
-import ./records { Note, Place, Quotation }
+import ./access { Visible }
+import ./history
+import ./records { Note, Place, Quotation, Step }
 import ./shown { ShownQuotation }
 import ./state { State }
 
@@ -67,7 +68,16 @@ export mutation submit(
 
   id = tx.new_id()
   db.quotations.insert(id, Private(statement.customer_id, quotation))
+  step: Step = if consent is :passed { :passed } else { :asked }
+  history.record(edit db, edit tx, statement.customer_id, statement_id, :quotation(id, step))
   id
+}
+
+// Saves what has become of a quotation.
+pub fn advance(edit db: State, edit tx: Tx, found: Visible<Quotation>, use: Use, step: Step) {
+  Visible { id, customer_id, row } = found
+  db.quotations.put(id, Private(customer_id, Quotation { ..row, use }))
+  history.record(edit db, edit tx, customer_id, row.statement_id, :quotation(id, step))
 }
 
 fn is_same_use(a: Quotation, b: Quotation) -> Bool {

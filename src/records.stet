@@ -1,7 +1,7 @@
 // The rows that the server saves.
 import calls
 import time { Date }
-import ../share/permission { Permission }
+import ../share/permission { Permission, Terms }
 import ../share/standing { Use }
 
 // A form shows the message that follows each `where`.
@@ -37,3 +37,14 @@ pub data Quotation {
   note: Note,
   submitted_at: Moment,
 }
+
+// One line of a statement's history.
+pub data Entry { at: Moment, actor_id: Text, happening: Happening }
+
+pub type Happening =
+  | given(Terms)
+  | terms_changed(Terms)
+  | withdrawn
+  | quotation(id: Text, step: Step)
+
+pub type Step = passed | asked | approved | declined | revoked | canceled | taken_down

@@ -4,6 +4,7 @@ import server/http
 import ./account
 import ./account_mail
 import ./answers
+import ./history
 import ./people
 import ./quotations
 import ./reset
@@ -22,6 +23,7 @@ pub fn config() -> http.Config {
 pub fn add(edit router: backend.Router) {
   account.add_routes(edit router)
   answers.add_routes(edit router)
+  history.add_routes(edit router)
   people.add_routes(edit router)
   quotations.add_routes(edit router)
   reset.add_routes(edit router)

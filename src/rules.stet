@@ -102,6 +102,19 @@ pub fn closing_is_by_staff(before: State, after: State, rank: Int) -> Bool {
   })
 }
 
+// ## History
+
+pub fn changes_are_recorded(before: State, after: State) -> Bool {
+  after.statements.all_changes(before.statements, (id, _, _) => has_new_entry(before, after, id))
+    and after.quotations.all_changes(before.quotations, (_, _, row) => {
+      inside(row) is some(quotation) and has_new_entry(before, after, quotation.statement_id)
+    })
+}
+
+fn has_new_entry(before: State, after: State, statement_id: Text) -> Bool {
+  after.history.count_under(statement_id) > before.history.count_under(statement_id)
+}
+
 // A claim in main.stet keeps everything but the rules from reaching this.
 fn inside<T: Copy + Owned>(row: Private<T>?) -> T? {
   stored = try row

@@ -5,7 +5,7 @@ import server/members
 import server/private_rows { Private }
 import server/saved_state
 import server/store
-import ./records { Quotation, Statement }
+import ./records { Entry, Quotation, Statement }
 import ./roles { Role }
 import ./rules
 
@@ -20,6 +20,7 @@ pub type State {
     store.Table(),
   pub quotations: store.Table<Text, Private<Quotation>, store.InMemory, QuotationIndexes> =
     store.Table(),
+  pub history: store.Table<(Text, Text), Private<Entry>> = store.Table(),  // by statement, then id
 }
 
 pub data StatementIndexes { customer: store.Index<Text> }
@@ -61,7 +62,7 @@ pub State is saved_state.Stored {
   // nothing is saved. To add a rule, copy one of these, and test it in state.tests.
   fn rules(before: State, after: State, edit tx: saved_state.Tx) {
     // A new table won't compile until it's listed here. Give it a rule.
-    State { names, statements: _, quotations: _ } = after
+    State { names, statements: _, quotations: _, history } = after
 
     only_own_name = names.all_changes(before.names, (member_id, _, _) => member_id == tx.user_id)
     tx.guard_rule(
@@ -114,5 +115,13 @@ pub State is saved_state.Stored {
       rules.closing_is_by_staff(before, after, tx.role),
     )
     proved require kept_closers
+
+    kept_history =
+      tx.keeps_rule("history never changes", history.all_old_rows(before.history, _ => false))
+    proved require kept_history
+
+    kept_records =
+      tx.keeps_rule("every change adds to the history", rules.changes_are_recorded(before, after))
+    proved require kept_records
   }
 }

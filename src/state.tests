@@ -23,6 +23,10 @@ fn quotation(consent: Consent) -> Quotation {
   }
 }
 
+fn entry(actor_id: Str) -> Private<Entry> {
+  Private("ann", Entry { at: Moment.epoch(), actor_id, happening: :withdrawn })
+}
+
 fn approval() -> Consent { :approved(sample_permission().terms) }
 
 // Ann has given two statements, and has withdrawn one. Mia has quoted the other in several ways.
@@ -30,6 +34,7 @@ fn sample_state() -> State {
   var db = State {}
   for id in ["given", "withdrawn"] { db.statements.put(id, Private("ann", statement())) }
   edit_statement(edit db, "withdrawn", it => { it.permission.is_withdrawn = true })
+  db.history.put(("withdrawn", "1"), entry("ann"))
   db.quotations.put("passed", Private("ann", quotation(:passed)))
   db.quotations.put("asked", Private("ann", quotation(:asked)))
   db.quotations.put("approved", Private("ann", quotation(approval())))
@@ -58,7 +63,15 @@ table role_of(user_id: Str) -> Role {
   else    => :customer
 }
 
+// This adds to each statement's history, so that an edit isn't refused just for leaving that out.
 fn is_allowed(user_id: Str, day: Int = 1, make_edit: fn(edit State)) -> Bool {
+  is_allowed_alone(user_id, day, db => {
+    make_edit(edit db)
+    for id in ["given", "withdrawn", "new", "missing"] { db.history.put((id, "2"), entry(user_id)) }
+  })
+}
+
+fn is_allowed_alone(user_id: Str, day: Int = 1, make_edit: fn(edit State)) -> Bool {
   before = sample_state()
   var after = copy before
   var tx = saved_state.fake_tx(user_id, march(day).start_of_day(), role_of(user_id).rank())
@@ -178,4 +191,17 @@ test "a request is answered once, under the terms in force" {
 test "only a marketer can close a use" {
   expect may_edit_quotation("mia", "passed", it => { it.use.is_closed = true })
   expect not may_edit_quotation(each("ann", ""), "passed", it => { it.use.is_closed = true })
+}
+
+test "history never changes" {
+  expect not is_allowed("admin", db => db.history.put(("withdrawn", "1"), entry("bo")))
+  expect not is_allowed("ann", db => db.history.remove(("withdrawn", "1")))
+}
+
+test "every change adds to the history" {
+  expect not is_allowed_alone("ann", db => db.statements.put("new", Private("ann", statement())))
+  expect not is_allowed_alone(
+    "mia",
+    db => db.quotations.put("new", Private("ann", quotation(:passed))),
+  )
 }

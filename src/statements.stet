@@ -5,8 +5,9 @@ import server/backend { Now, Tx, User }
 import server/private_rows { Private }
 import ../share/permission { Channel, Permission, Terms, Wording }
 import ../share/sentences { tidy }
-import ./access
-import ./records { Statement }
+import ./access { Visible }
+import ./history
+import ./records { Happening, Statement }
 import ./shown { ShownStatement }
 import ./state { State }
 
@@ -50,6 +51,7 @@ export mutation give(
 
   id = tx.new_id()
   db.statements.insert(id, Private(user.id, statement))
+  history.record(edit db, edit tx, user.id, id, :given(statement.permission.terms))
   id
 }
 
@@ -70,18 +72,31 @@ export mutation change_terms(
   if terms == saved.terms { return terms }
   if terms.last_day < time.date(tx.now) { fail day_has_passed() }
 
-  var statement = copy found.row
-  statement.permission.terms = terms
-  db.statements.put(id, Private(found.customer_id, statement))
+  save(edit db, edit tx, found, Permission { ..saved, terms }, :terms_changed(terms))
   terms
 }
 
 // This takes an id and not what the customer saw, since nothing should get in a withdrawal's way.
-export mutation withdraw(user: User, edit db: State, id: Text) {
+export mutation withdraw(user: User, edit db: State, edit tx: Tx, id: Text) {
   found = access.own_statement(db, user, id)
-  var statement = copy found.row
-  statement.permission.is_withdrawn = true
-  db.statements.put(id, Private(found.customer_id, statement))
+  saved = found.row.permission
+  if saved.is_withdrawn { return }
+  save(edit db, edit tx, found, Permission { ..saved, is_withdrawn: true }, :withdrawn)
+}
+
+fn save(
+  edit db: State,
+  edit tx: Tx,
+  found: Visible<Statement>,
+  changed: Permission,
+  happening: Happening,
+) {
+  db.statements.put(found.id, Private(found.customer_id, Statement {
+    ..found.row,
+    permission: changed,
+  }))
+
+  history.record(edit db, edit tx, found.customer_id, found.id, happening)
 }
 
 // Returns the terms with their lists in order, and with nothing in them twice.

@@ -1,34 +1,28 @@
 // Closing a use, by taking it down or by canceling the request for it. Any marketer may close any
 // use, so that none is stranded when its own marketer is away.
 import calls
-import server/backend { User }
-import server/private_rows { Private }
-import ./access { Visible }
-import ./records { Quotation }
+import server/backend { Tx, User }
+import ../share/standing { Use }
+import ./access
+import ./quotations { advance }
 import ./state { State }
 
-export mutation mark_taken_down(user: User, edit db: State, id: Text) {
+export mutation mark_taken_down(user: User, edit db: State, edit tx: Tx, id: Text) {
   found = access.quotation_to_close(db, user, id)
   if not found.row.use.consent.was_given() { fail calls.invalid("This was never cleared for use.") }
   if found.row.use.is_closed {
     fail calls.invalid("This has already been marked as taken down.")
   }
 
-  close(edit db, found)
+  advance(edit db, edit tx, found, Use { ..found.row.use, is_closed: true }, :taken_down)
 }
 
-export mutation cancel_request(user: User, edit db: State, id: Text) {
+export mutation cancel_request(user: User, edit db: State, edit tx: Tx, id: Text) {
   found = access.quotation_to_close(db, user, id)
   if found.row.use.consent is not :asked { fail calls.invalid("This has already been decided.") }
   if found.row.use.is_closed {
     fail calls.invalid("This request has already been canceled.")
   }
 
-  close(edit db, found)
-}
-
-fn close(edit db: State, found: Visible<Quotation>) {
-  var quotation = copy found.row
-  quotation.use.is_closed = true
-  db.quotations.put(found.id, Private(found.customer_id, quotation))
+  advance(edit db, edit tx, found, Use { ..found.row.use, is_closed: true }, :canceled)
 }

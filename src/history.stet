@@ -1,0 +1,32 @@
+// The record of who did what to a statement and its quotations.
+import server/backend { Tx, User }
+import server/private_rows { Private }
+import ./access
+import ./account
+import ./records { Entry }
+import ./state { State }
+
+pub type Happening = records.Happening
+pub type Step = records.Step
+
+pub data ShownEntry { key id: Text, at: Moment, actor: Text, happening: Happening }
+
+export query of_statement(user: User, db: State, id: Text) -> List<ShownEntry> {
+  access.history_of(db, user, id).map(found => ShownEntry {
+    id: found.id,
+    at: found.row.at,
+    actor: account.name_of(db, found.row.actor_id),
+    happening: found.row.happening,
+  })
+}
+
+pub fn record(
+  edit db: State,
+  edit tx: Tx,
+  customer_id: Str,
+  statement_id: Str,
+  happening: Happening,
+) {
+  entry = Entry { at: tx.now, actor_id: tx.user_id, happening }
+  db.history.insert((statement_id, tx.new_id()), Private(customer_id, entry))
+}
