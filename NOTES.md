@@ -20,7 +20,7 @@ A *statement* is what a customer says. Its *terms* are the channels, the last da
 3. Separate permissions never combine. A quotation is judged by one statement alone, and an approval covers just the wording, channel and place that the customer saw. It never helps another quotation to pass.
 4. Nothing is submitted or approved once the permission has ended or been withdrawn.
 5. Nobody can put words in a customer's mouth, or change a statement's words or credit afterwards. Only the customer can change its terms.
-6. A withdrawal is final.
+6. A withdrawal is final. Only the customer can withdraw, except that disabling their account withdraws all of their statements, since they could no longer do so themselves.
 7. Nobody can change a quotation once it's submitted.
 8. Every use that has lost its permission is listed as one that must come down, until a marketer records that it's down.
 9. No statement, quotation or line of history is ever deleted, and history is never edited.

@@ -45,6 +45,7 @@ pub type Happening =
   | given(Terms)
   | terms_changed(Terms)
   | withdrawn
+  | account_disabled
   | quotation(id: Text, step: Step)
 
 pub type Step = passed | asked | approved | declined | revoked | canceled | taken_down

@@ -1,6 +1,7 @@
 // The tests behind `State.rules`. Each compares the State before a change with the State after it.
 import time { Date }
 import server/private_rows { Private }
+import server/saved_state { Tx }
 import ./roles { Role }
 import ./state { State }
 
@@ -25,8 +26,18 @@ pub fn terms_are_own(before: State, after: State, user_id: Str) -> Bool {
   after.statements.all_changes(before.statements, (_, old_row, new_row) => {
     was = inside(old_row) else return true
     now = inside(new_row) else return true
-    old_row?.owner == user_id or was.permission == now.permission
+    old_row?.owner == user_id or was.permission.terms == now.permission.terms
   })
+}
+
+pub fn withdrawals_are_own(before: State, after: State, tx: Tx) -> Bool {
+  after.statements.all_new_values(
+    before.statements,
+    row => (row.owner, inside(row)?.permission.is_withdrawn == true),
+    ((owner, is_withdrawn)) => not is_withdrawn
+      or owner == tx.user_id
+      or tx.members.get(owner)?.disabled == true,
+  )
 }
 
 pub fn withdrawals_are_final(before: State, after: State) -> Bool {

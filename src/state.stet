@@ -84,6 +84,12 @@ pub State is saved_state.Stored {
     kept_terms = tx.keeps_rule("only the customer can change their terms", are_own_terms)
     proved require kept_terms
 
+    are_own_withdrawals = rules.withdrawals_are_own(before, after, tx)
+    tx.guard_rule(
+      "only the customer can withdraw, unless their account is disabled",
+      are_own_withdrawals,
+    )
+
     kept_withdrawals =
       tx.keeps_rule("a withdrawal is final", rules.withdrawals_are_final(before, after))
     proved require kept_withdrawals

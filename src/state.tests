@@ -125,7 +125,12 @@ test "only the customer can change their terms" {
     "given",
     it => it.permission.terms.channels.push(:ads),
   )
-  expect not may_edit_statement("bo", "given", it => { it.permission.is_withdrawn = true })
+}
+
+test "only the customer can withdraw, unless their account is disabled" {
+  expect not may_edit_statement(each("bo", "admin"), "given", it => {
+    it.permission.is_withdrawn = true
+  })
 }
 
 test "a withdrawal is final" {

@@ -84,7 +84,7 @@ export mutation withdraw(user: User, edit db: State, edit tx: Tx, id: Text) {
   save(edit db, edit tx, found, Permission { ..saved, is_withdrawn: true }, :withdrawn)
 }
 
-fn save(
+pub fn save(
   edit db: State,
   edit tx: Tx,
   found: Visible<Statement>,

@@ -2,11 +2,13 @@ import calls { Seen }
 import tasks
 import server/scenarios { TestClient, kill, start, wait }
 import ../share/permission { march, sample_permission }
+import ./account { joined }
 import ./answers { say_yes }
 import ./main { play }
-import ./people { invited }
+import ./people { id_of, invited }
 import ./quotations { Proposal, ann_and_mia, quote, standing_of }
 import ./statements { give_sample, set_terms }
+import ./history
 
 fn to_take_down(marketer: TestClient) -> List<Text> {
   uses = marketer.send(Server.quotations.list())
@@ -28,6 +30,20 @@ test "a withdrawal lists just the uses that may be up, until they're taken down"
     expect to_take_down(mia) == [copy approved, copy passed]
     invited("max", :marketer).0.send(Server.takedowns.mark_taken_down(approved))
     expect to_take_down(mia) == [passed]
+  })
+}
+
+test "a marketer can't keep a quotation up by locking the customer out" with scenarios {
+  play(() => {
+    (_, mia, id) = ann_and_mia()
+    use = quote(mia, id, "It's slow.")
+    _ = quote(mia, give_sample(joined("bo")), "It's slow.")
+    for is_disabled in [true, false] {
+      mia.send(Server.people.set_disabled(id_of(mia, "ann"), is_disabled))
+      expect to_take_down(mia) == [copy use]
+    }
+
+    expect mia.send(Server.history.of_statement(id))[0].happening is :account_disabled
   })
 }
 
