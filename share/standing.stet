@@ -56,6 +56,11 @@ pub fn Use.standing(self, permission: Permission, today: Date) -> Standing {
   }
 }
 
+// Whether changing the permission from `before` to `after` makes this use have to come down.
+pub fn Use.is_brought_down(self, before: Permission, after: Permission, today: Date) -> Bool {
+  @standing(before, today) is :cleared(_) and @standing(after, today) is :must_come_down(_)
+}
+
 fn Use.standing_by_terms(self, permission: Permission, today: Date) -> Standing {
   last_day = permission.terms.last_day
   if today > last_day { return :must_come_down(:ended(last_day)) }

@@ -5,6 +5,7 @@ import server/backend { Tx, User }
 import ../share/permission { Terms }
 import ../share/standing { Use }
 import ./access
+import ./notices
 import ./quotations { advance }
 import ./records { Quotation, Statement }
 import ./state { State }
@@ -21,6 +22,7 @@ export mutation approve(user: User, edit db: State, edit tx: Tx, id: Text, seen:
   )
   approved = Use { ..found.row.use, consent: :approved(statement.permission.terms) }
   advance(edit db, edit tx, found, approved, :approved)
+  notices.tell(edit tx, found.row.marketer_id, :answer(id))
 }
 
 export mutation decline(user: User, edit db: State, edit tx: Tx, id: Text) {
@@ -28,6 +30,7 @@ export mutation decline(user: User, edit db: State, edit tx: Tx, id: Text) {
   statement = access.statement(db, user, found.row.statement_id).row
   check_is_waiting(found.row, statement, time.date(tx.now))
   advance(edit db, edit tx, found, Use { ..found.row.use, consent: :declined }, :declined)
+  notices.tell(edit tx, found.row.marketer_id, :answer(id))
 }
 
 export mutation revoke(user: User, edit db: State, edit tx: Tx, id: Text) {
@@ -38,6 +41,7 @@ export mutation revoke(user: User, edit db: State, edit tx: Tx, id: Text) {
 
   if found.row.use.is_closed { fail calls.invalid("This has already been taken down.") }
   advance(edit db, edit tx, found, Use { ..found.row.use, consent: :revoked }, :revoked)
+  notices.tell_staff_to_take_down(edit tx)
 }
 
 fn check_is_waiting(quotation: Quotation, statement: Statement, today: Date) {

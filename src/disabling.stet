@@ -33,7 +33,7 @@ fn withdraw_one(edit db: State, edit tx: Tx, user: User, id: Text) {
   found = access.statement(db, user, id)
   saved = found.row.permission
   if saved.is_withdrawn { return }
-  save(edit db, edit tx, found, Permission { ..saved, is_withdrawn: true }, :account_disabled)
+  save(user, edit db, edit tx, found, Permission { ..saved, is_withdrawn: true }, :account_disabled)
 }
 
 // ## What the proofs of `State.rules` need to know about that loop

@@ -13,12 +13,13 @@ import server/http
 import server/private_rows
 import server/saved_state
 import ./access
+import ./notices
 import ./people
 import ./routes
 import ./state { database }
 
 // Only these can look inside a customer's rows.
-claim never uses private_rows.read_as except [access.open, state.State.rules]
+claim never uses private_rows.read_as except [access.open, notices.add_jobs, state.State.rules]
 
 fn main() {
   system.private_file_modes()  // so that this machine's other users can't read what it saves

@@ -9,6 +9,7 @@ import ../share/sentences { tidy }
 import ../share/standing { Consent, Use }
 import ./access { Visible }
 import ./history
+import ./notices
 import ./records { Note, Place, Quotation, Step }
 import ./shown { ShownQuotation }
 import ./state { State }
@@ -70,6 +71,7 @@ export mutation submit(
   db.quotations.insert(id, Private(statement.customer_id, quotation))
   step: Step = if consent is :passed { :passed } else { :asked }
   history.record(edit db, edit tx, statement.customer_id, statement_id, :quotation(id, step))
+  if consent is :asked { notices.tell(edit tx, statement.customer_id, :request(id)) }
   id
 }
 

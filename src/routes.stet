@@ -5,6 +5,7 @@ import ./account
 import ./account_mail
 import ./answers
 import ./history
+import ./notices
 import ./people
 import ./quotations
 import ./reset
@@ -30,6 +31,7 @@ pub fn add(edit router: backend.Router) {
   statements.add_routes(edit router)
   takedowns.add_routes(edit router)
   backend.add_sign_out(edit router, database)
+  notices.add_jobs(edit router)
   router.background(() => account_mail.send_codes(database))
   router.background(() => account_mail.send_links(database))
 }

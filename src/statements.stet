@@ -7,6 +7,7 @@ import ../share/permission { Channel, Permission, Terms, Wording }
 import ../share/sentences { tidy }
 import ./access { Visible }
 import ./history
+import ./notices
 import ./records { Happening, Statement }
 import ./shown { ShownStatement }
 import ./state { State }
@@ -72,7 +73,7 @@ export mutation change_terms(
   if terms == saved.terms { return terms }
   if terms.last_day < time.date(tx.now) { fail day_has_passed() }
 
-  save(edit db, edit tx, found, Permission { ..saved, terms }, :terms_changed(terms))
+  save(user, edit db, edit tx, found, Permission { ..saved, terms }, :terms_changed(terms))
   terms
 }
 
@@ -81,16 +82,24 @@ export mutation withdraw(user: User, edit db: State, edit tx: Tx, id: Text) {
   found = access.own_statement(db, user, id)
   saved = found.row.permission
   if saved.is_withdrawn { return }
-  save(edit db, edit tx, found, Permission { ..saved, is_withdrawn: true }, :withdrawn)
+  save(user, edit db, edit tx, found, Permission { ..saved, is_withdrawn: true }, :withdrawn)
 }
 
+// Saves a change to a permission, and tells the staff if it brings any use down.
 pub fn save(
+  user: User,
   edit db: State,
   edit tx: Tx,
   found: Visible<Statement>,
   changed: Permission,
   happening: Happening,
 ) {
+  today = time.date(tx.now)
+  uses = access.quotations_of(db, user, found.id)
+  if uses.any(it => it.row.use.is_brought_down(found.row.permission, changed, today)) {
+    notices.tell_staff_to_take_down(edit tx)
+  }
+
   db.statements.put(found.id, Private(found.customer_id, Statement {
     ..found.row,
     permission: changed,

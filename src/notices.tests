@@ -1,0 +1,65 @@
+import server/scenarios { checkpoint, last_as_reply, wait }
+import ../share/permission { march }
+import ./answers { say_yes }
+import ./main { play }
+import ./quotations { ann_and_mia, quote }
+import ./statements { set_terms }
+import ./takedowns
+
+// Returns who is mailed because of `act`, with the path that each one's link leads to.
+fn mailed(act: fn()) -> List<Text> {
+  wait(1m)
+  since = checkpoint()
+  act()
+  wait(1m)
+  ["admin", "ann", "mia"].filter_map(name => {
+    mails = since.outgoing_calls("MAIL {name}@example.com")
+    if mails.is_empty() { return none }
+    expect mails.size == 1
+    some("{name} {(try last_as_reply(mails).body.cut_text("https://app.example").1).trim()}")
+  })
+}
+
+const to_the_team: List<Text> = ["admin /takedowns", "mia /takedowns"]
+
+test "a customer is told of a request, and the marketer of the answer" with scenarios {
+  play(() => {
+    (ann, mia, id) = ann_and_mia()
+    expect mailed(() => { _ = quote(mia, id, "It's slow.") }).is_empty()
+    var use = ""
+    told = mailed(() => { use = quote(mia, id, "Wow.") })
+    expect told == ["ann /uses/{use}"]
+    is_approved = each(true, false)
+    expect mailed(() => if is_approved {
+      say_yes(ann, use)
+    } else {
+      ann.send(Server.answers.decline(use))
+    }) == ["mia /uses/{use}"]
+  })
+}
+
+test "the team is told whenever a customer's change brings a use down" with scenarios {
+  play(() => {
+    (ann, mia, id) = ann_and_mia()
+    _ = (quote(mia, id, "It's slow."), quote(mia, id, "It's slow.", :email))
+    approved = quote(mia, id, "Wow.")
+    say_yes(ann, approved)
+    expect mailed(() => ann.send(Server.answers.revoke(approved))) == to_the_team
+    expect mailed(() => set_terms(ann, id, terms => terms.channels.push(:ads))).is_empty()
+    expect mailed(() => set_terms(ann, id, terms => { terms.channels = [:email] })) == to_the_team
+    expect mailed(() => ann.send(Server.statements.withdraw(id))) == to_the_team
+  })
+}
+
+test "the team is reminded each day from when a permission ends until its uses are down"
+    with scenarios {
+  play(() => {
+    (ann, mia, id) = ann_and_mia()
+    use = quote(mia, id, "It's slow.")
+    set_terms(ann, id, terms => { terms.last_day = march(2) })
+    expect mailed(() => wait(24h)).is_empty()
+    for _ in 0..2 { expect mailed(() => wait(24h)) == to_the_team }
+    mia.send(Server.takedowns.mark_taken_down(use))
+    expect mailed(() => wait(24h)).is_empty()
+  })
+}
