@@ -34,6 +34,7 @@ test "an admin invites a marketer, demotes them, and disables them" with scenari
     office.click("Make ann@example.com customer")
     expect ann.send(Server.people.list()) fails e and e.kind is :forbidden
     office.click("Disable ann@example.com")
+    office.click("Disable")
     expect ann.send(Server.people.list()) fails e and e.kind is :signed_out
   })
 }

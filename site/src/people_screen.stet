@@ -1,22 +1,23 @@
 // The staff's list of accounts. For anyone else the query is refused, and they get the error page.
+import avatar { Avatar }
+import widgets/dialog
 import ../../src/account
 import ../../src/people { Person }
 import ../../src/roles { Role }
-import ./layout { Field, Layout }
+import ./layout { Field, Shell }
 
-view PeopleScreen() at "/people" in Layout {
+view PeopleScreen() at "/people" in Shell {
   live everyone = await Server.people.list()
   live is_admin = await Server.account.is_admin()
 
   <title>"People"</title>
-  <nav><a href="/account">"Back"</a></nav>
   <h1>"People"</h1>
   <ul class="list">
     for person in @everyone { <PersonRow person={person} is_admin={@is_admin}/> }
   </ul>
   <h2>"Invite someone"</h2>
   <form
-    class="card"
+    class="card short-form"
     on.submit={
       await Server.people.invite(form)
       form.reset()
@@ -40,17 +41,33 @@ view PeopleScreen() at "/people" in Layout {
 }
 
 view PersonRow(person: Person, is_admin: Bool) {
+  fn set_disabled(is_disabled: Bool) {
+    detail = "They won't be able to sign in. Any statements that they've given will be withdrawn for good, and every use of those will have to come down."
+    if not is_disabled
+        or await dialog.confirm(
+          "Disable {person.name}?",
+          detail,
+          accept: "Disable",
+          is_destructive: true,
+        ) {
+      await Server.people.set_disabled(person.id, is_disabled)
+    }
+  }
+
   <li tabindex="-1">
+    <Avatar name={person.name}/>
     <div>
-      "{person.name} ({person.email})"
+      {person.name}
       <small>
-        {person.role.name}
+        "{person.email} · {person.role.name}"
         if person.is_invited { ", invited" }
+        if person.is_disabled { ", disabled" }
       </small>
     </div>
     if person.may_change {
       for role in Role.all.filter(it => is_admin and it != person.role) key role {
         <button
+          class="ghost small"
           aria-label="Make {person.email} {role.name}"
           on.click={await Server.people.set_role(person.id, role)}
         >
@@ -59,13 +76,15 @@ view PersonRow(person: Person, is_admin: Bool) {
       }
       verb = if person.is_disabled { "Enable" } else { "Disable" }
       <button
+        class="ghost small"
         aria-label="{verb} {person.email}"
-        on.click={await Server.people.set_disabled(person.id, not person.is_disabled)}
+        on.click={await set_disabled(not person.is_disabled)}
       >
         {verb}
       </button>
       if person.is_invited {
         <button
+          class="ghost small"
           aria-label="Delete {person.email}"
           on.click={await Server.people.withdraw(person.id)}
         >
