@@ -5,6 +5,7 @@
 :root {
   --font-size: 15px;
   --font-heading: "Iowan Old Style", Charter, "Bitstream Charter", Georgia, serif;
+  --must-stay: light-dark(#fdf0c2, #4a3e14);
 }
 
 h1 { font-size: 1.9rem; font-weight: 500 }
@@ -14,6 +15,23 @@ h2 { font-size: 1.3rem; font-weight: 500 }
 
 /* Whatever a customer said, or is quoted as saying. */
 .words { margin: 0; padding: 0; border: 0; font: 1.15rem/1.6 var(--font-heading); color: var(--foreground); overflow-wrap: anywhere }
+.writing { min-height: 7rem; font: 1.15rem/1.6 var(--font-heading) }
+.credit { color: var(--muted-foreground); overflow-wrap: anywhere }
+
+.cards { display: grid; grid-template-columns: repeat(auto-fill, minmax(min(26rem, 100%), 1fr)); gap: 1rem }
+
+.short-form { max-width: 30rem }
+.long-form { width: 100%; max-width: 48rem; margin-inline: auto }
+.long-form legend { font: 1.2rem var(--font-heading) }
+.long-form fieldset + fieldset { margin-top: 0.75rem }
+
+/* A checkbox or a radio button with a box round it. */
+.choices { display: grid; grid-template-columns: repeat(auto-fill, minmax(9.5rem, 1fr)); gap: 0.5rem }
+.choice { display: flex; align-items: center; gap: 0.5rem; width: 100%; padding: 0.55rem 0.7rem; border: 1px solid var(--border); border-radius: var(--radius); cursor: pointer }
+.choice input { flex: none; margin: 0 }
+.choice svg { flex: none; color: var(--muted-foreground) }
+.choice:has(:checked) { border-color: var(--primary); background: color-mix(in srgb, var(--primary) 6%, transparent) }
+.choice.must-stay:has(:checked) { border-color: transparent; background: var(--must-stay) }
 
 .sign-in { width: 100%; max-width: 24rem; margin-inline: auto }
 .signed-out { visibility: hidden }
@@ -22,4 +40,3 @@ h2 { font-size: 1.3rem; font-weight: 500 }
 .sign-in-again > .row { order: -1 }
 .sign-in-again::backdrop { background: var(--background) }
 fieldset[name=code] { display: contents }
-.short-form { max-width: 30rem }

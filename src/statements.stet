@@ -6,6 +6,7 @@ import server/private_rows { Private }
 import ../share/permission { Channel, Permission, Terms, Wording }
 import ../share/sentences { tidy }
 import ./access { Visible }
+import ./account
 import ./history
 import ./notices
 import ./records { Happening, Statement }
@@ -24,6 +25,17 @@ export query library(user: User, now: Now, db: State) -> List<ShownStatement> {
 
 export query one(user: User, now: Now, db: State, id: Text) -> ShownStatement {
   shown.statement(db, user, time.date(now), access.statement(db, user, id))
+}
+
+// What the form for a new statement starts with.
+pub data Suggestions { credit: Text, last_day: time.Date }
+
+export query suggestions(user: User, now: Now, db: State) -> Suggestions {
+  access.check_is_customer(user)
+  Suggestions {
+    credit: account.name_of(db, user.id),
+    last_day: time.date(now).plus_months(12) else panic("the calendar has a year left"),
+  }
 }
 
 // The page suggests where the sentences end, but the customer has the last word, so they arrive

@@ -2,9 +2,10 @@
 // import that file here.
 import calls { CallError }
 import site
-import ./layout { Brand, Layout }
 import ./account_screen
+import ./give_screen
 import ./home_screen
+import ./layout { Brand, Layout }
 import ./people_screen
 import ./reset_screens
 import ./welcome { Welcome }

@@ -1,13 +1,32 @@
 // The first screen.
+import icons { Icon }
+import ../../src/account
 import ../../src/statements
 import ./layout { Shell }
+import ./statement_parts { StatementCard }
 
 view Home() at "/" in Shell {
+  live is_staff = await Server.account.is_staff()
   live mine = await Server.statements.mine()
 
   <header>
-    <h1>"Your statements"</h1>
+    <hgroup>
+      <h1>"Your words"</h1>
+      <p>"You decide how they're used, and can change your mind at any time."</p>
+    </hgroup>
+    if not @is_staff {
+      <a class="button primary" href="/give"><Icon name={icons.plus}/>"Give a statement"</a>
+    }
   </header>
-  if @mine.is_empty() { <p class="empty">"You haven't given a statement yet."</p> }
-  for statement in @mine { <blockquote>{statement.permission.text()}</blockquote> }
+  <section>
+    <h2>"Your statements"</h2>
+    if @mine.is_empty() {
+      <p class="empty">
+        "You haven't given a statement yet, so there's nothing that we may quote."
+      </p>
+    }
+    <div class="cards">
+      for statement in @mine { <StatementCard statement={statement}>""</StatementCard> }
+    </div>
+  </section>
 }

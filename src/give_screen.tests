@@ -1,0 +1,70 @@
+import test_tabs { css }
+import server/scenarios { wait }
+import ../share/permission { Permission, Terms, march }
+import ./account { joined, signed_in }
+import ./main { play }
+import ./statements
+
+const words = "What are you happy to be quoted on?"
+
+test "a customer writes a statement, corrects its sentences and sets its terms"
+    with scenarios, test_tabs {
+  play(() => {
+    ann = joined("ann")
+    tab = ann.open_tab("/")
+    expect tab.has_text(css(".empty"), "You haven't given a statement yet")
+    tab.click("Give a statement")
+    tab.type(words, "I love it. I doubt Supt. Lee does.\nBuy it.")
+    expect tab.texts(css("li .words")) == ["I love it.", "I doubt Supt.", "Lee does.", "Buy it."]
+    tab.click("Join sentence 3 to the one above")
+    tab.type("How should we credit you?", "Ann, Fernway")
+    tab.click("Choose your terms")
+    tab.click("Back")
+    tab.click("Choose your terms")
+
+    expect tab.value("Last day") == "2028-03-01"
+    for choice in ["I doubt Supt. Lee does.", "Print", "Website"] { tab.click(choice) }
+    tab.type("Last day", "2027-03-20")
+    tab.click("Give permission")
+    expect ann.send(Server.statements.mine())[0].permission == Permission {
+      sentences: ["I love it.", "I doubt Supt. Lee does.", "Buy it."],
+      terms: Terms { required: [1], channels: [:website, :print], last_day: march(20) },
+    }
+
+    expect tab.texts(css(".statement mark")) == ["I doubt Supt. Lee does."]
+    expect tab.texts(css(".statement .credit")) == ["— Ann, Fernway"]
+    expect tab.texts(css(".statement .badge")) == ["Website", "Print"]
+    expect tab.texts(css(".statement .status")) == ["Through Mar 20, 2027"]
+
+    tab.visit("/give")
+    expect tab.value(words) == ""
+  })
+}
+
+test "mistakes are explained, and a lost reply doesn't save it twice" with scenarios, test_tabs {
+  play(() => {
+    ann = joined("ann")
+    tab = ann.open_tab("/give")
+    tab.type(words, "a".repeat(2_001))
+    tab.click("Choose your terms")
+    expect tab.is_visible("Write between 1 and 2,000 characters.")
+    tab.type(words, "I love it.")
+    tab.click("Choose your terms")
+    tab.type("Last day", "2027-02-28")
+    tab.click("Give permission")
+    expect tab.is_visible("That day has passed. Choose a later one.")
+
+    tab.type("Last day", "2027-03-01")
+    tab.set_network(:lost_reply(1))
+    tab.click("Give permission")
+    wait(45s)
+    expect ann.send(Server.statements.mine()).size == 1
+    expect tab.is_visible("Ask before every use")
+  })
+}
+
+test "the staff aren't offered the form" with scenarios, test_tabs {
+  play(() => {
+    expect signed_in("admin").open_tab("/give").is_visible("Only a customer can give a statement.")
+  })
+}
