@@ -16,6 +16,7 @@ pub data ShownStatement {
   permission: Permission,
   is_in_force: Bool,
   may_change: Bool,
+  may_quote: Bool,
 }
 
 pub fn statement(db: State, user: User, today: Date, found: Visible<Statement>) -> ShownStatement {
@@ -28,6 +29,7 @@ pub fn statement(db: State, user: User, today: Date, found: Visible<Statement>) 
     permission: given,
     is_in_force: given.is_in_force(today),
     may_change: found.is_about(user) and not given.is_withdrawn,
+    may_quote: access.is_staff(user) and given.is_in_force(today),
   }
 }
 

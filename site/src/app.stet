@@ -6,7 +6,9 @@ import ./account_screen
 import ./give_screen
 import ./home_screen
 import ./layout { Brand, Layout }
+import ./library_screen
 import ./people_screen
+import ./quote_screen
 import ./reset_screens
 import ./welcome { Welcome }
 

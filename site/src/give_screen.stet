@@ -44,6 +44,7 @@ view WordsStep(name: Str, on.done: Written) {
     on.done(Written { sentences: rejoin(split(words), @joined), credit })
   }
 
+  // allow(unchecked-edit): The name is only a suggestion for a new statement.
   <form class="card" on.submit={finish(form)}>
     <div>
       <label>
@@ -103,7 +104,7 @@ fn rejoin(sentences: [Text], joined: [Text]) -> List<Text> {
 }
 
 view TermsStep(written: Written, last_day: Date, on.back) {
-  var draft = Draft.of(Terms { required: [], channels: [], last_day })
+  var draft = Draft<Terms>.blank().preset((edit terms) => terms.last_day.set(last_day))
 
   <form
     class="card"

@@ -39,6 +39,9 @@ pub view Shell(children: view()) in Layout {
       <nav>
         if @is_staff {
           <a href="/" aria-current={current("")}><Icon name={icons.gauge}/>"Overview"</a>
+          <a href="/statements" aria-current={current("statements")}>
+            <Icon name={icons.book_open}/>"Statements"
+          </a>
           <a href="/people" aria-current={current("people")}><Icon name={icons.users}/>"People"</a>
         } else {
           <a href="/" aria-current={current("")}><Icon name={icons.book_open}/>"Your words"</a>

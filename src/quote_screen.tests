@@ -1,0 +1,82 @@
+import test_tabs { css }
+import server/scenarios { wait }
+import ../share/permission { Terms, march }
+import ./main { play }
+import ./quotations { ann_and_mia }
+import ./statements { give_sample, set_terms }
+
+test "the library finds statements by their words, channel and standing" with scenarios, test_tabs {
+  play(() => {
+    (ann, mia, _) = ann_and_mia()
+    terms = Terms { required: [], channels: [:print], last_day: march(2) }
+    _ = ann.send(Server.statements.give("In print", ["It's cheap."], terms))
+    _ = ann.send(Server.statements.give("Over", ["It's cheap."], Terms {
+      ..terms,
+      last_day: march(1),
+    }))
+
+    ann.send(Server.statements.withdraw(give_sample(ann, "Gone")))
+    wait(24h)
+
+    tab = mia.open_tab("/statements")
+    expect tab.texts(css(".credit")) == ["— In print", "— Ann, Fernway"]
+    tab.click("Show ended and withdrawn")
+    expect tab.texts(css(".status"))
+      == ["Withdrawn", "Ended Mar 1, 2027", "Through Mar 2, 2027", "Through Mar 10, 2027"]
+    expect tab.count(css("a", text: "Quote this")) == 2
+    tab.type("Search", "fernway SLOW")
+    expect tab.texts(css(".credit")) == ["— Ann, Fernway"]
+    tab.type("Channel", "Print")
+    expect tab.is_visible("No statement matches.")
+    tab.type("Search", "")
+    expect tab.texts(css(".credit")) == ["— Over", "— In print"]
+  })
+}
+
+test "a marketer sees what's dropped or changed, and what will happen" with scenarios, test_tabs {
+  play(() => {
+    (_, mia, _) = ann_and_mia()
+    tab = mia.open_tab("/statements")
+    tab.click("Quote Ann, Fernway")
+    expect tab.is_visible("This passes") and tab.is_visible("Nothing was dropped or changed.")
+
+    tab.click("Keep sentence 2")
+    expect tab.value("Quotation") == "I love it. Buy it."
+    expect tab.texts(css(".words del")) == ["It's slow."]
+    expect tab.texts(css(".concerns li")) == ["It lacks what must stay in: “It's slow.”"]
+
+    tab.type("Quotation", "I adore it. It's slow. Buy it.")
+    tab.type("Channel", "print")
+    expect tab.texts(css(".words del")) == ["love"] and tab.texts(css(".words ins")) == ["adore"]
+    expect tab.texts(css(".concerns li")) == [
+      "It isn't whole sentences, unchanged and in order.",
+      "Print isn't one of the agreed channels.",
+    ]
+    tab.type("Where will it appear?", "Spring flyer")
+    tab.type("Note to the customer (optional)", "May we?")
+    tab.click("Ask for approval")
+
+    saved = copy mia.send(Server.quotations.list())[0]
+    expect tab.address() == "/uses/{saved.id}" and saved.standing == :waiting
+    expect saved.wording == "I adore it. It's slow. Buy it." and saved.channel == :print
+    expect saved.place == "Spring flyer" and saved.note == "May we?"
+  })
+}
+
+test "a form that's open follows the customer's changes" with scenarios, test_tabs {
+  play(() => {
+    (ann, mia, id) = ann_and_mia()
+    tab = mia.open_tab("/statements/{id}/quote")
+    expect tab.is_visible("You can use it through Mar 10, 2027.")
+    tab.type("Where will it appear?", "Home page")
+    set_terms(ann, id, terms => terms.channels.clear())
+    wait(3s)
+    tab.click("Ask for approval")
+    expect mia.send(Server.quotations.list()).is_empty()
+    expect tab.has_text(css("body"), "has changed since")
+
+    ann.send(Server.statements.withdraw(id))
+    wait(3s)
+    expect tab.is_visible("You can't quote this statement.")
+  })
+}
