@@ -10,6 +10,7 @@ import ./library_screen
 import ./people_screen
 import ./quote_screen
 import ./reset_screens
+import ./use_screen
 import ./welcome { Welcome }
 
 // The page's settings, which an ordinary app leaves as they are.

@@ -1,13 +1,17 @@
 // The first screen.
 import icons { Icon }
 import ../../src/account
+import ../../src/quotations
 import ../../src/statements
 import ./layout { Shell }
 import ./statement_parts { StatementCard }
+import ./use_parts { UseCard }
 
 view Home() at "/" in Shell {
   live is_staff = await Server.account.is_staff()
   live mine = await Server.statements.mine()
+  live uses = await Server.quotations.list()
+  live requests = @uses.filter(use => use.may_answer).reversed()
 
   <header>
     <hgroup>
@@ -18,6 +22,12 @@ view Home() at "/" in Shell {
       <a class="button primary" href="/give"><Icon name={icons.plus}/>"Give a statement"</a>
     }
   </header>
+  if not @requests.is_empty() {
+    <section>
+      <h2>"Waiting for your answer"</h2>
+      for use in @requests { <UseCard use={use}/> }
+    </section>
+  }
   <section>
     <h2>"Your statements"</h2>
     if @mine.is_empty() {

@@ -1,0 +1,59 @@
+// One use of a statement.
+import icons { Icon }
+import widgets/dialog
+import widgets/toasts
+import ../../src/answers
+import ../../src/quotations
+import ../../src/shown { ShownQuotation }
+import ../../src/takedowns
+import ./layout { Shell }
+import ./standing_words { explanation, label, tone }
+import ./use_parts { TakeDownButton, UseCard }
+
+view UseScreen(id: Text) at "/uses/{id}" in Shell {
+  live use = await Server.quotations.one(id)
+
+  <title>"A quotation of {@use.statement.customer}"</title>
+  <header>
+    <h1>"A quotation of {@use.statement.customer}"</h1>
+    <Actions use={@use}/>
+  </header>
+  <p class="alert {tone(@use.standing)}" role="status">
+    <span><strong>"{label(@use.standing)}. "</strong>{explanation(@use)}</span>
+  </p>
+  <UseCard use={@use}/>
+}
+
+view Actions(use: ShownQuotation) {
+  fn copy_text() {
+    is_copied = await Clipboard.write("“{use.wording}” — {use.statement.credit}")
+    toasts.show(if is_copied { "Copied." } else { "Your browser wouldn't copy it." })
+  }
+
+  fn revoke() {
+    detail: Text = "The quotation will have to come down from “{use.place}”."
+    if await dialog.confirm(
+      "Take back your approval?",
+      detail,
+      accept: "Take it back",
+      is_destructive: true,
+    ) {
+      await Server.answers.revoke(use.id)
+    }
+  }
+
+  if use.may_cancel {
+    <button on.click={await Server.takedowns.cancel_request(use.id)}>"Cancel request"</button>
+  }
+  if use.may_revoke {
+    <button on.click={await revoke()}>"Take back approval"</button>
+  }
+  if use.may_take_down {
+    <TakeDownButton use={use}/>
+    if use.standing is :cleared(_) {
+      <button class="primary" on.click={await copy_text()}>
+        <Icon name={icons.clipboard}/>"Copy with credit"
+      </button>
+    }
+  }
+}

@@ -1,0 +1,67 @@
+import test_tabs { BrowserTab, css }
+import server/scenarios { wait }
+import ./account { joined }
+import ./main { play }
+import ./quotations { ann_and_mia, quote }
+
+fn verdict(tab: BrowserTab) -> Text {
+  wait(3s)
+  tab.texts(css("main .alert")).join("")
+}
+
+fn buttons(tab: BrowserTab) -> List<Text> { tab.texts(css("main button")) }
+
+test "a request is approved, used, taken back and taken down" with scenarios, test_tabs {
+  play(() => {
+    (ann, mia, id) = ann_and_mia()
+    address = "/uses/{quote(mia, id, "I love it. Buy it.", :ads, "Banner")}"
+    (customer, marketer) = (ann.open_tab("/"), mia.open_tab(address))
+    expect verdict(marketer) == "Waiting. It can't be used unless ann approves it."
+    expect buttons(marketer) == ["Cancel request"]
+
+    expect customer.texts(css(".use .quotation")) == ["“I love it. Buy it.”"]
+    expect customer.texts(css(".use .words del")) == ["It's slow."]
+    expect customer.texts(css(".use .badge")) == ["Paid ads"]
+      and customer.count(css(".concerns li")) == 2
+    expect customer.is_visible("A yes covers only these words in this place, through Mar 10, 2027.")
+    customer.click("Approve Banner")
+    expect customer.count(css(".use")) == 0
+    expect verdict(marketer) == "Cleared. ann approved this one use, through Mar 10, 2027."
+    marketer.click("Copy with credit")
+    expect marketer.copied() == "“I love it. Buy it.” — Ann, Fernway"
+
+    customer.visit(address)
+    expect buttons(customer) == ["Take back approval"]
+    customer.click("Take back approval")
+    customer.click("Take it back")
+    expect verdict(marketer) == "Must come down. The approval was taken back."
+    expect buttons(marketer) == ["Mark as taken down"]
+    marketer.click("Mark Banner as taken down")
+    marketer.click("Yes, it's down")
+    expect verdict(customer) == "Taken down. It's no longer in use."
+    expect joined("bo").open_tab(address).is_visible("There's no such quotation.")
+  })
+}
+
+test "a request that's declined can't be copied" with scenarios, test_tabs {
+  play(() => {
+    (ann, mia, id) = ann_and_mia()
+    marketer = mia.open_tab("/uses/{quote(mia, id, "Wow.")}")
+    ann.open_tab("/").click("Decline Home page")
+    expect verdict(marketer) == "Declined. ann said no, so it can't be used."
+    expect buttons(marketer).is_empty()
+  })
+}
+
+test "a customer whose yes is overtaken by a cancellation is told" with scenarios, test_tabs {
+  play(() => {
+    (ann, mia, id) = ann_and_mia()
+    address = "/uses/{quote(mia, id, "Wow.")}"
+    (customer, marketer) = (ann.open_tab(address), mia.open_tab(address))
+    customer.set_network(:late_request(2s))
+    customer.click("Approve Home page")
+    marketer.click("Cancel request")
+    expect verdict(marketer) == "Canceled. The request was canceled before ann answered."
+    expect customer.is_visible("This request has been canceled.")
+  })
+}
