@@ -9,7 +9,7 @@
 }
 
 h1 { font-size: 1.9rem; font-weight: 500 }
-h2 { font-size: 1.3rem; font-weight: 500 }
+h2 { font: 500 1.35rem/1.3 var(--font-heading) }
 
 .brand { display: flex; align-items: center; gap: 0.5rem; font: 600 1.25rem var(--font-heading); color: var(--primary-text); text-decoration: none }
 
@@ -22,6 +22,7 @@ h2 { font-size: 1.3rem; font-weight: 500 }
 
 .short-form { max-width: 30rem }
 .long-form { width: 100%; max-width: 48rem; margin-inline: auto }
+.long-form legend + p { margin-top: -0.35rem; max-width: none }
 .long-form legend { font: 1.2rem var(--font-heading) }
 .long-form fieldset + fieldset { margin-top: 0.75rem }
 

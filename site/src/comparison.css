@@ -1,4 +1,11 @@
 .comparison { --gap: 0.5rem }
+
+/* A statement is one paragraph, so the part's count of changed paragraphs says nothing. */
+.comparison :global(.words > :first-child:not(:last-child)) { display: none }
+
+/* The customer has to be able to read what was dropped. */
+.comparison :global(del) { text-decoration-thickness: 1px }
+
 .legend { font-size: 0.85rem; --gap: 0.75rem }
 del { color: var(--destructive) }
 ins { color: var(--success) }

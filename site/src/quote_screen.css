@@ -1,4 +1,4 @@
-form { display: grid; grid-template-columns: repeat(auto-fit, minmax(min(24rem, 100%), 1fr)); gap: 2rem; align-items: start }
+form { display: grid; grid-template-columns: repeat(auto-fit, minmax(min(24rem, 100%), 1fr)); gap: 2rem; align-items: start; max-width: none }
 .preview { position: sticky; top: 5rem }
 .choice .words { font-size: 1.05rem; line-height: 1.4 }
 .choice .badge { flex: none; margin-inline-start: auto }

@@ -37,7 +37,6 @@ view QuoteForm(statement: ShownStatement) {
   live decision = calls.deciding_on(@given.terms)
 
   <form
-    class="columns"
     on.submit={
       id = await Server.quotations.submit(statement.id, @decision.seen, form)
       router.push("/uses/{id}")

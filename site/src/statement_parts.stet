@@ -21,7 +21,7 @@ pub view Words(permission: Permission) {
 pub view StatementCard(statement: ShownStatement, children: view()) {
   live terms = statement.permission.terms
 
-  <article class="card stack statement">
+  <div class="card stack statement">
     <Words permission={statement.permission}/>
     <p class="credit">"— {statement.credit}"</p>
     <p class="row channels">
@@ -32,7 +32,7 @@ pub view StatementCard(statement: ShownStatement, children: view()) {
       <PermissionStatus statement={statement}/>
       <div class="row end">children()</div>
     </footer>
-  </article>
+  </div>
 }
 
 view PermissionStatus(statement: ShownStatement) {

@@ -20,7 +20,7 @@ pub view StandingBadge(standing: Standing) {
 pub view UseCard(use: ShownQuotation) {
   live given = use.statement.permission
 
-  <article class="card stack use">
+  <div class="card stack use">
     <header class="row">
       <h3>{use.place}</h3>
       <ChannelBadge channel={use.channel}/>
@@ -44,7 +44,7 @@ pub view UseCard(use: ShownQuotation) {
       <Concerns permission={@given} wording={use.wording} channel={use.channel}/>
     }
     if use.may_answer { <Answer use={use}/> }
-  </article>
+  </div>
 }
 
 view Answer(use: ShownQuotation) {

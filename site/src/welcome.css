@@ -13,3 +13,4 @@
 .pitch > .muted { font-size: 1.1rem }
 .headline { font: 2.75rem/1.1 var(--font-heading); letter-spacing: -0.02em }
 figcaption { flex-wrap: nowrap }
+del { background: var(--must-stay); text-decoration-color: var(--destructive) }
