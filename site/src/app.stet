@@ -10,6 +10,7 @@ import ./library_screen
 import ./people_screen
 import ./quote_screen
 import ./reset_screens
+import ./statement_screen
 import ./use_screen
 import ./welcome { Welcome }
 

@@ -5,13 +5,14 @@ import ../../src/quotations
 import ../../src/statements
 import ./layout { Shell }
 import ./statement_parts { StatementCard }
-import ./use_parts { UseCard }
+import ./use_parts { StandingBadge, UseCard, UseRow }
 
 view Home() at "/" in Shell {
   live is_staff = await Server.account.is_staff()
   live mine = await Server.statements.mine()
   live uses = await Server.quotations.list()
   live requests = @uses.filter(use => use.may_answer).reversed()
+  live up = @uses.filter(use => use.standing is :cleared(_) | :must_come_down(_))
 
   <header>
     <hgroup>
@@ -36,7 +37,21 @@ view Home() at "/" in Shell {
       </p>
     }
     <div class="cards">
-      for statement in @mine { <StatementCard statement={statement}>""</StatementCard> }
+      for statement in @mine {
+        <StatementCard statement={statement}>
+          <a class="button small" href="/statements/{statement.id}">"Manage"</a>
+        </StatementCard>
+      }
     </div>
   </section>
+  if not @up.is_empty() {
+    <section>
+      <h2>"Where you're quoted"</h2>
+      <ul class="list">
+        for use in @up {
+          <UseRow use={use}><StandingBadge standing={use.standing}/></UseRow>
+        }
+      </ul>
+    </section>
+  }
 }

@@ -44,6 +44,7 @@ view Library(
   <div class="cards">
     for statement in @found {
       <StatementCard statement={statement}>
+        <a class="button ghost small" href="/statements/{statement.id}">"Uses and history"</a>
         if statement.may_quote {
           <a
             class="button small"

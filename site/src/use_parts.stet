@@ -9,11 +9,24 @@ import ../../src/answers
 import ../../src/shown { ShownQuotation }
 import ../../src/takedowns
 import ./comparison { Comparison, Concerns }
-import ./standing_words { label, tone }
+import ./standing_words { explanation, label, tone }
 import ./statement_parts { ChannelBadge }
 
 pub view StandingBadge(standing: Standing) {
   <span class="badge standing {tone(standing)}">{label(standing)}</span>
+}
+
+pub view UseRow(use: ShownQuotation, children: view()) {
+  <li class="use-row">
+    <div>
+      <p class="row">
+        <a href="/uses/{use.id}">{use.place}</a><ChannelBadge channel={use.channel}/>
+      </p>
+      <p class="words">"“{use.wording}”"</p>
+      <small>"{use.statement.credit} · " <span class="why">{explanation(use)}</span></small>
+    </div>
+    children()
+  </li>
 }
 
 // A quotation beside what it changes, with all that the customer needs in order to answer.

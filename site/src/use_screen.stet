@@ -3,15 +3,21 @@ import icons { Icon }
 import widgets/dialog
 import widgets/toasts
 import ../../src/answers
+import ../../src/history
 import ../../src/quotations
 import ../../src/shown { ShownQuotation }
 import ../../src/takedowns
+import ./history_list { HistoryList }
 import ./layout { Shell }
 import ./standing_words { explanation, label, tone }
+import ./statement_parts { StatementCard }
 import ./use_parts { TakeDownButton, UseCard }
 
 view UseScreen(id: Text) at "/uses/{id}" in Shell {
   live use = await Server.quotations.one(id)
+  live entries = Server.history.of_statement(@use.statement.id)
+  live steps =
+    (@entries else []).filter(entry => entry.happening is :quotation(use_id, _) and use_id == id)
 
   <title>"A quotation of {@use.statement.customer}"</title>
   <header>
@@ -22,6 +28,18 @@ view UseScreen(id: Text) at "/uses/{id}" in Shell {
     <span><strong>"{label(@use.standing)}. "</strong>{explanation(@use)}</span>
   </p>
   <UseCard use={@use}/>
+  <div class="columns">
+    <section class="wide">
+      <h2>"The statement"</h2>
+      <StatementCard statement={@use.statement}>
+        <a class="button small" href="/statements/{@use.statement.id}">"All its uses"</a>
+      </StatementCard>
+    </section>
+    <section>
+      <h2>"History"</h2>
+      <HistoryList entries={@steps} uses={[@use]}/>
+    </section>
+  </div>
 }
 
 view Actions(use: ShownQuotation) {
