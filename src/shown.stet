@@ -2,7 +2,7 @@
 import time { Date }
 import server/backend { User }
 import ../share/permission { Channel, Permission }
-import ../share/standing { Standing }
+import ../share/standing { Consent, Standing }
 import ./access { Visible }
 import ./account
 import ./records { Quotation, Statement }
@@ -43,7 +43,7 @@ pub data ShownQuotation {
   marketer: Text,
   submitted_at: Moment,
   standing: Standing,
-  is_automatic: Bool,
+  consent: Consent,
   may_answer: Bool,
   may_revoke: Bool,
   may_cancel: Bool,
@@ -65,7 +65,7 @@ pub fn quotation(db: State, user: User, today: Date, found: Visible<Quotation>) 
     marketer: account.name_of(db, saved.marketer_id),
     submitted_at: saved.submitted_at,
     standing,
-    is_automatic: use.consent is :passed,
+    consent: use.consent,
     may_answer: found.is_about(user) and standing is :waiting,
     may_revoke: found.is_about(user) and use.consent is :approved(_) and not use.is_closed,
     may_cancel: may_close and use.consent is :asked,

@@ -1,9 +1,10 @@
 import test_tabs { css }
-import server/scenarios
+import server/scenarios { wait }
 import ./answers { say_yes }
 import ./main { play }
 import ./quotations { ann_and_mia, quote }
-import ./statements { give_sample }
+import ./statements { give_sample, set_terms }
+import ./takedowns
 
 test "a customer sees where they're quoted, and withdraws" with scenarios, test_tabs {
   play(() => {
@@ -47,5 +48,52 @@ test "a marketer can quote a statement, but not change it" with scenarios, test_
     tab = mia.open_tab("/statements/{id}")
     expect tab.texts(css("main button, main .button")) == ["Quote this"]
     expect tab.is_visible("This hasn't been quoted.") and tab.is_visible("Given by ann@example.com")
+  })
+}
+
+test "a customer sees what new terms will bring down before they save them"
+    with scenarios, test_tabs {
+  play(() => {
+    (ann, mia, id) = ann_and_mia()
+    _ = quote(mia, id, "It's slow.")
+    _ = quote(mia, id, "It's slow. Buy it.", :website, "Shop")
+    _ = quote(mia, id, "It's slow. Buy it.", :email, "Newsletter")
+    mia.send(Server.takedowns.mark_taken_down(quote(mia, id, "It's slow.", :email, "Old mail")))
+
+    tab = ann.open_tab("/")
+    for step in ["Manage", "Change terms", "Email"] { tab.click(step) }
+    expect tab.is_visible("Your words will have to come down from “Newsletter”.")
+    tab.click("Buy it.")
+    expect tab.is_visible("Your words will have to come down from “Newsletter” and “Home page”.")
+    tab.click("Save terms")
+    expect tab.texts(css(".why")) == [
+      "It's no longer in use.",
+      "Email is no longer an agreed channel.",
+      "It fits the terms, and can be used through Mar 10, 2027.",
+      "It lacks a sentence that now must stay in.",
+    ]
+    expect tab.texts(css(".history .terms")) == [
+      "Website, through Mar 10, 2027. Sentences 2 and 3 must stay.",
+      "Website and Email, through Mar 10, 2027. Sentence 2 must stay.",
+    ]
+  })
+}
+
+test "an old form doesn't bring back a channel that was removed on another device"
+    with scenarios, test_tabs {
+  play(() => {
+    (ann, _, id) = ann_and_mia()
+    tab = ann.open_tab("/statements/{id}/terms")
+    tab.type("Last day", "2027-03-20")
+    tab.set_network(:late_request(2s))
+    tab.click("Save terms")
+    set_terms(ann, id, terms => { terms.channels = [:email] })
+    wait(5s)
+    expect ann.send(Server.statements.one(id)).permission.terms.channels == [:email]
+
+    tab.set_network(:ok)
+    tab.click("Save terms")
+    expect tab.texts(css(".history .terms"))[0]
+      == "Email, through Mar 20, 2027. Sentence 2 must stay."
   })
 }

@@ -27,6 +27,9 @@ export query one(user: User, now: Now, db: State, id: Text) -> ShownStatement {
   shown.statement(db, user, time.date(now), access.statement(db, user, id))
 }
 
+// The day by which permissions are judged, which may not be the browser's.
+export query today(now: Now) -> time.Date { time.date(now) }
+
 // What the form for a new statement starts with.
 pub data Suggestions { credit: Text, last_day: time.Date }
 

@@ -24,7 +24,7 @@ pub fn explanation(use: ShownQuotation) -> Text {
   customer = use.statement.customer
   match use.standing {
     :waiting => "It can't be used unless {customer} approves it."
-    :cleared(last_day) if use.is_automatic =>
+    :cleared(last_day) if use.consent is :passed =>
       "It fits the terms, and can be used through {locale.date(last_day)}."
     :cleared(last_day) => "{customer} approved this one use, through {locale.date(last_day)}."
     :must_come_down(reason) => why_down(use, reason)

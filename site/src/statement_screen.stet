@@ -39,6 +39,9 @@ view StatementScreen(id: Text) at "/statements/{id}" in Shell {
     </hgroup>
     if @statement.may_change {
       <button on.click={await withdraw()}>"Withdraw permission"</button>
+      <a class="button primary" href="/statements/{id}/terms">
+        if @statement.is_in_force { "Change terms" } else { "Renew" }
+      </a>
     }
     if @statement.may_quote {
       <a class="button primary" href="/statements/{id}/quote">"Quote this"</a>
