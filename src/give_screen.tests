@@ -12,7 +12,7 @@ test "a customer writes a statement, corrects its sentences and sets its terms"
   play(() => {
     ann = joined("ann")
     tab = ann.open_tab("/")
-    expect tab.has_text(css(".empty"), "You haven't given a statement yet")
+    expect tab.has_text(css("main"), "You haven't given a statement yet")
     tab.click("Give a statement")
     tab.type(words, "I love it. I doubt Supt. Lee does.\nBuy it.")
     expect tab.texts(css("li .words")) == ["I love it.", "I doubt Supt.", "Lee does.", "Buy it."]

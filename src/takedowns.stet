@@ -1,11 +1,17 @@
-// Closing a use, by taking it down or by canceling the request for it. Any marketer may close any
-// use, so that none is stranded when its own marketer is away.
+// Listing the uses that must come down, and closing a use. Any marketer may close any use, so that
+// none is stranded when its own marketer is away.
 import calls
-import server/backend { Tx, User }
+import server/backend { Now, Tx, User }
 import ../share/standing { Use }
 import ./access
 import ./quotations { advance }
+import ./shown { ShownQuotation }
 import ./state { State }
+
+export query due(user: User, now: Now, db: State) -> List<ShownQuotation> {
+  access.check_is_staff(user)
+  quotations.list(user, now, db).filter(use => use.standing is :must_come_down(_))
+}
 
 export mutation mark_taken_down(user: User, edit db: State, edit tx: Tx, id: Text) {
   found = access.quotation_to_close(db, user, id)

@@ -11,8 +11,7 @@ import ./statements { give_sample, set_terms }
 import ./history
 
 fn to_take_down(marketer: TestClient) -> List<Text> {
-  uses = marketer.send(Server.quotations.list())
-  uses.filter(it => it.standing is :must_come_down(_)).map(it => it.id)
+  marketer.send(Server.takedowns.due()).map(it => it.id)
 }
 
 test "a withdrawal lists just the uses that may be up, until they're taken down" with scenarios {

@@ -11,6 +11,7 @@ import ./people_screen
 import ./quote_screen
 import ./reset_screens
 import ./statement_screen
+import ./takedowns_screen
 import ./terms_screen
 import ./use_screen
 import ./welcome { Welcome }

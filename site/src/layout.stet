@@ -5,6 +5,7 @@ import router
 import widgets/dialog
 import widgets/toasts
 import ../../src/account
+import ../../src/takedowns
 import ./sign_in { SignInAgain }
 
 // Goes around every screen.
@@ -38,11 +39,7 @@ pub view Shell(children: view()) in Layout {
       <Brand/>
       <nav>
         if @is_staff {
-          <a href="/" aria-current={current("")}><Icon name={icons.gauge}/>"Overview"</a>
-          <a href="/statements" aria-current={current("statements")}>
-            <Icon name={icons.book_open}/>"Statements"
-          </a>
-          <a href="/people" aria-current={current("people")}><Icon name={icons.users}/>"People"</a>
+          <StaffLinks/>
         } else {
           <a href="/" aria-current={current("")}><Icon name={icons.book_open}/>"Your words"</a>
         }
@@ -57,6 +54,21 @@ pub view Shell(children: view()) in Layout {
     </header>
     <main class="flow">children()</main>
   </div>
+}
+
+view StaffLinks() {
+  live due = Server.takedowns.due()
+
+  <a href="/" aria-current={current("")}><Icon name={icons.gauge}/>"Overview"</a>
+  <a href="/statements" aria-current={current("statements")}>
+    <Icon name={icons.book_open}/>"Statements"
+  </a>
+  <a href="/takedowns" aria-current={current("takedowns")}>
+    <Icon name={icons.list_checks}/>
+    "Takedowns"
+    if @due is some(due) and not due.is_empty() { <span class="badge danger">{due.size}</span> }
+  </a>
+  <a href="/people" aria-current={current("people")}><Icon name={icons.users}/>"People"</a>
 }
 
 fn current(section: Str) -> Literal? {

@@ -92,7 +92,7 @@ view Answer(use: ShownQuotation) {
   </footer>
 }
 
-pub view TakeDownButton(use: ShownQuotation, ...button) {
+pub view TakeDownButton(use: ShownQuotation) {
   <button
     aria-label="Mark {use.place} as taken down"
     on.click={
@@ -101,7 +101,6 @@ pub view TakeDownButton(use: ShownQuotation, ...button) {
         await Server.takedowns.mark_taken_down(use.id)
       }
     }
-    ...
   >
     <Icon name={icons.check}/>"Mark as taken down"
   </button>

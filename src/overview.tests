@@ -1,0 +1,62 @@
+import test_tabs { css }
+import server/scenarios { wait }
+import ./account { joined, signed_in }
+import ./main { play }
+import ./people { id_of }
+import ./sample_book { sample_book }
+import ./statements { give_sample }
+
+test "the overview counts and lists what needs attention, and follows the date"
+    with scenarios, test_tabs {
+  set_time_limit(2m)
+  play(() => {
+    mia = sample_book().mia
+    tab = mia.open_tab("/")
+    expect tab.texts(css(".stats dd")) == ["2", "1", "3", "1"]
+    expect tab.texts(css("#due a")) == ["Enterprise deck, slide 4", "Pricing page"]
+    expect tab.texts(css("#waiting a")) == ["Spring launch post"]
+    expect tab.texts(css("#ending a")) == ["Small business brochure"]
+    expect tab.is_visible("16 days left")
+
+    // A page that's open at midnight notices by itself.
+    tab.close()
+    wait(24h * 16 + 14h + 55m)
+    late = mia.open_tab("/")
+    expect late.is_visible("Last day")
+    wait(6m)
+    expect late.texts(css(".stats dd")) == ["3", "1", "2", "0"]
+  })
+}
+
+test "the team works through the takedowns together" with scenarios, test_tabs {
+  play(() => {
+    book = sample_book()
+    (mias, admins) = (book.mia.open_tab("/takedowns"), signed_in("admin").open_tab("/takedowns"))
+    expect mias.texts(css("main h2")) == ["Website", "Sales decks"]
+    expect mias.texts(css(".why"))
+      == ["The permission ended on Mar 2, 2027.", "The permission was withdrawn."]
+    expect mias.texts(css("nav .badge")) == ["2"]
+
+    mias.click("Mark Pricing page as taken down")
+    mias.click("Not yet")
+    admins.click("Mark Enterprise deck, slide 4 as taken down")
+    admins.click("Yes, it's down")
+    wait(4s)
+    expect mias.texts(css(".use-row a")) == ["Pricing page"]
+    mias.click("Mark Pricing page as taken down")
+    mias.click("Yes, it's down")
+    expect mias.is_visible("Nothing has to come down.") and mias.count(css("nav .badge")) == 0
+    expect book.maya.open_tab("/takedowns").is_visible("That's only for the marketing team.")
+  })
+}
+
+test "a customer who becomes a marketer can still withdraw" with scenarios, test_tabs {
+  play(() => {
+    (_, admin) = (give_sample(joined("ann")), signed_in("admin"))
+    admin.send(Server.people.set_role(id_of(admin, "ann"), :marketer))
+    tab = signed_in("ann").open_tab("/")
+    expect tab.texts(css(".stats dd")) == ["0", "0", "0", "0"]
+    for step in ["Manage", "Withdraw permission", "Withdraw"] { tab.click(step) }
+    expect tab.texts(css(".statement .status")) == ["Withdrawn"]
+  })
+}
