@@ -14,6 +14,7 @@ import ./statement_screen
 import ./takedowns_screen
 import ./terms_screen
 import ./use_screen
+import ./uses_screen
 import ./welcome { Welcome }
 
 // The page's settings, which an ordinary app leaves as they are.

@@ -63,6 +63,7 @@ view StaffLinks() {
   <a href="/statements" aria-current={current("statements")}>
     <Icon name={icons.book_open}/>"Statements"
   </a>
+  <a href="/uses" aria-current={current("uses")}><Icon name={icons.text_quote}/>"Uses"</a>
   <a href="/takedowns" aria-current={current("takedowns")}>
     <Icon name={icons.list_checks}/>
     "Takedowns"
