@@ -63,16 +63,3 @@ pub fn Permission.concerns(self, wording: Str, channel: Channel) -> List<Concern
 pub fn Permission.is_kept_in(self, position: Int, wording: Str) -> Bool {
   @sentences.get(position) is some(sentence) and wording.contains(sentence)
 }
-
-// The positions of the sentences that are in the wording, in any order. This is only for showing.
-pub fn Permission.sentences_in(self, wording: Str) -> List<Int> {
-  var found = List<Int>(), rest = Text(wording)
-  for i, sentence in @sentences {
-    // Each is taken out once it's found, in case the statement says the same thing twice.
-    (before, some(after)) = rest.cut_text(sentence) else continue
-    found.push(i)
-    rest = "{before}\n{after}"
-  }
-
-  found
-}

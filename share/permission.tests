@@ -27,9 +27,3 @@ test "each reason to ask the customer is named" {
   expect given.concerns("It's slow. I love it.", :website) == [:reworded]
   expect given.concerns("I love it!", :ads) == [:reworded, :drops_required, :new_channel]
 }
-
-test "a sentence that's said twice is found only as often as it's quoted" {
-  given = Permission { ..sample_permission(), sentences: ["Wow.", "It's slow.", "Wow."] }
-  expect given.sentences_in("It's slow. Wow.") == [0, 1]
-  expect given.sentences_in("Wow. Wow.") == [0, 2]
-}

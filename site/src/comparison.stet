@@ -3,22 +3,24 @@ import icons { Icon }
 import extra/diff_view
 import extra/prose_diff
 import ../../share/permission { Channel, Permission }
+import ./changes
 
 pub view Comparison(permission: Permission, wording: Str) {
+  live pieces = changes.between(permission.sentences, wording)
+  live row = prose_diff.Row {
+    change: :edited,
+    kind: :paragraph,
+    pieces: @pieces,
+    old_index: 0,
+    new_index: 0,
+  }
+
   <div class="stack comparison">
-    <diff_view.Prose
-      class="words"
-      before={prose_diff.from_text(permission.text())}
-      after={prose_diff.from_text(wording)}
-      whole_text={true}
-    />
+    <diff_view.ProseRows class="words" rows={[@row]} whole_text={true}/>
     <p class="row muted legend">
-      if wording == permission.text() {
-        "Nothing was dropped or changed."
-      } else {
-        <del>"Dropped"</del>
-        <ins>"Added"</ins>
-      }
+      if @pieces.all(piece => piece.change is :same) { "Nothing was dropped or changed." }
+      if @pieces.any(piece => piece.change is :removed) { <del>"Dropped"</del> }
+      if @pieces.any(piece => piece.change is :added) { <ins>"Added"</ins> }
     </p>
   </div>
 }

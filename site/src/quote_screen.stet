@@ -8,6 +8,7 @@ import ../../share/sentences { tidy }
 import ../../src/quotations
 import ../../src/shown { ShownStatement }
 import ../../src/statements
+import ./changes
 import ./comparison { Comparison, Concerns }
 import ./layout { Field, Shell }
 import ./statement_parts { StatementCard }
@@ -90,7 +91,7 @@ view QuoteForm(statement: ShownStatement) {
 
 // Ticking a sentence rebuilds the quotation from whole sentences.
 view SentencePicker(permission: Permission, edit typed: Text) {
-  live kept = permission.sentences_in(tidy(@typed))
+  live kept = changes.kept(permission.sentences, tidy(@typed))
 
   fn keep(position: Int, is_kept: Bool) {
     var chosen = List<Text>()
