@@ -18,6 +18,9 @@ h2 { font: 500 1.35rem/1.3 var(--font-heading) }
 .writing { min-height: 7rem; font: 1.15rem/1.6 var(--font-heading) }
 .credit { color: var(--muted-foreground); overflow-wrap: anywhere }
 
+.alert { max-width: none }
+.list small { white-space: normal; overflow: visible }
+.list p { overflow-wrap: anywhere }
 .cards { display: grid; grid-template-columns: repeat(auto-fill, minmax(min(26rem, 100%), 1fr)); gap: 1rem }
 
 .short-form { max-width: 30rem }

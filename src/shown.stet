@@ -15,6 +15,7 @@ pub data ShownStatement {
   credit: Text,
   permission: Permission,
   is_in_force: Bool,
+  is_own: Bool,
   may_change: Bool,
   may_quote: Bool,
 }
@@ -28,6 +29,7 @@ pub fn statement(db: State, user: User, today: Date, found: Visible<Statement>) 
     credit: found.row.credit,
     permission: given,
     is_in_force: given.is_in_force(today),
+    is_own: found.is_about(user),
     may_change: found.is_about(user) and not given.is_withdrawn,
     may_quote: access.is_staff(user) and given.is_in_force(today),
   }

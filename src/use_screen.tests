@@ -16,7 +16,7 @@ test "a request is approved, used, taken back and taken down" with scenarios, te
     (ann, mia, id) = ann_and_mia()
     address = "/uses/{quote(mia, id, "I love it. Buy it.", :ads, "Banner")}"
     (customer, marketer) = (ann.open_tab("/"), mia.open_tab(address))
-    expect verdict(marketer) == "Waiting. It can't be used unless ann approves it."
+    expect verdict(marketer) == "Waiting. It can't be used without ann's approval."
     expect buttons(marketer) == ["Cancel request"]
 
     expect customer.texts(css(".use .quotation")) == ["“I love it. Buy it.”"]
@@ -31,6 +31,7 @@ test "a request is approved, used, taken back and taken down" with scenarios, te
     expect marketer.copied() == "“I love it. Buy it.” — Ann, Fernway"
 
     customer.visit(address)
+    expect verdict(customer) == "Cleared. You approved this one use, through Mar 10, 2027."
     expect buttons(customer) == ["Take back approval"]
     customer.click("Take back approval")
     customer.click("Take it back")
@@ -61,7 +62,7 @@ test "a customer whose yes is overtaken by a cancellation is told" with scenario
     customer.set_network(:late_request(2s))
     customer.click("Approve Home page")
     marketer.click("Cancel request")
-    expect verdict(marketer) == "Canceled. The request was canceled before ann answered."
+    expect verdict(marketer) == "Canceled. The request was canceled before there was an answer."
     expect customer.is_visible("This request has been canceled.")
   })
 }

@@ -27,7 +27,7 @@ view Home() at "/" in Shell {
     </header>
   }
   if not @is_staff or not @mine.is_empty() {
-    <OwnWords mine={@mine} uses={@uses.filter(use => @mine.any(it => it.id == use.statement.id))}/>
+    <OwnWords mine={@mine} uses={@uses.filter(use => use.statement.is_own)}/>
   }
 }
 

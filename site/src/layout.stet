@@ -42,12 +42,15 @@ pub view Shell(children: view()) in Layout {
           <StaffLinks/>
         } else {
           <a href="/" aria-current={current("")}><Icon name={icons.book_open}/>"Your words"</a>
+          <a href="/give" aria-current={current("give")}>
+            <Icon name={icons.pen_line}/>"New statement"
+          </a>
         }
       </nav>
       <div class="row">
         <a href="/account" class="button ghost" aria-label="Your account">
           <Avatar name={@name}/>
-          <span class="wide-only">{@name}</span>
+          <span class="own-name">{@name}</span>
         </a>
         <button class="ghost" on.click={Server.sign_out("/")}>"Sign out"</button>
       </div>

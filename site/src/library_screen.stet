@@ -21,7 +21,7 @@ view Library(
     <h1>"Statements"</h1>
     <p>"What customers are happy to be quoted on. Highlighted sentences must stay in."</p>
   </hgroup>
-  <div class="row filters">
+  <div class="row">
     <input
       type="search"
       aria-label="Search"

@@ -25,7 +25,7 @@ view QuoteScreen(id: Text) at "/statements/{id}/quote" in Shell {
     <QuoteForm key={id} statement={@statement}/>
   } else {
     <p class="alert warning">"You can't quote this statement."</p>
-    <StatementCard statement={@statement}>""</StatementCard>
+    <StatementCard statement={@statement}/>
   }
 }
 
@@ -80,7 +80,9 @@ view QuoteForm(statement: ShownStatement) {
         }
       </div>
       <div hidden={@will_pass}>
-        <label>"Note to the customer (optional)" <textarea name="note"></textarea></label>
+        <label>
+          "Note to the customer (optional)" <textarea name="note" maxlength="500"></textarea>
+        </label>
       </div>
       <button class="primary">
         if @will_pass { "Record this use" } else { "Ask for approval" }

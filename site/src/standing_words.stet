@@ -1,4 +1,4 @@
-// Where a use stands, in words that suit both the customer and the marketer.
+// Where a use stands, in words.
 import locale
 import ../../share/standing { Reason, Standing }
 import ../../src/shown { ShownQuotation }
@@ -21,16 +21,18 @@ pub table tone(standing: Standing) -> Literal {
 }
 
 pub fn explanation(use: ShownQuotation) -> Text {
-  customer = use.statement.customer
+  name = use.statement.customer
+  who: Text = if use.statement.is_own { "You" } else { name }
+  whose: Text = if use.statement.is_own { "your" } else { "{name}'s" }
   match use.standing {
-    :waiting => "It can't be used unless {customer} approves it."
+    :waiting => "It can't be used without {whose} approval."
     :cleared(last_day) if use.consent is :passed =>
       "It fits the terms, and can be used through {locale.date(last_day)}."
-    :cleared(last_day) => "{customer} approved this one use, through {locale.date(last_day)}."
+    :cleared(last_day) => "{who} approved this one use, through {locale.date(last_day)}."
     :must_come_down(reason) => why_down(use, reason)
-    :declined => "{customer} said no, so it can't be used."
-    :lapsed => "The permission stopped before {customer} answered."
-    :canceled => "The request was canceled before {customer} answered."
+    :declined => "{who} said no, so it can't be used."
+    :lapsed => "The permission stopped before there was an answer."
+    :canceled => "The request was canceled before there was an answer."
     :taken_down => "It's no longer in use."
   }
 }

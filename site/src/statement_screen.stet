@@ -12,6 +12,11 @@ view StatementScreen(id: Text) at "/statements/{id}" in Shell {
   live statement = await Server.statements.one(id)
   live uses = await Server.quotations.of_statement(id)
   live entries = await Server.history.of_statement(id)
+  live title = if @statement.is_own {
+    Text("Your statement")
+  } else {
+    "{@statement.customer}'s statement"
+  }
 
   fn withdraw() {
     count = @uses.count(use => use.standing is :cleared(_) | :must_come_down(_))
@@ -32,10 +37,10 @@ view StatementScreen(id: Text) at "/statements/{id}" in Shell {
     }
   }
 
-  <title>"{@statement.customer}'s statement"</title>
+  <title>{@title}</title>
   <header>
     <hgroup>
-      <h1>"{@statement.customer}'s statement"</h1><p>"Given by {@statement.email}"</p>
+      <h1>{@title}</h1><p>"Given by {@statement.email}"</p>
     </hgroup>
     if @statement.may_change {
       <button on.click={await withdraw()}>"Withdraw permission"</button>

@@ -22,8 +22,11 @@ pub view UseRow(use: ShownQuotation, children: view()) {
       <p class="row">
         <a href="/uses/{use.id}">{use.place}</a><ChannelBadge channel={use.channel}/>
       </p>
-      <p class="words">"“{use.wording}”"</p>
-      <small>"{use.statement.credit} · " <span class="why">{explanation(use)}</span></small>
+      <p>
+        <span class="words">"“{use.wording}”"</span>
+        if not use.statement.is_own { <span class="credit">" — {use.statement.customer}"</span> }
+      </p>
+      <small class="why">{explanation(use)}</small>
     </div>
     children()
   </li>
@@ -34,11 +37,11 @@ pub view UseCard(use: ShownQuotation) {
   live given = use.statement.permission
 
   <div class="card stack use">
-    <header class="row">
+    <div class="row">
       <h3>{use.place}</h3>
       <ChannelBadge channel={use.channel}/>
-      <span class="muted end">"From {use.marketer}, {locale.moment_date(use.submitted_at)}"</span>
-    </header>
+      <span class="muted">"From {use.marketer}, {locale.moment_date(use.submitted_at)}"</span>
+    </div>
     if not use.note.is_blank() {
       <p class="note"><Icon name={icons.message_square}/>{use.note}</p>
     }
