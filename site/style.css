@@ -21,6 +21,7 @@ h2 { font: 500 1.35rem/1.3 var(--font-heading) }
 .alert { max-width: none }
 .list small { white-space: normal; overflow: visible }
 .list p { overflow-wrap: anywhere }
+.people li { align-items: center; gap: 0.75rem }
 .cards { display: grid; grid-template-columns: repeat(auto-fill, minmax(min(26rem, 100%), 1fr)); gap: 1rem }
 
 .short-form { max-width: 30rem }

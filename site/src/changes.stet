@@ -5,19 +5,20 @@ import extra/prose_diff { Piece }
 
 pub fn between(sentences: [Text], wording: Str) -> List<Piece> {
   parts = parts_of(wording, sentences)
-  var pieces = List<Piece>(), dropped = "", added = ""
+  var pieces = List<Piece>(), dropped = List<Text>(), added = List<Text>()
   for change in diff.items(sentences, parts) {
     match change {
-      :removed(i) => dropped += "{sentences[i]} "
-      :added(i) => added += "{parts[i]} "
+      :removed(i) => for word in sentences[i].words() { dropped.push(word) }
+      :added(i) => for word in parts[i].words() { added.push(word) }
       :same(i, _) => {
-        pieces.append(by_words(replace(edit dropped, ""), replace(edit added, "")))
-        pieces.push(Piece { change: :same, text: "{sentences[i]} " })
+        add_words(edit pieces, replace(edit dropped, []), replace(edit added, []))
+        add(edit pieces, :same, sentences[i])
       }
     }
   }
 
-  pieces + by_words(dropped, added)
+  add_words(edit pieces, dropped, added)
+  pieces
 }
 
 // The positions of the sentences that the wording has, unchanged and in order.
@@ -40,16 +41,23 @@ fn parts_of(wording: Str, sentences: [Text]) -> List<Text> {
   parts
 }
 
-fn by_words(dropped: Str, added: Str) -> List<Piece> {
-  var pieces = diff.words(dropped.trim(), added.trim()).map(segment => Piece {
-    change: match segment.kind {
-      :removed => :removed
-      :added => :added
-      else => :same
-    },
-    text: segment.text,
-  })
+// A word keeps its punctuation, or one sentence's period could be matched with another's.
+fn add_words(edit pieces: List<Piece>, before: [Text], after: [Text]) {
+  for change in diff.items(before, after) {
+    match change {
+      :removed(i) => add(edit pieces, :removed, before[i])
+      :added(i) => add(edit pieces, :added, after[i])
+      :same(i, _) => add(edit pieces, :same, before[i])
+    }
+  }
+}
+
+fn add(edit pieces: List<Piece>, change: prose_diff.Change, text: Str) {
+  if pieces.last()?.change == change {
+    pieces[pieces.size - 1].text += " {text}"
+    return
+  }
 
   if not pieces.is_empty() { pieces.push(Piece { change: :same, text: " " }) }
-  pieces
+  pieces.push(Piece { change, text })
 }

@@ -13,7 +13,8 @@ fn marked(wording: Str) -> Text {
 
 expect marked("It is cheap.") == "[Wow. It is fast.] It is cheap. [Wow.]"
 expect marked("It is fast. Wow.") == "[Wow.] It is fast. [It is cheap.] Wow."
-expect marked("Wow. It is fast. It is free. Wow.") == "Wow. It is fast. It is [cheap]<free>. Wow."
+expect marked("Wow. It is fast. It is free. Wow.") == "Wow. It is fast. It is [cheap.] <free.> Wow."
+expect marked("Wow. It was fast. Wow.") == "Wow. It [is] <was> fast. [It is cheap.] Wow."
 expect marked("") == "[Wow. It is fast. It is cheap. Wow.]"
 expect kept(statement, "It is fast. It is free. Wow.") == [1, 3]
 

@@ -7,4 +7,5 @@ nav .badge { color: var(--background); background: var(--destructive); border-ra
 }
 @media (48rem <= width < 60rem) {
   nav :global(svg) { display: none }
+  header { padding-inline: 1rem; column-gap: 0.5rem }
 }

@@ -12,32 +12,38 @@ view PeopleScreen() at "/people" in Shell {
 
   <title>"People"</title>
   <h1>"People"</h1>
-  <ul class="list">
-    for person in @everyone { <PersonRow person={person} is_admin={@is_admin}/> }
-  </ul>
-  <h2>"Invite someone"</h2>
-  <form
-    class="card short-form"
-    on.submit={
-      await Server.people.invite(form)
-      form.reset()
-    }
-  >
-    <Field label="Their name" name="name" required autocomplete="off"/>
-    <Field label="Their email" name="email" type="email" required autocomplete="off"/>
-    <label>
-      "Their role"
-      <select name="role">
-        for role in Role.all.filter(it => @is_admin or it is :customer) key role {
-          <option value={role}>{role.name}</option>
+  <div class="columns">
+    <section class="wide people">
+      <h2>"Accounts"</h2>
+      <ul class="list">
+        for person in @everyone { <PersonRow person={person} is_admin={@is_admin}/> }
+      </ul>
+    </section>
+    <section>
+      <h2>"Invite someone"</h2>
+      <form
+        on.submit={
+          await Server.people.invite(form)
+          form.reset()
         }
-      </select>
-    </label>
-    if @is_admin {
-      <p class="muted">"An admin can demote or disable any other admin, including you."</p>
-    }
-    <button class="primary">"Invite"</button>
-  </form>
+      >
+        <Field label="Their name" name="name" required autocomplete="off"/>
+        <Field label="Their email" name="email" type="email" required autocomplete="off"/>
+        <label>
+          "Their role"
+          <select name="role">
+            for role in Role.all.filter(it => @is_admin or it is :customer) key role {
+              <option value={role}>{role.name}</option>
+            }
+          </select>
+        </label>
+        if @is_admin {
+          <p class="muted">"An admin can demote or disable any other admin, including you."</p>
+        }
+        <button class="primary">"Invite"</button>
+      </form>
+    </section>
+  </div>
 }
 
 view PersonRow(person: Person, is_admin: Bool) {
