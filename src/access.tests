@@ -1,12 +1,13 @@
+import calls { Seen }
 import server/access_test { Customer }
 import server/scenarios { anonymous }
 import server/two_worlds
-import ../share/permission { Channel, Terms, march }
+import ../share/permission { Channel, Terms, march, sample_permission }
 import ./account { joined, signed_in }
 import ./answers { say_yes }
 import ./main { play }
 import ./people { invited }
-import ./quotations { quote }
+import ./quotations { Proposal, ann_and_mia, quote }
 import ./statements { give_sample }
 
 // This fails if a user can see or change what's another's, or use what's only for staff. It finds
@@ -30,6 +31,34 @@ test "only staff can tell what a member's email address is" with scenarios {
       outsiders: [bo, anonymous()],
       () => admin.post_call(Server.people.invite("Ann", "ann@example.com", :customer)),
       () => admin.post_call(Server.people.invite("Ann", "amy@example.com", :customer)),
+    )
+  })
+}
+
+test "one customer can't tell what another has said" with scenarios {
+  set_time_limit(5m)
+  two_worlds.run(play, worlds => {
+    (ann, bo) = (joined("ann"), joined("bo"))
+    _ = give_sample(bo)
+    terms = Terms { required: [], channels: [], last_day: march(31) }
+    _ = worlds.secretly(
+      owner: ann,
+      outsiders: [bo, anonymous()],
+      () => ann.post_call(Server.statements.give("Ann", ["It's a secret."], terms)),
+    )
+  })
+}
+
+test "one customer can't tell how another is quoted" with scenarios {
+  set_time_limit(5m)
+  two_worlds.run(play, worlds => {
+    ((_, mia, id), bo) = (ann_and_mia(), joined("bo"))
+    seen = Seen.of(sample_permission().terms)
+    proposal = Proposal { wording: "It's a secret.", channel: :ads, place: "Banner" }
+    _ = worlds.secretly(
+      owner: mia,
+      outsiders: [bo, anonymous()],
+      () => mia.post_call(Server.quotations.submit(id, seen, proposal)),
     )
   })
 }

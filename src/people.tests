@@ -58,3 +58,12 @@ test "an admin can disable another, even the first, but not themselves" with sce
     expect ann.send(Server.people.set_disabled(ann_id, true)) fails e and e.kind is :forbidden
   })
 }
+
+test "a marketer can't take over or delete a customer's account" with scenarios {
+  play(() => {
+    ((mia, _), (ann, ann_id)) = (invited("mia", :marketer), invited("ann"))
+    expect mia.send(Server.people.invite("Mal", "ann@example.com", :customer)) fails _
+    expect mia.send(Server.people.withdraw(ann_id)) fails _
+    expect ann.send(Server.account.my_name()) == "ann"
+  })
+}
