@@ -27,6 +27,12 @@ pub fn record(
   statement_id: Str,
   happening: Happening,
 ) {
+  claim identical(db, State { ..old db, history: db.history })
+  claim every id: Text {
+    added = db.history.count_in(:under(id)) - (old db).history.count_in(:under(id))
+    added == (if id == statement_id { 1 } else { 0 })
+  }
+
   entry = Entry { at: tx.now, actor_id: tx.user_id, happening }
   db.history.insert((statement_id, tx.new_id()), Private(customer_id, entry))
 }

@@ -9,9 +9,9 @@ import server/members
 import server/password_reset
 import ./account { UserName }
 import ./account_mail
-import ./disabling
 import ./roles { Role }
 import ./state { database, State }
+import ./withdrawals
 
 // If the role went to whoever joined first, a stranger could take over a new server. If no admin
 // can sign in, a new ADMIN_EMAIL adds another, who can then disable the old ones.
@@ -88,7 +88,7 @@ export mutation set_disabled(
 ) {
   if is_disabled {
     members.disable(edit tx, id, members.as_staff(staff), database)
-    disabling.withdraw_all(edit db, edit tx, staff, id)
+    withdrawals.withdraw_all(edit db, edit tx, staff, id)
   } else {
     members.enable(edit tx, id, members.as_staff(staff), database)
   }

@@ -12,6 +12,7 @@ import ./notices
 import ./records { Happening, Statement }
 import ./shown { ShownStatement }
 import ./state { State }
+import ./withdrawals
 
 pub type Credit = records.Credit
 
@@ -95,9 +96,7 @@ export mutation change_terms(
 // This takes an id and not what the customer saw, since nothing should get in a withdrawal's way.
 export mutation withdraw(user: User, edit db: State, edit tx: Tx, id: Text) {
   found = access.own_statement(db, user, id)
-  saved = found.row.permission
-  if saved.is_withdrawn { return }
-  save(user, edit db, edit tx, found, Permission { ..saved, is_withdrawn: true }, :withdrawn)
+  withdrawals.withdraw_one(edit db, edit tx, user, found.id, :withdrawn)
 }
 
 // Saves a change to a permission, and tells the staff if it brings any use down.
@@ -109,9 +108,7 @@ pub fn save(
   changed: Permission,
   happening: Happening,
 ) {
-  today = time.date(tx.now)
-  uses = access.quotations_of(db, user, found.id)
-  if uses.any(it => it.row.use.is_brought_down(found.row.permission, changed, today)) {
+  if brings_any_down(db, user, found, changed, time.date(tx.now)) {
     notices.tell_staff_to_take_down(edit tx)
   }
 
@@ -121,6 +118,17 @@ pub fn save(
   }))
 
   history.record(edit db, edit tx, found.customer_id, found.id, happening)
+}
+
+fn brings_any_down(
+  db: State,
+  user: User,
+  found: Visible<Statement>,
+  changed: Permission,
+  today: time.Date,
+) -> Bool {
+  uses = access.quotations_of(db, user, found.id)
+  uses.any(it => it.row.use.is_brought_down(found.row.permission, changed, today))
 }
 
 // Returns the terms with their lists in order, and with nothing in them twice.

@@ -1,12 +1,13 @@
-// A customer who can't sign in can't withdraw, so disabling their account does that for them.
+// Withdrawing one statement, or all of a customer's.
 import server/backend { Staff, Tx, User }
 import server/private_rows { Private }
 import ../share/permission { Permission }
 import ./access
-import ./records { Statement }
+import ./records { Happening, Statement }
 import ./state { State }
 import ./statements { save }
 
+// A customer who can't sign in can't withdraw, so disabling their account does that for them.
 pub fn withdraw_all(edit db: State, edit tx: Tx, staff: Staff, customer_id: Str) {
   claim every key: Text {
     is_kept_or_withdrawn((old db).statements.row(key), db.statements.row(key))
@@ -21,11 +22,11 @@ pub fn withdraw_all(edit db: State, edit tx: Tx, staff: Staff, customer_id: Str)
 
     invariant every key: Text { is_kept_or_recorded(old db, db, key) }
 
-    withdraw_one(edit db, edit tx, User.of_staff(staff), id)
+    withdraw_one(edit db, edit tx, User.of_staff(staff), id, :account_disabled)
   }
 }
 
-fn withdraw_one(edit db: State, edit tx: Tx, user: User, id: Text) {
+pub fn withdraw_one(edit db: State, edit tx: Tx, user: User, id: Text, why: Happening) {
   claim db.statements.differs_only_at((old db).statements, id)
   claim is_kept_or_withdrawn((old db).statements.row(id), db.statements.row(id))
   claim every key: Text { is_kept_or_recorded(old db, db, key) }
@@ -33,7 +34,7 @@ fn withdraw_one(edit db: State, edit tx: Tx, user: User, id: Text) {
   found = access.statement(db, user, id)
   saved = found.row.permission
   if saved.is_withdrawn { return }
-  save(user, edit db, edit tx, found, Permission { ..saved, is_withdrawn: true }, :account_disabled)
+  save(user, edit db, edit tx, found, Permission { ..saved, is_withdrawn: true }, why)
 }
 
 // ## What the proofs of `State.rules` need to know about that loop
