@@ -36,6 +36,10 @@ pub fn open<T: Copy + Owned>(user: User, id: Str, stored: Private<T>) -> Visible
 // ## Statements
 
 pub fn statement(db: State, user: User, id: Str) -> Visible<Statement> {
+  claim if succeeds {
+    result.id == id and db.has_statement(id, result.customer_id, result.row)
+  }
+
   if db.statements.get(id) is some(stored) and open(user, id, stored) is some(found) {
     return found
   }

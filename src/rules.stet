@@ -14,11 +14,12 @@ pub fn statements_are_own(before: State, after: State, user_id: Str) -> Bool {
 pub fn words_are_fixed(before: State, after: State) -> Bool {
   after.statements.all_changes(before.statements, (_, old_row, new_row) => {
     was = inside(old_row) else return true
-    now = inside(new_row) else return false
-    old_row?.owner == new_row?.owner
-      and was.permission.sentences == now.permission.sentences
-      and was.credit == now.credit
-      and was.email == now.email
+    var now = inside(new_row) else return false
+
+    // Only these two may change.
+    now.permission.terms = was.permission.terms
+    now.permission.is_withdrawn = was.permission.is_withdrawn
+    now == was and old_row?.owner == new_row?.owner
   })
 }
 

@@ -40,6 +40,12 @@ pub QuotationIndexes is store.Indexes<Text, Private<Quotation>> {
 
 pub State is store.Tables
 
+pub spec fn State.has_statement(self, id: Str, customer_id: Str, statement: Statement) -> Bool {
+  @statements.row(id) is some(saved)
+    and saved.read(private_rows.read_as(customer_id)) is some(row)
+    and identical(row, statement)
+}
+
 pub const database = saved_state.Database<State>.new()
 
 // Users sign in with an email address that they've shown is theirs. Their session is in a cookie.

@@ -108,8 +108,9 @@ pub fn save(
   changed: Permission,
   happening: Happening,
 ) {
-  if brings_any_down(db, user, found, changed, time.date(tx.now)) {
-    notices.tell_staff_to_take_down(edit tx)
+  claim db.statements.differs_only_at((old db).statements, found.id)
+  claim if succeeds {
+    db.has_statement(found.id, found.customer_id, Statement { ..found.row, permission: changed })
   }
 
   db.statements.put(found.id, Private(found.customer_id, Statement {
@@ -118,6 +119,9 @@ pub fn save(
   }))
 
   history.record(edit db, edit tx, found.customer_id, found.id, happening)
+  if brings_any_down(db, user, found, changed, time.date(tx.now)) {
+    notices.tell_staff_to_take_down(edit tx)
+  }
 }
 
 fn brings_any_down(
@@ -133,12 +137,26 @@ fn brings_any_down(
 
 // Returns the terms with their lists in order, and with nothing in them twice.
 fn checked(terms: Terms, sentence_count: Int) -> Terms {
+  // Putting them in order never changes what the customer chose.
+  claim if succeeds { result.last_day == terms.last_day }
+  claim if succeeds {
+    every it: Channel { result.channels.has(it) == terms.channels.has(it) }
+  }
+
+  claim if succeeds {
+    every it: Int { result.required.has(it) == terms.required.has(it) }
+  }
+
   if not terms.required.all(position => 0 <= position < sentence_count) {
     fail calls.invalid("A sentence that must stay in isn't part of the statement.")
   }
 
   var required = List<Int>()
   for position in 0..sentence_count {
+    invariant every it: Int {
+      required.has(it) == (it < position and terms.required.has(it))
+    }
+
     if terms.required.has(position) { required.push(position) }
   }
 

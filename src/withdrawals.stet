@@ -46,6 +46,7 @@ spec fn is_kept_or_withdrawn(old_row: Private<Statement>?, new_row: Private<Stat
   now = after.read(private_rows.read_as(before.owner)) else return false
   was.credit == now.credit
     and was.email == now.email
+    and was.given_at == now.given_at
     and was.permission.sentences == now.permission.sentences
     and was.permission.terms == now.permission.terms
     and (now.permission.is_withdrawn or not was.permission.is_withdrawn)
