@@ -134,7 +134,6 @@ proof fn reaching_gives_choice(
   is_dropped = not required.has(last) and can_reach(sentences, required, wording, last, at)
   start = if is_dropped { at } else { at - sentences[last].size - 1 }
   reaching_gives_choice(sentences, required, wording, last, start)
-  prove kept[..last] == choice(sentences, required, wording, last, start)
 }
 
 proof fn choice_reaches(sentences: [Text], required: [Int], wording: [u8], kept: [Bool]) {

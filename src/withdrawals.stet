@@ -20,6 +20,7 @@ pub fn withdraw_all(edit db: State, edit tx: Tx, staff: Staff, customer_id: Str)
       is_kept_or_withdrawn((old db).statements.row(key), db.statements.row(key))
     }
 
+    // Each withdrawal so far has its line of history.
     invariant every key: Text { is_kept_or_recorded(old db, db, key) }
 
     withdraw_one(edit db, edit tx, User.of_staff(staff), id, :account_disabled)
