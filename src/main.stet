@@ -18,7 +18,7 @@ import ./people
 import ./routes
 import ./state { database }
 
-// Only these can look inside a customer's rows.
+// Only these can look inside a customer's rows, and only the first can return what it finds.
 claim never uses private_rows.read_as except [access.open, notices.add_jobs, state.State.rules]
 
 fn main() {
