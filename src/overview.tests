@@ -1,10 +1,12 @@
 import test_tabs { css }
 import server/scenarios { wait }
+import ../share/permission { march }
 import ./account { joined, signed_in }
 import ./main { play }
 import ./people { id_of }
+import ./quotations { ann_and_mia, quote }
 import ./sample_book { sample_book }
-import ./statements { give_sample }
+import ./statements { give_sample, set_terms }
 
 test "the overview counts and lists what needs attention, and follows the date"
     with scenarios, test_tabs {
@@ -25,6 +27,20 @@ test "the overview counts and lists what needs attention, and follows the date"
     expect late.is_visible("Last day")
     wait(6m)
     expect late.texts(css(".stats dd")) == ["3", "1", "2", "0"]
+  })
+}
+
+test "ending soon means within 30 days, and the soonest comes first" with scenarios, test_tabs {
+  play(() => {
+    (ann, mia, _) = ann_and_mia()
+    for days in [9, 31, 1, 30] {
+      id = give_sample(ann)
+      set_terms(ann, id, terms => { terms.last_day = march(1).plus_days(days) else never })
+      _ = quote(mia, id, "It's slow.")
+    }
+
+    tab = mia.open_tab("/")
+    expect tab.texts(css("#ending .warning")) == ["1 day left", "9 days left", "30 days left"]
   })
 }
 
@@ -54,9 +70,20 @@ test "a customer who becomes a marketer can still withdraw" with scenarios, test
   play(() => {
     (_, admin) = (give_sample(joined("ann")), signed_in("admin"))
     admin.send(Server.people.set_role(id_of(admin, "ann"), :marketer))
+    _ = quote(admin, give_sample(joined("bo")), "It's slow.")
     tab = signed_in("ann").open_tab("/")
-    expect tab.texts(css(".stats dd")) == ["0", "0", "0", "0"]
+    expect tab.texts(css(".stats dd")) == ["0", "0", "1", "1"]
+    expect tab.is_visible("Your words aren't in use anywhere.")
     for step in ["Manage", "Withdraw permission", "Withdraw"] { tab.click(step) }
     expect tab.texts(css(".statement .status")) == ["Withdrawn"]
+  })
+}
+
+test "a new book's screens say that they're empty" with scenarios, test_tabs {
+  play(() => {
+    tab = signed_in("admin").open_tab("/")
+    expect tab.texts(css(".stats dd")) == ["0", "0", "0", "0"] and tab.count(css(".empty")) == 2
+    tab.click("New quotation")
+    expect tab.is_visible("Invite a customer")
   })
 }

@@ -80,3 +80,16 @@ test "a form that's open follows the customer's changes" with scenarios, test_ta
     expect tab.is_visible("You can't quote this statement.")
   })
 }
+
+test "the required sentences are marked, and just the missing one is named"
+    with scenarios, test_tabs {
+  play(() => {
+    (ann, mia, id) = ann_and_mia()
+    set_terms(ann, id, terms => terms.required.push(2))
+    tab = mia.open_tab("/statements/{id}/quote")
+    expect tab.texts(css(".choice")).map(text => text.contains("Must stay")) == [false, true, true]
+    tab.type("Quotation", "It's slow.")
+    expect [1, 2, 3].map(number => tab.is_checked("Keep sentence {number}")) == [false, true, false]
+    expect tab.texts(css(".concerns li")) == ["It lacks what must stay in: “Buy it.”"]
+  })
+}
