@@ -25,6 +25,9 @@ pub data Permission { sentences: List<Text>, terms: Terms, is_withdrawn: Bool = 
 
 // A permission lasts through its last day.
 pub fn Permission.is_in_force(self, today: Date) -> Bool {
+  // The rules and the mutations both call this, so only a claim of its own would notice a slip.
+  claim if @is_withdrawn or today > @terms.last_day { not result } else { result }
+
   not @is_withdrawn and today <= @terms.last_day
 }
 

@@ -39,13 +39,18 @@ test "one customer can't tell what another has said" with scenarios {
   set_time_limit(5m)
   two_worlds.run(play, worlds => {
     (ann, bo) = (joined("ann"), joined("bo"))
-    _ = give_sample(bo)
+    own_id = give_sample(bo)
+    asked = quote(signed_in("admin"), own_id, "Wow.")
     terms = Terms { required: [], channels: [], last_day: march(31) }
     _ = worlds.secretly(
       owner: ann,
       outsiders: [bo, anonymous()],
       () => ann.post_call(Server.statements.give("Ann", ["It's a secret."], terms)),
     )
+
+    // The test can't make up the arguments for these two.
+    say_yes(bo, asked)
+    expect quote(bo, own_id, "It's a secret.") fails e and e.kind is :forbidden
   })
 }
 
