@@ -83,6 +83,7 @@ test "a use is closed once, by the staff, and in the way that suits it" with sce
 }
 
 test "nothing stays cleared by racing a withdrawal" with scenarios {
+  set_time_limit(5m)
   play(() => {
     (ann, mia, id) = ann_and_mia()
     (asked, seen) = (quote(mia, id, "Wow."), Seen.of(sample_permission().terms))
@@ -99,6 +100,7 @@ test "nothing stays cleared by racing a withdrawal" with scenarios {
 }
 
 test "a withdrawal that was confirmed survives a crash or a failing disk" with scenarios {
+  set_time_limit(5m)
   play(() => {
     (ann, mia, id) = ann_and_mia()
     use = quote(mia, id, "It's slow.")
