@@ -7,7 +7,7 @@ import ./statements { set_terms }
 import ./takedowns
 
 // Returns who is mailed because of `act`, with the path that each one's link leads to.
-fn mailed(act: fn()) -> List<Text> {
+pub fn mailed(act: fn()) -> List<Text> {
   wait(1m)
   since = checkpoint()
   act()
@@ -20,7 +20,7 @@ fn mailed(act: fn()) -> List<Text> {
   })
 }
 
-const to_the_team: List<Text> = ["admin /takedowns", "mia /takedowns"]
+pub const to_the_team: List<Text> = ["admin /takedowns", "mia /takedowns"]
 
 test "a customer is told of a request, and the marketer of the answer" with scenarios {
   play(() => {

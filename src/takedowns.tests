@@ -10,7 +10,7 @@ import ./quotations { Proposal, ann_and_mia, quote, standing_of }
 import ./statements { give_sample, set_terms }
 import ./history
 
-fn to_take_down(marketer: TestClient) -> List<Text> {
+pub fn to_take_down(marketer: TestClient) -> List<Text> {
   marketer.send(Server.takedowns.due()).map(it => it.id)
 }
 
