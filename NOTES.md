@@ -6,7 +6,7 @@
 - **Who vouches that an account is really the customer's?** Only its email address is confirmed. Marketers see that address beside the name, and have to recognize it.
 
 ## Rules that must always hold
-A *statement* is what a customer says. Its *terms* are the channels, the last day and the sentences that must stay in. A *quotation* is one use of it: one wording, in one place, on one channel.
+A *statement* is what a customer says. Its *terms* are the channels, the last day and the sentences that must stay in. A *quotation* is one use of it: one wording, in one place, on one channel. Two quotations are the *same use* if they have the same statement, wording, channel and place, whatever the place's capitals or extra spaces.
 
 ### Who may see and do what
 - A **customer** gives statements, changes their terms, withdraws them, and answers requests about them. They see their own statements and every use of them, and nothing of any other customer's.
@@ -22,20 +22,23 @@ A *statement* is what a customer says. Its *terms* are the channels, the last da
 5. Nobody can put words in a customer's mouth, or change a statement's words or credit afterwards. Only the customer can change its terms.
 6. A withdrawal is final. Only the customer can withdraw, except that disabling their account withdraws all of their statements, since they could no longer do so themselves.
 7. Nobody can change a quotation once it's submitted.
-8. Every use that has lost its permission is listed as one that must come down, until a marketer records that it's down or the customer allows it again.
+8. Every use that may still be up, and has no permission today, is listed as one that must come down, until a marketer records that it's down or the customer allows it again.
 9. No statement, quotation or line of history is ever deleted, and history is never edited.
+10. Once a quotation passes or is approved, it replaces each earlier one of the same use that had passed or been approved, unless that's already marked as taken down. This is for good: the later one alone then says where the use stands. A request that's waiting, declined, canceled or lapsed replaces nothing.
+11. No use is ever both cleared and listed to come down, or listed twice.
 
 ## Other rules that a user would notice
 - Spaces and line breaks don't count as a change of wording. Everything else does, including capitals, punctuation and the shape of a quotation mark.
 - A sentence ends at a period, a question mark or an exclamation mark that's followed by a space and a letter that isn't lower case. It doesn't end at a line break, an ellipsis, an initial or a common abbreviation, or inside brackets or double quotation marks. The customer sees the sentences before saving, and can join any to the one above.
 - A statement or a quotation has at most 2,000 characters, a credit 120, a place 200 and a note 500.
 - A customer may allow no channels, and is then asked about every use. A last day can't be in the past.
-- A permission that has ended can be renewed. Its uses that passed and are still up are then cleared again, and its unanswered requests are waiting again.
+- A permission that has ended can be renewed. Its quotations that passed, and aren't taken down or replaced, are then cleared again, and its unanswered requests are waiting again.
 - New terms can narrow an approval, but never widen it. It stops while a channel that was allowed at the time is removed, or while it lacks a sentence that has become required since. A later last day doesn't extend it.
 - A request waits for its answer even if newer terms would pass it. A no is final for that request, though a marketer may ask again.
-- A customer can take back any approval, for good. To stop a use that passed automatically, they change the terms or withdraw.
-- The same wording can't be submitted twice for one channel and place while the first is waiting or cleared.
-- Any marketer can cancel any request, or mark any use as taken down. Neither can be undone.
+- A customer can take back any approval, for good, unless its quotation is replaced or taken down. To stop a use that passed automatically, they change the terms or withdraw.
+- The same use can't be submitted again while a quotation of it is waiting or cleared.
+- A replaced quotation shows as "Replaced", and keeps its history. It isn't counted or listed as cleared, ending soon or having to come down, and causes no mail.
+- Any marketer can cancel any request, or mark any use as taken down, though not by a quotation that's replaced. Neither can be undone.
 - The staff can't give statements. A customer who becomes a marketer keeps control of those that they've given.
 - A customer is mailed about each request, and its marketer about the answer. All of the staff are mailed when a change brings a use down, and at midnight UTC for as long as any must come down. Mail never has anyone's words in it.
 - "Ending soon" means within 30 days.

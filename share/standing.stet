@@ -20,10 +20,13 @@ pub type Standing =
   | lapsed  // The permission stopped before the customer answered.
   | canceled
   | taken_down
+  | replaced(by_id: Text)  // A later quotation says where this use stands.
 
 pub fn Consent.was_given(self) -> Bool { self is :passed | :approved(_) | :revoked }
 
-pub fn Use.standing(self, permission: Permission, today: Date) -> Standing {
+// A quotation can't tell that it has been replaced, so get `replaced_by` from
+// src/replacements.stet.
+pub fn Use.standing(self, replaced_by: Text?, permission: Permission, today: Date) -> Standing {
   // Nothing is cleared after a withdrawal, or for a day past the customer's last.
   claim if result is :cleared(last_day) {
     not permission.is_withdrawn and today <= last_day and last_day <= permission.terms.last_day
@@ -35,20 +38,22 @@ pub fn Use.standing(self, permission: Permission, today: Date) -> Standing {
       or (@consent is :approved(seen) and last_day <= seen.last_day)
   }
 
-  // A use that passed stays cleared for as long as it would pass again.
+  // A use that passed stays cleared for as long as it would pass again, unless it's replaced.
   claim if @consent is :passed and not @is_closed and permission.passes(@wording, @channel, today) {
-    result is :cleared(_)
+    result is :cleared(_) or replaced_by is not none
   }
 
   // A use that may have been published is never lost track of.
-  claim (result is :cleared(_) | :must_come_down(_))
-    == (not @is_closed and @consent is not :asked | :declined)
+  spec may_be_up = not @is_closed and @consent is not :asked | :declined
+  claim (result is :cleared(_) | :must_come_down(_)) == (may_be_up and replaced_by is none)
+  claim (result is :replaced(_)) == (may_be_up and replaced_by is not none)
 
   match @consent {
     :declined => :declined
     :asked if @is_closed => :canceled
     :asked => if permission.is_in_force(today) { :waiting } else { :lapsed }
     _ if @is_closed => :taken_down
+    _ if replaced_by is some(id) => :replaced(id)
     _ if permission.is_withdrawn => :must_come_down(:withdrawn)
     :revoked => :must_come_down(:revoked)
     :passed => @standing_by_terms(permission, today)
@@ -57,8 +62,15 @@ pub fn Use.standing(self, permission: Permission, today: Date) -> Standing {
 }
 
 // Whether changing the permission from `before` to `after` makes this use have to come down.
-pub fn Use.is_brought_down(self, before: Permission, after: Permission, today: Date) -> Bool {
-  @standing(before, today) is :cleared(_) and @standing(after, today) is :must_come_down(_)
+pub fn Use.is_brought_down(
+  self,
+  replaced_by: Text?,
+  before: Permission,
+  after: Permission,
+  today: Date,
+) -> Bool {
+  @standing(replaced_by, before, today) is :cleared(_)
+    and @standing(replaced_by, after, today) is :must_come_down(_)
 }
 
 fn Use.standing_by_terms(self, permission: Permission, today: Date) -> Standing {

@@ -8,6 +8,7 @@ import ./access
 import ./notices
 import ./quotations { advance }
 import ./records { Quotation, Statement }
+import ./replacements
 import ./state { State }
 
 // A quotation never changes, so its id says what the customer saw of it. The terms can, and they
@@ -40,6 +41,7 @@ export mutation revoke(user: User, edit db: State, edit tx: Tx, id: Text) {
   }
 
   if found.row.use.is_closed { fail calls.invalid("This has already been taken down.") }
+  replacements.check_not_replaced(db, user, found)
   advance(edit db, edit tx, found, Use { ..found.row.use, consent: :revoked }, :revoked)
   notices.tell_staff_to_take_down(edit tx)
 }

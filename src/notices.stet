@@ -8,7 +8,9 @@ import server/backend { Tx }
 import server/jobs
 import server/mail
 import server/private_rows
+import ./access { Visible }
 import ./mail_settings
+import ./replacements
 import ./roles { Role }
 import ./state { database, State }
 
@@ -47,12 +49,18 @@ fn remind(edit db: State, edit tx: Tx) {
 }
 
 fn has_takedowns(db: State, today: Date) -> Bool {
-  db.quotations.all().values().any(stored => {
-    reader = private_rows.read_as(stored.owner)
-    stored.read(reader) is some(quotation)
-      and db.statements.get(quotation.statement_id) is some(quoted)
-      and quoted.read(reader) is some(statement)
-      and quotation.use.standing(statement.permission, today) is :must_come_down(_)
+  quotations = db.quotations.all().reversed().keys().filter_map(id => {
+    stored = try db.quotations.get(id)
+    row = try stored.read(private_rows.read_as(stored.owner))
+    some(Visible { id, customer_id: stored.owner, row: copy row })
+  })
+
+  replaced_by = replacements.among(quotations)
+  quotations.any(it => {
+    db.statements.get(it.row.statement_id) is some(quoted)
+      and quoted.read(private_rows.read_as(it.customer_id)) is some(statement)
+      and it.row.use.standing(replaced_by.get(it.id), statement.permission, today)
+        is :must_come_down(_)
   })
 }
 

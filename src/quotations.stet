@@ -1,29 +1,40 @@
 // Submitting a quotation, and following what becomes of it.
 import calls { Seen }
 import time
-import unicode
 import server/backend { Now, Tx, User }
 import server/private_rows { Private }
-import ../share/permission { Channel, Terms, Wording }
+import ../share/permission { Channel, Permission, Terms, Wording }
 import ../share/sentences { tidy }
 import ../share/standing { Consent, Use }
 import ./access { Visible }
 import ./history
 import ./notices
 import ./records { Note, Place, Quotation, Step }
+import ./replacements
 import ./shown { ShownQuotation }
 import ./state { State }
 
 export query list(user: User, now: Now, db: State) -> List<ShownQuotation> {
-  access.quotations(db, user).map(found => shown.quotation(db, user, time.date(now), found))
+  show_all(db, user, time.date(now), access.quotations(db, user))
 }
 
 export query of_statement(user: User, now: Now, db: State, id: Text) -> List<ShownQuotation> {
-  access.quotations_of(db, user, id).map(found => shown.quotation(db, user, time.date(now), found))
+  show_all(db, user, time.date(now), access.quotations_of(db, user, id))
 }
 
 export query one(user: User, now: Now, db: State, id: Text) -> ShownQuotation {
-  shown.quotation(db, user, time.date(now), access.quotation(db, user, id))
+  found = access.quotation(db, user, id)
+  shown.quotation(db, user, time.date(now), found, replacements.of(db, user, found))
+}
+
+fn show_all(
+  db: State,
+  user: User,
+  today: time.Date,
+  all: [Visible<Quotation>],
+) -> List<ShownQuotation> {
+  replaced_by = replacements.among(all)
+  all.map(found => shown.quotation(db, user, today, found, replaced_by.get(found.id)))
 }
 
 pub data Proposal { wording: Wording, channel: Channel, place: Place, note: Note = "" }
@@ -58,12 +69,7 @@ export mutation submit(
     submitted_at: tx.now,
   }
 
-  is_repeat = access.quotations_of(db, user, statement_id).any(other => {
-    is_same_use(other.row, quotation)
-      and other.row.use.standing(given, today) is :waiting | :cleared(_)
-  })
-
-  if is_repeat {
+  if is_repeat(quotation, access.quotations_of(db, user, statement_id), given, today) {
     fail calls.invalid("That quotation has already been submitted for that place.")
   }
 
@@ -82,8 +88,15 @@ pub fn advance(edit db: State, edit tx: Tx, found: Visible<Quotation>, use: Use,
   history.record(edit db, edit tx, customer_id, row.statement_id, :quotation(id, step))
 }
 
-fn is_same_use(a: Quotation, b: Quotation) -> Bool {
-  a.use.wording == b.use.wording
-    and a.use.channel == b.use.channel
-    and unicode.equals_no_case(tidy(a.place), tidy(b.place))
+fn is_repeat(
+  quotation: Quotation,
+  others: [Visible<Quotation>],
+  given: Permission,
+  today: time.Date,
+) -> Bool {
+  earlier = others.filter(other => other.row.is_same_use(quotation))
+  replaced_by = replacements.among(earlier)
+  earlier.any(
+    it => it.row.use.standing(replaced_by.get(it.id), given, today) is :waiting | :cleared(_)
+  )
 }

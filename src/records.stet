@@ -1,7 +1,9 @@
 // The rows that the server saves.
 import calls
 import time { Date }
+import unicode
 import ../share/permission { Permission, Terms }
+import ../share/sentences { tidy }
 import ../share/standing { Use }
 
 // A form shows the message that follows each `where`.
@@ -36,6 +38,13 @@ pub data Quotation {
   place: Place,
   note: Note,
   submitted_at: Moment,
+}
+
+pub fn Quotation.is_same_use(self, other: Quotation) -> Bool {
+  @statement_id == other.statement_id
+    and @use.wording == other.use.wording
+    and @use.channel == other.use.channel
+    and unicode.equals_no_case(tidy(@place), tidy(other.place))
 }
 
 // One line of a statement's history.

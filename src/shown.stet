@@ -52,11 +52,18 @@ pub data ShownQuotation {
   may_take_down: Bool,
 }
 
-pub fn quotation(db: State, user: User, today: Date, found: Visible<Quotation>) -> ShownQuotation {
+pub fn quotation(
+  db: State,
+  user: User,
+  today: Date,
+  found: Visible<Quotation>,
+  replaced_by: Text?,
+) -> ShownQuotation {
   (saved, use) = (found.row, found.row.use)
   quoted = access.statement(db, user, saved.statement_id)
-  standing = use.standing(quoted.row.permission, today)
-  may_close = access.is_staff(user) and not use.is_closed
+  standing = use.standing(replaced_by, quoted.row.permission, today)
+  is_open = not use.is_closed and replaced_by is none
+  may_close = access.is_staff(user) and is_open
   ShownQuotation {
     id: found.id,
     statement: statement(db, user, today, quoted),
@@ -69,7 +76,7 @@ pub fn quotation(db: State, user: User, today: Date, found: Visible<Quotation>) 
     standing,
     consent: use.consent,
     may_answer: found.is_about(user) and standing is :waiting,
-    may_revoke: found.is_about(user) and use.consent is :approved(_) and not use.is_closed,
+    may_revoke: found.is_about(user) and use.consent is :approved(_) and is_open,
     may_cancel: may_close and use.consent is :asked,
     may_take_down: may_close and use.consent.was_given(),
   }

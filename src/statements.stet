@@ -10,6 +10,7 @@ import ./account
 import ./history
 import ./notices
 import ./records { Happening, Statement }
+import ./replacements
 import ./shown { ShownStatement }
 import ./state { State }
 import ./withdrawals
@@ -132,7 +133,10 @@ fn brings_any_down(
   today: time.Date,
 ) -> Bool {
   uses = access.quotations_of(db, user, found.id)
-  uses.any(it => it.row.use.is_brought_down(found.row.permission, changed, today))
+  replaced_by = replacements.among(uses)
+  uses.any(
+    it => it.row.use.is_brought_down(replaced_by.get(it.id), found.row.permission, changed, today)
+  )
 }
 
 // Returns the terms with their lists in order, and with nothing in them twice.

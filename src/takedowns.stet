@@ -5,6 +5,7 @@ import server/backend { Now, Tx, User }
 import ../share/standing { Use }
 import ./access
 import ./quotations { advance }
+import ./replacements
 import ./shown { ShownQuotation }
 import ./state { State }
 
@@ -20,6 +21,7 @@ export mutation mark_taken_down(user: User, edit db: State, edit tx: Tx, id: Tex
     fail calls.invalid("This has already been marked as taken down.")
   }
 
+  replacements.check_not_replaced(db, user, found)
   advance(edit db, edit tx, found, Use { ..found.row.use, is_closed: true }, :taken_down)
 }
 

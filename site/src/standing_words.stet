@@ -11,6 +11,7 @@ pub table label(standing: Standing) -> Str {
   :lapsed            => "Lapsed"
   :canceled          => "Canceled"
   :taken_down        => "Taken down"
+  :replaced(_)       => "Replaced"
 }
 
 pub table tone(standing: Standing) -> Literal {
@@ -34,6 +35,7 @@ pub fn explanation(use: ShownQuotation) -> Text {
     :lapsed => "The permission stopped before there was an answer."
     :canceled => "The request was canceled before there was an answer."
     :taken_down => "It's no longer in use."
+    :replaced(_) => "This use was allowed again, and a later quotation says where it stands."
   }
 }
 
