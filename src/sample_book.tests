@@ -38,6 +38,9 @@ fn quote_maya(mia: TestClient, maya: TestClient) -> Text {
 
   id = give(maya, "Maya Okafor, Head of Finance at Fernway", "{saving} {caveat} {praise}", terms)
   _ = quote(mia, id, "{saving} {caveat}", :website, "Customer stories page")
+  replaced = quote(mia, id, saving, :events, "Booth wall at FinOps Live")
+  maya.send(Server.answers.approve(replaced, Seen.of(terms)))
+  maya.send(Server.answers.revoke(replaced))
   approved = quote(mia, id, saving, :events, "Booth wall at FinOps Live")
   maya.send(Server.answers.approve(approved, Seen.of(terms)))
   maya.send(Server.answers.decline(quote(mia, id, "Ledgerly changed my life!", :ads, "Search ads")))

@@ -3,6 +3,7 @@ import server/scenarios { wait }
 import ./account { joined }
 import ./main { play }
 import ./quotations { ann_and_mia, quote }
+import ./replacements { approve, reworded, run_out }
 
 fn verdict(tab: BrowserTab) -> Text {
   wait(3s)
@@ -64,5 +65,29 @@ test "a customer whose yes is overtaken by a cancellation is told" with scenario
     marketer.click("Cancel request")
     expect verdict(marketer) == "Canceled. The request was canceled before there was an answer."
     expect customer.is_visible("This request has been canceled.")
+  })
+}
+
+test "a replaced quotation keeps its history, and links to the one that replaced it"
+    with scenarios, test_tabs {
+  play(() => {
+    (ann, mia, id) = ann_and_mia()
+    first = run_out(ann, mia, id)
+    second = quote(mia, id, reworded)
+    approve(ann, second)
+    for viewer in [copy ann, copy mia] {
+      tab = viewer.open_tab("/uses/{first}")
+      expect verdict(tab).starts_with("Replaced. This use was allowed again")
+      expect buttons(tab).is_empty()
+      expect tab.texts(css(".history p"))
+        == ["ann approved “Home page”", "mia asked about “Home page”"]
+      tab.click("See the one that replaced it")
+      expect tab.address() == "/uses/{second}"
+      tab.click("All its uses")
+      expect tab.texts(css(".standing")) == ["Cleared", "Replaced"]
+    }
+
+    expect mia.open_tab("/").texts(css(".stats dd")) == ["0", "0", "1", "1"]
+    expect ann.open_tab("/").texts(css(".standing")) == ["Cleared"]
   })
 }

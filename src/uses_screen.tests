@@ -18,6 +18,7 @@ test "every use is listed with its standing, and can be found by its words"
       "Spring launch post: Waiting",
       "Search ads: Declined",
       "Booth wall at FinOps Live: Cleared",
+      "Booth wall at FinOps Live: Replaced",
       "Customer stories page: Cleared",
     ]
 

@@ -25,7 +25,12 @@ view UseScreen(id: Text) at "/uses/{id}" in Shell {
     <Actions use={@use}/>
   </header>
   <p class="alert {tone(@use.standing)}" role="status">
-    <span><strong>"{label(@use.standing)}. "</strong>{explanation(@use)}</span>
+    <span>
+      <strong>"{label(@use.standing)}. "</strong>{explanation(@use)}
+      if @use.standing is :replaced(later_id) {
+        " " <a href="/uses/{later_id}">"See the one that replaced it"</a>
+      }
+    </span>
   </p>
   <UseCard use={@use}/>
   <div class="columns">
