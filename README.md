@@ -22,14 +22,19 @@ Run `stet prove --thorough` and `stet test --thorough --scripts`.
 
 **Proved of the function that says where a use stands** (share/standing.stet):
 - A use is cleared only if it would pass today, or has an approval that hasn't run out. None is cleared after a withdrawal or past the last day.
-- A use that passed stays cleared for as long as it would pass again.
-- Until it's marked as taken down, a use that passed or was approved is either cleared or must come down.
+- Until it's replaced or marked as taken down, a quotation that passed stays cleared for as long as it would pass again.
+- Until then, a quotation that passed or was approved is either cleared or must come down. Afterwards it's neither.
+
+**Proved of the function that finds the replaced quotations in a list** (src/replacements.stet):
+- Of the quotations of one use that passed or were approved, all but the latest are replaced or marked as taken down. So no use is both cleared and listed to come down, or listed twice.
+- A quotation is only replaced by a later one of the same use that passed or was approved, and never once it's marked as taken down.
 
 **Checked on every change, but not proved:** only the customer can withdraw, unless their account is being disabled.
 
 **Only tested:**
 - Dividing text into sentences, which the customer reviews before saving, and tidying its spaces.
 - That the takedown list has every use that must come down, that a removed channel or a newly required sentence ends an approval, and that disabling an account withdraws its statements.
+- Telling whether two quotations are the same use, and that each list, mail and refusal looks for replacements among all of a use's quotations, newest first. src/book_model.tests plays generated histories against a plain model for that.
 - That customers learn nothing of each other. The tables are private, and the one function that opens a row for a query is proved to do so only for its customer and the staff.
 - What the history says, the mail, the accounts, and everything on the page, including the highlights.
 

@@ -94,7 +94,8 @@ fn is_repeat(
   given: Permission,
   today: time.Date,
 ) -> Bool {
-  earlier = others.filter(other => other.row.is_same_use(quotation))
+  key = quotation.use_key()
+  earlier = others.filter(other => other.row.use_key() == key)
   replaced_by = replacements.among(earlier)
   earlier.any(
     it => it.row.use.standing(replaced_by.get(it.id), given, today) is :waiting | :cleared(_)

@@ -2,7 +2,7 @@
 import calls
 import time { Date }
 import unicode
-import ../share/permission { Permission, Terms }
+import ../share/permission { Channel, Permission, Terms }
 import ../share/sentences { tidy }
 import ../share/standing { Use }
 
@@ -40,11 +40,16 @@ pub data Quotation {
   submitted_at: Moment,
 }
 
-pub fn Quotation.is_same_use(self, other: Quotation) -> Bool {
-  @statement_id == other.statement_id
-    and @use.wording == other.use.wording
-    and @use.channel == other.use.channel
-    and unicode.equals_no_case(tidy(@place), tidy(other.place))
+// Two quotations are the same use if their keys are equal.
+pub data UseKey { statement_id: Text, wording: Text, channel: Channel, place: Text }
+
+pub fn Quotation.use_key(self) -> UseKey {
+  UseKey {
+    statement_id: @statement_id,
+    wording: @use.wording,
+    channel: @use.channel,
+    place: unicode.fold_simple(tidy(@place)),
+  }
 }
 
 // One line of a statement's history.

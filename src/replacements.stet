@@ -1,34 +1,49 @@
 // Which quotations have been replaced by a later one of the same use. Like a standing, this is
 // worked out each time and never saved. It lasts because consent that `was_given` always stays so.
 import calls
-import unicode
 import server/backend { User }
-import ../share/permission { Channel }
-import ../share/sentences { tidy }
 import ./access { Visible }
-import ./records { Quotation }
+import ./records { Quotation, UseKey }
 import ./state { State }
-
-// Quotations are the same use if these are equal.
-data UseKey { statement_id: Text, wording: Text, channel: Channel, place: Text }
-
-fn use_key(quotation: Quotation) -> UseKey {
-  UseKey {
-    statement_id: quotation.statement_id,
-    wording: quotation.use.wording,
-    channel: quotation.use.channel,
-    place: unicode.fold_simple(tidy(quotation.place)),
-  }
-}
 
 // Maps each replaced quotation's id to the id of the one that replaced it. `quotations` has the
 // newest first, and all of a use's or none. A use can't be submitted while a request for it
 // waits, so that's also the order in which they were allowed.
 pub fn among(quotations: [Visible<Quotation>]) -> Map<Text, Text> {
+  // No two quotations are left to say where one use stands.
+  claim every i, earlier in quotations {
+    every j in 0..i {
+      if replaces(quotations[j].row, earlier.row) { result.has(earlier.id) }
+    }
+  }
+
+  // A use is never lost, since a quotation only gives way to a later one that takes it over.
+  claim every id, later_id in result { has_pair(quotations, later_id, id) }
+
   var replaced_by = Map<Text, Text>(), next_allowed = Map<UseKey, Text>()
-  for found in quotations {
+  for at, found in quotations {
+    invariant every j in 0..at {
+      if quotations[j].row.use.consent.was_given() { next_allowed.has(quotations[j].row.use_key()) }
+    }
+
+    invariant every key, id in next_allowed {
+      any j in 0..at {
+        quotations[j].id == id
+          and quotations[j].row.use.consent.was_given()
+          and quotations[j].row.use_key() == key
+      }
+    }
+
+    invariant every i in 0..at {
+      every j in 0..i {
+        if replaces(quotations[j].row, quotations[i].row) { replaced_by.has(quotations[i].id) }
+      }
+    }
+
+    invariant every id, later_id in replaced_by { has_pair(quotations, later_id, id) }
+
     if not found.row.use.consent.was_given() { continue }
-    key = use_key(found.row)
+    key = found.row.use_key()
     if not found.row.use.is_closed and next_allowed.get(key) is some(later_id) {
       replaced_by[found.id] = later_id
     }
@@ -47,5 +62,22 @@ pub fn of(db: State, user: User, found: Visible<Quotation>) -> Text? {
 pub fn check_not_replaced(db: State, user: User, found: Visible<Quotation>) {
   if of(db, user, found) is not none {
     fail calls.invalid("This has been replaced by a later quotation.")
+  }
+}
+
+// ## What the claims mean by replacing
+
+spec fn replaces(later: Quotation, earlier: Quotation) -> Bool {
+  later.use_key() == earlier.use_key()
+    and later.use.consent is not :asked | :declined
+    and earlier.use.consent is not :asked | :declined
+    and not earlier.use.is_closed
+}
+
+spec fn has_pair(quotations: [Visible<Quotation>], later_id: Str, earlier_id: Str) -> Bool {
+  any i, earlier in quotations {
+    earlier.id == earlier_id and any j in 0..i {
+      quotations[j].id == later_id and replaces(quotations[j].row, earlier.row)
+    }
   }
 }

@@ -1,7 +1,7 @@
 import calls { Seen }
 import tasks
 import server/scenarios { TestClient, wait }
-import ../share/permission { march }
+import ../share/permission { Channel, march }
 import ../share/standing { Standing }
 import ./answers
 import ./main { play }
