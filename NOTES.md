@@ -1,9 +1,8 @@
 # Notes
 
 ## Open questions about the spec
-- **Can a customer's approval outlast their statement's permission?** Here it can't. It ends on the last day that the customer saw when they approved, or sooner if they shorten or withdraw the permission.
-- **Whose clock ends a permission?** Here it lasts through its last day in UTC, and the form says so.
-- **Who vouches that an account is really the customer's?** Only its email address is confirmed. Marketers see that address beside the name, and have to recognize it.
+- **Can a replaced quotation cause a repeat to be refused?** Here it can't, even if today's terms would pass it, since it isn't cleared. Otherwise that use couldn't be submitted again, as a replaced quotation can't be marked as taken down.
+- **What about a takedown that was recorded only to stop the reminders, after the use was allowed again?** An old book may have one. Here that quotation stays "Taken down", and the later one says where the use stands.
 
 ## Rules that must always hold
 A *statement* is what a customer says. Its *terms* are the channels, the last day and the sentences that must stay in. A *quotation* is one use of it: one wording, in one place, on one channel. Two quotations are the *same use* if they have the same statement, wording, channel and place, whatever the place's capitals or extra spaces.
@@ -32,13 +31,16 @@ A *statement* is what a customer says. Its *terms* are the channels, the last da
 - A sentence ends at a period, a question mark or an exclamation mark that's followed by a space and a letter that isn't lower case. It doesn't end at a line break, an ellipsis, an initial or a common abbreviation, or inside brackets or double quotation marks. The customer sees the sentences before saving, and can join any to the one above.
 - A statement or a quotation has at most 2,000 characters, a credit 120, a place 200 and a note 500.
 - A customer may allow no channels, and is then asked about every use. A last day can't be in the past.
+- A permission lasts through its last day in UTC, and the form says so.
 - A permission that has ended can be renewed. Its quotations that passed, and aren't taken down or replaced, are then cleared again, and its unanswered requests are waiting again.
+- An approval never outlasts its statement's permission. It ends on the last day that the customer saw when they approved, or sooner if they shorten or withdraw the permission.
 - New terms can narrow an approval, but never widen it. It stops while a channel that was allowed at the time is removed, or while it lacks a sentence that has become required since. A later last day doesn't extend it.
 - A request waits for its answer even if newer terms would pass it. A no is final for that request, though a marketer may ask again.
 - A customer can take back any approval, for good, unless its quotation is replaced or taken down. To stop a use that passed automatically, they change the terms or withdraw.
 - The same use can't be submitted again while a quotation of it is waiting or cleared.
-- A replaced quotation shows as "Replaced", and keeps its history. It isn't counted or listed as cleared, ending soon or having to come down, and causes no mail.
-- Any marketer can cancel any request, or mark any use as taken down, though not by a quotation that's replaced. Neither can be undone.
+- A replaced quotation shows as "Replaced", and keeps its history. Its page links to the one that replaced it, even once that has been replaced in turn. It isn't counted or listed as cleared, ending soon or having to come down, and causes no mail.
+- Any marketer can cancel any request, or mark any quotation that's cleared or must come down as taken down. Neither can be undone.
+- A confirmed email address identifies the customer. Marketers see it beside the name.
 - The staff can't give statements. A customer who becomes a marketer keeps control of those that they've given.
 - A customer is mailed about each request, and its marketer about the answer. All of the staff are mailed when a change brings a use down, and at midnight UTC for as long as any must come down. Mail never has anyone's words in it.
 - "Ending soon" means within 30 days.
