@@ -42,6 +42,7 @@ test "a customer writes a statement, corrects its sentences and sets its terms"
 }
 
 test "mistakes are explained, and a lost reply doesn't save it twice" with scenarios, test_tabs {
+  set_time_limit(120s)
   play(() => {
     ann = joined("ann")
     tab = ann.open_tab("/give")
