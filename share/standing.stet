@@ -43,10 +43,36 @@ pub fn Use.standing(self, replaced_by: Text?, permission: Permission, today: Dat
     result is :cleared(_) or replaced_by is not none
   }
 
+  // An approval is cleared for just as long as it holds, and the sooner last day is the one shown.
+  claim if @consent is :approved(seen) and not @is_closed and replaced_by is none {
+    (result is :cleared(_)) == @approval_holds(seen, permission, today)
+  }
+
+  claim if result is :cleared(last_day) {
+    last_day == permission.terms.last_day
+      or (@consent is :approved(seen) and last_day == seen.last_day)
+  }
+
+  // The reason that's given for a takedown fits what has happened.
+  claim if result is :must_come_down(reason) {
+    match reason {
+      :withdrawn => permission.is_withdrawn
+      :ended(last_day) => last_day < today
+      :revoked => @consent is :revoked
+      :channel_removed => not permission.terms.channels.has(@channel)
+      :sentence_required => permission.is_in_force(today) and @consent is not :revoked
+    }
+  }
+
+  // A request waits for as long as it can be answered, whatever the terms have become.
+  spec is_unanswered = @consent is :asked and not @is_closed
+  claim (result is :waiting) == (is_unanswered and permission.is_in_force(today))
+
   // A use that may have been published is never lost track of.
   spec may_be_up = not @is_closed and @consent is not :asked | :declined
   claim (result is :cleared(_) | :must_come_down(_)) == (may_be_up and replaced_by is none)
   claim (result is :replaced(_)) == (may_be_up and replaced_by is not none)
+  claim if result is :replaced(id) { replaced_by == id }
 
   match @consent {
     :declined => :declined
@@ -95,4 +121,46 @@ fn Use.standing_by_approval(self, permission: Permission, seen: Terms, today: Da
   }
 
   :cleared(last_day)
+}
+
+// ## What the claims mean by an approval that holds
+
+// `seen` has the terms under which the customer approved.
+spec fn Use.approval_holds(self, seen: Terms, permission: Permission, today: Date) -> Bool {
+  terms = permission.terms
+  not permission.is_withdrawn
+    and today <= seen.last_day
+    and today <= terms.last_day
+    and (terms.channels.has(@channel) or not seen.channels.has(@channel))
+    and every position in terms.required {
+      seen.required.has(position)
+        or (0 <= position < permission.sentences.size
+          and @wording.contains(permission.sentences[position]))
+    }
+}
+
+// ## What must never happen to a customer
+
+// Their yes counts, through the last day, for as long as they change nothing.
+pub proof fn an_approval_is_honored(use: Use, permission: Permission, today: Date) {
+  require use.consent == :approved(permission.terms) and not use.is_closed
+  require not permission.is_withdrawn and today <= permission.terms.last_day
+
+  claim use.standing(none, permission, today) == :cleared(permission.terms.last_day)
+}
+
+// Waiting never brings back a use that had lost its permission.
+pub proof fn time_clears_nothing(use: Use, permission: Permission, today: Date, later: Date) {
+  require today <= later and use.standing(none, permission, later) is :cleared(_)
+
+  claim use.standing(none, permission, today) is :cleared(_)
+}
+
+// Unticking a channel stops every use on it, unless they approved that use as an exception to
+// terms that already left the channel out.
+pub proof fn a_removed_channel_is_respected(use: Use, permission: Permission, today: Date) {
+  require not permission.terms.channels.has(use.channel)
+  require use.standing(none, permission, today) is :cleared(_)
+
+  claim use.consent is :approved(seen) and not seen.channels.has(use.channel)
 }
