@@ -73,6 +73,17 @@ pub fn quotations_pass_or_ask(before: State, after: State, today: Date) -> Bool 
   })
 }
 
+pub fn fitting_quotations_pass(before: State, after: State, today: Date) -> Bool {
+  after.quotations.all_changes(before.quotations, (_, old_row, new_row) => {
+    if old_row is not none { return true }
+    quotation = inside(new_row) else return true
+    statement = inside(after.statements.get(quotation.statement_id)) else return true
+    use = quotation.use
+    (use.consent is :passed and not use.is_closed)
+      or not statement.permission.passes(use.wording, use.channel, today)
+  })
+}
+
 pub fn quotations_are_fixed(before: State, after: State) -> Bool {
   after.quotations.all_changes(before.quotations, (_, old_row, new_row) => {
     was = inside(old_row) else return true

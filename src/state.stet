@@ -110,6 +110,10 @@ pub State is saved_state.Stored {
       tx.keeps_rule("a quotation fits one permission, or the customer is asked", passes_fairly)
     proved require kept_passing
 
+    asks_only_if_needed = rules.fitting_quotations_pass(before, after, time.date(tx.now))
+    kept_fitting = tx.keeps_rule("a quotation that fits passes at once", asks_only_if_needed)
+    proved require kept_fitting
+
     kept_quotations =
       tx.keeps_rule("a quotation never changes", rules.quotations_are_fixed(before, after))
     proved require kept_quotations

@@ -163,6 +163,11 @@ test "a quotation fits one permission, or the customer is asked" {
   expect not is_allowed("mia", db => db.quotations.put("new", Private("bo", quotation(consent))))
 }
 
+test "a quotation that fits passes at once" {
+  expect not may_submit(it => { it.use.consent = :asked })
+  expect not may_submit(it => { it.use.is_closed = true })
+}
+
 test "a quotation never changes" {
   user_id = each("ann", "mia")
   expect not may_edit_quotation(user_id, "approved", it => { it.use.wording = "Wow." })
