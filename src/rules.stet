@@ -125,6 +125,14 @@ pub fn closing_is_by_staff(before: State, after: State, rank: Int) -> Bool {
   })
 }
 
+// A canceled request can't be reopened or answered, and a use that's down can't come back.
+pub fn closing_is_final(before: State, after: State) -> Bool {
+  after.quotations.all_changes(before.quotations, (_, old_row, new_row) => {
+    was = inside(old_row) else return true
+    not was.use.is_closed or inside(new_row)?.use == was.use
+  })
+}
+
 // ## History
 
 pub fn changes_are_recorded(before: State, after: State) -> Bool {

@@ -132,6 +132,9 @@ pub State is saved_state.Stored {
     )
     proved require kept_closers
 
+    kept_closed = tx.keeps_rule("closing a use is final", rules.closing_is_final(before, after))
+    proved require kept_closed
+
     kept_history =
       tx.keeps_rule("history never changes", history.all_old_rows(before.history, _ => false))
     proved require kept_history

@@ -43,6 +43,10 @@ fn sample_state() -> State {
     it.use.is_closed = true
   }))
 
+  db.quotations.put("taken down", edited(db.quotations.get("approved"), it => {
+    it.use.is_closed = true
+  }))
+
   db
 }
 
@@ -201,6 +205,15 @@ test "a request is answered once, under the terms in force" {
 test "only a marketer can close a use" {
   expect may_edit_quotation("mia", "passed", it => { it.use.is_closed = true })
   expect not may_edit_quotation(each("ann", ""), "passed", it => { it.use.is_closed = true })
+}
+
+test "closing a use is final" {
+  expect not may_edit_quotation(each("mia", "admin"), each("canceled", "taken down"), it => {
+    it.use.is_closed = false
+  })
+
+  expect not may_edit_quotation("ann", "canceled", it => { it.use.consent = :declined })
+  expect not may_edit_quotation("ann", "taken down", it => { it.use.consent = :revoked })
 }
 
 test "history never changes" {
