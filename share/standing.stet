@@ -43,9 +43,9 @@ pub fn Use.standing(self, replaced_by: Text?, permission: Permission, today: Dat
     result is :cleared(_) or replaced_by is not none
   }
 
-  // An approval is cleared for just as long as it holds, and the sooner last day is the one shown.
-  claim if @consent is :approved(seen) and not @is_closed and replaced_by is none {
-    (result is :cleared(_)) == @approval_holds(seen, permission, today)
+  // A use is cleared for just as long as it has permission, and the sooner last day is shown.
+  claim if not @is_closed and replaced_by is none {
+    (result is :cleared(_)) == @is_permitted(permission, today)
   }
 
   claim if result is :cleared(last_day) {
@@ -123,7 +123,15 @@ fn Use.standing_by_approval(self, permission: Permission, seen: Terms, today: Da
   :cleared(last_day)
 }
 
-// ## What the claims mean by an approval that holds
+// ## What the claims mean by having permission
+
+pub spec fn Use.is_permitted(self, permission: Permission, today: Date) -> Bool {
+  match @consent {
+    :passed => permission.passes(@wording, @channel, today)
+    :approved(seen) => @approval_holds(seen, permission, today)
+    else => false
+  }
+}
 
 // `seen` has the terms under which the customer approved.
 spec fn Use.approval_holds(self, seen: Terms, permission: Permission, today: Date) -> Bool {

@@ -70,6 +70,10 @@ pub fn own_statements(db: State, user: User) -> List<Visible<Statement>> {
 // ## Quotations
 
 pub fn quotation(db: State, user: User, id: Str) -> Visible<Quotation> {
+  claim if succeeds {
+    result.id == id and db.has_quotation(id, result.customer_id, result.row)
+  }
+
   if db.quotations.get(id) is some(stored) and open(user, id, stored) is some(found) {
     return found
   }
@@ -93,19 +97,69 @@ pub fn quotation_to_close(db: State, user: User, id: Str) -> Visible<Quotation> 
 
 // A customer gets the quotations of their own words, and the staff get them all.
 pub fn quotations(db: State, user: User) -> List<Visible<Quotation>> {
+  claim are_saved(db, result) and are_newest_first(result)
+  claim every id: Text { has_id(result, id) == may_see_quotation(db, user, id) }
+
   ids = if is_staff(user) {
     db.quotations.all().reversed().keys()
   } else {
     db.quotations.all_with_key(it => it.customer, user.id).reversed().keys()
   }
 
-  ids.filter_map(id => open(user, id, try db.quotations.get(id)))
+  open_quotations(db, user, ids)
 }
 
 pub fn quotations_of(db: State, user: User, statement_id: Str) -> List<Visible<Quotation>> {
+  claim if succeeds { are_saved(db, result) }
+  claim if succeeds { are_newest_first(result) }
+  claim if succeeds {
+    every id: Text {
+      if db.quotation(id) is some(row) and row.statement_id == statement_id { has_id(result, id) }
+    }
+  }
+
+  claim if succeeds {
+    every found in result { found.row.statement_id == statement_id }
+  }
+
   quoted = statement(db, user, statement_id)
-  ids = db.quotations.all_with_key(it => it.statement, quoted.id).reversed().keys()
-  ids.filter_map(id => open(user, id, try db.quotations.get(id)))
+  open_quotations(
+    db,
+    user,
+    db.quotations.all_with_key(it => it.statement, quoted.id).reversed().keys(),
+  )
+}
+
+// A list that left a row out could hide a replacement or a takedown, so this doesn't skip any.
+fn open_quotations(db: State, user: User, ids: [Text]) -> List<Visible<Quotation>> {
+  claim result.size == ids.size and are_saved(db, result)
+  claim every i in 0..ids.size { result[i].id == ids[i] }
+
+  ids.map(id => {
+    stored = db.quotations.get(id) else panic("an index only has saved rows")
+    open(user, id, stored) else panic("a quotation belongs to its statement's customer")
+  })
+}
+
+pub spec fn may_see_quotation(db: State, user: User, id: Str) -> Bool {
+  db.quotations.row(id) is some(stored)
+    and (stored.owner == user.id or user.role >= Role.marketer.rank())
+}
+
+pub spec fn are_saved(db: State, listed: [Visible<Quotation>]) -> Bool {
+  opaque
+  every found in listed { identical(db.quotation(found.id), some(found.row)) }
+}
+
+pub spec fn has_id(listed: [Visible<Quotation>], id: Str) -> Bool {
+  any found in listed { found.id == id }
+}
+
+pub spec fn are_newest_first(listed: [Visible<Quotation>]) -> Bool {
+  opaque
+  every i in 0..listed.size {
+    every j in 0..i { listed[i].id < listed[j].id }
+  }
 }
 
 // ## History

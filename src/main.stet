@@ -19,7 +19,12 @@ import ./routes
 import ./state { database }
 
 // Only these can look inside a customer's rows, and only the first can return what it finds.
-claim never uses private_rows.read_as except [access.open, notices.add_jobs, state.State.rules]
+claim never uses private_rows.read_as except [
+  access.open,
+  notices.add_jobs,
+  state.State.rules,
+  state.State.invariants,
+]
 
 fn main() {
   system.private_file_modes()  // so that this machine's other users can't read what it saves

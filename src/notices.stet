@@ -49,13 +49,13 @@ fn remind(edit db: State, edit tx: Tx) {
 }
 
 fn has_takedowns(db: State, today: Date) -> Bool {
-  quotations = db.quotations.all().reversed().keys().filter_map(id => {
-    stored = try db.quotations.get(id)
-    row = try stored.read(private_rows.read_as(stored.owner))
-    some(Visible { id, customer_id: stored.owner, row: copy row })
+  quotations = db.quotations.all().reversed().keys().map(id => {
+    stored = db.quotations.get(id) else never
+    row = stored.read(private_rows.read_as(stored.owner)) else never
+    Visible { id, customer_id: stored.owner, row: copy row }
   })
 
-  replaced_by = replacements.among(quotations)
+  replaced_by = replacements.among(db, quotations)
   quotations.any(it => {
     db.statements.get(it.row.statement_id) is some(quoted)
       and quoted.read(private_rows.read_as(it.customer_id)) is some(statement)

@@ -15,14 +15,26 @@ import ./shown { ShownQuotation }
 import ./state { State }
 
 export query list(user: User, now: Now, db: State) -> List<ShownQuotation> {
+  claim if succeeds and db.is_valid() { result.all(it => it.is_true_to(db, time.date(now))) }
+  claim if succeeds { result.all_distinct(it => it.id) }
+  claim if succeeds {
+    every id: Text {
+      result.any(it => it.id == id) == access.may_see_quotation(db, user, id)
+    }
+  }
+
   show_all(db, user, time.date(now), access.quotations(db, user))
 }
 
 export query of_statement(user: User, now: Now, db: State, id: Text) -> List<ShownQuotation> {
+  claim if succeeds { result.all(it => it.is_true_to(db, time.date(now))) }
+
   show_all(db, user, time.date(now), access.quotations_of(db, user, id))
 }
 
 export query one(user: User, now: Now, db: State, id: Text) -> ShownQuotation {
+  claim if succeeds { result.id == id and result.is_true_to(db, time.date(now)) }
+
   found = access.quotation(db, user, id)
   shown.quotation(db, user, time.date(now), found, replacements.of(db, user, found))
 }
@@ -33,7 +45,18 @@ fn show_all(
   today: time.Date,
   all: [Visible<Quotation>],
 ) -> List<ShownQuotation> {
-  replaced_by = replacements.among(all)
+  proved require access.are_saved(db, all) and access.are_newest_first(all)
+  proved require if db.is_valid() { replacements.has_whole_uses(db, all) }
+
+  claim if succeeds {
+    result.size == all.size and every i in 0..all.size { result[i].id == all[i].id }
+  }
+
+  claim if succeeds and replacements.has_whole_uses(db, all) {
+    result.all(it => it.is_true_to(db, today))
+  }
+
+  replaced_by = replacements.among(db, all)
   all.map(found => shown.quotation(db, user, today, found, replaced_by.get(found.id)))
 }
 
@@ -69,34 +92,55 @@ export mutation submit(
     submitted_at: tx.now,
   }
 
-  if is_repeat(quotation, access.quotations_of(db, user, statement_id), given, today) {
+  if is_repeat(db, user, quotation, given, today) {
     fail calls.invalid("That quotation has already been submitted for that place.")
   }
 
+  add(edit db, edit tx, statement.customer_id, quotation)
+}
+
+// Saves a new quotation, and returns its id.
+fn add(edit db: State, edit tx: Tx, customer_id: Str, quotation: Quotation) -> Text {
+  claim identical(db, State { ..old db, quotations: db.quotations, history: db.history })
+  claim db.quotations.differs_only_at((old db).quotations, result)
+  claim (old db).quotations.row(result) is none and db.has_quotation(result, customer_id, quotation)
+  claim has_new_entry(old db, db, quotation.statement_id)
+
   id = tx.new_id()
-  db.quotations.insert(id, Private(statement.customer_id, quotation))
-  step: Step = if consent is :passed { :passed } else { :asked }
-  history.record(edit db, edit tx, statement.customer_id, statement_id, :quotation(id, step))
-  if consent is :asked { notices.tell(edit tx, statement.customer_id, :request(id)) }
+  db.quotations.insert(id, Private(customer_id, quotation))
+  step: Step = if quotation.use.consent is :passed { :passed } else { :asked }
+  history.record(edit db, edit tx, customer_id, quotation.statement_id, :quotation(id, step))
+  if step is :asked { notices.tell(edit tx, customer_id, :request(id)) }
   id
+}
+
+spec fn has_new_entry(before: State, after: State, statement_id: Text) -> Bool {
+  after.history.count_in(:under(statement_id)) > before.history.count_in(:under(statement_id))
 }
 
 // Saves what has become of a quotation.
 pub fn advance(edit db: State, edit tx: Tx, found: Visible<Quotation>, use: Use, step: Step) {
+  claim identical(db, State { ..old db, quotations: db.quotations, history: db.history })
+  claim db.quotations.differs_only_at((old db).quotations, found.id)
+  claim db.has_quotation(found.id, found.customer_id, Quotation { ..found.row, use })
+  claim has_new_entry(old db, db, found.row.statement_id)
+
   Visible { id, customer_id, row } = found
   db.quotations.put(id, Private(customer_id, Quotation { ..row, use }))
   history.record(edit db, edit tx, customer_id, row.statement_id, :quotation(id, step))
 }
 
 fn is_repeat(
+  db: State,
+  user: User,
   quotation: Quotation,
-  others: [Visible<Quotation>],
   given: Permission,
   today: time.Date,
 ) -> Bool {
   key = quotation.use_key()
+  others = access.quotations_of(db, user, quotation.statement_id)
   earlier = others.filter(other => other.row.use_key() == key)
-  replaced_by = replacements.among(earlier)
+  replaced_by = replacements.among(db, earlier)
   earlier.any(
     it => it.row.use.standing(replaced_by.get(it.id), given, today) is :waiting | :cleared(_)
   )

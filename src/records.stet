@@ -48,8 +48,29 @@ pub fn Quotation.use_key(self) -> UseKey {
     statement_id: @statement_id,
     wording: @use.wording,
     channel: @use.channel,
-    place: unicode.fold_simple(tidy(@place)),
+    place: place_key(@place),
   }
+}
+
+fn place_key(place: Str) -> Text { unicode.fold_simple(tidy(place)) }
+
+// `returns` is here and below because a proof can't tell that there's memory to build a text.
+pub spec fn Quotation.has_key(self, key: UseKey) -> Bool {
+  @statement_id == key.statement_id
+    and @use.wording == key.wording
+    and @use.channel == key.channel
+    and place_key(@place) returns _
+    and place_key(@place) == key.place
+}
+
+// What the claims mean by the same use.
+pub spec fn Quotation.is_same_use(self, other: Quotation) -> Bool {
+  @statement_id == other.statement_id
+    and @use.wording == other.use.wording
+    and @use.channel == other.use.channel
+    and place_key(@place) returns _
+    and place_key(other.place) returns _
+    and place_key(@place) == place_key(other.place)
 }
 
 // One line of a statement's history.

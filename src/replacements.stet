@@ -3,13 +3,42 @@
 import calls
 import server/backend { User }
 import ./access { Visible }
+import ./book { is_replaced, replaces }
 import ./records { Quotation, UseKey }
 import ./state { State }
 
 // Maps each replaced quotation's id to the id of the one that replaced it. `quotations` has the
 // newest first, and all of a use's or none. A use can't be submitted while a request for it
 // waits, so that's also the order in which they were allowed.
-pub fn among(quotations: [Visible<Quotation>]) -> Map<Text, Text> {
+pub fn among(db: State, quotations: [Visible<Quotation>]) -> Map<Text, Text> {
+  proved require access.are_saved(db, quotations) and access.are_newest_first(quotations)
+  proved require if db.is_valid() { has_whole_uses(db, quotations) }
+
+  claim if has_whole_uses(db, quotations) {
+    every found in quotations { result.has(found.id) == is_replaced(db, found.id) }
+  }
+
+  pair_up(quotations)
+}
+
+// Returns the id of the quotation that replaced this one.
+pub fn of(db: State, user: User, found: Visible<Quotation>) -> Text? {
+  proved require identical(db.quotation(found.id), some(found.row))
+  claim if succeeds { (result is not none) == is_replaced(db, found.id) }
+
+  copy try among(db, access.quotations_of(db, user, found.row.statement_id)).get(found.id)
+}
+
+pub fn check_not_replaced(db: State, user: User, found: Visible<Quotation>) {
+  proved require identical(db.quotation(found.id), some(found.row))
+  claim if succeeds { not is_replaced(db, found.id) }
+
+  if of(db, user, found) is not none {
+    fail calls.invalid("This has been replaced by a later quotation.")
+  }
+}
+
+fn pair_up(quotations: [Visible<Quotation>]) -> Map<Text, Text> {
   // No two quotations are left to say where one use stands.
   claim every i, earlier in quotations {
     every j in 0..i {
@@ -30,7 +59,7 @@ pub fn among(quotations: [Visible<Quotation>]) -> Map<Text, Text> {
       any j in 0..at {
         quotations[j].id == id
           and quotations[j].row.use.consent.was_given()
-          and quotations[j].row.use_key() == key
+          and quotations[j].row.has_key(key)
       }
     }
 
@@ -54,24 +83,17 @@ pub fn among(quotations: [Visible<Quotation>]) -> Map<Text, Text> {
   replaced_by
 }
 
-// Returns the id of the quotation that replaced this one.
-pub fn of(db: State, user: User, found: Visible<Quotation>) -> Text? {
-  copy try among(access.quotations_of(db, user, found.row.statement_id)).get(found.id)
-}
+// ## What the claims say of a list
 
-pub fn check_not_replaced(db: State, user: User, found: Visible<Quotation>) {
-  if of(db, user, found) is not none {
-    fail calls.invalid("This has been replaced by a later quotation.")
+pub spec fn has_whole_uses(db: State, listed: [Visible<Quotation>]) -> Bool {
+  opaque
+  every found in listed {
+    every id: Text {
+      if db.quotation(id) is some(other) and other.is_same_use(found.row) {
+        access.has_id(listed, id)
+      }
+    }
   }
-}
-
-// ## What the claims mean by replacing
-
-spec fn replaces(later: Quotation, earlier: Quotation) -> Bool {
-  later.use_key() == earlier.use_key()
-    and later.use.consent is not :asked | :declined
-    and earlier.use.consent is not :asked | :declined
-    and not earlier.use.is_closed
 }
 
 spec fn has_pair(quotations: [Visible<Quotation>], later_id: Str, earlier_id: Str) -> Bool {

@@ -58,6 +58,21 @@ pub fn quotations_are_by_staff(before: State, after: State, user_id: Str, rank: 
   })
 }
 
+pub fn statements_keep_their_owners(before: State, after: State) -> Bool {
+  after.statements.all_changes(
+    before.statements,
+    (_, old_row, new_row) => old_row is none or old_row?.owner == new_row?.owner,
+  )
+}
+
+pub fn quotations_have_their_statements_owners(before: State, after: State) -> Bool {
+  after.quotations.all_changes(before.quotations, (_, _, row) => {
+    stored = row else return true
+    quotation = stored.read(private_rows.read_as(stored.owner)) else return false
+    after.statements.get(quotation.statement_id) is some(quoted) and quoted.owner == stored.owner
+  })
+}
+
 pub fn quotations_pass_or_ask(before: State, after: State, today: Date) -> Bool {
   after.quotations.all_changes(before.quotations, (_, old_row, new_row) => {
     if old_row is not none { return true }

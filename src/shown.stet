@@ -5,6 +5,7 @@ import ../share/permission { Channel, Permission }
 import ../share/standing { Consent, Standing }
 import ./access { Visible }
 import ./account
+import ./book
 import ./records { Quotation, Statement }
 import ./state { State }
 
@@ -52,6 +53,16 @@ pub data ShownQuotation {
   may_take_down: Bool,
 }
 
+// Whether this shows the use as it was saved, and where it really stands.
+pub spec fn ShownQuotation.is_true_to(self, db: State, today: Date) -> Bool {
+  db.quotation(@id) is some(saved)
+    and @statement.id == saved.statement_id
+    and @wording == saved.use.wording
+    and @channel == saved.use.channel
+    and @place == saved.place
+    and book.agrees_with(db, @id, today, @standing)
+}
+
 pub fn quotation(
   db: State,
   user: User,
@@ -59,6 +70,13 @@ pub fn quotation(
   found: Visible<Quotation>,
   replaced_by: Text?,
 ) -> ShownQuotation {
+  proved require identical(db.quotation(found.id), some(found.row))
+
+  claim if succeeds { result.id == found.id }
+  claim if succeeds and (replaced_by is not none) == book.is_replaced(db, found.id) {
+    result.is_true_to(db, today)
+  }
+
   (saved, use) = (found.row, found.row.use)
   quoted = access.statement(db, user, saved.statement_id)
   standing = use.standing(replaced_by, quoted.row.permission, today)

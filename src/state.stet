@@ -46,6 +46,32 @@ pub spec fn State.has_statement(self, id: Str, customer_id: Str, statement: Stat
     and identical(row, statement)
 }
 
+pub spec fn State.has_quotation(self, id: Str, customer_id: Str, quotation: Quotation) -> Bool {
+  @quotations.row(id) is some(saved)
+    and saved.read(private_rows.read_as(customer_id)) is some(row)
+    and identical(row, quotation)
+}
+
+pub spec fn State.statement(self, id: Str) -> Statement? { opened(@statements.row(id)) }
+pub spec fn State.quotation(self, id: Str) -> Quotation? { opened(@quotations.row(id)) }
+
+// Each quotation is of a statement that exists, and belongs to that statement's customer.
+pub spec fn State.is_valid(self) -> Bool {
+  every id: Text {
+    if @quotations.row(id) is some(stored)
+        and stored.read(private_rows.read_as(stored.owner)) is some(quotation) {
+      @statements.row(quotation.statement_id) is some(quoted) and quoted.owner == stored.owner
+    }
+  }
+}
+
+pub proof fn new_state_is_valid() { claim State {}.is_valid() }
+
+spec fn opened<T>(row: Private<T>?) -> T? {
+  stored = try row
+  stored.read(private_rows.read_as(stored.owner))
+}
+
 pub const database = saved_state.Database<State>.new()
 
 // Users sign in with an email address that they've shown is theirs. Their session is in a cookie.
@@ -142,5 +168,18 @@ pub State is saved_state.Stored {
     kept_records =
       tx.keeps_rule("every change adds to the history", rules.changes_are_recorded(before, after))
     proved require kept_records
+  }
+
+  // A start also tests these on the rows that an earlier release saved.
+  fn invariants(before: State, after: State, edit checks: saved_state.Checks) {
+    checks.guard_rule(
+      "a statement stays its customer's",
+      rules.statements_keep_their_owners(before, after),
+    )
+    checks.guard_rule(
+      "a quotation belongs to its statement's customer",
+      rules.quotations_have_their_statements_owners(before, after),
+    )
+    proved require if before.is_valid() and checks.have_passed() { after.is_valid() }
   }
 }

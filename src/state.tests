@@ -228,3 +228,25 @@ test "every change adds to the history" {
     db => db.quotations.put("new", Private("ann", quotation(:passed))),
   )
 }
+
+// A start compares the saved rows with an empty State.
+test "a quotation belongs to its statement's customer" {
+  var db = sample_state()
+  expect rules.quotations_have_their_statements_owners(State {}, db)
+  (owner, statement_id) = each(("bo", "given"), ("ann", "missing"))
+  db.quotations.put("new", Private(owner, Quotation { ..quotation(:passed), statement_id }))
+  expect not rules.quotations_have_their_statements_owners(State {}, db)
+}
+
+test "a statement stays its customer's" {
+  before = sample_state()
+  var after = copy before
+  expect rules.statements_keep_their_owners(State {}, after)
+  if each(true, false) {
+    after.statements.remove("given")
+  } else {
+    after.statements.put("given", Private("bo", statement()))
+  }
+
+  expect not rules.statements_keep_their_owners(before, after)
+}

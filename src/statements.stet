@@ -133,7 +133,7 @@ fn brings_any_down(
   today: time.Date,
 ) -> Bool {
   uses = access.quotations_of(db, user, found.id)
-  replaced_by = replacements.among(uses)
+  replaced_by = replacements.among(db, uses)
   uses.any(
     it => it.row.use.is_brought_down(replaced_by.get(it.id), found.row.permission, changed, today)
   )

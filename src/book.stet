@@ -1,0 +1,58 @@
+// What the saved rows mean, in the words of the rules in NOTES.md. Only claims use these, so they
+// can look at every row and never run. The code finds the same answers by lists and indexes.
+import time { Date }
+import ../share/standing { Standing }
+import ./records { Quotation }
+import ./state { State }
+
+pub spec fn replaces(later: Quotation, earlier: Quotation) -> Bool {
+  later.is_same_use(earlier)
+    and later.use.consent is not :asked | :declined
+    and earlier.use.consent is not :asked | :declined
+    and not earlier.use.is_closed
+}
+
+pub spec fn is_replaced(db: State, id: Str) -> Bool {
+  opaque
+  db.quotation(id) is some(earlier) and any later_id: Text {
+    id < later_id and db.quotation(later_id) is some(later) and replaces(later, earlier)
+  }
+}
+
+// Whether the use may be up, and this is the quotation that says where it stands.
+pub spec fn speaks_for_its_use(db: State, id: Str) -> Bool {
+  db.quotation(id) is some(quotation)
+    and quotation.use.consent is not :asked | :declined
+    and not quotation.use.is_closed
+    and not is_replaced(db, id)
+}
+
+pub spec fn has_permission(db: State, id: Str, today: Date) -> Bool {
+  db.quotation(id) is some(quotation)
+    and db.statement(quotation.statement_id) is some(statement)
+    and quotation.use.is_permitted(statement.permission, today)
+}
+
+pub spec fn is_cleared(db: State, id: Str, today: Date) -> Bool {
+  speaks_for_its_use(db, id) and has_permission(db, id, today)
+}
+
+pub spec fn must_come_down(db: State, id: Str, today: Date) -> Bool {
+  speaks_for_its_use(db, id) and not has_permission(db, id, today)
+}
+
+pub spec fn agrees_with(db: State, id: Str, today: Date, standing: Standing) -> Bool {
+  (standing is :cleared(_)) == is_cleared(db, id, today)
+    and (standing is :must_come_down(_)) == must_come_down(db, id, today)
+    and (standing is :replaced(_)) == is_replaced(db, id)
+}
+
+// No use is both cleared and listed to come down, or listed twice.
+pub proof fn one_quotation_speaks_for_a_use(db: State, id: Text, other_id: Text) {
+  require speaks_for_its_use(db, id) and speaks_for_its_use(db, other_id)
+  require db.quotation(id) is some(one)
+    and db.quotation(other_id) is some(other)
+    and one.is_same_use(other)
+
+  claim id == other_id
+}
