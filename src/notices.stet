@@ -9,6 +9,7 @@ import server/jobs
 import server/mail
 import server/private_rows
 import ./access { Visible }
+import ./book
 import ./mail_settings
 import ./replacements
 import ./roles { Role }
@@ -45,10 +46,20 @@ pub fn add_jobs(edit router: backend.Router) {
 
 // This runs at midnight UTC, which is when permissions end.
 fn remind(edit db: State, edit tx: Tx) {
+  // The team is reminded exactly when the takedown list has something on it.
+  claim if db.is_valid() {
+    (tell_staff_to_take_down called)
+      == any id: Text { book.must_come_down(db, id, time.date(tx.now)) }
+  }
+
   if has_takedowns(db, time.date(tx.now)) { tell_staff_to_take_down(edit tx) }
 }
 
 fn has_takedowns(db: State, today: Date) -> Bool {
+  claim if db.is_valid() {
+    result == any id: Text { book.must_come_down(db, id, today) }
+  }
+
   quotations = db.quotations.all().reversed().keys().map(id => {
     stored = db.quotations.get(id) else never
     row = stored.read(private_rows.read_as(stored.owner)) else never

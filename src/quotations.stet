@@ -15,6 +15,7 @@ import ./shown { ShownQuotation }
 import ./state { State }
 
 export query list(user: User, now: Now, db: State) -> List<ShownQuotation> {
+  claim if db.is_valid() { succeeds }
   claim if succeeds and db.is_valid() { result.all(it => it.is_true_to(db, time.date(now))) }
   claim if succeeds { result.all_distinct(it => it.id) }
   claim if succeeds {

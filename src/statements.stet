@@ -7,6 +7,7 @@ import ../share/permission { Channel, Permission, Terms, Wording }
 import ../share/sentences { tidy }
 import ./access { Visible }
 import ./account
+import ./book
 import ./history
 import ./notices
 import ./records { Happening, Statement }
@@ -132,6 +133,16 @@ fn brings_any_down(
   changed: Permission,
   today: time.Date,
 ) -> Bool {
+  claim if succeeds {
+    result == any id: Text {
+      db.quotation(id) is some(quotation)
+        and quotation.statement_id == found.id
+        and book.speaks_for_its_use(db, id)
+        and quotation.use.is_permitted(found.row.permission, today)
+        and not quotation.use.is_permitted(changed, today)
+    }
+  }
+
   uses = access.quotations_of(db, user, found.id)
   replaced_by = replacements.among(db, uses)
   uses.any(

@@ -1,15 +1,28 @@
 // Listing the uses that must come down, and closing a use. Any marketer may close any use, so that
 // none is stranded when its own marketer is away.
 import calls
+import time
 import server/backend { Now, Tx, User }
 import ../share/standing { Use }
 import ./access
+import ./book
 import ./quotations { advance }
 import ./replacements
 import ./shown { ShownQuotation }
 import ./state { State }
 
 export query due(user: User, now: Now, db: State) -> List<ShownQuotation> {
+  // The staff always get the list. It has each use that must come down, once, and no other.
+  claim if db.is_valid() { succeeds == access.is_staff(user) }
+  claim if succeeds and db.is_valid() {
+    every id: Text {
+      result.any(it => it.id == id) == book.must_come_down(db, id, time.date(now))
+    }
+  }
+
+  claim if succeeds { result.all_distinct(it => it.id) }
+  claim if succeeds and db.is_valid() { result.all(it => it.is_true_to(db, time.date(now))) }
+
   access.check_is_staff(user)
   quotations.list(user, now, db).filter(use => use.standing is :must_come_down(_))
 }
