@@ -2,6 +2,9 @@
 import time { Date }
 import server/private_rows { Private }
 import server/saved_state { Tx }
+import ../share/standing { Use }
+import ./book
+import ./records { Quotation }
 import ./roles { Role }
 import ./state { State }
 
@@ -146,6 +149,43 @@ pub fn closing_is_final(before: State, after: State) -> Bool {
     was = inside(old_row) else return true
     not was.use.is_closed or inside(new_row)?.use == was.use
   })
+}
+
+// A replaced quotation can't be taken back or taken down.
+pub fn replacing_is_final(before: State, after: State) -> Bool {
+  after.quotations.all_changes(before.quotations, (id, _, _) => not is_replaced(before, id))
+}
+
+fn is_replaced(db: State, id: Text) -> Bool {
+  claim result == book.is_replaced(db, id)
+
+  stored = db.quotations.get(id) else return false
+  earlier = stored.read(private_rows.read_as(stored.owner)) else never
+  earlier.use.consent.was_given()
+    and not earlier.use.is_closed
+    and of_same_use(db, earlier).any((later_id, later) => id < later_id and later.consent.was_given())
+}
+
+// Returns each quotation of the same use, with its id.
+fn of_same_use(db: State, quotation: Quotation) -> Map<Text, Use> {
+  claim every id: Text {
+    if db.quotation(id) is some(other) and other.is_same_use(quotation) { result.get(id) == some(other.use) } else { not result.has(id) }
+  }
+
+  key = quotation.use_key()
+  var uses = Map<Text, Use>()
+  ids = db.quotations.all_with_key(it => it.statement, quotation.statement_id).keys()
+  for done, id in ids {
+    invariant every i in 0..done { if db.quotation(ids[i]) is some(other) and other.has_key(key) { uses.has(ids[i]) } }
+    invariant every found_id, use in uses { db.quotation(found_id) is some(other) and other.has_key(key) and other.use == use }
+
+    stored = db.quotations.get(id) else never
+    other = stored.read(private_rows.read_as(stored.owner)) else never
+    // A key is slow to work out, and most differ in their wording.
+    if other.use.wording == key.wording and other.use_key() == key { uses[id] = other.use }
+  }
+
+  uses
 }
 
 // ## History

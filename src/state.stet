@@ -161,6 +161,10 @@ pub State is saved_state.Stored {
     kept_closed = tx.keeps_rule("closing a use is final", rules.closing_is_final(before, after))
     proved require kept_closed
 
+    kept_replaced =
+      tx.keeps_rule("a replaced quotation stays as it is", rules.replacing_is_final(before, after))
+    proved require kept_replaced
+
     kept_history =
       tx.keeps_rule("history never changes", history.all_old_rows(before.history, _ => false))
     proved require kept_history

@@ -2,6 +2,7 @@
 // would notice if a rule were weakened or removed.
 import ../share/permission { march, sample_permission }
 import ../share/standing { Consent, Use }
+import ./records { Place }
 
 fn statement() -> Statement {
   Statement {
@@ -35,17 +36,25 @@ fn sample_state() -> State {
   for id in ["given", "withdrawn"] { db.statements.put(id, Private("ann", statement())) }
   edit_statement(edit db, "withdrawn", it => { it.permission.is_withdrawn = true })
   db.history.put(("withdrawn", "1"), entry("ann"))
-  db.quotations.put("passed", Private("ann", quotation(:passed)))
-  db.quotations.put("asked", Private("ann", quotation(:asked)))
-  db.quotations.put("approved", Private("ann", quotation(approval())))
-  db.quotations.put("declined", Private("ann", quotation(:declined)))
-  db.quotations.put("canceled", edited(db.quotations.get("asked"), it => {
-    it.use.is_closed = true
-  }))
 
-  db.quotations.put("taken down", edited(db.quotations.get("approved"), it => {
-    it.use.is_closed = true
-  }))
+  // Each of these is in a place of its own, so no two are the same use.
+  for (id, consent) in [
+    ("passed", Consent.passed),
+    ("asked", :asked),
+    ("approved", approval()),
+    ("declined", :declined),
+    ("canceled", :asked),
+    ("taken down", approval()),
+  ] {
+    var saved = Quotation { ..quotation(consent), place: Place.of(id) else never }
+    saved.use.is_closed = id is "canceled" | "taken down"
+    db.quotations.put(id, Private("ann", saved))
+  }
+
+  // The second id sorts later, so it replaces the first.
+  for id in ["replaced", "replacing"] {
+    db.quotations.put(id, Private("ann", Quotation { ..quotation(approval()), place: "Poster" }))
+  }
 
   db
 }
@@ -214,6 +223,12 @@ test "closing a use is final" {
 
   expect not may_edit_quotation("ann", "canceled", it => { it.use.consent = :declined })
   expect not may_edit_quotation("ann", "taken down", it => { it.use.consent = :revoked })
+}
+
+test "a replaced quotation stays as it is" {
+  (id, is_open) = each(("replaced", false), ("replacing", true))
+  expect may_edit_quotation("ann", id, it => { it.use.consent = :revoked }) == is_open
+  expect may_edit_quotation("mia", id, it => { it.use.is_closed = true }) == is_open
 }
 
 test "history never changes" {
