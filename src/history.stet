@@ -28,6 +28,7 @@ pub fn record(
   happening: Happening,
 ) {
   claim identical(db, State { ..old db, history: db.history })
+  claim keeps_every_entry(old db, db)
   claim every id: Text {
     added = db.history.count_in(:under(id)) - (old db).history.count_in(:under(id))
     added == (if id == statement_id { 1 } else { 0 })
@@ -35,4 +36,17 @@ pub fn record(
 
   entry = Entry { at: tx.now, actor_id: tx.user_id, happening }
   db.history.insert((statement_id, tx.new_id()), Private(customer_id, entry))
+}
+
+// ## What the proofs of `State.rules` need to know about a change
+
+pub spec fn keeps_every_entry(before: State, after: State) -> Bool {
+  every key: (Text, Text) {
+    if before.history.row(key) is some(entry) { identical(after.history.row(key), some(entry)) }
+  }
+}
+
+pub spec fn was_added_to(before: State, after: State, statement_id: Text) -> Bool {
+  keeps_every_entry(before, after)
+    and after.history.count_in(:under(statement_id)) > before.history.count_in(:under(statement_id))
 }

@@ -7,6 +7,7 @@ import ../share/permission { Channel, Permission, Terms, Wording }
 import ../share/sentences { tidy }
 import ../share/standing { Consent, Use }
 import ./access { Visible }
+import ./book
 import ./history
 import ./notices
 import ./records { Note, Place, Quotation, Step }
@@ -105,7 +106,7 @@ fn add(edit db: State, edit tx: Tx, customer_id: Str, quotation: Quotation) -> T
   claim identical(db, State { ..old db, quotations: db.quotations, history: db.history })
   claim db.quotations.differs_only_at((old db).quotations, result)
   claim (old db).quotations.row(result) is none and db.has_quotation(result, customer_id, quotation)
-  claim has_new_entry(old db, db, quotation.statement_id)
+  claim history.was_added_to(old db, db, quotation.statement_id)
 
   id = tx.new_id()
   db.quotations.insert(id, Private(customer_id, quotation))
@@ -115,16 +116,12 @@ fn add(edit db: State, edit tx: Tx, customer_id: Str, quotation: Quotation) -> T
   id
 }
 
-spec fn has_new_entry(before: State, after: State, statement_id: Text) -> Bool {
-  after.history.count_in(:under(statement_id)) > before.history.count_in(:under(statement_id))
-}
-
 // Saves what has become of a quotation.
 pub fn advance(edit db: State, edit tx: Tx, found: Visible<Quotation>, use: Use, step: Step) {
   claim identical(db, State { ..old db, quotations: db.quotations, history: db.history })
   claim db.quotations.differs_only_at((old db).quotations, found.id)
   claim db.has_quotation(found.id, found.customer_id, Quotation { ..found.row, use })
-  claim has_new_entry(old db, db, found.row.statement_id)
+  claim history.was_added_to(old db, db, found.row.statement_id)
 
   Visible { id, customer_id, row } = found
   db.quotations.put(id, Private(customer_id, Quotation { ..row, use }))
@@ -138,11 +135,26 @@ fn is_repeat(
   given: Permission,
   today: time.Date,
 ) -> Bool {
+  proved require db.statement(quotation.statement_id) is some(quoted) and identical(quoted.permission, given) and given.is_in_force(today)
+
+  claim if succeeds and not result { every id: Text { not book.is_open_request_for(db, id, quotation) } }
+  claim if succeeds { result == any id: Text { book.is_repeated_by(db, id, quotation, today) } }
+
   key = quotation.use_key()
   others = access.quotations_of(db, user, quotation.statement_id)
   earlier = others.filter(other => other.row.use_key() == key)
   replaced_by = replacements.among(db, earlier)
-  earlier.any(
-    it => it.row.use.standing(replaced_by.get(it.id), given, today) is :waiting | :cleared(_)
-  )
+  prove replacements.has_whole_uses(db, earlier)
+  prove every id: Text { if book.is_repeated_by(db, id, quotation, today) { access.has_id(earlier, id) } }
+  for done, it in earlier {
+    invariant every i in 0..done { not book.is_repeated_by(db, earlier[i].id, quotation, today) }
+
+    standing = it.row.use.standing(replaced_by.get(it.id), given, today)
+    prove identical(db.quotation(it.id), some(it.row)) and it.row.is_same_use(quotation)
+    prove book.agrees_with(db, it.id, today, standing)
+    prove (standing is :waiting | :cleared(_)) == book.is_repeated_by(db, it.id, quotation, today)
+    if standing is :waiting | :cleared(_) { return true }
+  }
+
+  false
 }

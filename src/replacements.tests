@@ -1,12 +1,12 @@
 import calls { Seen }
 import tasks
-import server/scenarios { TestClient, wait }
-import ../share/permission { Channel, march }
+import server/scenarios { TestClient, kill, move_clock, start, wait }
+import ../share/permission { Channel, march, sample_permission }
 import ../share/standing { Standing }
 import ./answers
 import ./main { play }
 import ./notices { mailed, to_the_team }
-import ./quotations { ann_and_mia, quote, standing_of }
+import ./quotations { Proposal, ann_and_mia, quote, standing_of }
 import ./statements { give_sample, set_terms }
 import ./takedowns { to_take_down }
 
@@ -174,5 +174,37 @@ test "a replaced quotation can't be taken back or taken down" with scenarios {
     expect ann.send(Server.answers.revoke(first)) fails e and e.message.contains("replaced")
     expect mia.send(Server.takedowns.mark_taken_down(first)) fails e
       and e.message.contains("replaced")
+  })
+}
+
+test "the later quotation replaces the earlier even if the clock was set back between them"
+    with scenarios {
+  play(() => {
+    (ann, mia, id) = ann_and_mia()
+    wait(5h)
+    first = quote(mia, id, reworded)
+    approve(ann, first)
+    ann.send(Server.answers.revoke(first))
+    kill()
+    move_clock(-4h)
+    start([])
+
+    second = quote(mia, id, reworded)
+    expect mia.send(Server.quotations.one(second)).submitted_at
+      < mia.send(Server.quotations.one(first)).submitted_at
+    approve(ann, second)
+    expect standings(mia, id) == [:cleared(march(10)), :replaced(second)]
+  })
+}
+
+test "a use that's submitted three times at once is saved once" with scenarios {
+  set_time_limit(5m)
+  play(() => {
+    (_, mia, id) = ann_and_mia()
+    proposal = Proposal { wording: reworded, channel: :website, place: "Home page" }
+    submitting = Server.quotations.submit(id, Seen.of(sample_permission().terms), proposal)
+    replies = simulate(only: [], () => tasks.map_index(3, _ => mia.post_call(submitting)))
+    expect replies.map(reply => reply.status()).sorted() == [200, 400, 400]
+    expect standings(mia, id) == [:waiting]
   })
 }

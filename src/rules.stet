@@ -151,6 +151,24 @@ pub fn closing_is_final(before: State, after: State) -> Bool {
   })
 }
 
+// ## Replacing
+
+// Replacing goes by id, so these two see to it that a use's ids are in the order in which its
+// quotations were allowed.
+pub fn ids_are_in_order(before: State, after: State) -> Bool {
+  after.quotations.all_changes(before.quotations, (id, old_row, _) => {
+    old_row is not none or before.quotations.all().after(id).limit(1).count() == 0
+  })
+}
+
+pub fn requests_are_not_overtaken(before: State, after: State) -> Bool {
+  after.quotations.all_changes(before.quotations, (id, old_row, new_row) => {
+    if old_row is not none { return true }
+    quotation = inside(new_row) else return true
+    of_same_use(after, quotation).all((other_id, other) => other_id == id or other.consent is not :asked or other.is_closed)
+  })
+}
+
 // A replaced quotation can't be taken back or taken down.
 pub fn replacing_is_final(before: State, after: State) -> Bool {
   after.quotations.all_changes(before.quotations, (id, _, _) => not is_replaced(before, id))

@@ -161,6 +161,18 @@ pub State is saved_state.Stored {
     kept_closed = tx.keeps_rule("closing a use is final", rules.closing_is_final(before, after))
     proved require kept_closed
 
+    // `tx.new_id` promises this, but has no claim that a proof could use.
+    tx.guard_rule(
+      "quotations' ids are in the order of submission",
+      rules.ids_are_in_order(before, after),
+    )
+
+    kept_requests = tx.keeps_rule(
+      "a use isn't submitted while a request for it waits",
+      rules.requests_are_not_overtaken(before, after),
+    )
+    proved require kept_requests
+
     kept_replaced =
       tx.keeps_rule("a replaced quotation stays as it is", rules.replacing_is_final(before, after))
     proved require kept_replaced

@@ -28,6 +28,9 @@ fn entry(actor_id: Str) -> Private<Entry> {
   Private("ann", Entry { at: Moment.epoch(), actor_id, happening: :withdrawn })
 }
 
+// This sorts after each of the sample's ids, as a real new id does.
+const newest_id = "z"
+
 fn approval() -> Consent { :approved(sample_permission().terms) }
 
 // Ann has given two statements, and has withdrawn one. Mia has quoted the other in several ways.
@@ -106,7 +109,7 @@ fn may_submit(user_id: Str = "mia", day: Int = 1, change: fn(edit Quotation)) ->
   is_allowed(
     user_id,
     day,
-    db => db.quotations.put("new", edited(db.quotations.get("passed"), change)),
+    db => db.quotations.put(newest_id, edited(db.quotations.get("passed"), change)),
   )
 }
 
@@ -173,7 +176,10 @@ test "a quotation fits one permission, or the customer is asked" {
     expect not may_submit(it => { it = Quotation { ..quotation(consent), statement_id } })
   }
 
-  expect not is_allowed("mia", db => db.quotations.put("new", Private("bo", quotation(consent))))
+  expect not is_allowed(
+    "mia",
+    db => db.quotations.put(newest_id, Private("bo", quotation(consent))),
+  )
 }
 
 test "a quotation that fits passes at once" {
@@ -225,6 +231,29 @@ test "closing a use is final" {
   expect not may_edit_quotation("ann", "taken down", it => { it.use.consent = :revoked })
 }
 
+test "quotations' ids are in the order of submission" {
+  (id, is_newest) = each((newest_id, true), ("a", false), ("s", false))
+  expect is_allowed("mia", db => db.quotations.put(id, Private("ann", quotation(:passed))))
+    == is_newest
+}
+
+test "a use isn't submitted while a request for it waits" {
+  expect not may_submit(it => { it.place = " ASKED" })
+  expect may_submit(it => { it.place = "declined" })
+  expect may_submit(it => { it.place = "canceled" })
+  expect may_submit(it => {
+    it.place = "asked"
+    it.use.channel = :email
+  })
+
+  var request = quotation(:asked)
+  request.use.channel = :ads
+  expect not is_allowed(
+    "mia",
+    db => for id in [newest_id, "zz"] { db.quotations.put(id, Private("ann", request)) },
+  )
+}
+
 test "a replaced quotation stays as it is" {
   (id, is_open) = each(("replaced", false), ("replacing", true))
   expect may_edit_quotation("ann", id, it => { it.use.consent = :revoked }) == is_open
@@ -240,7 +269,7 @@ test "every change adds to the history" {
   expect not is_allowed_alone("ann", db => db.statements.put("new", Private("ann", statement())))
   expect not is_allowed_alone(
     "mia",
-    db => db.quotations.put("new", Private("ann", quotation(:passed))),
+    db => db.quotations.put(newest_id, Private("ann", quotation(:passed))),
   )
 }
 
@@ -249,7 +278,7 @@ test "a quotation belongs to its statement's customer" {
   var db = sample_state()
   expect rules.quotations_have_their_statements_owners(State {}, db)
   (owner, statement_id) = each(("bo", "given"), ("ann", "missing"))
-  db.quotations.put("new", Private(owner, Quotation { ..quotation(:passed), statement_id }))
+  db.quotations.put(newest_id, Private(owner, Quotation { ..quotation(:passed), statement_id }))
   expect not rules.quotations_have_their_statements_owners(State {}, db)
 }
 
