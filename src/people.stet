@@ -86,6 +86,9 @@ export mutation set_disabled(
   id: Text,
   is_disabled: Bool,
 ) {
+  claim if succeeds and members.disable called { withdrawals.has_withdrawn_all(db, id) }
+  claim before members.disable(_, disabled_id, _, _) { disabled_id == id }
+
   if is_disabled {
     members.disable(edit tx, id, members.as_staff(staff), database)
     withdrawals.withdraw_all(edit db, edit tx, staff, id)

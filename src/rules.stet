@@ -1,5 +1,6 @@
 // The tests behind `State.rules`. Each compares the State before a change with the State after it.
 import time { Date }
+import server/members { Member }
 import server/private_rows { Private }
 import server/saved_state { Tx }
 import ../share/standing { Use }
@@ -42,6 +43,11 @@ pub fn withdrawals_are_own(before: State, after: State, tx: Tx) -> Bool {
       or owner == tx.user_id
       or tx.members.get(owner)?.disabled == true,
   )
+}
+
+// A rule can't see which accounts a change has edited, so this looks at them all.
+pub fn disabled_accounts_are_withdrawn(after: State, accounts: [Member]) -> Bool {
+  accounts.all(account => not account.disabled or after.statements.count_by(it => it.not_withdrawn, account.id) == 0)
 }
 
 pub fn withdrawals_are_final(before: State, after: State) -> Bool {

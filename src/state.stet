@@ -23,10 +23,16 @@ pub type State {
   pub history: store.Table<(Text, Text), Private<Entry>> = store.Table(),  // by statement, then id
 }
 
-pub data StatementIndexes { customer: store.Index<Text> }
+// Both of these are by the customer's id.
+pub data StatementIndexes { customer: store.Index<Text>, not_withdrawn: store.Index<Text> }
 
 pub StatementIndexes is store.Indexes<Text, Private<Statement>> {
-  fn add_keys(edit self, _id: Text, row: Private<Statement>) { @customer.add(row.owner) }
+  fn add_keys(edit self, _id: Text, row: Private<Statement>) {
+    @customer.add(row.owner)
+    if not row.read_for_index(@not_withdrawn).permission.is_withdrawn {
+      @not_withdrawn.add(row.owner)
+    }
+  }
 }
 
 pub data QuotationIndexes { customer: store.Index<Text>, statement: store.Index<Text> }
@@ -120,6 +126,11 @@ pub State is saved_state.Stored {
     tx.guard_rule(
       "only the customer can withdraw, unless their account is disabled",
       are_own_withdrawals,
+    )
+
+    tx.guard_rule(
+      "a disabled account's statements are all withdrawn",
+      rules.disabled_accounts_are_withdrawn(after, tx.members.list().items),
     )
 
     kept_withdrawals =

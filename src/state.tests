@@ -149,6 +149,19 @@ test "only the customer can withdraw, unless their account is disabled" {
   })
 }
 
+// A test can't put members in a Tx, so this calls the rule's function.
+test "a disabled account's statements are all withdrawn" {
+  var db = sample_state()
+  ann = members.Member { id: "ann", name: "ann@example.com", role: 0 }
+  bo = members.Member { id: "bo", name: "bo@example.com", role: 0, disabled: true }
+  expect rules.disabled_accounts_are_withdrawn(db, [copy bo, copy ann])
+
+  both_disabled = [bo, members.Member { ..ann, disabled: true }]
+  expect not rules.disabled_accounts_are_withdrawn(db, both_disabled)
+  edit_statement(edit db, "given", it => { it.permission.is_withdrawn = true })
+  expect rules.disabled_accounts_are_withdrawn(db, both_disabled)
+}
+
 test "a withdrawal is final" {
   expect may_edit_statement("ann", "given", it => { it.permission.is_withdrawn = true })
   expect not may_edit_statement("ann", "withdrawn", it => { it.permission.is_withdrawn = false })

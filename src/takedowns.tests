@@ -46,6 +46,24 @@ test "a marketer can't keep a quotation up by locking the customer out" with sce
   })
 }
 
+test "a statement can't slip in while its customer is being disabled" with scenarios {
+  set_time_limit(5m)
+  play(() => {
+    (ann, mia, _) = ann_and_mia()
+    (ann_id, sample) = (id_of(mia, "ann"), sample_permission())
+    replies = simulate(only: [], () => tasks.map_index(3, i => match i {
+      1 => mia.post_call(Server.people.set_disabled(ann_id, true))
+      else => ann.post_call(Server.statements.give("Ann {i}", sample.sentences, sample.terms))
+    }))
+
+    expect replies[1].status() == 200
+    expect replies.all(reply => reply.status() is 200 | 401)
+    library = mia.send(Server.statements.library())
+    expect library.size == replies.count(reply => reply.status() == 200)
+    expect library.all(it => it.permission.is_withdrawn)
+  })
+}
+
 test "a permission ends at midnight UTC, even while the server is down" with scenarios {
   play(() => {
     (ann, mia, id) = ann_and_mia()

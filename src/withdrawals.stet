@@ -9,13 +9,25 @@ import ./statements { save }
 
 // A customer who can't sign in can't withdraw, so disabling their account does that for them.
 pub fn withdraw_all(edit db: State, edit tx: Tx, staff: Staff, customer_id: Str) {
+  // It withdraws all of that customer's statements, and touches nobody else's.
+  claim if succeeds { has_withdrawn_all(db, customer_id) }
+  claim every key: Text {
+    (old db).statements.row(key)?.owner == customer_id or identical(db.statements.row(key), (old db).statements.row(key))
+  }
+
   claim every key: Text {
     is_kept_or_withdrawn((old db).statements.row(key), db.statements.row(key))
   }
 
   claim every key: Text { is_kept_or_recorded(old db, db, key) }
 
-  for id in db.statements.all_with_key(it => it.customer, customer_id).keys() {
+  ids = db.statements.all_with_key(it => it.customer, customer_id).keys()
+  for done, id in ids {
+    invariant every i in 0..done { is_withdrawn(db, ids[i]) }
+    invariant every key: Text {
+      (old db).statements.row(key)?.owner == customer_id or identical(db.statements.row(key), (old db).statements.row(key))
+    }
+
     invariant every key: Text {
       is_kept_or_withdrawn((old db).statements.row(key), db.statements.row(key))
     }
@@ -28,6 +40,7 @@ pub fn withdraw_all(edit db: State, edit tx: Tx, staff: Staff, customer_id: Str)
 }
 
 pub fn withdraw_one(edit db: State, edit tx: Tx, user: User, id: Text, why: Happening) {
+  claim if succeeds { is_withdrawn(db, id) }
   claim db.statements.differs_only_at((old db).statements, id)
   claim is_kept_or_withdrawn((old db).statements.row(id), db.statements.row(id))
   claim every key: Text { is_kept_or_recorded(old db, db, key) }
@@ -36,6 +49,16 @@ pub fn withdraw_one(edit db: State, edit tx: Tx, user: User, id: Text, why: Happ
   saved = found.row.permission
   if saved.is_withdrawn { return }
   save(user, edit db, edit tx, found, Permission { ..saved, is_withdrawn: true }, why)
+}
+
+// ## What the claims mean by withdrawn
+
+pub spec fn is_withdrawn(db: State, id: Str) -> Bool {
+  db.statement(id) is some(statement) and statement.permission.is_withdrawn
+}
+
+pub spec fn has_withdrawn_all(db: State, customer_id: Str) -> Bool {
+  every id: Text { if db.statements.row(id)?.owner == customer_id { is_withdrawn(db, id) } }
 }
 
 // ## What the proofs of `State.rules` need to know about that loop
