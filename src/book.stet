@@ -43,13 +43,18 @@ pub spec fn must_come_down(db: State, id: Str, today: Date) -> Bool {
 
 // Whether `id` has the same use as `quotation`, and its request hasn't been answered or canceled.
 pub spec fn is_open_request_for(db: State, id: Str, quotation: Quotation) -> Bool {
-  db.quotation(id) is some(other) and other.is_same_use(quotation) and other.use.consent is :asked and not other.use.is_closed
+  db.quotation(id) is some(other)
+    and other.is_same_use(quotation)
+    and other.use.consent is :asked
+    and not other.use.is_closed
 }
 
 // Whether `id` is a reason to refuse `quotation` as a repeat, while its permission is in force.
 pub spec fn is_repeated_by(db: State, id: Str, quotation: Quotation, today: Date) -> Bool {
   is_open_request_for(db, id, quotation)
-    or (db.quotation(id) is some(other) and other.is_same_use(quotation) and is_cleared(db, id, today))
+    or (db.quotation(id) is some(other)
+      and other.is_same_use(quotation)
+      and is_cleared(db, id, today))
 }
 
 pub spec fn agrees_with(db: State, id: Str, today: Date, standing: Standing) -> Bool {

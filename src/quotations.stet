@@ -135,17 +135,27 @@ fn is_repeat(
   given: Permission,
   today: time.Date,
 ) -> Bool {
-  proved require db.statement(quotation.statement_id) is some(quoted) and identical(quoted.permission, given) and given.is_in_force(today)
+  proved require db.statement(quotation.statement_id) is some(quoted)
+    and identical(quoted.permission, given)
+    and given.is_in_force(today)
 
-  claim if succeeds and not result { every id: Text { not book.is_open_request_for(db, id, quotation) } }
-  claim if succeeds { result == any id: Text { book.is_repeated_by(db, id, quotation, today) } }
+  claim if succeeds and not result {
+    every id: Text { not book.is_open_request_for(db, id, quotation) }
+  }
+
+  claim if succeeds {
+    result == any id: Text { book.is_repeated_by(db, id, quotation, today) }
+  }
 
   key = quotation.use_key()
   others = access.quotations_of(db, user, quotation.statement_id)
   earlier = others.filter(other => other.row.use_key() == key)
   replaced_by = replacements.among(db, earlier)
   prove replacements.has_whole_uses(db, earlier)
-  prove every id: Text { if book.is_repeated_by(db, id, quotation, today) { access.has_id(earlier, id) } }
+  prove every id: Text {
+    if book.is_repeated_by(db, id, quotation, today) { access.has_id(earlier, id) }
+  }
+
   for done, it in earlier {
     invariant every i in 0..done { not book.is_repeated_by(db, earlier[i].id, quotation, today) }
 

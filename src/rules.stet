@@ -47,7 +47,10 @@ pub fn withdrawals_are_own(before: State, after: State, tx: Tx) -> Bool {
 
 // A rule can't see which accounts a change has edited, so this looks at them all.
 pub fn disabled_accounts_are_withdrawn(after: State, accounts: [Member]) -> Bool {
-  accounts.all(account => not account.disabled or after.statements.count_by(it => it.not_withdrawn, account.id) == 0)
+  accounts.all(
+    account => not account.disabled
+      or after.statements.count_by(it => it.not_withdrawn, account.id) == 0
+  )
 }
 
 pub fn withdrawals_are_final(before: State, after: State) -> Bool {
@@ -171,7 +174,11 @@ pub fn requests_are_not_overtaken(before: State, after: State) -> Bool {
   after.quotations.all_changes(before.quotations, (id, old_row, new_row) => {
     if old_row is not none { return true }
     quotation = inside(new_row) else return true
-    of_same_use(after, quotation).all((other_id, other) => other_id == id or other.consent is not :asked or other.is_closed)
+    not any_of_same_use(
+      after,
+      quotation,
+      (other_id, other) => other_id != id and other.consent is :asked and not other.is_closed,
+    )
   })
 }
 
@@ -187,29 +194,36 @@ fn is_replaced(db: State, id: Text) -> Bool {
   earlier = stored.read(private_rows.read_as(stored.owner)) else never
   earlier.use.consent.was_given()
     and not earlier.use.is_closed
-    and of_same_use(db, earlier).any((later_id, later) => id < later_id and later.consent.was_given())
+    and any_of_same_use(
+      db,
+      earlier,
+      (later_id, later) => id < later_id and later.consent.was_given(),
+    )
 }
 
-// Returns each quotation of the same use, with its id.
-fn of_same_use(db: State, quotation: Quotation) -> Map<Text, Use> {
-  claim every id: Text {
-    if db.quotation(id) is some(other) and other.is_same_use(quotation) { result.get(id) == some(other.use) } else { not result.has(id) }
+// Whether any quotation of the same use passes `test`, which is given its id.
+fn any_of_same_use(db: State, quotation: Quotation, test: pure fn(Text, Use) -> Bool) -> Bool {
+  claim result == any id: Text {
+    db.quotation(id) is some(other) and other.is_same_use(quotation) and test(id, other.use)
   }
 
   key = quotation.use_key()
-  var uses = Map<Text, Use>()
   ids = db.quotations.all_with_key(it => it.statement, quotation.statement_id).keys()
   for done, id in ids {
-    invariant every i in 0..done { if db.quotation(ids[i]) is some(other) and other.has_key(key) { uses.has(ids[i]) } }
-    invariant every found_id, use in uses { db.quotation(found_id) is some(other) and other.has_key(key) and other.use == use }
+    invariant every i in 0..done {
+      not (db.quotation(ids[i]) is some(other) and other.has_key(key) and test(ids[i], other.use))
+    }
 
     stored = db.quotations.get(id) else never
     other = stored.read(private_rows.read_as(stored.owner)) else never
-    // A key is slow to work out, and most differ in their wording.
-    if other.use.wording == key.wording and other.use_key() == key { uses[id] = other.use }
+
+    // A key is slow to work out, so that goes last.
+    if test(id, other.use) and other.use.wording == key.wording and other.use_key() == key {
+      return true
+    }
   }
 
-  uses
+  false
 }
 
 // ## History

@@ -12,7 +12,8 @@ pub fn withdraw_all(edit db: State, edit tx: Tx, staff: Staff, customer_id: Str)
   // It withdraws all of that customer's statements, and touches nobody else's.
   claim if succeeds { has_withdrawn_all(db, customer_id) }
   claim every key: Text {
-    (old db).statements.row(key)?.owner == customer_id or identical(db.statements.row(key), (old db).statements.row(key))
+    (old db).statements.row(key)?.owner == customer_id
+      or identical(db.statements.row(key), (old db).statements.row(key))
   }
 
   claim every key: Text {
@@ -25,7 +26,8 @@ pub fn withdraw_all(edit db: State, edit tx: Tx, staff: Staff, customer_id: Str)
   for done, id in ids {
     invariant every i in 0..done { is_withdrawn(db, ids[i]) }
     invariant every key: Text {
-      (old db).statements.row(key)?.owner == customer_id or identical(db.statements.row(key), (old db).statements.row(key))
+      (old db).statements.row(key)?.owner == customer_id
+        or identical(db.statements.row(key), (old db).statements.row(key))
     }
 
     invariant every key: Text {
@@ -58,7 +60,9 @@ pub spec fn is_withdrawn(db: State, id: Str) -> Bool {
 }
 
 pub spec fn has_withdrawn_all(db: State, customer_id: Str) -> Bool {
-  every id: Text { if db.statements.row(id)?.owner == customer_id { is_withdrawn(db, id) } }
+  every id: Text {
+    if db.statements.row(id)?.owner == customer_id { is_withdrawn(db, id) }
+  }
 }
 
 // ## What the proofs of `State.rules` need to know about that loop
