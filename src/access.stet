@@ -36,6 +36,7 @@ pub fn open<T: Copy + Owned>(user: User, id: Str, stored: Private<T>) -> Visible
 // ## Statements
 
 pub fn statement(db: State, user: User, id: Str) -> Visible<Statement> {
+  claim succeeds == may_see_statement(db, user, id)
   claim if succeeds {
     result.id == id and db.has_statement(id, result.customer_id, result.row)
   }
@@ -70,6 +71,7 @@ pub fn own_statements(db: State, user: User) -> List<Visible<Statement>> {
 // ## Quotations
 
 pub fn quotation(db: State, user: User, id: Str) -> Visible<Quotation> {
+  claim succeeds == may_see_quotation(db, user, id)
   claim if succeeds {
     result.id == id and db.has_quotation(id, result.customer_id, result.row)
   }
@@ -110,8 +112,8 @@ pub fn quotations(db: State, user: User) -> List<Visible<Quotation>> {
 }
 
 pub fn quotations_of(db: State, user: User, statement_id: Str) -> List<Visible<Quotation>> {
-  claim if succeeds { are_saved(db, result) }
-  claim if succeeds { are_newest_first(result) }
+  claim succeeds == may_see_statement(db, user, statement_id)
+  claim if succeeds { are_saved(db, result) and are_newest_first(result) }
   claim if succeeds {
     every id: Text {
       if db.quotation(id) is some(row) and row.statement_id == statement_id { has_id(result, id) }
@@ -139,6 +141,11 @@ fn open_quotations(db: State, user: User, ids: [Text]) -> List<Visible<Quotation
     stored = db.quotations.get(id) else panic("an index only has saved rows")
     open(user, id, stored) else panic("a quotation belongs to its statement's customer")
   })
+}
+
+pub spec fn may_see_statement(db: State, user: User, id: Str) -> Bool {
+  db.statements.row(id) is some(stored)
+    and (stored.owner == user.id or user.role >= Role.marketer.rank())
 }
 
 pub spec fn may_see_quotation(db: State, user: User, id: Str) -> Bool {

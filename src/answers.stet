@@ -5,6 +5,7 @@ import server/backend { Tx, User }
 import ../share/permission { Terms }
 import ../share/standing { Use }
 import ./access
+import ./book
 import ./notices
 import ./quotations { advance }
 import ./records { Quotation, Statement }
@@ -14,6 +15,22 @@ import ./state { State }
 // A quotation never changes, so its id says what the customer saw of it. The terms can, and they
 // say how long the approval lasts.
 export mutation approve(user: User, edit db: State, edit tx: Tx, id: Text, seen: Seen<Terms>) {
+  // A yes to a waiting request is accepted, and is for the terms that the customer saw.
+  claim if (old db).is_valid() {
+    succeeds
+      == ((old db).quotations.row(id)?.owner == user.id
+        and (old db).quotation(id) is some(asked)
+        and asked.use.consent is :asked
+        and not asked.use.is_closed
+        and (old db).statement(asked.statement_id) is some(quoted)
+        and quoted.permission.is_in_force(time.date(old tx.now))
+        and quoted.permission.terms == seen.value)
+  }
+
+  claim if succeeds {
+    db.quotation(id)?.use.consent is some(:approved(terms)) and terms == seen.value
+  }
+
   found = access.quotation_to_answer(db, user, id)
   statement = access.statement(db, user, found.row.statement_id).row
   check_is_waiting(found.row, statement, time.date(tx.now))
@@ -35,6 +52,16 @@ export mutation decline(user: User, edit db: State, edit tx: Tx, id: Text) {
 }
 
 export mutation revoke(user: User, edit db: State, edit tx: Tx, id: Text) {
+  // A customer can always take back the approval that a use rests on.
+  claim if (old db).is_valid() {
+    succeeds
+      == ((old db).quotations.row(id)?.owner == user.id
+        and (old db).quotation(id)?.use.consent is some(:approved(_))
+        and book.speaks_for_its_use(old db, id))
+  }
+
+  claim if succeeds { db.quotation(id)?.use.consent is some(:revoked) }
+
   found = access.quotation_to_answer(db, user, id)
   if found.row.use.consent is not :approved(_) {
     fail calls.invalid("There's no approval to take back.")

@@ -74,6 +74,22 @@ export mutation submit(
   seen: Seen<Terms>,
   proposal: Proposal,
 ) -> Text {
+  // A marketer who has seen the terms in force is only ever refused for a repeat.
+  spec is_valid = access.is_staff(user)
+    and (old db).statement(statement_id) is some(quoted)
+    and quoted.permission.is_in_force(time.date(old tx.now))
+    and quoted.permission.terms == seen.value
+  claim if is_valid { succeeds or is_repeat returned true }
+
+  // What's saved is what was proposed.
+  claim if succeeds {
+    db.quotation(result) is some(saved)
+      and saved.statement_id == statement_id
+      and saved.use.wording == tidy(proposal.wording)
+      and saved.use.channel == proposal.channel
+      and saved.place == proposal.place
+  }
+
   access.check_is_staff(user)
   statement = access.statement(db, user, statement_id)
   (given, today) = (statement.row.permission, time.date(tx.now))

@@ -31,7 +31,9 @@ pub fn of(db: State, user: User, found: Visible<Quotation>) -> Text? {
 
 pub fn check_not_replaced(db: State, user: User, found: Visible<Quotation>) {
   proved require identical(db.quotation(found.id), some(found.row))
-  claim if succeeds { not is_replaced(db, found.id) }
+  claim succeeds
+    == (access.may_see_statement(db, user, found.row.statement_id)
+      and not is_replaced(db, found.id))
 
   if of(db, user, found) is not none {
     fail calls.invalid("This has been replaced by a later quotation.")

@@ -97,6 +97,9 @@ export mutation change_terms(
 
 // This takes an id and not what the customer saw, since nothing should get in a withdrawal's way.
 export mutation withdraw(user: User, edit db: State, edit tx: Tx, id: Text) {
+  claim succeeds == ((old db).statements.row(id)?.owner == user.id)
+  claim if succeeds { withdrawals.is_withdrawn(db, id) }
+
   found = access.own_statement(db, user, id)
   withdrawals.withdraw_one(edit db, edit tx, user, found.id, :withdrawn)
 }

@@ -28,6 +28,13 @@ export query due(user: User, now: Now, db: State) -> List<ShownQuotation> {
 }
 
 export mutation mark_taken_down(user: User, edit db: State, edit tx: Tx, id: Text) {
+  // Nothing can get stuck on the takedown list.
+  claim if (old db).is_valid() {
+    succeeds == (access.is_staff(user) and book.speaks_for_its_use(old db, id))
+  }
+
+  claim if succeeds { db.quotation(id)?.use.is_closed == true }
+
   found = access.quotation_to_close(db, user, id)
   if not found.row.use.consent.was_given() { fail calls.invalid("This was never cleared for use.") }
   if found.row.use.is_closed {

@@ -42,6 +42,7 @@ pub fn withdraw_all(edit db: State, edit tx: Tx, staff: Staff, customer_id: Str)
 }
 
 pub fn withdraw_one(edit db: State, edit tx: Tx, user: User, id: Text, why: Happening) {
+  claim succeeds == access.may_see_statement(old db, user, id)
   claim if succeeds { is_withdrawn(db, id) }
   claim db.statements.differs_only_at((old db).statements, id)
   claim is_kept_or_withdrawn((old db).statements.row(id), db.statements.row(id))
