@@ -38,7 +38,8 @@ test "only staff can tell what a member's email address is" with scenarios {
 test "one customer can't tell what another has said" with scenarios {
   set_time_limit(5m)
   two_worlds.run(play, worlds => {
-    (ann, bo) = (joined("ann"), joined("bo"))
+    // Bo is invited, so that the scene shows the test how to set a password.
+    (ann, (bo, _)) = (joined("ann"), invited("bo"))
     own_id = give_sample(bo)
     asked = quote(signed_in("admin"), own_id, "Wow.")
     terms = Terms { required: [], channels: [], last_day: march(31) }

@@ -16,6 +16,7 @@ import server/saved_state
 import ./access
 import ./notices
 import ./people
+import ./privacy
 import ./routes
 import ./state { database }
 

@@ -1,0 +1,113 @@
+// Proves that naming someone else's statement or quotation tells a customer nothing, not even that
+// it exists. Nothing calls this code.
+import calls { CallError, Edit, Seen }
+import server/backend { Now, Tx, User }
+import ../share/permission { Terms }
+import ./answers
+import ./history
+import ./quotations { Proposal }
+import ./roles { Role }
+import ./state { State }
+import ./statements
+import ./takedowns
+
+// Between them, these have every export that takes such an id. Add a case for each new one.
+pub type StatementCall =
+  | show
+  | list_uses
+  | list_history
+  | change_terms(Edit<Terms>)
+  | withdraw
+  | quote(Seen<Terms>, Proposal)
+
+pub type QuotationCall = show | approve(Seen<Terms>) | decline | revoke | take_down | cancel
+
+// The call is refused, just as it would be if the book were empty.
+pub fn hides_statement(
+  edit db: State,
+  user: User,
+  now: Now,
+  edit tx: Tx,
+  id: Text,
+  call: StatementCall,
+) -> ProofOnly<Bool> fails nothing {
+  claim result
+
+  if user.role >= Role.marketer.rank() or db.statements.get(id)?.owner == user.id {
+    return proof_only(true)
+  }
+
+  var empty = State {}
+  refusal = statement_refusal(edit db, user, now, edit tx, id, call)
+
+  // allow(lost-edit): only the refusal matters.
+  if_empty = statement_refusal(edit empty, user, now, edit tx, id, call)
+  proof_only(refusal is not none and identical(refusal, if_empty))
+}
+
+pub fn hides_quotation(
+  edit db: State,
+  user: User,
+  now: Now,
+  edit tx: Tx,
+  id: Text,
+  call: QuotationCall,
+) -> ProofOnly<Bool> fails nothing {
+  claim result
+
+  if user.role >= Role.marketer.rank() or db.quotations.get(id)?.owner == user.id {
+    return proof_only(true)
+  }
+
+  var empty = State {}
+  refusal = quotation_refusal(edit db, user, now, edit tx, id, call)
+
+  // allow(lost-edit): only the refusal matters.
+  if_empty = quotation_refusal(edit empty, user, now, edit tx, id, call)
+  proof_only(refusal is not none and identical(refusal, if_empty))
+}
+
+// These two return none unless the call is refused.
+fn statement_refusal(
+  edit db: State,
+  user: User,
+  now: Now,
+  edit tx: Tx,
+  id: Text,
+  call: StatementCall,
+) -> CallError? {
+  match call {
+    :show => _ = statements.one(user, now, db, id)
+    :list_uses => _ = quotations.of_statement(user, now, db, id)
+    :list_history => _ = history.of_statement(user, db, id)
+    :change_terms(change) => _ = statements.change_terms(user, edit db, edit tx, id, change)
+    :withdraw => statements.withdraw(user, edit db, edit tx, id)
+    :quote(seen, proposal) => _ = quotations.submit(user, edit db, edit tx, id, seen, proposal)
+  } catch failure {
+    if failure is CallError(refusal) { return refusal }
+  }
+
+  none
+}
+
+fn quotation_refusal(
+  edit db: State,
+  user: User,
+  now: Now,
+  edit tx: Tx,
+  id: Text,
+  call: QuotationCall,
+) -> CallError? {
+  match call {
+    :show => _ = quotations.one(user, now, db, id)
+    :approve(seen) => answers.approve(user, edit db, edit tx, id, seen)
+    :decline => answers.decline(user, edit db, edit tx, id)
+    :revoke => answers.revoke(user, edit db, edit tx, id)
+    :take_down => takedowns.mark_taken_down(user, edit db, edit tx, id)
+    :cancel => takedowns.cancel_request(user, edit db, edit tx, id)
+  } catch failure {
+    if failure is CallError(refusal) { return refusal }
+  }
+
+  none
+}
