@@ -2,8 +2,9 @@ import server/scenarios { checkpoint, last_as_reply, wait }
 import ../share/permission { march }
 import ./answers { say_yes }
 import ./main { play }
+import ./people { id_of }
 import ./quotations { ann_and_mia, quote }
-import ./statements { set_terms }
+import ./statements { give_sample, set_terms }
 import ./takedowns
 
 // Returns who is mailed because of `act`, with the path that each one's link leads to.
@@ -48,6 +49,16 @@ test "the team is told whenever a customer's change brings a use down" with scen
     expect mailed(() => set_terms(ann, id, terms => terms.channels.push(:ads))).is_empty()
     expect mailed(() => set_terms(ann, id, terms => { terms.channels = [:email] })) == to_the_team
     expect mailed(() => ann.send(Server.statements.withdraw(id))) == to_the_team
+  })
+}
+
+test "the team is told once when a disabled account has several statements in use" with scenarios {
+  play(() => {
+    (ann, mia, first) = ann_and_mia()
+    for id in [first, give_sample(ann)] { _ = quote(mia, id, "It's slow.") }
+    _ = give_sample(ann)
+    expect mailed(() => mia.send(Server.people.set_disabled(id_of(mia, "ann"), true)))
+      == to_the_team
   })
 }
 

@@ -91,7 +91,11 @@ export mutation change_terms(
   if terms == saved.terms { return terms }
   if terms.last_day < time.date(tx.now) { fail day_has_passed() }
 
-  save(user, edit db, edit tx, found, Permission { ..saved, terms }, :terms_changed(terms))
+  changed = Permission { ..saved, terms }
+  if save(user, edit db, edit tx, found, changed, :terms_changed(terms)) {
+    notices.tell_staff_to_take_down(edit tx)
+  }
+
   terms
 }
 
@@ -101,10 +105,13 @@ export mutation withdraw(user: User, edit db: State, edit tx: Tx, id: Text) {
   claim if succeeds { withdrawals.is_withdrawn(db, id) }
 
   found = access.own_statement(db, user, id)
-  withdrawals.withdraw_one(edit db, edit tx, user, found.id, :withdrawn)
+  if withdrawals.withdraw_one(edit db, edit tx, user, found.id, :withdrawn) {
+    notices.tell_staff_to_take_down(edit tx)
+  }
 }
 
-// Saves a change to a permission, and tells the staff if it brings any use down.
+// Saves a change to a permission. Returns true if that brings any use down, and the caller then has
+// to tell the staff.
 pub fn save(
   user: User,
   edit db: State,
@@ -112,7 +119,7 @@ pub fn save(
   found: Visible<Statement>,
   changed: Permission,
   happening: Happening,
-) {
+) -> Bool {
   claim db.statements.differs_only_at((old db).statements, found.id)
   claim if succeeds {
     db.has_statement(found.id, found.customer_id, Statement { ..found.row, permission: changed })
@@ -124,9 +131,7 @@ pub fn save(
   }))
 
   history.record(edit db, edit tx, found.customer_id, found.id, happening)
-  if brings_any_down(db, user, found, changed, time.date(tx.now)) {
-    notices.tell_staff_to_take_down(edit tx)
-  }
+  brings_any_down(db, user, found, changed, time.date(tx.now))
 }
 
 fn brings_any_down(

@@ -3,6 +3,7 @@ import server/backend { Staff, Tx, User }
 import server/private_rows { Private }
 import ../share/permission { Permission }
 import ./access
+import ./notices
 import ./records { Happening, Statement }
 import ./state { State }
 import ./statements { save }
@@ -22,6 +23,7 @@ pub fn withdraw_all(edit db: State, edit tx: Tx, staff: Staff, customer_id: Str)
 
   claim every key: Text { is_kept_or_recorded(old db, db, key) }
 
+  var is_any_down = false
   ids = db.statements.all_with_key(it => it.customer, customer_id).keys()
   for done, id in ids {
     invariant every i in 0..done { is_withdrawn(db, ids[i]) }
@@ -37,11 +39,16 @@ pub fn withdraw_all(edit db: State, edit tx: Tx, staff: Staff, customer_id: Str)
     // Each withdrawal so far has its line of history.
     invariant every key: Text { is_kept_or_recorded(old db, db, key) }
 
-    withdraw_one(edit db, edit tx, User.of_staff(staff), id, :account_disabled)
+    if withdraw_one(edit db, edit tx, User.of_staff(staff), id, :account_disabled) {
+      is_any_down = true
+    }
   }
+
+  if is_any_down { notices.tell_staff_to_take_down(edit tx) }
 }
 
-pub fn withdraw_one(edit db: State, edit tx: Tx, user: User, id: Text, why: Happening) {
+// Returns true if that brings any use down.
+pub fn withdraw_one(edit db: State, edit tx: Tx, user: User, id: Text, why: Happening) -> Bool {
   claim succeeds == access.may_see_statement(old db, user, id)
   claim if succeeds { is_withdrawn(db, id) }
   claim db.statements.differs_only_at((old db).statements, id)
@@ -50,7 +57,7 @@ pub fn withdraw_one(edit db: State, edit tx: Tx, user: User, id: Text, why: Happ
 
   found = access.statement(db, user, id)
   saved = found.row.permission
-  if saved.is_withdrawn { return }
+  if saved.is_withdrawn { return false }
   save(user, edit db, edit tx, found, Permission { ..saved, is_withdrawn: true }, why)
 }
 
