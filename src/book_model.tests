@@ -1,179 +1,318 @@
 // Plays generated histories against the server and against a plain model. The model has one entry
 // for each use, however often that was submitted, so it can't have a use in two standings at once.
+// Every statement has the same words, so that nothing but its id keeps it apart from the others.
 import random { Rng }
 import time { Date }
-import server/scenarios { TestClient, wait }
-import ../share/permission { Channel, march }
+import server/scenarios { TestClient, kill, start, wait }
+import ../share/permission { Channel, Terms, march, sample_permission }
+import ../share/standing { Standing }
+import ./account { joined, signed_in }
 import ./answers
 import ./main { play }
-import ./notices { mailed }
-import ./quotations { ann_and_mia, quote }
+import ./notices { mailed, to_the_team }
+import ./people { id_of, invited }
+import ./quotations { quote }
 import ./replacements { approve }
 import ./statements { set_terms }
 import ./takedowns { to_take_down }
 
-// Each of these differs from the first in one way.
-table Sample    | wording: Str | channel: Channel | place: Str {
-  plain         | "It's slow." | :website         | "Home page"
-  other_wording | "It's fast." | :website         | "Home page"
-  other_channel | "It's slow." | :email           | "Home page"
-  other_place   | "It's slow." | :website         | "Pricing page"
+// ## The model
+
+// The next three differ from the first in one way. `kept` has the positions of the statement's
+// sentences that are in the wording, and `is_cut` says that it has nothing else.
+table Sample    | wording: Str            | channel: Channel | place: Str     | kept: [Int] | is_cut: Bool {
+  plain         | "It's slow."            | :website         | "Home page"    | [1]         | true
+  other_wording | "It's fast."            | :website         | "Home page"    | []          | false
+  other_channel | "It's slow."            | :email           | "Home page"    | [1]         | true
+  other_place   | "It's slow."            | :website         | "Pricing page" | [1]         | true
+  longer        | "I love it. It's slow." | :website         | "Home page"    | [0, 1]      | true
+  added_to      | "I love it. Wow."       | :website         | "Home page"    | [0]         | false
 }
 
-// What the customer last agreed to for a use, and the quotation that they agreed to it in.
-data Agreement { id: Text, kind: Kind }
-type Kind = passed | approved(last_day: Date, needs_channel: Bool) | taken_back
+type Customer = ann | bo
 
-data Model {
-  today: Date = march(1),
-  last_day: Date = march(10),
-  allows_website: Bool = true,
+// What the customer last agreed to for a use, and the quotation that they agreed to it in. An
+// approval excuses the use from whichever of the terms it didn't meet at the time.
+data Agreement { id: Text, kind: Kind }
+type Kind = passed | approved(last_day: Date, excused: List<Lack>) | taken_back
+type Lack = channel | sentence(Int)
+
+// One statement, and its uses.
+data Given {
+  id: Text,
+  customer: Customer,
+  terms: Terms,
   is_withdrawn: Bool = false,
   requests: Map<Sample, Text> = Map(),
   may_be_up: Map<Sample, Agreement> = Map(),
+  submitted: List<(Sample, Text)> = [],
 }
 
-fn Model.is_in_force(self) -> Bool { not @is_withdrawn and @today <= @last_day }
+fn Given.is_in_force(self, today: Date) -> Bool { not @is_withdrawn and today <= @terms.last_day }
 
-fn Model.allows_channel(self, use: Sample) -> Bool { use.channel is :email or @allows_website }
+fn Given.lacks(self, use: Sample) -> List<Lack> {
+  var found = @terms.required.filter(it => not use.kept.has(it)).map(it => Lack.sentence(it))
+  if not @terms.channels.has(use.channel) { found.push(:channel) }
+  found
+}
 
-fn Model.is_cleared(self, use: Sample) -> Bool {
-  agreement = @may_be_up.get(use) else return false
-  @is_in_force() and match agreement.kind {
-    :passed => @allows_channel(use)
-    :approved(last_day, needs_channel) =>
-      @today <= last_day and (@allows_channel(use) or not needs_channel)
-    :taken_back => false
+// Returns none unless the use is cleared.
+fn Given.cleared_through(self, use: Sample, today: Date) -> Date? {
+  if not @is_in_force(today) { return none }
+  match (try @may_be_up.get(use)).kind {
+    :passed if @lacks(use).is_empty() => @terms.last_day
+    :approved(last_day, excused)
+      if today <= last_day and @lacks(use).all(it => excused.has(it)) => if last_day
+          < @terms.last_day {
+            last_day
+          } else {
+            @terms.last_day
+          }
+    else => none
   }
 }
 
-fn Model.ids_where(self, is_wanted: fn(Sample) -> Bool) -> List<Text> {
-  Sample.all.filter(is_wanted).filter_map(use => copy (try @may_be_up.get(use)).id).sorted()
+// The ids of the quotations that matter today. Each list is sorted.
+data Lists {
+  cleared: List<(Text, Date)> = [],
+  due: List<Text> = [],
+  waiting: List<Text> = [],
+  all: List<Text> = [],
 }
 
-fn Model.cleared(self) -> List<Text> { @ids_where(use => @is_cleared(use)) }
-fn Model.due(self) -> List<Text> { @ids_where(use => not @is_cleared(use)) }
+fn Lists.sorted(self) -> Lists {
+  Lists {
+    cleared: @cleared.sorted(),
+    due: @due.sorted(),
+    waiting: @waiting.sorted(),
+    all: @all.sorted(),
+  }
+}
 
+fn expected_lists(book: [Given], today: Date) -> Lists {
+  var lists = Lists {}
+  for given in book {
+    lists.all.extend(given.submitted.map(((_, id)) => copy id))
+    if given.is_in_force(today) { lists.waiting.extend(given.requests.values()) }
+    for use, agreement in given.may_be_up {
+      if given.cleared_through(use, today) is some(last_day) {
+        lists.cleared.push((agreement.id, last_day))
+      } else {
+        lists.due.push(agreement.id)
+      }
+    }
+  }
+
+  lists.sorted()
+}
+
+fn shown_lists(viewer: TestClient) -> Lists {
+  var lists = Lists {}
+  for it in viewer.send(Server.quotations.list()) {
+    lists.all.push(it.id)
+    match it.standing {
+      :cleared(last_day) => lists.cleared.push((it.id, last_day))
+      :must_come_down(_) => lists.due.push(it.id)
+      :waiting => lists.waiting.push(it.id)
+      else => {}
+    }
+  }
+
+  lists.sorted()
+}
+
+// ## The steps
+
+// In each step, `at` is a statement's position in `book`.
 data Scene {
-  ann: TestClient,
   mia: TestClient,
-  statement_id: Text,
+  clients: Map<Customer, TestClient>,  // A customer has none while their account is disabled.
   dice: Rng,
-  submitted: List<(Sample, Text)> = [],
-  model: Model = Model {},
+  today: Date = march(1),
+  book: List<Given> = [],
 }
 
-fn Scene.submit(edit self, use: Sample) {
+fn Scene.client_for(self, at: Int) -> TestClient? { copy try @clients.get(@book[at].customer) }
+
+fn Scene.give(edit self, customer: Customer) {
+  if not @clients.has(customer) {
+    @mia.send(Server.people.set_disabled(id_of(@mia, customer.name), false))
+    @clients[customer] = signed_in(customer.name)
+  }
+
+  sample = sample_permission()
+  terms = Terms { ..sample.terms, last_day: @today.plus_days(9) else never }
+  client = @clients.get(customer) else never
+  id = client.send(Server.statements.give("A customer", sample.sentences, terms))
+  @book.push(Given { id, customer, terms })
+}
+
+fn Scene.submit(edit self, at: Int, use: Sample) {
   place: Text = if @dice.below(2) == 0 { use.place } else { " {use.place.upper_ascii()}" }
-  if not @model.is_in_force() or @model.requests.has(use) or @model.is_cleared(use) {
-    expect quote(@mia, @statement_id, use.wording, use.channel, place) fails e
-      and e.kind is :invalid
+  edit given = @book[at]
+  if not given.is_in_force(@today)
+      or given.requests.has(use)
+      or given.cleared_through(use, @today) is not none {
+    expect quote(@mia, given.id, use.wording, use.channel, place) fails e and e.kind is :invalid
     return
   }
 
-  id = quote(@mia, @statement_id, use.wording, use.channel, place)
-  @submitted.push((use, id))
-  if use is not :other_wording and @model.allows_channel(use) {
-    @model.may_be_up[use] = Agreement { id, kind: :passed }
+  var id = ""
+  told = mailed(() => { id = quote(@mia, given.id, use.wording, use.channel, place) })
+  given.submitted.push((use, id))
+  if use.is_cut and given.lacks(use).is_empty() {
+    expect told.is_empty()
+    given.may_be_up[use] = Agreement { id, kind: :passed }
   } else {
-    @model.requests[use] = id
+    expect told == ["{given.customer.name} /uses/{id}"]
+    given.requests[use] = id
   }
 }
 
-fn Scene.answer(edit self, use: Sample) {
-  if not @model.is_in_force() { return }
-  id = @model.requests.swap_remove(use) else return
+fn Scene.answer(edit self, at: Int, use: Sample) {
+  customer = @client_for(at) else return
+  edit given = @book[at]
+  id = copy (given.requests.get(use) else return)
+  if not given.is_in_force(@today) {
+    expect approve(customer, id) fails e and e.kind is :invalid
+    return
+  }
+
+  _ = given.requests.swap_remove(use)
   match @dice.below(6) {
-    0 => @ann.send(Server.answers.decline(id))
+    0 => customer.send(Server.answers.decline(id))
     1 => @mia.send(Server.takedowns.cancel_request(id))
     else => {
-      approve(@ann, id)
-      kind = Kind.approved(@model.last_day, @model.allows_channel(use))
-      @model.may_be_up[use] = Agreement { id, kind }
+      approve(customer, id)
+      kind = Kind.approved(given.terms.last_day, given.lacks(use))
+      given.may_be_up[use] = Agreement { id, kind }
     }
   }
 }
 
-fn Scene.take_back(edit self, use: Sample) {
-  if edit @model.may_be_up.get(use) is some(agreement) and agreement.kind is :approved(_, _) {
-    @ann.send(Server.answers.revoke(agreement.id))
+fn Scene.take_back(edit self, at: Int, use: Sample) {
+  customer = @client_for(at) else return
+  if edit @book[at].may_be_up.get(use) is some(agreement) and agreement.kind is :approved(_, _) {
+    customer.send(Server.answers.revoke(agreement.id))
     agreement.kind = :taken_back
   }
 }
 
-fn Scene.take_down(edit self, use: Sample) {
-  agreement = @model.may_be_up.swap_remove(use) else return
+fn Scene.take_down(edit self, at: Int, use: Sample) {
+  agreement = @book[at].may_be_up.swap_remove(use) else return
   @mia.send(Server.takedowns.mark_taken_down(agreement.id))
 }
 
 // Only the quotation that says where a use stands can be taken back or taken down.
-fn Scene.try_the_others(self, use: Sample) {
-  for (its_use, id) in @submitted {
-    if its_use != use or @model.may_be_up.get(use)?.id == id { continue }
-    expect @ann.send(Server.answers.revoke(id)) fails e and e.kind is :invalid
+fn Scene.try_the_others(self, at: Int, use: Sample) {
+  given = @book[at]
+  for (its_use, id) in given.submitted {
+    if its_use != use or given.may_be_up.get(use)?.id == id { continue }
     expect @mia.send(Server.takedowns.mark_taken_down(id)) fails e and e.kind is :invalid
+    customer = @client_for(at) else continue
+    expect customer.send(Server.answers.revoke(id)) fails e and e.kind is :invalid
   }
 }
 
 // The team is mailed only if a use that was cleared now has to come down.
-fn Scene.change_permission(edit self, change: fn(edit Model)) {
-  were_cleared = @model.cleared()
-  change(edit @model)
-  told = mailed(() => if @model.is_withdrawn {
-    @ann.send(Server.statements.withdraw(@statement_id))
-  } else {
-    set_terms(@ann, @statement_id, terms => {
-      terms.last_day = @model.last_day
-      terms.channels = if @model.allows_website { [:website, :email] } else { [:email] }
-    })
-  })
-
-  expect told.has("mia /takedowns") == @model.due().any(id => were_cleared.has(id))
+fn Scene.change_permissions(edit self, in_model: fn(edit List<Given>), on_server: fn()) {
+  were_cleared = expected_lists(@book, @today).cleared.map(((id, _)) => copy id)
+  in_model(edit @book)
+  is_any_down = expected_lists(@book, @today).due.any(id => were_cleared.has(id))
+  expect mailed(on_server) == if is_any_down { to_the_team } else { [] }
 }
 
-// The permission lasts through tomorrow, so that it often runs out.
-fn Scene.renew(edit self) {
-  allows_website = @dice.below(2) == 0
-  @change_permission(model => {
-    model.last_day = model.today.plus_days(1) else never
-    model.allows_website = allows_website
-  })
+// The new terms last a day or two, so that they often run out. A customer who has withdrawn has to
+// give a new statement instead.
+fn Scene.change_terms(edit self, at: Int) {
+  var terms = copy @book[at].terms
+  terms.last_day = @today.plus_days(1 + @dice.below(2)) else never
+  terms.channels = if @dice.below(2) == 0 { [:website, :email] } else { [:email] }
+  if @dice.below(2) == 0 { terms.required = [0, 1].filter(_ => @dice.below(2) == 0) }
+  if @book[at].is_withdrawn { return @give(@book[at].customer) }
+
+  (customer, id) = (@client_for(at) else never, copy @book[at].id)
+  @change_permissions(
+    book => { book[at].terms = terms },
+    () => set_terms(customer, id, it => { it = copy terms }),
+  )
+}
+
+fn Scene.withdraw(edit self, at: Int) {
+  (customer, id) = (@client_for(at) else return, copy @book[at].id)
+  @change_permissions(
+    book => { book[at].is_withdrawn = true },
+    () => customer.send(Server.statements.withdraw(id)),
+  )
+}
+
+fn Scene.disable(edit self, customer: Customer) {
+  _ = @clients.swap_remove(customer) else return
+  mia = copy @mia
+  @change_permissions(
+    book => for edit given in book {
+      if given.customer == customer { given.is_withdrawn = true }
+    },
+    () => mia.send(Server.people.set_disabled(id_of(mia, customer.name), true)),
+  )
 }
 
 fn Scene.pass_a_night(edit self) {
-  @model.today = @model.today.plus_days(1) else never
-  expect mailed(() => wait(24h)).is_empty() == @model.due().is_empty()
+  @today = @today.plus_days(1) else never
+  is_any_due = not expected_lists(@book, @today).due.is_empty()
+  expect mailed(() => wait(24h)) == if is_any_due { to_the_team } else { [] }
+}
+
+fn restart() {
+  wait(1m)  // so that no mail is left to send
+  kill()
+  start([])
 }
 
 fn Scene.check_lists(self) {
-  expect to_take_down(@mia).sorted() == @model.due()
-  cleared = @ann.send(Server.quotations.list()).filter(it => it.standing is :cleared(_))
-  expect cleared.map(it => it.id).sorted() == @model.cleared()
+  everything = expected_lists(@book, @today)
+  expect to_take_down(@mia).sorted() == everything.due
+  expect shown_lists(@mia) == everything
+  for customer, client in @clients {
+    expect shown_lists(client)
+      == expected_lists(@book.filter(it => it.customer == customer), @today)
+  }
+}
+
+// Most steps are about the newest statement, so that its uses have long histories.
+fn Scene.take_a_step(edit self, use: Sample) {
+  at = if @dice.below(3) == 0 { @dice.below(@book.size) } else { @book.size - 1 }
+  match @dice.below(60) {
+    0..=16 => @submit(at, use)
+    17..=28 => @answer(at, use)
+    29..=32 => @take_back(at, use)
+    33..=35 => @take_down(at, use)
+    36..=39 => @try_the_others(at, use)
+    40..=49 => @change_terms(at)
+    50 => @withdraw(at)
+    51 => @disable(@book[at].customer)
+    52 => restart()
+    else => @pass_a_night()
+  }
 }
 
 test "a use that may be up is either cleared or listed to come down, and just once" with scenarios {
-  set_time_limit(5m)
-  seed = each(0..48)  // A history takes two seconds, which is too long for a parameter's 200 runs.
+  set_time_limit(10m)
+  seed = each(0..48)  // A history takes seconds, which is too long for a parameter's 200 runs.
   play(() => {
-    (ann, mia, statement_id) = ann_and_mia()
-    var scene = Scene { ann, mia, statement_id, dice: random.new(seed) }
+    clients = Map.of(Customer.all, customer => (customer, joined(customer.name)))
+    var scene = Scene { mia: invited("mia", :marketer).0, clients, dice: random.new(seed) }
+    for customer in [Customer.ann, :bo, :ann] { scene.give(customer) }
     other = Sample.all[seed % Sample.all.size]
-    for _ in 0..60 {
-      chosen = if scene.dice.below(2) == 0 { Sample.plain } else { other }
-      match scene.dice.below(14) {
-        0..=3 => scene.submit(chosen)
-        4..=6 => scene.answer(chosen)
-        7 => scene.take_back(chosen)
-        8 => scene.take_down(chosen)
-        9 => scene.try_the_others(chosen)
-        10 | 11 => scene.renew()
-        else => scene.pass_a_night()
-      }
-
+    for _ in 0..100 {
+      use = if scene.dice.below(2) == 0 { Sample.plain } else { other }
+      scene.take_a_step(use)
       scene.check_lists()
     }
 
-    scene.change_permission(model => { model.is_withdrawn = true })
-    scene.check_lists()
+    for at in 0..scene.book.size {
+      scene.withdraw(at)
+      scene.check_lists()
+    }
   })
 }

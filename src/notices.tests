@@ -13,7 +13,7 @@ pub fn mailed(act: fn()) -> List<Text> {
   since = checkpoint()
   act()
   wait(1m)
-  ["admin", "ann", "mia"].filter_map(name => {
+  ["admin", "ann", "bo", "mia"].filter_map(name => {
     mails = since.outgoing_calls("MAIL {name}@example.com")
     if mails.is_empty() { return none }
     expect mails.size == 1
