@@ -5,7 +5,6 @@ import random { Rng }
 import time { Date }
 import server/scenarios { TestClient, kill, start, wait }
 import ../share/permission { Channel, Terms, march, sample_permission }
-import ../share/standing { Standing }
 import ./account { joined, signed_in }
 import ./answers
 import ./main { play }

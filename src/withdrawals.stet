@@ -3,6 +3,7 @@ import server/backend { Staff, Tx, User }
 import server/private_rows { Private }
 import ../share/permission { Permission }
 import ./access
+import ./history
 import ./notices
 import ./records { Happening, Statement }
 import ./state { State }
@@ -22,6 +23,8 @@ pub fn withdraw_all(edit db: State, edit tx: Tx, staff: Staff, customer_id: Str)
   }
 
   claim every key: Text { is_kept_or_recorded(old db, db, key) }
+  claim history.keeps_every_entry(old db, db)
+  claim identical(db, State { ..old db, statements: db.statements, history: db.history })
 
   var is_any_down = false
   ids = db.statements.all_with_key(it => it.customer, customer_id).keys()
@@ -38,6 +41,8 @@ pub fn withdraw_all(edit db: State, edit tx: Tx, staff: Staff, customer_id: Str)
 
     // Each withdrawal so far has its line of history.
     invariant every key: Text { is_kept_or_recorded(old db, db, key) }
+    invariant history.keeps_every_entry(old db, db)
+    invariant identical(db, State { ..old db, statements: db.statements, history: db.history })
 
     if withdraw_one(edit db, edit tx, User.of_staff(staff), id, :account_disabled) {
       is_any_down = true
@@ -54,6 +59,8 @@ pub fn withdraw_one(edit db: State, edit tx: Tx, user: User, id: Text, why: Happ
   claim db.statements.differs_only_at((old db).statements, id)
   claim is_kept_or_withdrawn((old db).statements.row(id), db.statements.row(id))
   claim every key: Text { is_kept_or_recorded(old db, db, key) }
+  claim history.keeps_every_entry(old db, db)
+  claim identical(db, State { ..old db, statements: db.statements, history: db.history })
 
   found = access.statement(db, user, id)
   saved = found.row.permission
