@@ -1,6 +1,5 @@
 // The tests behind `State.rules`. Each compares the State before a change with the State after it.
 import time { Date }
-import server/members { Member }
 import server/private_rows { Private }
 import server/saved_state { Tx }
 import ../share/standing { Use }
@@ -46,8 +45,8 @@ pub fn withdrawals_are_own(before: State, after: State, tx: Tx) -> Bool {
 }
 
 // A rule can't see which accounts a change has edited, so this looks at them all.
-pub fn disabled_accounts_are_withdrawn(after: State, accounts: [Member]) -> Bool {
-  accounts.all(
+pub fn disabled_accounts_are_withdrawn(after: State, tx: Tx) -> Bool {
+  tx.members.list().items.all(
     account => not account.disabled
       or after.statements.count_by(it => it.not_withdrawn, account.id) == 0
   )

@@ -130,7 +130,7 @@ pub State is saved_state.Stored {
 
     tx.guard_rule(
       "a disabled account's statements are all withdrawn",
-      rules.disabled_accounts_are_withdrawn(after, tx.members.list().items),
+      rules.disabled_accounts_are_withdrawn(after, tx),
     )
 
     kept_withdrawals =

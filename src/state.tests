@@ -149,17 +149,22 @@ test "only the customer can withdraw, unless their account is disabled" {
   })
 }
 
-// A test can't put members in a Tx, so this calls the rule's function.
 test "a disabled account's statements are all withdrawn" {
-  var db = sample_state()
-  ann = members.Member { id: "ann", name: "ann@example.com", role: 0 }
-  bo = members.Member { id: "bo", name: "bo@example.com", role: 0, disabled: true }
-  expect rules.disabled_accounts_are_withdrawn(db, [copy bo, copy ann])
+  var tx = saved_state.fake_tx("mia", march(1).start_of_day(), Role.marketer.rank())
+  bo = members.add_account(edit tx, "bo", members.no_password(), database).id
+  members.disable(edit tx, bo, members.allowed_by_app(), database)
 
-  both_disabled = [bo, members.Member { ..ann, disabled: true }]
-  expect not rules.disabled_accounts_are_withdrawn(db, both_disabled)
-  edit_statement(edit db, "given", it => { it.permission.is_withdrawn = true })
-  expect rules.disabled_accounts_are_withdrawn(db, both_disabled)
+  var before = sample_state()
+  for id in ["first", "second"] { before.statements.put(id, Private(bo, statement())) }
+  var after = copy before
+  count = each(0..=2)
+  for id in ["first", "second"][..count] {
+    edit_statement(edit after, id, it => { it.permission.is_withdrawn = true })
+    after.history.put((id, "1"), entry("mia"))
+  }
+
+  saved_state.run_rules(before, after, edit tx)
+  expect (tx.broken_rule is none) == (count == 2)
 }
 
 test "a withdrawal is final" {
