@@ -3,6 +3,7 @@
 ## Open questions about the spec
 - **Can a replaced quotation cause a repeat to be refused?** Here it can't, even if today's terms would pass it, since it isn't cleared. Otherwise that use couldn't be submitted again, as a replaced quotation can't be marked as taken down.
 - **What about a takedown that was recorded only to stop the reminders, after the use was allowed again?** An old book may have one. Here that quotation stays "Taken down", and the later one says where the use stands.
+- **Should removing a channel stop an approval that was given before that channel was allowed?** Here it doesn't. If a customer approves a print use as an exception, then allows print, and later removes it again, that use stays cleared until they take the approval back.
 
 ## Rules that must always hold
 A *statement* is what a customer says. Its *terms* are the channels, the last day and the sentences that must stay in. A *quotation* is one use of it: one wording, in one place, on one channel. Two quotations are the *same use* if they have the same statement, wording, channel and place, whatever the place's capitals or extra spaces.
@@ -25,6 +26,7 @@ A *statement* is what a customer says. Its *terms* are the channels, the last da
 9. No statement, quotation or line of history is ever deleted, and history is never edited.
 10. Once a quotation passes or is approved, it replaces each earlier one of the same use that had passed or been approved, unless that's already marked as taken down. This is for good: the later one alone then says where the use stands. A request that's waiting, declined, canceled or lapsed replaces nothing.
 11. No use is ever both cleared and listed to come down, or listed twice.
+12. A quotation that's canceled, marked as taken down or replaced never changes again.
 
 ## Other rules that a user would notice
 - Spaces and line breaks don't count as a change of wording. Everything else does, including capitals, punctuation and the shape of a quotation mark.
@@ -34,7 +36,7 @@ A *statement* is what a customer says. Its *terms* are the channels, the last da
 - A permission lasts through its last day in UTC, and the form says so.
 - A permission that has ended can be renewed. Its quotations that passed, and aren't taken down or replaced, are then cleared again, and its unanswered requests are waiting again.
 - An approval never outlasts its statement's permission. It ends on the last day that the customer saw when they approved, or sooner if they shorten or withdraw the permission.
-- New terms can narrow an approval, but never widen it. It stops while a channel that was allowed at the time is removed, or while it lacks a sentence that has become required since. A later last day doesn't extend it.
+- New terms can narrow an approval, but never widen it. It stops while a channel that was allowed at the time is removed, or while it lacks a sentence that has become required since. It has a sentence if that text is anywhere in its wording, even inside a longer one. A later last day doesn't extend it.
 - A request waits for its answer even if newer terms would pass it. A no is final for that request, though a marketer may ask again.
 - A customer can take back any approval, for good, unless its quotation is replaced or taken down. To stop a use that passed automatically, they change the terms or withdraw.
 - The same use can't be submitted again while a quotation of it is waiting or cleared.
@@ -42,5 +44,5 @@ A *statement* is what a customer says. Its *terms* are the channels, the last da
 - Any marketer can cancel any request, or mark any quotation that's cleared or must come down as taken down. Neither can be undone.
 - A confirmed email address identifies the customer. Marketers see it beside the name.
 - The staff can't give statements. A customer who becomes a marketer keeps control of those that they've given.
-- A customer is mailed about each request, and its marketer about the answer. All of the staff are mailed when a change brings a use down, and at midnight UTC for as long as any must come down. Mail never has anyone's words in it.
+- A customer is mailed about each request, and its marketer about the answer. All of the staff are mailed once when a change brings any uses down, and at midnight UTC for as long as any must come down. Mail never has anyone's words in it.
 - "Ending soon" means within 30 days.

@@ -14,40 +14,53 @@ Sign in as that admin to be a marketer. To be a customer, create an account in a
 ## What's proved, and what's tested
 Run `stet prove --thorough` and `stet test --thorough --scripts`.
 
+The proofs take Stet's store on trust, and say nothing of a call that panics or runs out of memory.
+
 **Proved for every change that the server can save** (src/state.stet):
-- A quotation passes automatically only if it's whole sentences of one statement, unchanged and in order, with every required one, on an allowed channel, while that permission is in force.
+- A quotation passes automatically if, and only if, it's whole sentences of one statement, unchanged and in order, with every required one, on an allowed channel, while that permission is in force.
 - Only the quoted customer can approve anything else, and only while the permission is in force. A quotation's wording, channel and place never change, so an approval can't be moved to another use.
 - Nobody can add a statement to someone else's account, or change its terms for them. Its words and credit never change, and a withdrawal is never undone.
+- A quotation that's canceled, taken down or replaced never changes again.
+- A use isn't submitted while a request for it waits.
 - No statement, quotation or line of history is deleted. History is never edited, and each change to a statement or a quotation adds to it.
 
-**Proved of the function that says where a use stands** (share/standing.stet):
-- A use is cleared only if it would pass today, or has an approval that hasn't run out. None is cleared after a withdrawal or past the last day.
-- Until it's replaced or marked as taken down, a quotation that passed stays cleared for as long as it would pass again.
-- Until then, a quotation that passed or was approved is either cleared or must come down. Afterwards it's neither.
+**Proved of the function that says where a use stands** (share/standing.stet). These are about a quotation that isn't replaced or marked as taken down:
+- One that passed is cleared for just as long as it would pass again.
+- An approval stops when it's taken back, the statement is withdrawn, either last day is past, a channel that was allowed at the time is removed, or it lacks a sentence that has become required. Otherwise it's cleared.
+- One that passed or was approved is either cleared or must come down.
 
-**Proved of the function that finds the replaced quotations in a list** (src/replacements.stet):
-- Of the quotations of one use that passed or were approved, all but the latest are replaced or marked as taken down. So no use is both cleared and listed to come down, or listed twice.
-- A quotation is only replaced by a later one of the same use that passed or was approved, and never once it's marked as taken down.
+**Proved of what the server's calls return and do.** src/book.stet says what these mean by cleared, replaced and having to come down, in terms of all the saved rows:
+- The staff always get the takedown list. It has every use that must come down, once, with its wording, channel and place, and nothing else. The nightly job tells the team just when that list isn't empty.
+- Wherever the server sends a quotation, it says truly whether that's cleared, replaced or must come down. Only one quotation of a use is ever cleared or listed to come down.
+- A person's list of uses has just those that they may see. A customer who names another's statement or quotation is refused as if the book were empty, in each of the twelve calls that src/privacy.stet lists.
+- A marketer's quotation under the terms in force is only refused if the same use is waiting or cleared. A customer can always withdraw, approve a waiting request under its current terms, and take back the approval that a use rests on. A marketer can always mark a listed use as taken down. A call's own checks are all that this covers, so a full disk or one of the checks below could still refuse it.
+- Only one function disables an account, and it withdraws all of that account's statements and nobody else's.
 
-**Checked on every change, but not proved:** only the customer can withdraw, unless their account is being disabled.
+**Checked on every change, but not proved:**
+- Only the customer can withdraw, unless their account is disabled. A disabled account has no statement that isn't withdrawn.
+- A new quotation's id sorts after all the others. The proofs about replacing take "later" to mean that.
+- Only the staff can set someone else's name.
+- A quotation belongs to its statement's customer. A start checks that of an older release's rows too, and it's proved that rows which pass are fit for the proofs of the lists and calls above.
 
 **Only tested:**
-- Dividing text into sentences, which the customer reviews before saving, and tidying its spaces.
-- That the takedown list has every use that must come down, that a removed channel or a newly required sentence ends an approval, and that disabling an account withdraws its statements.
-- Telling whether two quotations are the same use, and that each list, mail and refusal looks for replacements among all of a use's quotations, newest first. src/book_model.tests plays generated histories against a plain model for that.
-- That customers learn nothing of each other. The tables are private, and the one function that opens a row for a query is proved to do so only for its customer and the staff.
-- What the history says, the mail, the accounts, and everything on the page, including the highlights.
+- Dividing text into sentences, which the customer reviews before saving, tidying its spaces, and ignoring a place's capitals and spaces.
+- That the words and terms which a customer sends are the ones saved, and that giving a statement, changing its terms, declining and canceling are accepted.
+- That customers learn nothing of each other in any other way. The tables are private, and src/access.tests compares every call's replies with and without a secret.
+- That the nightly job runs, who is mailed, and the mail after a change.
+- Which quotation a replaced one links to, what the history says, the accounts, and everything on the page, including the highlights.
+
+src/book_model.tests also plays generated histories, with two customers and several statements, against a plain model. It compares everyone's lists after each step, and the mail after each submission, change of permission and night.
 
 The app can't see where a quotation really appears. It relies on marketers to record each use, and each takedown.
 
 ## Finding your way
 - share/ has the pure rules, which the server and the page both use. Start with permission.stet.
-- src/ is the server. state.stet has its tables and their rules, and access.stet says who may see what.
+- src/ is the server. state.stet has its tables and their rules, and access.stet says who may see what. book.stet and privacy.stet are only for proofs.
 - site/src/ is the page, with a file for each screen. The screens' tests are in src/, since they run the server too.
 
 The page uses Stet's look, data_table, diff_view, dialog, toasts, relative_time, avatar and icons. diff_view is given rows from site/src/changes.stet, since prose_diff compares paragraphs and what matters here is sentences. It leaves out tabs and menus, since each screen has an address of its own and few enough buttons to show them all.
 
-The staff's lists are sent whole, which is about 3 MB before compression for 3,000 uses. A much larger book would need them in pages.
+The staff's lists are sent whole, which is about 3 MB before compression for 3,000 uses. A much larger book would need them in pages. Each change also reads the list of accounts, to check the disabled ones, which takes under a millisecond for 3,000.
 
 ## Putting it online
 Stet's pages are experimental. Admins give out roles, and can demote or disable each other.
