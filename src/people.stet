@@ -88,6 +88,10 @@ export mutation set_disabled(
 ) {
   claim if succeeds and members.disable called { withdrawals.has_withdrawn_all(db, id) }
   claim before members.disable(_, disabled_id, _, _) { disabled_id == id }
+  claim every key: Text {
+    (old db).statements.row(key)?.owner == id
+      or identical(db.statements.row(key), (old db).statements.row(key))
+  }
 
   if is_disabled {
     members.disable(edit tx, id, members.as_staff(staff), database)
