@@ -80,3 +80,22 @@ test "nothing is approved from an old screen, or once the permission has stopped
     expect standing_of(mia, asked) == :lapsed
   })
 }
+
+test "a use that the customer has said no to isn't cleared by their earlier yes" with scenarios {
+  play(() => {
+    (ann, mia, id) = ann_and_mia()
+    approved = quote(mia, id, "Wow.")
+    say_yes(ann, approved)
+    set_terms(ann, id, terms => { terms.channels = [:email] })
+    asked = quote(mia, id, "Wow.")
+
+    // She allows the website again, either before she answers or afterwards.
+    is_allowed_first = each(true, false)
+    if is_allowed_first { set_terms(ann, id, terms => terms.channels.push(:website)) }
+    ann.send(Server.answers.decline(asked))
+    if not is_allowed_first { set_terms(ann, id, terms => terms.channels.push(:website)) }
+
+    expect standing_of(mia, asked) == :declined
+    expect standing_of(mia, approved) == :must_come_down(:revoked)
+  })
+}
