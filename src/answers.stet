@@ -44,6 +44,14 @@ export mutation approve(user: User, edit db: State, edit tx: Tx, id: Text, seen:
 }
 
 export mutation decline(user: User, edit db: State, edit tx: Tx, id: Text) {
+  // After a no, there's no earlier yes left that could clear the same use, whatever the terms
+  // become.
+  claim if succeeds {
+    db.quotation(id) is some(declined)
+      and declined.use.consent is :declined
+      and every other_id: Text { not book.is_approval_of(db, other_id, declined) }
+  }
+
   found = access.quotation_to_answer(db, user, id)
   statement = access.statement(db, user, found.row.statement_id).row
   check_is_waiting(found.row, statement, time.date(tx.now))

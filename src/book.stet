@@ -49,6 +49,14 @@ pub spec fn is_open_request_for(db: State, id: Str, quotation: Quotation) -> Boo
     and not other.use.is_closed
 }
 
+// Whether `quotation`'s use rests on an approval that was given in `id`, even one that has stopped.
+pub spec fn is_approval_of(db: State, id: Str, quotation: Quotation) -> Bool {
+  db.quotation(id) is some(other)
+    and other.is_same_use(quotation)
+    and other.use.consent is :approved(_)
+    and speaks_for_its_use(db, id)
+}
+
 // Whether `id` is a reason to refuse `quotation` as a repeat, while its permission is in force.
 pub spec fn is_repeated_by(db: State, id: Str, quotation: Quotation, today: Date) -> Bool {
   is_open_request_for(db, id, quotation)

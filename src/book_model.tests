@@ -76,6 +76,7 @@ data Lists {
   cleared: List<(Text, Date)> = [],
   due: List<Text> = [],
   waiting: List<Text> = [],
+  approved: List<Text> = [],  // whether or not the approval has stopped
   all: List<Text> = [],
 }
 
@@ -84,6 +85,7 @@ fn Lists.sorted(self) -> Lists {
     cleared: @cleared.sorted(),
     due: @due.sorted(),
     waiting: @waiting.sorted(),
+    approved: @approved.sorted(),
     all: @all.sorted(),
   }
 }
@@ -94,6 +96,7 @@ fn expected_lists(book: [Given], today: Date) -> Lists {
     lists.all.extend(given.submitted.map(((_, id)) => copy id))
     if given.is_in_force(today) { lists.waiting.extend(given.requests.values()) }
     for use, agreement in given.may_be_up {
+      if agreement.kind is :approved(_, _) { lists.approved.push(agreement.id) }
       if given.cleared_through(use, today) is some(last_day) {
         lists.cleared.push((agreement.id, last_day))
       } else {
@@ -109,6 +112,10 @@ fn shown_lists(viewer: TestClient) -> Lists {
   var lists = Lists {}
   for it in viewer.send(Server.quotations.list()) {
     lists.all.push(it.id)
+    if it.consent is :approved(_) and it.standing is :cleared(_) | :must_come_down(_) {
+      lists.approved.push(it.id)
+    }
+
     match it.standing {
       :cleared(last_day) => lists.cleared.push((it.id, last_day))
       :must_come_down(_) => lists.due.push(it.id)
@@ -178,8 +185,18 @@ fn Scene.answer(edit self, at: Int, use: Sample) {
   }
 
   _ = given.requests.swap_remove(use)
-  match @dice.below(6) {
-    0 => customer.send(Server.answers.decline(id))
+
+  // It's rare to be asked again about a use that was approved, so a no is likelier then.
+  was_approved = given.may_be_up.get(use)?.kind is some(:approved(_, _))
+  match @dice.below(if was_approved { 3 } else { 6 }) {
+    0 => {
+      // The customer's latest answer is the one that counts.
+      if edit given.may_be_up.get(use) is some(agreement) and agreement.kind is :approved(_, _) {
+        agreement.kind = :taken_back
+      }
+
+      customer.send(Server.answers.decline(id))
+    }
     1 => @mia.send(Server.takedowns.cancel_request(id))
     else => {
       approve(customer, id)
