@@ -27,6 +27,7 @@ A *statement* is what a customer says. Its *terms* are the channels, the last da
 10. Once a quotation passes or is approved, it replaces each earlier one of the same use that had passed or been approved, unless that's already marked as taken down. This is for good: the later one alone then says where the use stands. A request that's waiting, declined, canceled or lapsed replaces nothing.
 11. No use is ever both cleared and listed to come down, or listed twice.
 12. A quotation that's canceled, marked as taken down or replaced never changes again.
+13. A customer's no also takes back their earlier approval of the same use, unless that's replaced or marked as taken down.
 
 ## Other rules that a user would notice
 - Spaces and line breaks don't count as a change of wording. Everything else does, including capitals, punctuation and the shape of a quotation mark.

@@ -4,7 +4,7 @@ import time { Date }
 import server/backend { Tx, User }
 import ../share/permission { Terms }
 import ../share/standing { Use }
-import ./access
+import ./access { Visible }
 import ./book
 import ./notices
 import ./quotations { advance }
@@ -54,9 +54,55 @@ export mutation decline(user: User, edit db: State, edit tx: Tx, id: Text) {
 
   found = access.quotation_to_answer(db, user, id)
   statement = access.statement(db, user, found.row.statement_id).row
-  check_is_waiting(found.row, statement, time.date(tx.now))
+  today = time.date(tx.now)
+  spec before = db
+  check_is_waiting(found.row, statement, today)
+  if approval_of(db, user, found.row) is some(earlier) {
+    use = earlier.row.use
+    advance(edit db, edit tx, earlier, Use { ..use, consent: :revoked }, :revoked)
+    if use.standing(none, statement.permission, today) is :cleared(_) {
+      notices.tell_staff_to_take_down(edit tx)
+    }
+  }
+
   advance(edit db, edit tx, found, Use { ..found.row.use, consent: :declined }, :declined)
   notices.tell(edit tx, found.row.marketer_id, :answer(id))
+  proof book.replacing_lasts(before, db)
+}
+
+// Finds the approval that this quotation's use rests on.
+fn approval_of(db: State, user: User, quotation: Quotation) -> Visible<Quotation>? {
+  claim if succeeds and result is some(found) {
+    db.has_quotation(found.id, found.customer_id, found.row)
+      and found.customer_id == user.id
+      and book.is_approval_of(db, found.id, quotation)
+  }
+
+  claim if succeeds {
+    every id: Text {
+      if book.is_approval_of(db, id, quotation) { result?.id == id }
+    }
+  }
+
+  key = quotation.use_key()
+  uses = access.quotations_of(db, user, quotation.statement_id)
+  replaced_by = replacements.among(db, uses)
+  approval = try uses.first_where(it => {
+    it.row.use.consent is :approved(_)
+      and not it.row.use.is_closed
+      and not replaced_by.has(it.id)
+      and it.row.use_key() == key
+  })
+
+  prove every id: Text {
+    if book.is_approval_of(db, id, quotation) { id == approval.id }
+  } by {
+    if book.is_approval_of(db, id, quotation) {
+      book.one_quotation_speaks_for_a_use(db, id, approval.id)
+    }
+  }
+
+  access.quotation_to_answer(db, user, approval.id)
 }
 
 export mutation revoke(user: User, edit db: State, edit tx: Tx, id: Text) {

@@ -80,3 +80,22 @@ pub proof fn one_quotation_speaks_for_a_use(db: State, id: Text, other_id: Text)
 
   claim id == other_id
 }
+
+// An answer never brings a replaced quotation back, since consent that was given stays given.
+pub proof fn replacing_lasts(before: State, after: State) {
+  require every id: Text {
+    if before.quotation(id) is some(was) and was.use.consent.was_given() {
+      after.quotation(id) is some(now)
+        and now.use.consent.was_given()
+        and now.use.is_closed == was.use.is_closed
+        and now.statement_id == was.statement_id
+        and now.use.wording == was.use.wording
+        and now.use.channel == was.use.channel
+        and now.place == was.place
+    }
+  }
+
+  claim every id: Text {
+    if is_replaced(before, id) { is_replaced(after, id) }
+  }
+}

@@ -1,5 +1,6 @@
 import server/scenarios { checkpoint, last_as_reply, wait }
 import ../share/permission { march }
+import ./account { signed_in }
 import ./answers { say_yes }
 import ./main { play }
 import ./people { id_of }
@@ -49,6 +50,22 @@ test "the team is told whenever a customer's change brings a use down" with scen
     expect mailed(() => set_terms(ann, id, terms => terms.channels.push(:ads))).is_empty()
     expect mailed(() => set_terms(ann, id, terms => { terms.channels = [:email] })) == to_the_team
     expect mailed(() => ann.send(Server.statements.withdraw(id))) == to_the_team
+  })
+}
+
+test "the team is told of a no only if it brings down a use that was cleared" with scenarios {
+  play(() => {
+    (ann, mia, id) = ann_and_mia()
+    say_yes(ann, quote(mia, id, "Wow."))
+    set_terms(ann, id, terms => { terms.channels = [:email] })
+    asked = quote(signed_in("admin"), id, "Wow.")
+    is_cleared = each(true, false)
+    if is_cleared { set_terms(ann, id, terms => terms.channels.push(:website)) }
+    wait(1m)
+    since = checkpoint()
+    ann.send(Server.answers.decline(asked))
+    wait(1m)
+    expect since.outgoing_calls("MAIL mia@example.com").size == if is_cleared { 1 } else { 0 }
   })
 }
 
