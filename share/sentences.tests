@@ -21,6 +21,13 @@ test "no sentence is cut in two" {
     `They told us "It's fast. It's cheap. It works" and were wrong.`,
     "They told us “It's fast. It's cheap.” and were wrong.",
     "The ad (It's fast. It's cheap. It works) was wrong.",
+    "They told us „It's fast. It's cheap. It works“ and were wrong.",
+    "They told us 'It's fast. It's cheap. It works' and were wrong.",
+    "They told us “1) It's fast. It's cheap. It works” and were wrong.",
+    `For our 27" screens they said "It's fast. It's cheap. It works" and were wrong.`,
+    "The ad (so funny :) It's fast. It's cheap. It works) was wrong.",
+    "I wish I could say . . . It's perfect.",
+    "I doubt that my boss—Dr. Patel—loves it.",
   )
   expect split(sentence) == [sentence.replace("\n", " ")]
 }
