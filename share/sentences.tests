@@ -32,6 +32,62 @@ test "no sentence is cut in two" {
   expect split(sentence) == [sentence.replace("\n", " ")]
 }
 
+const enclosures: [(Str, Str)] = [
+  ("(", ")"),
+  ("[", "]"),
+  ("\{", "\}"),
+  ("（", "）"),
+  ("「", "」"),
+  ("『", "』"),
+  (`"`, `"`),
+  ("“", "”"),
+  ("„", "“"),
+  ("„", "”"),
+  ("”", "”"),
+  ("“", `"`),
+  ("«", "»"),
+  ("« ", " »"),
+  ("»", "«"),
+  ("‹", "›"),
+  ("'", "'"),
+  ("‘", "’"),
+  ("‚", "‘"),
+]
+
+// Each of these has a mark that doesn't enclose anything.
+const strays: [Str] = [`27"`, "27”", ":)", ":(", "1)", "users'", "users’", "'90s", "don't"]
+
+test "what's enclosed is never cut, whatever other marks are around or in it" {
+  ((open, close), ending) = (each(enclosures), each("", ".", "!"))
+  others = strays.map(it => Text(it)) + enclosures.map(((left, right)) => Text("{left}so{right}"))
+  for other in others {
+    for (outside, inside) in [("", " {other}"), (" {other}", ""), (" {other}", " {other}")] {
+      sentence: Text = "Our{outside} ad said {open}The{inside} screen is fast. It's cheap. It works{ending}{close} and lied."
+      expect split("I was there. {sentence}") == ["I was there.", sentence]
+    }
+  }
+}
+
+test "sentences still end before, between and after what's enclosed" {
+  (open, close) = each(enclosures)
+  sentence: Text = "They said {open}It's fast. It works{close} and lied."
+  sentences = ["I don't know.", sentence, "It's slow.", sentence, "I'd not buy it."]
+  expect split(sentences.join(" ")) == sentences
+}
+
+test "no sentence ends at an ellipsis" {
+  ellipsis = each("...", " ...", "…", "….", " . . .", ". . .", " [...]", " [. . .]")
+  expect split("I wish I could say{ellipsis} It's perfect.").size == 1
+}
+
+test "no sentence ends at a title or an initial, whatever is written against it" {
+  for short in abbreviations + ["Dr", "J", "É", "E\u{301}"] {
+    for before in [" ", " ex-", "—", "/", ",", " *", " _"] {
+      expect split("I doubt my boss{before}{short}. Patel loves it.").size == 1
+    }
+  }
+}
+
 test "splitting loses nothing, and adds nothing" (picks: List<u8>, rest: Text) {
   pieces: [Str] = ["It", "works", ".", "!", " ", " ", "\n", "Dr.", "(", ")", `"`, "É"]
   text = picks.map(pick => pieces[pick % pieces.size]).join("") + rest
