@@ -14,11 +14,13 @@ pub fn tidy(text: Str) -> Text { words_of(text).join(" ") }
 
 pub fn split(text: Str) -> List<Text> {
   words = words_of(text)
-  var sentences = List<Text>(), start = 0, nesting = Nesting {}
+  var is_enclosed = List.filled(words.size, false)  // of the space after each word
+  for pair in Pair.all { pair.enclose(words, edit is_enclosed) }
+
+  var sentences = List<Text>(), start = 0
   for i, word in words {
-    nesting.follow(word)
     is_last = i + 1 == words.size
-    if is_last or (not nesting.is_open() and can_end(word) and can_begin(words[i + 1])) {
+    if is_last or (not is_enclosed[i] and can_end(word) and can_begin(words[i + 1])) {
       sentences.push(words[start..i + 1].join(" "))
       start = i + 1
     }
@@ -37,37 +39,86 @@ fn is_space(c: Char) -> Bool {
     | '\u{202f}' | '\u{3000}'
 }
 
-// A sentence doesn't end inside brackets or double quotation marks.
-type Nesting { depth: Int = 0, is_quoting: Bool = false }
+// ## Brackets and quotation marks
 
-fn Nesting.follow(edit self, word: Str) {
-  for c in word.chars {
-    match c {
-      '(' | '[' | '“' | '«' => @depth += 1
-      ')' | ']' | '”' | '»' => @depth = max(0, @depth - 1)
-      '"' => @is_quoting = not @is_quoting
-      else => {}
+// A sentence doesn't end inside any of these. Languages disagree about which quotation mark opens,
+// so `usually_closing` only counts for a mark that doesn't start a word.
+table Pair | marks: Str | usually_closing: Str {
+  round    | "()（）"   | ")）"
+  square   | "[]"       | "]"
+  curly    | "\{\}"     | "\}"
+  corner   | "「」『』" | "」』"
+  double   | `"“”„`     | "”"
+  angle    | "«»‹›"     | "»›"
+  single   | "'‘’‚"     | "'‘’‚"
+}
+
+// `word` is the position of the word that it's in.
+type Mark { word: Int, starts_word: Bool, ends_word: Bool, is_usually_closing: Bool }
+
+// What looks like a closing mark may be an inch mark, a smiley or an apostrophe. So if another
+// follows it, the text between the two is enclosed as well.
+fn Pair.enclose(self, words: [Str], edit is_enclosed: List<Bool>) {
+  var depth = 0, previous: Int? = none
+  for mark in @find_in(words) {
+    opens = mark.starts_word or (depth == 0 and not mark.is_usually_closing)
+    if previous is some(from) and (depth > 0 or not opens or mark.ends_word) {
+      is_enclosed[from..mark.word].fill(true)
+    }
+
+    depth = if opens { depth + 1 } else { max(0, depth - 1) }
+    if opens or previous is not none { previous = mark.word }
+  }
+
+  // A single mark that's never closed is an apostrophe, as in '90s.
+  if depth > 0 and self is not :single and previous is some(from) { is_enclosed[from..].fill(true) }
+}
+
+fn Pair.find_in(self, words: [Str]) -> List<Mark> {
+  var found = List<Mark>()
+  for i, word in words {
+    for (at, c) in unicode.char_indices(word) {
+      if not @marks.contains("{c}") { continue }
+      (before, after) = (word[..at], word[at..])
+      follows_text = has_text(before) and not [":", "—", "–"].any(it => before.ends_with(it))
+      is_apostrophe = self is :single and follows_text and has_text(after)
+      if is_apostrophe { continue }
+      found.push(Mark {
+        word: i,
+        starts_word: has_text(after) and not follows_text,
+        ends_word: has_text(before) and not has_text(after),
+        is_usually_closing: @usually_closing.contains("{c}"),
+      })
     }
   }
+
+  found
 }
 
-fn Nesting.is_open(self) -> Bool { @depth > 0 or @is_quoting }
+fn has_text(part: Str) -> Bool {
+  not unicode.trim_where(part, c => not is_in_word(c)).is_empty()
+}
+
+fn is_in_word(c: Char) -> Bool { unicode.is_word_char(c) and c != '_' }
 
 fn without_brackets(word: Str) -> Str {
-  unicode.trim_where(
-    word,
-    c => c is '(' | ')' | '[' | ']' | '"' | '\'' | '“' | '”' | '‘' | '’' | '«' | '»' | '¿' | '¡',
-  )
+  unicode.trim_where(word, c => c is '¿' | '¡' or Pair.all.any(it => it.marks.contains("{c}")))
 }
+
+// ## Where a sentence can end and begin
 
 fn can_end(word: Str) -> Bool {
   bare = without_brackets(word)
   stem = bare.strip_suffix(".")
     else return ["!", "?", "。", "！", "？"].any(mark => bare.ends_with(mark))
 
-  // Another dot makes it an ellipsis, or something like "U.S.".
-  is_initial = stem.char_count() == 1 and starts_with_letter(stem)
-  not (stem.has('.') or is_initial or abbreviations.has(stem.lower_ascii()))
+  // Another dot makes it an ellipsis, or something like "U.S.". A dot by itself may end ". . .".
+  if stem.has('.') or stem.ends_with("…") or word.starts_with(".") { return false }
+
+  // A title may be written against something else, as in "ex-Gov.".
+  last = unicode.split_suffix_where(stem, c => is_in_word(c) or c is '\'' | '’').1
+  is_initial = unicode.grapheme_count(last) == 1 and starts_with_letter(last)
+  not (is_initial or abbreviations.has(last.lower_ascii()))
 }
 
 fn can_begin(word: Str) -> Bool {
