@@ -82,3 +82,49 @@ test "a permission that has ended can be renewed, but not one that's withdrawn" 
       and e.message.contains("withdrawn")
   })
 }
+
+test "one customer can't fill the server with statements" with scenarios {
+  set_time_limit(2m)
+  play(() => {
+    (ann, bo) = (joined("ann"), joined("bo"))
+    for _ in 0..100 { ann.send(Server.statements.withdraw(give_sample(ann))) }
+    expect give_sample(ann) fails e and e.message.contains("100 statements")
+    _ = give_sample(bo)
+  })
+}
+
+test "one customer can't fill the server by changing their terms, but can always withdraw"
+    with scenarios {
+  play(() => {
+    ann = joined("ann")
+    (id, other) = (give_sample(ann), give_sample(ann))
+    for day in 11..=30 {
+      set_terms(ann, id, terms => { terms.last_day = march(day) })
+    }
+
+    expect set_terms(ann, id, terms => terms.channels.clear()) fails e
+      and e.message.contains("20 times")
+    set_terms(ann, other, terms => terms.channels.clear())
+
+    if each(true, false) {
+      ann.send(Server.statements.withdraw(id))
+    } else {
+      wait(15h)
+      set_terms(ann, id, terms => terms.channels.clear())
+    }
+  })
+}
+
+test "a huge request is refused unread, but the largest real one isn't" with scenarios {
+  set_time_limit(2m)
+  play(() => {
+    ann = joined("ann")
+    terms = Terms { required: List.filled_by(1_000, i => i), channels: [], last_day: march(10) }
+    sentences = List.filled(1_000, Text("😀"))
+    id = ann.send(Server.statements.give("Ann", sentences, terms))
+    set_terms(ann, id, it => { it.channels = copy Channel.all })
+
+    padded = Terms { ..terms, required: List.filled(50_000, 0) }
+    expect ann.post_call(Server.statements.give("Ann", sentences, padded)).status() == 413
+  })
+}
