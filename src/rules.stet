@@ -6,7 +6,7 @@ import ../share/standing { Use }
 import ./book
 import ./records { Quotation }
 import ./roles { Role }
-import ./state { State }
+import ./state { max_daily_changes, max_statements, State }
 
 // ## Statements
 
@@ -31,6 +31,22 @@ pub fn terms_are_own(before: State, after: State, user_id: Str) -> Bool {
     was = inside(old_row) else return true
     now = inside(new_row) else return true
     old_row?.owner == user_id or was.permission.terms == now.permission.terms
+  })
+}
+
+// This and the next only look at what a change adds, so neither gets in a withdrawal's way.
+pub fn statements_are_few(before: State, after: State) -> Bool {
+  after.statements.all_new_values(
+    before.statements,
+    row => row.owner,
+    id => after.statement_count(id) <= max_statements,
+  )
+}
+
+pub fn terms_change_seldom(before: State, after: State, today: Date) -> Bool {
+  after.history.all_changes(before.history, ((statement_id, _), _, row) => {
+    inside(row)?.happening is not some(:terms_changed(_))
+      or after.changes_of_terms(statement_id, today) <= max_daily_changes
   })
 }
 

@@ -20,7 +20,10 @@ pub type State {
     store.Table(),
   pub quotations: store.Table<Text, Private<Quotation>, store.InMemory, QuotationIndexes> =
     store.Table(),
-  pub history: store.Table<(Text, Text), Private<Entry>> = store.Table(),  // by statement, then id
+
+  // The key is the statement's id, and then the entry's.
+  pub history: store.Table<(Text, Text), Private<Entry>, store.InMemory, HistoryIndexes> =
+    store.Table(),
 }
 
 // Both of these are by the customer's id.
@@ -44,7 +47,30 @@ pub QuotationIndexes is store.Indexes<Text, Private<Quotation>> {
   }
 }
 
+// This is by the statement's id and the day.
+pub data HistoryIndexes { terms_changed: store.Index<(Text, time.Date)> }
+
+pub HistoryIndexes is store.Indexes<(Text, Text), Private<Entry>> {
+  fn add_keys(edit self, key: (Text, Text), row: Private<Entry>) {
+    entry = row.read_for_index(@terms_changed)
+    if entry.happening is :terms_changed(_) { @terms_changed.add((key.0, time.date(entry.at))) }
+  }
+}
+
 pub State is store.Tables
+
+// Anyone may join, so these bound what a customer can add by themselves. On a full server, nobody
+// could withdraw.
+pub const max_statements = 100
+pub const max_daily_changes = 20
+
+pub fn State.statement_count(self, customer_id: Text) -> Int {
+  @statements.count_by(it => it.customer, customer_id)
+}
+
+pub fn State.changes_of_terms(self, statement_id: Text, day: time.Date) -> Int {
+  @history.count_by(it => it.terms_changed, (statement_id, day))
+}
 
 pub spec fn State.has_statement(self, id: Str, customer_id: Str, statement: Statement) -> Bool {
   @statements.row(id) is some(saved)
@@ -121,6 +147,15 @@ pub State is saved_state.Stored {
     are_own_terms = rules.terms_are_own(before, after, tx.user_id)
     kept_terms = tx.keeps_rule("only the customer can change their terms", are_own_terms)
     proved require kept_terms
+
+    kept_few = tx.keeps_rule(
+      "a customer has only so many statements",
+      rules.statements_are_few(before, after),
+    )
+    proved require kept_few
+
+    change_seldom = rules.terms_change_seldom(before, after, time.date(tx.now))
+    tx.guard_rule("a statement's terms change only so often", change_seldom)
 
     are_own_withdrawals = rules.withdrawals_are_own(before, after, tx)
     tx.guard_rule(

@@ -143,6 +143,32 @@ test "only the customer can change their terms" {
   )
 }
 
+test "a customer has only so many statements" {
+  var before = sample_state()
+  count = each(99, 100, 101)
+  for i in 2..count { before.statements.put("{i}", Private("ann", statement())) }
+  var after = copy before
+  is_withdrawal = each(true, false)
+  if is_withdrawal {
+    edit_statement(edit after, "given", it => { it.permission.is_withdrawn = true })
+  } else {
+    after.statements.put("new", Private("ann", statement()))
+  }
+
+  for id in ["given", "new"] { after.history.put((id, "1"), entry("ann")) }
+  var tx = saved_state.fake_tx("ann", march(1).start_of_day(), Role.customer.rank())
+  saved_state.run_rules(before, after, edit tx)
+  expect (tx.broken_rule is none) == (is_withdrawal or count < 100)
+}
+
+test "a statement's terms change only so often" {
+  happening = records.Happening.terms_changed(sample_permission().terms)
+  change = Private("ann", Entry { at: march(1).start_of_day(), actor_id: "ann", happening })
+  count = each(20, 21)
+  expect is_allowed("ann", db => for i in 0..count { db.history.put(("given", "c{i}"), change) })
+    == (count == 20)
+}
+
 test "only the customer can withdraw, unless their account is disabled" {
   expect not may_edit_statement(each("bo", "admin"), "given", it => {
     it.permission.is_withdrawn = true
