@@ -33,6 +33,7 @@ A *statement* is what a customer says. Its *terms* are the channels, the last da
 - Spaces and line breaks don't count as a change of wording. Everything else does, including capitals, punctuation and the shape of a quotation mark.
 - A sentence ends at a period, a question mark or an exclamation mark that's followed by a space and a letter that isn't lower case. It doesn't end at a line break, an ellipsis, an initial or a common abbreviation, or inside brackets or quotation marks, which reach as far as any stray closing mark of their kind. The customer sees the sentences before saving, and can join any to the one above.
 - A statement or a quotation has at most 2,000 characters, a credit 120, a place 200 and a note 500.
+- A customer can give 100 statements in all, and change each one's terms 20 times in a day, in UTC. They can always withdraw.
 - A customer may allow no channels, and is then asked about every use. A last day can't be in the past.
 - A permission lasts through its last day in UTC, and the form says so.
 - A permission that has ended can be renewed. Its quotations that passed, and aren't taken down or replaced, are then cleared again, and its unanswered requests are waiting again.

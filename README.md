@@ -22,6 +22,7 @@ The proofs take Stet's store on trust, and say nothing of a call that panics or 
 - Nobody can add a statement to someone else's account, or change its terms for them. Its words and credit never change, and a withdrawal is never undone.
 - A quotation that's canceled, taken down or replaced never changes again.
 - A use isn't submitted while a request for it waits.
+- Nobody adds a statement beyond their hundredth.
 - No statement, quotation or line of history is deleted. History is never edited, and each change to a statement or a quotation adds to it.
 
 **Proved of the function that says where a use stands** (share/standing.stet). These are about a quotation that isn't replaced or marked as taken down:
@@ -41,6 +42,7 @@ The proofs take Stet's store on trust, and say nothing of a call that panics or 
 - Only the customer can withdraw, unless their account is disabled. A disabled account has no statement that isn't withdrawn.
 - A new quotation's id sorts after all the others. The proofs about replacing take "later" to mean that.
 - Only the staff can set someone else's name.
+- A statement's terms change at most 20 times a day.
 - A quotation belongs to its statement's customer. A start checks that of an older release's rows too, and it's proved that rows which pass are fit for the proofs of the lists and calls above.
 
 **Only tested:**

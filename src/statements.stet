@@ -13,7 +13,7 @@ import ./notices
 import ./records { Happening, Statement }
 import ./replacements
 import ./shown { ShownStatement }
-import ./state { State }
+import ./state { max_daily_changes, max_statements, State }
 import ./withdrawals
 
 pub type Credit = records.Credit
@@ -55,6 +55,10 @@ export mutation give(
   terms: Terms,
 ) -> Text {
   access.check_is_customer(user)
+  if db.statement_count(user.id) >= max_statements {
+    fail calls.invalid("You've given {max_statements} statements, which is the most that we keep.")
+  }
+
   said = written.map(sentence => tidy(sentence))
   if said.any(sentence => sentence.is_empty()) or Wording.of(said.join(" ")) is none {
     fail calls.invalid("Write a statement of up to 2,000 characters, with no blank sentences.")
@@ -90,6 +94,11 @@ export mutation change_terms(
   terms = checked(change.over(saved.terms), saved.sentences.size)
   if terms == saved.terms { return terms }
   if terms.last_day < time.date(tx.now) { fail day_has_passed() }
+  if db.changes_of_terms(id, time.date(tx.now)) >= max_daily_changes {
+    fail calls.invalid(
+      "You've changed these terms {max_daily_changes} times today. Try tomorrow, or withdraw now."
+    )
+  }
 
   changed = Permission { ..saved, terms }
   if save(user, edit db, edit tx, found, changed, :terms_changed(terms)) {
