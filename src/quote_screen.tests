@@ -33,6 +33,27 @@ test "the library finds statements by their words, channel and standing" with sc
   })
 }
 
+test "the library comes in pages, and a search covers them all" with scenarios, test_tabs {
+  set_time_limit(2m)
+  play(() => {
+    (ann, mia, _) = ann_and_mia()
+    for _ in 0..50 { _ = give_sample(ann, "Filler") }
+
+    tab = mia.open_tab("/statements")
+    expect tab.texts(css(".credit")) == List.filled(50, Text("— Filler"))
+    tab.click("Older")
+    expect tab.texts(css(".credit")) == ["— Ann, Fernway"] and not tab.is_visible("Older")
+    tab.type("Search", "filler")
+    expect tab.count(css(".credit")) == 50 and not tab.is_visible("Older")
+    tab.type("Search", "fernway")
+    expect tab.texts(css(".credit")) == ["— Ann, Fernway"]
+    tab.type("Search", "")
+    tab.click("Older")
+    tab.click("Newest")
+    expect tab.count(css(".credit")) == 50
+  })
+}
+
 test "a marketer sees what's dropped or changed, and what will happen" with scenarios, test_tabs {
   play(() => {
     (_, mia, _) = ann_and_mia()
