@@ -63,7 +63,7 @@ The app can't see where a quotation really appears. It relies on marketers to re
 
 The page uses Stet's look, data_table, diff_view, dialog, toasts, relative_time, avatar and icons. diff_view is given rows from site/src/changes.stet, since prose_diff compares paragraphs and what matters here is sentences. It leaves out tabs and menus, since each screen has an address of its own and few enough buttons to show them all.
 
-The staff's lists are sent whole, which is about 3 MB before compression for 3,000 uses. A much larger book would need them in pages. Each change also reads the list of accounts, to check the disabled ones, which takes under a millisecond for 3,000.
+The list of statements comes in pages, since anyone who joins can add to it. The lists of uses and of accounts are sent whole, which is about 3 MB before compression for 3,000 uses. A much larger book would need them in pages too. Each change also reads the list of accounts, to check the disabled ones, which takes under a millisecond for 3,000.
 
 ## Putting it online
 Stet's pages are experimental. Admins give out roles, and can demote or disable each other.

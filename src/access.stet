@@ -3,6 +3,7 @@
 import calls
 import server/backend { User }
 import server/private_rows { Private }
+import server/store
 import ./records { Entry, Quotation, Statement }
 import ./roles { Role }
 import ./state { State }
@@ -58,9 +59,16 @@ pub fn own_statement(db: State, user: User, id: Str) -> Visible<Statement> {
 }
 
 // This and the other lists have the newest first.
-pub fn all_statements(db: State, user: User) -> List<Visible<Statement>> {
+pub fn page_of_statements<T: Owned>(
+  db: State,
+  user: User,
+  cursor: Str,
+  to_item: fn(Visible<Statement>) -> T?,
+) -> store.Page<T> {
   check_is_staff(user)
-  db.statements.all().reversed().keys().filter_map(id => open(user, id, try db.statements.get(id)))
+  db.statements.all()
+    .reversed()
+    .page(cursor, 50, (id, stored) => to_item(try open(user, id, stored)))
 }
 
 pub fn own_statements(db: State, user: User) -> List<Visible<Statement>> {

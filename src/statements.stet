@@ -1,5 +1,6 @@
 // Giving a statement, changing its terms and withdrawing it.
 import calls { Edit }
+import text_search
 import time
 import server/backend { Now, Tx, User }
 import server/private_rows { Private }
@@ -22,8 +23,30 @@ export query mine(user: User, now: Now, db: State) -> List<ShownStatement> {
   access.own_statements(db, user).map(found => shown.statement(db, user, time.date(now), found))
 }
 
-export query library(user: User, now: Now, db: State) -> List<ShownStatement> {
-  access.all_statements(db, user).map(found => shown.statement(db, user, time.date(now), found))
+pub data Filter { search: Text = "", channel: Channel? = none, with_ended: Bool = false }
+
+// `next` is the cursor for the older ones, if there are any.
+pub data Shelf { statements: List<ShownStatement>, next: Text?, is_book_empty: Bool }
+
+// This comes in pages, since anyone who joins can add to it. The first cursor is "".
+export query library(user: User, now: Now, db: State, filter: Filter, cursor: Text) -> Shelf {
+  page = access.page_of_statements(db, user, cursor, found => {
+    statement = shown.statement(db, user, time.date(now), found)
+    if filter.matches(statement) { some(statement) } else { none }
+  })
+
+  Shelf { statements: page.items, next: page.next, is_book_empty: db.statements.size() == 0 }
+}
+
+fn Filter.matches(self, statement: ShownStatement) -> Bool {
+  if not (@with_ended or statement.is_in_force) { return false }
+  if @channel is some(wanted) and not statement.permission.terms.channels.has(wanted) {
+    return false
+  }
+
+  text: Text =
+    "{statement.permission.text()} {statement.credit} {statement.customer} {statement.email}"
+  @search.words().list().all(word => text_search.contains(text, word))
 }
 
 export query one(user: User, now: Now, db: State, id: Text) -> ShownStatement {

@@ -22,10 +22,11 @@ test "a statement is seen by its customer and the staff, and by nobody else" wit
     (ann, bo) = (joined("ann"), joined("bo"))
     id = give_sample(ann)
     expect ann.send(Server.statements.mine())[0].permission == sample_permission()
-    expect signed_in("admin").send(Server.statements.library())[0].email == "ann@example.com"
+    listing = Server.statements.library(Filter {}, "")
+    expect signed_in("admin").send(listing).statements[0].email == "ann@example.com"
     expect bo.send(Server.statements.mine()).is_empty()
     expect bo.send(Server.statements.one(id)) fails e and e.kind is :not_found
-    expect bo.send(Server.statements.library()) fails e and e.kind is :forbidden
+    expect bo.send(listing) fails e and e.kind is :forbidden
     expect anonymous().send(Server.statements.mine()) fails e and e.kind is :signed_out
   })
 }

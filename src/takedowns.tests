@@ -7,7 +7,7 @@ import ./answers { say_yes }
 import ./main { play }
 import ./people { id_of, invited }
 import ./quotations { Proposal, ann_and_mia, quote, standing_of }
-import ./statements { give_sample, set_terms }
+import ./statements { Filter, give_sample, set_terms }
 import ./history
 
 pub fn to_take_down(marketer: TestClient) -> List<Text> {
@@ -58,7 +58,7 @@ test "a statement can't slip in while its customer is being disabled" with scena
 
     expect replies[1].status() == 200
     expect replies.all(reply => reply.status() is 200 | 401)
-    library = mia.send(Server.statements.library())
+    library = mia.send(Server.statements.library(Filter { with_ended: true }, "")).statements
     expect library.size == replies.count(reply => reply.status() == 200)
     expect library.all(it => it.permission.is_withdrawn)
   })

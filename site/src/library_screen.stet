@@ -1,8 +1,6 @@
 // Every statement, for a marketer to choose from.
-import text_search
 import ../../share/permission { Channel }
-import ../../src/shown { ShownStatement }
-import ../../src/statements
+import ../../src/statements { Filter }
 import ./layout { Shell }
 import ./statement_parts { StatementCard }
 
@@ -10,10 +8,11 @@ view Library(
   edit search: Text = "",
   edit channel: Channel? = none,
   edit with_ended: Bool = false,
+  edit cursor: Text = "",
 ) at "/statements" in Shell {
-  live all = await Server.statements.library()
-  live found = @all.filter(
-    statement => (@with_ended or statement.is_in_force) and matches(statement, @search, @channel)
+  live shelf = await Server.statements.library(
+    Filter { search: @search, channel: @channel, with_ended: @with_ended },
+    @cursor,
   )
 
   <title>"Statements"</title>
@@ -21,7 +20,8 @@ view Library(
     <h1>"Statements"</h1>
     <p>"What customers are happy to be quoted on. Highlighted sentences must stay in."</p>
   </hgroup>
-  <div class="row">
+  // A new search starts from the newest statement.
+  <div class="row" on.input={@cursor = ""}>
     <input
       type="search"
       aria-label="Search"
@@ -34,15 +34,15 @@ view Library(
     </select>
     <label><input type="checkbox" checked={edit @with_ended}/>"Show ended and withdrawn"</label>
   </div>
-  if @all.is_empty() {
+  if @shelf.is_book_empty {
     <p class="empty">
       "Nobody has given a statement yet." <a href="/people">"Invite a customer"</a>
     </p>
-  } else if @found.is_empty() {
+  } else if @shelf.statements.is_empty() {
     <p class="empty">"No statement matches."</p>
   }
   <div class="cards">
-    for statement in @found {
+    for statement in @shelf.statements {
       <StatementCard statement={statement}>
         <a class="button ghost small" href="/statements/{statement.id}">"Uses and history"</a>
         if statement.may_quote {
@@ -57,14 +57,8 @@ view Library(
       </StatementCard>
     }
   </div>
-}
-
-fn matches(statement: ShownStatement, search: Str, channel: Channel?) -> Bool {
-  if channel is some(wanted) and not statement.permission.terms.channels.has(wanted) {
-    return false
-  }
-
-  text: Text =
-    "{statement.permission.text()} {statement.credit} {statement.customer} {statement.email}"
-  search.words().list().all(word => text_search.contains(text, word))
+  <div class="row">
+    if not @cursor.is_empty() { <button on.click={@cursor = ""}>"Newest"</button> }
+    if @shelf.next is some(next) { <button class="end" on.click={@cursor = next}>"Older"</button> }
+  </div>
 }
