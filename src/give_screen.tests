@@ -41,6 +41,29 @@ test "a customer writes a statement, corrects its sentences and sets its terms"
   })
 }
 
+test "two sentences stay joined when one of them is corrected" with scenarios, test_tabs {
+  play(() => {
+    tab = joined("ann").open_tab("/give")
+    tab.type(words, "I love it. I doubt Supt. Lee dose.")
+    tab.click("Join sentence 3 to the one above")
+    tab.type(words, "I love it. I doubt Supt. Lee does.")
+    expect tab.texts(css("li .words")) == ["I love it.", "I doubt Supt. Lee does."]
+  })
+}
+
+test "going back to the words doesn't lose the terms" with scenarios, test_tabs {
+  play(() => {
+    ann = joined("ann")
+    tab = ann.open_tab("/give")
+    tab.type(words, "I love it. It's slow.")
+    for step in ["Choose your terms", "It's slow.", "Print"] { tab.click(step) }
+    tab.type("Last day", "2027-03-20")
+    for step in ["Back", "Choose your terms", "Give permission"] { tab.click(step) }
+    expect ann.send(Server.statements.mine())[0].permission.terms
+      == Terms { required: [1], channels: [:print], last_day: march(20) }
+  })
+}
+
 test "mistakes are explained, and a lost reply doesn't save it twice" with scenarios, test_tabs {
   set_time_limit(120s)
   play(() => {
