@@ -64,6 +64,41 @@ test "going back to the words doesn't lose the terms" with scenarios, test_tabs 
   })
 }
 
+test "what a customer has joined or ticked stays with its words, whichever sentence they edit"
+    with scenarios, test_tabs {
+  set_time_limit(2m)
+  play(() => {
+    ann = joined("ann")
+    tab = ann.open_tab("/give")
+    var sentences: List<Text> = ["Lee does.", "I doubt Supt. Lee does.", "Buy it."]
+    tab.type(words, sentences.join(" "))
+    tab.click("Join sentence 3 to the one above")
+    for step in ["Choose your terms", "I doubt Supt. Lee does.", "Back"] { tab.click(step) }
+
+    var caveat = 1
+    match each(0..7) {
+      0 => sentences[0] = "Kim really does."
+      1 => sentences[1] = "I very much doubt Supt. Lee does."
+      2 => sentences[1] = "I doubt Insp. Lee does."
+      3 => sentences[1] = "I doubt Supt. Leigh does."
+      4 => sentences[2] = "Try it."
+      5 => {
+        sentences.insert(0, "It's fine.")
+        caveat = 2
+      }
+      else => {
+        _ = sentences.remove(0)
+        caveat = 0
+      }
+    }
+
+    tab.type(words, sentences.join(" "))
+    for step in ["Choose your terms", "Give permission"] { tab.click(step) }
+    given = copy ann.send(Server.statements.mine())[0].permission
+    expect given.sentences == sentences and given.terms.required == [caveat]
+  })
+}
+
 test "mistakes are explained, and a lost reply doesn't save it twice" with scenarios, test_tabs {
   set_time_limit(120s)
   play(() => {
