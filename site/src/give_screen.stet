@@ -1,9 +1,10 @@
 // A customer gives a statement in two steps: first its words, and then its terms.
+import diff
 import editing { Draft }
 import router
 import time { Date }
 import widgets/toasts
-import ../../share/permission { Terms, Wording }
+import ../../share/permission { Channel, Terms, Wording }
 import ../../share/sentences { split }
 import ../../src/statements { Credit }
 import ./layout { Shell }
@@ -11,9 +12,32 @@ import ./terms_fields { TermsFields }
 
 data Written { sentences: List<Text>, credit: Credit }
 
+// The terms as the customer left them to go back. `required` has the sentences themselves, since
+// their positions may then change.
+data Chosen {
+  sentences: List<Text> = [],
+  required: List<Text> = [],
+  channels: List<Channel> = [],
+  last_day: Date? = none,
+}
+
+// A sentence that had to stay in and has gone may have been reworded, so any new one takes its tick.
+fn Chosen.required_in(self, sentences: [Text]) -> List<Int> {
+  is_any_gone = @required.any(it => not sentences.has(it))
+  var positions = List<Int>()
+  for i, sentence in sentences {
+    if @required.has(sentence) or (is_any_gone and not @sentences.has(sentence)) {
+      positions.push(i)
+    }
+  }
+
+  positions
+}
+
 view GiveScreen() at "/give" in Shell {
   live suggested = await Server.statements.suggestions()
   var written: Written? = none
+  var chosen = Chosen {}
 
   <title>"Give a statement"</title>
   <div class="stack long-form">
@@ -29,14 +53,22 @@ view GiveScreen() at "/give" in Shell {
       <WordsStep name={@suggested.credit} on.done={@written = value}/>
     </div>
     if @written is some(written) {
-      <TermsStep written={written} last_day={@suggested.last_day} on.back={@written = none}/>
+      <TermsStep
+        written={written}
+        chosen={@chosen}
+        last_day={@chosen.last_day else @suggested.last_day}
+        on.back={
+          @chosen = value
+          @written = none
+        }
+      />
     }
   </div>
 }
 
 view WordsStep(name: Str, on.done: Written) {
   var text = ""
-  var joined: List<Text> = []
+  var joined: List<Join> = []
   live sentences = rejoin(split(@text), @joined)
 
   // These types make the form check its fields.
@@ -60,12 +92,12 @@ view WordsStep(name: Str, on.done: Written) {
         for i, sentence in @sentences key i {
           <li>
             <p class="words">{sentence}</p>
-            if i > 0 and split(sentence).first() is some(start) {
+            if i > 0 {
               <button
                 type="button"
                 class="ghost small"
                 aria-label="Join sentence {i + 1} to the one above"
-                on.click={@joined.push(start)}
+                on.click={@joined.push(Join { words: words_in(@sentences), at: words_in(@sentences[..i]).size })}
               >
                 "Join to above"
               </button>
@@ -89,22 +121,55 @@ view WordsStep(name: Str, on.done: Written) {
   </form>
 }
 
-// Adds each sentence that's in `joined` to the one before it.
-fn rejoin(sentences: [Text], joined: [Text]) -> List<Text> {
-  var whole = List<Text>()
+// The customer took out the break before `words[at]`, when those were the statement's words.
+data Join { words: List<Text>, at: Int }
+
+// Where that is now. It lasts while the word on either side of it does.
+fn Join.positions_in(self, words: [Text]) -> List<Int> {
+  diff.items(@words, words).filter_map(change => match change {
+    :same(was, now) if was == @at => some(Int(now))
+    :same(was, now) if was + 1 == @at => some(Int(now) + 1)
+    else => none
+  })
+}
+
+fn words_in(sentences: [Text]) -> List<Text> {
+  sentences.flat_map(sentence => sentence.words().list().map(word => Text(word)))
+}
+
+// Adds each sentence that the customer has joined to the one before it.
+fn rejoin(sentences: [Text], joined: [Join]) -> List<Text> {
+  words = words_in(sentences)
+  positions = joined.flat_map(join => join.positions_in(words))
+  var whole = List<Text>(), at = 0
   for i, sentence in sentences {
-    if i > 0 and joined.has(sentence) {
+    if i > 0 and positions.has(at) {
       whole[whole.size - 1] += " {sentence}"
     } else {
       whole.push(sentence)
     }
+
+    at += sentence.words().list().size
   }
 
   whole
 }
 
-view TermsStep(written: Written, last_day: Date, on.back) {
-  var draft = Draft<Terms>.blank().preset((edit terms) => terms.last_day.set(last_day))
+view TermsStep(written: Written, chosen: Chosen, last_day: Date, on.back: Chosen) {
+  var draft = Draft<Terms>.blank().preset((edit terms) => {
+    terms.required.set(chosen.required_in(written.sentences))
+    terms.channels.set(chosen.channels)
+    terms.last_day.set(last_day)
+  })
+
+  fn go_back() {
+    on.back(Chosen {
+      sentences: written.sentences,
+      required: (@draft.required.value() else []).map(i => copy written.sentences[i]),
+      channels: @draft.channels.value() else [],
+      last_day: @draft.last_day.value(),
+    })
+  }
 
   <form
     class="card"
@@ -118,7 +183,7 @@ view TermsStep(written: Written, last_day: Date, on.back) {
   >
     <TermsFields sentences={written.sentences} terms={edit @draft}/>
     <footer>
-      <button type="button" on.click={on.back()}>"Back"</button>
+      <button type="button" on.click={go_back()}>"Back"</button>
       <button class="primary">"Give permission"</button>
     </footer>
   </form>
