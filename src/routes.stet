@@ -16,7 +16,7 @@ import ./takedowns
 // To keep one user from filling the server, add `calls_per_tenant` (`stet doc OVERLOAD`).
 pub fn config() -> http.Config {
   http.Config {
-    max_body: 64 << 10,  // The largest real request is a fraction of this.
+    max_body: 64 << 10,     // The largest real request is a fraction of this.
     logged_params: ["id"],  // The log shows each mutation's id, so it mustn't be a secret.
   }
 }

@@ -21,7 +21,8 @@ data Chosen {
   last_day: Date? = none,
 }
 
-// A sentence that had to stay in and has gone may have been reworded, so any new one takes its tick.
+// A sentence that had to stay in and has gone may have been reworded, so any new one takes its
+// tick.
 fn Chosen.required_in(self, sentences: [Text]) -> List<Int> {
   is_any_gone = @required.any(it => not sentences.has(it))
   var positions = List<Int>()
@@ -97,7 +98,10 @@ view WordsStep(name: Str, on.done: Written) {
                 type="button"
                 class="ghost small"
                 aria-label="Join sentence {i + 1} to the one above"
-                on.click={@joined.push(Join { words: words_in(@sentences), at: words_in(@sentences[..i]).size })}
+                on.click={@joined.push(Join {
+                  words: words_in(@sentences),
+                  at: words_in(@sentences[..i]).size,
+                })}
               >
                 "Join to above"
               </button>

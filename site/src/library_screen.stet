@@ -20,6 +20,7 @@ view Library(
     <h1>"Statements"</h1>
     <p>"What customers are happy to be quoted on. Highlighted sentences must stay in."</p>
   </hgroup>
+
   // A new search starts from the newest statement.
   <div class="row" on.input={@cursor = ""}>
     <input
@@ -59,6 +60,8 @@ view Library(
   </div>
   <div class="row">
     if not @cursor.is_empty() { <button on.click={@cursor = ""}>"Newest"</button> }
-    if @shelf.next is some(next) { <button class="end" on.click={@cursor = next}>"Older"</button> }
+    if @shelf.next is some(next) {
+      <button class="end" on.click={@cursor = next}>"Older"</button>
+    }
   </div>
 }
