@@ -55,7 +55,7 @@ fn remind(edit db: State, edit tx: Tx) {
   if has_takedowns(db, time.date(tx.now)) { tell_staff_to_take_down(edit tx) }
 }
 
-fn has_takedowns(db: State, today: Date) -> Bool {
+pub fn has_takedowns(db: State, today: Date) -> Bool {
   claim if db.is_valid() {
     result == any id: Text { book.must_come_down(db, id, today) }
   }
