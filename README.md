@@ -32,8 +32,8 @@ The proofs take Stet's store on trust, and say nothing of a call that panics or 
 
 **Proved of what the server's calls return and do.** src/book.stet says what these mean by cleared, replaced and having to come down, in terms of all the saved rows:
 - The staff always get the takedown list. It has every use that must come down, once, with its wording, channel and place, and nothing else. The nightly job tells the team just when that list isn't empty.
-- Each of the four queries that send quotations says truly whether one is cleared, replaced or must come down. Only one quotation of a use is ever cleared or listed to come down.
-- A person's list of uses has just those that they may see. A customer who names another's statement or quotation is refused as if the book were empty, in each of the twelve calls that src/privacy.stet lists.
+- Each of the four queries that send quotations says truly whether one is waiting, cleared, replaced or must come down. Only one quotation of a use is ever cleared or listed to come down.
+- A person's list of uses has just those that they may see, and a statement's has just its own, with none left out. A customer who names another's statement or quotation is refused as if the book were empty, in each of the twelve calls that src/privacy.stet lists.
 - A marketer's quotation under the terms in force is only refused if the same use is waiting or cleared. A customer can always withdraw, approve a waiting request under its current terms, and take back the approval that a use rests on. A marketer can always mark a listed use as taken down. A call's own checks are all that this covers, so a full disk or one of the checks below could still refuse it.
 - After a customer's no, that use no longer rests on any earlier approval of theirs.
 - Only one function disables an account, and it withdraws all of that account's statements and nobody else's.

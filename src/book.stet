@@ -41,6 +41,14 @@ pub spec fn must_come_down(db: State, id: Str, today: Date) -> Bool {
   speaks_for_its_use(db, id) and not has_permission(db, id, today)
 }
 
+pub spec fn is_waiting(db: State, id: Str, today: Date) -> Bool {
+  db.quotation(id) is some(quotation)
+    and quotation.use.consent is :asked
+    and not quotation.use.is_closed
+    and db.statement(quotation.statement_id) is some(statement)
+    and statement.permission.is_in_force(today)
+}
+
 // Whether `id` has the same use as `quotation`, and its request hasn't been answered or canceled.
 pub spec fn is_open_request_for(db: State, id: Str, quotation: Quotation) -> Bool {
   db.quotation(id) is some(other)

@@ -31,6 +31,14 @@ export query list(user: User, now: Now, db: State) -> List<ShownQuotation> {
 export query of_statement(user: User, now: Now, db: State, id: Text) -> List<ShownQuotation> {
   claim if succeeds { result.all(it => it.is_true_to(db, time.date(now))) }
 
+  // The warnings before a withdrawal or a change of terms are worked out from this list.
+  claim if db.is_valid() { succeeds == access.may_see_statement(db, user, id) }
+  claim if succeeds {
+    every use_id: Text {
+      result.any(it => it.id == use_id) == (db.quotation(use_id)?.statement_id == id)
+    }
+  }
+
   show_all(db, user, time.date(now), access.quotations_of(db, user, id))
 }
 

@@ -61,6 +61,7 @@ pub spec fn ShownQuotation.is_true_to(self, db: State, today: Date) -> Bool {
     and @channel == saved.use.channel
     and @place == saved.place
     and book.agrees_with(db, @id, today, @standing)
+    and (@standing is :waiting) == book.is_waiting(db, @id, today)
 }
 
 pub fn quotation(
