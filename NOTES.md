@@ -1,9 +1,18 @@
 # Notes
 
 ## Open questions about the spec
+In each of the first three, a use can stay cleared after the customer has tried to stop it, so they should be settled before a release.
+
+- **Should a stricter term stop an approval that was an exception to that same term?** Here it doesn't. If a customer approves a print use as an exception, then allows print, and later removes it again, that use stays cleared until they take the approval back. The same goes for a required sentence that they untick and tick again. The alternative is that the exception lapses once the terms no longer need it.
+- **Should a no, or taking back an approval, block a use that the terms would pass?** Here it doesn't. A marketer can submit it again, it passes, and the customer isn't mailed. A quotation of it that had passed isn't stopped by a no either, though the page tells the customer that the declined one can't be used. The alternative is to ask about that use until they next change their terms.
+- **Does an approved wording have a newly required sentence if it's inside a longer one?** Here it does, so "Nobody thinks It's slow." has "It's slow." The alternative is to stop any reworded approval when a sentence becomes required.
+- **Should an approval come back when a permission that was cut short is renewed?** Here it does, up to the last day that the customer saw when they approved. The alternative is to ask again.
+- **Do two quotations in one place count as combining permissions?** Here each is judged alone, so "Buy it." and "I love it." both pass for the home page, though as one quotation in that order they wouldn't. The alternative is to ask about a customer's second quotation in a place.
+- **Are two links that differ only in capitals the same place?** Here they are, so bit.ly/AbC and bit.ly/abc count as one use, with one line on the takedown list. The alternative is to keep a link's capitals.
+- **Should anyone be able to join?** Here they can. Each account is limited, but someone with many addresses could still fill the server, and then nobody can withdraw. The alternative is invitations only, in share/joining.stet.
+- **Are 100 statements for a customer, and 20 changes a day to a statement's terms, enough?** The spec has no limits, and without them one account could fill the server.
 - **Can a replaced quotation cause a repeat to be refused?** Here it can't, even if today's terms would pass it, since it isn't cleared. Otherwise that use couldn't be submitted again, as a replaced quotation can't be marked as taken down.
 - **What about a takedown that was recorded only to stop the reminders, after the use was allowed again?** An old book may have one. Here that quotation stays "Taken down", and the later one says where the use stands.
-- **Should removing a channel stop an approval that was given before that channel was allowed?** Here it doesn't. If a customer approves a print use as an exception, then allows print, and later removes it again, that use stays cleared until they take the approval back.
 
 ## Rules that must always hold
 A *statement* is what a customer says. Its *terms* are the channels, the last day and the sentences that must stay in. A *quotation* is one use of it: one wording, in one place, on one channel. Two quotations are the *same use* if they have the same statement, wording, channel and place, whatever the place's capitals or extra spaces.
@@ -37,8 +46,8 @@ A *statement* is what a customer says. Its *terms* are the channels, the last da
 - A customer may allow no channels, and is then asked about every use. A last day can't be in the past.
 - A permission lasts through its last day in UTC, and the form says so.
 - A permission that has ended can be renewed. Its quotations that passed, and aren't taken down or replaced, are then cleared again, and its unanswered requests are waiting again.
-- An approval never outlasts its statement's permission. It ends on the last day that the customer saw when they approved, or sooner if they shorten or withdraw the permission.
-- New terms can narrow an approval, but never widen it. It stops while a channel that was allowed at the time is removed, or while it lacks a sentence that has become required since. It has a sentence if that text is anywhere in its wording, even inside a longer one. A later last day doesn't extend it.
+- An approval never outlasts its statement's permission. It ends on the last day that the customer saw when they approved, and stops sooner while the permission has ended or is withdrawn.
+- New terms can narrow an approval, but never widen it. It stops while a channel that was allowed at the time is removed, or while it lacks a sentence that's required now and wasn't then. It has a sentence if that text is anywhere in its wording, even inside a longer one. A later last day never takes it past the one that the customer saw.
 - A request waits for its answer even if newer terms would pass it. A no is final for that request, though a marketer may ask again.
 - A customer can take back any approval, for good, unless its quotation is replaced or taken down. To stop a use that passed automatically, they change the terms or withdraw.
 - The same use can't be submitted again while a quotation of it is waiting or cleared.

@@ -27,14 +27,14 @@ The proofs take Stet's store on trust, and say nothing of a call that panics or 
 
 **Proved of the function that says where a use stands** (share/standing.stet). These are about a quotation that isn't replaced or marked as taken down:
 - One that passed is cleared for just as long as it would pass again.
-- An approval stops when it's taken back, the statement is withdrawn, either last day is past, a channel that was allowed at the time is removed, or it lacks a sentence that has become required. Otherwise it's cleared.
+- An approval stops when it's taken back, the statement is withdrawn, either last day is past, a channel that was allowed at the time is removed, or its wording doesn't contain a sentence that's required now and wasn't then. Otherwise it's cleared.
 - One that passed or was approved is either cleared or must come down.
 
 **Proved of what the server's calls return and do.** src/book.stet says what these mean by cleared, replaced and having to come down, in terms of all the saved rows:
 - The staff always get the takedown list. It has every use that must come down, once, with its wording, channel and place, and nothing else. The nightly job tells the team just when that list isn't empty.
 - Each of the four queries that send quotations says truly whether one is waiting, cleared, replaced or must come down. Only one quotation of a use is ever cleared or listed to come down.
 - A person's list of uses has just those that they may see, and a statement's has just its own, with none left out. A customer who names another's statement or quotation is refused as if the book were empty, in each of the twelve calls that src/privacy.stet lists.
-- A marketer's quotation under the terms in force is only refused if the same use is waiting or cleared. A customer can always withdraw, approve a waiting request under its current terms, and take back the approval that a use rests on. A marketer can always mark a listed use as taken down. A call's own checks are all that this covers, so a full disk or one of the checks below could still refuse it.
+- A marketer's quotation under the terms in force is only refused if the same use is waiting or cleared. A customer can always withdraw, approve a waiting request under its current terms, and take back the approval that a use rests on. A marketer can always mark a listed use as taken down. A call's own checks are all that this covers, so a full disk, a full memory or one of the checks below could still refuse it.
 - After a customer's no, that use no longer rests on any earlier approval of theirs.
 - Only one function disables an account, and it withdraws all of that account's statements and nobody else's.
 
@@ -47,10 +47,10 @@ The proofs take Stet's store on trust, and say nothing of a call that panics or 
 
 **Only tested:**
 - Dividing text into sentences, which the customer reviews before saving, tidying its spaces, and ignoring a place's capitals and spaces.
-- That the words and terms which a customer sends are the ones saved, and that giving a statement, changing its terms, declining and canceling are accepted.
+- That the words and terms which a customer sends are the ones saved, and that giving a statement, changing its terms, declining and canceling are accepted, and that a no takes back no other approval.
 - That customers learn nothing of each other in any other way. The tables are private, and src/access.tests compares every call's replies with and without a secret.
 - That the nightly job runs, who is mailed, and the mail after a change.
-- Which quotation a replaced one links to, what the history says, the accounts, and everything on the page, including the highlights.
+- The list of statements and its search, which quotation a replaced one links to, what the history says, the accounts, and everything on the page, including the highlights.
 
 src/book_model.tests also plays generated histories, with two customers and several statements, against a plain model. It compares everyone's lists after each step, and the mail after each submission, change of permission and night.
 
