@@ -46,8 +46,19 @@ pub fn statements_are_few(before: State, after: State) -> Bool {
 pub fn terms_change_seldom(before: State, after: State, today: Date) -> Bool {
   after.history.all_changes(before.history, ((statement_id, _), _, row) => {
     inside(row)?.happening is not some(:terms_changed(_))
-      or after.changes_of_terms(statement_id, today) <= max_daily_changes
+      or changes_of_terms(after, statement_id, today) <= max_daily_changes
   })
+}
+
+fn changes_of_terms(db: State, statement_id: Text, today: Date) -> Int {
+  var count = 0
+  for row in db.history.all().under(statement_id).reversed() {
+    entry = inside(row.value()) else never
+    if time.date(entry.at) != today { break }
+    if entry.happening is :terms_changed(_) { count += 1 }
+  }
+
+  count
 }
 
 pub fn withdrawals_are_own(before: State, after: State, tx: Tx) -> Bool {

@@ -20,10 +20,7 @@ pub type State {
     store.Table(),
   pub quotations: store.Table<Text, Private<Quotation>, store.InMemory, QuotationIndexes> =
     store.Table(),
-
-  // The key is the statement's id, and then the entry's.
-  pub history: store.Table<(Text, Text), Private<Entry>, store.InMemory, HistoryIndexes> =
-    store.Table(),
+  pub history: store.Table<(Text, Text), Private<Entry>> = store.Table(),  // by statement, then id
 }
 
 // Both of these are by the customer's id.
@@ -47,16 +44,6 @@ pub QuotationIndexes is store.Indexes<Text, Private<Quotation>> {
   }
 }
 
-// This is by the statement's id and the day.
-pub data HistoryIndexes { terms_changed: store.Index<(Text, time.Date)> }
-
-pub HistoryIndexes is store.Indexes<(Text, Text), Private<Entry>> {
-  fn add_keys(edit self, key: (Text, Text), row: Private<Entry>) {
-    entry = row.read_for_index(@terms_changed)
-    if entry.happening is :terms_changed(_) { @terms_changed.add((key.0, time.date(entry.at))) }
-  }
-}
-
 pub State is store.Tables
 
 // Anyone may join, so these bound what a customer can add by themselves. On a full server, nobody
@@ -66,10 +53,6 @@ pub const max_daily_changes = 20
 
 pub fn State.statement_count(self, customer_id: Text) -> Int {
   @statements.count_by(it => it.customer, customer_id)
-}
-
-pub fn State.changes_of_terms(self, statement_id: Text, day: time.Date) -> Int {
-  @history.count_by(it => it.terms_changed, (statement_id, day))
 }
 
 pub spec fn State.has_statement(self, id: Str, customer_id: Str, statement: Statement) -> Bool {
@@ -154,8 +137,12 @@ pub State is saved_state.Stored {
     )
     proved require kept_few
 
-    change_seldom = rules.terms_change_seldom(before, after, time.date(tx.now))
-    tx.guard_rule("a statement's terms change only so often", change_seldom)
+    // change_terms leaves this one to the rule, so the customer is shown its message.
+    tx.guard_rule(
+      "a statement's terms change only so often",
+      rules.terms_change_seldom(before, after, time.date(tx.now)),
+      message: "You've changed these terms 20 times today. Try tomorrow, or withdraw now.",
+    )
 
     are_own_withdrawals = rules.withdrawals_are_own(before, after, tx)
     tx.guard_rule(

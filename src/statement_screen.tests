@@ -1,5 +1,6 @@
 import test_tabs { css }
 import server/scenarios { wait }
+import ../share/permission { march }
 import ./answers { say_yes }
 import ./main { play }
 import ./quotations { ann_and_mia, quote }
@@ -76,6 +77,19 @@ test "a customer sees what new terms will bring down before they save them"
       "Website, through Mar 10, 2027. Sentences 2 and 3 must stay.",
       "Website and Email, through Mar 10, 2027. Sentence 2 must stay.",
     ]
+  })
+}
+
+test "a customer who has changed their terms too often today is told so" with scenarios, test_tabs {
+  play(() => {
+    (ann, _, id) = ann_and_mia()
+    for day in 11..=30 {
+      set_terms(ann, id, terms => { terms.last_day = march(day) })
+    }
+
+    tab = ann.open_tab("/statements/{id}/terms")
+    for step in ["Print", "Save terms"] { tab.click(step) }
+    expect tab.has_text(css("main"), "You've changed these terms 20 times today.")
   })
 }
 

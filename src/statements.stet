@@ -14,7 +14,7 @@ import ./notices
 import ./records { Happening, Statement }
 import ./replacements
 import ./shown { ShownStatement }
-import ./state { max_daily_changes, max_statements, State }
+import ./state { max_statements, State }
 import ./withdrawals
 
 pub type Credit = records.Credit
@@ -117,11 +117,6 @@ export mutation change_terms(
   terms = checked(change.over(saved.terms), saved.sentences.size)
   if terms == saved.terms { return terms }
   if terms.last_day < time.date(tx.now) { fail day_has_passed() }
-  if db.changes_of_terms(id, time.date(tx.now)) >= max_daily_changes {
-    fail calls.invalid(
-      "You've changed these terms {max_daily_changes} times today. Try tomorrow, or withdraw now."
-    )
-  }
 
   changed = Permission { ..saved, terms }
   if save(user, edit db, edit tx, found, changed, :terms_changed(terms)) {
