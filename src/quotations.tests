@@ -12,6 +12,14 @@ pub fn ann_and_mia() -> (TestClient, TestClient, Text) {
   (copy ann, invited("mia", :marketer).0, give_sample(ann))
 }
 
+// The same, but no sentence has to stay in, and the permission lasts through March 31.
+pub fn ann_and_mia_all_march() -> (TestClient, TestClient, Text) {
+  (ann, sample) = (joined("ann"), sample_permission())
+  terms = Terms { ..sample.terms, required: [], last_day: march(31) }
+  id = ann.send(Server.statements.give("Ann, Fernway", sample.sentences, terms))
+  (ann, invited("mia", :marketer).0, id)
+}
+
 // Submits a quotation, and returns its id.
 pub fn quote(
   marketer: TestClient,

@@ -1,0 +1,41 @@
+// Opens a book that an earlier release saved in a scene. Ann joined by herself, and gave the
+// sample's words three times, for Website and Email through March 31. Each statement's credit names
+// it:
+// - "Said no": she took back her approval of "I love it.", and the same use then passed.
+// - "Exception": she approved a use for Print and then one for Paid ads, and then allowed Print.
+// - "Sentence": she approved "Nobody thinks It's slow.", and then required "It's slow."
+import server/scenarios { TestClient, wait }
+import ../share/permission { march }
+import ../share/standing { Standing }
+import ./account { signed_in }
+import ./main { play_on }
+import ./notices { mailed, to_the_team }
+import ./quotations { quote, standing_of }
+import ./replacements { approve }
+import ./statements
+import ./takedowns { to_take_down }
+
+const saved: [u8] = embed "earlier_book.bin"
+
+// `scene` is given Ann, Mia and the id of the statement that has `credit`.
+fn open_at(credit: Str, scene: fn(TestClient, TestClient, Text)) {
+  play_on([("data/state.0", saved)], () => {
+    ann = signed_in("ann")
+    given = ann.send(Server.statements.mine()).first_where(it => it.credit == credit) else never
+    scene(ann, signed_in("mia"), given.id)
+  })
+}
+
+test "a saved quotation that passed over a no must come down" with scenarios {
+  open_at("Said no", (ann, mia, id) => {
+    [second, first] = mia.send(Server.quotations.of_statement(id)) else never
+    expect second.consent is :passed and to_take_down(mia).has(second.id)
+    expect first.standing == :replaced(second.id)
+    expect mailed(() => wait(24h)) == to_the_team
+
+    third = quote(mia, id, "I love it.")
+    approve(ann, third)
+    expect standing_of(mia, third) == :cleared(march(31))
+    expect standing_of(mia, second.id) == :replaced(third)
+  })
+}

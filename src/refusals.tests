@@ -1,0 +1,110 @@
+import server/scenarios { checkpoint, wait }
+import ../share/permission { march }
+import ./answers
+import ./main { play }
+import ./notices { mailed, to_the_team }
+import ./quotations { ann_and_mia_all_march, quote, standing_of }
+import ./replacements { approve }
+import ./statements { set_terms }
+import ./takedowns { to_take_down }
+
+test "a use whose approval was taken back is asked about, though the terms would pass it"
+    with scenarios {
+  play(() => {
+    (ann, mia, id) = ann_and_mia_all_march()
+    set_terms(ann, id, terms => { terms.required = [1] })
+    first = quote(mia, id, "I love it.")
+    approve(ann, first)
+    set_terms(ann, id, terms => terms.required.clear())
+    ann.send(Server.answers.revoke(first))
+
+    var second = ""
+    told = mailed(() => { second = quote(mia, id, "I love it.", place: "home page") })
+    expect standing_of(mia, second) == :waiting and told == ["ann /uses/{second}"]
+    expect to_take_down(mia) == [first]
+    for other in [
+      quote(mia, id, "I love it.", place: "Pricing page"),
+      quote(mia, id, "I love it.", :email),
+      quote(mia, id, "I love it. Buy it."),
+    ] {
+      expect standing_of(mia, other) == :cleared(march(31))
+    }
+
+    approve(ann, second)
+    expect standing_of(mia, second) == :cleared(march(31))
+    expect standing_of(mia, first) == :replaced(second)
+  })
+}
+
+test "a no keeps down a quotation that had passed, once the terms would pass it again"
+    with scenarios {
+  play(() => {
+    (ann, mia, id) = ann_and_mia_all_march()
+    first = quote(mia, id, "I love it.")
+    set_terms(ann, id, terms => { terms.channels = [:email] })
+    second = quote(mia, id, "I love it.")
+    expect mailed(() => ann.send(Server.answers.decline(second))) == ["mia /uses/{second}"]
+    set_terms(ann, id, terms => terms.channels.push(:website))
+    expect to_take_down(mia) == [first]
+    for _ in 0..2 { expect mailed(() => wait(24h)) == to_the_team }
+  })
+}
+
+test "a no brings down a quotation that's cleared, and the team is told once" with scenarios {
+  play(() => {
+    (ann, mia, id) = ann_and_mia_all_march()
+    first = quote(mia, id, "I love it.")
+    set_terms(ann, id, terms => { terms.channels = [:email] })
+    second = quote(mia, id, "I love it.")
+    set_terms(ann, id, terms => terms.channels.push(:website))
+    expect standing_of(mia, first) == :cleared(march(31))
+
+    wait(1m)
+    since = checkpoint()
+    ann.send(Server.answers.decline(second))
+    wait(1m)
+    expect to_take_down(mia) == [first]
+    for name in ["admin", "mia"] {
+      mails = since.outgoing_calls("MAIL {name}@example.com")
+      expect mails.count(mail => mail.contains("/takedowns")) == 1
+    }
+
+    // It's already listed, so neither of these is news to the team.
+    third = quote(mia, id, "I love it.")
+    expect mailed(() => ann.send(Server.answers.decline(third))) == ["mia /uses/{third}"]
+    expect mailed(() => set_terms(ann, id, terms => { terms.channels = [:email] })).is_empty()
+  })
+}
+
+test "a no outlasts new terms and a canceled request, and ends with a yes" with scenarios {
+  play(() => {
+    (ann, mia, id) = ann_and_mia_all_march()
+    ann.send(Server.answers.decline(quote(mia, id, "I love it.", :print)))
+    set_terms(ann, id, terms => terms.channels.push(:print))
+    canceled = quote(mia, id, "I love it.", :print)
+    expect standing_of(mia, canceled) == :waiting
+    mia.send(Server.takedowns.cancel_request(canceled))
+    approved = quote(mia, id, "I love it.", :print)
+    expect standing_of(mia, approved) == :waiting
+    approve(ann, approved)
+    expect standing_of(mia, approved) == :cleared(march(31))
+
+    wait(24h * 31)
+    april_30 = march(31).plus_days(30) else never
+    set_terms(ann, id, terms => { terms.last_day = april_30 })
+    passed = mia.send(Server.quotations.one(quote(mia, id, "I love it.", :print)))
+    expect passed.consent is :passed and passed.standing == :cleared(april_30)
+  })
+}
+
+test "a no outlasts a takedown" with scenarios {
+  play(() => {
+    (ann, mia, id) = ann_and_mia_all_march()
+    first = quote(mia, id, "I love it.", :print)
+    approve(ann, first)
+    ann.send(Server.answers.revoke(first))
+    mia.send(Server.takedowns.mark_taken_down(first))
+    set_terms(ann, id, terms => terms.channels.push(:print))
+    expect standing_of(mia, quote(mia, id, "I love it.", :print)) == :waiting
+  })
+}
