@@ -27,8 +27,30 @@ pub spec fn speaks_for_its_use(db: State, id: Str) -> Bool {
     and not is_replaced(db, id)
 }
 
+// Whether the customer has declined `quotation`'s use or taken back an approval of it, and hasn't
+// approved a later quotation of it.
+pub spec fn has_said_no(db: State, quotation: Quotation) -> Bool {
+  opaque
+  any id: Text {
+    db.quotation(id) is some(refused)
+      and refused.is_same_use(quotation)
+      and refused.use.consent is :declined | :revoked
+      and not is_approved_after(db, id, quotation)
+  }
+}
+
+pub spec fn is_approved_after(db: State, id: Str, quotation: Quotation) -> Bool {
+  any later_id: Text {
+    id < later_id
+      and db.quotation(later_id) is some(later)
+      and later.is_same_use(quotation)
+      and later.use.consent is :approved(_)
+  }
+}
+
 pub spec fn has_permission(db: State, id: Str, today: Date) -> Bool {
   db.quotation(id) is some(quotation)
+    and not has_said_no(db, quotation)
     and db.statement(quotation.statement_id) is some(statement)
     and quotation.use.is_permitted(statement.permission, today)
 }

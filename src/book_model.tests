@@ -8,7 +8,7 @@ import ../share/permission { Channel, Terms, march, sample_permission }
 import ./account { joined, signed_in }
 import ./answers
 import ./main { play }
-import ./notices { mailed, to_the_team }
+import ./notices { mailed, to_the_team, told_of_takedowns }
 import ./people { id_of, invited }
 import ./quotations { quote }
 import ./replacements { approve }
@@ -35,6 +35,7 @@ type Customer = ann | bo
 data Agreement { id: Text, kind: Kind }
 type Kind = passed | approved(last_day: Date, excused: List<Lack>) | taken_back
 type Lack = channel | sentence(Int)
+type Answer = yes | no
 
 // One statement, and its uses.
 data Given {
@@ -45,9 +46,12 @@ data Given {
   requests: Map<Sample, Text> = Map(),
   may_be_up: Map<Sample, Agreement> = Map(),
   submitted: List<(Sample, Text)> = [],
+  last_answers: Map<Sample, Answer> = Map(),
 }
 
 fn Given.is_in_force(self, today: Date) -> Bool { not @is_withdrawn and today <= @terms.last_day }
+
+fn Given.is_refused(self, use: Sample) -> Bool { @last_answers.get(use) is some(:no) }
 
 fn Given.lacks(self, use: Sample) -> List<Lack> {
   var found = @terms.required.filter(it => not use.kept.has(it)).map(it => Lack.sentence(it))
@@ -57,7 +61,7 @@ fn Given.lacks(self, use: Sample) -> List<Lack> {
 
 // Returns none unless the use is cleared.
 fn Given.cleared_through(self, use: Sample, today: Date) -> Date? {
-  if not @is_in_force(today) { return none }
+  if not @is_in_force(today) or @is_refused(use) { return none }
   match (try @may_be_up.get(use)).kind {
     :passed if @lacks(use).is_empty() => @terms.last_day
     :approved(last_day, excused)
@@ -166,7 +170,7 @@ fn Scene.submit(edit self, at: Int, use: Sample) {
   var id = ""
   told = mailed(() => { id = quote(@mia, given.id, use.wording, use.channel, place) })
   given.submitted.push((use, id))
-  if use.is_cut and given.lacks(use).is_empty() {
+  if use.is_cut and given.lacks(use).is_empty() and not given.is_refused(use) {
     expect told.is_empty()
     given.may_be_up[use] = Agreement { id, kind: :passed }
   } else {
@@ -186,20 +190,22 @@ fn Scene.answer(edit self, at: Int, use: Sample) {
 
   _ = given.requests.swap_remove(use)
 
-  // It's rare to be asked again about a use that was approved, so a no is likelier then.
-  was_approved = given.may_be_up.get(use)?.kind is some(:approved(_, _))
-  match @dice.below(if was_approved { 3 } else { 6 }) {
+  // It's rare to be asked about a use that may already be up, so a no is likelier then.
+  match @dice.below(if given.may_be_up.has(use) { 3 } else { 6 }) {
     0 => {
-      // The customer's latest answer is the one that counts.
+      was_cleared = given.cleared_through(use, @today) is not none
+      given.last_answers[use] = :no
       if edit given.may_be_up.get(use) is some(agreement) and agreement.kind is :approved(_, _) {
         agreement.kind = :taken_back
       }
 
-      customer.send(Server.answers.decline(id))
+      told = told_of_takedowns(() => customer.send(Server.answers.decline(id)))
+      expect told == if was_cleared { to_the_team } else { [] }
     }
     1 => @mia.send(Server.takedowns.cancel_request(id))
     else => {
       approve(customer, id)
+      given.last_answers[use] = :yes
       kind = Kind.approved(given.terms.last_day, given.lacks(use))
       given.may_be_up[use] = Agreement { id, kind }
     }
@@ -211,6 +217,7 @@ fn Scene.take_back(edit self, at: Int, use: Sample) {
   if edit @book[at].may_be_up.get(use) is some(agreement) and agreement.kind is :approved(_, _) {
     customer.send(Server.answers.revoke(agreement.id))
     agreement.kind = :taken_back
+    @book[at].last_answers[use] = :no
   }
 }
 

@@ -22,6 +22,18 @@ pub fn mailed(act: fn()) -> List<Text> {
   })
 }
 
+// Returns who is told to take something down because of `act`, once for each such mail.
+pub fn told_of_takedowns(act: fn()) -> List<Text> {
+  wait(1m)
+  since = checkpoint()
+  act()
+  wait(1m)
+  ["admin", "ann", "bo", "mia"].flat_map(name => {
+    mails = since.outgoing_calls("MAIL {name}@example.com")
+    mails.filter(mail => mail.contains("/takedowns")).map(_ => Text("{name} /takedowns"))
+  })
+}
+
 pub const to_the_team: List<Text> = ["admin /takedowns", "mia /takedowns"]
 
 test "a customer is told of a request, and the marketer of the answer" with scenarios {

@@ -1,8 +1,8 @@
-import server/scenarios { checkpoint, wait }
+import server/scenarios { wait }
 import ../share/permission { march }
 import ./answers
 import ./main { play }
-import ./notices { mailed, to_the_team }
+import ./notices { mailed, to_the_team, told_of_takedowns }
 import ./quotations { ann_and_mia_all_march, quote, standing_of }
 import ./replacements { approve }
 import ./statements { set_terms }
@@ -59,15 +59,8 @@ test "a no brings down a quotation that's cleared, and the team is told once" wi
     set_terms(ann, id, terms => terms.channels.push(:website))
     expect standing_of(mia, first) == :cleared(march(31))
 
-    wait(1m)
-    since = checkpoint()
-    ann.send(Server.answers.decline(second))
-    wait(1m)
+    expect told_of_takedowns(() => ann.send(Server.answers.decline(second))) == to_the_team
     expect to_take_down(mia) == [first]
-    for name in ["admin", "mia"] {
-      mails = since.outgoing_calls("MAIL {name}@example.com")
-      expect mails.count(mail => mail.contains("/takedowns")) == 1
-    }
 
     // It's already listed, so neither of these is news to the team.
     third = quote(mia, id, "I love it.")
