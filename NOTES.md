@@ -1,10 +1,9 @@
 # Notes
 
 ## Open questions about the spec
-In each of the first three, a use can stay cleared after the customer has tried to stop it, so they should be settled before a release.
+In each of the first two, a use can stay cleared after the customer has tried to stop it, so they should be settled before a release.
 
 - **Should a stricter term stop an approval that was an exception to that same term?** Here it doesn't. If a customer approves a print use as an exception, then allows print, and later removes it again, that use stays cleared until they take the approval back. The same goes for a required sentence that they untick and tick again. The alternative is that the exception lapses once the terms no longer need it.
-- **Should a no, or taking back an approval, block a use that the terms would pass?** Here it doesn't. A marketer can submit it again, it passes, and the customer isn't mailed. A quotation of it that had passed isn't stopped by a no either, though the page tells the customer that the declined one can't be used. The alternative is to ask about that use until they next change their terms.
 - **Does an approved wording have a newly required sentence if it's inside a longer one?** Here it does, so "Nobody thinks It's slow." has "It's slow." The alternative is to stop any reworded approval when a sentence becomes required.
 - **Should an approval come back when a permission that was cut short is renewed?** Here it does, up to the last day that the customer saw when they approved. The alternative is to ask again.
 - **Do two quotations in one place count as combining permissions?** Here each is judged alone, so "Buy it." and "I love it." both pass for the home page, though as one quotation in that order they wouldn't. The alternative is to ask about a customer's second quotation in a place.
@@ -24,7 +23,7 @@ A *statement* is what a customer says. Its *terms* are the channels, the last da
 - A **visitor** sees only how to sign in or join. Whoever joins is a customer.
 
 ### Permission
-1. A quotation passes automatically only if it's made of whole sentences of the statement, unchanged and in order, with every required one included, for a channel that the customer allows.
+1. A quotation passes automatically only if it's made of whole sentences of the statement, unchanged and in order, with every required one included, for a channel that the customer allows, and their last answer about that use wasn't no.
 2. Only the quoted customer can approve anything else.
 3. Separate permissions never combine. A quotation is judged by one statement alone, and an approval covers just the wording, channel and place that the customer saw. It never helps another quotation to pass.
 4. Nothing is submitted or approved once the permission has ended or been withdrawn.
@@ -37,6 +36,7 @@ A *statement* is what a customer says. Its *terms* are the channels, the last da
 11. No use is ever both cleared and listed to come down, or listed twice.
 12. A quotation that's canceled, marked as taken down or replaced never changes again.
 13. A customer's no also takes back their earlier approval of the same use, unless that's replaced or marked as taken down.
+14. No use is cleared while its customer's last answer about it is no. Declining a use and taking back its approval are each a no, which stands until they approve the same use. A change of terms, a canceled request or a takedown doesn't end it. This goes for books that are already saved too.
 
 ## Other rules that a user would notice
 - Spaces and line breaks don't count as a change of wording. Everything else does, including capitals, punctuation and the shape of a quotation mark.
@@ -49,6 +49,7 @@ A *statement* is what a customer says. Its *terms* are the channels, the last da
 - An approval never outlasts its statement's permission. It ends on the last day that the customer saw when they approved, and stops sooner while the permission has ended or is withdrawn.
 - New terms can narrow an approval, but never widen it. It stops while a channel that was allowed at the time is removed, or while it lacks a sentence that's required now and wasn't then. It has a sentence if that text is anywhere in its wording, even inside a longer one. A later last day never takes it past the one that the customer saw.
 - A request waits for its answer even if newer terms would pass it. A no is final for that request, though a marketer may ask again.
+- While a no stands, submitting that use asks the customer, even if the terms would pass it. A quotation of it that had passed, and isn't replaced or taken down, must come down. It says that they said no, even if it has also ended or been withdrawn.
 - A customer can take back any approval, for good, unless its quotation is replaced or taken down. To stop a use that passed automatically, they change the terms or withdraw.
 - The same use can't be submitted again while a quotation of it is waiting or cleared.
 - A replaced quotation shows as "Replaced", and keeps its history. Its page links to the one that replaced it, even once that has been replaced in turn. It isn't counted or listed as cleared, ending soon or having to come down, and causes no mail.

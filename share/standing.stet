@@ -10,7 +10,7 @@ pub type Consent = passed | asked | approved(Terms) | declined | revoked
 pub data Use { wording: Text, channel: Channel, consent: Consent, is_closed: Bool = false }
 
 // Why a use has lost its permission. `ended` has the last day on which it was allowed.
-pub type Reason = withdrawn | ended(Date) | revoked | channel_removed | sentence_required
+pub type Reason = withdrawn | ended(Date) | revoked | said_no | channel_removed | sentence_required
 
 pub type Standing =
   | waiting
@@ -24,9 +24,18 @@ pub type Standing =
 
 pub fn Consent.was_given(self) -> Bool { self is :passed | :approved(_) | :revoked }
 
-// A quotation can't tell that it has been replaced, so get `replaced_by` from
-// src/replacements.stet.
-pub fn Use.standing(self, replaced_by: Text?, permission: Permission, today: Date) -> Standing {
+// A quotation can't tell what has become of the others of its use, so get `replaced_by` from
+// src/replacements.stet, and `has_said_no` from src/refusals.stet.
+pub fn Use.standing(
+  self,
+  replaced_by: Text?,
+  has_said_no: Bool,
+  permission: Permission,
+  today: Date,
+) -> Standing {
+  // Nothing is cleared over the customer's no.
+  claim if has_said_no { result is not :cleared(_) }
+
   // Nothing is cleared after a withdrawal, or for a day past the customer's last.
   claim if result is :cleared(last_day) {
     not permission.is_withdrawn and today <= last_day and last_day <= permission.terms.last_day
@@ -38,14 +47,15 @@ pub fn Use.standing(self, replaced_by: Text?, permission: Permission, today: Dat
       or (@consent is :approved(seen) and last_day <= seen.last_day)
   }
 
-  // A use that passed stays cleared for as long as it would pass again, unless it's replaced.
+  // A use that passed stays cleared for as long as it would pass again, unless it's replaced or the
+  // customer has said no to it.
   claim if @consent is :passed and not @is_closed and permission.passes(@wording, @channel, today) {
-    result is :cleared(_) or replaced_by is not none
+    result is :cleared(_) or replaced_by is not none or has_said_no
   }
 
   // A use is cleared for just as long as it has permission, and the sooner last day is shown.
   claim if not @is_closed and replaced_by is none {
-    (result is :cleared(_)) == @is_permitted(permission, today)
+    (result is :cleared(_)) == (not has_said_no and @is_permitted(permission, today))
   }
 
   claim if result is :cleared(last_day) {
@@ -59,9 +69,14 @@ pub fn Use.standing(self, replaced_by: Text?, permission: Permission, today: Dat
       :withdrawn => permission.is_withdrawn
       :ended(last_day) => last_day < today
       :revoked => @consent is :revoked
+      :said_no => has_said_no
       :channel_removed => not permission.terms.channels.has(@channel)
       :sentence_required => permission.is_in_force(today) and @consent is not :revoked
     }
+  }
+
+  claim if result is :must_come_down(reason) and has_said_no and @consent is :passed {
+    reason is :said_no
   }
 
   // A request waits for as long as it can be answered, whatever the terms have become.
@@ -80,6 +95,7 @@ pub fn Use.standing(self, replaced_by: Text?, permission: Permission, today: Dat
     :asked => if permission.is_in_force(today) { :waiting } else { :lapsed }
     _ if @is_closed => :taken_down
     _ if replaced_by is some(id) => :replaced(id)
+    :passed | :approved(_) if has_said_no => :must_come_down(:said_no)
     _ if permission.is_withdrawn => :must_come_down(:withdrawn)
     :revoked => :must_come_down(:revoked)
     :passed => @standing_by_terms(permission, today)
@@ -91,12 +107,13 @@ pub fn Use.standing(self, replaced_by: Text?, permission: Permission, today: Dat
 pub fn Use.is_brought_down(
   self,
   replaced_by: Text?,
+  has_said_no: Bool,
   before: Permission,
   after: Permission,
   today: Date,
 ) -> Bool {
-  @standing(replaced_by, before, today) is :cleared(_)
-    and @standing(replaced_by, after, today) is :must_come_down(_)
+  @standing(replaced_by, has_said_no, before, today) is :cleared(_)
+    and @standing(replaced_by, has_said_no, after, today) is :must_come_down(_)
 }
 
 fn Use.standing_by_terms(self, permission: Permission, today: Date) -> Standing {
@@ -154,21 +171,21 @@ pub proof fn an_approval_is_honored(use: Use, permission: Permission, today: Dat
   require use.consent == :approved(permission.terms) and not use.is_closed
   require not permission.is_withdrawn and today <= permission.terms.last_day
 
-  claim use.standing(none, permission, today) == :cleared(permission.terms.last_day)
+  claim use.standing(none, false, permission, today) == :cleared(permission.terms.last_day)
 }
 
 // Waiting never brings back a use that had lost its permission.
 pub proof fn time_clears_nothing(use: Use, permission: Permission, today: Date, later: Date) {
-  require today <= later and use.standing(none, permission, later) is :cleared(_)
+  require today <= later and use.standing(none, false, permission, later) is :cleared(_)
 
-  claim use.standing(none, permission, today) is :cleared(_)
+  claim use.standing(none, false, permission, today) is :cleared(_)
 }
 
 // Unticking a channel stops every use on it, unless they approved that use as an exception to
 // terms that already left the channel out.
 pub proof fn a_removed_channel_is_respected(use: Use, permission: Permission, today: Date) {
   require not permission.terms.channels.has(use.channel)
-  require use.standing(none, permission, today) is :cleared(_)
+  require use.standing(none, false, permission, today) is :cleared(_)
 
   claim use.consent is :approved(seen) and not seen.channels.has(use.channel)
 }

@@ -2,13 +2,14 @@
 import calls { Seen }
 import time { Date }
 import server/backend { Tx, User }
-import ../share/permission { Terms }
+import ../share/permission { Permission, Terms }
 import ../share/standing { Use }
 import ./access { Visible }
 import ./book
 import ./notices
 import ./quotations { advance }
 import ./records { Quotation, Statement }
+import ./refusals
 import ./replacements
 import ./state { State }
 
@@ -52,22 +53,55 @@ export mutation decline(user: User, edit db: State, edit tx: Tx, id: Text) {
       and every other_id: Text { not book.is_approval_of(db, other_id, declined) }
   }
 
+  // The no then stands. `State.rules` sees to it that nothing overtakes a request while it waits.
+  claim if succeeds and db.quotation(id) is some(declined) {
+    book.has_said_no(db, declined) or book.is_approved_after(old db, id, declined)
+  }
+
   found = access.quotation_to_answer(db, user, id)
   statement = access.statement(db, user, found.row.statement_id).row
   today = time.date(tx.now)
   spec before = db
   check_is_waiting(found.row, statement, today)
+  if is_use_cleared(db, user, found.row, statement.permission, today) {
+    notices.tell_staff_to_take_down(edit tx)
+  }
+
   if approval_of(db, user, found.row) is some(earlier) {
-    use = earlier.row.use
-    advance(edit db, edit tx, earlier, Use { ..use, consent: :revoked }, :revoked)
-    if use.standing(none, statement.permission, today) is :cleared(_) {
-      notices.tell_staff_to_take_down(edit tx)
-    }
+    advance(edit db, edit tx, earlier, Use { ..earlier.row.use, consent: :revoked }, :revoked)
   }
 
   advance(edit db, edit tx, found, Use { ..found.row.use, consent: :declined }, :declined)
   notices.tell(edit tx, found.row.marketer_id, :answer(id))
   proof book.replacing_lasts(before, db)
+}
+
+fn is_use_cleared(
+  db: State,
+  user: User,
+  quotation: Quotation,
+  given: Permission,
+  today: Date,
+) -> Bool {
+  proved require db.statement(quotation.statement_id) is some(quoted)
+    and identical(quoted.permission, given)
+
+  claim if succeeds {
+    result == any id: Text {
+      db.quotation(id) is some(other)
+        and other.is_same_use(quotation)
+        and book.is_cleared(db, id, today)
+    }
+  }
+
+  key = quotation.use_key()
+  uses = access.quotations_of(db, user, quotation.statement_id)
+  (replaced_by, refused) = (replacements.among(db, uses), refusals.among(db, uses))
+  uses.any(it => {
+    it.row.use_key() == key
+      and it.row.use.standing(replaced_by.get(it.id), refused.has(it.id), given, today)
+        is :cleared(_)
+  })
 }
 
 // Finds the approval that this quotation's use rests on.
@@ -114,7 +148,11 @@ export mutation revoke(user: User, edit db: State, edit tx: Tx, id: Text) {
         and book.speaks_for_its_use(old db, id))
   }
 
-  claim if succeeds { db.quotation(id)?.use.consent is some(:revoked) }
+  claim if succeeds {
+    db.quotation(id) is some(revoked)
+      and revoked.use.consent is :revoked
+      and book.has_said_no(db, revoked)
+  }
 
   found = access.quotation_to_answer(db, user, id)
   if found.row.use.consent is not :approved(_) {

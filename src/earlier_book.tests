@@ -6,7 +6,6 @@
 // - "Sentence": she approved "Nobody thinks It's slow.", and then required "It's slow."
 import server/scenarios { TestClient, wait }
 import ../share/permission { march }
-import ../share/standing { Standing }
 import ./account { signed_in }
 import ./main { play_on }
 import ./notices { mailed, to_the_team }
@@ -30,7 +29,7 @@ test "a saved quotation that passed over a no must come down" with scenarios {
   open_at("Said no", (ann, mia, id) => {
     [second, first] = mia.send(Server.quotations.of_statement(id)) else never
     expect second.consent is :passed and to_take_down(mia).has(second.id)
-    expect first.standing == :replaced(second.id)
+    expect second.standing == :must_come_down(:said_no) and first.standing == :replaced(second.id)
     expect mailed(() => wait(24h)) == to_the_team
 
     third = quote(mia, id, "I love it.")

@@ -11,6 +11,7 @@ import server/private_rows
 import ./access { Visible }
 import ./book
 import ./mail_settings
+import ./refusals
 import ./replacements
 import ./roles { Role }
 import ./state { database, State }
@@ -66,12 +67,16 @@ pub fn has_takedowns(db: State, today: Date) -> Bool {
     Visible { id, customer_id: stored.owner, row: copy row }
   })
 
-  replaced_by = replacements.among(db, quotations)
+  (replaced_by, refused) = (replacements.among(db, quotations), refusals.among(db, quotations))
   quotations.any(it => {
     db.statements.get(it.row.statement_id) is some(quoted)
       and quoted.read(private_rows.read_as(it.customer_id)) is some(statement)
-      and it.row.use.standing(replaced_by.get(it.id), statement.permission, today)
-        is :must_come_down(_)
+      and it.row.use.standing(
+        replaced_by.get(it.id),
+        refused.has(it.id),
+        statement.permission,
+        today,
+      ) is :must_come_down(_)
   })
 }
 

@@ -5,12 +5,13 @@ import server/backend { Now, Tx, User }
 import server/private_rows { Private }
 import ../share/permission { Channel, Permission, Terms, Wording }
 import ../share/sentences { tidy }
-import ../share/standing { Consent, Use }
+import ../share/standing { Use }
 import ./access { Visible }
 import ./book
 import ./history
 import ./notices
 import ./records { Note, Place, Quotation, Step }
+import ./refusals
 import ./replacements
 import ./shown { ShownQuotation }
 import ./state { State }
@@ -46,7 +47,8 @@ export query one(user: User, now: Now, db: State, id: Text) -> ShownQuotation {
   claim if succeeds { result.id == id and result.is_true_to(db, time.date(now)) }
 
   found = access.quotation(db, user, id)
-  shown.quotation(db, user, time.date(now), found, replacements.of(db, user, found))
+  has_said_no = refusals.stands_against(db, user, found.row)
+  shown.quotation(db, user, time.date(now), found, replacements.of(db, user, found), has_said_no)
 }
 
 fn show_all(
@@ -66,8 +68,8 @@ fn show_all(
     result.all(it => it.is_true_to(db, today))
   }
 
-  replaced_by = replacements.among(db, all)
-  all.map(found => shown.quotation(db, user, today, found, replaced_by.get(found.id)))
+  (replaced_by, refused) = (replacements.among(db, all), refusals.among(db, all))
+  all.map(it => shown.quotation(db, user, today, it, replaced_by.get(it.id), refused.has(it.id)))
 }
 
 pub data Proposal { wording: Wording, channel: Channel, place: Place, note: Note = "" }
@@ -108,17 +110,21 @@ export mutation submit(
   )
 
   wording = tidy(proposal.wording)
-  consent: Consent = if given.passes(wording, proposal.channel, today) { :passed } else { :asked }
-  quotation = Quotation {
+  var quotation = Quotation {
     statement_id,
     marketer_id: user.id,
-    use: Use { wording, channel: proposal.channel, consent },
+    use: Use { wording, channel: proposal.channel, consent: :asked },
     place: proposal.place,
     note: proposal.note,
     submitted_at: tx.now,
   }
 
-  if is_repeat(db, user, quotation, given, today) {
+  has_said_no = refusals.stands_against(db, user, quotation)
+  if given.passes(wording, proposal.channel, today) and not has_said_no {
+    quotation.use.consent = :passed
+  }
+
+  if is_repeat(db, user, quotation, has_said_no, given, today) {
     fail calls.invalid("That quotation has already been submitted for that place.")
   }
 
@@ -156,12 +162,14 @@ fn is_repeat(
   db: State,
   user: User,
   quotation: Quotation,
+  has_said_no: Bool,
   given: Permission,
   today: time.Date,
 ) -> Bool {
   proved require db.statement(quotation.statement_id) is some(quoted)
     and identical(quoted.permission, given)
     and given.is_in_force(today)
+  proved require has_said_no == book.has_said_no(db, quotation)
 
   claim if succeeds and not result {
     every id: Text { not book.is_open_request_for(db, id, quotation) }
@@ -183,7 +191,7 @@ fn is_repeat(
   for done, it in earlier {
     invariant every i in 0..done { not book.is_repeated_by(db, earlier[i].id, quotation, today) }
 
-    standing = it.row.use.standing(replaced_by.get(it.id), given, today)
+    standing = it.row.use.standing(replaced_by.get(it.id), has_said_no, given, today)
     prove identical(db.quotation(it.id), some(it.row)) and it.row.is_same_use(quotation)
     prove book.agrees_with(db, it.id, today, standing)
     prove (standing is :waiting | :cleared(_)) == book.is_repeated_by(db, it.id, quotation, today)

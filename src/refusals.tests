@@ -1,9 +1,12 @@
+import calls { Seen }
+import tasks
 import server/scenarios { wait }
 import ../share/permission { march }
+import ./account { signed_in }
 import ./answers
 import ./main { play }
 import ./notices { mailed, to_the_team, told_of_takedowns }
-import ./quotations { ann_and_mia_all_march, quote, standing_of }
+import ./quotations { Proposal, ann_and_mia_all_march, quote, standing_of }
 import ./replacements { approve }
 import ./statements { set_terms }
 import ./takedowns { to_take_down }
@@ -45,7 +48,7 @@ test "a no keeps down a quotation that had passed, once the terms would pass it 
     second = quote(mia, id, "I love it.")
     expect mailed(() => ann.send(Server.answers.decline(second))) == ["mia /uses/{second}"]
     set_terms(ann, id, terms => terms.channels.push(:website))
-    expect to_take_down(mia) == [first]
+    expect to_take_down(mia) == [first] and standing_of(mia, first) == :must_come_down(:said_no)
     for _ in 0..2 { expect mailed(() => wait(24h)) == to_the_team }
   })
 }
@@ -82,10 +85,11 @@ test "a no outlasts new terms and a canceled request, and ends with a yes" with 
     approve(ann, approved)
     expect standing_of(mia, approved) == :cleared(march(31))
 
-    wait(24h * 31)
+    wait(24h * 31)  // This outlasts their sessions.
     april_30 = march(31).plus_days(30) else never
-    set_terms(ann, id, terms => { terms.last_day = april_30 })
-    passed = mia.send(Server.quotations.one(quote(mia, id, "I love it.", :print)))
+    set_terms(signed_in("ann"), id, terms => { terms.last_day = april_30 })
+    in_april = signed_in("mia")
+    passed = in_april.send(Server.quotations.one(quote(in_april, id, "I love it.", :print)))
     expect passed.consent is :passed and passed.standing == :cleared(april_30)
   })
 }
@@ -99,5 +103,25 @@ test "a no outlasts a takedown" with scenarios {
     mia.send(Server.takedowns.mark_taken_down(first))
     set_terms(ann, id, terms => terms.channels.push(:print))
     expect standing_of(mia, quote(mia, id, "I love it.", :print)) == :waiting
+  })
+}
+
+test "nothing is cleared by racing a no" with scenarios {
+  set_time_limit(5m)
+  play(() => {
+    (ann, mia, id) = ann_and_mia_all_march()
+    first = quote(mia, id, "I love it.")
+    set_terms(ann, id, terms => { terms.channels = [:email] })
+    asked = quote(mia, id, "I love it.")
+    set_terms(ann, id, terms => terms.channels.push(:website))
+    seen = Seen.of(ann.send(Server.statements.one(id)).permission.terms)
+    proposal = Proposal { wording: "I love it.", channel: :website, place: "Home page" }
+    replies = simulate(only: [], () => tasks.map_index(3, i => match i {
+      1 => ann.post_call(Server.answers.decline(asked))
+      else => mia.post_call(Server.quotations.submit(id, seen, proposal))
+    }))
+
+    expect replies[1].status() == 200 and to_take_down(mia) == [first]
+    expect not mia.send(Server.quotations.list()).any(it => it.standing is :cleared(_))
   })
 }

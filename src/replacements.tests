@@ -97,11 +97,13 @@ test "a replaced quotation isn't cleared by terms that would pass it again" with
 
     // Nothing is waiting or cleared, so this isn't refused as a repeat.
     third = quote(mia, id, "It's slow.")
+    expect standings(mia, id) == [:waiting, :must_come_down(:revoked), :replaced(second)]
+    approve(ann, third)
     expect standings(mia, id) == [:cleared(march(10)), :replaced(third), :replaced(second)]
   })
 }
 
-test "a quotation that passes replaces one whose approval was taken back" with scenarios {
+test "a quotation whose approval was taken back is only replaced by a new yes" with scenarios {
   play(() => {
     (ann, mia, id) = ann_and_mia()
     first = quote(mia, id, "It's slow.", :print)
@@ -109,6 +111,8 @@ test "a quotation that passes replaces one whose approval was taken back" with s
     ann.send(Server.answers.revoke(first))
     set_terms(ann, id, terms => terms.channels.push(:print))
     second = quote(mia, id, "It's slow.", :print)
+    expect standings(ann, id) == [:waiting, :must_come_down(:revoked)]
+    approve(ann, second)
     expect standings(ann, id) == [:cleared(march(10)), :replaced(second)]
     expect to_take_down(mia).is_empty()
   })

@@ -134,7 +134,39 @@ pub fn fitting_quotations_pass(before: State, after: State, today: Date) -> Bool
     use = quotation.use
     (use.consent is :passed and not use.is_closed)
       or not statement.permission.passes(use.wording, use.channel, today)
+      or has_said_no(before, quotation)
   })
+}
+
+pub fn refused_uses_are_asked(before: State, after: State) -> Bool {
+  after.quotations.all_changes(before.quotations, (_, old_row, new_row) => {
+    if old_row is not none { return true }
+    quotation = inside(new_row) else return true
+    quotation.use.consent is :asked or not has_said_no(before, quotation)
+  })
+}
+
+fn has_said_no(db: State, quotation: Quotation) -> Bool {
+  claim result == book.has_said_no(db, quotation)
+
+  key = quotation.use_key()
+  ids = db.quotations.all_with_key(it => it.statement, quotation.statement_id).reversed().keys()
+  for done, id in ids {
+    invariant every i in 0..done {
+      not (db.quotation(ids[i]) is some(other)
+        and other.has_key(key)
+        and other.use.consent is not :passed | :asked)
+    }
+
+    stored = db.quotations.get(id) else never
+    other = stored.read(private_rows.read_as(stored.owner)) else never
+    is_answered = other.use.consent is not :passed | :asked
+    if is_answered and other.use.wording == key.wording and other.use_key() == key {
+      return other.use.consent is not :approved(_)
+    }
+  }
+
+  false
 }
 
 pub fn quotations_are_fixed(before: State, after: State) -> Bool {

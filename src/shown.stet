@@ -47,6 +47,7 @@ pub data ShownQuotation {
   submitted_at: Moment,
   standing: Standing,
   consent: Consent,
+  has_said_no: Bool,  // to this use, and hasn't approved it since
   may_answer: Bool,
   may_revoke: Bool,
   may_cancel: Bool,
@@ -60,6 +61,7 @@ pub spec fn ShownQuotation.is_true_to(self, db: State, today: Date) -> Bool {
     and @wording == saved.use.wording
     and @channel == saved.use.channel
     and @place == saved.place
+    and @has_said_no == book.has_said_no(db, saved)
     and book.agrees_with(db, @id, today, @standing)
     and (@standing is :waiting) == book.is_waiting(db, @id, today)
 }
@@ -70,17 +72,20 @@ pub fn quotation(
   today: Date,
   found: Visible<Quotation>,
   replaced_by: Text?,
+  has_said_no: Bool,
 ) -> ShownQuotation {
   proved require identical(db.quotation(found.id), some(found.row))
 
   claim if succeeds { result.id == found.id }
-  claim if succeeds and (replaced_by is not none) == book.is_replaced(db, found.id) {
+  claim if succeeds
+      and (replaced_by is not none) == book.is_replaced(db, found.id)
+      and has_said_no == book.has_said_no(db, found.row) {
     result.is_true_to(db, today)
   }
 
   (saved, use) = (found.row, found.row.use)
   quoted = access.statement(db, user, saved.statement_id)
-  standing = use.standing(replaced_by, quoted.row.permission, today)
+  standing = use.standing(replaced_by, has_said_no, quoted.row.permission, today)
   is_open = not use.is_closed and replaced_by is none
   may_close = access.is_staff(user) and is_open
   ShownQuotation {
@@ -94,6 +99,7 @@ pub fn quotation(
     submitted_at: saved.submitted_at,
     standing,
     consent: use.consent,
+    has_said_no,
     may_answer: found.is_about(user) and standing is :waiting,
     may_revoke: found.is_about(user) and use.consent is :approved(_) and is_open,
     may_cancel: may_close and use.consent is :asked,

@@ -170,8 +170,15 @@ pub State is saved_state.Stored {
     proved require kept_passing
 
     asks_only_if_needed = rules.fitting_quotations_pass(before, after, time.date(tx.now))
-    kept_fitting = tx.keeps_rule("a quotation that fits passes at once", asks_only_if_needed)
+    kept_fitting =
+      tx.keeps_rule("a quotation that fits passes at once, unless a no stands", asks_only_if_needed)
     proved require kept_fitting
+
+    kept_refusals = tx.keeps_rule(
+      "nothing passes over the customer's no",
+      rules.refused_uses_are_asked(before, after),
+    )
+    proved require kept_refusals
 
     kept_quotations =
       tx.keeps_rule("a quotation never changes", rules.quotations_are_fixed(before, after))

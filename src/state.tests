@@ -46,6 +46,7 @@ fn sample_state() -> State {
     ("asked", :asked),
     ("approved", approval()),
     ("declined", :declined),
+    ("revoked", :revoked),
     ("canceled", :asked),
     ("taken down", approval()),
   ] {
@@ -57,6 +58,12 @@ fn sample_state() -> State {
   // The second id sorts later, so it replaces the first.
   for id in ["replaced", "replacing"] {
     db.quotations.put(id, Private("ann", Quotation { ..quotation(approval()), place: "Poster" }))
+  }
+
+  // She said no to the poster before she approved it, and to the flyer afterwards.
+  db.quotations.put("a no", Private("ann", Quotation { ..quotation(:declined), place: "Poster" }))
+  for (id, consent) in [("flyer 1", approval()), ("flyer 2", :declined), ("flyer 3", :passed)] {
+    db.quotations.put(id, Private("ann", Quotation { ..quotation(consent), place: "Flyer" }))
   }
 
   db
@@ -226,9 +233,24 @@ test "a quotation fits one permission, or the customer is asked" {
   )
 }
 
-test "a quotation that fits passes at once" {
+test "a quotation that fits passes at once, unless a no stands" {
   expect not may_submit(it => { it.use.consent = :asked })
   expect not may_submit(it => { it.use.is_closed = true })
+}
+
+test "nothing passes over the customer's no" {
+  (place, is_refused) = each(
+    ("DECLINED", true),
+    ("revoked", true),
+    ("Poster", false),
+    ("Flyer", true),
+    ("canceled", false),
+  )
+  consent = each(Consent.passed, Consent.asked)
+  expect may_submit(it => {
+    it.place = Place.of(place) else never
+    it.use.consent = consent
+  }) == (is_refused == (consent is :asked))
 }
 
 test "a quotation never changes" {
@@ -283,7 +305,7 @@ test "quotations' ids are in the order of submission" {
 
 test "a use isn't submitted while a request for it waits" {
   expect not may_submit(it => { it.place = " ASKED" })
-  expect may_submit(it => { it.place = "declined" })
+  expect may_submit(it => { it = Quotation { ..quotation(:asked), place: "declined" } })
   expect may_submit(it => { it.place = "canceled" })
   expect may_submit(it => {
     it.place = "asked"

@@ -12,6 +12,7 @@ import ./book
 import ./history
 import ./notices
 import ./records { Happening, Statement }
+import ./refusals
 import ./replacements
 import ./shown { ShownStatement }
 import ./state { max_statements, State }
@@ -173,15 +174,23 @@ fn brings_any_down(
       db.quotation(id) is some(quotation)
         and quotation.statement_id == found.id
         and book.speaks_for_its_use(db, id)
+        and not book.has_said_no(db, quotation)
         and quotation.use.is_permitted(found.row.permission, today)
         and not quotation.use.is_permitted(changed, today)
     }
   }
 
   uses = access.quotations_of(db, user, found.id)
-  replaced_by = replacements.among(db, uses)
+  (replaced_by, refused) = (replacements.among(db, uses), refusals.among(db, uses))
+  saved = found.row.permission
   uses.any(
-    it => it.row.use.is_brought_down(replaced_by.get(it.id), found.row.permission, changed, today)
+    it => it.row.use.is_brought_down(
+      replaced_by.get(it.id),
+      refused.has(it.id),
+      saved,
+      changed,
+      today,
+    )
   )
 }
 

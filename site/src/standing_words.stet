@@ -30,7 +30,7 @@ pub fn explanation(use: ShownQuotation) -> Text {
     :cleared(last_day) if use.consent is :passed =>
       "It fits the terms, and can be used through {locale.date(last_day)}."
     :cleared(last_day) => "{who} approved this one use, through {locale.date(last_day)}."
-    :must_come_down(reason) => why_down(use, reason)
+    :must_come_down(reason) => why_down(use, who, reason)
     :declined => "{who} said no, so it can't be used."
     :lapsed => "The permission stopped before there was an answer."
     :canceled => "The request was canceled before there was an answer."
@@ -39,11 +39,12 @@ pub fn explanation(use: ShownQuotation) -> Text {
   }
 }
 
-fn why_down(use: ShownQuotation, reason: Reason) -> Text {
+fn why_down(use: ShownQuotation, who: Str, reason: Reason) -> Text {
   match reason {
     :withdrawn => "The permission was withdrawn."
     :ended(last_day) => "The permission ended on {locale.date(last_day)}."
     :revoked => "The approval was taken back."
+    :said_no => "{who} said no to this use."
     :channel_removed => "{use.channel.label} is no longer an agreed channel."
     :sentence_required => "It lacks a sentence that now must stay in."
   }

@@ -57,6 +57,10 @@ fn places_lost(uses: [ShownQuotation], given: Permission, terms: Terms, today: D
   changed = Permission { ..given, terms }
   uses.filter(it => it.standing is :cleared(_)).filter_map(it => {
     use = Use { wording: it.wording, channel: it.channel, consent: it.consent }
-    if use.is_brought_down(none, given, changed, today) { some("“{it.place}”") } else { none }
+    if use.is_brought_down(none, it.has_said_no, given, changed, today) {
+      some("“{it.place}”")
+    } else {
+      none
+    }
   })
 }

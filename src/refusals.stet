@@ -1,0 +1,70 @@
+// Which uses their customer has said no to. A no stands until they approve the same use. Like a
+// standing, this is worked out each time and never saved.
+import server/backend { User }
+import ./access { Visible }
+import ./book { has_said_no }
+import ./records { Quotation, UseKey }
+import ./replacements { has_whole_uses }
+import ./state { State }
+
+// Returns the ids of the quotations whose use has a no standing. `quotations` has the newest first,
+// and all of a use's or none. That's also the order of their answers, since a use can't be
+// submitted while a request for it waits, and a replaced approval can't be taken back.
+pub fn among(db: State, quotations: [Visible<Quotation>]) -> Set<Text> {
+  proved require access.are_saved(db, quotations) and access.are_newest_first(quotations)
+
+  claim if has_whole_uses(db, quotations) {
+    every found in quotations { result.has(found.id) == has_said_no(db, found.row) }
+  }
+
+  refused = refused_uses(quotations)
+  Set.of(quotations.filter(it => refused.has(it.row.use_key())).map(it => copy it.id))
+}
+
+// Whether a no stands against this quotation's use. It needn't have been saved yet.
+pub fn stands_against(db: State, user: User, quotation: Quotation) -> Bool {
+  claim succeeds == access.may_see_statement(db, user, quotation.statement_id)
+  claim if succeeds { result == has_said_no(db, quotation) }
+
+  refused_uses(access.quotations_of(db, user, quotation.statement_id)).has(quotation.use_key())
+}
+
+fn refused_uses(quotations: [Visible<Quotation>]) -> Set<UseKey> {
+  claim every key: UseKey {
+    result.has(key) == any i in 0..quotations.size { is_standing_no(quotations, i, key) }
+  }
+
+  var approved = Set<UseKey>(), refused = Set<UseKey>()
+  for at, found in quotations {
+    invariant every key: UseKey { approved.has(key) == has_yes(quotations, at, key) }
+    invariant every key: UseKey {
+      refused.has(key) == any i in 0..at { is_standing_no(quotations, i, key) }
+    }
+
+    match found.row.use.consent {
+      :approved(_) => approved.add(found.row.use_key())
+      :declined | :revoked => {
+        key = found.row.use_key()
+        if not approved.has(key) { refused.add(key) }
+      }
+      :passed | :asked => {}
+    }
+  }
+
+  refused
+}
+
+// ## What the claims say of a list
+
+spec fn is_standing_no(quotations: [Visible<Quotation>], at: Int, key: UseKey) -> Bool {
+  quotations[at].row.has_key(key)
+    and quotations[at].row.use.consent is :declined | :revoked
+    and not has_yes(quotations, at, key)
+}
+
+// Whether any of the newest `count` approves the use.
+spec fn has_yes(quotations: [Visible<Quotation>], count: Int, key: UseKey) -> Bool {
+  any i in 0..count {
+    quotations[i].row.has_key(key) and quotations[i].row.use.consent is :approved(_)
+  }
+}
