@@ -49,7 +49,8 @@ A *statement* is what a customer says. Its *terms* are the channels, the last da
 - An approval never outlasts its statement's permission. It ends on the last day that the customer saw when they approved, and stops sooner while the permission has ended or is withdrawn.
 - New terms can narrow an approval, but never widen it. It stops while a channel that was allowed at the time is removed, or while it lacks a sentence that's required now and wasn't then. It has a sentence if that text is anywhere in its wording, even inside a longer one. A later last day never takes it past the one that the customer saw.
 - A request waits for its answer even if newer terms would pass it. A no is final for that request, though a marketer may ask again.
-- While a no stands, submitting that use asks the customer, even if the terms would pass it. A quotation of it that had passed, and isn't replaced or taken down, must come down. It says that they said no, even if it has also ended or been withdrawn.
+- While a no stands, submitting that use asks the customer, even if the terms would pass it. The form and the request both say why. If the no comes after the form has said that it passes, the submission is refused, and can be sent again as a request.
+- While a no stands, a quotation of that use that had passed, and isn't replaced or taken down, must come down. It says that they said no, even if it has also ended or been withdrawn.
 - A customer can take back any approval, for good, unless its quotation is replaced or taken down. To stop a use that passed automatically, they change the terms or withdraw.
 - The same use can't be submitted again while a quotation of it is waiting or cleared.
 - A replaced quotation shows as "Replaced", and keeps its history. Its page links to the one that replaced it, even once that has been replaced in turn. It isn't counted or listed as cleared, ending soon or having to come down, and causes no mail.

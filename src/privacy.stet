@@ -6,6 +6,7 @@ import ../share/permission { Terms }
 import ./answers
 import ./history
 import ./quotations { Proposal }
+import ./refusals
 import ./roles { Role }
 import ./state { State }
 import ./statements
@@ -15,6 +16,7 @@ import ./takedowns
 pub type StatementCall =
   | show
   | list_uses
+  | list_refusals
   | list_history
   | change_terms(Edit<Terms>)
   | withdraw
@@ -79,6 +81,7 @@ fn statement_refusal(
   match call {
     :show => _ = statements.one(user, now, db, id)
     :list_uses => _ = quotations.of_statement(user, now, db, id)
+    :list_refusals => _ = refusals.of_statement(user, db, id)
     :list_history => _ = history.of_statement(user, db, id)
     :change_terms(change) => _ = statements.change_terms(user, edit db, edit tx, id, change)
     :withdraw => statements.withdraw(user, edit db, edit tx, id)

@@ -72,10 +72,16 @@ fn show_all(
   all.map(it => shown.quotation(db, user, today, it, replaced_by.get(it.id), refused.has(it.id)))
 }
 
-pub data Proposal { wording: Wording, channel: Channel, place: Place, note: Note = "" }
+pub data Proposal {
+  wording: Wording,
+  channel: Channel,
+  place: Place,
+  note: Note = "",
+  is_expected_to_pass: Bool = false,
+}
 
-// `seen` has the terms that the marketer went by, so that a quotation which they expected to pass
-// doesn't go to the customer without their knowing.
+// `seen` has the terms that the marketer went by. That and `is_expected_to_pass` keep a quotation
+// from going to the customer without the marketer's knowing.
 export mutation submit(
   user: User,
   edit db: State,
@@ -84,12 +90,17 @@ export mutation submit(
   seen: Seen<Terms>,
   proposal: Proposal,
 ) -> Text {
-  // A marketer who has seen the terms in force is only ever refused for a repeat.
+  // A marketer who has seen the terms in force is only ever refused for a repeat, or for a no that
+  // they hadn't been shown.
   spec is_valid = access.is_staff(user)
     and (old db).statement(statement_id) is some(quoted)
     and quoted.permission.is_in_force(time.date(old tx.now))
     and quoted.permission.terms == seen.value
-  claim if is_valid { succeeds or is_repeat returned true }
+  claim if is_valid {
+    succeeds
+      or is_repeat returned true
+      or (proposal.is_expected_to_pass and refusals.stands_against returned true)
+  }
 
   // What's saved is what was proposed.
   claim if succeeds {
@@ -126,6 +137,10 @@ export mutation submit(
 
   if is_repeat(db, user, quotation, has_said_no, given, today) {
     fail calls.invalid("That quotation has already been submitted for that place.")
+  }
+
+  if has_said_no and proposal.is_expected_to_pass {
+    fail calls.invalid("The customer has just said no to this use, so it now needs their approval.")
   }
 
   add(edit db, edit tx, statement.customer_id, quotation)

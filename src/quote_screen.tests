@@ -1,8 +1,10 @@
 import test_tabs { css }
 import server/scenarios { wait }
 import ../share/permission { Terms, march }
+import ./answers
 import ./main { play }
-import ./quotations { ann_and_mia }
+import ./quotations { ann_and_mia, ann_and_mia_all_march, quote }
+import ./replacements { approve }
 import ./statements { give_sample, set_terms }
 
 test "the library finds statements by their words, channel and standing" with scenarios, test_tabs {
@@ -112,5 +114,59 @@ test "the required sentences are marked, and just the missing one is named"
     tab.type("Quotation", "It's slow.")
     expect [1, 2, 3].map(number => tab.is_checked("Keep sentence {number}")) == [false, true, false]
     expect tab.texts(css(".concerns li")) == ["It lacks what must stay in: “Buy it.”"]
+  })
+}
+
+test "the marketer and the customer are both told when a no is why she's asked"
+    with scenarios, test_tabs {
+  play(() => {
+    (ann, mia, id) = ann_and_mia_all_march()
+    ann.send(Server.answers.decline(quote(mia, id, "I love it.", :print, "Café flyer")))
+    set_terms(ann, id, terms => terms.channels.push(:print))
+
+    tab = mia.open_tab("/statements/{id}/quote")
+    for (wording, channel, place, passes) in [
+      ("I love it.", "print", "Poster", true),
+      ("I love it.", "email", "Café flyer", true),
+      ("Buy it.", "print", "Café flyer", true),
+      (" I  love it.", "print", " CAFÉ  flyer", false),
+    ] {
+      tab.type("Quotation", wording)
+      tab.type("Channel", channel)
+      tab.type("Where will it appear?", place)
+      expect tab.is_visible("This passes") == passes
+    }
+
+    why = "said no to this use before, and only a new yes changes that."
+    expect tab.is_visible("This needs ann's approval")
+    expect tab.texts(css(".concerns li")) == ["ann {why}"]
+    tab.click("Ask for approval")
+    expect tab.texts(css(".concerns li")) == ["ann {why}"]
+    expect ann.open_tab("/").texts(css(".concerns li")) == ["You {why}"]
+  })
+}
+
+test "a quotation that was shown to pass isn't sent to a customer who has just said no"
+    with scenarios, test_tabs {
+  play(() => {
+    (ann, mia, id) = ann_and_mia_all_march()
+    first = quote(mia, id, "I love it.", :print)
+    approve(ann, first)
+    set_terms(ann, id, terms => terms.channels.push(:print))
+
+    tab = mia.open_tab("/statements/{id}/quote")
+    tab.type("Quotation", "I love it.")
+    tab.type("Channel", "print")
+    tab.type("Where will it appear?", "Home page")
+    tab.set_network(:late_request(2s))
+    tab.click("Record this use")
+    ann.send(Server.answers.revoke(first))
+    tab.set_network(:ok)
+    wait(10s)
+    expect tab.has_text(css("form"), "has just said no")
+    expect mia.send(Server.quotations.list()).size == 1
+
+    tab.click("Ask for approval")
+    expect mia.send(Server.quotations.list())[0].standing == :waiting
   })
 }

@@ -1,9 +1,8 @@
 // The rows that the server saves.
 import calls
 import time { Date }
-import unicode
 import ../share/permission { Channel, Permission, Terms }
-import ../share/sentences { tidy }
+import ../share/places { place_key }
 import ../share/standing { Use }
 
 // A form shows the message that follows each `where`.
@@ -51,8 +50,6 @@ pub fn Quotation.use_key(self) -> UseKey {
     place: place_key(@place),
   }
 }
-
-fn place_key(place: Str) -> Text { unicode.fold_simple(tidy(place)) }
 
 // `returns` is here and below because a proof can't tell that there's memory to build a text.
 pub spec fn Quotation.has_key(self, key: UseKey) -> Bool {

@@ -3,9 +3,16 @@
 import server/backend { User }
 import ./access { Visible }
 import ./book { has_said_no }
-import ./records { Quotation, UseKey }
+import ./records { Quotation }
 import ./replacements { has_whole_uses }
 import ./state { State }
+
+pub type UseKey = records.UseKey
+
+// The form for a quotation warns the marketer by this list.
+export query of_statement(user: User, db: State, id: Text) -> Set<UseKey> {
+  refused_uses(access.quotations_of(db, user, id))
+}
 
 // Returns the ids of the quotations whose use has a no standing. `quotations` has the newest first,
 // and all of a use's or none. That's also the order of their answers, since a use can't be
@@ -26,7 +33,7 @@ pub fn stands_against(db: State, user: User, quotation: Quotation) -> Bool {
   claim succeeds == access.may_see_statement(db, user, quotation.statement_id)
   claim if succeeds { result == has_said_no(db, quotation) }
 
-  refused_uses(access.quotations_of(db, user, quotation.statement_id)).has(quotation.use_key())
+  of_statement(user, db, quotation.statement_id).has(quotation.use_key())
 }
 
 fn refused_uses(quotations: [Visible<Quotation>]) -> Set<UseKey> {

@@ -8,6 +8,7 @@ import ./history
 import ./notices
 import ./people
 import ./quotations
+import ./refusals
 import ./reset
 import ./state { database }
 import ./statements
@@ -28,6 +29,7 @@ pub fn add(edit router: backend.Router) {
   history.add_routes(edit router)
   people.add_routes(edit router)
   quotations.add_routes(edit router)
+  refusals.add_routes(edit router)
   reset.add_routes(edit router)
   statements.add_routes(edit router)
   takedowns.add_routes(edit router)

@@ -4,6 +4,7 @@ import ./account { joined }
 import ./main { play }
 import ./quotations { ann_and_mia, quote }
 import ./replacements { approve, reworded, run_out }
+import ./statements { set_terms }
 
 fn verdict(tab: BrowserTab) -> Text {
   wait(3s)
@@ -52,6 +53,18 @@ test "a request that's declined can't be copied" with scenarios, test_tabs {
     ann.open_tab("/").click("Decline Home page")
     expect verdict(marketer) == "Declined. ann said no, so it can't be used."
     expect buttons(marketer).is_empty()
+  })
+}
+
+test "a quotation that had passed says that the customer said no" with scenarios, test_tabs {
+  play(() => {
+    (ann, mia, id) = ann_and_mia()
+    address = "/uses/{quote(mia, id, "It's slow.")}"
+    set_terms(ann, id, terms => { terms.channels = [:email] })
+    _ = quote(mia, id, "It's slow.")
+    ann.open_tab("/").click("Decline Home page")
+    expect verdict(mia.open_tab(address)) == "Must come down. ann said no to this use."
+    expect verdict(ann.open_tab(address)) == "Must come down. You said no to this use."
   })
 }
 

@@ -3,6 +3,7 @@ import icons { Icon }
 import extra/diff_view
 import extra/prose_diff
 import ../../share/permission { Channel, Permission }
+import ../../src/shown { ShownStatement }
 import ./changes
 
 pub view Comparison(permission: Permission, wording: Str) {
@@ -26,21 +27,28 @@ pub view Comparison(permission: Permission, wording: Str) {
 }
 
 // The reasons why a quotation needs the customer's approval.
-pub view Concerns(permission: Permission, wording: Str, channel: Channel) {
+pub view Concerns(statement: ShownStatement, wording: Str, channel: Channel, has_said_no: Bool) {
+  live given = statement.permission
+  live who = if statement.is_own { "You" } else { statement.customer }
+
   <ul class="concerns">
-    for concern in permission.concerns(wording, channel) {
-      <li>
-        <Icon name={icons.triangle_alert}/>
-        <div>
-          match concern {
-            :reworded => "It isn't whole sentences, unchanged and in order."
-            :drops_required => "It lacks what must stay in: “{missing(permission, wording).join("” “")}”"
-            :new_channel => "{channel.label} isn't one of the agreed channels."
-          }
-        </div>
-      </li>
+    if has_said_no {
+      <Concern>"{@who} said no to this use before, and only a new yes changes that."</Concern>
+    }
+    for concern in @given.concerns(wording, channel) {
+      <Concern>
+        match concern {
+          :reworded => "It isn't whole sentences, unchanged and in order."
+          :drops_required => "It lacks what must stay in: “{missing(@given, wording).join("” “")}”"
+          :new_channel => "{channel.label} isn't one of the agreed channels."
+        }
+      </Concern>
     }
   </ul>
+}
+
+view Concern(children: view()) {
+  <li><Icon name={icons.triangle_alert}/><div>children()</div></li>
 }
 
 // If each required sentence is somewhere in the wording, then one is needed twice or is only part

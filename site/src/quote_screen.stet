@@ -4,8 +4,10 @@ import icons { Icon }
 import locale
 import router
 import ../../share/permission { Channel, Permission }
+import ../../share/places { place_key }
 import ../../share/sentences { tidy }
 import ../../src/quotations
+import ../../src/refusals { UseKey }
 import ../../src/shown { ShownStatement }
 import ../../src/statements
 import ./changes
@@ -15,6 +17,7 @@ import ./statement_parts { StatementCard }
 
 view QuoteScreen(id: Text) at "/statements/{id}/quote" in Shell {
   live statement = await Server.statements.one(id)
+  live refused = await Server.refusals.of_statement(id)
 
   <title>"Quote {@statement.customer}"</title>
   <hgroup>
@@ -22,19 +25,27 @@ view QuoteScreen(id: Text) at "/statements/{id}/quote" in Shell {
     <p>"To be credited as {@statement.credit} · {@statement.email}"</p>
   </hgroup>
   if @statement.may_quote {
-    <QuoteForm key={id} statement={@statement}/>
+    <QuoteForm key={id} statement={@statement} refused={@refused}/>
   } else {
     <p class="alert warning">"You can't quote this statement."</p>
     <StatementCard statement={@statement}/>
   }
 }
 
-view QuoteForm(statement: ShownStatement) {
+view QuoteForm(statement: ShownStatement, refused: Set<UseKey>) {
   var typed = statement.permission.text()
   var channel = statement.permission.terms.channels.first() else Channel.website
+  var place = ""
   live given = statement.permission
   live wording = tidy(@typed)
-  live will_pass = @given.concerns(@wording, @channel).is_empty()
+  live has_said_no = refused.has(UseKey {
+    statement_id: statement.id,
+    wording: @wording,
+    channel: @channel,
+    place: place_key(@place),
+  })
+
+  live will_pass = not @has_said_no and @given.concerns(@wording, @channel).is_empty()
   live decision = calls.deciding_on(@given.terms)
 
   <form
@@ -63,6 +74,7 @@ view QuoteForm(statement: ShownStatement) {
       <Field
         label="Where will it appear?"
         name="place"
+        value={edit @place}
         placeholder="A page, a campaign or a link"
         required
       />
@@ -76,7 +88,12 @@ view QuoteForm(statement: ShownStatement) {
           <p>"You can use it through {locale.date(@given.terms.last_day)}."</p>
         } else {
           <strong>"This needs {statement.customer}'s approval"</strong>
-          <Concerns permission={@given} wording={@wording} channel={@channel}/>
+          <Concerns
+            statement={statement}
+            wording={@wording}
+            channel={@channel}
+            has_said_no={@has_said_no}
+          />
         }
       </div>
       <div hidden={@will_pass}>
@@ -84,6 +101,7 @@ view QuoteForm(statement: ShownStatement) {
           "Note to the customer (optional)" <textarea name="note" maxlength="500"></textarea>
         </label>
       </div>
+      <input type="hidden" name="is_expected_to_pass" value="{@will_pass}"/>
       <button class="primary">
         if @will_pass { "Record this use" } else { "Ask for approval" }
       </button>

@@ -57,7 +57,12 @@ pub view UseCard(use: ShownQuotation) {
       </div>
     </div>
     if use.standing is :waiting {
-      <Concerns permission={@given} wording={use.wording} channel={use.channel}/>
+      <Concerns
+        statement={use.statement}
+        wording={use.wording}
+        channel={use.channel}
+        has_said_no={use.has_said_no}
+      />
     }
     if use.may_answer { <Answer use={use}/> }
   </div>
