@@ -11,7 +11,7 @@ import ./main { play_on }
 import ./notices { mailed, to_the_team }
 import ./quotations { quote, standing_of }
 import ./replacements { approve }
-import ./statements
+import ./statements { set_terms }
 import ./takedowns { to_take_down }
 
 const saved: [u8] = embed "earlier_book.bin"
@@ -19,6 +19,8 @@ const saved: [u8] = embed "earlier_book.bin"
 // `scene` is given Ann, Mia and the id of the statement that has `credit`.
 fn open_at(credit: Str, scene: fn(TestClient, TestClient, Text)) {
   play_on([("data/state.0", saved)], () => {
+    // Every scene's calls have the same idempotency keys, so let the saved ones expire.
+    wait(48h)
     ann = signed_in("ann")
     given = ann.send(Server.statements.mine()).first_where(it => it.credit == credit) else never
     scene(ann, signed_in("mia"), given.id)
@@ -36,5 +38,13 @@ test "a saved quotation that passed over a no must come down" with scenarios {
     approve(ann, third)
     expect standing_of(mia, third) == :cleared(march(31))
     expect standing_of(mia, second.id) == :replaced(third)
+  })
+}
+
+test "a saved exception stops when a channel that was already allowed is removed" with scenarios {
+  open_at("Exception", (ann, mia, id) => {
+    set_terms(ann, id, terms => { terms.channels = [:website] })
+    expect mia.send(Server.quotations.of_statement(id)).map(it => (it.channel, it.standing))
+      == [(:ads, :cleared(march(31))), (:print, :must_come_down(:channel_removed))]
   })
 }

@@ -4,6 +4,7 @@ import ../share/permission { march }
 import ./answers { say_yes }
 import ./main { play }
 import ./quotations { ann_and_mia, quote }
+import ./replacements { approve }
 import ./statements { give_sample, set_terms }
 import ./takedowns
 
@@ -77,6 +78,21 @@ test "a customer sees what new terms will bring down before they save them"
       "Website, through Mar 10, 2027. Sentences 2 and 3 must stay.",
       "Website and Email, through Mar 10, 2027. Sentence 2 must stay.",
     ]
+  })
+}
+
+test "a customer is warned that removing a channel will stop what began as an exception"
+    with scenarios, test_tabs {
+  play(() => {
+    (ann, mia, id) = ann_and_mia()
+    set_terms(ann, id, terms => terms.channels.push(:print))
+    set_terms(ann, id, terms => { terms.channels = [:website] })
+    approve(ann, quote(mia, id, "It's slow.", :print, "Flyer"))
+    set_terms(ann, id, terms => terms.channels.push(:print))
+
+    tab = ann.open_tab("/statements/{id}/terms")
+    tab.click("Print")
+    expect tab.is_visible("Your words will have to come down from “Flyer”.")
   })
 }
 
