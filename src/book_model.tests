@@ -31,7 +31,8 @@ table Sample    | wording: Str            | channel: Channel | place: Str     | 
 type Customer = ann | bo
 
 // What the customer last agreed to for a use, and the quotation that they agreed to it in. An
-// approval excuses the use from whichever of the terms it didn't meet at the time.
+// approval excuses the use from whichever of the terms it didn't meet at the time, until the
+// customer drops that term.
 data Agreement { id: Text, kind: Kind }
 type Kind = passed | approved(last_day: Date, excused: List<Lack>) | taken_back
 type Lack = channel | sentence(Int)
@@ -57,6 +58,16 @@ fn Given.lacks(self, use: Sample) -> List<Lack> {
   var found = @terms.required.filter(it => not use.kept.has(it)).map(it => Lack.sentence(it))
   if not @terms.channels.has(use.channel) { found.push(:channel) }
   found
+}
+
+fn Given.set_terms(edit self, terms: Terms) {
+  @terms = terms
+  for use in @may_be_up.keys() {
+    lacks = @lacks(use)
+    if edit @may_be_up.get(use) is some(agreement) and agreement.kind is :approved(day, excused) {
+      agreement.kind = :approved(day, excused.filter(it => lacks.has(it)))
+    }
+  }
 }
 
 // Returns none unless the use is cleared.
@@ -255,10 +266,15 @@ fn Scene.change_terms(edit self, at: Int) {
   if @book[at].is_withdrawn { return @give(@book[at].customer) }
 
   (customer, id) = (@client_for(at) else never, copy @book[at].id)
+  removed = @book[at].terms.channels.filter(it => not terms.channels.has(it))
   @change_permissions(
-    book => { book[at].terms = terms },
+    book => book[at].set_terms(terms),
     () => set_terms(customer, id, it => { it = copy terms }),
   )
+
+  // Whatever the model thinks, nothing stays up on a channel that has just been removed.
+  uses = customer.send(Server.quotations.of_statement(id))
+  expect not uses.any(it => it.standing is :cleared(_) and removed.has(it.channel))
 }
 
 fn Scene.withdraw(edit self, at: Int) {
