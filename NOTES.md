@@ -1,9 +1,8 @@
 # Notes
 
 ## Open questions about the spec
-In each of the first two, a use can stay cleared after the customer has tried to stop it, so they should be settled before a release.
+In the first, a use can stay cleared after the customer has tried to stop it, so it should be settled before a release.
 
-- **Should a stricter term stop an approval that was an exception to that same term?** Here it doesn't. If a customer approves a print use as an exception, then allows print, and later removes it again, that use stays cleared until they take the approval back. The same goes for a required sentence that they untick and tick again. The alternative is that the exception lapses once the terms no longer need it.
 - **Does an approved wording have a newly required sentence if it's inside a longer one?** Here it does, so "Nobody thinks It's slow." has "It's slow." The alternative is to stop any reworded approval when a sentence becomes required.
 - **Should an approval come back when a permission that was cut short is renewed?** Here it does, up to the last day that the customer saw when they approved. The alternative is to ask again.
 - **Do two quotations in one place count as combining permissions?** Here each is judged alone, so "Buy it." and "I love it." both pass for the home page, though as one quotation in that order they wouldn't. The alternative is to ask about a customer's second quotation in a place.
@@ -37,6 +36,7 @@ A *statement* is what a customer says. Its *terms* are the channels, the last da
 12. A quotation that's canceled, marked as taken down or replaced never changes again.
 13. A customer's no also takes back their earlier approval of the same use, unless that's replaced or marked as taken down.
 14. No use is cleared while its customer's last answer about it is no. Declining a use and taking back its approval are each a no, which stands until they approve the same use. A change of terms, a canceled request or a takedown doesn't end it. This goes for books that are already saved too.
+15. When a customer removes a channel, that statement's uses on it stop, until they allow the channel or approve the use again.
 
 ## Other rules that a user would notice
 - Spaces and line breaks don't count as a change of wording. Everything else does, including capitals, punctuation and the shape of a quotation mark.
@@ -47,7 +47,8 @@ A *statement* is what a customer says. Its *terms* are the channels, the last da
 - A permission lasts through its last day in UTC, and the form says so.
 - A permission that has ended can be renewed. Its quotations that passed, and aren't taken down or replaced, are then cleared again, and its unanswered requests are waiting again.
 - An approval never outlasts its statement's permission. It ends on the last day that the customer saw when they approved, and stops sooner while the permission has ended or is withdrawn.
-- New terms can narrow an approval, but never widen it. It stops while a channel that was allowed at the time is removed, or while it lacks a sentence that's required now and wasn't then. It has a sentence if that text is anywhere in its wording, even inside a longer one. A later last day never takes it past the one that the customer saw.
+- New terms can narrow an approval, but never widen it. It stops while its channel isn't allowed, or while it lacks a required sentence, unless it's an exception to that restriction. It has a sentence if that text is anywhere in its wording, even inside a longer one. A later last day never takes it past the one that the customer saw.
+- An approval is an exception to each restriction that the terms had when it was given, until the customer drops that restriction. Restoring it then stops the approval, and dropping it again clears it. Other changes leave an exception alone. A restriction that was both dropped and restored before the book began to number changes of terms doesn't count.
 - A request waits for its answer even if newer terms would pass it. A no is final for that request, though a marketer may ask again.
 - While a no stands, submitting that use asks the customer, even if the terms would pass it. The form and the request both say why. If the no comes after the form has said that it passes, the submission is refused, and can be sent again as a request.
 - While a no stands, a quotation of that use that had passed, and isn't replaced or taken down, must come down. It says that they said no, even if it has also ended or been withdrawn.

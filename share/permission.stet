@@ -21,7 +21,51 @@ pub type Wording = Text
 // is asked about every use.
 pub data Terms { required: List<Int>, channels: List<Channel>, last_day: Date }
 
-pub data Permission { sentences: List<Text>, terms: Terms, is_withdrawn: Bool = false }
+// One thing that terms can ask of a use.
+pub type Restriction = not_on(Channel) | must_keep(position: Int)
+
+pub fn Terms.imposes(self, restriction: Restriction) -> Bool {
+  match restriction {
+    :not_on(channel) => not @channels.has(channel)
+    :must_keep(position) => @required.has(position)
+  }
+}
+
+// Changes of terms are numbered from 1. `imposed_in` has the last one that brought each restriction
+// in, so that an approval can tell whether one has been dropped and restored since.
+pub data Revisions { latest: Int = 0, imposed_in: Map<Restriction, Int> = Map() }
+
+pub fn Revisions.is_imposed_after(self, revision: Int, restriction: Restriction) -> Bool {
+  @imposed_in.get(restriction) is some(imposed) and imposed > revision
+}
+
+pub data Permission {
+  sentences: List<Text>,
+  terms: Terms,
+  is_withdrawn: Bool = false,
+  revisions: Revisions = Revisions {},
+}
+
+pub fn Permission.with_terms(self, terms: Terms) -> Permission {
+  claim identical(result, Permission { ..self, terms, revisions: result.revisions })
+  claim result.revisions.latest == @revisions.latest + 1
+  claim every it: Restriction {
+    is_new = terms.imposes(it) and not @terms.imposes(it)
+    result.revisions.imposed_in.get(it)
+      == if is_new { some(result.revisions.latest) } else { @revisions.imposed_in.get(it) }
+  }
+
+  var revisions = Revisions { ..@revisions, latest: @revisions.latest + 1 }
+  for channel in @terms.channels {
+    if not terms.channels.has(channel) { revisions.imposed_in[:not_on(channel)] = revisions.latest }
+  }
+
+  for i in terms.required {
+    if not @terms.required.has(i) { revisions.imposed_in[:must_keep(i)] = revisions.latest }
+  }
+
+  Permission { ..self, terms, revisions }
+}
 
 // A permission lasts through its last day.
 pub fn Permission.is_in_force(self, today: Date) -> Bool {

@@ -1,13 +1,18 @@
 // Where a quotation stands today. This is worked out each time and never saved, so a use can't stay
 // cleared because nobody got round to updating it.
 import time { Date }
-import ./permission { Channel, Permission, Terms }
+import ./permission { Channel, Permission, Restriction, Terms }
 
 // An approval keeps the terms that the customer saw when they gave it.
 pub type Consent = passed | asked | approved(Terms) | declined | revoked
 
-// A marketer closes a use by canceling the request for it, or by taking it down.
-pub data Use { wording: Text, channel: Channel, consent: Consent, is_closed: Bool = false }
+pub data Use {
+  wording: Text,
+  channel: Channel,
+  consent: Consent,
+  is_closed: Bool = false,  // A marketer has canceled the request for it, or taken it down.
+  approved_in: Int = 0,     // the latest revision of the terms when it was approved
+}
 
 // Why a use has lost its permission. `ended` has the last day on which it was allowed.
 pub type Reason = withdrawn | ended(Date) | revoked | said_no | channel_removed | sentence_required
@@ -129,15 +134,23 @@ fn Use.standing_by_approval(self, permission: Permission, seen: Terms, today: Da
   terms = permission.terms
   last_day = if seen.last_day < terms.last_day { seen.last_day } else { terms.last_day }
   if today > last_day { return :must_come_down(:ended(last_day)) }
-  if seen.channels.has(@channel) and not terms.channels.has(@channel) {
+  if not terms.channels.has(@channel) and not @is_exception_to(:not_on(@channel), permission) {
     return :must_come_down(:channel_removed)
   }
 
-  if terms.required.any(i => not seen.required.has(i) and not permission.is_kept_in(i, @wording)) {
+  binding = terms.required.filter(i => not @is_exception_to(:must_keep(i), permission))
+  if binding.any(i => not permission.is_kept_in(i, @wording)) {
     return :must_come_down(:sentence_required)
   }
 
   :cleared(last_day)
+}
+
+// An approval is an exception to each restriction that the customer saw, until they drop it.
+fn Use.is_exception_to(self, restriction: Restriction, permission: Permission) -> Bool {
+  @consent is :approved(seen)
+    and seen.imposes(restriction)
+    and not permission.revisions.is_imposed_after(@approved_in, restriction)
 }
 
 // ## What the claims mean by having permission
@@ -156,9 +169,12 @@ spec fn Use.approval_holds(self, seen: Terms, permission: Permission, today: Dat
   not permission.is_withdrawn
     and today <= seen.last_day
     and today <= terms.last_day
-    and (terms.channels.has(@channel) or not seen.channels.has(@channel))
+    and (terms.channels.has(@channel)
+      or (not seen.channels.has(@channel)
+        and not permission.revisions.is_imposed_after(@approved_in, :not_on(@channel))))
     and every position in terms.required {
-      seen.required.has(position)
+      (seen.required.has(position)
+          and not permission.revisions.is_imposed_after(@approved_in, :must_keep(position)))
         or (0 <= position < permission.sentences.size
           and @wording.contains(permission.sentences[position]))
     }
@@ -169,6 +185,7 @@ spec fn Use.approval_holds(self, seen: Terms, permission: Permission, today: Dat
 // Their yes counts, through the last day, for as long as they change nothing.
 pub proof fn an_approval_is_honored(use: Use, permission: Permission, today: Date) {
   require use.consent == :approved(permission.terms) and not use.is_closed
+  require every _, revision in permission.revisions.imposed_in { revision <= use.approved_in }
   require not permission.is_withdrawn and today <= permission.terms.last_day
 
   claim use.standing(none, false, permission, today) == :cleared(permission.terms.last_day)
@@ -188,4 +205,31 @@ pub proof fn a_removed_channel_is_respected(use: Use, permission: Permission, to
   require use.standing(none, false, permission, today) is :cleared(_)
 
   claim use.consent is :approved(seen) and not seen.channels.has(use.channel)
+  claim use.is_exception_to(:not_on(use.channel), permission)
+}
+
+// No change of terms starts an exception, or brings one back. So a restriction that they've dropped
+// and restored binds the use, however many changes later.
+pub proof fn an_exception_never_returns(
+  use: Use,
+  before: Permission,
+  terms: Terms,
+  it: Restriction,
+) {
+  require use.approved_in <= before.revisions.latest
+  require terms.imposes(it) and use.is_exception_to(it, before.with_terms(terms))
+
+  claim before.terms.imposes(it) and use.is_exception_to(it, before)
+}
+
+// Nor does a change end an exception to a restriction that it leaves in place.
+pub proof fn an_exception_is_left_alone(
+  use: Use,
+  before: Permission,
+  terms: Terms,
+  it: Restriction,
+) {
+  require before.terms.imposes(it) and use.is_exception_to(it, before)
+
+  claim use.is_exception_to(it, before.with_terms(terms))
 }

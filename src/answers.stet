@@ -39,7 +39,12 @@ export mutation approve(user: User, edit db: State, edit tx: Tx, id: Text, seen:
     statement.permission.terms,
     "Your terms have changed since this was shown. Check them, and try again.",
   )
-  approved = Use { ..found.row.use, consent: :approved(statement.permission.terms) }
+  approved = Use {
+    ..found.row.use,
+    consent: :approved(statement.permission.terms),
+    approved_in: statement.permission.revisions.latest,
+  }
+
   advance(edit db, edit tx, found, approved, :approved)
   notices.tell(edit tx, found.row.marketer_id, :answer(id))
 }

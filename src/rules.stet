@@ -2,6 +2,7 @@
 import time { Date }
 import server/private_rows { Private }
 import server/saved_state { Tx }
+import ../share/permission { Revisions }
 import ../share/standing { Use }
 import ./book
 import ./records { Quotation }
@@ -19,8 +20,9 @@ pub fn words_are_fixed(before: State, after: State) -> Bool {
     was = inside(old_row) else return true
     var now = inside(new_row) else return false
 
-    // Only these two may change.
+    // Only these three may change.
     now.permission.terms = was.permission.terms
+    now.permission.revisions = was.permission.revisions
     now.permission.is_withdrawn = was.permission.is_withdrawn
     now == was and old_row?.owner == new_row?.owner
   })
@@ -31,6 +33,15 @@ pub fn terms_are_own(before: State, after: State, user_id: Str) -> Bool {
     was = inside(old_row) else return true
     now = inside(new_row) else return true
     old_row?.owner == user_id or was.permission.terms == now.permission.terms
+  })
+}
+
+pub fn revisions_follow_terms(before: State, after: State) -> Bool {
+  after.statements.all_changes(before.statements, (_, old_row, new_row) => {
+    now = (inside(new_row) else return true).permission
+    was = (inside(old_row) else return now.revisions == Revisions {}).permission
+    now.revisions
+      == if now.terms == was.terms { was.revisions } else { was.with_terms(now.terms).revisions }
   })
 }
 
@@ -174,8 +185,9 @@ pub fn quotations_are_fixed(before: State, after: State) -> Bool {
     was = inside(old_row) else return true
     var now = inside(new_row) else return false
 
-    // These two record what has become of it.
+    // These three record what has become of it.
     now.use.consent = was.use.consent
+    now.use.approved_in = was.use.approved_in
     now.use.is_closed = was.use.is_closed
     now == was and old_row?.owner == new_row?.owner
   })
@@ -198,8 +210,9 @@ pub fn answers_are_in_turn(before: State, after: State, today: Date) -> Bool {
         and inside(after.statements.get(now.statement_id)) is some(statement)
         and statement.permission.is_in_force(today)
         and statement.permission.terms == terms
+        and statement.permission.revisions.latest == now.use.approved_in
       (:asked, :declined) | (:approved(_), :revoked) => true
-      else => was.use.consent == now.use.consent
+      else => was.use.consent == now.use.consent and was.use.approved_in == now.use.approved_in
     }
   })
 }

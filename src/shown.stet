@@ -47,6 +47,7 @@ pub data ShownQuotation {
   submitted_at: Moment,
   standing: Standing,
   consent: Consent,
+  approved_in: Int,
   has_said_no: Bool,  // to this use, and hasn't approved it since
   may_answer: Bool,
   may_revoke: Bool,
@@ -99,6 +100,7 @@ pub fn quotation(
     submitted_at: saved.submitted_at,
     standing,
     consent: use.consent,
+    approved_in: use.approved_in,
     has_said_no,
     may_answer: found.is_about(user) and standing is :waiting,
     may_revoke: found.is_about(user) and use.consent is :approved(_) and is_open,

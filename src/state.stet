@@ -131,6 +131,12 @@ pub State is saved_state.Stored {
     kept_terms = tx.keeps_rule("only the customer can change their terms", are_own_terms)
     proved require kept_terms
 
+    kept_revisions = tx.keeps_rule(
+      "each change of terms notes the restrictions that it brings in",
+      rules.revisions_follow_terms(before, after),
+    )
+    proved require kept_revisions
+
     kept_few = tx.keeps_rule(
       "a customer has only so many statements",
       rules.statements_are_few(before, after),

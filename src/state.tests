@@ -1,6 +1,6 @@
 // These tests break each rule in `State.rules` on purpose. The mutations never do, so nothing else
 // would notice if a rule were weakened or removed.
-import ../share/permission { march, sample_permission }
+import ../share/permission { Terms, march, sample_permission }
 import ../share/standing { Consent, Use }
 import ./records { Place }
 
@@ -142,12 +142,25 @@ test "a statement's words and credit never change" {
 }
 
 test "only the customer can change their terms" {
-  expect may_edit_statement("ann", "given", it => it.permission.terms.channels.push(:ads))
-  expect not may_edit_statement(
-    each("bo", "admin", ""),
-    "given",
-    it => it.permission.terms.channels.push(:ads),
-  )
+  expect may_edit_statement("ann", "given", it => remove_channels(edit it))
+  expect not may_edit_statement(each("bo", "admin", ""), "given", it => remove_channels(edit it))
+}
+
+fn remove_channels(edit given: Statement) {
+  given.permission = given.permission.with_terms(Terms { ..given.permission.terms, channels: [] })
+}
+
+test "each change of terms notes the restrictions that it brings in" {
+  expect not may_edit_statement("ann", "given", it => it.permission.terms.channels.clear())
+  expect not may_edit_statement("ann", "given", it => { it.permission.revisions.latest = 1 })
+  expect not may_edit_statement("ann", "given", it => {
+    remove_channels(edit it)
+    it.permission.revisions.imposed_in.clear()
+  })
+
+  var revised = statement()
+  remove_channels(edit revised)
+  expect not is_allowed("ann", db => db.statements.put("new", Private("ann", revised)))
 }
 
 test "a customer has only so many statements" {
@@ -281,6 +294,12 @@ test "a request is answered once, under the terms in force" {
   var longer = copy sample_permission().terms
   longer.last_day = march(31)
   expect not may_edit_quotation("ann", "asked", it => { it.use.consent = :approved(longer) })
+
+  // A later revision would let an exception outlive its restriction.
+  expect not may_edit_quotation("ann", each("asked", "approved"), it => {
+    it.use.consent = approval()
+    it.use.approved_in = 1
+  })
 }
 
 test "only a marketer can close a use" {

@@ -88,11 +88,16 @@ test "a customer is warned that removing a channel will stop what began as an ex
     set_terms(ann, id, terms => terms.channels.push(:print))
     set_terms(ann, id, terms => { terms.channels = [:website] })
     approve(ann, quote(mia, id, "It's slow.", :print, "Flyer"))
+    approve(ann, quote(mia, id, "It's slow.", :email, "Newsletter"))
     set_terms(ann, id, terms => terms.channels.push(:print))
 
     tab = ann.open_tab("/statements/{id}/terms")
     tab.click("Print")
     expect tab.is_visible("Your words will have to come down from “Flyer”.")
+
+    // The newsletter was approved after Email was removed, so it's still an exception.
+    tab.click("Buy it.")
+    expect tab.is_visible("Your words will have to come down from “Newsletter” and “Flyer”.")
   })
 }
 

@@ -109,6 +109,19 @@ export mutation change_terms(
   id: Text,
   change: Edit<Terms>,
 ) -> Terms {
+  // Removing a channel stops every use on it that was allowed before then.
+  claim if succeeds and (old db).statement(id) is some(was) {
+    every use_id: Text {
+      if db.quotation(use_id) is some(it)
+          and it.statement_id == id
+          and it.use.approved_in <= was.permission.revisions.latest
+          and was.permission.terms.channels.has(it.use.channel)
+          and not result.channels.has(it.use.channel) {
+        not book.is_cleared(db, use_id, time.date(old tx.now))
+      }
+    }
+  }
+
   found = access.own_statement(db, user, id)
   saved = found.row.permission
   if saved.is_withdrawn {
@@ -119,8 +132,7 @@ export mutation change_terms(
   if terms == saved.terms { return terms }
   if terms.last_day < time.date(tx.now) { fail day_has_passed() }
 
-  changed = Permission { ..saved, terms }
-  if save(user, edit db, edit tx, found, changed, :terms_changed(terms)) {
+  if save(user, edit db, edit tx, found, saved.with_terms(terms), :terms_changed(terms)) {
     notices.tell_staff_to_take_down(edit tx)
   }
 

@@ -92,6 +92,7 @@ spec fn is_kept_or_withdrawn(old_row: Private<Statement>?, new_row: Private<Stat
     and was.given_at == now.given_at
     and was.permission.sentences == now.permission.sentences
     and was.permission.terms == now.permission.terms
+    and was.permission.revisions == now.permission.revisions
     and (now.permission.is_withdrawn or not was.permission.is_withdrawn)
 }
 

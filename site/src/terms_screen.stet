@@ -54,9 +54,15 @@ view TermsForm(id: Str, given: Permission, uses: [ShownQuotation], today: Date) 
 }
 
 fn places_lost(uses: [ShownQuotation], given: Permission, terms: Terms, today: Date) -> List<Text> {
-  changed = Permission { ..given, terms }
+  changed = given.with_terms(terms)
   uses.filter(it => it.standing is :cleared(_)).filter_map(it => {
-    use = Use { wording: it.wording, channel: it.channel, consent: it.consent }
+    use = Use {
+      wording: it.wording,
+      channel: it.channel,
+      consent: it.consent,
+      approved_in: it.approved_in,
+    }
+
     if use.is_brought_down(none, it.has_said_no, given, changed, today) {
       some("“{it.place}”")
     } else {
