@@ -48,3 +48,11 @@ test "a saved exception stops when a channel that was already allowed is removed
       == [(:ads, :cleared(march(31))), (:print, :must_come_down(:channel_removed))]
   })
 }
+
+test "a saved approval whose required sentence is inside a longer one must come down"
+    with scenarios {
+  open_at("Sentence", (_, mia, id) => {
+    expect mia.send(Server.quotations.of_statement(id)).map(it => it.standing)
+      == [:must_come_down(:sentence_required)]
+  })
+}
