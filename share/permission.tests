@@ -27,3 +27,28 @@ test "each reason to ask the customer is named" {
   expect given.concerns("It's slow. I love it.", :website) == [:reworded]
   expect given.concerns("I love it!", :ads) == [:reworded, :drops_required, :new_channel]
 }
+
+// Each of these is one whole sentence, whichever others are around it.
+const whole_sentences: [Str] = [
+  "It's slow.",
+  "Buy it.",
+  "Nobody thinks It's slow.",
+  "It's slow.ish, they say.",
+  "They said “Wow. It's slow. Buy it. Yes” and lied.",
+  "Dr. Buy it.",
+]
+
+test "a wording has a sentence just if that's a run of its own" (
+  picks: List<u8>,
+  wanted: List<u8>,
+) {
+  written = picks.map(pick => whole_sentences[pick % whole_sentences.size])
+  run = wanted[..min(wanted.size, 3)].map(pick => whole_sentences[pick % 3])
+  if run.is_empty() { return }
+
+  var given = sample_permission()
+  given.sentences[1] = run.join(" ")
+  wording = written.join(" ") + " Wow."
+  is_there = List.filled_by(written.size, i => written[i..].starts_with(run)).has(true)
+  expect given.concerns(wording, :website).has(:drops_required) == not is_there
+}

@@ -29,6 +29,18 @@ pub fn split(text: Str) -> List<Text> {
   sentences
 }
 
+// What the claims mean by a wording's having a sentence. It may be a run of the wording's own,
+// since a customer can join several into one.
+pub spec fn has_sentence(wording: Str, sentence: Str) -> Bool {
+  has_run(split(wording), sentence)
+}
+
+spec fn has_run(parts: [Text], sentence: Str) -> Bool {
+  any from in 0..parts.size {
+    any to in from + 1..=parts.size { parts[from..to].join(" ") == sentence }
+  }
+}
+
 fn words_of(text: Str) -> List<Str> {
   unicode.split_where(text, is_space).filter(word => not word.is_empty())
 }

@@ -2,6 +2,7 @@
 // cleared because nobody got round to updating it.
 import time { Date }
 import ./permission { Channel, Permission, Restriction, Terms }
+import ./sentences { has_sentence }
 
 // An approval keeps the terms that the customer saw when they gave it.
 pub type Consent = passed | asked | approved(Terms) | declined | revoked
@@ -176,7 +177,7 @@ spec fn Use.approval_holds(self, seen: Terms, permission: Permission, today: Dat
       (seen.required.has(position)
           and not permission.revisions.is_imposed_after(@approved_in, :must_keep(position)))
         or (0 <= position < permission.sentences.size
-          and @wording.contains(permission.sentences[position]))
+          and has_sentence(@wording, permission.sentences[position]))
     }
 }
 

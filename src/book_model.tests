@@ -25,6 +25,7 @@ table Sample    | wording: Str            | channel: Channel | place: Str     | 
   other_channel | "It's slow."            | :email           | "Home page"    | [1]         | true
   other_place   | "It's slow."            | :website         | "Pricing page" | [1]         | true
   longer        | "I love it. It's slow." | :website         | "Home page"    | [0, 1]      | true
+  inside        | "Not It's slow."        | :website         | "Home page"    | []          | false
   added_to      | "I love it. Wow."       | :website         | "Home page"    | [0]         | false
 }
 
