@@ -1,9 +1,6 @@
 # Notes
 
 ## Open questions about the spec
-In the first, a use can stay cleared after the customer has tried to stop it, so it should be settled before a release.
-
-- **Does an approved wording have a newly required sentence if it's inside a longer one?** Here it does, so "Nobody thinks It's slow." has "It's slow." The alternative is to stop any reworded approval when a sentence becomes required.
 - **Should an approval come back when a permission that was cut short is renewed?** Here it does, up to the last day that the customer saw when they approved. The alternative is to ask again.
 - **Do two quotations in one place count as combining permissions?** Here each is judged alone, so "Buy it." and "I love it." both pass for the home page, though as one quotation in that order they wouldn't. The alternative is to ask about a customer's second quotation in a place.
 - **Are two links that differ only in capitals the same place?** Here they are, so bit.ly/AbC and bit.ly/abc count as one use, with one line on the takedown list. The alternative is to keep a link's capitals.
@@ -47,7 +44,8 @@ A *statement* is what a customer says. Its *terms* are the channels, the last da
 - A permission lasts through its last day in UTC, and the form says so.
 - A permission that has ended can be renewed. Its quotations that passed, and aren't taken down or replaced, are then cleared again, and its unanswered requests are waiting again.
 - An approval never outlasts its statement's permission. It ends on the last day that the customer saw when they approved, and stops sooner while the permission has ended or is withdrawn.
-- New terms can narrow an approval, but never widen it. It stops while its channel isn't allowed, or while it lacks a required sentence, unless it's an exception to that restriction. It has a sentence if that text is anywhere in its wording, even inside a longer one. A later last day never takes it past the one that the customer saw.
+- New terms can narrow an approval, but never widen it. It stops while its channel isn't allowed, or while it lacks a required sentence, unless it's an exception to that restriction. A later last day never takes it past the one that the customer saw.
+- A wording has a sentence only if that's one of its whole sentences, or a run of them, when it's divided as a new statement would be. Approvals go by this, even in books that are already saved, and so does the warning that a request lacks what must stay in. What passes automatically doesn't depend on it.
 - An approval is an exception to each restriction that the terms had when it was given, until the customer drops that restriction. Restoring it then stops the approval, and dropping it again clears it. Other changes leave an exception alone. A restriction that was both dropped and restored before the book began to number changes of terms doesn't count.
 - A request waits for its answer even if newer terms would pass it. A no is final for that request, though a marketer may ask again.
 - While a no stands, submitting that use asks the customer, even if the terms would pass it. The form and the request both say why. If the no comes after the form has said that it passes, the submission is refused, and can be sent again as a request.

@@ -54,6 +54,8 @@ The proofs take Stet's store on trust, and say nothing of a call that panics or 
 
 src/book_model.tests also plays generated histories, with two customers and several statements, against a plain model. It compares everyone's lists after each step, and the mail after each submission, change of permission and night.
 
+When in doubt, the app doesn't end a sentence, and a missed break can bring an approval down. "I asked my Dr. It's slow." counts as one sentence, so its approval stops if "It's slow." becomes required. A marketer can then ask again.
+
 The app can't see where a quotation really appears. It relies on marketers to record each use, and each takedown.
 
 ## Finding your way

@@ -2,6 +2,7 @@
 // ones to show what it will decide.
 import time { Date }
 import ./excerpt { is_excerpt }
+import ./sentences { has_sentence, is_run_of, split }
 
 pub table Channel | label: Str {
   website         | "Website"
@@ -97,7 +98,7 @@ pub fn Permission.concerns(self, wording: Str, channel: Channel) -> List<Concern
   if not is_excerpt(@sentences, @terms.required, wording) {
     is_reworded = not is_excerpt(@sentences, [], wording)
     if is_reworded { found.push(:reworded) }
-    if not is_reworded or @terms.required.any(i => not @is_kept_in(i, wording)) {
+    if not is_reworded or not @lacking(@terms.required, wording).is_empty() {
       found.push(:drops_required)
     }
   }
@@ -106,7 +107,15 @@ pub fn Permission.concerns(self, wording: Str, channel: Channel) -> List<Concern
   found
 }
 
-// Whether the sentence at `position` is anywhere in the wording.
-pub fn Permission.is_kept_in(self, position: Int, wording: Str) -> Bool {
-  @sentences.get(position) is some(sentence) and wording.contains(sentence)
+// Returns those of `positions` whose sentence the wording lacks.
+pub fn Permission.lacking(self, positions: [Int], wording: Str) -> List<Int> {
+  claim every i: Int {
+    result.has(i)
+      == (positions.has(i)
+        and not (0 <= i < @sentences.size and has_sentence(wording, @sentences[i])))
+  }
+
+  if positions.is_empty() { return [] }  // Dividing a wording is slow.
+  parts = split(wording)
+  positions.filter(i => not (@sentences.get(i) is some(sentence) and is_run_of(sentence, parts)))
 }

@@ -52,3 +52,11 @@ test "a wording has a sentence just if that's a run of its own" (
   is_there = List.filled_by(written.size, i => written[i..].starts_with(run)).has(true)
   expect given.concerns(wording, :website).has(:drops_required) == not is_there
 }
+
+test "an excerpt passes even where its breaks would be missed" {
+  var given = sample_permission()
+  given.sentences[0] = "I asked my Dr."
+  wording = "I asked my Dr. It's slow."
+  expect given.lacking([1], wording) == [1]
+  expect given.passes(wording, :website, march(1)) and given.concerns(wording, :website).is_empty()
+}

@@ -29,18 +29,6 @@ pub fn split(text: Str) -> List<Text> {
   sentences
 }
 
-// What the claims mean by a wording's having a sentence. It may be a run of the wording's own,
-// since a customer can join several into one.
-pub spec fn has_sentence(wording: Str, sentence: Str) -> Bool {
-  has_run(split(wording), sentence)
-}
-
-spec fn has_run(parts: [Text], sentence: Str) -> Bool {
-  any from in 0..parts.size {
-    any to in from + 1..=parts.size { parts[from..to].join(" ") == sentence }
-  }
-}
-
 fn words_of(text: Str) -> List<Str> {
   unicode.split_where(text, is_space).filter(word => not word.is_empty())
 }
@@ -49,6 +37,37 @@ fn words_of(text: Str) -> List<Str> {
 fn is_space(c: Char) -> Bool {
   c is '\t'..='\r' | ' ' | '\u{85}' | '\u{a0}' | '\u{2000}'..='\u{200a}' | '\u{2028}' | '\u{2029}'
     | '\u{202f}' | '\u{3000}'
+}
+
+// ## Whether a wording has a sentence
+
+// `parts` are the wording's own sentences. It takes a run of them, and not just one, since a
+// customer can join several into one.
+pub fn is_run_of(sentence: Str, parts: [Text]) -> Bool {
+  claim result == has_run(parts, sentence)
+
+  for from in 0..parts.size {
+    if is_first_run(sentence, parts[from..]) { return true }
+  }
+
+  false
+}
+
+fn is_first_run(text: Str, parts: [Text]) -> Bool {
+  claim result == any count in 1..=parts.size { parts[..count].join(" ") == text }
+
+  first = parts.first() else return false
+  rest = text.strip_prefix(first) else return false
+  rest.is_empty() or (rest.strip_prefix(" ") is some(more) and is_first_run(more, parts[1..]))
+}
+
+// What the claims mean by a wording's having a sentence.
+pub spec fn has_sentence(wording: Str, sentence: Str) -> Bool { has_run(split(wording), sentence) }
+
+spec fn has_run(parts: [Text], sentence: Str) -> Bool {
+  any from in 0..parts.size {
+    any to in from + 1..=parts.size { parts[from..to].join(" ") == sentence }
+  }
 }
 
 // ## Brackets and quotation marks

@@ -140,7 +140,7 @@ fn Use.standing_by_approval(self, permission: Permission, seen: Terms, today: Da
   }
 
   binding = terms.required.filter(i => not @is_exception_to(:must_keep(i), permission))
-  if binding.any(i => not permission.is_kept_in(i, @wording)) {
+  if not permission.lacking(binding, @wording).is_empty() {
     return :must_come_down(:sentence_required)
   }
 

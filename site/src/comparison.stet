@@ -51,10 +51,10 @@ view Concern(children: view()) {
   <li><Icon name={icons.triangle_alert}/><div>children()</div></li>
 }
 
-// If each required sentence is somewhere in the wording, then one is needed twice or is only part
+// If the wording has each required sentence, then one is needed twice or is only part
 // of another, so this gives them all.
 fn missing(permission: Permission, wording: Str) -> List<Text> {
-  required = permission.terms.required.map(i => copy permission.sentences[i])
-  absent = required.filter(sentence => not wording.contains(sentence))
-  if absent.is_empty() { required } else { absent }
+  required = permission.terms.required
+  absent = permission.lacking(required, wording)
+  (if absent.is_empty() { required } else { absent }).map(i => copy permission.sentences[i])
 }
