@@ -4,7 +4,6 @@
 - **Should an approval come back when a permission that was cut short is renewed?** Here it does, up to the last day that the customer saw when they approved. The alternative is to ask again.
 - **Do two quotations in one place count as combining permissions?** Here each is judged alone, so "Buy it." and "I love it." both pass for the home page, though as one quotation in that order they wouldn't. The alternative is to ask about a customer's second quotation in a place.
 - **Are two links that differ only in capitals the same place?** Here they are, so bit.ly/AbC and bit.ly/abc count as one use, with one line on the takedown list. The alternative is to keep a link's capitals.
-- **Should anyone be able to join?** Here they can. Each account is limited, but someone with many addresses could still fill the server, and then nobody can withdraw. The alternative is invitations only, in share/joining.stet.
 - **Are 100 statements for a customer, and 20 changes a day to a statement's terms, enough?** The spec has no limits, and without them one account could fill the server.
 - **Can a replaced quotation cause a repeat to be refused?** Here it can't, even if today's terms would pass it, since it isn't cleared. Otherwise that use couldn't be submitted again, as a replaced quotation can't be marked as taken down.
 - **What about a takedown that was recorded only to stop the reminders, after the use was allowed again?** An old book may have one. Here that quotation stays "Taken down", and the later one says where the use stands.
@@ -16,7 +15,7 @@ A *statement* is what a customer says. Its *terms* are the channels, the last da
 - A **customer** gives statements, changes their terms, withdraws them, and answers requests about them. They see their own statements and every use of them, and nothing of any other customer's.
 - A **marketer** sees every statement and every use. They submit quotations, record that a use has come down, and invite and disable customers.
 - An **admin** is a marketer who also gives out roles. An admin has no more say over a customer's words than a marketer has.
-- A **visitor** sees only how to sign in or join. Whoever joins is a customer.
+- A **visitor** sees only how to sign in, and that joining is by invitation only. A call to join is refused, and sends no mail. Whoever joined by themselves before then keeps their account.
 
 ### Permission
 1. A quotation passes automatically only if it's made of whole sentences of the statement, unchanged and in order, with every required one included, for a channel that the customer allows, and their last answer about that use wasn't no.

@@ -9,7 +9,10 @@ It needs Node 22.15 or later.
 
     ADMIN_EMAIL=you@example.com ADMIN_PASSWORD=… stet run --watch    # http://127.0.0.1:8081
 
-Sign in as that admin to be a marketer. To be a customer, create an account in another browser. Mail is printed and not sent, including the code to join.
+Sign in as that admin to be a marketer. Joining is by invitation only, so to try it as a customer:
+1. Open People, and invite any address as a customer.
+2. Mail is printed and not sent, so find the invitation's link in the terminal, and open it in another browser.
+3. Choose a password, sign in with it, and give a statement.
 
 ## What's proved, and what's tested
 Run `stet prove --thorough` and `stet test --thorough --scripts`.
@@ -65,7 +68,7 @@ The app can't see where a quotation really appears. It relies on marketers to re
 
 The page uses Stet's look, data_table, diff_view, dialog, toasts, relative_time, avatar and icons. diff_view is given rows from site/src/changes.stet, since prose_diff compares paragraphs and what matters here is sentences. It leaves out tabs and menus, since each screen has an address of its own and few enough buttons to show them all.
 
-The list of statements comes in pages, since anyone who joins can add to it. The lists of uses and of accounts are sent whole, which is about 3 MB before compression for 3,000 uses. A much larger book would need them in pages too. Each change also reads the list of accounts, to check the disabled ones, which takes under a millisecond for 3,000.
+The list of statements comes in pages, since any customer can add to it. The lists of uses and of accounts are sent whole, which is about 3 MB before compression for 3,000 uses. A much larger book would need them in pages too. Each change also reads the list of accounts, to check the disabled ones, which takes under a millisecond for 3,000.
 
 ## Putting it online
 Stet's pages are experimental. Admins give out roles, and can demote or disable each other.
@@ -75,4 +78,4 @@ For a hosting service, run `stet release --verify --target x86_64-linux-gnu` and
 - STET_BEHIND_PROXY=https says that a proxy in front of it handles TLS. With no proxy, as on a local network, set it to `none`. Passwords and cookies then travel unencrypted.
 - DATA is the folder that it saves in, which has to be on a disk that lasts. After the first start, set DATA_THERE=1, so that it won't start empty if that disk is missing. Back it up with `out/backup --from FOLDER --to NEW_FOLDER`, and never with cp.
 - ADMIN_EMAIL and ADMIN_PASSWORD add an admin. Use an address that's yours, since its mail can reset the password. If no admin can sign in, a new address adds another.
-- SMTP is the mail relay's HOST:PORT, and SMTP_LOGIN is user:password@HOST if it needs a login. MAIL_FROM is the sender's address, and SITE_URL is where a mail's links lead. Without these the server starts, but nobody can join or be invited. SMTP=log prints the mail instead.
+- SMTP is the mail relay's HOST:PORT, and SMTP_LOGIN is user:password@HOST if it needs a login. MAIL_FROM is the sender's address, and SITE_URL is where a mail's links lead. Without these the server starts, but nobody can be invited or reset a password. SMTP=log prints the mail instead.

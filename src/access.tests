@@ -9,6 +9,7 @@ import ./main { play }
 import ./people { invited }
 import ./quotations { Proposal, ann_and_mia, quote }
 import ./statements { give_sample }
+import ./takedowns
 
 // This fails if a user can see or change what's another's, or use what's only for staff. It finds
 // each export by itself, so it covers those that are added later.
@@ -87,6 +88,7 @@ fn set_up_users(name: Str) -> Customer {
   statement_id = give_sample(user, name)
   say_yes(user, quote(clerk, statement_id, "{name} agrees."))
   for channel in Channel.all { _ = quote(clerk, statement_id, "So says {name}.", channel) }
+  admin.send(Server.takedowns.mark_taken_down(quote(admin, statement_id, "It's slow.")))
   Customer {
     people: [user],
     staff: [copy admin, copy clerk],  // They may see every user's data.

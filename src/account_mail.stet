@@ -38,7 +38,7 @@ fn send_code(mailer: Mailer, address: smtp.Address, code: Str) {
 // Sends the links to choose a password until the server stops.
 pub fn send_links<D: members.Database>(database: D) {
   (mailer, site_url) = read_settings() catch e {
-    logging.warn("nobody can join, be invited or reset a password, since mail can't be sent: {e}")
+    logging.warn("nobody can be invited or reset a password, since mail can't be sent: {e}")
     return
   }
 

@@ -27,6 +27,14 @@ fn open_at(credit: Str, scene: fn(TestClient, TestClient, Text)) {
   })
 }
 
+test "someone who joined by themselves still signs in, and can withdraw" with scenarios {
+  open_at("Exception", (ann, mia, id) => {
+    ann.send(Server.statements.withdraw(id))
+    expect mia.send(Server.quotations.of_statement(id)).map(it => it.standing)
+      == [:must_come_down(:withdrawn), :must_come_down(:withdrawn)]
+  })
+}
+
 test "a saved quotation that passed over a no must come down" with scenarios {
   open_at("Said no", (ann, mia, id) => {
     [second, first] = mia.send(Server.quotations.of_statement(id)) else never

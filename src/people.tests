@@ -1,10 +1,11 @@
 import test_tabs { open_tab }
 import server/scenarios { TestClient, anonymous, checkpoint }
-import ./account { mailed_code, signed_in }
+import ./account { mailed_code, sign_in_by_form, signed_in }
 import ./main { play }
 import ./people
 import ./reset
 import ./roles { Role }
+import ./statements { give_sample }
 
 // Returns someone whom the admin has invited, and their account's id.
 pub fn invited(name: Str, role: Role = :customer) -> (TestClient, Text) {
@@ -36,6 +37,24 @@ test "an admin invites a marketer, demotes them, and disables them" with scenari
     office.click("Disable ann@example.com")
     office.click("Disable")
     expect ann.send(Server.people.list()) fails e and e.kind is :signed_out
+  })
+}
+
+test "a marketer invites a customer, who sets a password and gives a statement"
+    with scenarios, test_tabs {
+  play(() => {
+    (mia, _) = invited("mia", :marketer)
+    (office, since) = (mia.open_tab("/people"), checkpoint())
+    office.type("Their name", "Bo")
+    office.type("Their email", "bo@example.com")
+    office.click("Invite")
+
+    tab = open_tab("/reset#{mailed_code("bo", since)}")
+    tab.type("Password", "a-password")
+    for step in ["Set password", "Sign in with it"] { tab.click(step) }
+    sign_in_by_form(tab, "bo", "a-password")
+    expect tab.is_visible("Give a statement")
+    expect mia.send(Server.statements.one(give_sample(signed_in("bo")))).customer == "Bo"
   })
 }
 

@@ -46,8 +46,7 @@ pub QuotationIndexes is store.Indexes<Text, Private<Quotation>> {
 
 pub State is store.Tables
 
-// Anyone may join, so these bound what a customer can add by themselves. On a full server, nobody
-// could withdraw.
+// These bound what a customer can add by themselves. On a full server, nobody could withdraw.
 pub const max_statements = 100
 pub const max_daily_changes = 20
 

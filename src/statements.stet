@@ -29,7 +29,7 @@ pub data Filter { search: Text = "", channel: Channel? = none, with_ended: Bool 
 // `next` is the cursor for the older ones, if there are any.
 pub data Shelf { statements: List<ShownStatement>, next: Text?, is_book_empty: Bool }
 
-// This comes in pages, since anyone who joins can add to it. The first cursor is "".
+// This comes in pages, since any customer can add to it. The first cursor is "".
 export query library(user: User, now: Now, db: State, filter: Filter, cursor: Text) -> Shelf {
   page = access.page_of_statements(db, user, cursor, found => {
     statement = shown.statement(db, user, time.date(now), found)
