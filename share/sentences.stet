@@ -54,10 +54,18 @@ pub fn is_run_of(sentence: Str, parts: [Text]) -> Bool {
 }
 
 fn is_first_run(text: Str, parts: [Text]) -> Bool {
+  claim terminates
   claim result == any count in 1..=parts.size { parts[..count].join(" ") == text }
 
   first = parts.first() else return false
+  prove every count in 2..=parts.size {
+    parts[..count].join(" ").bytes == first.bytes + [' '] + parts[1..][..count - 1].join(" ").bytes
+  }
+
+  prove parts[..1].join(" ") == first
   rest = text.strip_prefix(first) else return false
+
+  // allow(deep-input): a wording has at most 2,000 characters, and so 1,000 parts.
   rest.is_empty() or (rest.strip_prefix(" ") is some(more) and is_first_run(more, parts[1..]))
 }
 

@@ -153,10 +153,13 @@ export mutation revoke(user: User, edit db: State, edit tx: Tx, id: Text) {
         and book.speaks_for_its_use(old db, id))
   }
 
-  claim if succeeds {
-    db.quotation(id) is some(revoked)
-      and revoked.use.consent is :revoked
-      and book.has_said_no(db, revoked)
+  claim if succeeds { db.quotation(id)?.use.consent is some(:revoked) }
+
+  // That's a no, which then stands against the whole use.
+  claim if succeeds and db.quotation(id) is some(revoked) {
+    every other: Quotation {
+      if revoked.is_same_use(other) { book.has_said_no(db, other) }
+    }
   }
 
   found = access.quotation_to_answer(db, user, id)

@@ -25,7 +25,25 @@ pub fn among(db: State, quotations: [Visible<Quotation>]) -> Set<Text> {
   }
 
   refused = refused_uses(quotations)
-  Set.of(quotations.filter(it => refused.has(it.row.use_key())).map(it => copy it.id))
+  var ids = Set<Text>()
+  for at, found in quotations {
+    invariant if has_whole_uses(db, quotations) {
+      every id: Text {
+        ids.has(id) == any i in 0..at {
+          quotations[i].id == id and has_said_no(db, quotations[i].row)
+        }
+      }
+    }
+
+    key = found.row.use_key()
+    prove if has_whole_uses(db, quotations) { refused.has(key) == has_said_no(db, found.row) } by {
+      if has_whole_uses(db, quotations) { list_agrees_with_book(db, quotations, found.row, key) }
+    }
+
+    if refused.has(key) { ids.add(found.id) }
+  }
+
+  ids
 }
 
 // Whether a no stands against this quotation's use. It needn't have been saved yet.
@@ -73,5 +91,27 @@ spec fn is_standing_no(quotations: [Visible<Quotation>], at: Int, key: UseKey) -
 spec fn has_yes(quotations: [Visible<Quotation>], count: Int, key: UseKey) -> Bool {
   any i in 0..count {
     quotations[i].row.has_key(key) and quotations[i].row.use.consent is :approved(_)
+  }
+}
+
+proof fn list_agrees_with_book(
+  db: State,
+  listed: [Visible<Quotation>],
+  quotation: Quotation,
+  key: UseKey,
+) {
+  require access.are_saved(db, listed)
+    and access.are_newest_first(listed)
+    and quotation.has_key(key)
+  require every id: Text {
+    if db.quotation(id) is some(other) and other.is_same_use(quotation) {
+      access.has_id(listed, id)
+    }
+  }
+
+  claim has_said_no(db, quotation) == any i in 0..listed.size { is_standing_no(listed, i, key) }
+
+  prove every i in 0..listed.size {
+    has_yes(listed, i, key) == book.is_approved_after(db, listed[i].id, quotation)
   }
 }

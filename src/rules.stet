@@ -162,6 +162,14 @@ fn has_said_no(db: State, quotation: Quotation) -> Bool {
 
   key = quotation.use_key()
   ids = db.quotations.all_with_key(it => it.statement, quotation.statement_id).reversed().keys()
+  prove every i in 0..ids.size {
+    every j in 0..i { ids[i] < ids[j] }
+  }
+
+  prove every id: Text {
+    if db.quotation(id) is some(other) and other.has_key(key) { ids.has(id) }
+  }
+
   for done, id in ids {
     invariant every i in 0..done {
       not (db.quotation(ids[i]) is some(other)
@@ -173,6 +181,8 @@ fn has_said_no(db: State, quotation: Quotation) -> Bool {
     other = stored.read(private_rows.read_as(stored.owner)) else never
     is_answered = other.use.consent is not :passed | :asked
     if is_answered and other.use.wording == key.wording and other.use_key() == key {
+      prove identical(db.quotation(id), some(other)) and other.is_same_use(quotation)
+      prove not book.is_approved_after(db, id, quotation)
       return other.use.consent is not :approved(_)
     }
   }

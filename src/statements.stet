@@ -117,7 +117,8 @@ export mutation change_terms(
           and it.use.approved_in <= was.permission.revisions.latest
           and was.permission.terms.channels.has(it.use.channel)
           and not result.channels.has(it.use.channel) {
-        not book.is_cleared(db, use_id, time.date(old tx.now))
+        db.statement(id) is some(now)
+          and it.use.standing(none, false, now.permission, time.date(old tx.now)) is not :cleared(_)
       }
     }
   }
@@ -132,7 +133,13 @@ export mutation change_terms(
   if terms == saved.terms { return terms }
   if terms.last_day < time.date(tx.now) { fail day_has_passed() }
 
-  if save(user, edit db, edit tx, found, saved.with_terms(terms), :terms_changed(terms)) {
+  changed = saved.with_terms(terms)
+  prove every channel in saved.terms.channels {
+    terms.channels.has(channel)
+      or changed.revisions.imposed_in.get(:not_on(channel)) == changed.revisions.latest
+  }
+
+  if save(user, edit db, edit tx, found, changed, :terms_changed(terms)) {
     notices.tell_staff_to_take_down(edit tx)
   }
 

@@ -24,7 +24,14 @@ export query due(user: User, now: Now, db: State) -> List<ShownQuotation> {
   claim if succeeds and db.is_valid() { result.all(it => it.is_true_to(db, time.date(now))) }
 
   access.check_is_staff(user)
-  quotations.list(user, now, db).filter(use => use.standing is :must_come_down(_))
+  all = quotations.list(user, now, db)
+  prove if db.is_valid() {
+    every it in all {
+      (it.standing is :must_come_down(_)) == book.must_come_down(db, it.id, time.date(now))
+    }
+  }
+
+  all.filter(use => use.standing is :must_come_down(_))
 }
 
 export mutation mark_taken_down(user: User, edit db: State, edit tx: Tx, id: Text) {
