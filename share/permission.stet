@@ -40,6 +40,11 @@ pub fn Revisions.is_imposed_after(self, revision: Int, restriction: Restriction)
   @imposed_in.get(restriction) is some(imposed) and imposed > revision
 }
 
+// This is true of a new statement's, and each change of terms keeps it so.
+pub spec fn Revisions.is_valid(self) -> Bool {
+  every it: Restriction { not @is_imposed_after(@latest, it) }
+}
+
 pub data Permission {
   sentences: List<Text>,
   terms: Terms,
@@ -50,6 +55,7 @@ pub data Permission {
 pub fn Permission.with_terms(self, terms: Terms) -> Permission {
   claim identical(result, Permission { ..self, terms, revisions: result.revisions })
   claim result.revisions.latest == @revisions.latest + 1
+  claim if @revisions.is_valid() { result.revisions.is_valid() }
   claim every it: Restriction {
     is_new = terms.imposes(it) and not @terms.imposes(it)
     result.revisions.imposed_in.get(it)

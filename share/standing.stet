@@ -186,7 +186,7 @@ spec fn Use.approval_holds(self, seen: Terms, permission: Permission, today: Dat
 // Their yes counts, through the last day, for as long as they change nothing.
 pub proof fn an_approval_is_honored(use: Use, permission: Permission, today: Date) {
   require use.consent == :approved(permission.terms) and not use.is_closed
-  require every _, revision in permission.revisions.imposed_in { revision <= use.approved_in }
+  require use.approved_in == permission.revisions.latest and permission.revisions.is_valid()
   require not permission.is_withdrawn and today <= permission.terms.last_day
 
   claim use.standing(none, false, permission, today) == :cleared(permission.terms.last_day)

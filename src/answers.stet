@@ -63,6 +63,12 @@ export mutation decline(user: User, edit db: State, edit tx: Tx, id: Text) {
     book.has_said_no(db, declined) or book.is_approved_after(old db, id, declined)
   }
 
+  // The team is told just if that brings the use down.
+  claim if succeeds and (old db).quotation(id) is some(asked) {
+    (notices.tell_staff_to_take_down called)
+      == book.is_use_cleared(old db, asked, time.date(old tx.now))
+  }
+
   found = access.quotation_to_answer(db, user, id)
   statement = access.statement(db, user, found.row.statement_id).row
   today = time.date(tx.now)
@@ -91,13 +97,7 @@ fn is_use_cleared(
   proved require db.statement(quotation.statement_id) is some(quoted)
     and identical(quoted.permission, given)
 
-  claim if succeeds {
-    result == any id: Text {
-      db.quotation(id) is some(other)
-        and other.is_same_use(quotation)
-        and book.is_cleared(db, id, today)
-    }
-  }
+  claim if succeeds { result == book.is_use_cleared(db, quotation, today) }
 
   key = quotation.use_key()
   uses = access.quotations_of(db, user, quotation.statement_id)

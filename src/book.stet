@@ -59,6 +59,12 @@ pub spec fn is_cleared(db: State, id: Str, today: Date) -> Bool {
   speaks_for_its_use(db, id) and has_permission(db, id, today)
 }
 
+pub spec fn is_use_cleared(db: State, quotation: Quotation, today: Date) -> Bool {
+  any id: Text {
+    db.quotation(id) is some(other) and other.is_same_use(quotation) and is_cleared(db, id, today)
+  }
+}
+
 pub spec fn must_come_down(db: State, id: Str, today: Date) -> Bool {
   speaks_for_its_use(db, id) and not has_permission(db, id, today)
 }

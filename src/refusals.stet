@@ -11,6 +11,17 @@ pub type UseKey = records.UseKey
 
 // The form for a quotation warns the marketer by this list.
 export query of_statement(user: User, db: State, id: Text) -> Set<UseKey> {
+  claim succeeds == access.may_see_statement(db, user, id)
+  claim if succeeds {
+    every key: UseKey {
+      every quotation: Quotation {
+        if quotation.statement_id == id and quotation.has_key(key) {
+          result.has(key) == has_said_no(db, quotation)
+        }
+      }
+    }
+  }
+
   refused_uses(access.quotations_of(db, user, id))
 }
 

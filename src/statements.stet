@@ -134,11 +134,6 @@ export mutation change_terms(
   if terms.last_day < time.date(tx.now) { fail day_has_passed() }
 
   changed = saved.with_terms(terms)
-  prove every channel in saved.terms.channels {
-    terms.channels.has(channel)
-      or changed.revisions.imposed_in.get(:not_on(channel)) == changed.revisions.latest
-  }
-
   if save(user, edit db, edit tx, found, changed, :terms_changed(terms)) {
     notices.tell_staff_to_take_down(edit tx)
   }
