@@ -1,15 +1,10 @@
 # Notes
 
 ## Open questions about the spec
-- **Should an approval come back when a permission that was cut short is renewed?** Here it does, up to the last day that the customer saw when they approved. The alternative is to ask again.
-- **Do two quotations in one place count as combining permissions?** Here each is judged alone, so "Buy it." and "I love it." both pass for the home page, though as one quotation in that order they wouldn't. The alternative is to ask about a customer's second quotation in a place.
-- **Are two links that differ only in capitals the same place?** Here they are, so bit.ly/AbC and bit.ly/abc count as one use, with one line on the takedown list. The alternative is to keep a link's capitals.
-- **Are 100 statements for a customer, and 20 changes a day to a statement's terms, enough?** The spec has no limits, and without them one account could fill the server.
-- **Can a replaced quotation cause a repeat to be refused?** Here it can't, even if today's terms would pass it, since it isn't cleared. Otherwise that use couldn't be submitted again, as a replaced quotation can't be marked as taken down.
-- **What about a takedown that was recorded only to stop the reminders, after the use was allowed again?** An old book may have one. Here that quotation stays "Taken down", and the later one says where the use stands.
+- **Is it a no if a customer took back an old approval after approving a later quotation of the same use?** Only a book from before quotations were replaced can have that. Here it isn't, since the later quotation alone says where the use stands (rule 10), and they can take that one back too. The alternative is to go by the order of the history.
 
 ## Rules that must always hold
-A *statement* is what a customer says. Its *terms* are the channels, the last day and the sentences that must stay in. A *quotation* is one use of it: one wording, in one place, on one channel. Two quotations are the *same use* if they have the same statement, wording, channel and place, whatever the place's capitals or extra spaces.
+A *statement* is what a customer says. Its *terms* are the channels, the last day and the sentences that must stay in. A *quotation* is one use of it: one wording, in one place, on one channel. Two quotations are the *same use* if they have the same statement, wording, channel and place, whatever the place's capitals or extra spaces, even in a link.
 
 ### Who may see and do what
 - A **customer** gives statements, changes their terms, withdraws them, and answers requests about them. They see their own statements and every use of them, and nothing of any other customer's.
@@ -42,18 +37,19 @@ A *statement* is what a customer says. Its *terms* are the channels, the last da
 - A customer may allow no channels, and is then asked about every use. A last day can't be in the past.
 - A permission lasts through its last day in UTC, and the form says so.
 - A permission that has ended can be renewed. Its quotations that passed, and aren't taken down or replaced, are then cleared again, and its unanswered requests are waiting again.
-- An approval never outlasts its statement's permission. It ends on the last day that the customer saw when they approved, and stops sooner while the permission has ended or is withdrawn.
+- An approval never outlasts its statement's permission. It ends on the last day that the customer saw when they approved, and stops sooner while the permission has ended or is withdrawn. A renewal brings it back, up to that day.
 - New terms can narrow an approval, but never widen it. It stops while its channel isn't allowed, or while it lacks a required sentence, unless it's an exception to that restriction. A later last day never takes it past the one that the customer saw.
 - A wording has a sentence only if that's one of its whole sentences, or a run of them, when it's divided as a new statement would be. Approvals go by this, even in books that are already saved, and so does the warning that a request lacks what must stay in. What passes automatically doesn't depend on it.
-- An approval is an exception to each restriction that the terms had when it was given, until the customer drops that restriction. Restoring it then stops the approval, and dropping it again clears it. Other changes leave an exception alone. A restriction that was both dropped and restored before the book began to number changes of terms doesn't count.
+- An approval is an exception to each restriction that the terms had when it was given, until the customer drops that restriction. Restoring it then stops the approval, and dropping it again clears it. Other changes leave an exception alone. A restriction that was both dropped and restored under an earlier release doesn't count.
 - A request waits for its answer even if newer terms would pass it. A no is final for that request, though a marketer may ask again.
 - While a no stands, submitting that use asks the customer, even if the terms would pass it. The form and the request both say why. If the no comes after the form has said that it passes, the submission is refused, and can be sent again as a request.
-- While a no stands, a quotation of that use that had passed, and isn't replaced or taken down, must come down. It says that they said no, even if it has also ended or been withdrawn.
+- While a no stands, a quotation of that use that had passed or still has an approval, and isn't replaced or taken down, must come down. It says that they said no, even if it has also ended or been withdrawn.
 - A customer can take back any approval, for good, unless its quotation is replaced or taken down. To stop a use that passed automatically, they change the terms or withdraw.
-- The same use can't be submitted again while a quotation of it is waiting or cleared.
+- Two quotations in one place are each judged alone.
+- The same use can't be submitted again while a quotation of it is waiting or cleared. A replaced one never counts as that.
 - A replaced quotation shows as "Replaced", and keeps its history. Its page links to the one that replaced it, even once that has been replaced in turn. It isn't counted or listed as cleared, ending soon or having to come down, and causes no mail.
-- Any marketer can cancel any request, or mark any quotation that's cleared or must come down as taken down. Neither can be undone.
+- Any marketer can cancel any request, or mark any quotation that's cleared or must come down as taken down. Neither can be undone, even if the use is allowed again.
 - A confirmed email address identifies the customer. Marketers see it beside the name.
 - The staff can't give statements. A customer who becomes a marketer keeps control of those that they've given.
-- A customer is mailed about each request, and its marketer about the answer. All of the staff are mailed once when a change brings any uses down, and at midnight UTC for as long as any must come down. Mail never has anyone's words in it.
+- A customer is mailed about each request, and its marketer about the answer. All of the staff are mailed once when a change or a no brings any uses down, and at midnight UTC for as long as any must come down. Mail never has anyone's words in it.
 - "Ending soon" means within 30 days.

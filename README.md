@@ -2,14 +2,14 @@
 
 A permission book for customers' quotations, written in Stet.
 
-A customer gives a statement, and chooses its channels, its last day and the sentences that must stay in. A marketer submits a quotation of it, and sees what was dropped or changed. It either passes at once, or goes to the customer for a yes or a no. When a permission ends, narrows or is withdrawn, the team gets a list of the uses that must come down. [NOTES.md](NOTES.md) has the rules in full.
+A customer gives a statement, and chooses its channels, its last day and the sentences that must stay in. A marketer submits a quotation of it, and sees what was dropped or changed. It either passes at once, or goes to the customer for a yes or a no, and a no stands until they approve the same use. When a permission ends, narrows or is withdrawn, the team gets a list of the uses that must come down. [NOTES.md](NOTES.md) has the rules in full.
 
 ## Starting it
 It needs Node 22.15 or later.
 
-    ADMIN_EMAIL=you@example.com ADMIN_PASSWORD=… stet run --watch    # http://127.0.0.1:8081
+    SMTP=log SITE_URL=http://127.0.0.1:8081 ADMIN_EMAIL=you@example.com ADMIN_PASSWORD=… stet run --watch
 
-Sign in as that admin to be a marketer. Joining is by invitation only, so to try it as a customer:
+Open that address, and sign in as that admin to be a marketer. Joining is by invitation only, so to try it as a customer:
 1. Open People, and invite any address as a customer.
 2. Mail is printed and not sent, so find the invitation's link in the terminal, and open it in another browser.
 3. Choose a password, sign in with it, and give a statement.
@@ -20,30 +20,36 @@ Run `stet prove --thorough` and `stet test --thorough --scripts`.
 The proofs take Stet's store on trust, and say nothing of a call that panics or runs out of memory.
 
 **Proved for every change that the server can save** (src/state.stet):
-- A quotation passes automatically if, and only if, it's whole sentences of one statement, unchanged and in order, with every required one, on an allowed channel, while that permission is in force.
+- A quotation passes automatically if, and only if, it's whole sentences of one statement, unchanged and in order, with every required one, on an allowed channel, while that permission is in force, and the customer's last answer about that use wasn't no.
 - Only the quoted customer can approve anything else, and only while the permission is in force. A quotation's wording, channel and place never change, so an approval can't be moved to another use.
 - Nobody can add a statement to someone else's account, or change its terms for them. Its words and credit never change, and a withdrawal is never undone.
+- Each change of terms is numbered, and notes the restrictions that it brings in. An approval keeps the number that it was given in.
 - A quotation that's canceled, taken down or replaced never changes again.
 - A use isn't submitted while a request for it waits.
 - Nobody adds a statement beyond their hundredth.
 - No statement, quotation or line of history is deleted. History is never edited, and each change to a statement or a quotation adds to it.
 
 **Proved of the function that says where a use stands** (share/standing.stet). These are about a quotation that isn't replaced or marked as taken down:
-- One that passed is cleared for just as long as it would pass again.
-- An approval stops when it's taken back, the statement is withdrawn, either last day is past, a channel that was allowed at the time is removed, or its wording doesn't contain a sentence that's required now and wasn't then. Otherwise it's cleared.
+- Nothing is cleared while a no stands.
+- Apart from that, one that passed is cleared for just as long as it would pass again.
+- An approval also stops when it's taken back, the statement is withdrawn, or either last day is past. It stops while its channel isn't allowed, or it lacks a required sentence, unless it's an exception to that restriction. Otherwise it's cleared.
+- An approval is only an exception to a restriction that the terms had at the time, and have kept ever since. A change that leaves the restriction in place leaves the exception too.
+- An approved wording has a sentence just if that's a run of its own whole sentences. Dividing it into those is only tested.
 - One that passed or was approved is either cleared or must come down.
 
-**Proved of what the server's calls return and do.** src/book.stet says what these mean by cleared, replaced and having to come down, in terms of all the saved rows:
+**Proved of what the server's calls return and do.** src/book.stet says what these mean by cleared, replaced, a no that stands and having to come down, in terms of all the saved rows:
 - The staff always get the takedown list. It has every use that must come down, once, with its wording, channel and place, and nothing else. The nightly job tells the team just when that list isn't empty.
 - Each of the four queries that send quotations says truly whether one is waiting, cleared, replaced or must come down. Only one quotation of a use is ever cleared or listed to come down.
-- A person's list of uses has just those that they may see, and a statement's has just its own, with none left out. A customer who names another's statement or quotation is refused as if the book were empty, in each of the twelve calls that src/privacy.stet lists.
-- A marketer's quotation under the terms in force is only refused if the same use is waiting or cleared. A customer can always withdraw, approve a waiting request under its current terms, and take back the approval that a use rests on. A marketer can always mark a listed use as taken down. A call's own checks are all that this covers, so a full disk, a full memory or one of the checks below could still refuse it.
-- After a customer's no, that use no longer rests on any earlier approval of theirs.
+- A person's list of uses has just those that they may see, and a statement's has just its own, with none left out. A customer who names another's statement or quotation is refused as if the book were empty, in each of the thirteen calls that src/privacy.stet lists.
+- A marketer's quotation under the terms in force is only refused if the same use is waiting or cleared, or if it was sent as one that passes and a no stands against it. A customer can always withdraw, approve a waiting request under its current terms, and take back the approval that a use rests on. A marketer can always mark a listed use as taken down. A call's own checks are all that this covers, so a full disk, a full memory or one of the checks below could still refuse it.
+- Declining a use or taking back its approval leaves a no standing, unless a later quotation of it has been approved. The use then no longer rests on any earlier approval. Declining tells the team just if the use was cleared, and the form for a quotation is sent just the uses that have a no standing.
+- A change of terms that removes a channel leaves none of that statement's uses cleared on it. That proof takes it as given that no approval's number is ahead of its statement's, which the numbering above sees to.
+- A call to join is always refused, before any code is mailed.
 - Only one function disables an account, and it withdraws all of that account's statements and nobody else's.
 
 **Checked on every change, but not proved:**
 - Only the customer can withdraw, unless their account is disabled. A disabled account has no statement that isn't withdrawn.
-- A new quotation's id sorts after all the others. The proofs about replacing take "later" to mean that.
+- A new quotation's id sorts after all the others. The proofs take "later" and "last answer" to mean that order.
 - Only the staff can set someone else's name.
 - A statement's terms change at most 20 times a day.
 - A quotation belongs to its statement's customer. A start checks that of an older release's rows too, and it's proved that rows which pass are fit for the proofs of the lists and calls above.
@@ -52,10 +58,11 @@ The proofs take Stet's store on trust, and say nothing of a call that panics or 
 - Dividing text into sentences, which the customer reviews before saving, tidying its spaces, and ignoring a place's capitals and spaces.
 - That the words and terms which a customer sends are the ones saved, and that giving a statement, changing its terms, declining and canceling are accepted, and that a no takes back no other approval.
 - That customers learn nothing of each other in any other way. The tables are private, and src/access.tests compares every call's replies with and without a secret.
-- That the nightly job runs, who is mailed, and the mail after a change.
+- That the nightly job runs, who is mailed, and the mail after any other change.
+- That there's no other way for a stranger to get an account, and that a book which an earlier release saved still opens. src/earlier_book.tests opens one.
 - The list of statements and its search, which quotation a replaced one links to, what the history says, the accounts, and everything on the page, including the highlights.
 
-src/book_model.tests also plays generated histories, with two customers and several statements, against a plain model. It compares everyone's lists after each step, and the mail after each submission, change of permission and night.
+src/book_model.tests also plays generated histories, with two customers and several statements, against a plain model. It compares everyone's lists after each step, and the mail after each submission, declined request, change of permission and night.
 
 When in doubt, the app doesn't end a sentence, and a missed break can bring an approval down. "I asked my Dr. It's slow." counts as one sentence, so its approval stops if "It's slow." becomes required. A marketer can then ask again.
 

@@ -1,4 +1,4 @@
-// Which uses their customer has said no to. A no stands until they approve the same use. Like a
+// The uses that a customer has said no to. A no stands until they approve the same use. Like a
 // standing, this is worked out each time and never saved.
 import server/backend { User }
 import ./access { Visible }
