@@ -49,6 +49,7 @@ pub spec fn is_approved_after(db: State, id: Str, quotation: Quotation) -> Bool 
 }
 
 pub spec fn has_permission(db: State, id: Str, today: Date) -> Bool {
+  opaque
   db.quotation(id) is some(quotation)
     and not has_said_no(db, quotation)
     and db.statement(quotation.statement_id) is some(statement)
