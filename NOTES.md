@@ -1,14 +1,14 @@
 # Notes
 
 ## Open questions about the spec
-- **Is it a no if a customer took back an old approval after approving a later quotation of the same use?** Only a book from before quotations were replaced can have that. Here it isn't, since the later quotation alone says where the use stands (rule 10), and they can take that one back too. The alternative is to go by the order of the history.
+- **Is whoever asked for a renewal mailed the answer if they've since been made a customer?** Here they aren't, since no customer may learn anything of another's renewals (rule 18). The team still sees the answer in the statement's history.
 
 ## Rules that must always hold
-A *statement* is what a customer says. Its *terms* are the channels, the last day and the sentences that must stay in. A *quotation* is one use of it: one wording, in one place, on one channel. Two quotations are the *same use* if they have the same statement, wording, channel and place, whatever the place's capitals or extra spaces, even in a link.
+A *statement* is what a customer says. Its *terms* are the channels, the last day and the sentences that must stay in. A *quotation* is one use of it: one wording, in one place, on one channel. Two quotations are the *same use* if they have the same statement, wording, channel and place, whatever the place's capitals or extra spaces, even in a link. A *renewal* is a marketer's request that a customer move a statement's last day, and its approvals', later.
 
 ### Who may see and do what
 - A **customer** gives statements, changes their terms, withdraws them, and answers requests about them. They see their own statements and every use of them, and nothing of any other customer's.
-- A **marketer** sees every statement and every use. They submit quotations, record that a use has come down, and invite and disable customers.
+- A **marketer** sees every statement and every use. They submit quotations, ask for renewals, record that a use has come down, and invite and disable customers.
 - An **admin** is a marketer who also gives out roles. An admin has no more say over a customer's words than a marketer has.
 - A **visitor** sees only how to sign in, and that joining is by invitation only. A call to join is refused, and sends no mail. Whoever joined by themselves before then keeps their account.
 
@@ -28,6 +28,10 @@ A *statement* is what a customer says. Its *terms* are the channels, the last da
 13. A customer's no also takes back their earlier approval of the same use, unless that's replaced or marked as taken down.
 14. No use is cleared while its customer's last answer about it is no. Declining a use and taking back its approval are each a no, which stands until they approve the same use. A change of terms, a canceled request or a takedown doesn't end it. This goes for books that are already saved too.
 15. When a customer removes a channel, that statement's uses on it stop, until they allow the channel or approve the use again.
+16. An approval never outlasts the latest day that its customer gave it, by approving it or by ticking it in a renewal.
+17. A renewal changes only last days. It never brings a use down, or clears one that's stopped for any other reason.
+18. No customer learns anything of another's renewals.
+19. Only the statement's customer can answer a renewal, and only once, while it waits.
 
 ## Other rules that a user would notice
 - Spaces and line breaks don't count as a change of wording. Everything else does, including capitals, punctuation and the shape of a quotation mark.
@@ -36,14 +40,15 @@ A *statement* is what a customer says. Its *terms* are the channels, the last da
 - A customer can give 100 statements in all, and change each one's terms 20 times in a day, in UTC. They can always withdraw.
 - A customer may allow no channels, and is then asked about every use. A last day can't be in the past.
 - A permission lasts through its last day in UTC, and the form says so.
-- A permission that has ended can be renewed. Its quotations that passed, and aren't taken down or replaced, are then cleared again, and its unanswered requests are waiting again.
-- An approval never outlasts its statement's permission. It ends on the last day that the customer saw when they approved, and stops sooner while the permission has ended or is withdrawn. A renewal brings it back, up to that day.
-- New terms can narrow an approval, but never widen it. It stops while its channel isn't allowed, or while it lacks a required sentence, unless it's an exception to that restriction. A later last day never takes it past the one that the customer saw.
+- A permission that has ended can be given a later last day, by a change of terms or by a renewal. Its quotations that passed, and aren't taken down or replaced, are then cleared again, and its unanswered requests are waiting again.
+- An approval never outlasts its statement's permission. Its *own day* is the last day that the customer saw when they approved, or a later one that they ticked it for in a renewal. It ends then, and stops sooner while the permission has ended or is withdrawn. A later last day brings it back, up to its own day.
+- New terms can narrow an approval, but never widen it. It stops while its channel isn't allowed, or while it lacks a required sentence, unless it's an exception to that restriction. A later last day never takes it past its own day.
 - A wording has a sentence only if that's one of its whole sentences, or a run of them, when it's divided as a new statement would be. Approvals go by this, even in books that are already saved, and so does the warning that a request lacks what must stay in. What passes automatically doesn't depend on it.
 - An approval is an exception to each restriction that the terms had when it was given, until the customer drops that restriction. Restoring it then stops the approval, and dropping it again clears it. Other changes leave an exception alone. A restriction that was both dropped and restored under an earlier release doesn't count.
 - A request waits for its answer even if newer terms would pass it. A no is final for that request, though a marketer may ask again.
 - While a no stands, submitting that use asks the customer, even if the terms would pass it. The form and the request both say why. If the no comes after the form has said that it passes, the submission is refused, and can be sent again as a request.
 - While a no stands, a quotation of that use that had passed or still has an approval, and isn't replaced or taken down, must come down. It says that they said no, even if it has also ended or been withdrawn.
+- In a book from before quotations were replaced, a customer may have taken back an old approval after approving a later quotation of the same use. That isn't a no, since the later quotation decides.
 - A customer can take back any approval, for good, unless its quotation is replaced or taken down. To stop a use that passed automatically, they change the terms or withdraw.
 - Two quotations in one place are each judged alone.
 - The same use can't be submitted again while a quotation of it is waiting or cleared. A replaced one never counts as that.
@@ -53,3 +58,18 @@ A *statement* is what a customer says. Its *terms* are the channels, the last da
 - The staff can't give statements. A customer who becomes a marketer keeps control of those that they've given.
 - A customer is mailed about each request, and its marketer about the answer. All of the staff are mailed once when a change or a no brings any uses down, and at midnight UTC for as long as any must come down. Mail never has anyone's words in it.
 - "Ending soon" means within 30 days.
+- At the midnights UTC that begin the 30th and the 7th day before a cleared use's last day, each of the staff gets one warning, however many uses are ending. It links to the uses that are ending soon, and is separate from that night's reminder of takedowns. A night that the server misses needn't be made up.
+
+### Renewals
+- Any marketer can ask for one, from a statement or from a use that's ending soon or has ended. They propose a last day and may add a note, and the customer is mailed once.
+- Asking is refused, with the reason, if the statement is withdrawn, a renewal of it is waiting, or the customer declined one fewer than 30 days ago by the date in UTC. It's also refused if the day is past, is before the statement's last day, or would extend neither the statement nor any approval that they'd be offered.
+- A waiting renewal changes no use's standing. It shows on the customer's home page, the statement and the overview, and beside the statement's uses that are ending soon or have ended.
+- Any marketer can cancel it. It lapses for good once the proposed day is past or the statement is withdrawn, and goes on waiting through a change of terms. Neither canceling nor lapsing causes mail.
+- The customer's page shows their terms, and each use that's cleared or would be but for a last day, with the day through which it would run. Each approval among those is *offered*, with a box that starts unticked.
+- They may accept for any day that's neither past nor before their present last day. The form starts with the proposed day, or their present one if that's later.
+- That day becomes the statement's last day. If it moves, that's an ordinary change of terms, and counts toward the 20.
+- A ticked approval then lasts through that day, or its own if that's later, as the same quotation with the same exceptions. An unticked one keeps its own day, which isn't a no.
+- If the terms have changed since the page was shown, even if they were changed back, or a ticked approval is no longer offered, the whole acceptance is refused. The page then starts afresh, with nothing ticked.
+- Declining changes no use, and isn't a no to any.
+- Whoever asked is mailed the answer, if they're still one of the staff.
+- The statement's history has each request, cancellation and answer. A use's history says that it was renewed, and for which day, if it was ticked, or if it had passed and the acceptance made it run longer.
