@@ -70,6 +70,24 @@ pub spec fn must_come_down(db: State, id: Str, today: Date) -> Bool {
   speaks_for_its_use(db, id) and not has_permission(db, id, today)
 }
 
+// The sooner of the statement's last day and the approval's own.
+pub spec fn last_day(db: State, id: Str) -> Date? {
+  quotation = try db.quotation(id)
+  given = (try db.statement(quotation.statement_id)).permission.terms.last_day
+  if quotation.use.consent is :approved(own) and own.last_day < given {
+    own.last_day
+  } else {
+    given
+  }
+}
+
+pub spec fn needs_warning(db: State, id: Str, today: Date) -> Bool {
+  is_cleared(db, id, today)
+    and last_day(db, id) is some(last)
+    and (last.day_number() == today.day_number() + 30
+      or last.day_number() == today.day_number() + 7)
+}
+
 pub spec fn is_waiting(db: State, id: Str, today: Date) -> Bool {
   db.quotation(id) is some(quotation)
     and quotation.use.consent is :asked

@@ -8,7 +8,7 @@ import ../share/permission { Channel, Terms, march, sample_permission }
 import ./account { joined, signed_in }
 import ./answers
 import ./main { play }
-import ./notices { mailed, to_the_team, told_of_takedowns }
+import ./notices { mailed, to_the_team, told_of_takedowns, warnings }
 import ./people { id_of, invited }
 import ./quotations { quote }
 import ./replacements { approve }
@@ -299,8 +299,14 @@ fn Scene.disable(edit self, customer: Customer) {
 
 fn Scene.pass_a_night(edit self) {
   @today = @today.plus_days(1) else never
-  is_any_due = not expected_lists(@book, @today).due.is_empty()
-  expect mailed(() => wait(24h)) == if is_any_due { to_the_team } else { [] }
+  lists = expected_lists(@book, @today)
+  var expected = List<Text>()
+  if not lists.due.is_empty() { expected.extend(to_the_team) }
+  if lists.cleared.any(((_, last)) => [7, 30].any(days => @today.plus_days(days) == last)) {
+    expected.extend(warnings)
+  }
+
+  expect mailed(() => wait(24h)) == expected.sorted()
 }
 
 fn restart() {

@@ -23,7 +23,7 @@ import ./state { database }
 // Only these can look inside a customer's rows, and only the first can return what it finds.
 claim never uses private_rows.read_as except [
   access.open,
-  notices.has_takedowns,
+  notices.needs_on,
   state.State.rules,
   state.State.invariants,
 ]

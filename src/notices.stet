@@ -8,6 +8,7 @@ import server/backend { Tx }
 import server/jobs
 import server/mail
 import server/private_rows
+import ../share/renewal { is_warning_due }
 import ./access { Visible }
 import ./book
 import ./mail_settings
@@ -17,7 +18,7 @@ import ./roles { Role }
 import ./state { database, State }
 
 // A request and an answer have their quotation's id.
-pub type Topic = request(Text) | answer(Text) | takedowns
+pub type Topic = request(Text) | answer(Text) | takedowns | ending_soon
 pub Topic is Json
 
 data Notice { user_id: Text, topic: Topic }
@@ -34,10 +35,13 @@ pub fn tell(edit tx: Tx, user_id: Str, topic: Topic) {
   Notices {}.add(edit tx, user_id, Notice { user_id, topic })
 }
 
+pub fn tell_staff_to_take_down(edit tx: Tx) { tell_staff(edit tx, :takedowns) }
+fn warn_staff(edit tx: Tx) { tell_staff(edit tx, :ending_soon) }
+
 // The whole team is told, since a use's own marketer may have left.
-pub fn tell_staff_to_take_down(edit tx: Tx) {
+fn tell_staff(edit tx: Tx, topic: Topic) {
   staff = tx.members.list().items.filter(member => member.role >= Role.marketer.rank())
-  for member in staff { tell(edit tx, member.id, :takedowns) }
+  for member in staff { tell(edit tx, member.id, topic) }
 }
 
 pub fn add_jobs(edit router: backend.Router) {
@@ -53,12 +57,25 @@ fn remind(edit db: State, edit tx: Tx) {
       == any id: Text { book.must_come_down(db, id, time.date(tx.now)) }
   }
 
-  if has_takedowns(db, time.date(tx.now)) { tell_staff_to_take_down(edit tx) }
+  // It's warned exactly when a cleared use has 30 days left, or 7.
+  claim if db.is_valid() {
+    (warn_staff called) == any id: Text { book.needs_warning(db, id, time.date(tx.now)) }
+  }
+
+  needs = needs_on(db, time.date(tx.now))
+  if needs.reminder { tell_staff_to_take_down(edit tx) }
+  if needs.warning { warn_staff(edit tx) }
 }
 
-pub fn has_takedowns(db: State, today: Date) -> Bool {
+pub data Needs { reminder: Bool, warning: Bool }
+
+pub fn needs_on(db: State, today: Date) -> Needs {
   claim if db.is_valid() {
-    result == any id: Text { book.must_come_down(db, id, today) }
+    result.reminder == any id: Text { book.must_come_down(db, id, today) }
+  }
+
+  claim if db.is_valid() {
+    result.warning == any id: Text { book.needs_warning(db, id, today) }
   }
 
   quotations = db.quotations.all().reversed().keys().map(id => {
@@ -68,16 +85,16 @@ pub fn has_takedowns(db: State, today: Date) -> Bool {
   })
 
   (replaced_by, refused) = (replacements.among(db, quotations), refusals.among(db, quotations))
-  quotations.any(it => {
-    db.statements.get(it.row.statement_id) is some(quoted)
-      and quoted.read(private_rows.read_as(it.customer_id)) is some(statement)
-      and it.row.use.standing(
-        replaced_by.get(it.id),
-        refused.has(it.id),
-        statement.permission,
-        today,
-      ) is :must_come_down(_)
-  })
+  var needs = Needs { reminder: false, warning: false }
+  for it in quotations {
+    quoted = db.statements.get(it.row.statement_id) else continue
+    given = (quoted.read(private_rows.read_as(it.customer_id)) else continue).permission
+    standing = it.row.use.standing(replaced_by.get(it.id), refused.has(it.id), given, today)
+    if standing is :must_come_down(_) { needs.reminder = true }
+    if is_warning_due(standing, today) { needs.warning = true }
+  }
+
+  needs
 }
 
 fn send(job: jobs.Job<Notice>) {
@@ -100,20 +117,23 @@ fn send(job: jobs.Job<Notice>) {
 }
 
 table Topic.subject(self) -> Literal {
-  :request(_) => "May we quote you like this?"
-  :answer(_)  => "A customer has answered your request"
-  :takedowns  => "Quotations must come down"
+  :request(_)  => "May we quote you like this?"
+  :answer(_)   => "A customer has answered your request"
+  :takedowns   => "Quotations must come down"
+  :ending_soon => "Quotations are ending soon"
 }
 
 table Topic.explanation(self) -> Literal {
-  :request(_) => "We'd like to quote you in a way that you haven't agreed to. You can say yes or no here:"
-  :answer(_)  => "See whether you may use the quotation:"
-  :takedowns  => "Some uses have lost their permission. Take them down, and mark them off here:"
+  :request(_)  => "We'd like to quote you in a way that you haven't agreed to. You can say yes or no here:"
+  :answer(_)   => "See whether you may use the quotation:"
+  :takedowns   => "Some uses have lost their permission. Take them down, and mark them off here:"
+  :ending_soon => "Some uses will soon lose their permission. See which, and ask for longer, here:"
 }
 
 fn Topic.link(self, site_url: Href) -> Href {
   match self {
     :request(id) | :answer(id) => "{site_url}/uses/{id}"
     :takedowns => "{site_url}/takedowns"
+    :ending_soon => "{site_url}/#ending"
   }
 }

@@ -8,18 +8,20 @@ import ./quotations { ann_and_mia, quote }
 import ./statements { give_sample, set_terms }
 import ./takedowns
 
-// Returns who is mailed because of `act`, with the path that each one's link leads to.
+// Returns who is mailed because of `act`, once for each mail, with the path that it links to.
 pub fn mailed(act: fn()) -> List<Text> {
   wait(1m)
   since = checkpoint()
   act()
   wait(1m)
-  ["admin", "ann", "bo", "mia"].filter_map(name => {
-    mails = since.outgoing_calls("MAIL {name}@example.com")
-    if mails.is_empty() { return none }
-    expect mails.size == 1
-    some("{name} {(try last_as_reply(mails).body.cut_text("https://app.example").1).trim()}")
-  })
+  ["admin", "ann", "bo", "mia"]
+    .flat_map(name => {
+      since.outgoing_calls("MAIL {name}@example.com").map(mail => {
+        link = last_as_reply([mail]).body.cut_text("https://app.example").1 else panic("no link")
+        Text("{name} {link.trim()}")
+      })
+    })
+    .sorted()
 }
 
 // Returns who is told to take something down because of `act`, once for each such mail.
@@ -35,6 +37,7 @@ pub fn told_of_takedowns(act: fn()) -> List<Text> {
 }
 
 pub const to_the_team: List<Text> = ["admin /takedowns", "mia /takedowns"]
+pub const warnings: List<Text> = ["admin /#ending", "mia /#ending"]
 
 test "a customer is told of a request, and the marketer of the answer" with scenarios {
   play(() => {

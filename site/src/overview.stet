@@ -3,10 +3,9 @@ import icons { Icon }
 import locale
 import time { Date }
 import widgets/relative_time { RelativeTime }
+import ../../share/renewal { days_between, days_of_warning }
 import ../../src/shown { ShownQuotation }
 import ./use_parts { TakeDownButton, UseRow }
-
-const days_of_warning = 30
 
 pub view Overview(uses: [ShownQuotation], today: Date) {
   live due = uses.filter(use => use.standing is :must_come_down(_))
@@ -74,7 +73,7 @@ fn ending_soon(uses: [ShownQuotation], today: Date) -> List<Ending> {
   var found = List<Ending>()
   for use in uses {
     :cleared(last_day) = use.standing else continue
-    days_left = Int(last_day.day_number()) - Int(today.day_number())
+    days_left = days_between(today, last_day)
     if days_left <= days_of_warning { found.push(Ending { use, days_left }) }
   }
 

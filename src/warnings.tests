@@ -1,0 +1,81 @@
+// The mail that warns the team before a use ends.
+import test_tabs { css }
+import time { Date }
+import server/scenarios { TestClient, checkpoint, kill, start, wait }
+import ../share/permission { march }
+import ./answers
+import ./main { play }
+import ./notices { mailed, warnings }
+import ./quotations { ann_and_mia_all_march, quote }
+import ./replacements { approve }
+import ./statements { set_terms }
+import ./takedowns
+
+// Ann's statement lasts through March 31. `p` has passed, and she has approved `a` and `b`.
+pub data Quoted { ann: TestClient, mia: TestClient, id: Text, p: Text, a: Text, b: Text }
+
+pub fn quoted_three_times() -> Quoted {
+  (ann, mia, id) = ann_and_mia_all_march()
+  p = quote(mia, id, "I love it.")
+  a = quote(mia, id, "I really love it.", :website, "Pricing page")
+  b = quote(mia, id, "I love it.", :print, "Brochure")
+  for use in [a, b] { approve(ann, use) }
+  Quoted { ann, mia, id, p, a, b }
+}
+
+pub fn date(month: Int, day: Int) -> Date { Date.of(2027, month, day) else never }
+
+test "the team is warned once, 30 days and 7 days before any use's last day" with scenarios {
+  set_time_limit(2m)
+  play(() => {
+    it = quoted_three_times()
+    set_terms(it.ann, it.id, terms => { terms.last_day = date(4, 30) })
+
+    // Each of these waits runs from just before one midnight to just before the next.
+    wait(14h + 45m)
+    for day in march(2).through(date(5, 2)) {
+      since = checkpoint()
+      wait(30m)
+      is_warned = [march(24), march(31), date(4, 23)].has(day)
+      for name in ["admin", "mia"] {
+        mails = since.outgoing_calls("MAIL {name}@example.com")
+        expect mails.count(mail => mail.contains("/#ending")) == if is_warned { 1 } else { 0 }
+        expect mails.count(mail => mail.contains("/takedowns"))
+          == if day > march(31) { 1 } else { 0 }
+        expect not mails.any(mail => mail.contains("love"))
+      }
+
+      sent = since.outgoing_calls("MAIL").size
+      wait(23h + 30m)
+      expect since.outgoing_calls("MAIL").size == sent
+      expect since.outgoing_calls("MAIL ann@example.com").is_empty()
+    }
+  })
+}
+
+test "only a use that's cleared causes a warning" with scenarios {
+  play(() => {
+    (ann, mia, id) = ann_and_mia_all_march()
+    set_terms(ann, id, terms => { terms.last_day = march(9) })
+    _ = quote(mia, id, "Never answered.")
+    ann.send(Server.answers.decline(quote(mia, id, "Declined.")))
+    use = quote(mia, id, "I love it.")
+    is_down = each(true, false)
+    if is_down { mia.send(Server.takedowns.mark_taken_down(use)) }
+    expect mailed(() => wait(24h)) == if is_down { [] } else { warnings }
+
+    // A restart doesn't repeat it.
+    expect mailed(() => {
+      kill()
+      start([])
+    }).is_empty()
+  })
+}
+
+test "a warning's link leads to the uses that are ending soon" with scenarios, test_tabs {
+  play(() => {
+    tab = quoted_three_times().mia.open_tab("/#ending")
+    expect tab.texts(css("#ending .use-row > div > .row > a"))
+      == ["Brochure", "Pricing page", "Home page"]
+  })
+}
