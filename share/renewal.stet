@@ -1,6 +1,7 @@
 // When a use is running out, and what renewing its permission does.
 import time { Date }
-import ./standing { Standing }
+import ./permission { Permission }
+import ./standing { Standing, Use }
 
 // What "ending soon" means.
 pub const days_of_warning = 30
@@ -12,4 +13,54 @@ pub fn is_warning_due(standing: Standing, today: Date) -> Bool {
   :cleared(last_day) = standing else return false
   days_left = days_between(today, last_day)
   days_left == days_of_warning or days_left == 7
+}
+
+// ## Requests
+
+// `declined` has the day of the answer, in UTC.
+pub type Outcome = unanswered | accepted(last_day: Date) | declined(on: Date) | canceled
+
+// Like a use's standing, this is worked out each time and never saved.
+pub type RenewalStanding = waiting | lapsed | accepted(last_day: Date) | declined | canceled
+
+pub fn standing_of(
+  outcome: Outcome,
+  proposed: Date,
+  permission: Permission,
+  today: Date,
+) -> RenewalStanding {
+  // The terms make no difference, and neither a day nor a withdrawal is ever undone.
+  claim (result is :waiting)
+    == (outcome is :unanswered and today <= proposed and not permission.is_withdrawn)
+
+  match outcome {
+    :unanswered => if today > proposed or permission.is_withdrawn { :lapsed } else { :waiting }
+    :accepted(last_day) => :accepted(last_day)
+    :declined(_) => :declined
+    :canceled => :canceled
+  }
+}
+
+// A customer who declines isn't asked again for this long.
+pub const days_of_quiet = 30
+
+// ## Uses
+
+const first_day = Date { year: 0, month: 1, day: 1 }
+
+// Whether a use is cleared, or would be but for a last day. A use's standing today can't tell,
+// since one that has ended may have been stopped for another reason too.
+pub fn is_renewable(
+  use: Use,
+  replaced_by: Text?,
+  has_said_no: Bool,
+  permission: Permission,
+) -> Bool {
+  claim result
+    == (not use.is_closed
+      and replaced_by is none
+      and not has_said_no
+      and any day: Date { use.is_permitted(permission, day) })
+
+  use.standing(replaced_by, has_said_no, permission, first_day) is :cleared(_)
 }

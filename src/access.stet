@@ -4,7 +4,7 @@ import calls
 import server/backend { User }
 import server/private_rows { Private }
 import server/store
-import ./records { Entry, Quotation, Statement }
+import ./records { Entry, Quotation, Renewal, Statement }
 import ./roles { Role }
 import ./state { State }
 
@@ -175,6 +175,24 @@ pub spec fn are_newest_first(listed: [Visible<Quotation>]) -> Bool {
   every i in 0..listed.size {
     every j in 0..i { listed[i].id < listed[j].id }
   }
+}
+
+// ## Renewals
+
+pub fn renewal(db: State, user: User, id: Str) -> Visible<Renewal> {
+  if db.renewals.get(id) is some(stored) and open(user, id, stored) is some(found) { return found }
+
+  fail calls.not_found("There's no such renewal.")
+}
+
+pub fn renewal_to_cancel(db: State, user: User, id: Str) -> Visible<Renewal> {
+  check_is_staff(user)
+  renewal(db, user, id)
+}
+
+pub fn renewals_of(db: State, user: User, statement_id: Str) -> List<Visible<Renewal>> {
+  ids = db.renewals.all_with_key(it => it.statement, statement_id).keys()
+  ids.filter_map(id => open(user, id, try db.renewals.get(id)))
 }
 
 // ## History

@@ -8,6 +8,7 @@ import ./answers { say_yes }
 import ./main { play }
 import ./people { invited }
 import ./quotations { Proposal, ann_and_mia, quote }
+import ./renewals
 import ./statements { give_sample }
 import ./takedowns
 
@@ -89,12 +90,13 @@ fn set_up_users(name: Str) -> Customer {
   say_yes(user, quote(clerk, statement_id, "{name} agrees."))
   for channel in Channel.all { _ = quote(clerk, statement_id, "So says {name}.", channel) }
   admin.send(Server.takedowns.mark_taken_down(quote(admin, statement_id, "It's slow.")))
+  _ = clerk.send(Server.renewals.ask(statement_id, march(31), "For {name}."))
   Customer {
     people: [user],
     staff: [copy admin, copy clerk],  // They may see every user's data.
     staff_only: [
       "/_calls/people/*", "/_calls/statements/library", "/_calls/quotations/submit",
-      "/_calls/takedowns/*",
+      "/_calls/takedowns/*", "/_calls/renewals/ask", "/_calls/renewals/cancel",
     ],
     refused: [(signed_out, "/_calls/account/my_name"), (clerk, only_for_admins)],
     leavers: [(leaver, admin.new_call(Server.people.set_disabled(leaver_id, true)))],

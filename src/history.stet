@@ -8,6 +8,7 @@ import ./state { State }
 
 pub type Happening = records.Happening
 pub type Step = records.Step
+pub type RenewalStep = records.RenewalStep
 
 pub data ShownEntry { key id: Text, at: Moment, actor: Text, happening: Happening }
 

@@ -17,8 +17,8 @@ import ./replacements
 import ./roles { Role }
 import ./state { database, State }
 
-// A request and an answer have their quotation's id.
-pub type Topic = request(Text) | answer(Text) | takedowns | ending_soon
+// A request and an answer have their quotation's id, and those about a renewal have its id.
+pub type Topic = request(Text) | answer(Text) | takedowns | ending_soon | renewal_asked(Text)
 pub Topic is Json
 
 data Notice { user_id: Text, topic: Topic }
@@ -117,17 +117,19 @@ fn send(job: jobs.Job<Notice>) {
 }
 
 table Topic.subject(self) -> Literal {
-  :request(_)  => "May we quote you like this?"
-  :answer(_)   => "A customer has answered your request"
-  :takedowns   => "Quotations must come down"
-  :ending_soon => "Quotations are ending soon"
+  :request(_)       => "May we quote you like this?"
+  :answer(_)        => "A customer has answered your request"
+  :takedowns        => "Quotations must come down"
+  :ending_soon      => "Quotations are ending soon"
+  :renewal_asked(_) => "May we quote you for longer?"
 }
 
 table Topic.explanation(self) -> Literal {
-  :request(_)  => "We'd like to quote you in a way that you haven't agreed to. You can say yes or no here:"
-  :answer(_)   => "See whether you may use the quotation:"
-  :takedowns   => "Some uses have lost their permission. Take them down, and mark them off here:"
-  :ending_soon => "Some uses will soon lose their permission. See which, and ask for longer, here:"
+  :request(_)       => "We'd like to quote you in a way that you haven't agreed to. You can say yes or no here:"
+  :answer(_)        => "See whether you may use the quotation:"
+  :takedowns        => "Some uses have lost their permission. Take them down, and mark them off here:"
+  :ending_soon      => "Some uses will soon lose their permission. See which, and ask for longer, here:"
+  :renewal_asked(_) => "We'd like to go on quoting you. You can say yes or no here:"
 }
 
 fn Topic.link(self, site_url: Href) -> Href {
@@ -135,5 +137,6 @@ fn Topic.link(self, site_url: Href) -> Href {
     :request(id) | :answer(id) => "{site_url}/uses/{id}"
     :takedowns => "{site_url}/takedowns"
     :ending_soon => "{site_url}/#ending"
+    :renewal_asked(id) => "{site_url}/renewals/{id}"
   }
 }

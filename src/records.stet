@@ -3,6 +3,7 @@ import calls
 import time { Date }
 import ../share/permission { Channel, Permission, Terms }
 import ../share/places { place_key }
+import ../share/renewal { Outcome }
 import ../share/standing { Use }
 
 // A form shows the message that follows each `where`.
@@ -70,6 +71,20 @@ pub spec fn Quotation.is_same_use(self, other: Quotation) -> Bool {
     and place_key(@place) == place_key(other.place)
 }
 
+// A marketer's request that a statement last through `last_day`. `note` is for the customer.
+pub data Renewal {
+  statement_id: Text,
+  marketer_id: Text,
+  last_day: Date,
+  note: Note,
+  asked_at: Moment,
+  outcome: Outcome,
+}
+
+pub fn Renewal.standing(self, permission: Permission, today: Date) -> renewal.RenewalStanding {
+  renewal.standing_of(@outcome, @last_day, permission, today)
+}
+
 // One line of a statement's history.
 pub data Entry { at: Moment, actor_id: Text, happening: Happening }
 
@@ -79,5 +94,7 @@ pub type Happening =
   | withdrawn
   | account_disabled
   | quotation(id: Text, step: Step)
+  | renewal(id: Text, step: RenewalStep)
 
 pub type Step = passed | asked | approved | declined | revoked | canceled | taken_down
+pub type RenewalStep = asked(last_day: Date) | canceled

@@ -9,6 +9,7 @@ import ./notices
 import ./people
 import ./quotations
 import ./refusals
+import ./renewals
 import ./reset
 import ./state { database }
 import ./statements
@@ -30,6 +31,7 @@ pub fn add(edit router: backend.Router) {
   people.add_routes(edit router)
   quotations.add_routes(edit router)
   refusals.add_routes(edit router)
+  renewals.add_routes(edit router)
   reset.add_routes(edit router)
   statements.add_routes(edit router)
   takedowns.add_routes(edit router)

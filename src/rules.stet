@@ -307,12 +307,58 @@ fn any_of_same_use(db: State, quotation: Quotation, test: pure fn(Text, Use) -> 
   false
 }
 
+// ## Renewals
+
+pub fn renewals_are_asked_by_staff(before: State, after: State, user_id: Str, rank: Int) -> Bool {
+  after.renewals.all_changes(before.renewals, (_, old_row, new_row) => {
+    if old_row is not none { return true }
+    renewal = inside(new_row) else return true
+    renewal.marketer_id == user_id
+      and rank >= Role.marketer.rank()
+      and renewal.outcome is :unanswered
+      and after.statements.get(renewal.statement_id)?.owner == new_row?.owner
+  })
+}
+
+pub fn renewals_are_fixed(before: State, after: State) -> Bool {
+  after.renewals.all_changes(before.renewals, (_, old_row, new_row) => {
+    was = inside(old_row) else return true
+    var now = inside(new_row) else return false
+    now.outcome = was.outcome
+    now == was and old_row?.owner == new_row?.owner
+  })
+}
+
+pub fn renewals_are_settled_once(
+  before: State,
+  after: State,
+  user_id: Str,
+  rank: Int,
+  today: Date,
+) -> Bool {
+  after.renewals.all_changes(before.renewals, (_, old_row, new_row) => {
+    was = inside(old_row) else return true
+    now = inside(new_row) else return true
+    if now.outcome == was.outcome { return true }
+    statement = inside(before.statements.get(was.statement_id)) else return false
+    was.standing(statement.permission, today) is :waiting
+      and if now.outcome is :canceled {
+        rank >= Role.marketer.rank()
+      } else {
+        old_row?.owner == user_id
+      }
+  })
+}
+
 // ## History
 
 pub fn changes_are_recorded(before: State, after: State) -> Bool {
   after.statements.all_changes(before.statements, (id, _, _) => has_new_entry(before, after, id))
     and after.quotations.all_changes(before.quotations, (_, _, row) => {
       inside(row) is some(quotation) and has_new_entry(before, after, quotation.statement_id)
+    })
+    and after.renewals.all_changes(before.renewals, (_, _, row) => {
+      inside(row) is some(renewal) and has_new_entry(before, after, renewal.statement_id)
     })
 }
 

@@ -2,11 +2,12 @@
 import time { Date }
 import server/backend { User }
 import ../share/permission { Channel, Permission }
+import ../share/renewal { RenewalStanding }
 import ../share/standing { Consent, Standing }
 import ./access { Visible }
 import ./account
 import ./book
-import ./records { Quotation, Statement }
+import ./records { Quotation, Renewal, Statement }
 import ./state { State }
 
 pub data ShownStatement {
@@ -106,5 +107,34 @@ pub fn quotation(
     may_revoke: found.is_about(user) and use.consent is :approved(_) and is_open,
     may_cancel: may_close and use.consent is :asked,
     may_take_down: may_close and use.consent.was_given(),
+  }
+}
+
+pub data ShownRenewal {
+  key id: Text,
+  statement: ShownStatement,
+  last_day: Date,  // the one that's proposed
+  note: Text,
+  marketer: Text,
+  asked_at: Moment,
+  standing: RenewalStanding,
+  may_answer: Bool,
+  may_cancel: Bool,
+}
+
+pub fn renewal(db: State, user: User, today: Date, found: Visible<Renewal>) -> ShownRenewal {
+  saved = found.row
+  renewed = access.statement(db, user, saved.statement_id)
+  standing = saved.standing(renewed.row.permission, today)
+  ShownRenewal {
+    id: found.id,
+    statement: statement(db, user, today, renewed),
+    last_day: saved.last_day,
+    note: saved.note,
+    marketer: account.name_of(db, saved.marketer_id),
+    asked_at: saved.asked_at,
+    standing,
+    may_answer: found.is_about(user) and standing is :waiting,
+    may_cancel: access.is_staff(user) and standing is :waiting,
   }
 }

@@ -5,7 +5,7 @@ import server/members
 import server/private_rows { Private }
 import server/saved_state
 import server/store
-import ./records { Entry, Quotation, Statement }
+import ./records { Entry, Quotation, Renewal, Statement }
 import ./roles { Role }
 import ./rules
 
@@ -21,6 +21,7 @@ pub type State {
   pub quotations: store.Table<Text, Private<Quotation>, store.InMemory, QuotationIndexes> =
     store.Table(),
   pub history: store.Table<(Text, Text), Private<Entry>> = store.Table(),  // by statement, then id
+  pub renewals: store.Table<Text, Private<Renewal>, store.InMemory, RenewalIndexes> = store.Table(),
 }
 
 // Both of these are by the customer's id.
@@ -41,6 +42,17 @@ pub QuotationIndexes is store.Indexes<Text, Private<Quotation>> {
   fn add_keys(edit self, _id: Text, row: Private<Quotation>) {
     @customer.add(row.owner)
     @statement.add(row.read_for_index(@statement).statement_id)
+  }
+}
+
+// Both of these are by the statement's id. `unanswered` has those that are waiting or have lapsed.
+pub data RenewalIndexes { statement: store.Index<Text>, unanswered: store.Index<Text> }
+
+pub RenewalIndexes is store.Indexes<Text, Private<Renewal>> {
+  fn add_keys(edit self, _id: Text, row: Private<Renewal>) {
+    renewal = row.read_for_index(@statement)
+    @statement.add(renewal.statement_id)
+    if renewal.outcome is :unanswered { @unanswered.add(renewal.statement_id) }
   }
 }
 
@@ -68,6 +80,7 @@ pub spec fn State.has_quotation(self, id: Str, customer_id: Str, quotation: Quot
 
 pub spec fn State.statement(self, id: Str) -> Statement? { opened(@statements.row(id)) }
 pub spec fn State.quotation(self, id: Str) -> Quotation? { opened(@quotations.row(id)) }
+pub spec fn State.renewal(self, id: Str) -> Renewal? { opened(@renewals.row(id)) }
 
 // Each quotation is of a statement that exists, and belongs to that statement's customer.
 pub spec fn State.is_valid(self) -> Bool {
@@ -108,7 +121,7 @@ pub State is saved_state.Stored {
   // nothing is saved. To add a rule, copy one of these, and test it in state.tests.
   fn rules(before: State, after: State, edit tx: saved_state.Tx) {
     // A new table won't compile until it's listed here. Give it a rule.
-    State { names, statements: _, quotations: _, history } = after
+    State { names, statements: _, quotations: _, history, renewals: _ } = after
 
     only_own_name = names.all_changes(before.names, (member_id, _, _) => member_id == tx.user_id)
     tx.guard_rule(
@@ -221,6 +234,25 @@ pub State is saved_state.Stored {
     kept_replaced =
       tx.keeps_rule("a replaced quotation stays as it is", rules.replacing_is_final(before, after))
     proved require kept_replaced
+
+    are_by_staff = rules.renewals_are_asked_by_staff(before, after, tx.user_id, tx.role)
+    kept_askers =
+      tx.keeps_rule("only a marketer can ask for a renewal, and in their own name", are_by_staff)
+    proved require kept_askers
+
+    kept_renewals = tx.keeps_rule(
+      "a request for a renewal never changes",
+      rules.renewals_are_fixed(before, after),
+    )
+    proved require kept_renewals
+
+    are_settled =
+      rules.renewals_are_settled_once(before, after, tx.user_id, tx.role, time.date(tx.now))
+    kept_outcomes = tx.keeps_rule(
+      "a waiting renewal is answered by its customer or canceled by a marketer, once",
+      are_settled,
+    )
+    proved require kept_outcomes
 
     kept_history =
       tx.keeps_rule("history never changes", history.all_old_rows(before.history, _ => false))

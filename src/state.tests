@@ -1,6 +1,7 @@
 // These tests break each rule in `State.rules` on purpose. The mutations never do, so nothing else
 // would notice if a rule were weakened or removed.
 import ../share/permission { Terms, march, sample_permission }
+import ../share/renewal { Outcome }
 import ../share/standing { Consent, Use }
 import ./records { Place }
 
@@ -21,6 +22,17 @@ fn quotation(consent: Consent) -> Quotation {
     place: "Home page",
     note: "",
     submitted_at: Moment.epoch(),
+  }
+}
+
+fn renewal(outcome: Outcome) -> Renewal {
+  Renewal {
+    statement_id: "given",
+    marketer_id: "mia",
+    last_day: march(20),
+    note: "",
+    asked_at: Moment.epoch(),
+    outcome,
   }
 }
 
@@ -66,6 +78,14 @@ fn sample_state() -> State {
     db.quotations.put(id, Private("ann", Quotation { ..quotation(consent), place: "Flyer" }))
   }
 
+  db.renewals.put("waiting", Private("ann", renewal(:unanswered)))
+  db.renewals.put("canceled", Private("ann", renewal(:canceled)))
+  db.renewals.put("declined", Private("ann", renewal(:declined(march(1)))))
+  db.renewals.put("lapsed", Private("ann", Renewal {
+    ..renewal(:unanswered),
+    statement_id: "withdrawn",
+  }))
+
   db
 }
 
@@ -109,6 +129,10 @@ fn may_edit_statement(user_id: Str, id: Str, change: fn(edit Statement)) -> Bool
 
 fn may_edit_quotation(user_id: Str, id: Str, day: Int = 1, change: fn(edit Quotation)) -> Bool {
   is_allowed(user_id, day, db => db.quotations.put(id, edited(db.quotations.get(id), change)))
+}
+
+fn may_edit_renewal(user_id: Str, id: Str, day: Int = 1, change: fn(edit Renewal)) -> Bool {
+  is_allowed(user_id, day, db => db.renewals.put(id, edited(db.renewals.get(id), change)))
 }
 
 // `change` is made to a quotation that passes.
@@ -345,6 +369,48 @@ test "a replaced quotation stays as it is" {
   expect may_edit_quotation("mia", id, it => { it.use.is_closed = true }) == is_open
 }
 
+test "only a marketer can ask for a renewal, and in their own name" {
+  (user_id, owner, marketer_id, outcome, is_fair) = each(
+    ("mia", "ann", "mia", Outcome.unanswered, true),
+    ("admin", "ann", "mia", Outcome.unanswered, false),
+    ("ann", "ann", "ann", Outcome.unanswered, false),
+    ("mia", "bo", "mia", Outcome.unanswered, false),
+    ("mia", "ann", "mia", Outcome.accepted(march(20)), false),
+  )
+  asked = Private(owner, Renewal { ..renewal(outcome), marketer_id })
+  expect is_allowed(user_id, db => db.renewals.put("new", asked)) == is_fair
+}
+
+test "a request for a renewal never changes" {
+  user_id = each("ann", "mia")
+  expect not may_edit_renewal(user_id, "waiting", it => { it.last_day = march(21) })
+  expect not may_edit_renewal(user_id, "waiting", it => { it.note = "Please." })
+  expect not is_allowed(user_id, db => db.renewals.remove("declined"))
+  expect not is_allowed(
+    user_id,
+    db => db.renewals.put("waiting", Private("bo", renewal(:unanswered))),
+  )
+}
+
+test "a waiting renewal is answered by its customer or canceled by a marketer, once" {
+  (outcome, user_id, other_id) = each(
+    (Outcome.accepted(march(10)), "ann", "admin"),
+    (Outcome.declined(march(2)), "ann", "mia"),
+    (Outcome.canceled, "mia", "ann"),
+  )
+  expect may_edit_renewal(user_id, "waiting", day: 20, it => { it.outcome = outcome })
+  expect not may_edit_renewal(user_id, "waiting", day: 21, it => { it.outcome = outcome })
+  for id in [other_id, "bo", ""] {
+    expect not may_edit_renewal(id, "waiting", it => { it.outcome = outcome })
+  }
+
+  for id in ["declined", "lapsed"] {
+    expect not may_edit_renewal(user_id, id, it => { it.outcome = outcome })
+  }
+
+  expect not may_edit_renewal(user_id, "canceled", it => { it.outcome = :unanswered })
+}
+
 test "history never changes" {
   expect not is_allowed("admin", db => db.history.put(("withdrawn", "1"), entry("bo")))
   expect not is_allowed("ann", db => db.history.remove(("withdrawn", "1")))
@@ -355,6 +421,10 @@ test "every change adds to the history" {
   expect not is_allowed_alone(
     "mia",
     db => db.quotations.put(newest_id, Private("ann", quotation(:passed))),
+  )
+  expect not is_allowed_alone(
+    "mia",
+    db => db.renewals.put("new", Private("ann", renewal(:unanswered))),
   )
 }
 

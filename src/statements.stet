@@ -240,6 +240,6 @@ fn checked(terms: Terms, sentence_count: Int) -> Terms {
   }
 }
 
-fn day_has_passed() -> calls.CallError {
+pub fn day_has_passed() -> calls.CallError {
   calls.invalid("That day has passed. Choose a later one.", field: "last_day")
 }

@@ -1,7 +1,7 @@
 // Who did what to a statement and its quotations, newest first.
 import locale
 import ../../share/permission { Terms }
-import ../../src/history { ShownEntry, Step }
+import ../../src/history { RenewalStep, ShownEntry, Step }
 import ../../src/shown { ShownQuotation }
 
 pub view HistoryList(entries: [ShownEntry], uses: [ShownQuotation]) {
@@ -27,6 +27,14 @@ fn what_happened(entry: ShownEntry, uses: [ShownQuotation]) -> Text {
     :withdrawn => "withdrew permission"
     :account_disabled => "disabled the account, which withdrew permission"
     :quotation(id, step) => "{verb(step)} “{uses.first_where(use => use.id == id)?.place else "…"}”"
+    :renewal(_, step) => renewal_step(step)
+  }
+}
+
+fn renewal_step(step: RenewalStep) -> Text {
+  match step {
+    :asked(last_day) => "asked for a renewal through {locale.date(last_day)}"
+    :canceled => "canceled the request for a renewal"
   }
 }
 

@@ -1,0 +1,137 @@
+// Asking a customer to renew a statement, and following what becomes of that.
+import calls
+import time { Date }
+import server/backend { Now, Tx, User }
+import server/private_rows { Private }
+import ../share/permission { Permission }
+import ../share/renewal { Outcome, days_between, days_of_quiet, is_renewable }
+import ./access { Visible }
+import ./history
+import ./notices
+import ./records { Quotation, Renewal, RenewalStep, Statement }
+import ./refusals
+import ./replacements
+import ./shown { ShownRenewal }
+import ./state { State }
+import ./statements { day_has_passed }
+
+pub type Note = records.Note
+
+export query one(user: User, now: Now, db: State, id: Text) -> ShownRenewal {
+  shown.renewal(db, user, time.date(now), access.renewal(db, user, id))
+}
+
+export mutation ask(
+  user: User,
+  edit db: State,
+  edit tx: Tx,
+  statement_id: Text,
+  last_day: Date,
+  note: Note,
+) -> Text {
+  access.check_is_staff(user)
+  statement = access.statement(db, user, statement_id)
+  (given, today) = (statement.row.permission, time.date(tx.now))
+  if given.is_withdrawn {
+    fail calls.invalid("The permission to quote this statement has been withdrawn.")
+  }
+
+  earlier = access.renewals_of(db, user, statement_id)
+  if earlier.any(it => it.row.standing(given, today) is :waiting) {
+    fail calls.invalid("A renewal of this statement is already waiting for an answer.")
+  }
+
+  if earlier.any(
+    it => it.row.outcome is :declined(day) and days_between(day, today) < days_of_quiet
+  ) {
+    fail calls.invalid("The customer declined to renew this fewer than {days_of_quiet} days ago.")
+  }
+
+  check_day(last_day, given, today)
+  if last_day == given.terms.last_day and not extends_an_approval(db, user, statement, last_day) {
+    fail calls.invalid(
+      "That day would extend neither the statement nor any approval.",
+      field: "last_day",
+    )
+  }
+
+  id = tx.new_id()
+  db.renewals.insert(id, Private(statement.customer_id, Renewal {
+    statement_id,
+    marketer_id: user.id,
+    last_day,
+    note,
+    asked_at: tx.now,
+    outcome: :unanswered,
+  }))
+
+  history.record(
+    edit db,
+    edit tx,
+    statement.customer_id,
+    statement_id,
+    :renewal(id, :asked(last_day)),
+  )
+  notices.tell(edit tx, statement.customer_id, :renewal_asked(id))
+  id
+}
+
+fn extends_an_approval(
+  db: State,
+  user: User,
+  statement: Visible<Statement>,
+  last_day: Date,
+) -> Bool {
+  renewable_uses(db, user, statement)
+    .any(it => it.row.use.consent is :approved(own) and own.last_day < last_day)
+}
+
+export mutation cancel(user: User, edit db: State, edit tx: Tx, id: Text) {
+  found = access.renewal_to_cancel(db, user, id)
+  check_is_waiting(db, user, found.row, time.date(tx.now))
+  settle(edit db, edit tx, found, :canceled, :canceled)
+}
+
+// Saves what has become of a renewal.
+pub fn settle(
+  edit db: State,
+  edit tx: Tx,
+  found: Visible<Renewal>,
+  outcome: Outcome,
+  step: RenewalStep,
+) {
+  Visible { id, customer_id, row } = found
+  db.renewals.put(id, Private(customer_id, Renewal { ..row, outcome }))
+  history.record(edit db, edit tx, customer_id, row.statement_id, :renewal(id, step))
+}
+
+// The statement's uses that are cleared, or would be but for a last day.
+pub fn renewable_uses(
+  db: State,
+  user: User,
+  statement: Visible<Statement>,
+) -> List<Visible<Quotation>> {
+  uses = access.quotations_of(db, user, statement.id)
+  (replaced_by, refused) = (replacements.among(db, uses), refusals.among(db, uses))
+  given = statement.row.permission
+  uses.filter(it => is_renewable(it.row.use, replaced_by.get(it.id), refused.has(it.id), given))
+}
+
+pub fn check_day(last_day: Date, given: Permission, today: Date) {
+  if last_day < today { fail day_has_passed() }
+  if last_day < given.terms.last_day {
+    fail calls.invalid(
+      "That's before the statement's last day. Choose a later one.",
+      field: "last_day",
+    )
+  }
+}
+
+pub fn check_is_waiting(db: State, user: User, asked: Renewal, today: Date) {
+  match asked.standing(access.statement(db, user, asked.statement_id).row.permission, today) {
+    :waiting => {}
+    :lapsed => fail calls.invalid("This renewal has lapsed.")
+    :canceled => fail calls.invalid("This renewal has been canceled.")
+    :accepted(_) | :declined => fail calls.invalid("This renewal has already been answered.")
+  }
+}
