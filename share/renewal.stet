@@ -1,6 +1,6 @@
 // When a use is running out, and what renewing its permission does.
 import time { Date }
-import ./permission { Permission }
+import ./permission { Permission, Terms }
 import ./standing { Standing, Use }
 
 // What "ending soon" means.
@@ -63,4 +63,14 @@ pub fn is_renewable(
       and any day: Date { use.is_permitted(permission, day) })
 
   use.standing(replaced_by, has_said_no, permission, first_day) is :cleared(_)
+}
+
+// What ticking an approval makes of it. It keeps the restrictions that the customer saw, and so its
+// exceptions.
+pub fn renewed(use: Use, last_day: Date) -> Use {
+  if use.consent is :approved(own) and own.last_day < last_day {
+    return Use { ..use, consent: :approved(Terms { ..own, last_day }) }
+  }
+
+  use
 }

@@ -185,6 +185,15 @@ pub fn renewal(db: State, user: User, id: Str) -> Visible<Renewal> {
   fail calls.not_found("There's no such renewal.")
 }
 
+pub fn renewal_to_answer(db: State, user: User, id: Str) -> Visible<Renewal> {
+  found = renewal(db, user, id)
+  if not found.is_about(user) {
+    fail calls.forbidden("Only the customer who is quoted can answer.")
+  }
+
+  found
+}
+
 pub fn renewal_to_cancel(db: State, user: User, id: Str) -> Visible<Renewal> {
   check_is_staff(user)
   renewal(db, user, id)

@@ -1,6 +1,6 @@
 import calls { Seen }
 import server/access_test { Customer }
-import server/scenarios { anonymous }
+import server/scenarios { TestClient, anonymous }
 import server/two_worlds
 import ../share/permission { Channel, Terms, march, sample_permission }
 import ./account { joined, signed_in }
@@ -8,6 +8,7 @@ import ./answers { say_yes }
 import ./main { play }
 import ./people { invited }
 import ./quotations { Proposal, ann_and_mia, quote }
+import ./renewal_answers { accept_for }
 import ./renewals
 import ./statements { give_sample }
 import ./takedowns
@@ -51,8 +52,9 @@ test "one customer can't tell what another has said" with scenarios {
       () => ann.post_call(Server.statements.give("Ann", ["It's a secret."], terms)),
     )
 
-    // The test can't make up the arguments for these two.
+    // The test can't make up the arguments for these.
     say_yes(bo, asked)
+    answer_renewals(bo, signed_in("admin"), own_id)
     expect quote(bo, own_id, "It's a secret.") fails e and e.kind is :forbidden
   })
 }
@@ -68,7 +70,31 @@ test "one customer can't tell how another is quoted" with scenarios {
       outsiders: [bo, anonymous()],
       () => mia.post_call(Server.quotations.submit(id, seen, proposal)),
     )
+
+    answer_renewals(bo, mia, give_sample(bo))
   })
+}
+
+test "one customer can't tell that another has been asked to renew" with scenarios {
+  set_time_limit(5m)
+  two_worlds.run(play, worlds => {
+    ((_, mia, id), bo) = (ann_and_mia(), joined("bo"))
+    own_id = give_sample(bo)
+    _ = worlds.secretly(
+      owner: mia,
+      outsiders: [bo, anonymous()],
+      () => mia.post_call(Server.renewals.ask(id, march(31), "It's a secret.")),
+    )
+
+    say_yes(bo, quote(mia, own_id, "Wow."))
+    answer_renewals(bo, mia, own_id)
+  })
+}
+
+fn answer_renewals(customer: TestClient, marketer: TestClient, id: Str) {
+  accept_for(customer, marketer.send(Server.renewals.ask(id, march(20), "")), march(20), [])
+  second = marketer.send(Server.renewals.ask(id, march(31), ""))
+  customer.send(Server.renewal_answers.decline(second))
 }
 
 // List what a lower role may use after `except`, so that a route that's added later is refused too.
@@ -90,6 +116,7 @@ fn set_up_users(name: Str) -> Customer {
   say_yes(user, quote(clerk, statement_id, "{name} agrees."))
   for channel in Channel.all { _ = quote(clerk, statement_id, "So says {name}.", channel) }
   admin.send(Server.takedowns.mark_taken_down(quote(admin, statement_id, "It's slow.")))
+  accept_for(user, clerk.send(Server.renewals.ask(statement_id, march(20), "")), march(20), [])
   _ = clerk.send(Server.renewals.ask(statement_id, march(31), "For {name}."))
   Customer {
     people: [user],

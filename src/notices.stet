@@ -18,7 +18,7 @@ import ./roles { Role }
 import ./state { database, State }
 
 // A request and an answer have their quotation's id, and those about a renewal have its id.
-pub type Topic = request(Text) | answer(Text) | takedowns | ending_soon | renewal_asked(Text)
+pub type Topic = request(Text) | answer(Text) | takedowns | ending_soon | renewal_asked(Text) | renewal_accepted(Text) | renewal_declined(Text)
 pub Topic is Json
 
 data Notice { user_id: Text, topic: Topic }
@@ -100,6 +100,10 @@ pub fn needs_on(db: State, today: Date) -> Needs {
 fn send(job: jobs.Job<Notice>) {
   member = database.members().get(job.value.user_id) else return
   if member.disabled or member.invited { return }
+
+  // Whoever asked may since have become a customer, who mustn't learn of another's renewal.
+  is_renewal_answer = job.value.topic is :renewal_accepted(_) | :renewal_declined(_)
+  if is_renewal_answer and member.role < Role.marketer.rank() { return }
   address =
     smtp.Address.parse_international(member.name) else fail jobs.give_up(error.other("bad address"))
 
@@ -122,6 +126,8 @@ table Topic.subject(self) -> Literal {
   :takedowns        => "Quotations must come down"
   :ending_soon      => "Quotations are ending soon"
   :renewal_asked(_) => "May we quote you for longer?"
+  :renewal_accepted(_) => "A customer has accepted your renewal"
+  :renewal_declined(_) => "A customer has declined your renewal"
 }
 
 table Topic.explanation(self) -> Literal {
@@ -130,6 +136,8 @@ table Topic.explanation(self) -> Literal {
   :takedowns        => "Some uses have lost their permission. Take them down, and mark them off here:"
   :ending_soon      => "Some uses will soon lose their permission. See which, and ask for longer, here:"
   :renewal_asked(_) => "We'd like to go on quoting you. You can say yes or no here:"
+  :renewal_accepted(_) => "See the day that they chose:"
+  :renewal_declined(_) => "Every use keeps the last day that it had. See the request here:"
 }
 
 fn Topic.link(self, site_url: Href) -> Href {
@@ -137,6 +145,6 @@ fn Topic.link(self, site_url: Href) -> Href {
     :request(id) | :answer(id) => "{site_url}/uses/{id}"
     :takedowns => "{site_url}/takedowns"
     :ending_soon => "{site_url}/#ending"
-    :renewal_asked(id) => "{site_url}/renewals/{id}"
+    :renewal_asked(id) | :renewal_accepted(id) | :renewal_declined(id) => "{site_url}/renewals/{id}"
   }
 }

@@ -9,6 +9,7 @@ import ./notices
 import ./people
 import ./quotations
 import ./refusals
+import ./renewal_answers
 import ./renewals
 import ./reset
 import ./state { database }
@@ -31,6 +32,7 @@ pub fn add(edit router: backend.Router) {
   people.add_routes(edit router)
   quotations.add_routes(edit router)
   refusals.add_routes(edit router)
+  renewal_answers.add_routes(edit router)
   renewals.add_routes(edit router)
   reset.add_routes(edit router)
   statements.add_routes(edit router)

@@ -2,7 +2,7 @@
 import time { Date }
 import server/private_rows { Private }
 import server/saved_state { Tx }
-import ../share/permission { Revisions }
+import ../share/permission { Revisions, Terms }
 import ../share/standing { Use }
 import ./book
 import ./records { Quotation }
@@ -222,6 +222,9 @@ pub fn answers_are_in_turn(before: State, after: State, today: Date) -> Bool {
         and statement.permission.terms == terms
         and statement.permission.revisions.latest == now.use.approved_in
       (:asked, :declined) | (:approved(_), :revoked) => true
+      // `approvals_last_as_given` says when the last day may change.
+      (:approved(seen), :approved(terms)) => terms == Terms { ..seen, last_day: terms.last_day }
+        and was.use.approved_in == now.use.approved_in
       else => was.use.consent == now.use.consent and was.use.approved_in == now.use.approved_in
     }
   })
@@ -348,6 +351,21 @@ pub fn renewals_are_settled_once(
         old_row?.owner == user_id
       }
   })
+}
+
+pub fn approvals_last_as_given(before: State, after: State) -> Bool {
+  after.quotations.all_changes(before.quotations, (_, old_row, new_row) => {
+    was = inside(old_row) else return true
+    now = inside(new_row) else return true
+    (:approved(seen), :approved(terms)) = (was.use.consent, now.use.consent) else return true
+    terms.last_day == seen.last_day
+      or (terms.last_day > seen.last_day and is_being_accepted(before, after, now.statement_id, terms.last_day))
+  })
+}
+
+fn is_being_accepted(before: State, after: State, statement_id: Text, last_day: Date) -> Bool {
+  ids = before.renewals.all_with_key(it => it.unanswered, statement_id).keys()
+  ids.any(id => inside(after.renewals.get(id))?.outcome == some(:accepted(last_day)))
 }
 
 // ## History

@@ -254,6 +254,12 @@ pub State is saved_state.Stored {
     )
     proved require kept_outcomes
 
+    kept_days = tx.keeps_rule(
+      "an approval's day only moves later, to the day of a renewal that's being accepted",
+      rules.approvals_last_as_given(before, after),
+    )
+    proved require kept_days
+
     kept_history =
       tx.keeps_rule("history never changes", history.all_old_rows(before.history, _ => false))
     proved require kept_history

@@ -411,6 +411,32 @@ test "a waiting renewal is answered by its customer or canceled by a marketer, o
   expect not may_edit_renewal(user_id, "canceled", it => { it.outcome = :unanswered })
 }
 
+// Ann accepts the waiting renewal for March 20, or doesn't, and changes her approval of `id`.
+fn may_renew(id: Str = "approved", is_accepted: Bool = true, change: fn(edit Terms)) -> Bool {
+  var terms = Terms { ..sample_permission().terms, last_day: march(20) }
+  change(edit terms)
+  is_allowed("ann", db => {
+    if is_accepted {
+      db.renewals.put("waiting", Private("ann", renewal(:accepted(march(20)))))
+    }
+
+    db.quotations.put(id, edited(db.quotations.get(id), it => {
+      it.use.consent = :approved(terms)
+    }))
+  })
+}
+
+test "an approval's day only moves later, to the day of a renewal that's being accepted" {
+  expect may_renew(_ => {})
+  expect not may_renew(is_accepted: false, _ => {})
+  expect not may_renew(terms => { terms.last_day = march(each(9, 19, 21)) })
+}
+
+test "a renewal gives an approval no new exception, and brings none back" {
+  expect not may_renew(terms => terms.channels.clear())
+  expect not may_renew(each("revoked", "replaced", "taken down", "passed"), _ => {})
+}
+
 test "history never changes" {
   expect not is_allowed("admin", db => db.history.put(("withdrawn", "1"), entry("bo")))
   expect not is_allowed("ann", db => db.history.remove(("withdrawn", "1")))

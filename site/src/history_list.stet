@@ -26,7 +26,11 @@ fn what_happened(entry: ShownEntry, uses: [ShownQuotation]) -> Text {
     :terms_changed(_) => "changed the terms"
     :withdrawn => "withdrew permission"
     :account_disabled => "disabled the account, which withdrew permission"
-    :quotation(id, step) => "{verb(step)} “{uses.first_where(use => use.id == id)?.place else "…"}”"
+    :quotation(id, step) => {
+      place = uses.first_where(use => use.id == id)?.place else "…"
+      until: Text = if step is :renewed(last_day) { " through {locale.date(last_day)}" } else { "" }
+      "{verb(step)} “{place}”{until}"
+    }
     :renewal(_, step) => renewal_step(step)
   }
 }
@@ -35,6 +39,8 @@ fn renewal_step(step: RenewalStep) -> Text {
   match step {
     :asked(last_day) => "asked for a renewal through {locale.date(last_day)}"
     :canceled => "canceled the request for a renewal"
+    :accepted(last_day) => "accepted a renewal through {locale.date(last_day)}"
+    :declined => "declined a renewal"
   }
 }
 
@@ -46,6 +52,7 @@ table verb(step: Step) -> Str {
   :revoked    => "took back the approval of"
   :canceled   => "canceled the request about"
   :taken_down => "took it down from"
+  :renewed(_) => "renewed"
 }
 
 fn summary(terms: Terms) -> Text {
