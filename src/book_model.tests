@@ -11,6 +11,8 @@ import ./main { play }
 import ./notices { mailed, to_the_team, told_of_takedowns, warnings }
 import ./people { id_of, invited }
 import ./quotations { quote }
+import ./renewal_answers { accept_for, shown_uses }
+import ./renewals
 import ./replacements { approve }
 import ./statements { set_terms }
 import ./takedowns { to_take_down }
@@ -38,6 +40,7 @@ data Agreement { id: Text, kind: Kind }
 type Kind = passed | approved(last_day: Date, excused: List<Lack>) | taken_back
 type Lack = channel | sentence(Int)
 type Answer = yes | no
+data Request { id: Text, last_day: Date }
 
 // One statement, and its uses.
 data Given {
@@ -49,6 +52,8 @@ data Given {
   may_be_up: Map<Sample, Agreement> = Map(),
   submitted: List<(Sample, Text)> = [],
   last_answers: Map<Sample, Answer> = Map(),
+  renewal: Request? = none,  // the last one, until it's answered or canceled
+  quiet_until: Date = march(1),
 }
 
 fn Given.is_in_force(self, today: Date) -> Bool { not @is_withdrawn and today <= @terms.last_day }
@@ -85,6 +90,27 @@ fn Given.cleared_through(self, use: Sample, today: Date) -> Date? {
           }
     else => none
   }
+}
+
+fn Given.is_renewal_waiting(self, today: Date) -> Bool {
+  not @is_withdrawn and @renewal is some(request) and today <= request.last_day
+}
+
+// The uses that nothing but a last day could stop.
+fn Given.renewable(self) -> List<Sample> {
+  @may_be_up.keys().filter(use => {
+    not @is_refused(use) and match (@may_be_up.get(use) else never).kind {
+      :passed => @lacks(use).is_empty()
+      :approved(_, excused) => @lacks(use).all(it => excused.has(it))
+      :taken_back => false
+    }
+  })
+}
+
+// Returns none unless the use is an approval that would be offered in a renewal.
+fn Given.offered_day(self, use: Sample) -> Date? {
+  :approved(own_day, _) = (try @may_be_up.get(use)).kind else return none
+  if @renewable().has(use) { own_day } else { none }
 }
 
 // The ids of the quotations that matter today. Each list is sorted.
@@ -278,6 +304,82 @@ fn Scene.change_terms(edit self, at: Int) {
   expect not uses.any(it => it.standing is :cleared(_) and removed.has(it.channel))
 }
 
+// This is from yesterday to a few days ahead, so that each way to refuse a day comes up.
+fn Scene.near_day(edit self) -> Date { @today.plus_days(@dice.below(11) - 1) else never }
+
+fn Scene.ask_to_renew(edit self, at: Int) {
+  last_day = if @dice.below(3) == 0 { @book[at].terms.last_day } else { @near_day() }
+  edit given = @book[at]
+  asking = Server.renewals.ask(given.id, last_day, "")
+  is_longer = last_day > given.terms.last_day
+    or Sample.all.any(use => given.offered_day(use) is some(own_day) and last_day > own_day)
+  if given.is_withdrawn
+      or given.is_renewal_waiting(@today)
+      or last_day < @today
+      or last_day < given.terms.last_day
+      or not is_longer
+      or @today < given.quiet_until {
+    expect @mia.send(asking) fails e and e.kind is :invalid
+    return
+  }
+
+  var id = ""
+  told = mailed(() => { id = @mia.send(asking) })
+  expect told == ["{given.customer.name} /renewals/{id}"]
+  given.renewal = Request { id, last_day }
+}
+
+fn Scene.answer_renewal(edit self, at: Int) {
+  customer = @client_for(at) else return
+  id = copy (@book[at].renewal else return).id
+  if not @book[at].is_renewal_waiting(@today) {
+    expect accept_for(customer, id, march(31), []) fails e and e.kind is :invalid
+    return
+  }
+
+  match @dice.below(12) {
+    0 => {
+      expect mailed(() => customer.send(Server.renewal_answers.decline(id)))
+        == ["mia /renewals/{id}"]
+      @book[at].quiet_until = @today.plus_days(30) else never
+    }
+    1 => @mia.send(Server.renewals.cancel(id))
+    else => if not @try_to_accept(at, customer, id) { return }
+  }
+
+  @book[at].renewal = none
+}
+
+// Now and then the customer ticks something that isn't offered.
+fn Scene.try_to_accept(edit self, at: Int, customer: TestClient, id: Str) -> Bool {
+  last_day = if @dice.below(3) == 0 { @book[at].terms.last_day } else { @near_day() }
+  edit given = @book[at]
+  expect shown_uses(customer, id).sorted()
+    == given.renewable().map(use => copy (given.may_be_up.get(use) else never).id).sorted()
+
+  ticked = given.may_be_up.keys()
+    .filter(use => @dice.below(8) < if given.offered_day(use) is none { 1 } else { 6 })
+  ids = ticked.map(use => copy (given.may_be_up.get(use) else never).id)
+  if last_day < @today
+      or last_day < given.terms.last_day
+      or ticked.any(use => given.offered_day(use) is none) {
+    expect accept_for(customer, id, last_day, ids) fails e and e.kind is :invalid
+    return false
+  }
+
+  expect mailed(() => accept_for(customer, id, last_day, ids)) == ["mia /renewals/{id}"]
+  given.terms.last_day = last_day
+  for use in ticked {
+    if edit given.may_be_up.get(use) is some(agreement)
+        and agreement.kind is :approved(own_day, excused)
+        and own_day < last_day {
+      agreement.kind = :approved(last_day, excused)
+    }
+  }
+
+  true
+}
+
 fn Scene.withdraw(edit self, at: Int) {
   (customer, id) = (@client_for(at) else return, copy @book[at].id)
   @change_permissions(
@@ -328,7 +430,7 @@ fn Scene.check_lists(self) {
 // Most steps are about the newest statement, so that its uses have long histories.
 fn Scene.take_a_step(edit self, use: Sample) {
   at = if @dice.below(3) == 0 { @dice.below(@book.size) } else { @book.size - 1 }
-  match @dice.below(60) {
+  match @dice.below(72) {
     0..=16 => @submit(at, use)
     17..=28 => @answer(at, use)
     29..=32 => @take_back(at, use)
@@ -338,6 +440,8 @@ fn Scene.take_a_step(edit self, use: Sample) {
     50 => @withdraw(at)
     51 => @disable(@book[at].customer)
     52 => restart()
+    53..=58 => @ask_to_renew(at)
+    59..=64 => @answer_renewal(at)
     else => @pass_a_night()
   }
 }
@@ -350,7 +454,7 @@ test "a use that may be up is either cleared or listed to come down, and just on
     var scene = Scene { mia: invited("mia", :marketer).0, clients, dice: random.new(seed) }
     for customer in [Customer.ann, :bo, :ann] { scene.give(customer) }
     other = Sample.all[seed % Sample.all.size]
-    for _ in 0..100 {
+    for _ in 0..120 {
       use = if scene.dice.below(2) == 0 { Sample.plain } else { other }
       scene.take_a_step(use)
       scene.check_lists()

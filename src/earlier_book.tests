@@ -10,6 +10,8 @@ import ./account { signed_in }
 import ./main { play_on }
 import ./notices { mailed, to_the_team }
 import ./quotations { quote, standing_of }
+import ./renewal_answers { accept_for }
+import ./renewals
 import ./replacements { approve }
 import ./statements { set_terms }
 import ./takedowns { to_take_down }
@@ -62,5 +64,15 @@ test "a saved approval whose required sentence is inside a longer one must come 
   open_at("Sentence", (_, mia, id) => {
     expect mia.send(Server.quotations.of_statement(id)).map(it => it.standing)
       == [:must_come_down(:sentence_required)]
+  })
+}
+
+test "a saved approval can be renewed, and stays an exception" with scenarios {
+  open_at("Exception", (ann, mia, id) => {
+    [ads, print] = mia.send(Server.quotations.of_statement(id)) else never
+    later = march(31).plus_days(30) else never
+    accept_for(ann, mia.send(Server.renewals.ask(id, later, "")), later, [ads.id])
+    expect standing_of(mia, ads.id) == :cleared(later)
+    expect standing_of(mia, print.id) == :cleared(march(31))
   })
 }

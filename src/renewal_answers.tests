@@ -1,12 +1,17 @@
-import server/scenarios { TestClient, kill, start, wait }
+import tasks
+import server/scenarios { TestClient, checkpoint, kill, start, wait }
 import ../share/permission { march }
 import ./account { joined, signed_in }
 import ./answers
+import ./history
 import ./main { play }
 import ./notices { mailed }
-import ./quotations { standing_of }
+import ./people { id_of }
+import ./quotations { quote, standing_of }
+import ./refusals
 import ./renewals { ask_through, cleared_through, move_last_day, renewal_standing, standings }
-import ./statements { set_terms }
+import ./replacements { approve }
+import ./statements { give_sample, set_terms }
 import ./takedowns { to_take_down }
 import ./warnings { Quoted, date, quoted_three_times }
 
@@ -168,5 +173,139 @@ test "only the customer answers, and isn't asked for 30 days after declining" wi
     expect renewal_standing(it, fourth) == :lapsed
     expect it.ann.send(Server.renewal_answers.decline(fourth)) fails e
       and e.message.contains("lapsed")
+  })
+}
+
+test "an acceptance is refused if the terms have changed, even back again" with scenarios {
+  play(() => {
+    it = quoted_three_times()
+    id = ask_through(it, date(6, 30))
+    for day in [march(20), march(31)] {
+      move_last_day(it, day)
+      accepting = Server.renewal_answers.accept(id, Seen.of(0), date(6, 30), Set.of([it.a]))
+      expect it.ann.send(accepting) fails e and e.message.contains("terms have changed")
+      expect standings(it) == cleared_through(day, day, day)
+    }
+  })
+}
+
+test "only an approval of that statement can be ticked" with scenarios {
+  play(() => {
+    (it, bo) = (quoted_three_times(), joined("bo"))
+    (own, bos) =
+      (quote(it.mia, give_sample(it.ann), "Wow."), quote(it.mia, give_sample(bo), "Wow."))
+    approve(it.ann, own)
+    approve(bo, bos)
+    id = ask_through(it, date(6, 30))
+    for other in [own, bos, it.p, quote(it.mia, it.id, "Unanswered."), "missing"] {
+      expect accept_for(it.ann, id, date(6, 30), [it.a, other]) fails e and e.code == "not_offered"
+    }
+  })
+}
+
+test "an acceptance counts as a change of terms only if it moves the last day" with scenarios {
+  play(() => {
+    it = quoted_three_times()
+    for day in 1..=20 { move_last_day(it, date(4, day)) }
+    id = ask_through(it, date(6, 30))
+    expect accept_for(it.ann, id, date(6, 30), [it.a]) fails e and e.message.contains("20 times")
+    expect standings(it) == cleared_through(date(4, 20), march(31), march(31))
+    accept_for(it.ann, id, date(4, 20), [it.a])
+    expect standings(it) == cleared_through(date(4, 20), date(4, 20), march(31))
+  })
+}
+
+test "neither declining nor leaving an approval unticked is a no" with scenarios {
+  play(() => {
+    it = quoted_three_times()
+    id = ask_through(it, date(6, 30))
+    if each(true, false) {
+      accept_for(it.ann, id, date(6, 30), [])
+    } else {
+      it.ann.send(Server.renewal_answers.decline(id))
+    }
+
+    expect it.mia.send(Server.refusals.of_statement(it.id)).size == 0
+    expect to_take_down(it.mia).is_empty()
+  })
+}
+
+test "the history has each request, cancellation and answer, and each use that's renewed"
+    with scenarios {
+  play(() => {
+    it = quoted_three_times()
+    first = ask_through(it, date(4, 30))
+    it.mia.send(Server.renewals.cancel(first))
+    second = ask_through(it, date(6, 30))
+    accept_for(it.ann, second, date(5, 31), [it.a])
+    third = ask_through(it, date(7, 31))
+    it.ann.send(Server.renewal_answers.decline(third))
+
+    terms = it.ann.send(Server.statements.one(it.id)).permission.terms
+    entries = it.ann.send(Server.history.of_statement(it.id)).reversed()[6..]
+    expect entries.map(entry => (entry.actor, entry.happening)) == [
+      ("mia", :renewal(first, :asked(date(4, 30)))),
+      ("mia", :renewal(first, :canceled)),
+      ("mia", :renewal(second, :asked(date(6, 30)))),
+      ("ann", :terms_changed(terms)),
+      ("ann", :quotation(it.a, :renewed(date(5, 31)))),
+      ("ann", :quotation(it.p, :renewed(date(5, 31)))),
+      ("ann", :renewal(second, :accepted(date(5, 31)))),
+      ("mia", :renewal(third, :asked(date(7, 31)))),
+      ("ann", :renewal(third, :declined)),
+    ]
+  })
+}
+
+test "the mail says what the answer was, and has nobody's words in it" with scenarios {
+  play(() => {
+    it = quoted_three_times()
+    wait(1m)
+    since = checkpoint()
+    id = it.mia.send(Server.renewals.ask(it.id, date(6, 30), "Pretty please?"))
+    answer = each("accepted", "declined")
+    if answer == "accepted" {
+      accept_for(it.ann, id, date(6, 30), [it.a])
+    } else {
+      it.ann.send(Server.renewal_answers.decline(id))
+    }
+
+    wait(1m)
+    [to_mia] = since.outgoing_calls("MAIL mia@example.com") else never
+    expect to_mia.contains(answer)
+    expect not since.outgoing_calls("MAIL")
+      .any(mail => mail.contains("love") or mail.contains("Pretty"))
+  })
+}
+
+test "whoever asked isn't told the answer once they've become a customer" with scenarios {
+  play(() => {
+    (it, admin) = (quoted_three_times(), signed_in("admin"))
+    id = ask_through(it, date(6, 30))
+    admin.send(Server.people.set_role(id_of(admin, "mia"), :customer))
+    is_accepted = each(true, false)
+    expect mailed(() => if is_accepted {
+      accept_for(it.ann, id, date(6, 30), [])
+    } else {
+      it.ann.send(Server.renewal_answers.decline(id))
+    }).is_empty()
+  })
+}
+
+test "of an acceptance, a refusal and a cancellation at once, just one counts" with scenarios {
+  play(() => {
+    it = quoted_three_times()
+    id = ask_through(it, date(6, 30))
+    accepting = Server.renewal_answers.accept(id, Seen.of(0), date(6, 30), Set.of([it.a, it.b]))
+    replies = simulate(only: [], () => tasks.map_index(4, i => match i {
+      0 => it.ann.post_call(accepting)
+      1 => it.ann.post_call(Server.renewal_answers.decline(id))
+      2 => it.mia.post_call(Server.renewals.cancel(id))
+      else => it.ann.post_call(Server.answers.revoke(it.a))
+    }))
+
+    expect replies[..3].map(reply => reply.status()).sorted() == [200, 400, 400]
+    day = if replies[0].status() == 200 { date(6, 30) } else { march(31) }
+    expect standings(it) == [:cleared(day), :must_come_down(:revoked), :cleared(day)]
   })
 }
