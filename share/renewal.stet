@@ -8,6 +8,15 @@ pub const days_of_warning = 30
 
 pub fn days_between(from: Date, to: Date) -> Int { Int(to.day_number()) - Int(from.day_number()) }
 
+// Whether a use is ending soon, or has ended.
+pub fn is_running_out(standing: Standing, today: Date) -> Bool {
+  match standing {
+    :cleared(last_day) => days_between(today, last_day) <= days_of_warning
+    :must_come_down(:ended(_)) => true
+    else => false
+  }
+}
+
 // Whether the team is warned about a use as `today` begins.
 pub fn is_warning_due(standing: Standing, today: Date) -> Bool {
   :cleared(last_day) = standing else return false

@@ -4,8 +4,8 @@ import time { Date }
 import ./permission { Channel, Permission, Restriction, Terms }
 import ./sentences { has_sentence }
 
-// An approval keeps the terms that the customer saw when they gave it. A renewal can move their last
-// day later.
+// An approval keeps the terms that the customer saw when they gave it. A renewal can move their
+// last day later.
 pub type Consent = passed | asked | approved(Terms) | declined | revoked
 
 pub data Use {

@@ -18,6 +18,10 @@ h2 { font: 500 1.35rem/1.3 var(--font-heading) }
 .writing { min-height: 7rem; font: 1.15rem/1.6 var(--font-heading) }
 .credit { color: var(--muted-foreground); overflow-wrap: anywhere }
 
+/* What a marketer wrote to a customer. */
+.note { display: flex; max-width: none; gap: 0.5rem; padding: 0.6rem 0.8rem; border-radius: var(--radius); background: var(--muted); overflow-wrap: anywhere }
+.note svg { flex: none; margin-top: 0.25em; color: var(--muted-foreground) }
+
 .alert { max-width: none }
 .list small { white-space: normal; overflow: visible }
 .list p { overflow-wrap: anywhere }

@@ -200,7 +200,25 @@ pub fn renewal_to_cancel(db: State, user: User, id: Str) -> Visible<Renewal> {
 }
 
 pub fn renewals_of(db: State, user: User, statement_id: Str) -> List<Visible<Renewal>> {
-  ids = db.renewals.all_with_key(it => it.statement, statement_id).keys()
+  open_renewals(db, user, db.renewals.all_with_key(it => it.statement, statement_id).keys())
+}
+
+// This leaves out those that are over, since every use that's shown needs it.
+pub fn unanswered_renewals_of(db: State, user: User, statement_id: Str) -> List<Visible<Renewal>> {
+  open_renewals(db, user, db.renewals.all_with_key(it => it.unanswered, statement_id).keys())
+}
+
+// A customer gets those of their own statements, and the staff get them all.
+pub fn unanswered_renewals(db: State, user: User) -> List<Visible<Renewal>> {
+  if is_staff(user) {
+    return open_renewals(db, user, db.renewals.all_by(it => it.unanswered).keys())
+  }
+
+  ids = db.statements.all_with_key(it => it.customer, user.id).keys()
+  ids.flat_map(id => unanswered_renewals_of(db, user, id))
+}
+
+fn open_renewals(db: State, user: User, ids: [Text]) -> List<Visible<Renewal>> {
   ids.filter_map(id => open(user, id, try db.renewals.get(id)))
 }
 

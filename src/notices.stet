@@ -18,7 +18,15 @@ import ./roles { Role }
 import ./state { database, State }
 
 // A request and an answer have their quotation's id, and those about a renewal have its id.
-pub type Topic = request(Text) | answer(Text) | takedowns | ending_soon | renewal_asked(Text) | renewal_accepted(Text) | renewal_declined(Text)
+pub type Topic =
+  | request(Text)
+  | answer(Text)
+  | takedowns
+  | ending_soon
+  | renewal_asked(Text)
+  | renewal_accepted(Text)
+  | renewal_declined(Text)
+
 pub Topic is Json
 
 data Notice { user_id: Text, topic: Topic }
@@ -121,21 +129,21 @@ fn send(job: jobs.Job<Notice>) {
 }
 
 table Topic.subject(self) -> Literal {
-  :request(_)       => "May we quote you like this?"
-  :answer(_)        => "A customer has answered your request"
-  :takedowns        => "Quotations must come down"
-  :ending_soon      => "Quotations are ending soon"
-  :renewal_asked(_) => "May we quote you for longer?"
+  :request(_)          => "May we quote you like this?"
+  :answer(_)           => "A customer has answered your request"
+  :takedowns           => "Quotations must come down"
+  :ending_soon         => "Quotations are ending soon"
+  :renewal_asked(_)    => "May we quote you for longer?"
   :renewal_accepted(_) => "A customer has accepted your renewal"
   :renewal_declined(_) => "A customer has declined your renewal"
 }
 
 table Topic.explanation(self) -> Literal {
-  :request(_)       => "We'd like to quote you in a way that you haven't agreed to. You can say yes or no here:"
-  :answer(_)        => "See whether you may use the quotation:"
-  :takedowns        => "Some uses have lost their permission. Take them down, and mark them off here:"
-  :ending_soon      => "Some uses will soon lose their permission. See which, and ask for longer, here:"
-  :renewal_asked(_) => "We'd like to go on quoting you. You can say yes or no here:"
+  :request(_)          => "We'd like to quote you in a way that you haven't agreed to. You can say yes or no here:"
+  :answer(_)           => "See whether you may use the quotation:"
+  :takedowns           => "Some uses have lost their permission. Take them down, and mark them off here:"
+  :ending_soon         => "Some uses will soon lose their permission. See which, and ask for longer, here:"
+  :renewal_asked(_)    => "We'd like to go on quoting you. You can say yes or no here:"
   :renewal_accepted(_) => "See the day that they chose:"
   :renewal_declined(_) => "Every use keeps the last day that it had. See the request here:"
 }

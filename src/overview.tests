@@ -15,9 +15,9 @@ test "the overview counts and lists what needs attention, and follows the date"
     mia = sample_book().mia
     tab = mia.open_tab("/")
     expect tab.texts(css(".stats dd")) == ["2", "1", "3", "1"]
-    expect tab.texts(css("#due a")) == ["Enterprise deck, slide 4", "Pricing page"]
+    expect tab.texts(css("#due a")) == ["Enterprise deck, slide 4", "Pricing page", "Ask to renew"]
     expect tab.texts(css("#waiting a")) == ["Spring launch post"]
-    expect tab.texts(css("#ending a")) == ["Small business brochure"]
+    expect tab.texts(css("#ending a")) == ["Small business brochure", "Ask to renew"]
     expect tab.is_visible("16 days left")
 
     // A page that's open at midnight notices by itself.
@@ -58,7 +58,7 @@ test "the team works through the takedowns together" with scenarios, test_tabs {
     admins.click("Mark Enterprise deck, slide 4 as taken down")
     admins.click("Yes, it's down")
     wait(4s)
-    expect mias.texts(css(".use-row a")) == ["Pricing page"]
+    expect mias.texts(css(".use-row a")) == ["Pricing page", "Ask to renew"]
     mias.click("Mark Pricing page as taken down")
     mias.click("Yes, it's down")
     expect mias.is_visible("Nothing has to come down.") and mias.count(css("nav .badge")) == 0

@@ -96,5 +96,14 @@ pub type Happening =
   | quotation(id: Text, step: Step)
   | renewal(id: Text, step: RenewalStep)
 
-pub type Step = passed | asked | approved | declined | revoked | canceled | taken_down | renewed(last_day: Date)
+pub type Step =
+  | passed
+  | asked
+  | approved
+  | declined
+  | revoked
+  | canceled
+  | taken_down
+  | renewed(last_day: Date)
+
 pub type RenewalStep = asked(last_day: Date) | canceled | accepted(last_day: Date) | declined

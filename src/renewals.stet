@@ -21,6 +21,14 @@ export query one(user: User, now: Now, db: State, id: Text) -> ShownRenewal {
   shown.renewal(db, user, time.date(now), access.renewal(db, user, id))
 }
 
+// The one that has waited longest comes first.
+export query waiting(user: User, now: Now, db: State) -> List<ShownRenewal> {
+  access.unanswered_renewals(db, user)
+    .map(found => shown.renewal(db, user, time.date(now), found))
+    .filter(it => it.standing is :waiting)
+    .sorted_by(it => it.asked_at)
+}
+
 export mutation ask(
   user: User,
   edit db: State,

@@ -359,7 +359,8 @@ pub fn approvals_last_as_given(before: State, after: State) -> Bool {
     now = inside(new_row) else return true
     (:approved(seen), :approved(terms)) = (was.use.consent, now.use.consent) else return true
     terms.last_day == seen.last_day
-      or (terms.last_day > seen.last_day and is_being_accepted(before, after, now.statement_id, terms.last_day))
+      or (terms.last_day > seen.last_day
+        and is_being_accepted(before, after, now.statement_id, terms.last_day))
   })
 }
 

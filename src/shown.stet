@@ -2,7 +2,7 @@
 import time { Date }
 import server/backend { User }
 import ../share/permission { Channel, Permission }
-import ../share/renewal { RenewalStanding }
+import ../share/renewal { RenewalStanding, is_running_out }
 import ../share/standing { Consent, Standing }
 import ./access { Visible }
 import ./account
@@ -20,10 +20,14 @@ pub data ShownStatement {
   is_own: Bool,
   may_change: Bool,
   may_quote: Bool,
+  renewal_id: Text?,  // of the one that's waiting
+  may_ask_to_renew: Bool,
 }
 
 pub fn statement(db: State, user: User, today: Date, found: Visible<Statement>) -> ShownStatement {
   given = found.row.permission
+  waiting = access.unanswered_renewals_of(db, user, found.id)
+    .first_where(it => it.row.standing(given, today) is :waiting)
   ShownStatement {
     id: found.id,
     customer: account.name_of(db, found.customer_id),
@@ -34,6 +38,8 @@ pub fn statement(db: State, user: User, today: Date, found: Visible<Statement>) 
     is_own: found.is_about(user),
     may_change: found.is_about(user) and not given.is_withdrawn,
     may_quote: access.is_staff(user) and given.is_in_force(today),
+    renewal_id: waiting?.id,
+    may_ask_to_renew: access.is_staff(user) and not given.is_withdrawn and waiting is none,
   }
 }
 
@@ -50,6 +56,7 @@ pub data ShownQuotation {
   consent: Consent,
   approved_in: Int,
   has_said_no: Bool,  // to this use, and hasn't approved it since
+  is_running_out: Bool,
   may_answer: Bool,
   may_revoke: Bool,
   may_cancel: Bool,
@@ -103,6 +110,7 @@ pub fn quotation(
     consent: use.consent,
     approved_in: use.approved_in,
     has_said_no,
+    is_running_out: is_running_out(standing, today),
     may_answer: found.is_about(user) and standing is :waiting,
     may_revoke: found.is_about(user) and use.consent is :approved(_) and is_open,
     may_cancel: may_close and use.consent is :asked,

@@ -48,7 +48,7 @@ test "a marketer can quote a statement, but not change it" with scenarios, test_
   play(() => {
     (_, mia, id) = ann_and_mia()
     tab = mia.open_tab("/statements/{id}")
-    expect tab.texts(css("main button, main .button")) == ["Quote this"]
+    expect tab.texts(css("main button, main .button")) == ["Ask to renew", "Quote this"]
     expect tab.is_visible("This hasn't been quoted.") and tab.is_visible("Given by ann@example.com")
   })
 }

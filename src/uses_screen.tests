@@ -7,7 +7,7 @@ test "every use is listed with its standing, and can be found by its words"
     with scenarios, test_tabs {
   play(() => {
     tab = sample_book().mia.open_tab("/uses")
-    (places, standings) = (tab.texts(css("tbody a")), tab.texts(css("tbody .standing")))
+    (places, standings) = (tab.texts(css("tbody .row-link")), tab.texts(css("tbody .standing")))
     expect List.filled_by(places.size, i => "{places[i]}: {standings[i]}") == [
       "Welcome email: Taken down",
       "Enterprise deck, slide 4: Must come down",
@@ -24,7 +24,7 @@ test "every use is listed with its standing, and can be found by its words"
 
     tab.type(css("input[type=search]"), "bread")
     wait(1s)
-    expect tab.texts(css("tbody a")) == ["Small business brochure"]
+    expect tab.texts(css("tbody a")) == ["Small business brochure", "Ask to renew"]
     for cell in ["Tomas Rivera", "Print", "Mia Lindqvist", "Mar 1, 2027"] {
       expect tab.has_text(css("tbody"), cell)
     }

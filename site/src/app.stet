@@ -3,12 +3,14 @@
 import calls { CallError }
 import site
 import ./account_screen
+import ./ask_renewal_screen
 import ./give_screen
 import ./home_screen
 import ./layout { Brand, Layout }
 import ./library_screen
 import ./people_screen
 import ./quote_screen
+import ./renewal_screen
 import ./reset_screens
 import ./statement_screen
 import ./takedowns_screen

@@ -2,10 +2,12 @@
 import icons { Icon }
 import ../../src/account
 import ../../src/quotations
-import ../../src/shown { ShownQuotation, ShownStatement }
+import ../../src/renewals
+import ../../src/shown { ShownQuotation, ShownRenewal, ShownStatement }
 import ../../src/statements
 import ./layout { Shell }
 import ./overview { Overview }
+import ./renewal_parts { RenewalRow }
 import ./statement_parts { StatementCard }
 import ./use_parts { StandingBadge, UseCard, UseRow }
 
@@ -13,10 +15,11 @@ view Home() at "/" in Shell {
   live is_staff = await Server.account.is_staff()
   live mine = await Server.statements.mine()
   live uses = await Server.quotations.list()
+  live waiting = await Server.renewals.waiting()
   live today = await Server.statements.today()
 
   if @is_staff {
-    <Overview uses={@uses} today={@today}/>
+    <Overview uses={@uses} renewals={@waiting} today={@today}/>
   } else {
     <header>
       <hgroup>
@@ -27,17 +30,26 @@ view Home() at "/" in Shell {
     </header>
   }
   if not @is_staff or not @mine.is_empty() {
-    <OwnWords mine={@mine} uses={@uses.filter(use => use.statement.is_own)}/>
+    <OwnWords
+      mine={@mine}
+      uses={@uses.filter(use => use.statement.is_own)}
+      renewals={@waiting.filter(it => it.may_answer)}
+    />
   }
 }
 
-view OwnWords(mine: [ShownStatement], uses: [ShownQuotation]) {
+view OwnWords(mine: [ShownStatement], uses: [ShownQuotation], renewals: [ShownRenewal]) {
   live requests = uses.filter(use => use.may_answer).reversed()
   live in_use = uses.filter(use => use.standing is :cleared(_) | :must_come_down(_))
 
-  if not @requests.is_empty() {
+  if not @requests.is_empty() or not renewals.is_empty() {
     <section>
       <h2>"Waiting for your answer"</h2>
+      if not renewals.is_empty() {
+        <ul class="list">
+          for renewal in renewals { <RenewalRow renewal={renewal}/> }
+        </ul>
+      }
       for use in @requests { <UseCard use={use}/> }
     </section>
   }

@@ -4,10 +4,11 @@ import locale
 import time { Date }
 import widgets/relative_time { RelativeTime }
 import ../../share/renewal { days_between, days_of_warning }
-import ../../src/shown { ShownQuotation }
+import ../../src/shown { ShownQuotation, ShownRenewal }
+import ./renewal_parts { RenewalRow }
 import ./use_parts { TakeDownButton, UseRow }
 
-pub view Overview(uses: [ShownQuotation], today: Date) {
+pub view Overview(uses: [ShownQuotation], renewals: [ShownRenewal], today: Date) {
   live due = uses.filter(use => use.standing is :must_come_down(_))
   live waiting = uses.filter(use => use.standing is :waiting).reversed()
   live ending = ending_soon(uses, today)
@@ -20,7 +21,7 @@ pub view Overview(uses: [ShownQuotation], today: Date) {
   </header>
   <dl class="stats">
     <div><dt>"Must come down"</dt><dd class.danger={not @due.is_empty()}>{@due.size}</dd></div>
-    <div><dt>"Waiting"</dt><dd>{@waiting.size}</dd></div>
+    <div><dt>"Waiting"</dt><dd>{@waiting.size + renewals.size}</dd></div>
     <div><dt>"Cleared"</dt><dd>{uses.count(use => use.standing is :cleared(_))}</dd></div>
     <div><dt>"Ending soon"</dt><dd>{@ending.size}</dd></div>
   </dl>
@@ -35,13 +36,16 @@ pub view Overview(uses: [ShownQuotation], today: Date) {
   <div class="columns">
     <section id="waiting">
       <h2>"Waiting for customers"</h2>
-      if @waiting.is_empty() { <p class="empty">"No request is waiting for an answer."</p> }
+      if @waiting.is_empty() and renewals.is_empty() {
+        <p class="empty">"No request is waiting for an answer."</p>
+      }
       <ul class="list">
         for use in @waiting {
           <UseRow use={use}>
             <span class="badge"><RelativeTime at={use.submitted_at} is_past={true}/></span>
           </UseRow>
         }
+        for renewal in renewals { <RenewalRow renewal={renewal}/> }
       </ul>
     </section>
     <section id="ending">

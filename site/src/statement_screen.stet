@@ -48,10 +48,21 @@ view StatementScreen(id: Text) at "/statements/{id}" in Shell {
         if @statement.is_in_force { "Change terms" } else { "Renew" }
       </a>
     }
+    if @statement.may_ask_to_renew {
+      <a class="button" href="/statements/{id}/renew">"Ask to renew"</a>
+    }
     if @statement.may_quote {
       <a class="button primary" href="/statements/{id}/quote">"Quote this"</a>
     }
   </header>
+  if @statement.renewal_id is some(renewal_id) {
+    <p class="alert warning" role="status">
+      <span>
+        "A renewal is waiting for an answer. "
+        <a href="/renewals/{renewal_id}">"See the request"</a>
+      </span>
+    </p>
+  }
   <StatementCard statement={@statement}>
     if not @statement.permission.terms.required.is_empty() {
       <span class="muted">"Highlighted sentences must stay in."</span>

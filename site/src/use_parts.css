@@ -1,7 +1,5 @@
 h3 { font-size: 1.15rem; font-weight: 600; overflow-wrap: anywhere }
 h4 { font: 600 0.75rem var(--font-sans); letter-spacing: 0.06em; text-transform: uppercase; color: var(--muted-foreground) }
-.note { display: flex; max-width: none; gap: 0.5rem; padding: 0.6rem 0.8rem; border-radius: var(--radius); background: var(--muted); overflow-wrap: anywhere }
-.note :global(svg) { flex: none; margin-top: 0.25em; color: var(--muted-foreground) }
 .sides { display: grid; grid-template-columns: repeat(auto-fit, minmax(min(20rem, 100%), 1fr)); gap: 1.25rem 2.5rem }
 .sides > div { display: grid; gap: 0.5rem; align-content: start }
 .quotation { font-size: 1.4rem; line-height: 1.45 }

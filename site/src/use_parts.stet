@@ -9,6 +9,7 @@ import ../../src/answers
 import ../../src/shown { ShownQuotation }
 import ../../src/takedowns
 import ./comparison { Comparison, Concerns }
+import ./renewal_parts { RenewalLink }
 import ./standing_words { explanation, label, tone }
 import ./statement_parts { ChannelBadge }
 
@@ -27,6 +28,9 @@ pub view UseRow(use: ShownQuotation, children: view()) {
         if not use.statement.is_own { <span class="credit">" — {use.statement.customer}"</span> }
       </p>
       <small class="why">{explanation(use)}</small>
+      if use.is_running_out {
+        <RenewalLink statement={use.statement} place={use.place}/>
+      }
     </div>
     children()
   </li>

@@ -9,6 +9,7 @@ import ../../src/shown { ShownQuotation }
 import ../../src/takedowns
 import ./history_list { HistoryList }
 import ./layout { Shell }
+import ./renewal_parts { RenewalLink }
 import ./standing_words { explanation, label, tone }
 import ./statement_parts { StatementCard }
 import ./use_parts { TakeDownButton, UseCard }
@@ -65,6 +66,9 @@ view Actions(use: ShownQuotation) {
     }
   }
 
+  if use.is_running_out {
+    <RenewalLink statement={use.statement} place={use.place}/>
+  }
   if use.may_cancel {
     <button on.click={await Server.takedowns.cancel_request(use.id)}>"Cancel request"</button>
   }

@@ -5,6 +5,7 @@ import extra/data_table { DataTable, Query }
 import ../../src/quotations
 import ../../src/shown { ShownQuotation }
 import ./layout { Shell }
+import ./renewal_parts { RenewalLink }
 import ./standing_words { label }
 import ./use_parts { StandingBadge }
 
@@ -42,7 +43,7 @@ view UsesScreen(
   edit page_size: Int = 25,
 ) at "/uses" in Shell {
   live uses = await Server.quotations.list()
-  live standings = Map.of(@uses, use => (copy use.id, use.standing))
+  live by_id = Map.of(@uses, use => (copy use.id, copy use))
   live columns = [
     data_table.column("place", "Use", also_shows: ["wording"]),
     data_table.column("status", "Status", filter: true),
@@ -78,8 +79,11 @@ view UsesScreen(
           <a class="row-link" href="/uses/{line.id}">{line.place}</a>
           <span class="muted">"“{line.wording}”"</span>
         </div>
-        "status" => if @standings.get(line.id) is some(standing) {
-          <StandingBadge standing={standing}/>
+        "status" => if @by_id.get(line.id) is some(use) {
+          <StandingBadge standing={use.standing}/>
+          if use.is_running_out {
+            <div><RenewalLink statement={use.statement} place={use.place}/></div>
+          }
         }
         "submitted_at" => "{locale.moment_date(line.submitted_at)}"
         else => "{@table.cell_text(line, field)}"
