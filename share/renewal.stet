@@ -1,7 +1,7 @@
 // When a use is running out, and what renewing its permission does.
 import time { Date }
 import ./permission { Permission, Terms }
-import ./standing { Standing, Use }
+import ./standing { Consent, Standing, Use }
 
 // What "ending soon" means.
 pub const days_of_warning = 30
@@ -82,4 +82,13 @@ pub fn renewed(use: Use, last_day: Date) -> Use {
   }
 
   use
+}
+
+// The day through which a renewable use will run, if the customer accepts for `last_day`.
+pub fn runs_through(consent: Consent, is_ticked: Bool, last_day: Date) -> Date {
+  if consent is :approved(own) and not is_ticked and own.last_day < last_day {
+    own.last_day
+  } else {
+    last_day
+  }
 }

@@ -1,11 +1,14 @@
-import test_tabs { css }
+import test_tabs { BrowserTab, css }
 import server/scenarios { wait }
+import ../share/permission { march }
 import ./account { joined }
+import ./answers
 import ./main { play }
 import ./quotations { quote }
 import ./renewal_answers { wait_days }
-import ./renewals { ask_through, move_last_day, renewal_standing }
+import ./renewals { ask_through, cleared_through, move_last_day, standings }
 import ./statements { set_terms }
+import ./takedowns
 import ./warnings { date, quoted_three_times }
 
 test "a marketer asks from a statement, is told why a day won't do, and cancels"
@@ -94,5 +97,112 @@ test "a renewal is on the overview and its customer's home page until it lapses"
     for tab in [mias, anns] { expect tab.count(css(".renewal-row, .renewal")) == 0 }
     anns.visit("/renewals/{id}")
     expect anns.is_visible("The request lapsed before there was an answer.")
+  })
+}
+
+fn days_shown(tab: BrowserTab) -> List<Text> { tab.texts(css(".runs-through")) }
+fn runs(day: Str) -> Text { "If you accept, this runs through {day}, 2027." }
+
+test "the customer sees how long each use will run, and renews the approvals that they tick"
+    with scenarios, test_tabs {
+  play(() => {
+    it = quoted_three_times()
+    move_last_day(it, march(15))
+    _ = ask_through(it, date(4, 30))
+    tab = it.ann.open_tab("/")
+    tab.click("Answer")
+    expect tab.texts(css(".statement .status")) == ["Through Mar 15, 2027"]
+    expect tab.texts(css(".use h3")) == ["Brochure", "Pricing page", "Home page"]
+    expect tab.texts(css(".use .badge")) == ["Print", "Website", "Website"]
+    expect tab.texts(css(".use .quotation"))
+      == ["“I love it.”", "“I really love it.”", "“I love it.”"]
+    expect tab.texts(css(".use .words ins")).map(text => Text(text.trim())) == ["really"]
+    expect tab.value("Last day") == "2027-04-30" and tab.count(css("[type=checkbox]")) == 2
+    expect not tab.is_checked("Renew Brochure") and not tab.is_checked("Renew Pricing page")
+    expect days_shown(tab) == [runs("Mar 31"), runs("Mar 31"), runs("Apr 30")]
+
+    tab.click("Renew Pricing page")
+    expect days_shown(tab) == [runs("Mar 31"), runs("Apr 30"), runs("Apr 30")]
+    tab.type("Last day", "2027-03-14")
+    tab.click("Accept")
+    expect tab.is_visible("That's before the statement's last day. Choose a later one.")
+    expect days_shown(tab).is_empty()
+    tab.type("Last day", "2027-03-20")
+    expect days_shown(tab) == [runs("Mar 20"), runs("Mar 20"), runs("Mar 20")]
+    tab.type("Last day", "2027-05-31")
+    tab.click("Accept")
+    expect tab.is_visible("You accepted, through May 31, 2027.") and tab.count(css("form")) == 0
+    expect standings(it) == cleared_through(date(5, 31), date(5, 31), march(31))
+
+    tab.visit("/uses/{it.a}")
+    expect tab.texts(css(".history p"))[0] == "ann renewed “Pricing page” through May 31, 2027"
+    tab.visit("/statements/{it.id}")
+    expect tab.texts(css(".history p"))[0] == "ann accepted a renewal through May 31, 2027"
+  })
+}
+
+test "an approval that has ended says that it stays so unless it's ticked"
+    with scenarios, test_tabs {
+  play(() => {
+    var it = quoted_three_times()
+    wait_days(edit it, 35)
+    it.mia.send(Server.takedowns.mark_taken_down(it.p))
+    tab = it.ann.open_tab("/renewals/{ask_through(it, date(6, 30))}")
+    tab.click("Renew Brochure")
+    expect days_shown(tab)
+      == [runs("Jun 30"), "This stays ended, since your approval ran through Mar 31, 2027."]
+  })
+}
+
+test "taking back a ticked approval in another tab refuses the acceptance"
+    with scenarios, test_tabs {
+  play(() => {
+    it = quoted_three_times()
+    tab = it.ann.open_tab("/renewals/{ask_through(it, date(6, 30))}")
+    for box in ["Renew Pricing page", "Renew Brochure"] { tab.click(box) }
+    it.ann.send(Server.answers.revoke(it.a))
+    if each(true, false) { wait(10s) }  // The page may or may not have heard.
+    tab.click("Accept")
+    expect tab.has_text(css("form"), "An approval that you ticked can no longer be renewed.")
+    expect standings(it) == [:cleared(march(31)), :must_come_down(:revoked), :cleared(march(31))]
+    expect tab.texts(css(".use h3")) == ["Brochure", "Home page"]
+    expect not tab.is_checked("Renew Brochure")
+
+    for step in ["Renew Brochure", "Accept"] { tab.click(step) }
+    expect standings(it)
+      == [:cleared(date(6, 30)), :must_come_down(:revoked), :cleared(date(6, 30))]
+  })
+}
+
+test "a change of terms refuses the acceptance, and the form starts afresh"
+    with scenarios, test_tabs {
+  play(() => {
+    it = quoted_three_times()
+    tab = it.ann.open_tab("/renewals/{ask_through(it, date(6, 30))}")
+    tab.click("Renew Brochure")
+    move_last_day(it, date(7, 31))
+    if each(true, false) { wait(10s) }
+    tab.click("Accept")
+    expect tab.has_text(css("form"), "Your terms have changed")
+    expect standings(it) == cleared_through(date(7, 31), march(31), march(31))
+    expect tab.value("Last day") == "2027-07-31" and not tab.is_checked("Renew Brochure")
+
+    for step in ["Renew Brochure", "Accept"] { tab.click(step) }
+    expect standings(it) == cleared_through(date(7, 31), march(31), date(7, 31))
+  })
+}
+
+test "the customer can decline, even with no use to show" with scenarios, test_tabs {
+  play(() => {
+    it = quoted_three_times()
+    set_terms(it.ann, it.id, terms => { terms.required = [1] })
+    id = ask_through(it, date(6, 30))
+    tab = it.ann.open_tab("/renewals/{id}")
+    expect tab.count(css(".use")) == 0
+      and tab.is_visible("There's no use that a later day would keep going.")
+    tab.click("Decline")
+    expect tab.is_visible("You declined. That changed no use.")
+    mias = it.mia.open_tab("/statements/{it.id}")
+    expect mias.texts(css(".history p"))[0] == "ann declined a renewal"
   })
 }

@@ -2,13 +2,18 @@
 import icons { Icon }
 import locale
 import ../../share/renewal { RenewalStanding }
+import ../../src/renewal_answers
 import ../../src/renewals
 import ../../src/shown { ShownRenewal }
+import ../../src/statements
 import ./layout { Shell }
+import ./renewal_form { RenewalForm }
 import ./statement_parts { StatementCard }
 
 view RenewalScreen(id: Text) at "/renewals/{id}" in Shell {
   live renewal = await Server.renewals.one(id)
+  live uses = await Server.renewal_answers.uses(id)
+  live today = await Server.statements.today()
   live title = if @renewal.may_answer {
     Text("May we quote you for longer?")
   } else {
@@ -41,6 +46,9 @@ view RenewalScreen(id: Text) at "/renewals/{id}" in Shell {
       }
       <a class="button small" href="/statements/{@renewal.statement.id}">"All its uses"</a>
     </StatementCard>
+    if @renewal.may_answer {
+      <RenewalForm key={id} renewal={@renewal} uses={@uses} today={@today}/>
+    }
   </div>
 }
 

@@ -37,7 +37,7 @@ pub view UseRow(use: ShownQuotation, children: view()) {
 }
 
 // A quotation beside what it changes, with all that the customer needs in order to answer.
-pub view UseCard(use: ShownQuotation) {
+pub view UseCard(use: ShownQuotation, children: view()) {
   live given = use.statement.permission
 
   <div class="card stack use">
@@ -69,6 +69,7 @@ pub view UseCard(use: ShownQuotation) {
       />
     }
     if use.may_answer { <Answer use={use}/> }
+    children()
   </div>
 }
 

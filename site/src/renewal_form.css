@@ -1,0 +1,2 @@
+.choice { width: auto }
+input[type=date] { max-width: 12rem }
