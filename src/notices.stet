@@ -152,7 +152,7 @@ fn Topic.link(self, site_url: Href) -> Href {
   match self {
     :request(id) | :answer(id) => "{site_url}/uses/{id}"
     :takedowns => "{site_url}/takedowns"
-    :ending_soon => "{site_url}/#ending"
+    :ending_soon => "{site_url}/ending"
     :renewal_asked(id) | :renewal_accepted(id) | :renewal_declined(id) => "{site_url}/renewals/{id}"
   }
 }

@@ -37,7 +37,7 @@ pub fn told_of_takedowns(act: fn()) -> List<Text> {
 }
 
 pub const to_the_team: List<Text> = ["admin /takedowns", "mia /takedowns"]
-pub const warnings: List<Text> = ["admin /#ending", "mia /#ending"]
+pub const warnings: List<Text> = ["admin /ending", "mia /ending"]
 
 test "a customer is told of a request, and the marketer of the answer" with scenarios {
   play(() => {

@@ -1,8 +1,9 @@
 // The mail that warns the team before a use ends.
-import test_tabs { css }
+import test_tabs { css, open_tab }
 import time { Date }
 import server/scenarios { TestClient, checkpoint, kill, start, wait }
 import ../share/permission { march }
+import ./account { sign_in_by_form }
 import ./answers
 import ./main { play }
 import ./notices { mailed, warnings }
@@ -39,7 +40,7 @@ test "the team is warned once, 30 days and 7 days before any use's last day" wit
       is_warned = [march(24), march(31), date(4, 23)].has(day)
       for name in ["admin", "mia"] {
         mails = since.outgoing_calls("MAIL {name}@example.com")
-        expect mails.count(mail => mail.contains("/#ending")) == if is_warned { 1 } else { 0 }
+        expect mails.count(mail => mail.contains("/ending")) == if is_warned { 1 } else { 0 }
         expect mails.count(mail => mail.contains("/takedowns"))
           == if day > march(31) { 1 } else { 0 }
         expect not mails.any(mail => mail.contains("love"))
@@ -74,8 +75,12 @@ test "only a use that's cleared causes a warning" with scenarios {
 
 test "a warning's link leads to the uses that are ending soon" with scenarios, test_tabs {
   play(() => {
-    tab = quoted_three_times().mia.open_tab("/#ending")
-    expect tab.texts(css("#ending .use-row > div > .row > a"))
-      == ["Brochure", "Pricing page", "Home page"]
+    it = quoted_three_times()
+    set_terms(it.ann, it.id, terms => { terms.last_day = date(4, 1) })
+    tab = open_tab("/ending")
+    sign_in_by_form(tab, "mia", "a-password")
+    expect tab.texts(css(".use-row a"))
+      == ["Brochure", "Ask to renew", "Pricing page", "Ask to renew"]
+    expect tab.texts(css(".use-row .warning")) == ["30 days left", "30 days left"]
   })
 }

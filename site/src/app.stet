@@ -4,6 +4,7 @@ import calls { CallError }
 import site
 import ./account_screen
 import ./ask_renewal_screen
+import ./ending_screen
 import ./give_screen
 import ./home_screen
 import ./layout { Brand, Layout }

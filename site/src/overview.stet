@@ -3,8 +3,8 @@ import icons { Icon }
 import locale
 import time { Date }
 import widgets/relative_time { RelativeTime }
-import ../../share/renewal { days_between, days_of_warning }
 import ../../src/shown { ShownQuotation, ShownRenewal }
+import ./ending_screen { EndingList, ending_soon }
 import ./renewal_parts { RenewalRow }
 import ./use_parts { TakeDownButton, UseRow }
 
@@ -50,36 +50,7 @@ pub view Overview(uses: [ShownQuotation], renewals: [ShownRenewal], today: Date)
     </section>
     <section id="ending">
       <h2>"Ending soon"</h2>
-      if @ending.is_empty() {
-        <p class="empty">"Nothing ends in the next {days_of_warning} days."</p>
-      }
-      <ul class="list">
-        for ending in @ending key ending.use.id {
-          <UseRow use={ending.use}>
-            <span class="badge warning">
-              if ending.days_left == 0 {
-                "Last day"
-              } else {
-                "{ending.days_left.with_noun("day", "days")} left"
-              }
-            </span>
-          </UseRow>
-        }
-      </ul>
+      <EndingList endings={@ending}/>
     </section>
   </div>
-}
-
-data Ending { use: ShownQuotation, days_left: Int }
-
-// Gives the soonest first.
-fn ending_soon(uses: [ShownQuotation], today: Date) -> List<Ending> {
-  var found = List<Ending>()
-  for use in uses {
-    :cleared(last_day) = use.standing else continue
-    days_left = days_between(today, last_day)
-    if days_left <= days_of_warning { found.push(Ending { use, days_left }) }
-  }
-
-  found.sorted_by(ending => ending.days_left)
 }
