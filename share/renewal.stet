@@ -1,6 +1,6 @@
 // When a use is running out, and what renewing its permission does.
 import time { Date }
-import ./permission { Permission, Terms }
+import ./permission { Permission, Restriction, Terms }
 import ./standing { Consent, Standing, Use }
 
 // What "ending soon" means.
@@ -69,14 +69,27 @@ pub fn is_renewable(
     == (not use.is_closed
       and replaced_by is none
       and not has_said_no
-      and any day: Date { use.is_permitted(permission, day) })
+      and is_ever_permitted(use, permission))
 
   use.standing(replaced_by, has_said_no, permission, first_day) is :cleared(_)
+}
+
+pub spec fn is_ever_permitted(use: Use, permission: Permission) -> Bool {
+  opaque
+  any day: Date { use.is_permitted(permission, day) }
 }
 
 // What ticking an approval makes of it. It keeps the restrictions that the customer saw, and so its
 // exceptions.
 pub fn renewed(use: Use, last_day: Date) -> Use {
+  claim identical(result, Use { ..use, consent: result.consent })
+  claim match use.consent {
+    :approved(own) => result.consent is :approved(now)
+      and identical(now, Terms { ..own, last_day: now.last_day })
+      and now.last_day == (if own.last_day > last_day { own.last_day } else { last_day })
+    else => identical(result, use)
+  }
+
   if use.consent is :approved(own) and own.last_day < last_day {
     return Use { ..use, consent: :approved(Terms { ..own, last_day }) }
   }
@@ -91,4 +104,47 @@ pub fn runs_through(consent: Consent, is_ticked: Bool, last_day: Date) -> Date {
   } else {
     last_day
   }
+}
+
+// ## What must never happen in a renewal
+
+// `after` is `before` with a later last day, or the same one.
+pub spec fn is_extension(before: Permission, after: Permission) -> Bool {
+  after.terms.last_day >= before.terms.last_day
+    and identical(after.terms, Terms { ..before.terms, last_day: after.terms.last_day })
+    and identical(after, Permission { ..before, terms: after.terms, revisions: after.revisions })
+    and every it: Restriction {
+      after.revisions.imposed_in.get(it) == before.revisions.imposed_in.get(it)
+    }
+}
+
+// Whether or not it's ticked, a use keeps every day on which it had permission, and gains none if
+// anything but a last day was stopping it.
+pub proof fn only_days_change(
+  use: Use,
+  before: Permission,
+  after: Permission,
+  is_ticked: Bool,
+  day: Date,
+) {
+  require is_extension(before, after)
+
+  spec now = if is_ticked { renewed(use, after.terms.last_day) } else { use }
+  claim if use.is_permitted(before, day) { now.is_permitted(after, day) }
+  claim if now.is_permitted(after, day) { is_ever_permitted(use, before) }
+}
+
+// A use that the customer is shown has permission through the day beside it, and no later.
+pub proof fn the_day_shown_is_kept(
+  use: Use,
+  before: Permission,
+  after: Permission,
+  is_ticked: Bool,
+  day: Date,
+) {
+  require is_extension(before, after) and is_ever_permitted(use, before)
+
+  spec now = if is_ticked { renewed(use, after.terms.last_day) } else { use }
+  claim now.is_permitted(after, day)
+    == (day <= runs_through(use.consent, is_ticked, after.terms.last_day))
 }

@@ -180,6 +180,11 @@ pub spec fn are_newest_first(listed: [Visible<Quotation>]) -> Bool {
 // ## Renewals
 
 pub fn renewal(db: State, user: User, id: Str) -> Visible<Renewal> {
+  claim succeeds == may_see_renewal(db, user, id)
+  claim if succeeds {
+    result.id == id and db.has_renewal(id, result.customer_id, result.row)
+  }
+
   if db.renewals.get(id) is some(stored) and open(user, id, stored) is some(found) { return found }
 
   fail calls.not_found("There's no such renewal.")
@@ -200,6 +205,16 @@ pub fn renewal_to_cancel(db: State, user: User, id: Str) -> Visible<Renewal> {
 }
 
 pub fn renewals_of(db: State, user: User, statement_id: Str) -> List<Visible<Renewal>> {
+  claim every found in result {
+    identical(db.renewal(found.id), some(found.row)) and found.row.statement_id == statement_id
+  }
+
+  claim every id: Text {
+    if may_see_renewal(db, user, id) and db.renewal(id)?.statement_id == statement_id {
+      any found in result { found.id == id }
+    }
+  }
+
   open_renewals(db, user, db.renewals.all_with_key(it => it.statement, statement_id).keys())
 }
 
@@ -210,16 +225,38 @@ pub fn unanswered_renewals_of(db: State, user: User, statement_id: Str) -> List<
 
 // A customer gets those of their own statements, and the staff get them all.
 pub fn unanswered_renewals(db: State, user: User) -> List<Visible<Renewal>> {
-  if is_staff(user) {
-    return open_renewals(db, user, db.renewals.all_by(it => it.unanswered).keys())
+  claim every found in result { identical(db.renewal(found.id), some(found.row)) }
+  claim every id: Text {
+    result.any(it => it.id == id)
+      == (may_see_renewal(db, user, id) and db.renewal(id)?.outcome is some(:unanswered))
   }
 
-  ids = db.statements.all_with_key(it => it.customer, user.id).keys()
-  ids.flat_map(id => unanswered_renewals_of(db, user, id))
+  open_renewals(db, user, db.renewals.all_by(it => it.unanswered).keys())
 }
 
 fn open_renewals(db: State, user: User, ids: [Text]) -> List<Visible<Renewal>> {
-  ids.filter_map(id => open(user, id, try db.renewals.get(id)))
+  claim every found in result { identical(db.renewal(found.id), some(found.row)) }
+  claim every id: Text {
+    result.any(it => it.id == id) == (ids.has(id) and may_see_renewal(db, user, id))
+  }
+
+  var opened = List<Visible<Renewal>>()
+  for done, id in ids {
+    invariant every found in opened { identical(db.renewal(found.id), some(found.row)) }
+    invariant every key: Text {
+      opened.any(it => it.id == key) == (ids[..done].has(key) and may_see_renewal(db, user, key))
+    }
+
+    stored = db.renewals.get(id) else panic("an index only has saved rows")
+    if open(user, id, stored) is some(found) { opened.push(found) }
+  }
+
+  opened
+}
+
+pub spec fn may_see_renewal(db: State, user: User, id: Str) -> Bool {
+  db.renewals.row(id) is some(stored)
+    and (stored.owner == user.id or user.role >= Role.marketer.rank())
 }
 
 // ## History

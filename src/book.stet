@@ -1,6 +1,7 @@
 // What the saved rows mean, in the words of the rules in NOTES.md. Only claims use these, so they
 // can look at every row and never run. The code finds the same answers by lists and indexes.
 import time { Date }
+import ../share/renewal { is_ever_permitted }
 import ../share/standing { Standing }
 import ./records { Quotation }
 import ./state { State }
@@ -124,6 +125,31 @@ pub spec fn agrees_with(db: State, id: Str, today: Date, standing: Standing) -> 
   (standing is :cleared(_)) == is_cleared(db, id, today)
     and (standing is :must_come_down(_)) == must_come_down(db, id, today)
     and (standing is :replaced(_)) == is_replaced(db, id)
+}
+
+// Whether the use is cleared, or would be but for a last day.
+pub spec fn is_renewable(db: State, id: Str) -> Bool {
+  speaks_for_its_use(db, id)
+    and db.quotation(id) is some(quotation)
+    and not has_said_no(db, quotation)
+    and db.statement(quotation.statement_id) is some(statement)
+    and is_ever_permitted(quotation.use, statement.permission)
+}
+
+// Whether a renewal of the statement would offer this approval.
+pub spec fn is_offered(db: State, id: Str, statement_id: Str) -> Bool {
+  db.quotation(id) is some(quotation)
+    and quotation.statement_id == statement_id
+    and quotation.use.consent is :approved(_)
+    and is_renewable(db, id)
+}
+
+pub spec fn is_renewal_waiting(db: State, id: Str, today: Date) -> Bool {
+  db.renewal(id) is some(renewal)
+    and renewal.outcome is :unanswered
+    and today <= renewal.last_day
+    and db.statement(renewal.statement_id) is some(statement)
+    and not statement.permission.is_withdrawn
 }
 
 // No use is both cleared and listed to come down, or listed twice.

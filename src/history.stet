@@ -51,3 +51,9 @@ pub spec fn was_added_to(before: State, after: State, statement_id: Text) -> Boo
   keeps_every_entry(before, after)
     and after.history.count_in(:under(statement_id)) > before.history.count_in(:under(statement_id))
 }
+
+pub spec fn only_grows(before: State, after: State) -> Bool {
+  keeps_every_entry(before, after) and every id: Text {
+    after.history.count_in(:under(id)) >= before.history.count_in(:under(id))
+  }
+}

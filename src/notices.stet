@@ -93,11 +93,26 @@ pub fn needs_on(db: State, today: Date) -> Needs {
   })
 
   (replaced_by, refused) = (replacements.among(db, quotations), refusals.among(db, quotations))
+  prove every id: Text {
+    if db.quotation(id) is not none { access.has_id(quotations, id) }
+  }
+
   var needs = Needs { reminder: false, warning: false }
-  for it in quotations {
+  for done, it in quotations {
+    invariant if db.is_valid() {
+      needs.reminder == any i in 0..done { book.must_come_down(db, quotations[i].id, today) }
+    }
+
+    invariant if db.is_valid() {
+      needs.warning == any i in 0..done { book.needs_warning(db, quotations[i].id, today) }
+    }
+
+    prove identical(db.quotation(it.id), some(it.row))
     quoted = db.statements.get(it.row.statement_id) else continue
     given = (quoted.read(private_rows.read_as(it.customer_id)) else continue).permission
     standing = it.row.use.standing(replaced_by.get(it.id), refused.has(it.id), given, today)
+    prove if db.is_valid() { book.agrees_with(db, it.id, today, standing) }
+    prove if standing is :cleared(last_day) { book.last_day(db, it.id) == last_day }
     if standing is :must_come_down(_) { needs.reminder = true }
     if is_warning_due(standing, today) { needs.warning = true }
   }

@@ -1,12 +1,16 @@
-// Proves that naming someone else's statement or quotation tells a customer nothing, not even that
-// it exists. Nothing calls this code.
+// Proves that naming someone else's statement, quotation or renewal tells a customer nothing, not
+// even that it exists. Nothing calls this code.
 import calls { CallError, Edit, Seen }
+import time { Date }
 import server/backend { Now, Tx, User }
 import ../share/permission { Terms }
 import ./answers
 import ./history
 import ./quotations { Proposal }
+import ./records { Note }
 import ./refusals
+import ./renewal_answers
+import ./renewals
 import ./roles { Role }
 import ./state { State }
 import ./statements
@@ -21,8 +25,10 @@ pub type StatementCall =
   | change_terms(Edit<Terms>)
   | withdraw
   | quote(Seen<Terms>, Proposal)
+  | ask_to_renew(Date, Note)
 
 pub type QuotationCall = show | approve(Seen<Terms>) | decline | revoke | take_down | cancel
+pub type RenewalCall = show | list_uses | accept(Seen<Int>, Date, Set<Text>) | decline | cancel
 
 // The call is refused, just as it would be if the book were empty.
 pub fn hides_statement(
@@ -69,7 +75,29 @@ pub fn hides_quotation(
   proof_only(refusal is not none and identical(refusal, if_empty))
 }
 
-// These two return none unless the call is refused.
+pub fn hides_renewal(
+  edit db: State,
+  user: User,
+  now: Now,
+  edit tx: Tx,
+  id: Text,
+  call: RenewalCall,
+) -> ProofOnly<Bool> fails nothing {
+  claim result
+
+  if user.role >= Role.marketer.rank() or db.renewals.get(id)?.owner == user.id {
+    return proof_only(true)
+  }
+
+  var empty = State {}
+  refusal = renewal_refusal(edit db, user, now, edit tx, id, call)
+
+  // allow(lost-edit): only the refusal matters.
+  if_empty = renewal_refusal(edit empty, user, now, edit tx, id, call)
+  proof_only(refusal is not none and identical(refusal, if_empty))
+}
+
+// These three return none unless the call is refused.
 fn statement_refusal(
   edit db: State,
   user: User,
@@ -86,6 +114,7 @@ fn statement_refusal(
     :change_terms(change) => _ = statements.change_terms(user, edit db, edit tx, id, change)
     :withdraw => statements.withdraw(user, edit db, edit tx, id)
     :quote(seen, proposal) => _ = quotations.submit(user, edit db, edit tx, id, seen, proposal)
+    :ask_to_renew(last_day, note) => _ = renewals.ask(user, edit db, edit tx, id, last_day, note)
   } catch failure {
     if failure is CallError(refusal) { return refusal }
   }
@@ -108,6 +137,28 @@ fn quotation_refusal(
     :revoke => answers.revoke(user, edit db, edit tx, id)
     :take_down => takedowns.mark_taken_down(user, edit db, edit tx, id)
     :cancel => takedowns.cancel_request(user, edit db, edit tx, id)
+  } catch failure {
+    if failure is CallError(refusal) { return refusal }
+  }
+
+  none
+}
+
+fn renewal_refusal(
+  edit db: State,
+  user: User,
+  now: Now,
+  edit tx: Tx,
+  id: Text,
+  call: RenewalCall,
+) -> CallError? {
+  match call {
+    :show => _ = renewals.one(user, now, db, id)
+    :list_uses => _ = renewal_answers.uses(user, now, db, id)
+    :accept(seen, last_day, ticked) =>
+      renewal_answers.accept(user, edit db, edit tx, id, seen, last_day, ticked)
+    :decline => renewal_answers.decline(user, edit db, edit tx, id)
+    :cancel => renewals.cancel(user, edit db, edit tx, id)
   } catch failure {
     if failure is CallError(refusal) { return refusal }
   }

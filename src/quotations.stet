@@ -166,7 +166,7 @@ pub fn advance(edit db: State, edit tx: Tx, found: Visible<Quotation>, use: Use,
   claim identical(db, State { ..old db, quotations: db.quotations, history: db.history })
   claim db.quotations.differs_only_at((old db).quotations, found.id)
   claim db.has_quotation(found.id, found.customer_id, Quotation { ..found.row, use })
-  claim history.was_added_to(old db, db, found.row.statement_id)
+  claim history.was_added_to(old db, db, found.row.statement_id) and history.only_grows(old db, db)
 
   Visible { id, customer_id, row } = found
   db.quotations.put(id, Private(customer_id, Quotation { ..row, use }))

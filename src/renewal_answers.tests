@@ -248,8 +248,8 @@ test "the history has each request, cancellation and answer, and each use that's
       ("mia", :renewal(first, :canceled)),
       ("mia", :renewal(second, :asked(date(6, 30)))),
       ("ann", :terms_changed(terms)),
-      ("ann", :quotation(it.a, :renewed(date(5, 31)))),
       ("ann", :quotation(it.p, :renewed(date(5, 31)))),
+      ("ann", :quotation(it.a, :renewed(date(5, 31)))),
       ("ann", :renewal(second, :accepted(date(5, 31)))),
       ("mia", :renewal(third, :asked(date(7, 31)))),
       ("ann", :renewal(third, :declined)),

@@ -6,6 +6,7 @@ import server/private_rows { Private }
 import ../share/permission { Permission }
 import ../share/renewal { Outcome, days_between, days_of_quiet, is_renewable }
 import ./access { Visible }
+import ./book
 import ./history
 import ./notices
 import ./records { Quotation, Renewal, RenewalStep, Statement }
@@ -23,6 +24,14 @@ export query one(user: User, now: Now, db: State, id: Text) -> ShownRenewal {
 
 // The one that has waited longest comes first.
 export query waiting(user: User, now: Now, db: State) -> List<ShownRenewal> {
+  claim if succeeds {
+    every id: Text {
+      result.any(it => it.id == id)
+        == (access.may_see_renewal(db, user, id)
+          and book.is_renewal_waiting(db, id, time.date(now)))
+    }
+  }
+
   access.unanswered_renewals(db, user)
     .map(found => shown.renewal(db, user, time.date(now), found))
     .filter(it => it.standing is :waiting)
@@ -37,6 +46,14 @@ export mutation ask(
   last_day: Date,
   note: Note,
 ) -> Text {
+  // A marketer is refused for just the reasons in NOTES.md.
+  claim if (old db).is_valid() {
+    succeeds
+      == (access.is_staff(user) and may_ask(old db, statement_id, last_day, time.date(old tx.now)))
+  }
+
+  claim changes_no_use(old db, db)
+
   access.check_is_staff(user)
   statement = access.statement(db, user, statement_id)
   (given, today) = (statement.row.permission, time.date(tx.now))
@@ -90,11 +107,19 @@ fn extends_an_approval(
   statement: Visible<Statement>,
   last_day: Date,
 ) -> Bool {
+  proved require db.has_statement(statement.id, statement.customer_id, statement.row)
+  claim succeeds == access.may_see_statement(db, user, statement.id)
+  claim if succeeds {
+    result == offers_one_that_ends_before(db, statement.id, last_day)
+  }
+
   renewable_uses(db, user, statement)
     .any(it => it.row.use.consent is :approved(own) and own.last_day < last_day)
 }
 
 export mutation cancel(user: User, edit db: State, edit tx: Tx, id: Text) {
+  claim changes_no_use(old db, db)
+
   found = access.renewal_to_cancel(db, user, id)
   check_is_waiting(db, user, found.row, time.date(tx.now))
   settle(edit db, edit tx, found, :canceled, :canceled)
@@ -108,6 +133,11 @@ pub fn settle(
   outcome: Outcome,
   step: RenewalStep,
 ) {
+  claim identical(db, State { ..old db, renewals: db.renewals, history: db.history })
+  claim db.renewals.differs_only_at((old db).renewals, found.id)
+  claim db.has_renewal(found.id, found.customer_id, Renewal { ..found.row, outcome })
+  claim history.was_added_to(old db, db, found.row.statement_id)
+
   Visible { id, customer_id, row } = found
   db.renewals.put(id, Private(customer_id, Renewal { ..row, outcome }))
   history.record(edit db, edit tx, customer_id, row.statement_id, :renewal(id, step))
@@ -119,10 +149,34 @@ pub fn renewable_uses(
   user: User,
   statement: Visible<Statement>,
 ) -> List<Visible<Quotation>> {
+  proved require db.has_statement(statement.id, statement.customer_id, statement.row)
+  claim succeeds == access.may_see_statement(db, user, statement.id)
+  claim if succeeds { access.are_saved(db, result) }
+  claim if succeeds {
+    every id: Text {
+      access.has_id(result, id)
+        == (db.quotation(id)?.statement_id == statement.id and book.is_renewable(db, id))
+    }
+  }
+
   uses = access.quotations_of(db, user, statement.id)
   (replaced_by, refused) = (replacements.among(db, uses), refusals.among(db, uses))
   given = statement.row.permission
-  uses.filter(it => is_renewable(it.row.use, replaced_by.get(it.id), refused.has(it.id), given))
+  var found = List<Visible<Quotation>>()
+  for done, it in uses {
+    invariant access.are_saved(db, found)
+    invariant every id: Text {
+      access.has_id(found, id)
+        == (book.is_renewable(db, id) and any i in 0..done { uses[i].id == id })
+    }
+
+    is_kept = is_renewable(it.row.use, replaced_by.get(it.id), refused.has(it.id), given)
+    prove identical(db.quotation(it.id), some(it.row))
+    prove is_kept == book.is_renewable(db, it.id)
+    if is_kept { found.push(it) }
+  }
+
+  found
 }
 
 pub fn check_day(last_day: Date, given: Permission, today: Date) {
@@ -142,4 +196,34 @@ pub fn check_is_waiting(db: State, user: User, asked: Renewal, today: Date) {
     :canceled => fail calls.invalid("This renewal has been canceled.")
     :accepted(_) | :declined => fail calls.invalid("This renewal has already been answered.")
   }
+}
+
+// ## What the claims mean
+
+spec fn may_ask(db: State, statement_id: Str, last_day: Date, today: Date) -> Bool {
+  statement = db.statement(statement_id) else return false
+  given = statement.permission
+  not given.is_withdrawn
+    and last_day >= today
+    and last_day >= given.terms.last_day
+    and (last_day > given.terms.last_day or offers_one_that_ends_before(db, statement_id, last_day))
+    and every id: Text {
+      if db.renewal(id) is some(earlier) and earlier.statement_id == statement_id {
+        not book.is_renewal_waiting(db, id, today)
+          and not (earlier.outcome is :declined(day) and today.day_number() < day.day_number() + 30)
+      }
+    }
+}
+
+spec fn offers_one_that_ends_before(db: State, statement_id: Str, last_day: Date) -> Bool {
+  any id: Text {
+    book.is_offered(db, id, statement_id)
+      and db.quotation(id)?.use.consent is some(:approved(own))
+      and own.last_day < last_day
+  }
+}
+
+// A use's standing comes from these two tables alone.
+pub spec fn changes_no_use(before: State, after: State) -> Bool {
+  identical(after.statements, before.statements) and identical(after.quotations, before.quotations)
 }

@@ -365,8 +365,19 @@ pub fn approvals_last_as_given(before: State, after: State) -> Bool {
 }
 
 fn is_being_accepted(before: State, after: State, statement_id: Text, last_day: Date) -> Bool {
+  claim result == any id: Text {
+    before.renewal(id) is some(was)
+      and was.statement_id == statement_id
+      and was.outcome is :unanswered
+      and after.renewal(id)?.outcome == some(:accepted(last_day))
+  }
+
   ids = before.renewals.all_with_key(it => it.unanswered, statement_id).keys()
-  ids.any(id => inside(after.renewals.get(id))?.outcome == some(:accepted(last_day)))
+  ids.any(id => {
+    after.renewals.get(id) is some(stored)
+      and stored.read(private_rows.read_as(stored.owner)) is some(now)
+      and now.outcome == :accepted(last_day)
+  })
 }
 
 // ## History

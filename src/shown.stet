@@ -131,6 +131,12 @@ pub data ShownRenewal {
 }
 
 pub fn renewal(db: State, user: User, today: Date, found: Visible<Renewal>) -> ShownRenewal {
+  proved require identical(db.renewal(found.id), some(found.row))
+  claim if succeeds {
+    result.id == found.id
+      and (result.standing is :waiting) == book.is_renewal_waiting(db, found.id, today)
+  }
+
   saved = found.row
   renewed = access.statement(db, user, saved.statement_id)
   standing = saved.standing(renewed.row.permission, today)

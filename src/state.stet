@@ -78,6 +78,12 @@ pub spec fn State.has_quotation(self, id: Str, customer_id: Str, quotation: Quot
     and identical(row, quotation)
 }
 
+pub spec fn State.has_renewal(self, id: Str, customer_id: Str, renewal: Renewal) -> Bool {
+  @renewals.row(id) is some(saved)
+    and saved.read(private_rows.read_as(customer_id)) is some(row)
+    and identical(row, renewal)
+}
+
 pub spec fn State.statement(self, id: Str) -> Statement? { opened(@statements.row(id)) }
 pub spec fn State.quotation(self, id: Str) -> Quotation? { opened(@quotations.row(id)) }
 pub spec fn State.renewal(self, id: Str) -> Renewal? { opened(@renewals.row(id)) }
