@@ -60,6 +60,7 @@ fn show_all(
   proved require access.are_saved(db, all) and access.are_newest_first(all)
   proved require if db.is_valid() { replacements.has_whole_uses(db, all) }
 
+  claim succeeds == all.all(it => access.may_see_statement(db, user, it.row.statement_id))
   claim if succeeds {
     result.size == all.size and every i in 0..all.size { result[i].id == all[i].id }
   }

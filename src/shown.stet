@@ -85,6 +85,7 @@ pub fn quotation(
 ) -> ShownQuotation {
   proved require identical(db.quotation(found.id), some(found.row))
 
+  claim succeeds == access.may_see_statement(db, user, found.row.statement_id)
   claim if succeeds { result.id == found.id }
   claim if succeeds
       and (replaced_by is not none) == book.is_replaced(db, found.id)

@@ -277,14 +277,14 @@ pub State is saved_state.Stored {
 
   // A start also tests these on the rows that an earlier release saved.
   fn invariants(before: State, after: State, edit checks: saved_state.Checks) {
-    checks.guard_rule(
-      "a statement stays its customer's",
-      rules.statements_keep_their_owners(before, after),
-    )
-    checks.guard_rule(
-      "a quotation belongs to its statement's customer",
-      rules.quotations_have_their_statements_owners(before, after),
-    )
-    proved require if before.is_valid() and checks.have_passed() { after.is_valid() }
+    keep_owners = rules.statements_keep_their_owners(before, after)
+    checks.guard_rule("a statement stays its customer's", keep_owners)
+    share_owners = rules.quotations_have_their_statements_owners(before, after)
+    checks.guard_rule("a quotation belongs to its statement's customer", share_owners)
+
+    // `have_passed` means that both of those held, but the search doesn't find that at a start.
+    proved require if before.is_valid() and checks.have_passed() and keep_owners and share_owners {
+      after.is_valid()
+    }
   }
 }
