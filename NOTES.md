@@ -63,7 +63,7 @@ A *statement* is what a customer says. Its *terms* are the channels, the last da
 ### Renewals
 - Any marketer can ask for one, from a statement or from a use that's ending soon or has ended. They propose a last day and may add a note, and the customer is mailed once.
 - Asking is refused, with the reason, if the statement is withdrawn, a renewal of it is waiting, or the customer declined one fewer than 30 days ago by the date in UTC. It's also refused if the day is past, is before the statement's last day, or would extend neither the statement nor any approval that they'd be offered.
-- A waiting renewal changes no use's standing. It shows on the customer's home page, the statement and the overview, and beside the statement's uses that are ending soon or have ended.
+- A waiting renewal changes no use's standing. It shows on the customer's home page, the statement and the overview, and beside the statement's uses that are ending soon or have ended. The overview counts it as waiting.
 - Any marketer can cancel it. It lapses for good once the proposed day is past or the statement is withdrawn, and goes on waiting through a change of terms. Neither canceling nor lapsing causes mail.
 - The customer's page shows their terms, and each use that's cleared or would be but for a last day, with the day through which it would run. Each approval among those is *offered*, with a box that starts unticked.
 - They may accept for any day that's neither past nor before their present last day. The form starts with the proposed day, or their present one if that's later.
