@@ -185,6 +185,7 @@ test "a change of terms refuses the acceptance, and the form starts afresh"
     tab.click("Accept")
     expect tab.has_text(css("form"), "Your terms have changed")
     expect standings(it) == cleared_through(date(7, 31), march(31), march(31))
+    expect tab.texts(css(".statement .status")) == ["Through Jul 31, 2027"]
     expect tab.value("Last day") == "2027-07-31" and not tab.is_checked("Renew Brochure")
 
     for step in ["Renew Brochure", "Accept"] { tab.click(step) }
