@@ -1,14 +1,16 @@
 # Notes
 
 ## Open questions about the spec
-- **Is whoever asked for a renewal mailed the answer if they've since been made a customer?** Here they aren't, since no customer may learn anything of another's renewals (rule 18). The team still sees the answer in the statement's history.
+- **What should moving a use do when only an approval clears it?** The ticket clears any moved use straight away, but an approval covers just the place that the customer saw, and only they can give another (rules 1 to 3). Here the move is refused, and the marketer submits a request for the new place. Move could send that request instead, but it would then mail the customer, and wouldn't be one step.
+- **What should a move do when the customer has said no to that use at the new place?** Clearing it would break rules 1 and 14, so here it's refused too.
+- **Through which day does an approved use run once it's moved, if the terms now pass it?** The approval can't go with it (rule 3), so here it passes like any other, through the statement's last day. That's later than the ticket's "same day" if the approval's own day was sooner.
 
 ## Rules that must always hold
-A *statement* is what a customer says. Its *terms* are the channels, the last day and the sentences that must stay in. A *quotation* is one use of it: one wording, in one place, on one channel. Two quotations are the *same use* if they have the same statement, wording, channel and place, whatever the place's capitals or extra spaces, even in a link. A *renewal* is a marketer's request that a customer move a statement's last day, and its approvals', later.
+A *statement* is what a customer says. Its *terms* are the channels, the last day and the sentences that must stay in. A *quotation* is one use of it: one wording, in one place, on one channel. Two quotations are the *same use* if they have the same statement, wording, channel and place, whatever the place's capitals or extra spaces, even in a link. A *renewal* is a marketer's request that a customer move a statement's last day, and its approvals', later. A *move* takes a cleared quotation down, and records a new one in another place.
 
 ### Who may see and do what
 - A **customer** gives statements, changes their terms, withdraws them, and answers requests about them. They see their own statements and every use of them, and nothing of any other customer's.
-- A **marketer** sees every statement and every use. They submit quotations, ask for renewals, record that a use has come down, and invite and disable customers.
+- A **marketer** sees every statement and every use. They submit and move quotations, ask for renewals, record that a use has come down, and invite and disable customers.
 - An **admin** is a marketer who also gives out roles. An admin has no more say over a customer's words than a marketer has.
 - A **visitor** sees only how to sign in, and that joining is by invitation only. A call to join is refused, and sends no mail. Whoever joined by themselves before then keeps their account.
 
@@ -32,6 +34,9 @@ A *statement* is what a customer says. Its *terms* are the channels, the last da
 17. A renewal changes only last days. It never brings a use down, or clears one that's stopped for any other reason.
 18. No customer learns anything of another's renewals.
 19. Only the statement's customer can answer a renewal, and only once, while it waits.
+20. A move happens whole or not at all.
+21. A move never changes the statement, wording or channel.
+22. Only the staff can move a quotation.
 
 ## Other rules that a user would notice
 - Spaces and line breaks don't count as a change of wording. Everything else does, including capitals, punctuation and the shape of a quotation mark.
@@ -60,6 +65,11 @@ A *statement* is what a customer says. Its *terms* are the channels, the last da
 - "Ending soon" means within 30 days.
 - At the midnights UTC that begin the 30th and the 7th day before a cleared use's last day, each of the staff gets one warning, however many uses are ending. It links to the uses that are ending soon, and is separate from that night's reminder of takedowns. A night that the server misses needn't be made up.
 
+### Moves
+- A cleared use's page offers any marketer "Move", which asks only for the new place, and then shows the new quotation.
+- The new quotation is in the mover's name, has no note, and is cleared at once as one that passed. The old one is marked as taken down. Each one's history says that it was moved, and names the other place. Nobody is mailed.
+- A move is refused, with the reason, if the use isn't cleared, the new place is the same one, or that use is already waiting or cleared there. It's also refused if the quotation wouldn't pass there automatically, because only an approval clears it or a no stands there.
+
 ### Renewals
 - Any marketer can ask for one, from a statement or from a use that's ending soon or has ended. They propose a last day and may add a note, and the customer is mailed once.
 - Asking is refused, with the reason, if the statement is withdrawn, a renewal of it is waiting, or the customer declined one fewer than 30 days ago by the date in UTC. It's also refused if the day is past, is before the statement's last day, or would extend neither the statement nor any approval that they'd be offered.
@@ -70,6 +80,7 @@ A *statement* is what a customer says. Its *terms* are the channels, the last da
 - That day becomes the statement's last day. If it moves, that's an ordinary change of terms, and counts toward the 20.
 - A ticked approval then lasts through that day, or its own if that's later, as the same quotation with the same exceptions. An unticked one keeps its own day, which isn't a no.
 - If the terms have changed since the page was shown, even if they were changed back, or a ticked approval is no longer offered, the whole acceptance is refused. The page then starts afresh, with nothing ticked.
+- An accepted renewal's page lists the statement's uses that are cleared or would be but for a last day, each with its last day. These are as they stand now, and not as they stood at the acceptance.
 - Declining changes no use, and isn't a no to any.
-- Whoever asked is mailed the answer, if they're still one of the staff.
+- Whoever asked is mailed the answer, unless they've since left the staff.
 - The statement's history has each request, cancellation and answer. A use's history says that it was renewed, and for which day, if it was ticked, or if it had passed and the acceptance made it run longer.
