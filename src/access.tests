@@ -6,6 +6,7 @@ import ../share/permission { Channel, Terms, march, sample_permission }
 import ./account { joined, signed_in }
 import ./answers { say_yes }
 import ./main { play }
+import ./moves { move_to_place }
 import ./people { invited }
 import ./quotations { Proposal, ann_and_mia, quote }
 import ./renewal_answers { accept_for }
@@ -86,7 +87,9 @@ test "one customer can't tell that another has been asked to renew" with scenari
       () => mia.post_call(Server.renewals.ask(id, march(31), "It's a secret.")),
     )
 
-    say_yes(bo, quote(mia, own_id, "Wow."))
+    own_use = quote(mia, own_id, "Wow.")
+    say_yes(bo, own_use)
+    expect move_to_place(bo, own_use, "Banner") fails e and e.kind is :forbidden
     answer_renewals(bo, mia, own_id)
   })
 }
@@ -123,7 +126,7 @@ fn set_up_users(name: Str) -> Customer {
     staff: [copy admin, copy clerk],  // They may see every user's data.
     staff_only: [
       "/_calls/people/*", "/_calls/statements/library", "/_calls/quotations/submit",
-      "/_calls/takedowns/*", "/_calls/renewals/ask", "/_calls/renewals/cancel",
+      "/_calls/takedowns/*", "/_calls/renewals/ask", "/_calls/renewals/cancel", "/_calls/moves/*",
     ],
     refused: [(signed_out, "/_calls/account/my_name"), (clerk, only_for_admins)],
     leavers: [(leaver, admin.new_call(Server.people.set_disabled(leaver_id, true)))],

@@ -6,8 +6,9 @@ import server/backend { Now, Tx, User }
 import ../share/permission { Terms }
 import ./answers
 import ./history
+import ./moves
 import ./quotations { Proposal }
-import ./records { Note }
+import ./records { Note, Place }
 import ./refusals
 import ./renewal_answers
 import ./renewals
@@ -27,7 +28,7 @@ pub type StatementCall =
   | quote(Seen<Terms>, Proposal)
   | ask_to_renew(Date, Note)
 
-pub type QuotationCall = show | approve(Seen<Terms>) | decline | revoke | take_down | cancel
+pub type QuotationCall = show | approve(Seen<Terms>) | decline | revoke | take_down | cancel | move_to(Place)
 pub type RenewalCall = show | list_uses | accept(Seen<Int>, Date, Set<Text>) | decline | cancel
 
 // The call is refused, just as it would be if the book were empty.
@@ -137,6 +138,7 @@ fn quotation_refusal(
     :revoke => answers.revoke(user, edit db, edit tx, id)
     :take_down => takedowns.mark_taken_down(user, edit db, edit tx, id)
     :cancel => takedowns.cancel_request(user, edit db, edit tx, id)
+    :move_to(place) => _ = moves.move_to(user, edit db, edit tx, id, place)
   } catch failure {
     if failure is CallError(refusal) { return refusal }
   }

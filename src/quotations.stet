@@ -144,11 +144,12 @@ export mutation submit(
     fail calls.invalid("The customer has just said no to this use, so it now needs their approval.")
   }
 
-  add(edit db, edit tx, statement.customer_id, quotation)
+  step: Step = if quotation.use.consent is :passed { :passed } else { :asked }
+  add(edit db, edit tx, statement.customer_id, quotation, step)
 }
 
 // Saves a new quotation, and returns its id.
-fn add(edit db: State, edit tx: Tx, customer_id: Str, quotation: Quotation) -> Text {
+pub fn add(edit db: State, edit tx: Tx, customer_id: Str, quotation: Quotation, step: Step) -> Text {
   claim identical(db, State { ..old db, quotations: db.quotations, history: db.history })
   claim db.quotations.differs_only_at((old db).quotations, result)
   claim (old db).quotations.row(result) is none and db.has_quotation(result, customer_id, quotation)
@@ -156,7 +157,6 @@ fn add(edit db: State, edit tx: Tx, customer_id: Str, quotation: Quotation) -> T
 
   id = tx.new_id()
   db.quotations.insert(id, Private(customer_id, quotation))
-  step: Step = if quotation.use.consent is :passed { :passed } else { :asked }
   history.record(edit db, edit tx, customer_id, quotation.statement_id, :quotation(id, step))
   if step is :asked { notices.tell(edit tx, customer_id, :request(id)) }
   id
@@ -174,7 +174,7 @@ pub fn advance(edit db: State, edit tx: Tx, found: Visible<Quotation>, use: Use,
   history.record(edit db, edit tx, customer_id, row.statement_id, :quotation(id, step))
 }
 
-fn is_repeat(
+pub fn is_repeat(
   db: State,
   user: User,
   quotation: Quotation,

@@ -105,5 +105,7 @@ pub type Step =
   | canceled
   | taken_down
   | renewed(last_day: Date)
+  | moved_to(place: Text)
+  | moved_from(place: Text)
 
 pub type RenewalStep = asked(last_day: Date) | canceled | accepted(last_day: Date) | declined

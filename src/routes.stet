@@ -5,6 +5,7 @@ import ./account
 import ./account_mail
 import ./answers
 import ./history
+import ./moves
 import ./notices
 import ./people
 import ./quotations
@@ -29,6 +30,7 @@ pub fn add(edit router: backend.Router) {
   account.add_routes(edit router)
   answers.add_routes(edit router)
   history.add_routes(edit router)
+  moves.add_routes(edit router)
   people.add_routes(edit router)
   quotations.add_routes(edit router)
   refusals.add_routes(edit router)

@@ -28,8 +28,7 @@ fn what_happened(entry: ShownEntry, uses: [ShownQuotation]) -> Text {
     :account_disabled => "disabled the account, which withdrew permission"
     :quotation(id, step) => {
       place = uses.first_where(use => use.id == id)?.place else "…"
-      until: Text = if step is :renewed(last_day) { " through {locale.date(last_day)}" } else { "" }
-      "{verb(step)} “{place}”{until}"
+      "{verb(step)} “{place}”{detail(step)}"
     }
     :renewal(_, step) => renewal_step(step)
   }
@@ -53,6 +52,17 @@ table verb(step: Step) -> Str {
   :canceled   => "canceled the request about"
   :taken_down => "took it down from"
   :renewed(_) => "renewed"
+  :moved_to(_) => "took it down from"
+  :moved_from(_) => "recorded a use in"
+}
+
+fn detail(step: Step) -> Text {
+  match step {
+    :renewed(last_day) => " through {locale.date(last_day)}"
+    :moved_to(place) => ", and moved it to “{place}”"
+    :moved_from(place) => ", moved from “{place}”"
+    else => ""
+  }
 }
 
 fn summary(terms: Terms) -> Text {
