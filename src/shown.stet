@@ -61,6 +61,7 @@ pub data ShownQuotation {
   may_revoke: Bool,
   may_cancel: Bool,
   may_take_down: Bool,
+  may_move: Bool,
 }
 
 // Whether this shows the use as it was saved, and where it really stands.
@@ -116,6 +117,7 @@ pub fn quotation(
     may_revoke: found.is_about(user) and use.consent is :approved(_) and is_open,
     may_cancel: may_close and use.consent is :asked,
     may_take_down: may_close and use.consent.was_given(),
+    may_move: may_close and standing is :cleared(_),
   }
 }
 

@@ -9,6 +9,7 @@ import ../../src/shown { ShownQuotation }
 import ../../src/takedowns
 import ./history_list { HistoryList }
 import ./layout { Shell }
+import ./move_dialog { MoveDialog }
 import ./renewal_parts { RenewalLink }
 import ./standing_words { explanation, label, tone }
 import ./statement_parts { StatementCard }
@@ -49,6 +50,8 @@ view UseScreen(id: Text) at "/uses/{id}" in Shell {
 }
 
 view Actions(use: ShownQuotation) {
+  var is_moving = false
+
   fn copy_text() {
     is_copied = await Clipboard.write("“{use.wording}” — {use.statement.credit}")
     toasts.show(if is_copied { "Copied." } else { "Your browser wouldn't copy it." })
@@ -75,6 +78,10 @@ view Actions(use: ShownQuotation) {
   if use.may_revoke {
     <button on.click={await revoke()}>"Take back approval"</button>
   }
+  if use.may_move {
+    <button on.click={@is_moving = true}>"Move"</button>
+  }
+  if @is_moving { <MoveDialog use={use} on.close={@is_moving = false}/> }
   if use.may_take_down {
     <TakeDownButton use={use}/>
     if use.standing is :cleared(_) {
