@@ -5,9 +5,11 @@ import ./account { signed_in }
 import ./main { play }
 import ./moves { on_the_home_page, places }
 import ./quotations { quote }
+import ./renewals
 import ./replacements { approve }
 import ./statements { set_terms }
 import ./takedowns { to_take_down }
+import ./warnings { date }
 
 fn open_move(marketer: TestClient, id: Str) -> BrowserTab {
   tab = marketer.open_tab("/uses/{id}")
@@ -134,5 +136,17 @@ test "a use that rests on an approval says so, and leads to a new request"
     set_terms(it.ann, it.id, terms => terms.channels.push(:print))
     send(open_move(it.mia, approved), "Poster")
     expect places(it.mia)[1..] == [("Brochure", :taken_down), ("Poster", :cleared(march(31)))]
+  })
+}
+
+test "the customer's page for a renewal shows only the new place" with scenarios, test_tabs {
+  play(() => {
+    it = on_the_home_page()
+    send(open_move(it.mia, it.p), "Pricing page")
+    tab = it.ann.open_tab("/renewals/{it.mia.send(Server.renewals.ask(it.id, date(6, 30), ""))}")
+    expect tab.texts(css(".use h3")) == ["Pricing page"]
+    tab.click("Accept")
+    expect tab.texts(css(".use-row .row a, .use-row .why"))
+      == ["Pricing page", "It fits the terms, and can be used through Jun 30, 2027."]
   })
 }

@@ -5,7 +5,7 @@ import ./account { joined }
 import ./answers
 import ./main { play }
 import ./quotations { quote }
-import ./renewal_answers { wait_days }
+import ./renewal_answers { accept_for, wait_days }
 import ./renewals { ask_through, cleared_through, move_last_day, standings }
 import ./statements { set_terms }
 import ./takedowns
@@ -205,5 +205,53 @@ test "the customer can decline, even with no use to show" with scenarios, test_t
     expect tab.is_visible("You declined. That changed no use.")
     mias = it.mia.open_tab("/statements/{it.id}")
     expect mias.texts(css(".history p"))[0] == "ann declined a renewal"
+  })
+}
+
+fn uses_listed(tab: BrowserTab) -> List<Text> { tab.texts(css(".use-row .row a, .use-row .why")) }
+
+test "an accepted renewal lists each use with its own last day" with scenarios, test_tabs {
+  play(() => {
+    it = quoted_three_times()
+    it.mia.send(Server.takedowns.mark_taken_down(it.a))
+    id = ask_through(it, date(6, 30))
+    expect uses_listed(it.mia.open_tab("/renewals/{id}")).is_empty()
+    accept_for(it.ann, id, date(5, 31), [])
+    for (viewer, who) in [(it.ann, "You"), (it.mia, "ann")] {
+      tab = viewer.open_tab("/renewals/{id}")
+      expect tab.is_visible("{who} accepted, through May 31, 2027.")
+      expect uses_listed(tab) == [
+        "Brochure",
+        "{who} approved this one use, through Mar 31, 2027.",
+        "Home page",
+        "It fits the terms, and can be used through May 31, 2027.",
+      ]
+    }
+  })
+}
+
+test "an accepted renewal's list follows what has happened since" with scenarios, test_tabs {
+  play(() => {
+    var it = quoted_three_times()
+    id = ask_through(it, date(6, 30))
+    accept_for(it.ann, id, date(5, 31), [it.a])
+    wait_days(edit it, 35)
+    move_last_day(it, date(7, 31))
+    tab = it.mia.open_tab("/renewals/{id}")
+    expect tab.texts(css(".standing")) == ["Must come down", "Cleared", "Cleared"]
+    expect uses_listed(tab) == [
+      "Brochure",
+      "The permission ended on Mar 31, 2027.",
+      "Pricing page",
+      "ann approved this one use, through May 31, 2027.",
+      "Home page",
+      "It fits the terms, and can be used through Jul 31, 2027.",
+    ]
+
+    // No later day would bring any of them back now.
+    set_terms(it.ann, it.id, terms => { terms.required = [1] })
+    wait(4s)
+    expect uses_listed(tab).is_empty()
+    expect tab.is_visible("No use is cleared, or would be but for a last day.")
   })
 }

@@ -4,11 +4,12 @@ import locale
 import ../../share/renewal { RenewalStanding }
 import ../../src/renewal_answers
 import ../../src/renewals
-import ../../src/shown { ShownRenewal }
+import ../../src/shown { ShownQuotation, ShownRenewal }
 import ../../src/statements
 import ./layout { Shell }
 import ./renewal_form { RenewalForm }
 import ./statement_parts { StatementCard }
+import ./use_parts { StandingBadge, UseRow }
 
 view RenewalScreen(id: Text) at "/renewals/{id}" in Shell {
   live renewal = await Server.renewals.one(id)
@@ -37,6 +38,7 @@ view RenewalScreen(id: Text) at "/renewals/{id}" in Shell {
     if not @renewal.may_answer {
       <p class="alert {tone(@renewal.standing)}" role="status">{explanation(@renewal)}</p>
     }
+    if @renewal.standing is :accepted(_) { <PresentUses uses={@uses}/> }
     if not @renewal.note.is_blank() {
       <p class="note"><Icon name={icons.message_square}/>{@renewal.note}</p>
     }
@@ -50,6 +52,17 @@ view RenewalScreen(id: Text) at "/renewals/{id}" in Shell {
       <RenewalForm key={id} renewal={@renewal} uses={@uses} today={@today}/>
     }
   </div>
+}
+
+// An approval that wasn't ticked keeps its own day, so the accepted day alone would mislead.
+view PresentUses(uses: [ShownQuotation]) {
+  <h2>"How long each use runs now"</h2>
+  if uses.is_empty() { <p class="empty">"No use is cleared, or would be but for a last day."</p> }
+  <ul class="list">
+    for use in uses {
+      <UseRow use={use}><StandingBadge standing={use.standing}/></UseRow>
+    }
+  </ul>
 }
 
 table tone(standing: RenewalStanding) -> Literal {
