@@ -8,6 +8,7 @@ import ../share/permission { Channel, Terms, march, sample_permission }
 import ./account { joined, signed_in }
 import ./answers
 import ./main { play }
+import ./moves { move_to_place }
 import ./notices { mailed, to_the_team, told_of_takedowns, warnings }
 import ./people { id_of, invited }
 import ./quotations { quote }
@@ -195,8 +196,12 @@ fn Scene.give(edit self, customer: Customer) {
   @book.push(Given { id, customer, terms })
 }
 
+fn Scene.spell_place(edit self, use: Sample) -> Text {
+  if @dice.below(2) == 0 { use.place } else { " {use.place.upper_ascii()}" }
+}
+
 fn Scene.submit(edit self, at: Int, use: Sample) {
-  place: Text = if @dice.below(2) == 0 { use.place } else { " {use.place.upper_ascii()}" }
+  place = @spell_place(use)
   edit given = @book[at]
   if not given.is_in_force(@today)
       or given.requests.has(use)
@@ -264,12 +269,38 @@ fn Scene.take_down(edit self, at: Int, use: Sample) {
   @mia.send(Server.takedowns.mark_taken_down(agreement.id))
 }
 
-// Only the quotation that says where a use stands can be taken back or taken down.
+// Only two samples differ in just their place, so the others are moved to where they already are.
+fn Scene.move(edit self, at: Int, use: Sample) {
+  to: Sample = match use {
+    :plain => :other_place
+    :other_place => :plain
+    else => use
+  }
+
+  place = @spell_place(to)
+  edit given = @book[at]
+  id = copy (given.may_be_up.get(use) else return).id
+  is_taken = given.requests.has(to) or given.cleared_through(to, @today) is not none
+  needs_approval = not to.is_cut or not given.lacks(to).is_empty() or given.is_refused(to)
+  if given.cleared_through(use, @today) is none or is_taken or needs_approval {
+    expect move_to_place(@mia, id, place) fails e and e.kind is :invalid
+    return
+  }
+
+  var new_id = ""
+  expect mailed(() => { new_id = move_to_place(@mia, id, place) }).is_empty()
+  _ = given.may_be_up.swap_remove(use)
+  given.may_be_up[to] = Agreement { id: new_id, kind: :passed }
+  given.submitted.push((to, new_id))
+}
+
+// Only the quotation that says where a use stands can be taken back, taken down or moved.
 fn Scene.try_the_others(self, at: Int, use: Sample) {
   given = @book[at]
   for (its_use, id) in given.submitted {
     if its_use != use or given.may_be_up.get(use)?.id == id { continue }
     expect @mia.send(Server.takedowns.mark_taken_down(id)) fails e and e.kind is :invalid
+    expect move_to_place(@mia, id, "Elsewhere") fails e and e.kind is :invalid
     customer = @client_for(at) else continue
     expect customer.send(Server.answers.revoke(id)) fails e and e.kind is :invalid
   }
@@ -430,7 +461,7 @@ fn Scene.check_lists(self) {
 // Most steps are about the newest statement, so that its uses have long histories.
 fn Scene.take_a_step(edit self, use: Sample) {
   at = if @dice.below(3) == 0 { @dice.below(@book.size) } else { @book.size - 1 }
-  match @dice.below(72) {
+  match @dice.below(80) {
     0..=16 => @submit(at, use)
     17..=28 => @answer(at, use)
     29..=32 => @take_back(at, use)
@@ -442,6 +473,7 @@ fn Scene.take_a_step(edit self, use: Sample) {
     52 => restart()
     53..=58 => @ask_to_renew(at)
     59..=64 => @answer_renewal(at)
+    65..=72 => @move(at, use)
     else => @pass_a_night()
   }
 }
@@ -454,7 +486,7 @@ test "a use that may be up is either cleared or listed to come down, and just on
     var scene = Scene { mia: invited("mia", :marketer).0, clients, dice: random.new(seed) }
     for customer in [Customer.ann, :bo, :ann] { scene.give(customer) }
     other = Sample.all[seed % Sample.all.size]
-    for _ in 0..120 {
+    for _ in 0..132 {
       use = if scene.dice.below(2) == 0 { Sample.plain } else { other }
       scene.take_a_step(use)
       scene.check_lists()

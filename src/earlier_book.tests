@@ -8,6 +8,7 @@ import server/scenarios { TestClient, wait }
 import ../share/permission { march }
 import ./account { signed_in }
 import ./main { play_on }
+import ./moves { move_to_place }
 import ./notices { mailed, to_the_team }
 import ./quotations { quote, standing_of }
 import ./renewal_answers { accept_for }
@@ -74,5 +75,14 @@ test "a saved approval can be renewed, and stays an exception" with scenarios {
     accept_for(ann, mia.send(Server.renewals.ask(id, later, "")), later, [ads.id])
     expect standing_of(mia, ads.id) == :cleared(later)
     expect standing_of(mia, print.id) == :cleared(march(31))
+  })
+}
+
+test "a saved use can be moved, unless only its approval clears it" with scenarios {
+  open_at("Exception", (_, mia, id) => {
+    [ads, print] = mia.send(Server.quotations.of_statement(id)) else never
+    expect move_to_place(mia, ads.id, "Poster") fails e and e.message.contains("one place only")
+    expect standing_of(mia, move_to_place(mia, print.id, "Poster")) == :cleared(march(31))
+    expect standing_of(mia, print.id) == :taken_down
   })
 }
