@@ -28,7 +28,15 @@ pub type StatementCall =
   | quote(Seen<Terms>, Proposal)
   | ask_to_renew(Date, Note)
 
-pub type QuotationCall = show | approve(Seen<Terms>) | decline | revoke | take_down | cancel | move_to(Place)
+pub type QuotationCall =
+  | show
+  | approve(Seen<Terms>)
+  | decline
+  | revoke
+  | take_down
+  | cancel
+  | move_to(Place)
+
 pub type RenewalCall = show | list_uses | accept(Seen<Int>, Date, Set<Text>) | decline | cancel
 
 // The call is refused, just as it would be if the book were empty.

@@ -149,7 +149,13 @@ export mutation submit(
 }
 
 // Saves a new quotation, and returns its id.
-pub fn add(edit db: State, edit tx: Tx, customer_id: Str, quotation: Quotation, step: Step) -> Text {
+pub fn add(
+  edit db: State,
+  edit tx: Tx,
+  customer_id: Str,
+  quotation: Quotation,
+  step: Step,
+) -> Text {
   claim identical(db, State { ..old db, quotations: db.quotations, history: db.history })
   claim db.quotations.differs_only_at((old db).quotations, result)
   claim (old db).quotations.row(result) is none and db.has_quotation(result, customer_id, quotation)

@@ -44,15 +44,15 @@ fn renewal_step(step: RenewalStep) -> Text {
 }
 
 table verb(step: Step) -> Str {
-  :passed     => "recorded a use in"
-  :asked      => "asked about"
-  :approved   => "approved"
-  :declined   => "declined"
-  :revoked    => "took back the approval of"
-  :canceled   => "canceled the request about"
-  :taken_down => "took it down from"
-  :renewed(_) => "renewed"
-  :moved_to(_) => "took it down from"
+  :passed        => "recorded a use in"
+  :asked         => "asked about"
+  :approved      => "approved"
+  :declined      => "declined"
+  :revoked       => "took back the approval of"
+  :canceled      => "canceled the request about"
+  :taken_down    => "took it down from"
+  :renewed(_)    => "renewed"
+  :moved_to(_)   => "took it down from"
   :moved_from(_) => "recorded a use in"
 }
 

@@ -24,13 +24,17 @@ pub view MoveDialog(use: ShownQuotation, on.close) {
           "their approval too."
         </p>
       } else {
-        <p>"It will be marked as taken down from “{use.place}”, so check that it's gone from there."</p>
+        <p>
+          "It will be marked as taken down from “{use.place}”, so check that it's gone from there."
+        </p>
         <Field label="New place" name="place" placeholder="A page, a campaign or a link" required/>
       }
       <footer>
         <button type="button" on.click={on.close()}>"Cancel"</button>
         if @rests_on_approval {
-          <a class="button primary" href="/statements/{use.statement.id}/quote">"Ask for approval"</a>
+          <a class="button primary" href="/statements/{use.statement.id}/quote">
+            "Ask for approval"
+          </a>
         } else {
           <button class="primary">"Move it"</button>
         }

@@ -57,7 +57,9 @@ view RenewalScreen(id: Text) at "/renewals/{id}" in Shell {
 // An approval that wasn't ticked keeps its own day, so the accepted day alone would mislead.
 view PresentUses(uses: [ShownQuotation]) {
   <h2>"How long each use runs now"</h2>
-  if uses.is_empty() { <p class="empty">"No use is cleared, or would be but for a last day."</p> }
+  if uses.is_empty() {
+    <p class="empty">"No use is cleared, or would be but for a last day."</p>
+  }
   <ul class="list">
     for use in uses {
       <UseRow use={use}><StandingBadge standing={use.standing}/></UseRow>
