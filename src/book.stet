@@ -2,7 +2,7 @@
 // can look at every row and never run. The code finds the same answers by lists and indexes.
 import time { Date }
 import ../share/renewal { is_ever_permitted }
-import ../share/standing { Standing }
+import ../share/standing { Consent, Standing }
 import ./records { Quotation }
 import ./state { State }
 
@@ -178,5 +178,23 @@ pub proof fn replacing_lasts(before: State, after: State) {
 
   claim every id: Text {
     if is_replaced(before, id) { is_replaced(after, id) }
+  }
+}
+
+// A change that leaves the customer's answers as they were doesn't make a no stand.
+pub proof fn only_an_answer_says_no(before: State, after: State, quotation: Quotation) {
+  require every id: Text {
+    identical(answer_in(after, id, quotation), answer_in(before, id, quotation))
+  }
+
+  claim if has_said_no(after, quotation) { has_said_no(before, quotation) }
+}
+
+spec fn answer_in(db: State, id: Str, quotation: Quotation) -> Consent? {
+  other = try db.quotation(id)
+  if other.is_same_use(quotation) and other.use.consent is not :passed | :asked {
+    other.use.consent
+  } else {
+    none
   }
 }

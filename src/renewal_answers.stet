@@ -26,6 +26,9 @@ export query uses(user: User, now: Now, db: State, id: Text) -> List<ShownQuotat
     }
   }
 
+  // An accepted renewal's page shows each one's present last day.
+  claim if succeeds { result.all(it => it.has_last_day_in(db)) }
+
   statement = access.statement(db, user, access.renewal(db, user, id).row.statement_id)
   renewable_uses(db, user, statement)
     .map(it => shown.quotation(db, user, time.date(now), it, none, false))

@@ -76,6 +76,11 @@ pub spec fn ShownQuotation.is_true_to(self, db: State, today: Date) -> Bool {
     and (@standing is :waiting) == book.is_waiting(db, @id, today)
 }
 
+pub spec fn ShownQuotation.has_last_day_in(self, db: State) -> Bool {
+  @standing is :cleared(last_day) | :must_come_down(:ended(last_day))
+    and book.last_day(db, @id) == last_day
+}
+
 pub fn quotation(
   db: State,
   user: User,
@@ -92,6 +97,14 @@ pub fn quotation(
       and (replaced_by is not none) == book.is_replaced(db, found.id)
       and has_said_no == book.has_said_no(db, found.row) {
     result.is_true_to(db, today)
+  }
+
+  // If only a last day could stop the use, its standing has that day.
+  claim if succeeds
+      and replaced_by is none
+      and not has_said_no
+      and book.is_renewable(db, found.id) {
+    result.has_last_day_in(db)
   }
 
   (saved, use) = (found.row, found.row.use)
