@@ -2,7 +2,7 @@
 
 A permission book for customers' quotations, written in Stet.
 
-A customer gives a statement, and chooses its channels, its last day and the sentences that must stay in. A marketer submits a quotation of it, and sees what was dropped or changed. It either passes at once, or goes to the customer for a yes or a no, and a no stands until they approve the same use. When a permission ends, narrows or is withdrawn, the team gets a list of the uses that must come down. They're warned before a use ends, and can ask the customer to renew the statement and its approvals. [NOTES.md](NOTES.md) has the rules in full.
+A customer gives a statement, and chooses its channels, its last day and the sentences that must stay in. A marketer submits a quotation of it, and sees what was dropped or changed. It either passes at once, or goes to the customer for a yes or a no, and a no stands until they approve the same use. When a permission ends, narrows or is withdrawn, the team gets a list of the uses that must come down. They can move a use that fits the terms to another place in one step. They're warned before a use ends, and can ask the customer to renew the statement and its approvals. [NOTES.md](NOTES.md) has the rules in full.
 
 ## Starting it
 It needs Node 22.15 or later.
@@ -46,12 +46,14 @@ The proofs take Stet's store on trust, and say nothing of a call that panics or 
 **Proved of what the server's calls return and do.** src/book.stet says what these mean by cleared, replaced, a no that stands and having to come down, in terms of all the saved rows:
 - The staff always get the takedown list. It has every use that must come down, once, with its wording, channel and place, and nothing else. The nightly job tells the team just when that list isn't empty, and warns them just when a cleared use has 30 days left, or 7.
 - Each of the five queries that send quotations says truly whether one is waiting, cleared, replaced or must come down. Only one quotation of a use is ever cleared or listed to come down.
-- A person's list of uses has just those that they may see, and a statement's has just its own, with none left out. A customer who names another's statement, quotation or renewal is refused as if the book were empty, in each of the nineteen calls that src/privacy.stet lists.
+- A person's list of uses has just those that they may see, and a statement's has just its own, with none left out. A customer who names another's statement, quotation or renewal is refused as if the book were empty, in each of the twenty calls that src/privacy.stet lists.
 - A marketer's quotation under the terms in force is only refused if the same use is waiting or cleared, or if it was sent as one that passes and a no stands against it. A customer can always withdraw, approve a waiting request under its current terms, and take back the approval that a use rests on. A marketer can always mark a listed use as taken down. A call's own checks are all that this covers, so a full disk, a full memory or one of the checks below could still refuse it.
 - Declining a use or taking back its approval leaves a no standing, unless a later quotation of it has been approved. The use then no longer rests on any earlier approval. Declining tells the team just if the use was cleared, and the form for a quotation is sent just the uses that have a no standing.
 - A change of terms that removes a channel leaves none of that statement's uses cleared on it. That proof takes it as given that no approval's number is ahead of its statement's, which the numbering above sees to.
+- Only the staff can move a quotation, and they're refused for the reasons in NOTES.md and no others, as far as a call's own checks go. A refusal changes nothing.
+- A move marks the old quotation as taken down, and adds one in the mover's name at the new place, with the same statement, wording and channel. That one has passed, has permission today, and carries no approval. No other quotation or statement changes, and nobody is mailed.
 - Asking for a renewal and accepting one are refused for the reasons in NOTES.md, and no others, as far as a call's own checks go. Accepting sets the statement's last day and renews each ticked approval, and changes no other term, statement or quotation. Asking, canceling and declining change no statement or quotation.
-- A renewal's page is sent just its statement's uses that are cleared, or would be but for a last day. A person's list of waiting renewals has just those that they may see, with none left out.
+- A renewal's page is sent just its statement's uses that are cleared, or would be but for a last day, each with its present last day. A person's list of waiting renewals has just those that they may see, with none left out.
 - A call to join is always refused, before any code is mailed.
 - Only one function disables an account, and it withdraws all of that account's statements and nobody else's.
 
@@ -66,12 +68,13 @@ The proofs take Stet's store on trust, and say nothing of a call that panics or 
 - Dividing text into sentences, which the customer reviews before saving, tidying its spaces, and ignoring a place's capitals and spaces.
 - That the words and terms which a customer sends are the ones saved, and that giving a statement, changing its terms, declining and canceling are accepted, and that a no takes back no other approval.
 - That a renewal is saved as it was asked, that declining or canceling it is accepted and saved with the right day, and which uses show that one is waiting.
+- That a move is saved whole or not at all through a crash or a failing disk.
 - That customers learn nothing of each other in any other way. The tables are private, and src/access.tests compares every call's replies with and without a secret.
 - That the nightly job runs, who is mailed, and the mail after any other change.
 - That there's no other way for a stranger to get an account, and that a book which an earlier release saved still opens. src/earlier_book.tests opens one.
 - The list of statements and its search, which quotation a replaced one links to, what the history says, the accounts, and everything on the page, including the highlights.
 
-src/book_model.tests also plays generated histories, with two customers and several statements, against a plain model. It compares everyone's lists after each step, and the mail after each submission, declined request, change of permission, request for a renewal, answer to one and night.
+src/book_model.tests also plays generated histories, with two customers and several statements, against a plain model. It compares everyone's lists after each step, and the mail after each submission, move, declined request, change of permission, request for a renewal, answer to one and night.
 
 When in doubt, the app doesn't end a sentence, and a missed break can bring an approval down. "I asked my Dr. It's slow." counts as one sentence, so its approval stops if "It's slow." becomes required. A marketer can then ask again.
 
