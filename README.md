@@ -17,68 +17,90 @@ Open that address, and sign in as that admin to be a marketer. Joining is by inv
 ## What's proved, and what's tested
 Run `stet prove --thorough` and `stet test --thorough --scripts`.
 
-The proofs take Stet's store on trust, and say nothing of a call that panics or runs out of memory.
+A *statement* is what a customer says, and its *terms* are its channels, its last day and the sentences that must stay in. A *use* is one wording of it, in one place, on one channel, and a *quotation* is the record of a use. A customer says *no* to a use by declining it or taking back its approval. A quotation is *replaced* once a later one of the same use passes or is approved.
 
-**Proved for every change that the server can save** (src/state.stet):
-- A quotation passes automatically if, and only if, it's whole sentences of one statement, unchanged and in order, with every required one, on an allowed channel, while that permission is in force, and the customer's last answer about that use wasn't no.
-- Only the quoted customer can approve anything else, and only while the permission is in force. A quotation's wording, channel and place never change, so an approval can't be moved to another use.
-- Nobody can add a statement to someone else's account, or change its terms for them. Its words and credit never change, and a withdrawal is never undone.
-- Each change of terms is numbered, and notes the restrictions that it brings in. An approval keeps the number that it was given in.
-- A quotation that's canceled, taken down or replaced never changes again.
-- A use isn't submitted while a request for it waits.
-- An approval's own last day only moves later, by its customer, and to the day for which they're accepting a renewal of its statement. The terms that it was given under stay as they were otherwise.
-- Only a marketer can ask for a renewal or cancel one, and only its customer can answer. It's answered or canceled at most once, while it waits, and what was asked never changes.
-- Nobody adds a statement beyond their hundredth.
-- No statement, quotation, renewal or line of history is deleted. History is never edited, and each change to a statement, a quotation or a renewal adds to it.
+These limits apply to all of the proofs:
+- **Where a sentence ends is only tested, and the app can get it wrong.** It reads "I doubt that Sen. Warren likes it." as two sentences. Unless the customer joins them before saving, "Warren likes it." passes as a whole sentence.
+- **Whether two places are the same is only tested.** Capitals and extra spaces are ignored, but "Straße" and "STRASSE" count as two places, so a no to one doesn't stop the other.
+- **A call that's proved to be accepted can still be refused** by a full disk, a full memory or one of the checks that are listed after the proofs.
+- The proofs trust Stet's store, its clock and its word on who is signed in. They say nothing of a call that panics, or of what the page draws.
 
-**Proved of the function that says where a use stands** (share/standing.stet). These are about a quotation that isn't replaced or marked as taken down:
-- Nothing is cleared while a no stands.
+### Proved
+**Statements** (src/state.stet, src/statements.stet, src/people.stet)
+- Nobody can add a statement to someone else's account, or change its terms for them. Its words and credit never change.
+- A customer can always withdraw, and a withdrawal is never undone.
+- Disabling an account withdraws all of its statements, and nobody else's.
+- Nobody can give more than 100 statements.
+
+**Submitting and answering** (src/state.stet, src/quotations.stet, src/answers.stet)
+- A quotation passes automatically if, and only if, it fits one statement that's in force, and the customer's last answer about that use wasn't no. To fit, it has to be whole sentences, unchanged and in order, with every required one, on an allowed channel.
+- Only the quoted customer can approve anything else, and only while the statement is in force.
+- A quotation's wording, channel and place never change. Once it's canceled, taken down or replaced, nothing about it does.
+- A use can't be submitted again while a request for it waits.
+- A marketer who has seen the terms in force is refused for only two reasons: the use is already waiting or cleared, or they expected it to pass and a no stands against it.
+- A customer who has seen the terms in force can always approve a waiting request. They can always take back the approval that a use rests on.
+- A no stands until the customer approves a later quotation of that use, and it takes back their earlier approval of it. The form for a quotation is told just which uses have a no standing.
+
+**Where a use stands** (share/standing.stet, src/statements.stet). These are about a quotation that isn't replaced or taken down.
+- One that passed or was approved is either cleared or must come down. It's never cleared while a no stands.
 - Apart from that, one that passed is cleared for just as long as it would pass again.
-- An approval also stops when it's taken back, the statement is withdrawn, or either last day is past. It stops while its channel isn't allowed, or it lacks a required sentence, unless it's an exception to that restriction. Otherwise it's cleared.
-- An approval is only an exception to a restriction that the terms had at the time, and have kept ever since. A change that leaves the restriction in place leaves the exception too.
-- An approved wording has a sentence just if that's a run of its own whole sentences. Dividing it into those is only tested.
-- One that passed or was approved is either cleared or must come down.
+- An approved one stops when it's taken back, when the statement is withdrawn, or after its own last day or the statement's. It also stops while its channel isn't allowed, or it lacks a required sentence, unless it's an exception. Otherwise it's cleared.
+- An approval is an exception only to a restriction that the terms had when it was given, and have kept ever since. Other changes of terms don't end the exception. In an older book, a restriction that was dropped and restored under an earlier release counts as kept.
+- Removing a channel stops all of that statement's uses on it. The proof assumes that no approval is recorded under terms newer than its statement's, which the rules for saving see to.
 
-**Proved of what accepting a renewal does to one use** (share/renewal.stet), whether or not it's ticked. These go by the terms and the approval, and leave out a no, a replacement or a takedown:
-- It keeps every day on which it had permission, and gains none if anything but a last day was stopping it.
-- If only a last day could stop it, it then has permission through the day that's worked out for the customer's page, and no later.
+**Lists and reminders** (src/quotations.stet, src/takedowns.stet, src/notices.stet)
+- The staff always get the takedown list. It has every use that must come down, once, with its wording, channel and place, and nothing else. A marketer can always mark a listed use as taken down.
+- Whenever the server sends a quotation, it says truly whether that's waiting, cleared, replaced or must come down. Only one quotation of a use is ever cleared or listed to come down.
+- A person's list of uses has all that they may see, and no others, and so does their list of waiting renewals. A statement's list has all of its own uses, and no others.
+- When the nightly job runs, it reminds the team just if the takedown list isn't empty. It warns them just if a cleared use has 30 days left, or 7.
+- Declining a request tells the team to take the use down just if it was cleared.
 
-**Proved of what the server's calls return and do.** src/book.stet says what these mean by cleared, replaced, a no that stands and having to come down, in terms of all the saved rows:
-- The staff always get the takedown list. It has every use that must come down, once, with its wording, channel and place, and nothing else. The nightly job tells the team just when that list isn't empty, and warns them just when a cleared use has 30 days left, or 7.
-- Each of the five queries that send quotations says truly whether one is waiting, cleared, replaced or must come down. Only one quotation of a use is ever cleared or listed to come down.
-- A person's list of uses has just those that they may see, and a statement's has just its own, with none left out. A customer who names another's statement, quotation or renewal is refused as if the book were empty, in each of the twenty calls that src/privacy.stet lists.
-- A marketer's quotation under the terms in force is only refused if the same use is waiting or cleared, or if it was sent as one that passes and a no stands against it. A customer can always withdraw, approve a waiting request under its current terms, and take back the approval that a use rests on. A marketer can always mark a listed use as taken down. A call's own checks are all that this covers, so a full disk, a full memory or one of the checks below could still refuse it.
-- Declining a use or taking back its approval leaves a no standing, unless a later quotation of it has been approved. The use then no longer rests on any earlier approval. Declining tells the team just if the use was cleared, and the form for a quotation is sent just the uses that have a no standing.
-- A change of terms that removes a channel leaves none of that statement's uses cleared on it. That proof takes it as given that no approval's number is ahead of its statement's, which the numbering above sees to.
-- Only the staff can move a quotation, and they're refused for the reasons in NOTES.md and no others, as far as a call's own checks go. A refusal changes nothing.
-- A move marks the old quotation as taken down, and adds one in the mover's name at the new place, with the same statement, wording and channel. That one has passed, has permission today, and carries no approval. No other quotation or statement changes, and nobody is mailed.
-- Asking for a renewal and accepting one are refused for the reasons in NOTES.md, and no others, as far as a call's own checks go. Accepting sets the statement's last day and renews each ticked approval, and changes no other term, statement or quotation. Asking, canceling and declining change no statement or quotation.
-- A renewal's page is sent just its statement's uses that are cleared, or would be but for a last day, each with its present last day. A person's list of waiting renewals has just those that they may see, with none left out.
+**Moves** (src/moves.stet)
+- Only the staff can move a quotation, and they're refused for just the reasons in NOTES.md. A refusal changes nothing.
+- A move marks the old quotation as taken down. It adds one at the new place, in the mover's name, with the same statement, wording and channel. Nobody is mailed.
+- The new one has passed, and has permission today. It carries no approval, so it runs through the statement's last day, even if the old one would have ended sooner.
+- A move edits no statement and no other quotation. But the new one can replace an ended approval of the same use at the new place, which then leaves the takedown list.
+
+**Renewals** (src/state.stet, src/renewals.stet, src/renewal_answers.stet, share/renewal.stet)
+- Only a marketer can ask for a renewal or cancel one, and only its customer can answer. It's answered or canceled at most once, while it waits, and what was asked never changes.
+- Asking and accepting are refused for just the reasons in NOTES.md.
+- Asking, canceling and declining change no statement or quotation.
+- Accepting sets the statement's last day and renews each ticked approval. It edits no other term, statement or quotation.
+- An approval's own last day only ever moves later, and only to the day for which its customer is accepting a renewal.
+- Accepting takes no day of permission from any use, and gives none to a use that the other terms stop.
+- A renewal's page is sent just its statement's uses that are cleared, or would be but for a last day, each with its present last day. Accepting gives each of them permission through the day that's worked out for that page, and no later. A no, a replacement or a takedown can still stop it.
+
+**Privacy and history** (src/privacy.stet, src/account.stet, src/state.stet)
+- A customer who names another's statement, quotation or renewal is refused as if it didn't exist, in each of the twenty calls that src/privacy.stet lists.
 - A call to join is always refused, before any code is mailed.
-- Only one function disables an account, and it withdraws all of that account's statements and nobody else's.
+- No statement, quotation, renewal or line of history is ever deleted. History is never edited, and each change to a statement, a quotation or a renewal adds to it.
 
-**Checked on every change, but not proved:**
+src/book.stet says exactly what the proofs mean by cleared, replaced, a no that stands and having to come down.
+
+### Checked on every change, but not proved
 - Only the customer can withdraw, unless their account is disabled. A disabled account has no statement that isn't withdrawn.
 - A new quotation's id sorts after all the others. The proofs take "later" and "last answer" to mean that order.
 - Only the staff can set someone else's name.
 - A statement's terms change at most 20 times a day.
-- A quotation belongs to its statement's customer. A start checks that of an older release's rows too, and it's proved that rows which pass are fit for the proofs of the lists and calls above.
+- A quotation belongs to its statement's customer, which the proofs about lists and calls rely on. The server also checks this of an older release's book when it starts.
 
-**Only tested:**
-- Dividing text into sentences, which the customer reviews before saving, tidying its spaces, and ignoring a place's capitals and spaces.
-- That the words and terms which a customer sends are the ones saved, and that giving a statement, changing its terms, declining and canceling are accepted, and that a no takes back no other approval.
+### Only tested
+- Dividing text into sentences, tidying its spaces, and comparing places.
+- That the words and terms which a customer sends are the ones saved.
+- That giving a statement, changing its terms, declining and canceling are accepted, and that a no takes back no other use's approval.
 - That a renewal is saved as it was asked, that declining or canceling it is accepted and saved with the right day, and which uses show that one is waiting.
 - That a move is saved whole or not at all through a crash or a failing disk.
-- That customers learn nothing of each other in any other way. The tables are private, and src/access.tests compares every call's replies with and without a secret.
+- That no other reply tells a customer anything of another. src/access.tests compares every call's replies with and without a secret. That leaves out mail, and a marketer who is made a customer is still mailed when their old requests are answered.
 - That the nightly job runs, who is mailed, and the mail after any other change.
-- That there's no other way for a stranger to get an account, and that a book which an earlier release saved still opens. src/earlier_book.tests opens one.
+- That there's no other way for a stranger to get an account.
+- That a book which an earlier release saved still opens. src/earlier_book.tests opens one.
 - The list of statements and its search, which quotation a replaced one links to, what the history says, the accounts, and everything on the page, including the highlights.
 
 src/book_model.tests also plays generated histories, with two customers and several statements, against a plain model. It compares everyone's lists after each step, and the mail after each submission, move, declined request, change of permission, request for a renewal, answer to one and night.
 
-When in doubt, the app doesn't end a sentence, and a missed break can bring an approval down. "I asked my Dr. It's slow." counts as one sentence, so its approval stops if "It's slow." becomes required. A marketer can then ask again.
+The app can also miss the end of a sentence, and that can bring an approval down. "I asked my Dr. It's slow." counts as one sentence, so its approval stops if "It's slow." becomes required. A marketer can then ask again.
 
-The app can't see where a quotation really appears. It relies on marketers to record each use, and each takedown.
+The app can't see where a quotation really appears. It relies on marketers to record each use, and each takedown. [REVIEWS.md](REVIEWS.md) has the known bugs and gaps.
 
 ## Finding your way
 - share/ has the pure rules, which the server and the page both use. Start with permission.stet.
