@@ -1,9 +1,7 @@
 # Notes
 
 ## Open questions about the spec
-- **What should moving a use do when only an approval clears it?** The ticket clears any moved use straight away, but an approval covers just the place that the customer saw, and only they can give another (rules 1 to 3). Here the move is refused, and the marketer submits a request for the new place. Move could send that request instead, but it would then mail the customer, and wouldn't be one step.
-- **What should a move do when the customer has said no to that use at the new place?** Clearing it would break rules 1 and 14, so here it's refused too.
-- **Through which day does an approved use run once it's moved, if the terms now pass it?** The approval can't go with it (rule 3), so here it passes like any other, through the statement's last day. That's later than the ticket's "same day" if the approval's own day was sooner.
+None.
 
 ## Rules that must always hold
 A *statement* is what a customer says. Its *terms* are the channels, the last day and the sentences that must stay in. A *quotation* is one use of it: one wording, in one place, on one channel. Two quotations are the *same use* if they have the same statement, wording, channel and place, whatever the place's capitals or extra spaces, even in a link. A *renewal* is a marketer's request that a customer move a statement's last day, and its approvals', later. A *move* takes a cleared quotation down, and records a new one in another place.
@@ -69,6 +67,7 @@ A *statement* is what a customer says. Its *terms* are the channels, the last da
 - A cleared use's page offers any marketer "Move", which asks only for the new place, and then shows the new quotation.
 - The new quotation is in the mover's name, has no note, and is cleared at once as one that passed. The old one is marked as taken down. Each one's history says that it was moved, and names the other place. Nobody is mailed.
 - A move is refused, with the reason, if the use isn't cleared, the new place is the same one, or that use is already waiting or cleared there. It's also refused if the quotation wouldn't pass there automatically, because only an approval clears it or a no stands there.
+- An approval doesn't move with its use. So an approved use that the terms now pass runs through the statement's last day once it's moved, even if its own day was sooner.
 
 ### Renewals
 - Any marketer can ask for one, from a statement or from a use that's ending soon or has ended. They propose a last day and may add a note, and the customer is mailed once.
