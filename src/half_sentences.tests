@@ -1,0 +1,77 @@
+// Part of a sentence never passes because the form divided it in the wrong place.
+import test_tabs { BrowserTab, css }
+import server/scenarios { TestClient }
+import ../share/permission { march }
+import ./account { joined }
+import ./main { play }
+import ./people { invited }
+import ./quotations { quote, standing_of }
+import ./replacements { approve }
+import ./statements { set_terms }
+
+fn type_statement(customer: TestClient, text: Str) -> BrowserTab {
+  tab = customer.open_tab("/give")
+  tab.type("What are you happy to be quoted on?", text)
+  tab
+}
+
+// Saves the sentences as the form shows them, and returns the statement's id.
+fn save(customer: TestClient, tab: BrowserTab, sentences: List<Text>) -> Text {
+  expect tab.texts(css("li .words")) == sentences
+  for step in ["Choose your terms", "Website"] { tab.click(step) }
+  tab.type("Last day", "2027-03-31")
+  tab.click("Give permission")
+  given = copy customer.send(Server.statements.mine())[0]
+  expect given.permission.sentences == sentences
+  given.id
+}
+
+fn give(customer: TestClient, sentences: List<Text>) -> Text {
+  save(customer, type_statement(customer, sentences.join(" ")), sentences)
+}
+
+test "what follows a short capitalized word or a small number doesn't pass by itself"
+    with scenarios, test_tabs {
+  play(() => {
+    (ann, mia) = (joined("ann"), invited("mia", :marketer).0)
+    doubt = "I doubt that Sen. Warren would recommend it."
+    id = give(ann, [doubt, "Nobody outside our Ft. Worth office likes it."])
+    expect standing_of(mia, quote(mia, id, "Warren would recommend it.")) == :waiting
+    expect standing_of(mia, quote(mia, id, "Worth office likes it.")) == :waiting
+    expect standing_of(mia, quote(mia, id, doubt)) == :cleared(march(31))
+
+    numbered = give(ann, ["1. It is fast. 2. It is dear."])
+    expect standing_of(mia, quote(mia, numbered, "It is fast. 2.")) == :waiting
+  })
+}
+
+test "a customer can separate a doubtful end, and a wording still has the sentence after one"
+    with scenarios, test_tabs {
+  play(() => {
+    (ann, mia) = (joined("ann"), invited("mia", :marketer).0)
+    tab = type_statement(ann, "I love Acme. It's slow. Buy it.")
+    expect tab.texts(css("li .words")) == ["I love Acme. It's slow.", "Buy it."]
+    tab.click("Separate after “Acme.”")
+    id = save(ann, tab, ["I love Acme.", "It's slow.", "Buy it."])
+
+    passed = quote(mia, id, "I love Acme.")
+    expect standing_of(mia, passed) == :cleared(march(31))
+    approved = quote(mia, id, "I really love Acme. It's slow.")
+    approve(ann, approved)
+    set_terms(ann, id, terms => { terms.required = [1] })
+    expect standing_of(mia, passed) == :must_come_down(:sentence_required)
+    expect standing_of(mia, approved) == :cleared(march(31))
+  })
+}
+
+test "what's inside brackets or quotation marks doesn't pass by itself" with scenarios, test_tabs {
+  play(() => {
+    (ann, mia) = (joined("ann"), invited("mia", :marketer).0)
+    sentence = each(
+      "I never said...‘It's fast. It's cheap. It works’ at all.",
+      "He said,'It's fast. It's cheap. It works' but I disagree.",
+      "The ad 【It's fast. It's cheap. It works】 was wrong.",
+    )
+    expect standing_of(mia, quote(mia, give(ann, [sentence]), "It's cheap.")) == :waiting
+  })
+}
