@@ -68,6 +68,51 @@ test "what's enclosed is never cut, whatever other marks are around or in it" {
   }
 }
 
+// Unicode lists each opening bracket just before its closing one.
+fn all_brackets() -> List<(Text, Text)> {
+  var found = List<(Text, Text)>(), opening: Char? = none
+  for code in 0..0x10000 {
+    c = Char.of(code) else continue
+    match unicode.category(c) {
+      :open_punctuation => opening = c
+      :close_punctuation => if opening.take() is some(open) { found.push(("{open}", "{c}")) }
+      else => {}
+    }
+  }
+
+  found
+}
+
+test "no bracket in Unicode has a sentence end inside it, or hides the ends around it" {
+  brackets = all_brackets()
+  expect brackets.size > 70
+  for (open, close) in brackets {
+    sentence: Text = "The ad {open}It's fast. It's cheap. It works{close} was wrong."
+    sentences = ["I was there.", sentence, "It's slow."]
+    expect split(sentences.join(" ")) == sentences
+  }
+}
+
+test "what's enclosed is never cut, whatever punctuation is written against its marks" {
+  (open, close) = each(enclosures)
+  for before in ["...", "…", ",", "-", "‑", "—", ":", ";", "/", ".", "?", "*"] {
+    for (start, end) in [("", ""), ("", ","), ("...", "...")] {
+      for after in [" and", "—and", "-and", "...and", ",and"] {
+        for stray in ["", " '90s"] {
+          sentence: Text = "Our{stray} ad said{before}{open}{start}It's fast. It's cheap. It works{end}{close}{after} lied."
+          expect split("I was there. {sentence}") == ["I was there.", sentence]
+        }
+      }
+    }
+  }
+}
+
+test "an apostrophe after punctuation doesn't hide the ends that follow it" {
+  word = each("Inc.'s", "U.S.’s", "Yahoo!'s", "C++'s", "rock-'n'-roll", "mid-'90s")
+  sentences: List<Text> = ["The {word} part is good.", "It's slow.", "I don't mind."]
+  expect split(sentences.join(" ")) == sentences
+}
+
 test "sentences still end before, between and after what's enclosed" {
   (open, close) = each(enclosures)
   sentence: Text = "They said {open}It's fast. It works{close} and lied."

@@ -1,4 +1,5 @@
 // Part of a sentence never passes because the form divided it in the wrong place.
+import random { Rng }
 import test_tabs { BrowserTab, css }
 import server/scenarios { TestClient }
 import ../share/permission { march }
@@ -73,5 +74,44 @@ test "what's inside brackets or quotation marks doesn't pass by itself" with sce
       "The ad 【It's fast. It's cheap. It works】 was wrong.",
     )
     expect standing_of(mia, quote(mia, give(ann, [sentence]), "It's cheap.")) == :waiting
+  })
+}
+
+fn draw(edit dice: Rng, choices: [Str], count: Int = 1) -> Text {
+  List.filled_by(count, _ => Text(choices[dice.below(choices.size)])).join("")
+}
+
+// Returns a sentence's last word, and whether a period after it would be a doubtful end.
+fn draw_last_word(edit dice: Rng) -> (Text, Bool) {
+  capitals: [Str] = ["B", "K", "Q", "Z", "É", "E\u{301}", "Ж", "Σ"]
+  small: [Str] = ["b", "k", "q", "z", "é", "e\u{301}", "ж", "ß"]
+  prefix = draw(edit dice, ["", "", "ex-", "boss—", "*"])
+  size = 2 + dice.below(4)
+  (word, is_doubtful) = match dice.below(5) {
+    0 => (draw(edit dice, capitals) + draw(edit dice, small, size - 1), size <= 4)
+    1 => (draw(edit dice, capitals) + draw(edit dice, small, size - 2) + "'t", size <= 4)
+    2 => (draw(edit dice, capitals, size), size <= 4)
+    3 => (draw(edit dice, ["0", "1", "7", "٣"], size - 1), size - 1 <= 2)
+    else => (draw(edit dice, small, size), false)
+  }
+
+  (prefix + word, is_doubtful)
+}
+
+test "the form starts with every doubtful end joined, and every other end apart"
+    with scenarios, test_tabs {
+  set_time_limit(2m)
+  play(() => {
+    (ann, seed) = (joined("ann"), each(0..8))
+    var dice = random.new(seed), expected = List<Text>(), is_joined = false
+    for _ in 0..30 {
+      (word, is_doubtful) = draw_last_word(edit dice)
+      mark = draw(edit dice, [".", ".", ".", "!", "?"])
+      part: Text = "Ask {word}{mark}"
+      if is_joined { expected[expected.size - 1] += " {part}" } else { expected.push(part) }
+      is_joined = is_doubtful and mark == "."
+    }
+
+    _ = give(ann, expected)
   })
 }
