@@ -38,7 +38,7 @@ A *statement* is what a customer says. Its *terms* are the channels, the last da
 
 ## Other rules that a user would notice
 - Spaces and line breaks don't count as a change of wording. Everything else does, including capitals, punctuation and the shape of a quotation mark.
-- A sentence ends at a period, a question mark or an exclamation mark that's followed by a space and a letter that isn't lower case. It doesn't end at a line break, an ellipsis, an initial or a common abbreviation, or inside brackets or quotation marks, which reach as far as any stray closing mark of their kind. The customer sees the sentences before saving, and can join any to the one above.
+- A sentence ends at a period, a question mark or an exclamation mark that's followed by a space and a letter that isn't lower case. It doesn't end at a line break, an ellipsis, an initial or a common abbreviation, or inside any kind of brackets, or quotation marks, even ones that directly follow other punctuation. Those reach as far as any stray closing mark of their kind. The customer sees the sentences before saving, and can join any to the one above.
 - A statement or a quotation has at most 2,000 characters, a credit 120, a place 200 and a note 500.
 - A customer can give 100 statements in all, and change each one's terms 20 times in a day, in UTC. They can always withdraw.
 - A customer may allow no channels, and is then asked about every use. A last day can't be in the past.

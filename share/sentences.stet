@@ -15,7 +15,10 @@ pub fn tidy(text: Str) -> Text { words_of(text).join(" ") }
 pub fn split(text: Str) -> List<Text> {
   words = words_of(text)
   var is_enclosed = List.filled(words.size, false)  // of the space after each word
-  for pair in Pair.all { pair.enclose(words, edit is_enclosed) }
+  marks = marks_in(words)
+  for pair in Pair.all {
+    pair.enclose(marks.filter(it => it.pair == pair), edit is_enclosed)
+  }
 
   var sentences = List<Text>(), start = 0
   for i, word in words {
@@ -90,48 +93,81 @@ table Pair | marks: Str | usually_closing: Str {
   double   | `"“”„`     | "”"
   angle    | "«»‹›"     | "»›"
   single   | "'‘’‚"     | "'‘’‚"
+  other    | ""         | ""  // the rest of Unicode's brackets, such as 【】 and 《》
 }
 
-// `word` is the position of the word that it's in.
-type Mark { word: Int, starts_word: Bool, ends_word: Bool, is_usually_closing: Bool }
+fn pair_of(c: Char) -> Pair? {
+  if is_in_word(c) { return none }
+  if Pair.all.first_where(it => it.marks.contains("{c}")) is some(pair) { return pair }
+  if unicode.category(c) is :open_punctuation | :close_punctuation { :other } else { none }
+}
+
+type Mark {
+  pair: Pair,
+  word: Int,  // the position of the word that it's in
+  starts_word: Bool,
+  ends_word: Bool,
+  is_usually_closing: Bool,
+  may_start_quotation: Bool,  // right after punctuation, as in "said,'It" and "said...»It"
+}
 
 // What looks like a closing mark may be an inch mark, a smiley or an apostrophe. So if another
 // follows it, the text between the two is enclosed as well.
-fn Pair.enclose(self, words: [Str], edit is_enclosed: List<Bool>) {
-  var depth = 0, previous: Int? = none
-  for mark in @find_in(words) {
-    opens = mark.starts_word or (depth == 0 and not mark.is_usually_closing)
-    if previous is some(from) and (depth > 0 or not opens or mark.ends_word) {
-      is_enclosed[from..mark.word].fill(true)
+fn Pair.enclose(self, marks: [Mark], edit is_enclosed: List<Bool>) {
+  var depth = 0, previous: Mark? = none
+  for mark in marks {
+    may_open = mark.may_start_quotation or not mark.is_usually_closing
+    opens = mark.starts_word or (depth == 0 and may_open)
+    if previous is some(last) {
+      may_close = mark.ends_word or (last.may_start_quotation and not mark.starts_word)
+      if depth > 0 or not opens or may_close { is_enclosed[last.word..mark.word].fill(true) }
     }
 
     depth = if opens { depth + 1 } else { max(0, depth - 1) }
-    if opens or previous is not none { previous = mark.word }
+    if opens or previous is not none { previous = mark }
   }
 
   // A single mark that's never closed is an apostrophe, as in '90s.
-  if depth > 0 and self is not :single and previous is some(from) { is_enclosed[from..].fill(true) }
+  if depth > 0 and self is not :single and previous is some(last) {
+    is_enclosed[last.word..].fill(true)
+  }
 }
 
-fn Pair.find_in(self, words: [Str]) -> List<Mark> {
+fn marks_in(words: [Str]) -> List<Mark> {
   var found = List<Mark>()
   for i, word in words {
     for (at, c) in unicode.char_indices(word) {
-      if not @marks.contains("{c}") { continue }
-      (before, after) = (word[..at], word[at..])
+      pair = pair_of(c) else continue
+      (before, after) = (word[..at], word[at + "{c}".size..])
       follows_text = has_text(before) and not [":", "—", "–"].any(it => before.ends_with(it))
-      is_apostrophe = self is :single and follows_text and has_text(after)
-      if is_apostrophe { continue }
+      if pair is :single and follows_text and is_apostrophe(before, after) { continue }
+      is_quotation_mark = pair is :double | :angle | :single
       found.push(Mark {
+        pair,
         word: i,
         starts_word: has_text(after) and not follows_text,
         ends_word: has_text(before) and not has_text(after),
-        is_usually_closing: @usually_closing.contains("{c}"),
+        is_usually_closing: pair.usually_closing.contains("{c}")
+          or unicode.category(c) is :close_punctuation,
+        may_start_quotation: is_quotation_mark
+          and follows_text
+          and not ends_in_word(before)
+          and has_text(after),
       })
     }
   }
 
   found
+}
+
+// An apostrophe is inside a word, or makes a possessive such as "Inc.'s".
+fn is_apostrophe(before: Str, after: Str) -> Bool {
+  next = unicode.split_prefix_where(after, is_in_word).0
+  next == "s" or (ends_in_word(before) and not next.is_empty())
+}
+
+fn ends_in_word(part: Str) -> Bool {
+  not unicode.split_suffix_where(part, is_in_word).1.is_empty()
 }
 
 fn has_text(part: Str) -> Bool {
@@ -141,7 +177,7 @@ fn has_text(part: Str) -> Bool {
 fn is_in_word(c: Char) -> Bool { unicode.is_word_char(c) and c != '_' }
 
 fn without_brackets(word: Str) -> Str {
-  unicode.trim_where(word, c => c is '¿' | '¡' or Pair.all.any(it => it.marks.contains("{c}")))
+  unicode.trim_where(word, c => c is '¿' | '¡' or pair_of(c) is not none)
 }
 
 // ## Where a sentence can end and begin

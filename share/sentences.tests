@@ -98,7 +98,7 @@ test "what's enclosed is never cut, whatever punctuation is written against its 
   for before in ["...", "…", ",", "-", "‑", "—", ":", ";", "/", ".", "?", "*"] {
     for (start, end) in [("", ""), ("", ","), ("...", "...")] {
       for after in [" and", "—and", "-and", "...and", ",and"] {
-        for stray in ["", " '90s"] {
+        for stray in ["", " '90s", ` 27"`] {
           sentence: Text = "Our{stray} ad said{before}{open}{start}It's fast. It's cheap. It works{end}{close}{after} lied."
           expect split("I was there. {sentence}") == ["I was there.", sentence]
         }
