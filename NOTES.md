@@ -38,7 +38,8 @@ A *statement* is what a customer says. Its *terms* are the channels, the last da
 
 ## Other rules that a user would notice
 - Spaces and line breaks don't count as a change of wording. Everything else does, including capitals, punctuation and the shape of a quotation mark.
-- A sentence ends at a period, a question mark or an exclamation mark that's followed by a space and a letter that isn't lower case. It doesn't end at a line break, an ellipsis, an initial or a common abbreviation, or inside any kind of brackets, or quotation marks, even ones that directly follow other punctuation. Those reach as far as any stray closing mark of their kind. The customer sees the sentences before saving, and can join any to the one above.
+- A sentence ends at a period, a question mark or an exclamation mark that's followed by a space and a letter that isn't lower case. It doesn't end at a line break, an ellipsis, an initial or a common abbreviation, or inside any kind of brackets, or quotation marks, even ones that directly follow other punctuation. Those reach as far as any stray closing mark of their kind. The customer sees the sentences before saving, and can join any to the one above. A saved statement keeps its sentences, whatever this rule becomes.
+- An end is *doubtful* if it's at a period after a capitalized word of up to four letters, or a number of up to two digits. A word in capitals counts, as does one after a hyphen, and an apostrophe isn't a letter. Each doubtful end starts joined, and the customer can separate it before saving. It's joined again if they edit the word on either side of it.
 - A statement or a quotation has at most 2,000 characters, a credit 120, a place 200 and a note 500.
 - A customer can give 100 statements in all, and change each one's terms 20 times in a day, in UTC. They can always withdraw.
 - A customer may allow no channels, and is then asked about every use. A last day can't be in the past.
@@ -46,7 +47,7 @@ A *statement* is what a customer says. Its *terms* are the channels, the last da
 - A permission that has ended can be given a later last day, by a change of terms or by a renewal. Its quotations that passed, and aren't taken down or replaced, are then cleared again, and its unanswered requests are waiting again.
 - An approval never outlasts its statement's permission. Its *own day* is the last day that the customer saw when they approved, or a later one that they ticked it for in a renewal. It ends then, and stops sooner while the permission has ended or is withdrawn. A later last day brings it back, up to its own day.
 - New terms can narrow an approval, but never widen it. It stops while its channel isn't allowed, or while it lacks a required sentence, unless it's an exception to that restriction. A later last day never takes it past its own day.
-- A wording has a sentence only if that's one of its whole sentences, or a run of them, when it's divided as a new statement would be. Approvals go by this, even in books that are already saved, and so does the warning that a request lacks what must stay in. What passes automatically doesn't depend on it.
+- A wording has a sentence only if that's one of its whole sentences, or a run of them, when it's divided at every end, including the doubtful ones. Approvals go by this, even in books that are already saved, and so does the warning that a request lacks what must stay in. What passes automatically doesn't depend on it.
 - An approval is an exception to each restriction that the terms had when it was given, until the customer drops that restriction. Restoring it then stops the approval, and dropping it again clears it. Other changes leave an exception alone. A restriction that was both dropped and restored under an earlier release doesn't count.
 - A request waits for its answer even if newer terms would pass it. A no is final for that request, though a marketer may ask again.
 - While a no stands, submitting that use asks the customer, even if the terms would pass it. The form and the request both say why. If the no comes after the form has said that it passes, the submission is refused, and can be sent again as a request.

@@ -20,7 +20,7 @@ Run `stet prove --thorough` and `stet test --thorough --scripts`.
 A *statement* is what a customer says, and its *terms* are its channels, its last day and the sentences that must stay in. A *use* is one wording of it, in one place, on one channel, and a *quotation* is the record of a use. A customer says *no* to a use by declining it or taking back its approval. A quotation is *replaced* once a later one of the same use passes or is approved.
 
 These limits apply to all of the proofs:
-- **Where a sentence ends is only tested, and the app can get it wrong.** It reads "I doubt that Sen. Warren likes it." as two sentences. Unless the customer joins them before saving, "Warren likes it." passes as a whole sentence.
+- **Where a sentence ends is only tested, and the app can get it wrong.** An end is *doubtful* if it's at a period after a capitalized word of up to four letters, as in "Sen. Warren", or a number of up to two digits. Each starts joined, and the customer can separate it before saving. The limit is that a longer or a lower-case abbreviation still ends a sentence, unless it's a common one. So "I doubt that Comdr. Lee likes it." is read as two, and unless the customer joins them, "Lee likes it." passes. A saved statement keeps its sentences.
 - **Whether two places are the same is only tested.** Capitals and extra spaces are ignored, but "Straße" and "STRASSE" count as two places, so a no to one doesn't stop the other.
 - **A call that's proved to be accepted can still be refused** by a full disk, a full memory or one of the checks that are listed after the proofs.
 - The proofs trust Stet's store, its clock and its word on who is signed in. They say nothing of a call that panics, or of what the page draws.
@@ -98,7 +98,7 @@ src/book.stet says exactly what the proofs mean by cleared, replaced, a no that 
 
 src/book_model.tests also plays generated histories, with two customers and several statements, against a plain model. It compares everyone's lists after each step, and the mail after each submission, move, declined request, change of permission, request for a renewal, answer to one and night.
 
-The app can also miss the end of a sentence, and that can bring an approval down. "I asked my Dr. It's slow." counts as one sentence, so its approval stops if "It's slow." becomes required. A marketer can then ask again.
+A doubtful end counts as an end when a wording is checked for a required sentence. So an approval of "I doubt that Sen. Warren likes it." stays cleared if "Warren likes it." becomes required. The app can also miss the end of a sentence, and that can bring an approval down. "I asked my Dr. It's slow." counts as one sentence, so its approval stops if "It's slow." becomes required. A marketer can then ask again.
 
 The app can't see where a quotation really appears. It relies on marketers to record each use, and each takedown. [REVIEWS.md](REVIEWS.md) has the known bugs and gaps.
 

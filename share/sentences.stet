@@ -12,6 +12,7 @@ const abbreviations: [Str] = [
 // Leaves one space between words, and none at either end.
 pub fn tidy(text: Str) -> Text { words_of(text).join(" ") }
 
+// This divides at doubtful ends too.
 pub fn split(text: Str) -> List<Text> {
   words = words_of(text)
   var is_enclosed = List.filled(words.size, false)  // of the space after each word
@@ -190,10 +191,27 @@ fn can_end(word: Str) -> Bool {
   // Another dot makes it an ellipsis, or something like "U.S.". A dot by itself may end ". . .".
   if stem.has('.') or stem.ends_with("…") or word.starts_with(".") { return false }
 
-  // A title may be written against something else, as in "ex-Gov.".
-  last = unicode.split_suffix_where(stem, c => is_in_word(c) or c is '\'' | '’').1
+  last = last_word_in(stem)
   is_initial = unicode.grapheme_count(last) == 1 and starts_with_letter(last)
   not (is_initial or abbreviations.has(last.lower_ascii()))
+}
+
+// Whether one of `split`'s sentences may really stop at an abbreviation or an item's number, as in
+// "Sen." and "2.". Text can't settle that, so the form joins it to the next and asks the customer.
+pub fn has_doubtful_end(sentence: Str) -> Bool {
+  word = words_of(sentence).last() else return false
+  stem = without_brackets(word).strip_suffix(".") else return false
+  last = last_word_in(stem).replace("'", "").replace("’", "")
+  first = first_char(last) else return false
+  size = unicode.grapheme_count(last)
+  is_capital = unicode.category(first) is :uppercase_letter | :titlecase_letter
+  is_number = unicode.trim_where(last, unicode.is_digit).is_empty()
+  (is_capital and size <= 4) or (is_number and size <= 2)
+}
+
+// A title may be written against something else, as in "ex-Gov.".
+fn last_word_in(stem: Str) -> Str {
+  unicode.split_suffix_where(stem, c => is_in_word(c) or c is '\'' | '’').1
 }
 
 fn can_begin(word: Str) -> Bool {

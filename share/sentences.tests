@@ -133,6 +133,11 @@ test "no sentence ends at a title or an initial, whatever is written against it"
   }
 }
 
+test "an end is doubtful whatever closes after its period" {
+  expect [`She said "Wow."`, "(It's by Acme.)", "I give it 【5.】"].all(it => has_doubtful_end(it))
+  expect not ["It's Great.", "Wow!", "It's 100.", "It's 5%.", ""].any(it => has_doubtful_end(it))
+}
+
 test "splitting loses nothing, and adds nothing" (picks: List<u8>, rest: Text) {
   pieces: [Str] = ["It", "works", ".", "!", " ", " ", "\n", "Dr.", "(", ")", `"`, "É"]
   text = picks.map(pick => pieces[pick % pieces.size]).join("") + rest

@@ -14,8 +14,8 @@ test "a customer writes a statement, corrects its sentences and sets its terms"
     tab = ann.open_tab("/")
     expect tab.has_text(css("main"), "You haven't given a statement yet")
     tab.click("Give a statement")
-    tab.type(words, "I love it. I doubt Supt. Lee does.\nBuy it.")
-    expect tab.texts(css("li .words")) == ["I love it.", "I doubt Supt.", "Lee does.", "Buy it."]
+    tab.type(words, "I love it. I doubt Comdr. Lee does.\nBuy it.")
+    expect tab.texts(css("li .words")) == ["I love it.", "I doubt Comdr.", "Lee does.", "Buy it."]
     tab.click("Join sentence 3 to the one above")
     tab.type("How should we credit you?", "Ann, Fernway")
     tab.click("Choose your terms")
@@ -23,15 +23,15 @@ test "a customer writes a statement, corrects its sentences and sets its terms"
     tab.click("Choose your terms")
 
     expect tab.value("Last day") == "2028-03-01"
-    for choice in ["I doubt Supt. Lee does.", "Print", "Website"] { tab.click(choice) }
+    for choice in ["I doubt Comdr. Lee does.", "Print", "Website"] { tab.click(choice) }
     tab.type("Last day", "2027-03-20")
     tab.click("Give permission")
     expect ann.send(Server.statements.mine())[0].permission == Permission {
-      sentences: ["I love it.", "I doubt Supt. Lee does.", "Buy it."],
+      sentences: ["I love it.", "I doubt Comdr. Lee does.", "Buy it."],
       terms: Terms { required: [1], channels: [:website, :print], last_day: march(20) },
     }
 
-    expect tab.texts(css(".statement mark")) == ["I doubt Supt. Lee does."]
+    expect tab.texts(css(".statement mark")) == ["I doubt Comdr. Lee does."]
     expect tab.texts(css(".statement .credit")) == ["— Ann, Fernway"]
     expect tab.texts(css(".statement .badge")) == ["Website", "Print"]
     expect tab.texts(css(".statement .status")) == ["Through Mar 20, 2027"]
@@ -44,10 +44,10 @@ test "a customer writes a statement, corrects its sentences and sets its terms"
 test "two sentences stay joined when one of them is corrected" with scenarios, test_tabs {
   play(() => {
     tab = joined("ann").open_tab("/give")
-    tab.type(words, "I love it. I doubt Supt. Lee dose.")
+    tab.type(words, "I love it. I doubt Comdr. Lee dose.")
     tab.click("Join sentence 3 to the one above")
-    tab.type(words, "I love it. I doubt Supt. Lee does.")
-    expect tab.texts(css("li .words")) == ["I love it.", "I doubt Supt. Lee does."]
+    tab.type(words, "I love it. I doubt Comdr. Lee does.")
+    expect tab.texts(css("li .words")) == ["I love it.", "I doubt Comdr. Lee does."]
   })
 }
 
@@ -70,17 +70,17 @@ test "what a customer has joined or ticked stays with its words, whichever sente
   play(() => {
     ann = joined("ann")
     tab = ann.open_tab("/give")
-    var sentences: List<Text> = ["Lee does.", "I doubt Supt. Lee does.", "Buy it."]
+    var sentences: List<Text> = ["Lee does.", "I doubt Comdr. Lee does.", "Buy it."]
     tab.type(words, sentences.join(" "))
     tab.click("Join sentence 3 to the one above")
-    for step in ["Choose your terms", "I doubt Supt. Lee does.", "Back"] { tab.click(step) }
+    for step in ["Choose your terms", "I doubt Comdr. Lee does.", "Back"] { tab.click(step) }
 
     var caveat = 1
     match each(0..7) {
       0 => sentences[0] = "Kim really does."
-      1 => sentences[1] = "I very much doubt Supt. Lee does."
-      2 => sentences[1] = "I doubt Insp. Lee does."
-      3 => sentences[1] = "I doubt Supt. Leigh does."
+      1 => sentences[1] = "I very much doubt Comdr. Lee does."
+      2 => sentences[1] = "I doubt Lieut. Lee does."
+      3 => sentences[1] = "I doubt Comdr. Leigh does."
       4 => sentences[2] = "Try it."
       5 => {
         sentences.insert(0, "It's fine.")

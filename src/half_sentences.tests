@@ -115,3 +115,35 @@ test "the form starts with every doubtful end joined, and every other end apart"
     _ = give(ann, expected)
   })
 }
+
+test "a separation lasts through other edits, and never moves to another doubtful end"
+    with scenarios, test_tabs {
+  play(() => {
+    tab = type_statement(joined("ann"), "I met the Sen. He uses Acme. Buy it.")
+    tab.click("Separate after “Sen.”")
+    expect tab.texts(css("li .words")) == ["I met the Sen.", "He uses Acme. Buy it."]
+    sentences: List<Text> = match each(0..4) {
+      0 => ["It's true.", "I once met the Sen.", "He likes Acme. Try it."]
+      1 => ["I met the Sen. Warren who uses Acme. Buy it."]
+      2 => ["I met the Rep. He uses Acme. Buy it."]
+      else => ["I met the Sen. Ray Sr's son at Acme. He uses Acme. Buy it."]
+    }
+
+    tab.type("What are you happy to be quoted on?", sentences.join(" "))
+    expect tab.texts(css("li .words")) == sentences
+  })
+}
+
+test "undoing a join leaves the doubtful ends as they were" with scenarios, test_tabs {
+  play(() => {
+    tab = type_statement(joined("ann"), "I love Acme. So does Sen. Lee of Maine. Buy it.")
+    expect not tab.is_visible("Separate them again")
+    tab.click("Separate after “Acme.”")
+    for _ in 0..2 { tab.click("Join sentence 2 to the one above") }
+    expect tab.count(css("li .words")) == 1
+    tab.click("Separate after “Acme.”")
+    expect tab.texts(css("li .words")) == ["I love Acme.", "So does Sen. Lee of Maine. Buy it."]
+    tab.click("Separate them again")
+    expect tab.texts(css("li .words")) == ["I love Acme.", "So does Sen. Lee of Maine.", "Buy it."]
+  })
+}

@@ -3,9 +3,10 @@ import diff
 import editing { Draft }
 import router
 import time { Date }
+import unicode
 import widgets/toasts
 import ../../share/permission { Channel, Terms, Wording }
-import ../../share/sentences { split }
+import ../../share/sentences { has_doubtful_end, split, tidy }
 import ../../src/statements { Credit }
 import ./layout { Shell }
 import ./terms_fields { TermsFields }
@@ -69,12 +70,19 @@ view GiveScreen() at "/give" in Shell {
 
 view WordsStep(name: Str, on.done: Written) {
   var text = ""
-  var joined: List<Join> = []
-  live sentences = rejoin(split(@text), @joined)
+  var joined: List<Gap> = []
+  var separated: List<Gap> = []
+  live sentences = divide(@text, @joined, @separated)
 
   // These types make the form check its fields.
   fn finish(words: Wording, credit: Credit) {
-    on.done(Written { sentences: rejoin(split(words), @joined), credit })
+    on.done(Written { sentences: divide(words, @joined, @separated).map(it => it.text), credit })
+  }
+
+  fn separate(at: Int) {
+    words = words_in(@text)
+    @joined.retain(gap => not gap.positions_in(words).has(at))
+    @separated.push(Gap { words, at })
   }
 
   // allow(unchecked-edit): The name is only a suggestion for a new statement.
@@ -88,20 +96,31 @@ view WordsStep(name: Str, on.done: Written) {
     if not @sentences.is_empty() {
       <p class="muted">
         "We read that as {@sentences.size.with_noun("sentence", "sentences")}. Nobody can cut into one without asking you."
+        if @sentences.any(it => not it.doubts.is_empty()) {
+          " Where a period may not end a sentence, we've kept both sides together."
+        }
       </p>
       <ol class="list">
         for i, sentence in @sentences key i {
           <li>
-            <p class="words">{sentence}</p>
+            <div>
+              <p class="words">{sentence.text}</p>
+              if not sentence.doubts.is_empty() {
+                <p class="row">
+                  for doubt in sentence.doubts {
+                    <button type="button" class="small" on.click={separate(doubt.at)}>
+                      "Separate after “{unicode.truncate_start(doubt.word, 10)}”"
+                    </button>
+                  }
+                </p>
+              }
+            </div>
             if i > 0 {
               <button
                 type="button"
                 class="ghost small"
                 aria-label="Join sentence {i + 1} to the one above"
-                on.click={@joined.push(Join {
-                  words: words_in(@sentences),
-                  at: words_in(@sentences[..i]).size,
-                })}
+                on.click={@joined.push(Gap { words: words_in(@text), at: sentence.start })}
               >
                 "Join to above"
               </button>
@@ -110,7 +129,7 @@ view WordsStep(name: Str, on.done: Written) {
         }
       </ol>
     }
-    if @sentences.size < split(@text).size {
+    if @sentences.size < divide(@text, [], @separated).size {
       <p>
         <button type="button" class="link" on.click={@joined.clear()}>"Separate them again"</button>
       </p>
@@ -125,11 +144,11 @@ view WordsStep(name: Str, on.done: Written) {
   </form>
 }
 
-// The customer took out the break before `words[at]`, when those were the statement's words.
-data Join { words: List<Text>, at: Int }
+// The space before `words[at]`, when those were the statement's words.
+data Gap { words: List<Text>, at: Int }
 
-// Where that is now. It lasts while the word on either side of it does.
-fn Join.positions_in(self, words: [Text]) -> List<Int> {
+// Where that is now, once for each of the two words beside it that's still there.
+fn Gap.positions_in(self, words: [Text]) -> List<Int> {
   diff.items(@words, words).filter_map(change => match change {
     :same(was, now) if was == @at => some(Int(now))
     :same(was, now) if was + 1 == @at => some(Int(now) + 1)
@@ -137,23 +156,36 @@ fn Join.positions_in(self, words: [Text]) -> List<Int> {
   })
 }
 
-fn words_in(sentences: [Text]) -> List<Text> {
-  sentences.flat_map(sentence => sentence.words().list().map(word => Text(word)))
-}
+fn words_in(text: Str) -> List<Text> { tidy(text).words().list().map(word => Text(word)) }
 
-// Adds each sentence that the customer has joined to the one before it.
-fn rejoin(sentences: [Text], joined: [Join]) -> List<Text> {
-  words = words_in(sentences)
-  positions = joined.flat_map(join => join.positions_in(words))
-  var whole = List<Text>(), at = 0
-  for i, sentence in sentences {
-    if i > 0 and positions.has(at) {
-      whole[whole.size - 1] += " {sentence}"
+// `start` is its first word's position in the statement.
+data Sentence { text: Text, start: Int, doubts: List<Doubt> = [] }
+
+// A doubtful end that's joined. It comes after `word`, and before the statement's word `at`.
+data Doubt { key at: Int, word: Text }
+
+// A join lasts while either word beside it does. A separation needs both, since otherwise it could
+// end up at a doubtful end that the customer never looked at.
+fn divide(text: Str, joined: [Gap], separated: [Gap]) -> List<Sentence> {
+  words = words_in(text)
+  joins = joined.flat_map(gap => gap.positions_in(words))
+  breaks = separated.filter_map(gap => match gap.positions_in(words) {
+    [after_one, before_other] if after_one == before_other => some(after_one)
+    else => none
+  })
+
+  var whole = List<Sentence>(), at = 0, is_doubtful = false
+  for part in split(text) {
+    if at > 0 and (joins.has(at) or (is_doubtful and not breaks.has(at))) {
+      edit last = whole[whole.size - 1]
+      last.text += " {part}"
+      if is_doubtful { last.doubts.push(Doubt { at, word: words[at - 1] }) }
     } else {
-      whole.push(sentence)
+      whole.push(Sentence { text: part, start: at })
     }
 
-    at += sentence.words().list().size
+    at += part.words().list().size
+    is_doubtful = has_doubtful_end(part)
   }
 
   whole
