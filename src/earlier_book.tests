@@ -19,9 +19,11 @@ import ./takedowns { to_take_down }
 
 const saved: [u8] = embed "earlier_book.bin"
 
+fn open_at(credit: Str, scene: fn(TestClient, TestClient, Text)) { open_book(saved, credit, scene) }
+
 // `scene` is given Ann, Mia and the id of the statement that has `credit`.
-fn open_at(credit: Str, scene: fn(TestClient, TestClient, Text)) {
-  play_on([("data/state.0", saved)], () => {
+pub fn open_book(book: [u8], credit: Str, scene: fn(TestClient, TestClient, Text)) {
+  play_on([("data/state.0", book)], () => {
     // Every scene's calls have the same idempotency keys, so let the saved ones expire.
     wait(48h)
     ann = signed_in("ann")

@@ -5,8 +5,10 @@ import ../share/permission { march }
 import ./account { signed_in }
 import ./answers
 import ./main { play }
+import ./moves { move_to_place }
 import ./notices { mailed, to_the_team, told_of_takedowns }
 import ./quotations { Proposal, ann_and_mia_all_march, quote, standing_of }
+import ./records { Place }
 import ./replacements { approve }
 import ./statements { set_terms }
 import ./takedowns { to_take_down }
@@ -123,5 +125,35 @@ test "nothing is cleared by racing a no" with scenarios {
 
     expect replies[1].status() == 200 and to_take_down(mia) == [first]
     expect not mia.send(Server.quotations.list()).any(it => it.standing is :cleared(_))
+  })
+}
+
+test "a no stands however its place is typed" with scenarios {
+  play(() => {
+    (ann, mia, id) = ann_and_mia_all_march()
+    declined: [Place] = ["Poster in Hauptstraße", "Caf\u{e9} menu", "Brochure"]
+    for place in declined {
+      ann.send(Server.answers.decline(quote(mia, id, "I love it.", :print, place)))
+    }
+
+    set_terms(ann, id, terms => terms.channels.push(:print))
+    brochures: [Place] = ["Brochure\u{200b}", "Brochure\u{205f}", "Bro\u{ad}chure"]
+    first = each(0..3)
+    retyped: [Place] = ["POSTER IN HAUPTSTRASSE", "Cafe\u{301} menu", brochures[first]]
+    for place in retyped {
+      shown = mia.send(Server.quotations.one(quote(mia, id, "I love it.", :print, place)))
+      expect shown.standing == :waiting and shown.place == place
+    }
+
+    for i, place in brochures {
+      if i == first { continue }
+      expect quote(mia, id, "I love it.", :print, place) fails e and e.message.contains("already")
+    }
+
+    expect standing_of(mia, quote(mia, id, "I love it.", :print, "Cafe menu"))
+      == :cleared(march(31))
+    street = quote(mia, id, "I love it.", :print, "Straße")
+    expect standing_of(mia, street) == :cleared(march(31))
+    expect move_to_place(mia, street, "STRASSE") fails e and e.message.contains("in that place")
   })
 }
