@@ -22,14 +22,14 @@ import ./takedowns { to_take_down }
 
 // The next three differ from the first in one way. `kept` has the positions of the statement's
 // sentences that are in the wording, and `is_cut` says that it has nothing else.
-table Sample    | wording: Str            | channel: Channel | place: Str     | kept: [Int] | is_cut: Bool {
-  plain         | "It's slow."            | :website         | "Home page"    | [1]         | true
-  other_wording | "It's fast."            | :website         | "Home page"    | []          | false
-  other_channel | "It's slow."            | :email           | "Home page"    | [1]         | true
-  other_place   | "It's slow."            | :website         | "Pricing page" | [1]         | true
-  longer        | "I love it. It's slow." | :website         | "Home page"    | [0, 1]      | true
-  inside        | "Not It's slow."        | :website         | "Home page"    | []          | false
-  added_to      | "I love it. Wow."       | :website         | "Home page"    | [0]         | false
+table Sample    | wording: Str            | channel: Channel | place: Str    | kept: [Int] | is_cut: Bool {
+  plain         | "It's slow."            | :website         | "Große Halle" | [1]         | true
+  other_wording | "It's fast."            | :website         | "Große Halle" | []          | false
+  other_channel | "It's slow."            | :email           | "Große Halle" | [1]         | true
+  other_place   | "It's slow."            | :website         | "Café menu"   | [1]         | true
+  longer        | "I love it. It's slow." | :website         | "Große Halle" | [0, 1]      | true
+  inside        | "Not It's slow."        | :website         | "Große Halle" | []          | false
+  added_to      | "I love it. Wow."       | :website         | "Große Halle" | [0]         | false
 }
 
 type Customer = ann | bo
@@ -197,7 +197,12 @@ fn Scene.give(edit self, customer: Customer) {
 }
 
 fn Scene.spell_place(edit self, use: Sample) -> Text {
-  if @dice.below(2) == 0 { use.place } else { " {use.place.upper_ascii()}" }
+  match @dice.below(6) {
+    0 => " {use.place.upper_ascii()}"
+    1 => use.place.replace("ß", "SS").replace("é", "e\u{301}")
+    2 => use.place.replace(" ", "\u{205f}").replace("a", "a\u{ad}") + "\u{200b}"
+    else => use.place
+  }
 }
 
 fn Scene.submit(edit self, at: Int, use: Sample) {
