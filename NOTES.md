@@ -52,6 +52,7 @@ A *statement* is what a customer says. Its *terms* are the channels, the last da
 - A request waits for its answer even if newer terms would pass it. A no is final for that request, though a marketer may ask again.
 - While a no stands, submitting that use asks the customer, even if the terms would pass it. The form and the request both say why. If the no comes after the form has said that it passes, the submission is refused, and can be sent again as a request.
 - While a no stands, a quotation of that use that had passed or still has an approval, and isn't replaced or taken down, must come down. It says that they said no, even if it has also ended or been withdrawn.
+- The *last answer* about a use is the one that was given last, whichever quotation it was about.
 - In a book from before quotations were replaced, a customer may have taken back an old approval after approving a later quotation of the same use. That isn't a no, since the later quotation decides.
 - A customer can take back any approval, for good, unless its quotation is replaced or taken down. To stop a use that passed automatically, they change the terms or withdraw.
 - Two quotations in one place are each judged alone.

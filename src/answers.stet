@@ -5,10 +5,11 @@ import server/backend { Tx, User }
 import ../share/permission { Permission, Terms }
 import ../share/standing { Use }
 import ./access { Visible }
+import ./answer_order
 import ./book
 import ./notices
 import ./quotations { advance }
-import ./records { Quotation, Statement }
+import ./records { Quotation, Statement, Step }
 import ./refusals
 import ./replacements
 import ./state { State }
@@ -32,6 +33,9 @@ export mutation approve(user: User, edit db: State, edit tx: Tx, id: Text, seen:
     db.quotation(id)?.use.consent is some(:approved(terms)) and terms == seen.value
   }
 
+  // It ends any no to that use.
+  claim if succeeds and db.quotation(id) is some(answered) { not book.has_said_no(db, answered) }
+
   found = access.quotation_to_answer(db, user, id)
   statement = access.statement(db, user, found.row.statement_id).row
   check_is_waiting(found.row, statement, time.date(tx.now))
@@ -45,7 +49,7 @@ export mutation approve(user: User, edit db: State, edit tx: Tx, id: Text, seen:
     approved_in: statement.permission.revisions.latest,
   }
 
-  advance(edit db, edit tx, found, approved, :approved)
+  save_answer(edit db, edit tx, found, approved, :approved)
   notices.tell(edit tx, found.row.marketer_id, :answer(id))
 }
 
@@ -58,10 +62,8 @@ export mutation decline(user: User, edit db: State, edit tx: Tx, id: Text) {
       and every other_id: Text { not book.is_approval_of(db, other_id, declined) }
   }
 
-  // The no then stands. `State.rules` sees to it that nothing overtakes a request while it waits.
-  claim if succeeds and db.quotation(id) is some(declined) {
-    book.has_said_no(db, declined) or book.is_approved_after(old db, id, declined)
-  }
+  // The no then stands, whatever was answered before.
+  claim if succeeds and db.quotation(id) is some(declined) { book.has_said_no(db, declined) }
 
   // The team is told just if that brings the use down.
   claim if succeeds and (old db).quotation(id) is some(asked) {
@@ -79,10 +81,10 @@ export mutation decline(user: User, edit db: State, edit tx: Tx, id: Text) {
   }
 
   if approval_of(db, user, found.row) is some(earlier) {
-    advance(edit db, edit tx, earlier, Use { ..earlier.row.use, consent: :revoked }, :revoked)
+    save_answer(edit db, edit tx, earlier, Use { ..earlier.row.use, consent: :revoked }, :revoked)
   }
 
-  advance(edit db, edit tx, found, Use { ..found.row.use, consent: :declined }, :declined)
+  save_answer(edit db, edit tx, found, Use { ..found.row.use, consent: :declined }, :declined)
   notices.tell(edit tx, found.row.marketer_id, :answer(id))
   proof book.replacing_lasts(before, db)
 }
@@ -177,8 +179,13 @@ export mutation revoke(user: User, edit db: State, edit tx: Tx, id: Text) {
 
   if found.row.use.is_closed { fail calls.invalid("This has already been taken down.") }
   replacements.check_not_replaced(db, user, found)
-  advance(edit db, edit tx, found, Use { ..found.row.use, consent: :revoked }, :revoked)
+  save_answer(edit db, edit tx, found, Use { ..found.row.use, consent: :revoked }, :revoked)
   notices.tell_staff_to_take_down(edit tx)
+}
+
+fn save_answer(edit db: State, edit tx: Tx, found: Visible<Quotation>, use: Use, step: Step) {
+  answer_order.put_last(edit db, found.row.statement_id, found.id)
+  advance(edit db, edit tx, found, use, step)
 }
 
 fn check_is_waiting(quotation: Quotation, statement: Statement, today: Date) {

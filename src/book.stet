@@ -29,20 +29,23 @@ pub spec fn speaks_for_its_use(db: State, id: Str) -> Bool {
 }
 
 // Whether the customer has declined `quotation`'s use or taken back an approval of it, and hasn't
-// approved a later quotation of it.
+// approved it since.
 pub spec fn has_said_no(db: State, quotation: Quotation) -> Bool {
   opaque
   any id: Text {
-    db.quotation(id) is some(refused)
-      and refused.is_same_use(quotation)
-      and refused.use.consent is :declined | :revoked
-      and not is_approved_after(db, id, quotation)
+    is_no_to(db, id, quotation) and not is_approved_after(db, id, quotation)
   }
+}
+
+pub spec fn is_no_to(db: State, id: Str, quotation: Quotation) -> Bool {
+  db.quotation(id) is some(refused)
+    and refused.is_same_use(quotation)
+    and refused.use.consent is :declined | :revoked
 }
 
 pub spec fn is_approved_after(db: State, id: Str, quotation: Quotation) -> Bool {
   any later_id: Text {
-    id < later_id
+    db.answer_number(id) < db.answer_number(later_id)
       and db.quotation(later_id) is some(later)
       and later.is_same_use(quotation)
       and later.use.consent is :approved(_)
@@ -183,6 +186,7 @@ pub proof fn replacing_lasts(before: State, after: State) {
 
 // A change that leaves the customer's answers as they were doesn't make a no stand.
 pub proof fn only_an_answer_says_no(before: State, after: State, quotation: Quotation) {
+  require identical(after.answer_numbers, before.answer_numbers)
   require every id: Text {
     identical(answer_in(after, id, quotation), answer_in(before, id, quotation))
   }

@@ -22,12 +22,11 @@ export query of_statement(user: User, db: State, id: Text) -> Set<UseKey> {
     }
   }
 
-  refused_uses(access.quotations_of(db, user, id))
+  refused_uses(db, access.quotations_of(db, user, id))
 }
 
 // Returns the ids of the quotations whose use has a no standing. `quotations` has the newest first,
-// and all of a use's or none. That's also the order of their answers, since a use can't be
-// submitted while a request for it waits, and a replaced approval can't be taken back.
+// and all of a use's or none.
 pub fn among(db: State, quotations: [Visible<Quotation>]) -> Set<Text> {
   proved require access.are_saved(db, quotations) and access.are_newest_first(quotations)
 
@@ -35,7 +34,7 @@ pub fn among(db: State, quotations: [Visible<Quotation>]) -> Set<Text> {
     every found in quotations { result.has(found.id) == has_said_no(db, found.row) }
   }
 
-  refused = refused_uses(quotations)
+  refused = refused_uses(db, quotations)
   var ids = Set<Text>()
   for at, found in quotations {
     invariant if has_whole_uses(db, quotations) {
@@ -65,43 +64,73 @@ pub fn stands_against(db: State, user: User, quotation: Quotation) -> Bool {
   of_statement(user, db, quotation.statement_id).has(quotation.use_key())
 }
 
-fn refused_uses(quotations: [Visible<Quotation>]) -> Set<UseKey> {
+fn refused_uses(db: State, quotations: [Visible<Quotation>]) -> Set<UseKey> {
   claim every key: UseKey {
-    result.has(key) == any i in 0..quotations.size { is_standing_no(quotations, i, key) }
+    result.has(key) == any i in 0..quotations.size { is_standing_no(db, quotations, i, key) }
   }
 
-  var approved = Set<UseKey>(), refused = Set<UseKey>()
+  last_yes = last_approvals(db, quotations)
+  var refused = Set<UseKey>()
   for at, found in quotations {
-    invariant every key: UseKey { approved.has(key) == has_yes(quotations, at, key) }
     invariant every key: UseKey {
-      refused.has(key) == any i in 0..at { is_standing_no(quotations, i, key) }
+      refused.has(key) == any i in 0..at { is_standing_no(db, quotations, i, key) }
     }
 
-    match found.row.use.consent {
-      :approved(_) => approved.add(found.row.use_key())
-      :declined | :revoked => {
-        key = found.row.use_key()
-        if not approved.has(key) { refused.add(key) }
-      }
-      :passed | :asked => {}
-    }
+    if found.row.use.consent is not :declined | :revoked { continue }
+    key = found.row.use_key()
+    if not is_after(last_yes.get(key), db.answer_number(found.id)) { refused.add(key) }
   }
 
   refused
 }
 
-// ## What the claims say of a list
+// Returns the highest number among each use's approvals.
+fn last_approvals(db: State, quotations: [Visible<Quotation>]) -> Map<UseKey, Int> {
+  claim every key: UseKey {
+    every number: Int {
+      is_after(result.get(key), number)
+        == has_yes_after(db, quotations, quotations.size, key, number)
+    }
+  }
 
-spec fn is_standing_no(quotations: [Visible<Quotation>], at: Int, key: UseKey) -> Bool {
-  quotations[at].row.has_key(key)
-    and quotations[at].row.use.consent is :declined | :revoked
-    and not has_yes(quotations, at, key)
+  var last = Map<UseKey, Int>()
+  for at, found in quotations {
+    invariant every key: UseKey {
+      every number: Int {
+        is_after(last.get(key), number) == has_yes_after(db, quotations, at, key, number)
+      }
+    }
+
+    if found.row.use.consent is not :approved(_) { continue }
+    (key, own) = (found.row.use_key(), db.answer_number(found.id))
+    if not is_after(last.get(key), own) { last[key] = own }
+  }
+
+  last
 }
 
-// Whether any of the newest `count` approves the use.
-spec fn has_yes(quotations: [Visible<Quotation>], count: Int, key: UseKey) -> Bool {
+fn is_after(answer: Int?, number: Int) -> Bool { answer is some(later) and later > number }
+
+// ## What the claims say of a list
+
+spec fn is_standing_no(db: State, listed: [Visible<Quotation>], at: Int, key: UseKey) -> Bool {
+  listed[at].row.has_key(key)
+    and listed[at].row.use.consent is :declined | :revoked
+    and not has_yes_after(db, listed, listed.size, key, db.answer_number(listed[at].id))
+}
+
+// Whether any of the first `count` approves the use, in an answer that came after `number`.
+spec fn has_yes_after(
+  db: State,
+  listed: [Visible<Quotation>],
+  count: Int,
+  key: UseKey,
+  number: Int,
+) -> Bool {
   any i in 0..count {
-    quotations[i].row.has_key(key) and quotations[i].row.use.consent is :approved(_)
+    listed[i].row.has_key(key)
+      and listed[i].row.use.consent is :approved(_)
+      and db.answer_number(listed[i].id) > number
   }
 }
 
@@ -120,9 +149,10 @@ proof fn list_agrees_with_book(
     }
   }
 
-  claim has_said_no(db, quotation) == any i in 0..listed.size { is_standing_no(listed, i, key) }
+  claim has_said_no(db, quotation) == any i in 0..listed.size { is_standing_no(db, listed, i, key) }
 
   prove every i in 0..listed.size {
-    has_yes(listed, i, key) == book.is_approved_after(db, listed[i].id, quotation)
+    has_yes_after(db, listed, listed.size, key, db.answer_number(listed[i].id))
+      == book.is_approved_after(db, listed[i].id, quotation)
   }
 }

@@ -4,6 +4,7 @@ import server/private_rows { Private }
 import server/saved_state { Tx }
 import ../share/permission { Revisions, Terms }
 import ../share/standing { Use }
+import ./answer_order
 import ./book
 import ./records { Quotation }
 import ./roles { Role }
@@ -160,34 +161,40 @@ pub fn refused_uses_are_asked(before: State, after: State) -> Bool {
 fn has_said_no(db: State, quotation: Quotation) -> Bool {
   claim result == book.has_said_no(db, quotation)
 
+  last = last_no(db, quotation) else return false
+  not any_of_same_use(db, quotation, (id, other) => {
+    other.consent is :approved(_) and db.answer_number(last) < db.answer_number(id)
+  })
+}
+
+// Returns the id of the use's quotation that was declined or taken back most recently.
+fn last_no(db: State, quotation: Quotation) -> Text? {
+  claim if result is some(id) { book.is_no_to(db, id, quotation) }
+  claim every id: Text {
+    if book.is_no_to(db, id, quotation) {
+      result is some(last) and db.answer_number(id) <= db.answer_number(last)
+    }
+  }
+
   key = quotation.use_key()
-  ids = db.quotations.all_with_key(it => it.statement, quotation.statement_id).reversed().keys()
-  prove every i in 0..ids.size {
-    every j in 0..i { ids[i] < ids[j] }
-  }
-
-  prove every id: Text {
-    if db.quotation(id) is some(other) and other.has_key(key) { ids.has(id) }
-  }
-
+  ids = db.quotations.all_with_key(it => it.statement, quotation.statement_id).keys()
+  var found: Text? = none
   for done, id in ids {
+    invariant if found is some(last) { book.is_no_to(db, last, quotation) }
     invariant every i in 0..done {
-      not (db.quotation(ids[i]) is some(other)
-        and other.has_key(key)
-        and other.use.consent is not :passed | :asked)
+      if book.is_no_to(db, ids[i], quotation) {
+        found is some(last) and db.answer_number(ids[i]) <= db.answer_number(last)
+      }
     }
 
+    if found is some(last) and db.answer_number(id) <= db.answer_number(last) { continue }
     stored = db.quotations.get(id) else never
     other = stored.read(private_rows.read_as(stored.owner)) else never
-    is_answered = other.use.consent is not :passed | :asked
-    if is_answered and other.use.wording == key.wording and other.use_key() == key {
-      prove identical(db.quotation(id), some(other)) and other.is_same_use(quotation)
-      prove not book.is_approved_after(db, id, quotation)
-      return other.use.consent is not :approved(_)
-    }
+    is_no = other.use.consent is :declined | :revoked
+    if is_no and other.use.wording == key.wording and other.use_key() == key { found = id }
   }
 
-  false
+  found
 }
 
 pub fn quotations_are_fixed(before: State, after: State) -> Bool {
@@ -228,6 +235,29 @@ pub fn answers_are_in_turn(before: State, after: State, today: Date) -> Bool {
       else => was.use.consent == now.use.consent and was.use.approved_in == now.use.approved_in
     }
   })
+}
+
+pub fn answers_are_numbered(before: State, after: State) -> Bool {
+  are_last = after.quotations.all_changes(before.quotations, (id, _, row) => {
+    quotation = inside(row) else return true
+    not has_new_answer(before, after, id)
+      or after.answer_number(id) > answer_order.last_number(before, quotation.statement_id)
+  })
+
+  // An earlier release's book has all of its answers numbered at once.
+  are_last
+    and (before.answer_numbers.size() == 0
+      or after.answer_numbers.all_changes(
+        before.answer_numbers,
+        (id, _, _) => has_new_answer(before, after, id),
+      ))
+}
+
+pub fn has_new_answer(before: State, after: State, id: Text) -> Bool {
+  was = inside(before.quotations.get(id)) else return false
+  now = inside(after.quotations.get(id)) else return false
+  (was.use.consent, now.use.consent) is (:asked, :approved(_) | :declined)
+    | (:approved(_), :revoked)
 }
 
 pub fn closing_is_by_staff(before: State, after: State, rank: Int) -> Bool {

@@ -22,6 +22,7 @@ pub type State {
     store.Table(),
   pub history: store.Table<(Text, Text), Private<Entry>> = store.Table(),  // by statement, then id
   pub renewals: store.Table<Text, Private<Renewal>, store.InMemory, RenewalIndexes> = store.Table(),
+  pub answer_numbers: store.Table<Text, Int> = store.Table(),  // by the answered quotation's id
 }
 
 // Both of these are by the customer's id.
@@ -64,6 +65,11 @@ pub const max_daily_changes = 20
 
 pub fn State.statement_count(self, customer_id: Text) -> Int {
   @statements.count_by(it => it.customer, customer_id)
+}
+
+// Of two answers about one statement, the later has the higher number.
+pub fn State.answer_number(self, quotation_id: Str) -> Int {
+  @answer_numbers.get(quotation_id) else 0
 }
 
 pub spec fn State.has_statement(self, id: Str, customer_id: Str, statement: Statement) -> Bool {
@@ -127,7 +133,7 @@ pub State is saved_state.Stored {
   // nothing is saved. To add a rule, copy one of these, and test it in state.tests.
   fn rules(before: State, after: State, edit tx: saved_state.Tx) {
     // A new table won't compile until it's listed here. Give it a rule.
-    State { names, statements: _, quotations: _, history, renewals: _ } = after
+    State { names, statements: _, quotations: _, history, renewals: _, answer_numbers: _ } = after
 
     only_own_name = names.all_changes(before.names, (member_id, _, _) => member_id == tx.user_id)
     tx.guard_rule(
@@ -215,6 +221,12 @@ pub State is saved_state.Stored {
     are_in_turn = rules.answers_are_in_turn(before, after, time.date(tx.now))
     kept_turns = tx.keeps_rule("a request is answered once, under the terms in force", are_in_turn)
     proved require kept_turns
+
+    kept_order = tx.keeps_rule(
+      "each answer is numbered after the earlier ones",
+      rules.answers_are_numbered(before, after),
+    )
+    proved require kept_order
 
     kept_closers = tx.keeps_rule(
       "only a marketer can close a use",

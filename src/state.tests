@@ -3,6 +3,7 @@
 import ../share/permission { Terms, march, sample_permission }
 import ../share/renewal { Outcome }
 import ../share/standing { Consent, Use }
+import ./answer_order
 import ./records { Place }
 
 fn statement() -> Statement {
@@ -78,6 +79,13 @@ fn sample_state() -> State {
     db.quotations.put(id, Private("ann", Quotation { ..quotation(consent), place: "Flyer" }))
   }
 
+  for i, id in [
+    "a no", "approved", "declined", "flyer 1", "flyer 2", "replaced", "replacing", "revoked",
+    "taken down",
+  ] {
+    db.answer_numbers.put(id, i + 1)
+  }
+
   db.renewals.put("waiting", Private("ann", renewal(:unanswered)))
   db.renewals.put("canceled", Private("ann", renewal(:canceled)))
   db.renewals.put("declined", Private("ann", renewal(:declined(march(1)))))
@@ -106,10 +114,16 @@ table role_of(user_id: Str) -> Role {
   else    => :customer
 }
 
-// This adds to each statement's history, so that an edit isn't refused just for leaving that out.
+// This adds to each statement's history, and numbers any new answer, so that an edit isn't refused
+// just for leaving those out.
 fn is_allowed(user_id: Str, day: Int = 1, make_edit: fn(edit State)) -> Bool {
   is_allowed_alone(user_id, day, db => {
+    before = copy db
     make_edit(edit db)
+    for id in db.quotations.all().keys() {
+      if rules.has_new_answer(before, db, id) { answer_order.put_last(edit db, "given", id) }
+    }
+
     for id in ["given", "withdrawn", "new", "missing"] { db.history.put((id, "2"), entry(user_id)) }
   })
 }
@@ -324,6 +338,20 @@ test "a request is answered once, under the terms in force" {
     it.use.consent = approval()
     it.use.approved_in = 1
   })
+}
+
+test "each answer is numbered after the earlier ones" {
+  (id, answer) =
+    each(("asked", approval()), ("asked", Consent.declined), ("approved", Consent.revoked))
+  (number, is_last) = each((0, false), (9, false), (10, true))
+  expect is_allowed_alone("ann", db => {
+    db.quotations.put(id, edited(db.quotations.get(id), it => { it.use.consent = answer }))
+    db.history.put(("given", "2"), entry("ann"))
+    if number > 0 { db.answer_numbers.put(id, number) }
+  }) == is_last
+
+  expect not is_allowed("ann", db => db.answer_numbers.put("flyer 1", 10))
+  expect not is_allowed("ann", db => db.answer_numbers.remove("flyer 2"))
 }
 
 test "only a marketer can close a use" {
