@@ -4,7 +4,7 @@
 None.
 
 ## Rules that must always hold
-A *statement* is what a customer says. Its *terms* are the channels, the last day and the sentences that must stay in. A *quotation* is one use of it: one wording, in one place, on one channel. Two quotations are the *same use* if they have the same statement, wording, channel and place, whatever the place's capitals or extra spaces, even in a link. A *renewal* is a marketer's request that a customer move a statement's last day, and its approvals', later. A *move* takes a cleared quotation down, and records a new one in another place.
+A *statement* is what a customer says. Its *terms* are the channels, the last day and the sentences that must stay in. A *quotation* is one use of it: one wording, in one place, on one channel. Two quotations are the *same use* if they have the same statement, wording, channel and place. Two places are the same if they differ only in capitals, extra or unusual spaces, invisible characters, or how an accent is stored, even in a link or a saved book. A *renewal* is a marketer's request that a customer move a statement's last day, and its approvals', later. A *move* takes a cleared quotation down, and records a new one in another place.
 
 ### Who may see and do what
 - A **customer** gives statements, changes their terms, withdraws them, and answers requests about them. They see their own statements and every use of them, and nothing of any other customer's.
@@ -26,7 +26,7 @@ A *statement* is what a customer says. Its *terms* are the channels, the last da
 11. No use is ever both cleared and listed to come down, or listed twice.
 12. A quotation that's canceled, marked as taken down or replaced never changes again.
 13. A customer's no also takes back their earlier approval of the same use, unless that's replaced or marked as taken down.
-14. No use is cleared while its customer's last answer about it is no. Declining a use and taking back its approval are each a no, which stands until they approve the same use. A change of terms, a canceled request or a takedown doesn't end it. This goes for books that are already saved too.
+14. No use is cleared while its customer's last answer about it is no, at any place that counts as the same. Declining a use and taking back its approval are each a no, which stands until they approve the same use. A change of terms, a canceled request or a takedown doesn't end it. This goes for books that are already saved too.
 15. When a customer removes a channel, that statement's uses on it stop, until they allow the channel or approve the use again.
 16. An approval never outlasts the latest day that its customer gave it, by approving it or by ticking it in a renewal.
 17. A renewal changes only last days. It never brings a use down, or clears one that's stopped for any other reason.
@@ -56,6 +56,8 @@ A *statement* is what a customer says. Its *terms* are the channels, the last da
 - In a book from before quotations were replaced, a customer may have taken back an old approval after approving a later quotation of the same use. That isn't a no, since the later quotation decides.
 - A customer can take back any approval, for good, unless its quotation is replaced or taken down. To stop a use that passed automatically, they change the terms or withdraw.
 - Two quotations in one place are each judged alone.
+- A place is shown as it was entered. In comparing capitals, ß counts as SS, and Turkish ı and İ count as i.
+- A saved book may have one use at two spellings of its place. If both were allowed, the later to be submitted replaces the other. If both are waiting, each can still be answered.
 - The same use can't be submitted again while a quotation of it is waiting or cleared. A replaced one never counts as that.
 - A replaced quotation shows as "Replaced", and keeps its history. Its page links to the one that replaced it, even once that has been replaced in turn. It isn't counted or listed as cleared, ending soon or having to come down, and causes no mail.
 - Any marketer can cancel any request, or mark any quotation that's cleared or must come down as taken down. Neither can be undone, even if the use is allowed again.

@@ -21,7 +21,7 @@ A *statement* is what a customer says, and its *terms* are its channels, its las
 
 These limits apply to all of the proofs:
 - **Where a sentence ends is only tested, and the app can get it wrong.** An end is *doubtful* if it's at a period after a capitalized word of up to four letters, as in "Sen. Warren", or a number of up to two digits. Each starts joined, and the customer can separate it before saving. The limit is that a longer or a lower-case abbreviation still ends a sentence, unless it's a common one. So "I doubt that Comdr. Lee likes it." is read as two, and unless the customer joins them, "Lee likes it." passes. A saved statement keeps its sentences.
-- **Whether two places are the same is only tested.** Capitals and extra spaces are ignored, but "Straße" and "STRASSE" count as two places, so a no to one doesn't stop the other.
+- **Whether two places are the same is only tested.** They are if they differ only in capitals (counting ß as SS), extra or unusual spaces, invisible characters, or how an accent is stored. Any other spelling is another place, so a no at "Café menu" doesn't stop "Cafe menu".
 - **A call that's proved to be accepted can still be refused** by a full disk, a full memory or one of the checks that are listed after the proofs.
 - The proofs trust Stet's store, its clock and its word on who is signed in. They say nothing of a call that panics, or of what the page draws.
 
@@ -39,7 +39,7 @@ These limits apply to all of the proofs:
 - A use can't be submitted again while a request for it waits.
 - A marketer who has seen the terms in force is refused for only two reasons: the use is already waiting or cleared, or they expected it to pass and a no stands against it.
 - A customer who has seen the terms in force can always approve a waiting request. They can always take back the approval that a use rests on.
-- A no stands until the customer approves a later quotation of that use, and it takes back their earlier approval of it. The form for a quotation is told just which uses have a no standing.
+- A no stands until the customer next approves that use, whichever of its quotations each answer is about. It takes back their earlier approval of it. The form for a quotation is told just which uses have a no standing.
 
 **Where a use stands** (share/standing.stet, src/statements.stet). These are about a quotation that isn't replaced or taken down.
 - One that passed or was approved is either cleared or must come down. It's never cleared while a no stands.
@@ -79,7 +79,7 @@ src/book.stet says exactly what the proofs mean by cleared, replaced, a no that 
 
 ### Checked on every change, but not proved
 - Only the customer can withdraw, unless their account is disabled. A disabled account has no statement that isn't withdrawn.
-- A new quotation's id sorts after all the others. The proofs take "later" and "last answer" to mean that order.
+- A new quotation's id sorts after all the others. The proofs take a "later" quotation to mean that order.
 - Only the staff can set someone else's name.
 - A statement's terms change at most 20 times a day.
 - A quotation belongs to its statement's customer, which the proofs about lists and calls rely on. The server also checks this of an older release's book when it starts.
@@ -93,7 +93,8 @@ src/book.stet says exactly what the proofs mean by cleared, replaced, a no that 
 - That no other reply tells a customer anything of another. src/access.tests compares every call's replies with and without a secret. That leaves out mail, and a marketer who is made a customer is still mailed when their old requests are answered.
 - That the nightly job runs, who is mailed, and the mail after any other change.
 - That there's no other way for a stranger to get an account.
-- That a book which an earlier release saved still opens. src/earlier_book.tests opens one.
+- That a book which an earlier release saved still opens. src/earlier_book.tests and src/two_spellings.tests each open one.
+- That such a book's answers are put in the right order, which is read from its history at the first start.
 - The list of statements and its search, which quotation a replaced one links to, what the history says, the accounts, and everything on the page, including the highlights.
 
 src/book_model.tests also plays generated histories, with two customers and several statements, against a plain model. It compares everyone's lists after each step, and the mail after each submission, move, declined request, change of permission, request for a renewal, answer to one and night.
@@ -117,6 +118,6 @@ Stet's pages are experimental. Admins give out roles, and can demote or disable 
 For a hosting service, run `stet release --verify --target x86_64-linux-gnu` and then `stet deploy docker`, which adds a Dockerfile and out/backup. Ship everything in out/, and give it these settings. `stet doc DEPLOY BACKUPS` has the rest.
 - HOST=0.0.0.0 serves other machines, and PORT is 8080 by default. HOSTS lists the names that people call it by, separated by commas, such as notes.example.com or a router's nas.lan or nas.fritz.box. The server refuses any other, apart from an address or a local name such as localhost.
 - STET_BEHIND_PROXY=https says that a proxy in front of it handles TLS. With no proxy, as on a local network, set it to `none`. Passwords and cookies then travel unencrypted.
-- DATA is the folder that it saves in, which has to be on a disk that lasts. After the first start, set DATA_THERE=1, so that it won't start empty if that disk is missing. Back it up with `out/backup --from FOLDER --to NEW_FOLDER`, and never with cp.
+- DATA is the folder that it saves in, which has to be on a disk that lasts. After the first start, set DATA_THERE=1, so that it won't start empty if that disk is missing. Back it up with `out/backup --from FOLDER --to NEW_FOLDER`, and never with cp. Do that before an upgrade too, since an earlier release may refuse what a later one has saved.
 - ADMIN_EMAIL and ADMIN_PASSWORD add an admin. Use an address that's yours, since its mail can reset the password. If no admin can sign in, a new address adds another.
 - SMTP is the mail relay's HOST:PORT, and SMTP_LOGIN is user:password@HOST if it needs a login. MAIL_FROM is the sender's address, and SITE_URL is where a mail's links lead. Without these the server starts, but nobody can be invited or reset a password. SMTP=log prints the mail instead.

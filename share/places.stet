@@ -1,5 +1,20 @@
-// When two places are the same, whatever their capitals or extra spaces.
+// Two places are the same if they differ only in capitals, extra or unusual spaces, invisible
+// characters, or how an accent is stored.
 import unicode
-import ./sentences { tidy }
 
-pub fn place_key(place: Str) -> Text { unicode.fold_simple(tidy(place)) }
+pub fn place_key(place: Str) -> Text {
+  // What's invisible goes first, since it may come between a letter and its accent.
+  visible = unicode.split_where(place, is_invisible).join("")
+  folded = unicode.nfd(unicode.fold_full(unicode.nfd(visible)))
+
+  // Folding leaves out Turkish, where the capital of ı is I and that of i is İ.
+  dotted = folded.replace("ı", "i").replace("i\u{307}", "i")
+  unicode.split_where(dotted, is_space).filter(word => not word.is_empty()).join(" ")
+}
+
+// U+2800 is an empty Braille cell, which people paste as a space.
+fn is_space(c: Char) -> Bool { c.is_space() or c == '\u{2800}' }
+
+fn is_invisible(c: Char) -> Bool {
+  unicode.is_default_ignorable(c) or (unicode.category(c) is :control and not is_space(c))
+}
