@@ -170,3 +170,30 @@ test "a quotation that was shown to pass isn't sent to a customer who has just s
     expect mia.send(Server.quotations.list())[0].standing == :waiting
   })
 }
+
+test "a note is only sent with a quotation that needs approval" with scenarios, test_tabs {
+  play(() => {
+    (ann, mia, id) = ann_and_mia_all_march()
+    (field, offer) = ("Note to the customer (optional)", "We'll pay you $500.")
+    for (place, is_asked) in [("Home page", false), ("About us", true)] {
+      tab = mia.open_tab("/statements/{id}/quote")
+      tab.type("Quotation", "I adore it.")
+      tab.type("Where will it appear?", place)
+      tab.type(field, offer)
+      tab.type("Quotation", "I love it.")
+      expect tab.is_visible("This passes") and not tab.is_visible(field)
+      if is_asked {
+        tab.type("Quotation", "I adore it.")
+        expect tab.is_visible(field) and tab.value(field) == offer
+      }
+
+      tab.click(if is_asked { "Ask for approval" } else { "Record this use" })
+      saved = copy mia.send(Server.quotations.list())[0]
+      expect saved.place == place
+      expect saved.standing == if is_asked { :waiting } else { :cleared(march(31)) }
+      for viewer in [tab, ann.open_tab("/uses/{saved.id}")] {
+        expect viewer.texts(css(".note")) == if is_asked { [offer] } else { [] }
+      }
+    }
+  })
+}

@@ -84,3 +84,11 @@ test "of two saved requests for one use, the last to be answered decides" with s
     expect not standings(mia, id).any(it => it is :cleared(_))
   })
 }
+
+test "a note that's already saved stays, and its use can still be taken down" with scenarios {
+  open_book(saved, "Note", (ann, mia, id) => {
+    use = copy ids(mia, id)[0]
+    mia.send(Server.takedowns.mark_taken_down(use))
+    expect ann.send(Server.quotations.one(use)).note == "We'll pay you $500."
+  })
+}
