@@ -110,6 +110,7 @@ export mutation submit(
       and saved.use.wording == tidy(proposal.wording)
       and saved.use.channel == proposal.channel
       and saved.place == proposal.place
+      and (saved.use.consent is :passed or saved.note == proposal.note)
   }
 
   access.check_is_staff(user)

@@ -150,6 +150,15 @@ pub fn fitting_quotations_pass(before: State, after: State, today: Date) -> Bool
   })
 }
 
+// This only looks at new quotations, since a saved book may have such notes.
+pub fn notes_go_with_requests(before: State, after: State) -> Bool {
+  after.quotations.all_changes(before.quotations, (_, old_row, new_row) => {
+    if old_row is not none { return true }
+    quotation = inside(new_row) else return true
+    quotation.use.consent is :asked or quotation.note.is_empty()
+  })
+}
+
 pub fn refused_uses_are_asked(before: State, after: State) -> Bool {
   after.quotations.all_changes(before.quotations, (_, old_row, new_row) => {
     if old_row is not none { return true }

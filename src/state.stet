@@ -210,6 +210,12 @@ pub State is saved_state.Stored {
     )
     proved require kept_refusals
 
+    kept_notes = tx.keeps_rule(
+      "a quotation that passes has no note",
+      rules.notes_go_with_requests(before, after),
+    )
+    proved require kept_notes
+
     kept_quotations =
       tx.keeps_rule("a quotation never changes", rules.quotations_are_fixed(before, after))
     proved require kept_quotations

@@ -304,11 +304,20 @@ test "nothing passes over the customer's no" {
   }) == (is_refused == (consent is :asked))
 }
 
+test "a quotation that passes has no note" {
+  expect not may_submit(it => { it.note = "We'll pay you." })
+  expect may_submit(it => {
+    it.use = Use { wording: "Wow.", channel: :ads, consent: :asked }
+    it.note = "We'll pay you."
+  })
+}
+
 test "a quotation never changes" {
   user_id = each("ann", "mia")
   expect not may_edit_quotation(user_id, "approved", it => { it.use.wording = "Wow." })
   expect not may_edit_quotation(user_id, "approved", it => { it.use.channel = :ads })
   expect not may_edit_quotation(user_id, "approved", it => { it.place = "Billboard" })
+  expect not may_edit_quotation(user_id, "passed", it => { it.note = "We'll pay you." })
   expect not is_allowed(user_id, db => db.quotations.remove("approved"))
 }
 
