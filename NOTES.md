@@ -35,6 +35,7 @@ A *statement* is what a customer says. Its *terms* are the channels, the last da
 20. A move happens whole or not at all.
 21. A move never changes the statement, wording or channel.
 22. Only the staff can move a quotation.
+23. A quotation that passes automatically is saved with no note. Notes that an earlier release saved stay.
 
 ## Other rules that a user would notice
 - Spaces and line breaks don't count as a change of wording. Everything else does, including capitals, punctuation and the shape of a quotation mark.

@@ -34,6 +34,7 @@ These limits apply to all of the proofs:
 
 **Submitting and answering** (src/state.stet, src/quotations.stet, src/answers.stet)
 - A quotation passes automatically if, and only if, it fits one statement that's in force, and the customer's last answer about that use wasn't no. To fit, it has to be whole sentences, unchanged and in order, with every required one, on an allowed channel.
+- A quotation that passes automatically is saved with no note, and a request is saved with its own. An earlier release's notes stay.
 - Only the quoted customer can approve anything else, and only while the statement is in force.
 - A quotation's wording, channel and place never change. Once it's canceled, taken down or replaced, nothing about it does.
 - A use can't be submitted again while a request for it waits.

@@ -135,6 +135,7 @@ export mutation submit(
   has_said_no = refusals.stands_against(db, user, quotation)
   if given.passes(wording, proposal.channel, today) and not has_said_no {
     quotation.use.consent = :passed
+    quotation.note = ""  // The form hides that field, but still sends what was typed in it.
   }
 
   if is_repeat(db, user, quotation, has_said_no, given, today) {
