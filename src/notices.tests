@@ -1,10 +1,10 @@
-import server/scenarios { checkpoint, last_as_reply, wait }
+import server/scenarios { checkpoint, last_as_reply, set_peer, wait }
 import ../share/permission { march }
 import ./account { signed_in }
 import ./answers { say_yes }
 import ./main { play }
 import ./people { id_of }
-import ./quotations { ann_and_mia, quote }
+import ./quotations { ann_and_mia, ann_and_mia_all_march, quote }
 import ./statements { give_sample, set_terms }
 import ./takedowns
 
@@ -104,5 +104,24 @@ test "the team is reminded each day from when a permission ends until its uses a
     for _ in 0..2 { expect mailed(() => wait(24h)) == to_the_team }
     mia.send(Server.takedowns.mark_taken_down(use))
     expect mailed(() => wait(24h)).is_empty()
+  })
+}
+
+test "a former marketer gets neither an answer nor takedown mail that was held up" with scenarios {
+  play(() => {
+    ((ann, mia, id), admin) = (ann_and_mia_all_march(), signed_in("admin"))
+    _ = quote(mia, id, "I love it.")
+    asked = quote(mia, id, "Wow.")
+    wait(1m)
+    set_peer("smtp", :down)
+    set_terms(ann, id, terms => terms.channels.retain(it => it != :website))
+    wait(10m)
+    admin.send(Server.people.set_role(id_of(admin, "mia"), :customer))
+    expect mailed(() => {
+      set_peer("smtp", :ok)
+      wait(30m)
+    }) == ["admin /takedowns"]
+
+    expect mailed(() => say_yes(ann, asked)).is_empty()
   })
 }
