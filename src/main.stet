@@ -10,10 +10,12 @@ import server/compression
 import server/config
 import server/earlier_pages
 import server/http
+import server/mail
 import server/members
 import server/private_rows
 import server/saved_state
 import ./access
+import ./account_mail
 import ./answer_order
 import ./notices
 import ./people
@@ -32,6 +34,9 @@ claim never uses private_rows.read_as except [
 
 // That's the one function that disables an account, and it withdraws the account's statements.
 claim never uses members.disable except [people.set_disabled]
+
+// Apart from the mail about one's own account, that's the one function that sends any.
+claim never uses mail.try_send except [notices.send_to, account_mail.send_codes, account_mail.send_links]
 
 fn main() {
   system.private_file_modes()  // so that this machine's other users can't read what it saves

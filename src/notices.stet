@@ -7,6 +7,7 @@ import time { Date }
 import server/backend { Tx }
 import server/jobs
 import server/mail
+import server/members { Member }
 import server/private_rows
 import ../share/renewal { is_warning_due }
 import ./access { Visible }
@@ -127,10 +128,17 @@ fn send(job: jobs.Job<Notice>) {
   // Whoever asked may since have become a customer, who mustn't learn of another's renewal.
   is_renewal_answer = job.value.topic is :renewal_accepted(_) | :renewal_declined(_)
   if is_renewal_answer and member.role < Role.marketer.rank() { return }
+  send_to(member, job.value.topic, job.idempotency_key)
+}
+
+pub fn send_to(member: Member, topic: Topic, key: Str) {
+  // A customer is only ever mailed a question. All other mail tells of what some customer has done.
+  proved require member.role >= Role.marketer.rank() or topic is :request(_) | :renewal_asked(_)
+
   address =
     smtp.Address.parse_international(member.name) else fail jobs.give_up(error.other("bad address"))
 
-  (mailer, topic) = (mail_settings.mailer(), job.value.topic)
+  mailer = mail_settings.mailer()
   message = smtp.Mail {
     sender: smtp.Mailbox { name: "Verbatim", address: mailer.sender },
     to: [smtp.Mailbox { name: "", address }],
@@ -138,9 +146,7 @@ fn send(job: jobs.Job<Notice>) {
     text: "{topic.explanation()}\n\n{topic.link(mail_settings.site_url())}\n",
   }
 
-  with mail.Transport = mailer.relay {
-    jobs.require_sent(mail.try_send(job.idempotency_key, message))
-  }
+  with mail.Transport = mailer.relay { jobs.require_sent(mail.try_send(key, message)) }
 }
 
 table Topic.subject(self) -> Literal {

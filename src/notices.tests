@@ -5,6 +5,10 @@ import ./answers { say_yes }
 import ./main { play }
 import ./people { id_of }
 import ./quotations { ann_and_mia, ann_and_mia_all_march, quote }
+import ./renewal_answers { accept_for }
+import ./renewals
+import ./replacements { approve }
+import ./roles { Role }
 import ./statements { give_sample, set_terms }
 import ./takedowns
 
@@ -122,6 +126,64 @@ test "a former marketer gets neither an answer nor takedown mail that was held u
       wait(30m)
     }) == ["admin /takedowns"]
 
-    expect mailed(() => say_yes(ann, asked)).is_empty()
+    expect mailed(() => approve(ann, asked)).is_empty()
+  })
+}
+
+// Each thing that makes the server mail Mia.
+type Event = approval | refusal | withdrawal | reminder | warning | renewal | renewal_refusal
+
+test "the team's mail goes just to those who are on the staff when it's sent" with scenarios {
+  set_time_limit(2m)
+  (event, role, is_held_up) = (each(Event.all), each(Role.customer, Role.admin), each(true, false))
+  play(() => {
+    ((ann, mia, id), admin) = (ann_and_mia_all_march(), signed_in("admin"))
+    _ = quote(mia, id, "I love it.")
+    asked = quote(mia, id, "Wow.")
+    set_terms(ann, id, terms => {
+      terms.last_day = march(if event is :reminder { 1 } else { 9 })
+    })
+
+    renewing = mia.send(Server.renewals.ask(id, march(20), ""))
+    wait(if event is :reminder | :warning { 14h + 50m } else { 1m })
+
+    setting_role = Server.people.set_role(id_of(admin, "mia"), role)
+    told = mailed(() => {
+      if is_held_up { set_peer("smtp", :down) } else { admin.send(setting_role) }
+      match event {
+        :approval => approve(ann, asked)
+        :refusal => ann.send(Server.answers.decline(asked))
+        :withdrawal => ann.send(Server.statements.withdraw(id))
+        :reminder | :warning => {}  // Midnight is ten minutes away.
+        :renewal => accept_for(ann, renewing, march(20), [])
+        :renewal_refusal => ann.send(Server.renewal_answers.decline(renewing))
+      }
+
+      wait(15m)
+      if is_held_up {
+        admin.send(setting_role)
+        set_peer("smtp", :ok)
+        wait(30m)
+      }
+    })
+
+    to_staff: List<Text> = match event {
+      :approval | :refusal => ["mia /uses/{asked}"]
+      :withdrawal | :reminder => to_the_team
+      :warning => warnings
+      :renewal | :renewal_refusal => ["mia /renewals/{renewing}"]
+    }
+
+    expect told == to_staff.filter(it => role is :admin or not it.starts_with("mia"))
+  })
+}
+
+test "a customer who joins the staff is still asked about her own words" with scenarios {
+  play(() => {
+    ((_, mia, id), admin) = (ann_and_mia(), signed_in("admin"))
+    admin.send(Server.people.set_role(id_of(admin, "ann"), :marketer))
+    var use = ""
+    told = mailed(() => { use = quote(mia, id, "Wow.") })
+    expect told == ["ann /uses/{use}"]
   })
 }
