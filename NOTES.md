@@ -36,6 +36,7 @@ A *statement* is what a customer says. Its *terms* are the channels, the last da
 21. A move never changes the statement, wording or channel.
 22. Only the staff can move a quotation.
 23. A quotation that passes automatically is saved with no note. Notes that an earlier release saved stay.
+24. No customer is mailed about another customer's statements, uses or answers.
 
 ## Other rules that a user would notice
 - Spaces and line breaks don't count as a change of wording. Everything else does, including capitals, punctuation and the shape of a quotation mark.
@@ -65,6 +66,7 @@ A *statement* is what a customer says. Its *terms* are the channels, the last da
 - A confirmed email address identifies the customer. Marketers see it beside the name.
 - The staff can't give statements. A customer who becomes a marketer keeps control of those that they've given.
 - A customer is mailed about each request, and its marketer about the answer. All of the staff are mailed once when a change or a no brings any uses down, and at midnight UTC for as long as any must come down. Mail never has anyone's words in it.
+- Answers, takedown mail and warnings go only to someone who is on the staff when they're sent, even if they were held up. Nobody is mailed in a former marketer's stead.
 - "Ending soon" means within 30 days.
 - At the midnights UTC that begin the 30th and the 7th day before a cleared use's last day, each of the staff gets one warning, however many uses are ending. It links to the uses that are ending soon, and is separate from that night's reminder of takedowns. A night that the server misses needn't be made up.
 

@@ -71,8 +71,9 @@ These limits apply to all of the proofs:
 - Accepting takes no day of permission from any use, and gives none to a use that the other terms stop.
 - A renewal's page is sent just its statement's uses that are cleared, or would be but for a last day, each with its present last day. Accepting gives each of them permission through the day that's worked out for that page, and no later. A no, a replacement or a takedown can still stop it.
 
-**Privacy and history** (src/privacy.stet, src/account.stet, src/state.stet)
+**Privacy and history** (src/privacy.stet, src/notices.stet, src/account.stet, src/state.stet)
 - A customer who names another's statement, quotation or renewal is refused as if it didn't exist, in each of the twenty calls that src/privacy.stet lists.
+- Answers, takedown mail and warnings are only sent to someone who is on the staff, as their account stands at each try.
 - A call to join is always refused, before any code is mailed.
 - No statement, quotation, renewal or line of history is ever deleted. History is never edited, and each change to a statement, a quotation or a renewal adds to it.
 
@@ -91,8 +92,9 @@ src/book.stet says exactly what the proofs mean by cleared, replaced, a no that 
 - That giving a statement, changing its terms, declining and canceling are accepted, and that a no takes back no other use's approval.
 - That a renewal is saved as it was asked, that declining or canceling it is accepted and saved with the right day, and which uses show that one is waiting.
 - That a move is saved whole or not at all through a crash or a failing disk.
-- That no other reply tells a customer anything of another. src/access.tests compares every call's replies with and without a secret. That leaves out mail, and a marketer who is made a customer is still mailed when their old requests are answered.
-- That the nightly job runs, who is mailed, and the mail after any other change.
+- That no other reply tells a customer anything of another. src/access.tests compares every call's replies with and without a secret.
+- That a request or a renewal is only mailed to its own customer.
+- That the nightly job runs, which of the staff are mailed, and the mail after any other change.
 - That there's no other way for a stranger to get an account.
 - That a book which an earlier release saved still opens. src/earlier_book.tests and src/two_spellings.tests each open one.
 - That such a book's answers are put in the right order, which is read from its history at the first start.

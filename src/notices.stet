@@ -125,9 +125,8 @@ fn send(job: jobs.Job<Notice>) {
   member = database.members().get(job.value.user_id) else return
   if member.disabled or member.invited { return }
 
-  // Whoever asked may since have become a customer, who mustn't learn of another's renewal.
-  is_renewal_answer = job.value.topic is :renewal_accepted(_) | :renewal_declined(_)
-  if is_renewal_answer and member.role < Role.marketer.rank() { return }
+  // A marketer may since have become a customer, who mustn't learn of another's doings.
+  if job.value.topic.is_for_staff() and member.role < Role.marketer.rank() { return }
   send_to(member, job.value.topic, job.idempotency_key)
 }
 
@@ -147,6 +146,11 @@ pub fn send_to(member: Member, topic: Topic, key: Str) {
   }
 
   with mail.Transport = mailer.relay { jobs.require_sent(mail.try_send(key, message)) }
+}
+
+table Topic.is_for_staff(self) -> Bool {
+  :request(_) or :renewal_asked(_) => false
+  else                             => true
 }
 
 table Topic.subject(self) -> Literal {
