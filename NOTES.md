@@ -42,6 +42,7 @@ A *statement* is what a customer says. Its *terms* are the channels, the last da
 - Spaces and line breaks don't count as a change of wording. Everything else does, including capitals, punctuation and the shape of a quotation mark.
 - A sentence ends at a period, a question mark or an exclamation mark that's followed by a space and a letter that isn't lower case. It doesn't end at a line break, an ellipsis, an initial or a common abbreviation, or inside any kind of brackets, or quotation marks, even ones that directly follow other punctuation. Those reach as far as any stray closing mark of their kind. The customer sees the sentences before saving, and can join any to the one above. A saved statement keeps its sentences, whatever this rule becomes.
 - An end is *doubtful* if it's at a period after a capitalized word of up to four letters, or a number of up to two digits. A word in capitals counts, as does one after a hyphen, and an apostrophe isn't a letter. Each doubtful end starts joined, and the customer can separate it before saving. It's joined again if they edit the word on either side of it.
+- Wherever a statement, a sentence or a quotation is shown or typed, it runs in the direction of its first letter, and doesn't disturb the text around it.
 - A statement or a quotation has at most 2,000 characters, a credit 120, a place 200 and a note 500.
 - A customer can give 100 statements in all, and change each one's terms 20 times in a day, in UTC. They can always withdraw.
 - A customer may allow no channels, and is then asked about every use. A last day can't be in the past.

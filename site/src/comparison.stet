@@ -39,7 +39,10 @@ pub view Concerns(statement: ShownStatement, wording: Str, channel: Channel, has
       <Concern>
         match concern {
           :reworded => "It isn't whole sentences, unchanged and in order."
-          :drops_required => "It lacks what must stay in: “{missing(@given, wording).join("” “")}”"
+          :drops_required => {
+            "It lacks what must stay in:"
+            for i, sentence in missing(@given, wording) key i { " " <span dir="auto">"“{sentence}”"</span> }
+          }
           :new_channel => "{channel.label} isn't one of the agreed channels."
         }
       </Concern>

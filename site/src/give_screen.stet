@@ -90,7 +90,7 @@ view WordsStep(name: Str, on.done: Written) {
     <div>
       <label>
         "What are you happy to be quoted on?"
-        <textarea name="words" class="writing" value={edit @text} required autofocus></textarea>
+        <textarea name="words" class="writing" dir="auto" value={edit @text} required autofocus></textarea>
       </label>
     </div>
     if not @sentences.is_empty() {
@@ -104,12 +104,15 @@ view WordsStep(name: Str, on.done: Written) {
         for i, sentence in @sentences key i {
           <li>
             <div>
-              <p class="words">{sentence.text}</p>
+              <p class="words" dir="auto">{sentence.text}</p>
               if not sentence.doubts.is_empty() {
                 <p class="row">
                   for doubt in sentence.doubts {
                     <button type="button" class="small" on.click={separate(doubt.at)}>
-                      "Separate after “{unicode.truncate_start(doubt.word, 10)}”"
+                      <span>
+                        "Separate after "
+                        <span dir="auto">"“{unicode.truncate_start(doubt.word, 10)}”"</span>
+                      </span>
                     </button>
                   }
                 </p>

@@ -59,7 +59,7 @@ view QuoteForm(statement: ShownStatement, refused: Set<UseKey>) {
       <div>
         <label>
           "Quotation"
-          <textarea name="wording" class="writing" value={edit @typed} required></textarea>
+          <textarea name="wording" class="writing" dir="auto" value={edit @typed} required></textarea>
         </label>
       </div>
       <label>
@@ -132,7 +132,7 @@ view SentencePicker(permission: Permission, edit typed: Text) {
           checked={@kept.has(i)}
           on.change={keep(i, checked)}
         />
-        <span class="words">{sentence}</span>
+        <span class="words" dir="auto">{sentence}</span>
         if permission.terms.required.has(i) {
           <span class="badge warning end"><Icon name={icons.pin}/>"Must stay"</span>
         }

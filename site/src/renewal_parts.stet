@@ -18,7 +18,7 @@ pub view RenewalRow(renewal: ShownRenewal) {
     <div>
       <p><a href="/renewals/{renewal.id}">"Renewal through {locale.date(renewal.last_day)}"</a></p>
       <p>
-        <span class="words">"“{renewal.statement.permission.text()}”"</span>
+        <span class="words" dir="auto">"“{renewal.statement.permission.text()}”"</span>
         if not renewal.statement.is_own {
           <span class="credit">" — {renewal.statement.customer}"</span>
         }

@@ -6,7 +6,7 @@ import ../../src/shown { ShownStatement }
 
 // A statement's sentences, with those that must stay in marked.
 pub view Words(permission: Permission) {
-  <blockquote class="words">
+  <blockquote class="words" dir="auto">
     for i, sentence in permission.sentences key i {
       if i > 0 { " " }
       if permission.terms.required.has(i) {

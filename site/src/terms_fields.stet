@@ -12,7 +12,7 @@ pub view TermsFields(sentences: [Text], edit terms: Draft<Terms>) {
     for i, sentence in sentences key i {
       <label class="choice must-stay">
         <input type="checkbox" value={i} checked={edit @terms.required}/>
-        <span class="words">{sentence}</span>
+        <span class="words" dir="auto">{sentence}</span>
       </label>
     }
   </fieldset>

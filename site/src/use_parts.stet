@@ -24,7 +24,7 @@ pub view UseRow(use: ShownQuotation, children: view()) {
         <a href="/uses/{use.id}">{use.place}</a><ChannelBadge channel={use.channel}/>
       </p>
       <p>
-        <span class="words">"“{use.wording}”"</span>
+        <span class="words" dir="auto">"“{use.wording}”"</span>
         if not use.statement.is_own { <span class="credit">" — {use.statement.customer}"</span> }
       </p>
       <small class="why">{explanation(use)}</small>
@@ -52,7 +52,7 @@ pub view UseCard(use: ShownQuotation, children: view()) {
     <div class="sides">
       <div>
         <h4>"The quotation"</h4>
-        <blockquote class="words quotation">"“{use.wording}”"</blockquote>
+        <blockquote class="words quotation" dir="auto">"“{use.wording}”"</blockquote>
         <p class="credit">"— {use.statement.credit}"</p>
       </div>
       <div>

@@ -77,7 +77,7 @@ view UsesScreen(
       match field {
         "place" => <div class="summary">
           <a class="row-link" href="/uses/{line.id}">{line.place}</a>
-          <span class="muted">"“{line.wording}”"</span>
+          <span class="muted" dir="auto">"“{line.wording}”"</span>
         </div>
         "status" => if @by_id.get(line.id) is some(use) {
           <StandingBadge standing={use.standing}/>
