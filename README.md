@@ -73,7 +73,7 @@ These limits apply to all of the proofs:
 
 **Privacy and history** (src/privacy.stet, src/notices.stet, src/account.stet, src/state.stet)
 - A customer who names another's statement, quotation or renewal is refused as if it didn't exist, in each of the twenty calls that src/privacy.stet lists.
-- Answers, takedown mail and warnings are only sent to someone who is on the staff, as their account stands at each try.
+- Answers, takedown mail and warnings are only sent to an account that has a staff role. That it's the recipient's account as it stands at that moment is only tested.
 - A call to join is always refused, before any code is mailed.
 - No statement, quotation, renewal or line of history is ever deleted. History is never edited, and each change to a statement, a quotation or a renewal adds to it.
 
@@ -87,7 +87,7 @@ src/book.stet says exactly what the proofs mean by cleared, replaced, a no that 
 - A quotation belongs to its statement's customer, which the proofs about lists and calls rely on. The server also checks this of an older release's book when it starts.
 
 ### Only tested
-- Dividing text into sentences, tidying its spaces, and comparing places.
+- Dividing text into sentences, finding the doubtful ends, tidying its spaces, and comparing places.
 - That the words and terms which a customer sends are the ones saved.
 - That giving a statement, changing its terms, declining and canceling are accepted, and that a no takes back no other use's approval.
 - That a renewal is saved as it was asked, that declining or canceling it is accepted and saved with the right day, and which uses show that one is waiting.
@@ -98,7 +98,7 @@ src/book.stet says exactly what the proofs mean by cleared, replaced, a no that 
 - That there's no other way for a stranger to get an account.
 - That a book which an earlier release saved still opens. src/earlier_book.tests and src/two_spellings.tests each open one.
 - That such a book's answers are put in the right order, which is read from its history at the first start.
-- The list of statements and its search, which quotation a replaced one links to, what the history says, the accounts, and everything on the page, including the highlights.
+- The list of statements and its search, which quotation a replaced one links to, what the history says, the accounts, and everything on the page, including the highlights. For right-to-left words, the tests check that each screen asks the browser to go by the first letter, and not what it draws.
 
 src/book_model.tests also plays generated histories, with two customers and several statements, against a plain model. It compares everyone's lists after each step, and the mail after each submission, move, declined request, change of permission, request for a renewal, answer to one and night.
 

@@ -1,4 +1,5 @@
 # Reviews
+Two of these bugs are still open: the first review's 4, about a repeated sentence, and the second's 3, about a long link on a phone. The others have been fixed. The owner has accepted the first review's two gaps about moves, and the other gaps are still open.
 
 ## January 8, 2027, at d05d0b0
 

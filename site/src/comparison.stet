@@ -41,7 +41,9 @@ pub view Concerns(statement: ShownStatement, wording: Str, channel: Channel, has
           :reworded => "It isn't whole sentences, unchanged and in order."
           :drops_required => {
             "It lacks what must stay in:"
-            for i, sentence in missing(@given, wording) key i { " " <span dir="auto">"“{sentence}”"</span> }
+            for i, sentence in missing(@given, wording) key i {
+              " " <span dir="auto">"“{sentence}”"</span>
+            }
           }
           :new_channel => "{channel.label} isn't one of the agreed channels."
         }

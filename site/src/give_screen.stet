@@ -90,7 +90,14 @@ view WordsStep(name: Str, on.done: Written) {
     <div>
       <label>
         "What are you happy to be quoted on?"
-        <textarea name="words" class="writing" dir="auto" value={edit @text} required autofocus></textarea>
+        <textarea
+          name="words"
+          class="writing"
+          dir="auto"
+          value={edit @text}
+          required
+          autofocus
+        ></textarea>
       </label>
     </div>
     if not @sentences.is_empty() {

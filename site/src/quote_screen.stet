@@ -59,7 +59,13 @@ view QuoteForm(statement: ShownStatement, refused: Set<UseKey>) {
       <div>
         <label>
           "Quotation"
-          <textarea name="wording" class="writing" dir="auto" value={edit @typed} required></textarea>
+          <textarea
+            name="wording"
+            class="writing"
+            dir="auto"
+            value={edit @typed}
+            required
+          ></textarea>
         </label>
       </div>
       <label>
