@@ -31,7 +31,8 @@ pub fn last_number(db: State, statement_id: Text) -> Int {
 pub fn number_saved_answers() {
   saved = database.state()
   if saved.answer_numbers.size() > 0 or answered_in_history(saved).is_empty() { return }
-  database.change(rules.no_caller(), (db, _) => {
+  database.change(rules.no_caller(), (db, tx) => {
+    tx.allow_when_full()                        // A book that's short of room still has to open.
     if db.answer_numbers.size() > 0 { return }  // A proof can't rely on the look above.
     for i, id in answered_in_history(db) { db.answer_numbers.put(id, i + 1) }
   })
