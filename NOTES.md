@@ -1,7 +1,7 @@
 # Notes
 
 ## Open questions about the spec
-None.
+- **Should a take-back in the oldest books count as a no?** Before quotations were replaced, a customer could take back an old approval after approving a later quotation of the same use. That has never counted, and still doesn't, though it's their last answer (rule 14). It does count if the two places weren't the same until ß, invisible characters and accents were allowed for, since it was a no when it was given.
 
 ## Rules that must always hold
 A *statement* is what a customer says. Its *terms* are the channels, the last day and the sentences that must stay in. A *quotation* is one use of it: one wording, in one place, on one channel. Two quotations are the *same use* if they have the same statement, wording, channel and place. Two places are the same if they differ only in capitals, extra or unusual spaces, invisible characters, or how an accent is stored, even in a link or a saved book. A *renewal* is a marketer's request that a customer move a statement's last day, and its approvals', later. A *move* takes a cleared quotation down, and records a new one in another place.
