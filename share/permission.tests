@@ -1,3 +1,6 @@
+// Scenes are set in 2027, and start on March 1.
+pub fn date(month: Int, day: Int) -> Date { Date.of(2027, month, day) else never }
+
 pub fn march(day: Int) -> Date {
   Date.of(2027, 3, day) else panic("that's not a day in March")
 }

@@ -3,15 +3,15 @@ import server/access_test { Customer }
 import server/scenarios { TestClient, anonymous }
 import server/two_worlds
 import ../share/permission { Channel, Terms, march, sample_permission }
-import ./account { joined, signed_in }
-import ./answers { say_yes }
+import ./helpers {
+  accept_for, ann_and_mia, give_sample, id_of, invited, move_to_place, quote, say_yes, signed_in,
+}
 import ./main { play }
-import ./moves { move_to_place }
-import ./people { invited }
-import ./quotations { Proposal, ann_and_mia, quote }
-import ./renewal_answers { accept_for }
+import ./people
+import ./quotations { Proposal }
+import ./renewal_answers
 import ./renewals
-import ./statements { give_sample }
+import ./statements
 import ./takedowns
 
 // This fails if a user can see or change what's another's, or use what's only for staff. It finds
@@ -29,7 +29,7 @@ test "each route keeps users apart" with scenarios {
 test "only staff can tell what a member's email address is" with scenarios {
   set_time_limit(5m)
   two_worlds.run(play, worlds => {
-    (admin, (bo, _)) = (signed_in("admin"), invited("bo"))
+    (admin, bo) = (signed_in("admin"), invited("bo"))
     _ = worlds.secretly_either(
       owner: admin,
       outsiders: [bo, anonymous()],
@@ -42,8 +42,7 @@ test "only staff can tell what a member's email address is" with scenarios {
 test "one customer can't tell what another has said" with scenarios {
   set_time_limit(5m)
   two_worlds.run(play, worlds => {
-    // Bo is invited, so that the scene shows the test how to set a password.
-    (ann, (bo, _)) = (joined("ann"), invited("bo"))
+    (ann, bo) = (invited("ann"), invited("bo"))
     own_id = give_sample(bo)
     asked = quote(signed_in("admin"), own_id, "Wow.")
     terms = Terms { required: [], channels: [], last_day: march(31) }
@@ -63,7 +62,7 @@ test "one customer can't tell what another has said" with scenarios {
 test "one customer can't tell how another is quoted" with scenarios {
   set_time_limit(5m)
   two_worlds.run(play, worlds => {
-    ((_, mia, id), bo) = (ann_and_mia(), joined("bo"))
+    ((_, mia, id), bo) = (ann_and_mia(), invited("bo"))
     seen = Seen.of(sample_permission().terms)
     proposal = Proposal { wording: "It's a secret.", channel: :ads, place: "Banner" }
     _ = worlds.secretly(
@@ -79,7 +78,7 @@ test "one customer can't tell how another is quoted" with scenarios {
 test "one customer can't tell that another has been asked to renew" with scenarios {
   set_time_limit(5m)
   two_worlds.run(play, worlds => {
-    ((_, mia, id), bo) = (ann_and_mia(), joined("bo"))
+    ((_, mia, id), bo) = (ann_and_mia(), invited("bo"))
     own_id = give_sample(bo)
     _ = worlds.secretly(
       owner: mia,
@@ -109,10 +108,10 @@ const only_for_admins = """
 // This is called for each of two users, on one server. If the test can't make an export work, it
 // prints a line to add here, and a release waits for that.
 fn set_up_users(name: Str) -> Customer {
-  (user, signed_out, admin) = (joined(name), joined("old-{name}"), signed_in("admin"))
+  (user, signed_out, admin) = (invited(name), invited("old-{name}"), signed_in("admin"))
   expect signed_out.post("/_calls/sign_out", "").status() == 204
-  ((clerk, _), (leaver, leaver_id)) =
-    (invited("clerk-{name}", :marketer), invited("left-{name}", :marketer))
+  (clerk, leaver) = (invited("clerk-{name}", :marketer), invited("left-{name}", :marketer))
+  leaver_id = id_of(admin, "left-{name}")
   terms = Terms { required: [0, 1], channels: copy Channel.all, last_day: march(31) }
   _ = user.send(Server.statements.give(name, ["I'm {name}.", "It works."], terms))
   statement_id = give_sample(user, name)

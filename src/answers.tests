@@ -1,14 +1,9 @@
 import server/scenarios { TestClient, wait }
-import ../share/permission { march, sample_permission }
-import ./account { joined, signed_in }
+import ../share/permission { march }
+import ./helpers { ann_and_mia, invited, quote, say_yes, set_terms, signed_in, standing_of }
 import ./main { play }
-import ./quotations { ann_and_mia, quote, standing_of }
-import ./statements { set_terms }
-
-// Approves from a screen that shows the sample's terms.
-pub fn say_yes(customer: TestClient, id: Str) {
-  customer.send(Server.answers.approve(id, Seen.of(sample_permission().terms)))
-}
+import ./quotations
+import ./statements
 
 test "only the quoted customer can answer" with scenarios {
   play(() => {
@@ -18,7 +13,7 @@ test "only the quoted customer can answer" with scenarios {
     others: List<(TestClient, calls.CallErrorKind)> = [
       (copy mia, :forbidden),
       (signed_in("admin"), :forbidden),
-      (joined("bo"), :not_found),
+      (invited("bo"), :not_found),
     ]
     for (other, kind) in others {
       expect say_yes(other, asked) fails e and e.kind == kind

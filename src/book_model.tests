@@ -5,18 +5,18 @@ import random { Rng }
 import time { Date }
 import server/scenarios { TestClient, kill, start, wait }
 import ../share/permission { Channel, Terms, march, sample_permission }
-import ./account { joined, signed_in }
 import ./answers
+import ./helpers {
+  accept_for, approve, id_of, invited, mailed, move_to_place, quote, set_terms, shown_uses,
+  signed_in, to_take_down, to_the_team, told_of_takedowns, warnings,
+}
 import ./main { play }
-import ./moves { move_to_place }
-import ./notices { mailed, to_the_team, told_of_takedowns, warnings }
-import ./people { id_of, invited }
-import ./quotations { quote }
-import ./renewal_answers { accept_for, shown_uses }
+import ./people
+import ./quotations
+import ./renewal_answers
 import ./renewals
-import ./replacements { approve }
-import ./statements { set_terms }
-import ./takedowns { to_take_down }
+import ./statements
+import ./takedowns
 
 // ## The model
 
@@ -487,8 +487,8 @@ test "a use that may be up is either cleared or listed to come down, and just on
   set_time_limit(10m)
   seed = each(0..48)  // A history takes seconds, which is too long for a parameter's 200 runs.
   play(() => {
-    clients = Map.of(Customer.all, customer => (customer, joined(customer.name)))
-    var scene = Scene { mia: invited("mia", :marketer).0, clients, dice: random.new(seed) }
+    clients = Map.of(Customer.all, customer => (customer, invited(customer.name)))
+    var scene = Scene { mia: invited("mia", :marketer), clients, dice: random.new(seed) }
     for customer in [Customer.ann, :bo, :ann] { scene.give(customer) }
     other = Sample.all[seed % Sample.all.size]
     for _ in 0..132 {

@@ -4,12 +4,10 @@ import test_tabs { BrowserTab, css }
 import unicode
 import server/scenarios { TestClient }
 import ../share/permission { Terms, march }
-import ./account { joined }
+import ./helpers { invited, quote, set_terms }
 import ./main { play }
-import ./people { invited }
-import ./quotations { quote }
 import ./renewals
-import ./statements { set_terms }
+import ./statements
 
 const sentences: List<Text> = ["זה לא טוב.", "אני לא ממליץ על Ledgerly.", "זה איטי."]
 const wording = "זה טוב. אני ממליץ על Ledgerly."
@@ -17,7 +15,7 @@ const wording = "זה טוב. אני ממליץ על Ledgerly."
 pub data Asked { ann: TestClient, mia: TestClient, id: Text, use: Text }
 
 pub fn asked_in_hebrew() -> Asked {
-  (ann, mia) = (joined("ann"), invited("mia", :marketer).0)
+  (ann, mia) = (invited("ann"), invited("mia", :marketer))
   terms = Terms { required: [], channels: [:website], last_day: march(31) }
   id = ann.send(Server.statements.give("Ann", sentences, terms))
   use = quote(mia, id, wording)

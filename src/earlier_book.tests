@@ -6,31 +6,17 @@
 // - "Sentence": she approved "Nobody thinks It's slow.", and then required "It's slow."
 import server/scenarios { TestClient, wait }
 import ../share/permission { march }
-import ./account { signed_in }
-import ./main { play_on }
-import ./moves { move_to_place }
-import ./notices { mailed, to_the_team }
-import ./quotations { quote, standing_of }
-import ./renewal_answers { accept_for }
+import ./helpers {
+  accept_for, approve, mailed, move_to_place, open_book, quote, set_terms, standing_of,
+  to_take_down, to_the_team,
+}
+import ./quotations
 import ./renewals
-import ./replacements { approve }
-import ./statements { set_terms }
-import ./takedowns { to_take_down }
+import ./statements
 
 const saved: [u8] = embed "earlier_book.bin"
 
 fn open_at(credit: Str, scene: fn(TestClient, TestClient, Text)) { open_book(saved, credit, scene) }
-
-// `scene` is given Ann, Mia and the id of the statement that has `credit`.
-pub fn open_book(book: [u8], credit: Str, scene: fn(TestClient, TestClient, Text)) {
-  play_on([("data/state.0", book)], () => {
-    // Every scene's calls have the same idempotency keys, so let the saved ones expire.
-    wait(48h)
-    ann = signed_in("ann")
-    given = ann.send(Server.statements.mine()).first_where(it => it.credit == credit) else never
-    scene(ann, signed_in("mia"), given.id)
-  })
-}
 
 test "someone who joined by themselves still signs in, and can withdraw" with scenarios {
   open_at("Exception", (ann, mia, id) => {

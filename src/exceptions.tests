@@ -1,11 +1,10 @@
 // An approval is an exception to a term only until the customer's terms drop that restriction.
 import server/scenarios
 import ../share/permission { march }
+import ./helpers {
+  ann_and_mia_all_march, approve, mailed, quote, set_terms, standing_of, to_the_team,
+}
 import ./main { play }
-import ./notices { mailed, to_the_team }
-import ./quotations { ann_and_mia_all_march, quote, standing_of }
-import ./replacements { approve }
-import ./statements { set_terms }
 
 test "once a channel has been allowed, removing it stops an approval on it" with scenarios {
   play(() => {

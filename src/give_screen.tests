@@ -1,7 +1,7 @@
 import test_tabs { css }
 import server/scenarios { wait }
 import ../share/permission { Permission, Terms, march }
-import ./account { joined, signed_in }
+import ./helpers { invited, signed_in }
 import ./main { play }
 import ./statements
 
@@ -10,7 +10,7 @@ const words = "What are you happy to be quoted on?"
 test "a customer writes a statement, corrects its sentences and sets its terms"
     with scenarios, test_tabs {
   play(() => {
-    ann = joined("ann")
+    ann = invited("ann")
     tab = ann.open_tab("/")
     expect tab.has_text(css("main"), "You haven't given a statement yet")
     tab.click("Give a statement")
@@ -43,7 +43,7 @@ test "a customer writes a statement, corrects its sentences and sets its terms"
 
 test "two sentences stay joined when one of them is corrected" with scenarios, test_tabs {
   play(() => {
-    tab = joined("ann").open_tab("/give")
+    tab = invited("ann").open_tab("/give")
     tab.type(words, "I love it. I doubt Comdr. Lee dose.")
     tab.click("Join sentence 3 to the one above")
     tab.type(words, "I love it. I doubt Comdr. Lee does.")
@@ -53,7 +53,7 @@ test "two sentences stay joined when one of them is corrected" with scenarios, t
 
 test "going back to the words doesn't lose the terms" with scenarios, test_tabs {
   play(() => {
-    ann = joined("ann")
+    ann = invited("ann")
     tab = ann.open_tab("/give")
     tab.type(words, "I love it. It's slow.")
     for step in ["Choose your terms", "It's slow.", "Print"] { tab.click(step) }
@@ -68,7 +68,7 @@ test "what a customer has joined or ticked stays with its words, whichever sente
     with scenarios, test_tabs {
   set_time_limit(2m)
   play(() => {
-    ann = joined("ann")
+    ann = invited("ann")
     tab = ann.open_tab("/give")
     var sentences: List<Text> = ["Lee does.", "I doubt Comdr. Lee does.", "Buy it."]
     tab.type(words, sentences.join(" "))
@@ -102,7 +102,7 @@ test "what a customer has joined or ticked stays with its words, whichever sente
 test "mistakes are explained, and a lost reply doesn't save it twice" with scenarios, test_tabs {
   set_time_limit(120s)
   play(() => {
-    ann = joined("ann")
+    ann = invited("ann")
     tab = ann.open_tab("/give")
     tab.type(words, "a".repeat(2_001))
     tab.click("Choose your terms")

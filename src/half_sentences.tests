@@ -3,12 +3,9 @@ import random { Rng }
 import test_tabs { BrowserTab, css }
 import server/scenarios { TestClient }
 import ../share/permission { march }
-import ./account { joined }
+import ./helpers { approve, invited, quote, set_terms, standing_of }
 import ./main { play }
-import ./people { invited }
-import ./quotations { quote, standing_of }
-import ./replacements { approve }
-import ./statements { set_terms }
+import ./statements
 
 fn type_statement(customer: TestClient, text: Str) -> BrowserTab {
   tab = customer.open_tab("/give")
@@ -34,7 +31,7 @@ fn give(customer: TestClient, sentences: List<Text>) -> Text {
 test "what follows a short capitalized word or a small number doesn't pass by itself"
     with scenarios, test_tabs {
   play(() => {
-    (ann, mia) = (joined("ann"), invited("mia", :marketer).0)
+    (ann, mia) = (invited("ann"), invited("mia", :marketer))
     doubt = "I doubt that Sen. Warren would recommend it."
     id = give(ann, [doubt, "Nobody outside our Ft. Worth office likes it."])
     expect standing_of(mia, quote(mia, id, "Warren would recommend it.")) == :waiting
@@ -49,7 +46,7 @@ test "what follows a short capitalized word or a small number doesn't pass by it
 test "a customer can separate a doubtful end, and a wording still has the sentence after one"
     with scenarios, test_tabs {
   play(() => {
-    (ann, mia) = (joined("ann"), invited("mia", :marketer).0)
+    (ann, mia) = (invited("ann"), invited("mia", :marketer))
     tab = type_statement(ann, "I love Acme. It's slow. Buy it.")
     expect tab.texts(css("li .words")) == ["I love Acme. It's slow.", "Buy it."]
     tab.click("Separate after “Acme.”")
@@ -67,7 +64,7 @@ test "a customer can separate a doubtful end, and a wording still has the senten
 
 test "what's inside brackets or quotation marks doesn't pass by itself" with scenarios, test_tabs {
   play(() => {
-    (ann, mia) = (joined("ann"), invited("mia", :marketer).0)
+    (ann, mia) = (invited("ann"), invited("mia", :marketer))
     sentence = each(
       "I never said...‘It's fast. It's cheap. It works’ at all.",
       "He said,'It's fast. It's cheap. It works' but I disagree.",
@@ -102,7 +99,7 @@ test "the form starts with every doubtful end joined, and every other end apart"
     with scenarios, test_tabs {
   set_time_limit(2m)
   play(() => {
-    (ann, seed) = (joined("ann"), each(0..8))
+    (ann, seed) = (invited("ann"), each(0..8))
     var dice = random.new(seed), expected = List<Text>(), is_joined = false
     for _ in 0..30 {
       (word, is_doubtful) = draw_last_word(edit dice)
@@ -119,7 +116,7 @@ test "the form starts with every doubtful end joined, and every other end apart"
 test "a separation lasts through other edits, and never moves to another doubtful end"
     with scenarios, test_tabs {
   play(() => {
-    tab = type_statement(joined("ann"), "I met the Sen. He uses Acme. Buy it.")
+    tab = type_statement(invited("ann"), "I met the Sen. He uses Acme. Buy it.")
     tab.click("Separate after “Sen.”")
     expect tab.texts(css("li .words")) == ["I met the Sen.", "He uses Acme. Buy it."]
     sentences: List<Text> = match each(0..4) {
@@ -136,7 +133,7 @@ test "a separation lasts through other edits, and never moves to another doubtfu
 
 test "undoing a join leaves the doubtful ends as they were" with scenarios, test_tabs {
   play(() => {
-    tab = type_statement(joined("ann"), "I love Acme. So does Sen. Lee of Maine. Buy it.")
+    tab = type_statement(invited("ann"), "I love Acme. So does Sen. Lee of Maine. Buy it.")
     expect not tab.is_visible("Separate them again")
     tab.click("Separate after “Acme.”")
     for _ in 0..2 { tab.click("Join sentence 2 to the one above") }

@@ -1,10 +1,8 @@
 import server/scenarios
 import ../share/permission { Terms, sample_permission }
-import ./account { joined }
-import ./answers { say_yes }
+import ./helpers { ann_and_mia, give_sample, invited, quote, say_yes, set_terms }
 import ./main { play }
-import ./quotations { ann_and_mia, quote }
-import ./statements { give_sample, set_terms }
+import ./statements
 import ./takedowns
 
 test "the history has each change once, with who made it" with scenarios {
@@ -28,6 +26,6 @@ test "the history has each change once, with who made it" with scenarios {
       :withdrawn,
       :quotation(use, :taken_down),
     ]
-    expect joined("bo").send(Server.history.of_statement(id)) fails e and e.kind is :not_found
+    expect invited("bo").send(Server.history.of_statement(id)) fails e and e.kind is :not_found
   })
 }

@@ -1,15 +1,11 @@
 import test_tabs { BrowserTab, css }
 import server/scenarios { TestClient, wait }
-import ../share/permission { march }
-import ./account { signed_in }
+import ../share/permission { date, march }
+import ./helpers { approve, places, quote, set_terms, signed_in, to_take_down }
 import ./main { play }
-import ./moves { on_the_home_page, places }
-import ./quotations { quote }
+import ./moves { on_the_home_page }
+import ./quotations
 import ./renewals
-import ./replacements { approve }
-import ./statements { set_terms }
-import ./takedowns { to_take_down }
-import ./warnings { date }
 
 fn open_move(marketer: TestClient, id: Str) -> BrowserTab {
   tab = marketer.open_tab("/uses/{id}")

@@ -1,20 +1,17 @@
 import tasks
 import server/scenarios { TestClient, kill, start, wait }
-import ../share/permission { march }
+import ../share/permission { date, march }
 import ../share/standing { Standing }
-import ./account { joined, signed_in }
 import ./answers
+import ./helpers {
+  accept_for, ann_and_mia_all_march, approve, invited, mailed, move_to_place, places, quote,
+  set_terms, shown_uses, signed_in, standing_of, to_take_down,
+}
 import ./history
 import ./main { play }
-import ./notices { mailed }
-import ./people { invited }
-import ./quotations { ann_and_mia_all_march, quote, standing_of }
-import ./renewal_answers { accept_for, shown_uses }
+import ./quotations
 import ./renewals
-import ./replacements { approve }
-import ./statements { set_terms }
-import ./takedowns { to_take_down }
-import ./warnings { date }
+import ./takedowns
 
 // Ann's statement lasts through March 31, and Mia's `p` has passed for the home page.
 pub data Placed { ann: TestClient, mia: TestClient, max: TestClient, id: Text, p: Text }
@@ -22,16 +19,7 @@ pub data Placed { ann: TestClient, mia: TestClient, max: TestClient, id: Text, p
 pub fn on_the_home_page() -> Placed {
   (ann, mia, id) = ann_and_mia_all_march()
   p = quote(mia, id, "I love it.")
-  Placed { ann, mia, max: invited("max", :marketer).0, id, p }
-}
-
-pub fn move_to_place(marketer: TestClient, id: Str, place: Place) -> Text {
-  marketer.send(Server.moves.move_to(id, place))
-}
-
-// The oldest comes first.
-pub fn places(viewer: TestClient) -> List<(Text, Standing)> {
-  viewer.send(Server.quotations.list()).reversed().map(it => (copy it.place, copy it.standing))
+  Placed { ann, mia, max: invited("max", :marketer), id, p }
 }
 
 // Returns the reason, having checked that nothing changed and nobody was mailed.
@@ -148,7 +136,7 @@ test "a quotation that fits the terms isn't moved once it's refused or replaced"
 
 test "a customer can't move a quotation, or tell whether one exists" with scenarios {
   play(() => {
-    (it, bo) = (on_the_home_page(), joined("bo"))
+    (it, bo) = (on_the_home_page(), invited("bo"))
     for (customer, id) in [(it.ann, it.p), (copy bo, it.p), (bo, "missing")] {
       expect move_to_place(customer, id, "Pricing page") fails e
         and (e.kind, e.message) == (:forbidden, "That's only for the marketing team.")

@@ -1,47 +1,17 @@
-import server/scenarios { checkpoint, last_as_reply, set_peer, wait }
+import server/scenarios { checkpoint, set_peer, wait }
 import ../share/permission { march }
-import ./account { signed_in }
-import ./answers { say_yes }
+import ./answers
+import ./helpers {
+  accept_for, ann_and_mia, ann_and_mia_all_march, approve, give_sample, id_of, mailed, quote,
+  say_yes, set_terms, signed_in, to_the_team, warnings,
+}
 import ./main { play }
-import ./people { id_of }
-import ./quotations { ann_and_mia, ann_and_mia_all_march, quote }
-import ./renewal_answers { accept_for }
+import ./people
+import ./renewal_answers
 import ./renewals
-import ./replacements { approve }
 import ./roles { Role }
-import ./statements { give_sample, set_terms }
+import ./statements
 import ./takedowns
-
-// Returns who is mailed because of `act`, once for each mail, with the path that it links to.
-pub fn mailed(act: fn()) -> List<Text> {
-  wait(1m)
-  since = checkpoint()
-  act()
-  wait(1m)
-  ["admin", "ann", "bo", "mia"]
-    .flat_map(name => {
-      since.outgoing_calls("MAIL {name}@example.com").map(mail => {
-        link = last_as_reply([mail]).body.cut_text("https://app.example").1 else panic("no link")
-        Text("{name} {link.trim()}")
-      })
-    })
-    .sorted()
-}
-
-// Returns who is told to take something down because of `act`, once for each such mail.
-pub fn told_of_takedowns(act: fn()) -> List<Text> {
-  wait(1m)
-  since = checkpoint()
-  act()
-  wait(1m)
-  ["admin", "ann", "bo", "mia"].flat_map(name => {
-    mails = since.outgoing_calls("MAIL {name}@example.com")
-    mails.filter(mail => mail.contains("/takedowns")).map(_ => Text("{name} /takedowns"))
-  })
-}
-
-pub const to_the_team: List<Text> = ["admin /takedowns", "mia /takedowns"]
-pub const warnings: List<Text> = ["admin /ending", "mia /ending"]
 
 test "a customer is told of a request, and the marketer of the answer" with scenarios {
   play(() => {

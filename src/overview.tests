@@ -1,12 +1,10 @@
 import test_tabs { css }
 import server/scenarios { wait }
 import ../share/permission { march }
-import ./account { joined, signed_in }
+import ./helpers { ann_and_mia, give_sample, id_of, invited, quote, set_terms, signed_in }
 import ./main { play }
-import ./people { id_of }
-import ./quotations { ann_and_mia, quote }
+import ./people
 import ./sample_book { sample_book }
-import ./statements { give_sample, set_terms }
 
 test "the overview counts and lists what needs attention, and follows the date"
     with scenarios, test_tabs {
@@ -68,9 +66,9 @@ test "the team works through the takedowns together" with scenarios, test_tabs {
 
 test "a customer who becomes a marketer can still withdraw" with scenarios, test_tabs {
   play(() => {
-    (_, admin) = (give_sample(joined("ann")), signed_in("admin"))
+    (_, admin) = (give_sample(invited("ann")), signed_in("admin"))
     admin.send(Server.people.set_role(id_of(admin, "ann"), :marketer))
-    _ = quote(admin, give_sample(joined("bo")), "It's slow.")
+    _ = quote(admin, give_sample(invited("bo")), "It's slow.")
     tab = signed_in("ann").open_tab("/")
     expect tab.texts(css(".stats dd")) == ["0", "0", "1", "1"]
     expect tab.is_visible("Your words aren't in use anywhere.")

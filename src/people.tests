@@ -1,24 +1,11 @@
 import test_tabs { open_tab }
-import server/scenarios { TestClient, anonymous, checkpoint }
-import ./account { mailed_code, sign_in_by_form, signed_in }
+import server/scenarios { anonymous, checkpoint }
+import ./account
+import ./helpers { give_sample, id_of, invited, mailed_code, sign_in_by_form, signed_in }
 import ./main { play }
 import ./people
 import ./reset
-import ./roles { Role }
-import ./statements { give_sample }
-
-// Returns someone whom the admin has invited, and their account's id.
-pub fn invited(name: Str, role: Role = :customer) -> (TestClient, Text) {
-  (admin, since) = (signed_in("admin"), checkpoint())
-  admin.send(Server.people.invite(name, "{name}@example.com", role))
-  anonymous().send(Server.reset.set_password(mailed_code(name, since), "a-password"))
-  (signed_in(name), id_of(admin, name))
-}
-
-pub fn id_of(staff: TestClient, name: Str) -> Text {
-  everyone = staff.send(Server.people.list())
-  copy (everyone.first_where(it => it.email == "{name}@example.com") else panic("not listed")).id
-}
+import ./statements
 
 test "an admin invites a marketer, demotes them, and disables them" with scenarios, test_tabs {
   play(() => {
@@ -43,7 +30,7 @@ test "an admin invites a marketer, demotes them, and disables them" with scenari
 test "a marketer invites a customer, who sets a password and gives a statement"
     with scenarios, test_tabs {
   play(() => {
-    (mia, _) = invited("mia", :marketer)
+    mia = invited("mia", :marketer)
     (office, since) = (mia.open_tab("/people"), checkpoint())
     office.type("Their name", "Bo")
     office.type("Their email", "bo@example.com")
@@ -60,7 +47,7 @@ test "a marketer invites a customer, who sets a password and gives a statement"
 
 test "staff can't give a role, or change their equals or an admin" with scenarios {
   play(() => {
-    ((ann, _), _) = (invited("ann", :marketer), invited("bo", :marketer))
+    (ann, _) = (invited("ann", :marketer), invited("bo", :marketer))
     inviting = Server.people.invite("cy", "cy@example.com", :marketer)
     expect ann.send(inviting) fails e and e.kind is :forbidden
     for person in ann.send(Server.people.list()) {
@@ -71,7 +58,8 @@ test "staff can't give a role, or change their equals or an admin" with scenario
 
 test "an admin can disable another, even the first, but not themselves" with scenarios {
   play(() => {
-    ((ann, ann_id), first) = (invited("ann", :admin), signed_in("admin"))
+    (ann, first) = (invited("ann", :admin), signed_in("admin"))
+    ann_id = id_of(ann, "ann")
     ann.send(Server.people.set_disabled(id_of(ann, "admin"), true))
     expect first.send(Server.people.list()) fails e and e.kind is :signed_out
     expect ann.send(Server.people.set_disabled(ann_id, true)) fails e and e.kind is :forbidden
@@ -80,9 +68,9 @@ test "an admin can disable another, even the first, but not themselves" with sce
 
 test "a marketer can't take over or delete a customer's account" with scenarios {
   play(() => {
-    ((mia, _), (ann, ann_id)) = (invited("mia", :marketer), invited("ann"))
+    (mia, ann) = (invited("mia", :marketer), invited("ann"))
     expect mia.send(Server.people.invite("Mal", "ann@example.com", :customer)) fails _
-    expect mia.send(Server.people.withdraw(ann_id)) fails _
+    expect mia.send(Server.people.withdraw(id_of(mia, "ann"))) fails _
     expect ann.send(Server.account.my_name()) == "ann"
   })
 }

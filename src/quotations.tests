@@ -1,44 +1,8 @@
-import server/scenarios { TestClient, kill, start, wait }
+import server/scenarios { kill, start, wait }
 import ../share/permission { march, sample_permission }
-import ../share/standing { Standing }
-import ./account { joined, signed_in }
+import ./helpers { ann_and_mia, invited, quote, set_terms, signed_in, standing_of }
 import ./main { play }
-import ./people { invited }
-import ./statements { give_sample, set_terms }
-
-// Returns Ann, who has given the sample statement, a marketer called Mia, and the statement's id.
-pub fn ann_and_mia() -> (TestClient, TestClient, Text) {
-  ann = joined("ann")
-  (copy ann, invited("mia", :marketer).0, give_sample(ann))
-}
-
-// The same, but no sentence has to stay in, and the permission lasts through March 31.
-pub fn ann_and_mia_all_march() -> (TestClient, TestClient, Text) {
-  (ann, sample) = (joined("ann"), sample_permission())
-  terms = Terms { ..sample.terms, required: [], last_day: march(31) }
-  id = ann.send(Server.statements.give("Ann, Fernway", sample.sentences, terms))
-  (ann, invited("mia", :marketer).0, id)
-}
-
-// Submits a quotation, and returns its id.
-pub fn quote(
-  marketer: TestClient,
-  statement_id: Str,
-  wording: Wording,
-  channel: Channel = :website,
-  place: Place = "Home page",
-) -> Text {
-  terms = marketer.send(Server.statements.one(statement_id)).permission.terms
-  marketer.send(Server.quotations.submit(statement_id, Seen.of(terms), Proposal {
-    wording,
-    channel,
-    place,
-  }))
-}
-
-pub fn standing_of(viewer: TestClient, id: Str) -> Standing {
-  viewer.send(Server.quotations.one(id)).standing
-}
+import ./statements
 
 test "whole sentences pass on an allowed channel, and anything else waits" with scenarios {
   play(() => {
@@ -65,7 +29,7 @@ test "two statements don't lend each other sentences, channels or days" with sce
 
 test "only the staff can submit, and only they and the customer can look" with scenarios {
   play(() => {
-    ((ann, mia, id), bo) = (ann_and_mia(), joined("bo"))
+    ((ann, mia, id), bo) = (ann_and_mia(), invited("bo"))
     expect quote(ann, id, "It's slow.") fails e and e.kind is :forbidden
     use = quote(mia, id, "It's slow.")
     for viewer in [ann, mia, signed_in("admin")] {

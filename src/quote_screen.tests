@@ -2,10 +2,10 @@ import test_tabs { css }
 import server/scenarios { wait }
 import ../share/permission { Terms, march }
 import ./answers
+import ./helpers { ann_and_mia, ann_and_mia_all_march, approve, give_sample, quote, set_terms }
 import ./main { play }
-import ./quotations { ann_and_mia, ann_and_mia_all_march, quote }
-import ./replacements { approve }
-import ./statements { give_sample, set_terms }
+import ./quotations
+import ./statements
 
 test "the library finds statements by their words, channel and standing" with scenarios, test_tabs {
   play(() => {

@@ -2,16 +2,16 @@ import calls { Seen }
 import tasks
 import server/scenarios { wait }
 import ../share/permission { march }
-import ./account { signed_in }
 import ./answers
+import ./helpers {
+  ann_and_mia_all_march, approve, mailed, move_to_place, quote, set_terms, signed_in, standing_of,
+  to_take_down, to_the_team, told_of_takedowns,
+}
 import ./main { play }
-import ./moves { move_to_place }
-import ./notices { mailed, to_the_team, told_of_takedowns }
-import ./quotations { Proposal, ann_and_mia_all_march, quote, standing_of }
+import ./quotations { Proposal }
 import ./records { Place }
-import ./replacements { approve }
-import ./statements { set_terms }
-import ./takedowns { to_take_down }
+import ./statements
+import ./takedowns
 
 test "a use whose approval was taken back is asked about, though the terms would pass it"
     with scenarios {

@@ -1,29 +1,20 @@
 import tasks
-import server/scenarios { TestClient, checkpoint, kill, start, wait }
-import ../share/permission { march }
-import ./account { joined, signed_in }
+import server/scenarios { checkpoint, kill, start, wait }
+import ../share/permission { date, march }
 import ./answers
+import ./helpers {
+  accept_for, approve, give_sample, id_of, invited, mailed, quote, set_terms, shown_uses, signed_in,
+  to_take_down,
+}
 import ./history
 import ./main { play }
-import ./notices { mailed }
-import ./people { id_of }
-import ./quotations { quote, standing_of }
+import ./people
+import ./quotations
 import ./refusals
 import ./renewals { ask_through, cleared_through, move_last_day, renewal_standing, standings }
-import ./replacements { approve }
-import ./statements { give_sample, set_terms }
-import ./takedowns { to_take_down }
-import ./warnings { Quoted, date, quoted_three_times }
-
-// Accepts from a page that shows the current terms.
-pub fn accept_for(customer: TestClient, id: Str, last_day: Date, ticked: [Text]) {
-  revision = customer.send(Server.renewals.one(id)).statement.permission.revisions.latest
-  customer.send(Server.renewal_answers.accept(id, Seen.of(revision), last_day, Set.of(ticked)))
-}
-
-pub fn shown_uses(customer: TestClient, id: Str) -> List<Text> {
-  customer.send(Server.renewal_answers.uses(id)).map(it => it.id)
-}
+import ./statements
+import ./takedowns
+import ./warnings { Quoted, quoted_three_times }
 
 // Nobody stays signed in for a month.
 pub fn wait_days(edit it: Quoted, days: Int) {
@@ -138,7 +129,7 @@ test "only the customer answers, and isn't asked for 30 days after declining" wi
       expect staff.send(Server.renewal_answers.decline(first)) fails e and e.kind is :forbidden
     }
 
-    bo = joined("bo")
+    bo = invited("bo")
     for id in [first, "missing"] {
       expect bo.send(Server.renewal_answers.accept(id, Seen.of(0), date(6, 30), Set())) fails e
         and (e.kind, e.message) == (:not_found, "There's no such renewal.")
@@ -191,7 +182,7 @@ test "an acceptance is refused if the terms have changed, even back again" with 
 
 test "only an approval of that statement can be ticked" with scenarios {
   play(() => {
-    (it, bo) = (quoted_three_times(), joined("bo"))
+    (it, bo) = (quoted_three_times(), invited("bo"))
     (own, bos) =
       (quote(it.mia, give_sample(it.ann), "Wow."), quote(it.mia, give_sample(bo), "Wow."))
     approve(it.ann, own)

@@ -1,15 +1,14 @@
 import test_tabs { BrowserTab, css }
 import server/scenarios { wait }
-import ../share/permission { march }
-import ./account { joined }
+import ../share/permission { date, march }
 import ./answers
+import ./helpers { accept_for, invited, quote, set_terms }
 import ./main { play }
-import ./quotations { quote }
-import ./renewal_answers { accept_for, wait_days }
+import ./renewal_answers { wait_days }
 import ./renewals { ask_through, cleared_through, move_last_day, standings }
-import ./statements { set_terms }
+import ./statements
 import ./takedowns
-import ./warnings { date, quoted_three_times }
+import ./warnings { quoted_three_times }
 
 test "a marketer asks from a statement, is told why a day won't do, and cancels"
     with scenarios, test_tabs {
@@ -83,7 +82,7 @@ test "a renewal is on the overview and its customer's home page until it lapses"
   play(() => {
     it = quoted_three_times()
     id = ask_through(it, date(6, 30))
-    (mias, anns, bos) = (it.mia.open_tab("/"), it.ann.open_tab("/"), joined("bo").open_tab("/"))
+    (mias, anns, bos) = (it.mia.open_tab("/"), it.ann.open_tab("/"), invited("bo").open_tab("/"))
     expect mias.texts(css(".stats dd")) == ["0", "1", "3", "3"]
     expect mias.texts(css("#waiting a")) == ["Renewal through Jun 30, 2027"]
     expect anns.is_visible("Waiting for your answer")

@@ -1,18 +1,15 @@
 import tasks
-import server/scenarios { TestClient, wait }
-import ../share/permission { march }
+import server/scenarios { wait }
+import ../share/permission { date, march }
 import ../share/renewal { RenewalStanding }
 import ../share/standing { Standing }
-import ./account { joined, signed_in }
 import ./answers
+import ./helpers { approve, id_of, invited, mailed, quote, set_terms, signed_in, standing_of }
 import ./main { play }
-import ./notices { mailed }
-import ./people { id_of }
-import ./quotations { quote, standing_of }
-import ./replacements { approve }
-import ./statements { set_terms }
+import ./people
+import ./statements
 import ./takedowns
-import ./warnings { Quoted, date, quoted_three_times }
+import ./warnings { Quoted, quoted_three_times }
 
 pub fn ask_through(it: Quoted, last_day: Date) -> Text {
   it.mia.send(Server.renewals.ask(it.id, last_day, ""))
@@ -50,7 +47,7 @@ test "asking mails the customer once and changes no use, and only one renewal wa
 test "only a marketer can ask or cancel, and another customer can't find the renewal"
     with scenarios {
   play(() => {
-    (it, bo) = (quoted_three_times(), joined("bo"))
+    (it, bo) = (quoted_three_times(), invited("bo"))
     for customer in [it.ann, bo] {
       expect customer.send(Server.renewals.ask(it.id, date(6, 30), "")) fails e
         and e.kind is :forbidden

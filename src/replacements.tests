@@ -4,29 +4,14 @@ import server/scenarios { TestClient, kill, move_clock, start, wait }
 import ../share/permission { Channel, march, sample_permission }
 import ../share/standing { Standing }
 import ./answers
+import ./helpers {
+  ann_and_mia, approve, give_sample, mailed, quote, reworded, run_out, set_terms, standing_of,
+  to_take_down, to_the_team,
+}
 import ./main { play }
-import ./notices { mailed, to_the_team }
-import ./quotations { Proposal, ann_and_mia, quote, standing_of }
-import ./statements { give_sample, set_terms }
-import ./takedowns { to_take_down }
-
-pub const reworded = "I really love it. It's slow."
-
-// Approves from a screen that shows the current terms.
-pub fn approve(customer: TestClient, id: Str) {
-  terms = customer.send(Server.quotations.one(id)).statement.permission.terms
-  customer.send(Server.answers.approve(id, Seen.of(terms)))
-}
-
-// Returns a quotation whose approval has run out. It's then March 11, and Ann has renewed her
-// permission through the 31st.
-pub fn run_out(ann: TestClient, mia: TestClient, statement_id: Str) -> Text {
-  id = quote(mia, statement_id, reworded)
-  approve(ann, id)
-  wait(24h * 10)
-  set_terms(ann, statement_id, terms => { terms.last_day = march(31) })
-  id
-}
+import ./quotations { Proposal }
+import ./statements
+import ./takedowns
 
 // The newest comes first.
 fn standings(viewer: TestClient, statement_id: Str) -> List<Standing> {

@@ -2,10 +2,8 @@
 import test_tabs { css }
 import server/scenarios
 import ../share/permission { march }
+import ./helpers { ann_and_mia, ann_and_mia_all_march, approve, quote, set_terms, standing_of }
 import ./main { play }
-import ./quotations { ann_and_mia, ann_and_mia_all_march, quote, standing_of }
-import ./replacements { approve }
-import ./statements { set_terms }
 
 test "an approval stops if a newly required sentence is only inside a longer one" with scenarios {
   play(() => {

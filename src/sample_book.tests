@@ -1,15 +1,12 @@
 // A book with a use in every standing, for the screens' tests and for screenshots.
 import calls { Seen }
 import time { Date }
-import server/scenarios { TestClient, anonymous, checkpoint, wait }
+import server/scenarios { TestClient, wait }
 import ../share/permission { Channel, Terms, march }
 import ../share/sentences { split }
-import ./account { UserName, mailed_code, signed_in }
 import ./answers
-import ./people
-import ./quotations { Proposal, quote }
-import ./reset
-import ./roles { Role }
+import ./helpers { invited, quote }
+import ./quotations { Proposal }
 import ./statements { Credit }
 import ./takedowns
 
@@ -17,8 +14,8 @@ pub data Book { mia: TestClient, maya: TestClient, mayas_statement: Text }
 
 // This ends on March 4, two days after Priya's permission has ended.
 pub fn sample_book() -> Book {
-  mia = person("Mia Lindqvist", :marketer)
-  maya = person("Maya Okafor")
+  mia = invited("Mia Lindqvist", :marketer)
+  maya = invited("Maya Okafor")
   mayas_statement = quote_maya(mia, maya)
   quote_others(mia)
   wait(72h)
@@ -55,7 +52,7 @@ fn quote_maya(mia: TestClient, maya: TestClient) -> Text {
 }
 
 fn quote_others(mia: TestClient) {
-  tomas = person("Tomas Rivera")
+  tomas = invited("Tomas Rivera")
   ending = give(
     tomas,
     "Tomás Rivera, Rivera & Sons Bakery",
@@ -73,7 +70,7 @@ fn quote_others(mia: TestClient) {
     Server.takedowns.cancel_request(quote(mia, ending, "It paid for itself.", :ads, "Radio spot"))
   )
 
-  priya = person("Priya Nair")
+  priya = invited("Priya Nair")
   ended = give(
     priya,
     "Priya N., accountant",
@@ -83,7 +80,7 @@ fn quote_others(mia: TestClient) {
   _ = quote(mia, ended, "Support answers within the hour.", :website, "Pricing page")
   _ = quote(mia, ended, "They know their tax law.", :press, "Funding announcement")
 
-  jonas = person("Jonas Weber")
+  jonas = invited("Jonas Weber")
   withdrawn = give(
     jonas,
     "Jonas Weber, CFO at Nordlicht",
@@ -105,11 +102,4 @@ fn until(day: Int, channels: List<Channel>) -> Terms {
 
 fn give(customer: TestClient, credit: Credit, text: Str, terms: Terms) -> Text {
   customer.send(Server.statements.give(credit, split(text), terms))
-}
-
-fn person(name: UserName, role: Role = :customer) -> TestClient {
-  (mailbox, since) = (name.cut(' ').0.lower_ascii(), checkpoint())
-  signed_in("admin").send(Server.people.invite(name, "{mailbox}@example.com", role))
-  anonymous().send(Server.reset.set_password(mailed_code(mailbox, since), "a-password"))
-  signed_in(mailbox)
 }

@@ -1,11 +1,9 @@
 import test_tabs { css }
 import server/scenarios { wait }
 import ../share/permission { march }
-import ./answers { say_yes }
+import ./helpers { ann_and_mia, approve, give_sample, quote, say_yes, set_terms }
 import ./main { play }
-import ./quotations { ann_and_mia, quote }
-import ./replacements { approve }
-import ./statements { give_sample, set_terms }
+import ./statements
 import ./takedowns
 
 test "a customer sees where they're quoted, and withdraws" with scenarios, test_tabs {

@@ -1,25 +1,11 @@
-import server/scenarios { TestClient, anonymous, wait }
+import server/scenarios { anonymous, wait }
 import ../share/permission { march, sample_permission }
-import ./account { joined, signed_in }
+import ./helpers { give_sample, invited, set_terms, signed_in }
 import ./main { play }
-
-// Gives the sample statement, and returns its id. A scene starts on March 1, and it ends on the
-// 10th.
-pub fn give_sample(customer: TestClient, credit: Credit = "Ann, Fernway") -> Text {
-  sample = sample_permission()
-  customer.send(Server.statements.give(credit, sample.sentences, sample.terms))
-}
-
-pub fn set_terms(customer: TestClient, id: Str, change: fn(edit Terms)) {
-  saved = customer.send(Server.statements.one(id)).permission.terms
-  var terms = copy saved
-  change(edit terms)
-  _ = customer.send(Server.statements.change_terms(id, Edit.of(saved, terms)))
-}
 
 test "a statement is seen by its customer and the staff, and by nobody else" with scenarios {
   play(() => {
-    (ann, bo) = (joined("ann"), joined("bo"))
+    (ann, bo) = (invited("ann"), invited("bo"))
     id = give_sample(ann)
     expect ann.send(Server.statements.mine())[0].permission == sample_permission()
     listing = Server.statements.library(Filter {}, "")
@@ -33,7 +19,7 @@ test "a statement is seen by its customer and the staff, and by nobody else" wit
 
 test "a statement is tidied, and one that makes no sense is refused" with scenarios {
   play(() => {
-    ann = joined("ann")
+    ann = invited("ann")
     terms = Terms { required: [1, 0, 1], channels: [:ads, :email, :ads], last_day: march(1) }
     id = ann.send(Server.statements.give("Ann", [" It\nworks. ", "Yes."], terms))
     expect ann.send(Server.statements.one(id)).permission == Permission {
@@ -57,7 +43,7 @@ test "a statement is tidied, and one that makes no sense is refused" with scenar
 
 test "not even an admin can give, change or withdraw a customer's statement" with scenarios {
   play(() => {
-    (id, admin) = (give_sample(joined("ann")), signed_in("admin"))
+    (id, admin) = (give_sample(invited("ann")), signed_in("admin"))
     expect not admin.send(Server.statements.one(id)).may_change
     expect give_sample(admin) fails e and e.kind is :forbidden
     expect set_terms(admin, id, terms => terms.channels.push(:ads)) fails e and e.kind is :forbidden
@@ -67,7 +53,7 @@ test "not even an admin can give, change or withdraw a customer's statement" wit
 
 test "a permission that has ended can be renewed, but not one that's withdrawn" with scenarios {
   play(() => {
-    ann = joined("ann")
+    ann = invited("ann")
     id = give_sample(ann)
     set_terms(ann, id, terms => { terms.last_day = march(1) })
     wait(48h)
@@ -87,7 +73,7 @@ test "a permission that has ended can be renewed, but not one that's withdrawn" 
 test "one customer can't fill the server with statements" with scenarios {
   set_time_limit(2m)
   play(() => {
-    (ann, bo) = (joined("ann"), joined("bo"))
+    (ann, bo) = (invited("ann"), invited("bo"))
     for _ in 0..100 { ann.send(Server.statements.withdraw(give_sample(ann))) }
     expect give_sample(ann) fails e and e.message.contains("100 statements")
     _ = give_sample(bo)
@@ -97,7 +83,7 @@ test "one customer can't fill the server with statements" with scenarios {
 test "one customer can't fill the server by changing their terms, but can always withdraw"
     with scenarios {
   play(() => {
-    ann = joined("ann")
+    ann = invited("ann")
     (id, other) = (give_sample(ann), give_sample(ann))
     for day in 11..=30 {
       set_terms(ann, id, terms => { terms.last_day = march(day) })
@@ -119,7 +105,7 @@ test "one customer can't fill the server by changing their terms, but can always
 test "a huge request is refused unread, but the largest real one isn't" with scenarios {
   set_time_limit(2m)
   play(() => {
-    ann = joined("ann")
+    ann = invited("ann")
     terms = Terms { required: List.filled_by(1_000, i => i), channels: [], last_day: march(10) }
     sentences = List.filled(1_000, Text("😀"))
     id = ann.send(Server.statements.give("Ann", sentences, terms))

@@ -1,18 +1,16 @@
 import calls { Seen }
 import tasks
-import server/scenarios { TestClient, kill, start, wait }
+import server/scenarios { kill, start, wait }
 import ../share/permission { march, sample_permission }
-import ./account { joined }
-import ./answers { say_yes }
-import ./main { play }
-import ./people { id_of, invited }
-import ./quotations { Proposal, ann_and_mia, quote, standing_of }
-import ./statements { Filter, give_sample, set_terms }
-import ./history
-
-pub fn to_take_down(marketer: TestClient) -> List<Text> {
-  marketer.send(Server.takedowns.due()).map(it => it.id)
+import ./answers
+import ./helpers {
+  ann_and_mia, give_sample, id_of, invited, quote, say_yes, set_terms, standing_of, to_take_down,
 }
+import ./history
+import ./main { play }
+import ./people
+import ./quotations { Proposal }
+import ./statements { Filter }
 
 test "a withdrawal lists just the uses that may be up, until they're taken down" with scenarios {
   play(() => {
@@ -27,7 +25,7 @@ test "a withdrawal lists just the uses that may be up, until they're taken down"
 
     ann.send(Server.statements.withdraw(id))
     expect to_take_down(mia) == [copy approved, copy passed]
-    invited("max", :marketer).0.send(Server.takedowns.mark_taken_down(approved))
+    invited("max", :marketer).send(Server.takedowns.mark_taken_down(approved))
     expect to_take_down(mia) == [passed]
   })
 }
@@ -36,7 +34,7 @@ test "a marketer can't keep a quotation up by locking the customer out" with sce
   play(() => {
     (_, mia, id) = ann_and_mia()
     use = quote(mia, id, "It's slow.")
-    _ = quote(mia, give_sample(joined("bo")), "It's slow.")
+    _ = quote(mia, give_sample(invited("bo")), "It's slow.")
     for is_disabled in [true, false] {
       mia.send(Server.people.set_disabled(id_of(mia, "ann"), is_disabled))
       expect to_take_down(mia) == [copy use]

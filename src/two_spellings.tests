@@ -12,12 +12,12 @@ import server/scenarios { TestClient, kill, start, wait }
 import ../share/permission { march }
 import ../share/standing { Standing }
 import ./answers
-import ./earlier_book { open_book }
-import ./notices { mailed, to_the_team }
-import ./quotations { quote, standing_of }
-import ./replacements { approve }
-import ./statements { set_terms }
-import ./takedowns { to_take_down }
+import ./helpers {
+  approve, mailed, open_book, quote, set_terms, standing_of, to_take_down, to_the_team,
+}
+import ./quotations
+import ./statements
+import ./takedowns
 
 const saved: [u8] = embed "two_spellings.bin"
 

@@ -1,10 +1,7 @@
 import test_tabs { BrowserTab, css }
 import server/scenarios { wait }
-import ./account { joined }
+import ./helpers { ann_and_mia, approve, invited, quote, reworded, run_out, set_terms }
 import ./main { play }
-import ./quotations { ann_and_mia, quote }
-import ./replacements { approve, reworded, run_out }
-import ./statements { set_terms }
 
 fn verdict(tab: BrowserTab) -> Text {
   wait(3s)
@@ -42,7 +39,7 @@ test "a request is approved, used, taken back and taken down" with scenarios, te
     marketer.click("Mark Banner as taken down")
     marketer.click("Yes, it's down")
     expect verdict(customer) == "Taken down. It's no longer in use."
-    expect joined("bo").open_tab(address).is_visible("There's no such quotation.")
+    expect invited("bo").open_tab(address).is_visible("There's no such quotation.")
   })
 }
 

@@ -1,15 +1,12 @@
 // The mail that warns the team before a use ends.
 import test_tabs { css, open_tab }
-import time { Date }
 import server/scenarios { TestClient, checkpoint, kill, start, wait }
-import ../share/permission { march }
-import ./account { sign_in_by_form }
+import ../share/permission { date, march }
 import ./answers
+import ./helpers {
+  ann_and_mia_all_march, approve, mailed, quote, set_terms, sign_in_by_form, warnings,
+}
 import ./main { play }
-import ./notices { mailed, warnings }
-import ./quotations { ann_and_mia_all_march, quote }
-import ./replacements { approve }
-import ./statements { set_terms }
 import ./takedowns
 
 // Ann's statement lasts through March 31. `p` has passed, and she has approved `a` and `b`.
@@ -23,8 +20,6 @@ pub fn quoted_three_times() -> Quoted {
   for use in [a, b] { approve(ann, use) }
   Quoted { ann, mia, id, p, a, b }
 }
-
-pub fn date(month: Int, day: Int) -> Date { Date.of(2027, month, day) else never }
 
 test "the team is warned once, 30 days and 7 days before any use's last day" with scenarios {
   set_time_limit(2m)
