@@ -4,7 +4,7 @@ import server/scenarios { TestClient, anonymous }
 import server/two_worlds
 import ../share/permission { Channel, Terms, march, sample_permission }
 import ./helpers {
-  accept_for, ann_and_mia, give_sample, id_of, invited, move_to_place, quote, say_yes, signed_in,
+  accept_for, ann_and_mia, approve, give_sample, id_of, invited, move_to_place, quote, signed_in,
 }
 import ./main { play }
 import ./people
@@ -13,6 +13,7 @@ import ./renewal_answers
 import ./renewals
 import ./statements
 import ./takedowns
+import ./answers
 
 // This fails if a user can see or change what's another's, or use what's only for staff. It finds
 // each export by itself, so it covers those that are added later.
@@ -53,7 +54,8 @@ test "one customer can't tell what another has said" with scenarios {
     )
 
     // The test can't make up the arguments for these.
-    say_yes(bo, asked)
+    approve(bo, asked)
+    bo.send(Server.answers.decline(quote(signed_in("admin"), own_id, "Gosh.")))
     answer_renewals(bo, signed_in("admin"), own_id)
     expect quote(bo, own_id, "It's a secret.") fails e and e.kind is :forbidden
   })
@@ -87,7 +89,7 @@ test "one customer can't tell that another has been asked to renew" with scenari
     )
 
     own_use = quote(mia, own_id, "Wow.")
-    say_yes(bo, own_use)
+    approve(bo, own_use)
     expect move_to_place(bo, own_use, "Banner") fails e and e.kind is :forbidden
     answer_renewals(bo, mia, own_id)
   })
@@ -115,7 +117,7 @@ fn set_up_users(name: Str) -> Customer {
   terms = Terms { required: [0, 1], channels: copy Channel.all, last_day: march(31) }
   _ = user.send(Server.statements.give(name, ["I'm {name}.", "It works."], terms))
   statement_id = give_sample(user, name)
-  say_yes(user, quote(clerk, statement_id, "{name} agrees."))
+  approve(user, quote(clerk, statement_id, "{name} agrees."))
   for channel in Channel.all { _ = quote(clerk, statement_id, "So says {name}.", channel) }
   admin.send(Server.takedowns.mark_taken_down(quote(admin, statement_id, "It's slow.")))
   accept_for(user, clerk.send(Server.renewals.ask(statement_id, march(20), "")), march(20), [])

@@ -1,6 +1,8 @@
 import server/scenarios { TestClient, wait }
-import ../share/permission { march }
-import ./helpers { ann_and_mia, invited, quote, say_yes, set_terms, signed_in, standing_of }
+import ../share/permission { march, sample_permission }
+import ./helpers {
+  ann_and_mia, approve, approve_having_seen, invited, quote, set_terms, signed_in, standing_of,
+}
 import ./main { play }
 import ./quotations
 import ./statements
@@ -9,14 +11,14 @@ test "only the quoted customer can answer" with scenarios {
   play(() => {
     (ann, mia, id) = ann_and_mia()
     (asked, approved) = (quote(mia, id, "I love it!"), quote(mia, id, "Buy it!"))
-    say_yes(ann, approved)
+    approve(ann, approved)
     others: List<(TestClient, calls.CallErrorKind)> = [
       (copy mia, :forbidden),
       (signed_in("admin"), :forbidden),
       (invited("bo"), :not_found),
     ]
     for (other, kind) in others {
-      expect say_yes(other, asked) fails e and e.kind == kind
+      expect approve_having_seen(other, asked, sample_permission().terms) fails e and e.kind == kind
       expect other.send(Server.answers.decline(asked)) fails e and e.kind == kind
       expect other.send(Server.answers.revoke(approved)) fails e and e.kind == kind
     }
@@ -30,8 +32,8 @@ test "only the quoted customer can answer" with scenarios {
 test "an approval covers one wording, on one channel, in one place" with scenarios {
   play(() => {
     (ann, mia, id) = ann_and_mia()
-    say_yes(ann, quote(mia, id, "I love it!", :website))
-    say_yes(ann, quote(mia, id, "It's slow.", :print))
+    approve(ann, quote(mia, id, "I love it!", :website))
+    approve(ann, quote(mia, id, "It's slow.", :print))
     expect standing_of(mia, quote(mia, id, "I love it!", :email)) == :waiting
     expect standing_of(mia, quote(mia, id, "I love it!", :print)) == :waiting
     expect standing_of(mia, quote(mia, id, "I love it!", :website, "Pricing page")) == :waiting
@@ -48,16 +50,16 @@ test "an answer is given once, though an approval can be taken back" with scenar
     expect standing_of(mia, first) == :declined
     expect ann.send(Server.answers.revoke(first)) fails e and e.message.contains("no approval")
 
-    say_yes(ann, second)
+    approve(ann, second)
     expect ann.send(Server.answers.decline(second)) fails e
       and e.message.contains("already answered")
     ann.send(Server.answers.revoke(second))
     expect standing_of(mia, second) == :must_come_down(:revoked)
     for use in [first, second] {
-      expect say_yes(ann, use) fails e and e.message.contains("already answered")
+      expect approve(ann, use) fails e and e.message.contains("already answered")
     }
 
-    expect say_yes(ann, quote(mia, id, "It's slow.")) fails e
+    expect approve(ann, quote(mia, id, "It's slow.")) fails e
       and e.message.contains("needs no answer")
   })
 }
@@ -65,13 +67,14 @@ test "an answer is given once, though an approval can be taken back" with scenar
 test "nothing is approved from an old screen, or once the permission has stopped" with scenarios {
   play(() => {
     (ann, mia, id) = ann_and_mia()
-    asked = quote(mia, id, "I love it!")
+    (asked, seen) = (quote(mia, id, "I love it!"), sample_permission().terms)
     set_terms(ann, id, terms => { terms.last_day = march(1) })
-    expect say_yes(ann, asked) fails e and e.message.contains("terms have changed")
+    expect approve_having_seen(ann, asked, seen) fails e
+      and e.message.contains("terms have changed")
     wait(24h)
-    expect say_yes(ann, asked) fails e and e.message.contains("has ended")
+    expect approve_having_seen(ann, asked, seen) fails e and e.message.contains("has ended")
     ann.send(Server.statements.withdraw(id))
-    expect say_yes(ann, asked) fails e and e.message.contains("withdrawn")
+    expect approve_having_seen(ann, asked, seen) fails e and e.message.contains("withdrawn")
     expect standing_of(mia, asked) == :lapsed
   })
 }
@@ -80,7 +83,7 @@ test "a use that the customer has said no to isn't cleared by their earlier yes"
   play(() => {
     (ann, mia, id) = ann_and_mia()
     approved = quote(mia, id, "Wow.")
-    say_yes(ann, approved)
+    approve(ann, approved)
     set_terms(ann, id, terms => { terms.channels = [:email] })
     asked = quote(mia, id, "Wow.")
 

@@ -8,7 +8,7 @@ import ../share/permission { Channel, Terms, march, sample_permission }
 import ./answers
 import ./helpers {
   accept_for, approve, id_of, invited, mailed, move_to_place, quote, set_terms, shown_uses,
-  signed_in, to_take_down, to_the_team, told_of_takedowns, warnings,
+  signed_in, to_take_down, to_the_team, warnings,
 }
 import ./main { play }
 import ./people
@@ -247,8 +247,9 @@ fn Scene.answer(edit self, at: Int, use: Sample) {
         agreement.kind = :taken_back
       }
 
-      told = told_of_takedowns(() => customer.send(Server.answers.decline(id)))
-      expect told == if was_cleared { to_the_team } else { [] }
+      to_mia: List<Text> = ["mia /uses/{id}"]
+      expect mailed(() => customer.send(Server.answers.decline(id)))
+        == if was_cleared { to_the_team + to_mia } else { to_mia }
     }
     1 => @mia.send(Server.takedowns.cancel_request(id))
     else => {

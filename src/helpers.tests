@@ -3,7 +3,7 @@
 // `Server.FILE.NAME(…)` makes the call that the page would. A client's `send` sends it and returns
 // the result, or fails as it would on the page. `post_call` returns the whole reply.
 import calls { Edit, Seen }
-import test_tabs { BrowserTab }
+import test_tabs { BrowserTab, css }
 import time { Date }
 import server/scenarios {
   Checkpoint, TestClient, anonymous, as_user, becomes_true, checkpoint, last_as_reply, wait,
@@ -88,12 +88,12 @@ pub fn quote(
 // Approves from a screen that shows the current terms.
 pub fn approve(customer: TestClient, id: Str) {
   terms = customer.send(Server.quotations.one(id)).statement.permission.terms
-  customer.send(Server.answers.approve(id, Seen.of(terms)))
+  approve_having_seen(customer, id, terms)
 }
 
-// Approves from a screen that shows the sample's terms.
-pub fn say_yes(customer: TestClient, id: Str) {
-  customer.send(Server.answers.approve(id, Seen.of(sample_permission().terms)))
+// Approves from a screen that shows `terms`, which may be out of date. It reads nothing first.
+pub fn approve_having_seen(customer: TestClient, id: Str, terms: Terms) {
+  customer.send(Server.answers.approve(id, Seen.of(terms)))
 }
 
 pub fn move_to_place(marketer: TestClient, id: Str, place: Place) -> Text {
@@ -112,6 +112,9 @@ pub fn places(viewer: TestClient) -> List<(Text, Standing)> {
 pub fn to_take_down(marketer: TestClient) -> List<Text> {
   marketer.send(Server.takedowns.due()).map(it => it.id)
 }
+
+// What a quotation's page says of its standing.
+pub fn verdict(tab: BrowserTab) -> Text { tab.texts(css("main .alert")).join("") }
 
 // ## Renewals
 
@@ -143,18 +146,7 @@ pub fn mailed(act: fn()) -> List<Text> {
     .sorted()
 }
 
-// Returns who is told to take something down because of `act`, once for each such mail.
-pub fn told_of_takedowns(act: fn()) -> List<Text> {
-  wait(1m)
-  since = checkpoint()
-  act()
-  wait(1m)
-  ["admin", "ann", "bo", "mia"].flat_map(name => {
-    mails = since.outgoing_calls("MAIL {name}@example.com")
-    mails.filter(mail => mail.contains("/takedowns")).map(_ => Text("{name} /takedowns"))
-  })
-}
-
+// What `mailed` returns when the team is told to take uses down, and when it's warned.
 pub const to_the_team: List<Text> = ["admin /takedowns", "mia /takedowns"]
 pub const warnings: List<Text> = ["admin /ending", "mia /ending"]
 

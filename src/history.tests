@@ -1,6 +1,6 @@
 import server/scenarios
 import ../share/permission { Terms, sample_permission }
-import ./helpers { ann_and_mia, give_sample, invited, quote, say_yes, set_terms }
+import ./helpers { ann_and_mia, approve, give_sample, invited, quote, set_terms }
 import ./main { play }
 import ./statements
 import ./takedowns
@@ -10,7 +10,7 @@ test "the history has each change once, with who made it" with scenarios {
     (ann, mia, id) = ann_and_mia()
     _ = give_sample(ann)
     use = quote(mia, id, "Wow.")
-    say_yes(ann, use)
+    approve(ann, use)
     for _ in 0..2 { set_terms(ann, id, terms => terms.channels.clear()) }
     for _ in 0..2 { ann.send(Server.statements.withdraw(id)) }
     mia.send(Server.takedowns.mark_taken_down(use))

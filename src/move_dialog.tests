@@ -1,7 +1,7 @@
 import test_tabs { BrowserTab, css }
 import server/scenarios { TestClient, wait }
 import ../share/permission { date, march }
-import ./helpers { approve, places, quote, set_terms, signed_in, to_take_down }
+import ./helpers { approve, places, quote, set_terms, signed_in, to_take_down, verdict }
 import ./main { play }
 import ./moves { on_the_home_page }
 import ./quotations
@@ -17,8 +17,6 @@ fn send(tab: BrowserTab, place: Str) {
   tab.type("New place", place)
   tab.click("Move it")
 }
-
-fn verdict(tab: BrowserTab) -> Text { tab.texts(css("main .alert")).join("") }
 
 test "a marketer names the new place, and is shown the new quotation" with scenarios, test_tabs {
   play(() => {

@@ -3,7 +3,7 @@ import ../share/permission { march }
 import ./answers
 import ./helpers {
   accept_for, ann_and_mia, ann_and_mia_all_march, approve, give_sample, id_of, mailed, quote,
-  say_yes, set_terms, signed_in, to_the_team, warnings,
+  set_terms, signed_in, to_the_team, warnings,
 }
 import ./main { play }
 import ./people
@@ -22,7 +22,7 @@ test "a customer is told of a request, and the marketer of the answer" with scen
     expect told == ["ann /uses/{use}"]
     is_approved = each(true, false)
     expect mailed(() => if is_approved {
-      say_yes(ann, use)
+      approve(ann, use)
     } else {
       ann.send(Server.answers.decline(use))
     }) == ["mia /uses/{use}"]
@@ -34,7 +34,7 @@ test "the team is told whenever a customer's change brings a use down" with scen
     (ann, mia, id) = ann_and_mia()
     _ = (quote(mia, id, "It's slow."), quote(mia, id, "It's slow.", :email))
     approved = quote(mia, id, "Wow.")
-    say_yes(ann, approved)
+    approve(ann, approved)
     expect mailed(() => ann.send(Server.answers.revoke(approved))) == to_the_team
     expect mailed(() => set_terms(ann, id, terms => terms.channels.push(:ads))).is_empty()
     expect mailed(() => set_terms(ann, id, terms => { terms.channels = [:email] })) == to_the_team
@@ -45,7 +45,7 @@ test "the team is told whenever a customer's change brings a use down" with scen
 test "the team is told of a no only if it brings down a use that was cleared" with scenarios {
   play(() => {
     (ann, mia, id) = ann_and_mia()
-    say_yes(ann, quote(mia, id, "Wow."))
+    approve(ann, quote(mia, id, "Wow."))
     set_terms(ann, id, terms => { terms.channels = [:email] })
     asked = quote(signed_in("admin"), id, "Wow.")
     is_cleared = each(true, false)

@@ -5,7 +5,7 @@ import ../share/permission { march }
 import ./answers
 import ./helpers {
   ann_and_mia_all_march, approve, mailed, move_to_place, quote, set_terms, signed_in, standing_of,
-  to_take_down, to_the_team, told_of_takedowns,
+  to_take_down, to_the_team,
 }
 import ./main { play }
 import ./quotations { Proposal }
@@ -64,7 +64,8 @@ test "a no brings down a quotation that's cleared, and the team is told once" wi
     set_terms(ann, id, terms => terms.channels.push(:website))
     expect standing_of(mia, first) == :cleared(march(31))
 
-    expect told_of_takedowns(() => ann.send(Server.answers.decline(second))) == to_the_team
+    expect mailed(() => ann.send(Server.answers.decline(second)))
+      == to_the_team + ["mia /uses/{second}"]
     expect to_take_down(mia) == [first]
 
     // It's already listed, so neither of these is news to the team.

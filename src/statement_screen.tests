@@ -1,7 +1,7 @@
 import test_tabs { css }
 import server/scenarios { wait }
 import ../share/permission { march }
-import ./helpers { ann_and_mia, approve, give_sample, quote, say_yes, set_terms }
+import ./helpers { ann_and_mia, approve, give_sample, quote, set_terms }
 import ./main { play }
 import ./statements
 import ./takedowns
@@ -10,7 +10,7 @@ test "a customer sees where they're quoted, and withdraws" with scenarios, test_
   play(() => {
     (ann, mia, id) = ann_and_mia()
     _ = quote(mia, id, "It's slow.")
-    say_yes(ann, quote(mia, id, "Wow.", :ads, "Banner"))
+    approve(ann, quote(mia, id, "Wow.", :ads, "Banner"))
     _ = quote(mia, id, "Gosh.", :print, "Flyer")
     _ = quote(mia, give_sample(ann, "A. N."), "It's slow.", :email, "Newsletter")
 

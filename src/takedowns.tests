@@ -4,7 +4,7 @@ import server/scenarios { kill, start, wait }
 import ../share/permission { march, sample_permission }
 import ./answers
 import ./helpers {
-  ann_and_mia, give_sample, id_of, invited, quote, say_yes, set_terms, standing_of, to_take_down,
+  ann_and_mia, approve, give_sample, id_of, invited, quote, set_terms, standing_of, to_take_down,
 }
 import ./history
 import ./main { play }
@@ -16,7 +16,7 @@ test "a withdrawal lists just the uses that may be up, until they're taken down"
   play(() => {
     (ann, mia, id) = ann_and_mia()
     (passed, approved) = (quote(mia, id, "It's slow."), quote(mia, id, "Wow."))
-    say_yes(ann, approved)
+    approve(ann, approved)
     _ = quote(mia, id, "Never answered.")
     ann.send(Server.answers.decline(quote(mia, id, "Declined.")))
     mia.send(Server.takedowns.mark_taken_down(quote(mia, id, "It's slow.", :email)))
@@ -93,7 +93,7 @@ test "a use is closed once, by the staff, and in the way that suits it" with sce
       expect mia.send(closing) fails e and e.message.contains("already")
     }
 
-    expect say_yes(ann, asked) fails e and e.message == "This request has been canceled."
+    expect approve(ann, asked) fails e and e.message == "This request has been canceled."
     expect ann.send(Server.quotations.list()).map(it => it.standing) == [:canceled, :taken_down]
   })
 }
