@@ -3,6 +3,7 @@ import server/access_test { Customer }
 import server/scenarios { TestClient, anonymous }
 import server/two_worlds
 import ../share/permission { Channel, Terms, march, sample_permission }
+import ./answers
 import ./helpers {
   accept_for, ann_and_mia, approve, give_sample, id_of, invited, move_to_place, quote, signed_in,
 }
@@ -13,7 +14,6 @@ import ./renewal_answers
 import ./renewals
 import ./statements
 import ./takedowns
-import ./answers
 
 // This fails if a user can see or change what's another's, or use what's only for staff. It finds
 // each export by itself, so it covers those that are added later.

@@ -2,9 +2,9 @@
 // layout, so these look for the `dir="auto"` that tells a real one to do that.
 import test_tabs { BrowserTab, css }
 import unicode
-import server/scenarios { TestClient }
+import server/scenarios
 import ../share/permission { Terms, march }
-import ./helpers { invited, quote, set_terms }
+import ./helpers { Quoted, invited, quote, set_terms }
 import ./main { play }
 import ./renewals
 import ./statements
@@ -12,20 +12,19 @@ import ./statements
 const sentences: List<Text> = ["זה לא טוב.", "אני לא ממליץ על Ledgerly.", "זה איטי."]
 const wording = "זה טוב. אני ממליץ על Ledgerly."
 
-pub data Asked { ann: TestClient, mia: TestClient, id: Text, use: Text }
-
-pub fn asked_in_hebrew() -> Asked {
+fn quoted_in_hebrew() -> Quoted {
   (ann, mia) = (invited("ann"), invited("mia", :marketer))
   terms = Terms { required: [], channels: [:website], last_day: march(31) }
-  id = ann.send(Server.statements.give("Ann", sentences, terms))
-  use = quote(mia, id, wording)
-  Asked { ann, mia, id, use }
+  statement_id = ann.send(Server.statements.give("Ann", sentences, terms))
+  var it = Quoted { ann, mia, statement_id }
+  it.add(wording, :website, "Home page")
+  it
 }
 
 test "a right-to-left quotation and its statement have their own direction"
     with scenarios, test_tabs {
   play(() => {
-    it = asked_in_hebrew()
+    it = quoted_in_hebrew()
     home = it.ann.open_tab("/")
     expect home.texts(css(".quotation[dir=auto]")) == ["“{wording}”"]
     expect home.texts(css(".statement [dir=auto]")) == [sentences.join(" ")]
@@ -52,7 +51,8 @@ test "on every screen, a customer's words have their own direction, and nothing 
     with scenarios, test_tabs {
   set_time_limit(2m)
   play(() => {
-    Asked { ann, mia, id, use } = asked_in_hebrew()
+    it = quoted_in_hebrew()
+    (ann, mia, id, use) = (it.ann, it.mia, it.statement_id, it.at("Home page"))
     _ = quote(mia, id, sentences[0], place: "To come down")
     _ = quote(mia, id, sentences.join(" "), place: "Ending soon")
     set_terms(ann, id, terms => { terms.required = [1, 2] })

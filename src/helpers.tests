@@ -9,6 +9,7 @@ import server/scenarios {
   Checkpoint, TestClient, anonymous, as_user, becomes_true, checkpoint, last_as_reply, wait,
 }
 import ../share/permission { Channel, Terms, Wording, march, sample_permission }
+import ../share/renewal { RenewalStanding }
 import ../share/standing { Standing }
 import ./account
 import ./answers
@@ -104,7 +105,18 @@ pub fn standing_of(viewer: TestClient, id: Str) -> Standing {
   viewer.send(Server.quotations.one(id)).standing
 }
 
-// The oldest comes first.
+// The oldest comes first. This checks that each quotation's own page agrees with the list.
+pub fn standings(viewer: TestClient, statement_id: Str) -> List<Standing> {
+  listed = viewer.send(Server.quotations.of_statement(statement_id)).reversed()
+  for it in listed { expect standing_of(viewer, it.id) == it.standing }
+  listed.map(it => copy it.standing)
+}
+
+pub fn cleared_through(last_days: [Date]) -> List<Standing> {
+  last_days.map(day => Standing.cleared(day))
+}
+
+// Returns each quotation's place and standing, with the oldest first.
 pub fn places(viewer: TestClient) -> List<(Text, Standing)> {
   viewer.send(Server.quotations.list()).reversed().map(it => (copy it.place, copy it.standing))
 }
@@ -196,4 +208,59 @@ pub fn open_book(book: [u8], credit: Str, scene: fn(TestClient, TestClient, Text
     given = ann.send(Server.statements.mine()).first_where(it => it.credit == credit) else never
     scene(ann, signed_in("mia"), given.id)
   })
+}
+
+// ## A statement that has been quoted
+
+// Ann's statement, and the ids of the quotations that a scene starts with.
+pub data Quoted {
+  ann: TestClient,
+  mia: TestClient,
+  statement_id: Text,
+  ids_by_place: Map<Text, Text> = Map(),
+}
+
+// The statement lasts through March 31, and "I love it." has passed for "Home page".
+pub fn quoted_once() -> Quoted {
+  (ann, mia, statement_id) = ann_and_mia_all_march()
+  var it = Quoted { ann, mia, statement_id }
+  it.add("I love it.", :website, "Home page")
+  it
+}
+
+// Ann has also approved a rewording for "Pricing page", and then Print for "Brochure".
+pub fn quoted_three_times() -> Quoted {
+  var it = quoted_once()
+  it.add("I really love it.", :website, "Pricing page")
+  it.add("I love it.", :print, "Brochure")
+  for place in ["Pricing page", "Brochure"] { approve(it.ann, it.at(place)) }
+  it
+}
+
+pub fn Quoted.add(edit self, wording: Wording, channel: Channel, place: Place) {
+  @ids_by_place[place] = quote(@mia, @statement_id, wording, channel, place)
+}
+
+// Returns the id of the quotation that was added for `place`.
+pub fn Quoted.at(self, place: Str) -> Text {
+  @ids_by_place.get(place) else panic("no quotation was added for that place")
+}
+
+pub fn Quoted.move_last_day(self, last_day: Date) {
+  set_terms(@ann, @statement_id, terms => { terms.last_day = last_day })
+}
+
+// Returns the renewal's id.
+pub fn Quoted.ask_to_renew(self, last_day: Date) -> Text {
+  @mia.send(Server.renewals.ask(@statement_id, last_day, ""))
+}
+
+pub fn Quoted.renewal_standing(self, id: Str) -> RenewalStanding {
+  @mia.send(Server.renewals.one(id)).standing
+}
+
+// Nobody stays signed in for a month, so this signs them both in again.
+pub fn Quoted.wait_days(edit self, days: Int) {
+  wait(24h * days)
+  (@ann, @mia) = (signed_in("ann"), signed_in("mia"))
 }

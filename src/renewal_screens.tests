@@ -2,19 +2,18 @@ import test_tabs { BrowserTab, css }
 import server/scenarios { wait }
 import ../share/permission { date, march }
 import ./answers
-import ./helpers { accept_for, invited, quote, set_terms }
+import ./helpers {
+  accept_for, cleared_through, invited, quote, quoted_three_times, set_terms, standings,
+}
 import ./main { play }
-import ./renewal_answers { wait_days }
-import ./renewals { ask_through, cleared_through, move_last_day, standings }
 import ./statements
 import ./takedowns
-import ./warnings { quoted_three_times }
 
 test "a marketer asks from a statement, is told why a day won't do, and cancels"
     with scenarios, test_tabs {
   play(() => {
     it = quoted_three_times()
-    tab = it.mia.open_tab("/statements/{it.id}")
+    tab = it.mia.open_tab("/statements/{it.statement_id}")
     tab.click("Ask to renew")
     tab.type("Proposed last day", "2027-03-31")
     tab.type("Note to the customer (optional)", "It's our favorite.")
@@ -41,19 +40,19 @@ test "a use that's ending soon or has ended offers a renewal, and then shows tha
     with scenarios, test_tabs {
   set_time_limit(2m)
   play(() => {
-    // P lasts for months and a request is waiting, so only A and B are running out.
+    // The home page lasts for months and the banner waits, so only the approvals are running out.
     var it = quoted_three_times()
-    move_last_day(it, date(6, 30))
-    _ = quote(it.mia, it.id, "Wow.", :ads, "Banner")
+    it.move_last_day(date(6, 30))
+    _ = quote(it.mia, it.statement_id, "Wow.", :ads, "Banner")
     has_ended = each(false, true)
-    if has_ended { wait_days(edit it, 35) }
+    if has_ended { it.wait_days(35) }
     screens: List<(Text, Int)> = [
       ("/", 2),
-      ("/statements/{it.id}", 2),
+      ("/statements/{it.statement_id}", 2),
       ("/uses", 2),
       ("/takedowns", if has_ended { 2 } else { 0 }),
-      ("/uses/{it.a}", 1),
-      ("/uses/{it.p}", 0),
+      ("/uses/{it.at("Pricing page")}", 1),
+      ("/uses/{it.at("Home page")}", 0),
     ]
 
     (tab, anns) = (it.mia.open_tab("/"), it.ann.open_tab("/"))
@@ -81,7 +80,7 @@ test "a renewal is on the overview and its customer's home page until it lapses"
     with scenarios, test_tabs {
   play(() => {
     it = quoted_three_times()
-    id = ask_through(it, date(6, 30))
+    id = it.ask_to_renew(date(6, 30))
     (mias, anns, bos) = (it.mia.open_tab("/"), it.ann.open_tab("/"), invited("bo").open_tab("/"))
     expect mias.texts(css(".stats dd")) == ["0", "1", "3", "3"]
     expect mias.texts(css("#waiting a")) == ["Renewal through Jun 30, 2027"]
@@ -91,7 +90,7 @@ test "a renewal is on the overview and its customer's home page until it lapses"
     bos.visit("/renewals/{id}")
     expect bos.is_visible("There's no such renewal.")
 
-    it.ann.send(Server.statements.withdraw(it.id))
+    it.ann.send(Server.statements.withdraw(it.statement_id))
     wait(4s)
     for tab in [mias, anns] { expect tab.count(css(".renewal-row, .renewal")) == 0 }
     anns.visit("/renewals/{id}")
@@ -106,8 +105,8 @@ test "the customer sees how long each use will run, and renews the approvals tha
     with scenarios, test_tabs {
   play(() => {
     it = quoted_three_times()
-    move_last_day(it, march(15))
-    _ = ask_through(it, date(4, 30))
+    it.move_last_day(march(15))
+    _ = it.ask_to_renew(date(4, 30))
     tab = it.ann.open_tab("/")
     tab.click("Answer")
     expect tab.texts(css(".statement .status")) == ["Through Mar 15, 2027"]
@@ -131,11 +130,12 @@ test "the customer sees how long each use will run, and renews the approvals tha
     tab.type("Last day", "2027-05-31")
     tab.click("Accept")
     expect tab.is_visible("You accepted, through May 31, 2027.") and tab.count(css("form")) == 0
-    expect standings(it) == cleared_through(date(5, 31), date(5, 31), march(31))
+    expect standings(it.mia, it.statement_id)
+      == cleared_through([date(5, 31), date(5, 31), march(31)])
 
-    tab.visit("/uses/{it.a}")
+    tab.visit("/uses/{it.at("Pricing page")}")
     expect tab.texts(css(".history p"))[0] == "ann renewed “Pricing page” through May 31, 2027"
-    tab.visit("/statements/{it.id}")
+    tab.visit("/statements/{it.statement_id}")
     expect tab.texts(css(".history p"))[0] == "ann accepted a renewal through May 31, 2027"
   })
 }
@@ -144,9 +144,9 @@ test "an approval that has ended says that it stays so unless it's ticked"
     with scenarios, test_tabs {
   play(() => {
     var it = quoted_three_times()
-    wait_days(edit it, 35)
-    it.mia.send(Server.takedowns.mark_taken_down(it.p))
-    tab = it.ann.open_tab("/renewals/{ask_through(it, date(6, 30))}")
+    it.wait_days(35)
+    it.mia.send(Server.takedowns.mark_taken_down(it.at("Home page")))
+    tab = it.ann.open_tab("/renewals/{it.ask_to_renew(date(6, 30))}")
     tab.click("Renew Brochure")
     expect days_shown(tab)
       == [runs("Jun 30"), "This stays ended, since your approval ran through Mar 31, 2027."]
@@ -157,18 +157,19 @@ test "taking back a ticked approval in another tab refuses the acceptance"
     with scenarios, test_tabs {
   play(() => {
     it = quoted_three_times()
-    tab = it.ann.open_tab("/renewals/{ask_through(it, date(6, 30))}")
+    tab = it.ann.open_tab("/renewals/{it.ask_to_renew(date(6, 30))}")
     for box in ["Renew Pricing page", "Renew Brochure"] { tab.click(box) }
-    it.ann.send(Server.answers.revoke(it.a))
+    it.ann.send(Server.answers.revoke(it.at("Pricing page")))
     if each(true, false) { wait(10s) }  // The page may or may not have heard.
     tab.click("Accept")
     expect tab.has_text(css("form"), "An approval that you ticked can no longer be renewed.")
-    expect standings(it) == [:cleared(march(31)), :must_come_down(:revoked), :cleared(march(31))]
+    expect standings(it.mia, it.statement_id)
+      == [:cleared(march(31)), :must_come_down(:revoked), :cleared(march(31))]
     expect tab.texts(css(".use h3")) == ["Brochure", "Home page"]
     expect not tab.is_checked("Renew Brochure")
 
     for step in ["Renew Brochure", "Accept"] { tab.click(step) }
-    expect standings(it)
+    expect standings(it.mia, it.statement_id)
       == [:cleared(date(6, 30)), :must_come_down(:revoked), :cleared(date(6, 30))]
   })
 }
@@ -177,32 +178,34 @@ test "a change of terms refuses the acceptance, and the form starts afresh"
     with scenarios, test_tabs {
   play(() => {
     it = quoted_three_times()
-    tab = it.ann.open_tab("/renewals/{ask_through(it, date(6, 30))}")
+    tab = it.ann.open_tab("/renewals/{it.ask_to_renew(date(6, 30))}")
     tab.click("Renew Brochure")
-    move_last_day(it, date(7, 31))
+    it.move_last_day(date(7, 31))
     if each(true, false) { wait(10s) }
     tab.click("Accept")
     expect tab.has_text(css("form"), "Your terms have changed")
-    expect standings(it) == cleared_through(date(7, 31), march(31), march(31))
+    expect standings(it.mia, it.statement_id)
+      == cleared_through([date(7, 31), march(31), march(31)])
     expect tab.texts(css(".statement .status")) == ["Through Jul 31, 2027"]
     expect tab.value("Last day") == "2027-07-31" and not tab.is_checked("Renew Brochure")
 
     for step in ["Renew Brochure", "Accept"] { tab.click(step) }
-    expect standings(it) == cleared_through(date(7, 31), march(31), date(7, 31))
+    expect standings(it.mia, it.statement_id)
+      == cleared_through([date(7, 31), march(31), date(7, 31)])
   })
 }
 
 test "the customer can decline, even with no use to show" with scenarios, test_tabs {
   play(() => {
     it = quoted_three_times()
-    set_terms(it.ann, it.id, terms => { terms.required = [1] })
-    id = ask_through(it, date(6, 30))
+    set_terms(it.ann, it.statement_id, terms => { terms.required = [1] })
+    id = it.ask_to_renew(date(6, 30))
     tab = it.ann.open_tab("/renewals/{id}")
     expect tab.count(css(".use")) == 0
       and tab.is_visible("There's no use that a later day would keep going.")
     tab.click("Decline")
     expect tab.is_visible("You declined. That changed no use.")
-    mias = it.mia.open_tab("/statements/{it.id}")
+    mias = it.mia.open_tab("/statements/{it.statement_id}")
     expect mias.texts(css(".history p"))[0] == "ann declined a renewal"
   })
 }
@@ -212,8 +215,8 @@ fn uses_listed(tab: BrowserTab) -> List<Text> { tab.texts(css(".use-row .row a, 
 test "an accepted renewal lists each use with its own last day" with scenarios, test_tabs {
   play(() => {
     it = quoted_three_times()
-    it.mia.send(Server.takedowns.mark_taken_down(it.a))
-    id = ask_through(it, date(6, 30))
+    it.mia.send(Server.takedowns.mark_taken_down(it.at("Pricing page")))
+    id = it.ask_to_renew(date(6, 30))
     expect uses_listed(it.mia.open_tab("/renewals/{id}")).is_empty()
     accept_for(it.ann, id, date(5, 31), [])
     for (viewer, who) in [(it.ann, "You"), (it.mia, "ann")] {
@@ -232,10 +235,10 @@ test "an accepted renewal lists each use with its own last day" with scenarios, 
 test "an accepted renewal's list follows what has happened since" with scenarios, test_tabs {
   play(() => {
     var it = quoted_three_times()
-    id = ask_through(it, date(6, 30))
-    accept_for(it.ann, id, date(5, 31), [it.a])
-    wait_days(edit it, 35)
-    move_last_day(it, date(7, 31))
+    id = it.ask_to_renew(date(6, 30))
+    accept_for(it.ann, id, date(5, 31), [it.at("Pricing page")])
+    it.wait_days(35)
+    it.move_last_day(date(7, 31))
     tab = it.mia.open_tab("/renewals/{id}")
     expect tab.texts(css(".standing")) == ["Must come down", "Cleared", "Cleared"]
     expect uses_listed(tab) == [
@@ -248,7 +251,7 @@ test "an accepted renewal's list follows what has happened since" with scenarios
     ]
 
     // No later day would bring any of them back now.
-    set_terms(it.ann, it.id, terms => { terms.required = [1] })
+    set_terms(it.ann, it.statement_id, terms => { terms.required = [1] })
     wait(4s)
     expect uses_listed(tab).is_empty()
     expect tab.is_visible("No use is cleared, or would be but for a last day.")

@@ -1,22 +1,17 @@
 import calls { Seen }
 import tasks
-import server/scenarios { TestClient, kill, move_clock, start, wait }
+import server/scenarios { kill, move_clock, start, wait }
 import ../share/permission { Channel, march, sample_permission }
 import ../share/standing { Standing }
 import ./answers
 import ./helpers {
   ann_and_mia, approve, give_sample, mailed, quote, reworded, run_out, set_terms, standing_of,
-  to_take_down, to_the_team,
+  standings, to_take_down, to_the_team,
 }
 import ./main { play }
 import ./quotations { Proposal }
 import ./statements
 import ./takedowns
-
-// The newest comes first.
-fn standings(viewer: TestClient, statement_id: Str) -> List<Standing> {
-  viewer.send(Server.quotations.of_statement(statement_id)).map(it => it.standing)
-}
 
 test "a use that the customer has allowed again no longer has to come down" with scenarios {
   play(() => {
@@ -78,13 +73,13 @@ test "a replaced quotation isn't cleared by terms that would pass it again" with
     set_terms(ann, id, terms => terms.channels.push(:website))
     expect quote(mia, id, "It's slow.") fails e and e.message.contains("already been submitted")
     ann.send(Server.answers.revoke(second))
-    expect standings(mia, id) == [:must_come_down(:revoked), :replaced(second)]
+    expect standings(mia, id) == [:replaced(second), :must_come_down(:revoked)]
 
     // Nothing is waiting or cleared, so this isn't refused as a repeat.
     third = quote(mia, id, "It's slow.")
-    expect standings(mia, id) == [:waiting, :must_come_down(:revoked), :replaced(second)]
+    expect standings(mia, id) == [:replaced(second), :must_come_down(:revoked), :waiting]
     approve(ann, third)
-    expect standings(mia, id) == [:cleared(march(10)), :replaced(third), :replaced(second)]
+    expect standings(mia, id) == [:replaced(second), :replaced(third), :cleared(march(10))]
   })
 }
 
@@ -96,9 +91,9 @@ test "a quotation whose approval was taken back is only replaced by a new yes" w
     ann.send(Server.answers.revoke(first))
     set_terms(ann, id, terms => terms.channels.push(:print))
     second = quote(mia, id, "It's slow.", :print)
-    expect standings(ann, id) == [:waiting, :must_come_down(:revoked)]
+    expect standings(ann, id) == [:must_come_down(:revoked), :waiting]
     approve(ann, second)
-    expect standings(ann, id) == [:cleared(march(10)), :replaced(second)]
+    expect standings(ann, id) == [:replaced(second), :cleared(march(10))]
     expect to_take_down(mia).is_empty()
   })
 }
@@ -130,7 +125,7 @@ test "a quotation that's marked as taken down isn't replaced" with scenarios {
     (_, mia, id) = ann_and_mia()
     mia.send(Server.takedowns.mark_taken_down(quote(mia, id, "It's slow.")))
     _ = quote(mia, id, "It's slow.")
-    expect standings(mia, id) == [:cleared(march(10)), :taken_down]
+    expect standings(mia, id) == [:taken_down, :cleared(march(10))]
   })
 }
 
@@ -151,7 +146,7 @@ test "an approval that races the earlier quotation's end leaves the use cleared"
 
     was_taken_down = replies[1].status() == 200
     earlier: Standing = if was_taken_down { :taken_down } else { :replaced(second) }
-    expect standings(mia, id) == [:cleared(march(10)), earlier]
+    expect standings(mia, id) == [earlier, :cleared(march(10))]
   })
 }
 
@@ -182,7 +177,7 @@ test "the later quotation replaces the earlier even if the clock was set back be
     expect mia.send(Server.quotations.one(second)).submitted_at
       < mia.send(Server.quotations.one(first)).submitted_at
     approve(ann, second)
-    expect standings(mia, id) == [:cleared(march(10)), :replaced(second)]
+    expect standings(mia, id) == [:replaced(second), :cleared(march(10))]
   })
 }
 

@@ -13,7 +13,7 @@ import ../share/permission { march }
 import ../share/standing { Standing }
 import ./answers
 import ./helpers {
-  approve, mailed, open_book, quote, set_terms, standing_of, to_take_down, to_the_team,
+  approve, mailed, open_book, quote, set_terms, standing_of, standings, to_take_down, to_the_team,
 }
 import ./quotations
 import ./statements
@@ -21,13 +21,9 @@ import ./takedowns
 
 const saved: [u8] = embed "two_spellings.bin"
 
-// This and `standings` have the oldest first.
+// The oldest comes first.
 fn ids(mia: TestClient, id: Str) -> List<Text> {
   mia.send(Server.quotations.of_statement(id)).map(it => copy it.id).reversed()
-}
-
-fn standings(mia: TestClient, id: Str) -> List<Standing> {
-  ids(mia, id).map(use => standing_of(mia, use))
 }
 
 test "a saved use that passed over a no at another spelling must come down" with scenarios {

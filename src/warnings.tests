@@ -1,31 +1,19 @@
 // The mail that warns the team before a use ends.
 import test_tabs { css, open_tab }
-import server/scenarios { TestClient, checkpoint, kill, start, wait }
+import server/scenarios { checkpoint, kill, start, wait }
 import ../share/permission { date, march }
 import ./answers
 import ./helpers {
-  ann_and_mia_all_march, approve, mailed, quote, set_terms, sign_in_by_form, warnings,
+  ann_and_mia_all_march, mailed, quote, quoted_three_times, set_terms, sign_in_by_form, warnings,
 }
 import ./main { play }
 import ./takedowns
-
-// Ann's statement lasts through March 31. `p` has passed, and she has approved `a` and `b`.
-pub data Quoted { ann: TestClient, mia: TestClient, id: Text, p: Text, a: Text, b: Text }
-
-pub fn quoted_three_times() -> Quoted {
-  (ann, mia, id) = ann_and_mia_all_march()
-  p = quote(mia, id, "I love it.")
-  a = quote(mia, id, "I really love it.", :website, "Pricing page")
-  b = quote(mia, id, "I love it.", :print, "Brochure")
-  for use in [a, b] { approve(ann, use) }
-  Quoted { ann, mia, id, p, a, b }
-}
 
 test "the team is warned once, 30 days and 7 days before any use's last day" with scenarios {
   set_time_limit(2m)
   play(() => {
     it = quoted_three_times()
-    set_terms(it.ann, it.id, terms => { terms.last_day = date(4, 30) })
+    set_terms(it.ann, it.statement_id, terms => { terms.last_day = date(4, 30) })
 
     // Each of these waits runs from just before one midnight to just before the next.
     wait(14h + 45m)
@@ -71,7 +59,7 @@ test "only a use that's cleared causes a warning" with scenarios {
 test "a warning's link leads to the uses that are ending soon" with scenarios, test_tabs {
   play(() => {
     it = quoted_three_times()
-    set_terms(it.ann, it.id, terms => { terms.last_day = date(4, 1) })
+    set_terms(it.ann, it.statement_id, terms => { terms.last_day = date(4, 1) })
     tab = open_tab("/ending")
     sign_in_by_form(tab, "mia", "a-password")
     expect tab.texts(css(".use-row a"))
