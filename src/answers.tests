@@ -1,11 +1,14 @@
 import server/scenarios { TestClient, wait }
 import ../share/permission { march, sample_permission }
 import ./helpers {
-  ann_and_mia, approve, approve_having_seen, invited, quote, set_terms, signed_in, standing_of,
+  ann_and_mia, ann_and_mia_all_march, approve, approve_having_seen, invited, quote, set_terms,
+  signed_in, standing_of, standings,
 }
 import ./main { play }
 import ./quotations
+import ./refusals
 import ./statements
+import ./takedowns
 
 test "only the quoted customer can answer" with scenarios {
   play(() => {
@@ -95,5 +98,23 @@ test "a use that the customer has said no to isn't cleared by their earlier yes"
 
     expect standing_of(mia, asked) == :declined
     expect standing_of(mia, approved) == :must_come_down(:revoked)
+  })
+}
+
+test "a lapsed request waits again once the permission is back, unless it was canceled"
+    with scenarios {
+  play(() => {
+    (ann, mia, id) = ann_and_mia_all_march()
+    (wow, gosh) = (quote(mia, id, "Wow."), quote(mia, id, "Gosh."))
+    set_terms(ann, id, terms => { terms.last_day = march(1) })
+    wait(24h)
+    expect standings(mia, id) == [:lapsed, :lapsed]
+    expect ann.send(Server.answers.decline(wow)) fails e
+      and e.message == "The permission to quote this statement has ended."
+
+    mia.send(Server.takedowns.cancel_request(gosh))
+    set_terms(ann, id, terms => { terms.last_day = march(31) })
+    expect standings(mia, id) == [:waiting, :canceled]
+    expect mia.send(Server.refusals.of_statement(id)).size == 0
   })
 }

@@ -1,10 +1,14 @@
 import test_tabs { css }
 import server/scenarios { wait }
-import ../share/permission { march }
-import ./helpers { ann_and_mia, give_sample, id_of, invited, quote, set_terms, signed_in }
+import ../share/permission { date, march }
+import ./helpers {
+  ann_and_mia, ann_and_mia_all_march, give_sample, id_of, invited, quote, set_terms, signed_in,
+}
 import ./main { play }
 import ./people
+import ./renewals
 import ./sample_book { sample_book }
+import ./statements
 
 test "the overview counts and lists what needs attention, and follows the date"
     with scenarios, test_tabs {
@@ -83,5 +87,23 @@ test "a new book's screens say that they're empty" with scenarios, test_tabs {
     expect tab.texts(css(".stats dd")) == ["0", "0", "0", "0"] and tab.count(css(".empty")) == 2
     tab.click("New quotation")
     expect tab.is_visible("Invite a customer")
+  })
+}
+
+test "the renewal and the request that have waited longest come first" with scenarios, test_tabs {
+  play(() => {
+    (ann, mia, first) = ann_and_mia_all_march()
+    same = ann.send(Server.statements.one(first)).permission
+    second = ann.send(Server.statements.give("Ann, Fernway", same.sentences, same.terms))
+    _ = mia.send(Server.renewals.ask(second, date(6, 30), ""))
+    wait(1h)
+    _ = mia.send(Server.renewals.ask(first, date(4, 30), ""))
+    _ = quote(mia, second, "Wow.", place: "Poster")
+    _ = quote(mia, first, "Wow.", place: "Banner")
+
+    (june, april) = ("Renewal through Jun 30, 2027", "Renewal through Apr 30, 2027")
+    expect mia.open_tab("/").texts(css("#waiting a")) == ["Poster", "Banner", june, april]
+    expect ann.open_tab("/").texts(css(".renewal-row p a, .use h3"))
+      == [june, april, "Poster", "Banner"]
   })
 }

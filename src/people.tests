@@ -1,7 +1,9 @@
-import test_tabs { open_tab }
+import test_tabs { css, open_tab }
 import server/scenarios { anonymous, checkpoint }
 import ./account
-import ./helpers { give_sample, id_of, invited, mailed_code, sign_in_by_form, signed_in }
+import ./helpers {
+  ann_and_mia_all_march, give_sample, id_of, invited, mailed_code, sign_in_by_form, signed_in,
+}
 import ./main { play }
 import ./people
 import ./reset
@@ -72,5 +74,33 @@ test "a marketer can't take over or delete a customer's account" with scenarios 
     expect mia.send(Server.people.invite("Mal", "ann@example.com", :customer)) fails _
     expect mia.send(Server.people.withdraw(id_of(mia, "ann"))) fails _
     expect ann.send(Server.account.my_name()) == "ann"
+  })
+}
+
+test "an invitation can be deleted until it's answered, and then sent again"
+    with scenarios, test_tabs {
+  play(() => {
+    ((_, mia, _), since) = (ann_and_mia_all_march(), checkpoint())
+    mia.send(Server.people.invite("Bo", "bo@example.com", :customer))
+    bos = open_tab("/reset#{mailed_code("bo", since)}")
+    office = mia.open_tab("/people")
+    expect office.count(css("button", text: "Delete")) == 1
+    office.click("Delete bo@example.com")
+    expect not office.has_text(css("main"), "bo@example.com")
+    bos.type("Password", "a-password")
+    bos.click("Set password")
+    expect bos.is_visible("This link has been used or has expired.")
+
+    again = checkpoint()
+    mia.send(Server.people.invite("Bo", "bo@example.com", :customer))
+    bos.visit("/reset#{mailed_code("bo", again)}")
+    bos.type("Password", "a-password")
+    for step in ["Set password", "Sign in with it"] { bos.click(step) }
+    sign_in_by_form(bos, "bo", "a-password")
+    expect bos.is_visible("Give a statement")
+
+    office.reload()
+    expect office.has_text(css("main"), "bo@example.com")
+    expect office.count(css("button", text: "Delete")) == 0
   })
 }

@@ -3,9 +3,11 @@ import server/scenarios { wait }
 import ../share/permission { date, march }
 import ./answers
 import ./helpers {
-  accept_for, cleared_through, invited, quote, quoted_three_times, set_terms, standings,
+  accept_for, ann_and_mia_all_march, cleared_through, invited, quote, quoted_three_times, set_terms,
+  standings,
 }
 import ./main { play }
+import ./renewals
 import ./statements
 import ./takedowns
 
@@ -255,5 +257,23 @@ test "an accepted renewal's list follows what has happened since" with scenarios
     wait(4s)
     expect uses_listed(tab).is_empty()
     expect tab.is_visible("No use is cleared, or would be but for a last day.")
+  })
+}
+
+test "someone who opens a form that they can't use is told why" with scenarios, test_tabs {
+  play(() => {
+    (ann, mia, id) = ann_and_mia_all_march()
+    asking: Text = "/statements/{id}/renew"
+    expect ann.open_tab(asking).is_visible("Only the marketing team can ask for a renewal.")
+    tab = mia.open_tab("/statements/{id}/terms")
+    expect tab.is_visible("You can't change this statement's terms.")
+
+    _ = mia.send(Server.renewals.ask(id, date(6, 30), ""))
+    tab.visit(asking)
+    expect tab.texts(css("main .alert")) == ["A renewal is already waiting. See the request"]
+
+    ann.send(Server.statements.withdraw(id))
+    tab.reload()
+    expect tab.is_visible("This statement has been withdrawn, so it can't be renewed.")
   })
 }

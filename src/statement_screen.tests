@@ -1,10 +1,16 @@
-import test_tabs { css }
+import test_tabs { BrowserTab, css }
 import server/scenarios { wait }
 import ../share/permission { march }
-import ./helpers { ann_and_mia, approve, give_sample, quote, set_terms }
+import ./helpers {
+  ann_and_mia, ann_and_mia_all_march, approve, give_sample, id_of, quote, quoted_once, set_terms,
+  signed_in,
+}
 import ./main { play }
+import ./people
 import ./statements
 import ./takedowns
+
+fn actions(tab: BrowserTab) -> List<Text> { tab.texts(css("main button, main .button")) }
 
 test "a customer sees where they're quoted, and withdraws" with scenarios, test_tabs {
   play(() => {
@@ -46,7 +52,7 @@ test "a marketer can quote a statement, but not change it" with scenarios, test_
   play(() => {
     (_, mia, id) = ann_and_mia()
     tab = mia.open_tab("/statements/{id}")
-    expect tab.texts(css("main button, main .button")) == ["Ask to renew", "Quote this"]
+    expect actions(tab) == ["Ask to renew", "Quote this"]
     expect tab.is_visible("This hasn't been quoted.") and tab.is_visible("Given by ann@example.com")
   })
 }
@@ -128,5 +134,40 @@ test "an old form doesn't bring back a channel that was removed on another devic
     tab.click("Save terms")
     expect tab.texts(css(".history .terms"))[0]
       == "Email, through Mar 20, 2027. Sentence 2 must stay."
+  })
+}
+
+test "a customer renews a permission that has ended, for a day that hasn't passed"
+    with scenarios, test_tabs {
+  play(() => {
+    (ann, _, id) = ann_and_mia_all_march()
+    set_terms(ann, id, terms => { terms.last_day = march(1) })
+    wait(24h)
+    tab = ann.open_tab("/statements/{id}")
+    expect actions(tab) == ["Withdraw permission", "Renew"]
+    for step in ["Renew", "Print", "Save terms"] { tab.click(step) }
+    expect tab.is_visible("That day has passed. Choose a later one.")
+
+    for channel in ["Website", "Email", "Print"] { tab.click(channel) }
+    tab.type("Last day", "2027-03-20")
+    tab.click("Save terms")
+    expect tab.texts(css(".history .terms"))[0] == "Only by asking, through Mar 20, 2027."
+    expect actions(tab) == ["Withdraw permission", "Change terms"]
+  })
+}
+
+test "a statement stays withdrawn once its customer's account is enabled again"
+    with scenarios, test_tabs {
+  play(() => {
+    it = quoted_once()
+    for is_disabled in [true, false] {
+      it.mia.send(Server.people.set_disabled(id_of(it.mia, "ann"), is_disabled))
+    }
+
+    tab = signed_in("ann").open_tab("/statements/{it.statement_id}")
+    expect tab.texts(css(".statement .status")) == ["Withdrawn"] and actions(tab).is_empty()
+    expect tab.texts(css(".history p"))[0] == "mia disabled the account, which withdrew permission"
+    expect tab.texts(css(".standing")) == ["Must come down"]
+    expect tab.texts(css(".why")) == ["The permission was withdrawn."]
   })
 }
