@@ -1,7 +1,7 @@
 // When a use is running out, and what renewing its permission does.
 import time { Date }
 import ./permission { Permission, Restriction, Terms }
-import ./standing { Consent, Standing, Use }
+import ./standing { Consent, Overrides, Standing, Use }
 
 // What "ending soon" means.
 pub const days_of_warning = 30
@@ -59,19 +59,14 @@ const first_day = Date { year: 0, month: 1, day: 1 }
 
 // Whether a use is cleared, or would be but for a last day. A use's standing today can't tell,
 // since one that has ended may have been stopped for another reason too.
-pub fn is_renewable(
-  use: Use,
-  replaced_by: Text?,
-  has_said_no: Bool,
-  permission: Permission,
-) -> Bool {
+pub fn is_renewable(use: Use, overrides: Overrides, permission: Permission) -> Bool {
   claim result
     == (not use.is_closed
-      and replaced_by is none
-      and not has_said_no
+      and overrides.replaced_by is none
+      and not overrides.has_said_no
       and is_ever_permitted(use, permission))
 
-  use.standing(replaced_by, has_said_no, permission, first_day) is :cleared(_)
+  use.standing(overrides, permission, first_day) is :cleared(_)
 }
 
 pub spec fn is_ever_permitted(use: Use, permission: Permission) -> Bool {

@@ -31,17 +31,16 @@ pub type Standing =
 
 pub fn Consent.was_given(self) -> Bool { self is :passed | :approved(_) | :revoked }
 
-// A quotation can't tell what has become of the others of its use, so get `replaced_by` from
-// src/replacements.stet, and `has_said_no` from src/refusals.stet.
-pub fn Use.standing(
-  self,
-  replaced_by: Text?,
-  has_said_no: Bool,
-  permission: Permission,
-  today: Date,
-) -> Standing {
+// What outweighs a quotation's own consent: a later quotation that has replaced it, and a no that
+// stands against its use. A quotation can't tell these by itself, so src/standings.stet finds them.
+pub data Overrides { replaced_by: Text?, has_said_no: Bool }
+
+// This is for a quotation that's known to have neither, and for claims about the terms alone.
+pub const no_overrides = Overrides { replaced_by: none, has_said_no: false }
+
+pub fn Use.standing(self, overrides: Overrides, permission: Permission, today: Date) -> Standing {
   // Nothing is cleared over the customer's no.
-  claim if has_said_no { result is not :cleared(_) }
+  claim if overrides.has_said_no { result is not :cleared(_) }
 
   // Nothing is cleared after a withdrawal, or for a day past the customer's last.
   claim if result is :cleared(last_day) {
@@ -57,12 +56,12 @@ pub fn Use.standing(
   // A use that passed stays cleared for as long as it would pass again, unless it's replaced or the
   // customer has said no to it.
   claim if @consent is :passed and not @is_closed and permission.passes(@wording, @channel, today) {
-    result is :cleared(_) or replaced_by is not none or has_said_no
+    result is :cleared(_) or overrides.replaced_by is not none or overrides.has_said_no
   }
 
   // A use is cleared for just as long as it has permission, and the sooner last day is shown.
-  claim if not @is_closed and replaced_by is none {
-    (result is :cleared(_)) == (not has_said_no and @is_permitted(permission, today))
+  claim if not @is_closed and overrides.replaced_by is none {
+    (result is :cleared(_)) == (not overrides.has_said_no and @is_permitted(permission, today))
   }
 
   claim if result is :cleared(last_day) {
@@ -76,13 +75,13 @@ pub fn Use.standing(
       :withdrawn => permission.is_withdrawn
       :ended(last_day) => last_day < today
       :revoked => @consent is :revoked
-      :said_no => has_said_no
+      :said_no => overrides.has_said_no
       :channel_removed => not permission.terms.channels.has(@channel)
       :sentence_required => permission.is_in_force(today) and @consent is not :revoked
     }
   }
 
-  claim if result is :must_come_down(reason) and has_said_no and @consent is :passed {
+  claim if result is :must_come_down(reason) and overrides.has_said_no and @consent is :passed {
     reason is :said_no
   }
 
@@ -92,17 +91,18 @@ pub fn Use.standing(
 
   // A use that may have been published is never lost track of.
   spec may_be_up = not @is_closed and @consent is not :asked | :declined
-  claim (result is :cleared(_) | :must_come_down(_)) == (may_be_up and replaced_by is none)
-  claim (result is :replaced(_)) == (may_be_up and replaced_by is not none)
-  claim if result is :replaced(id) { replaced_by == id }
+  claim (result is :cleared(_) | :must_come_down(_))
+    == (may_be_up and overrides.replaced_by is none)
+  claim (result is :replaced(_)) == (may_be_up and overrides.replaced_by is not none)
+  claim if result is :replaced(id) { overrides.replaced_by == id }
 
   match @consent {
     :declined => :declined
     :asked if @is_closed => :canceled
     :asked => if permission.is_in_force(today) { :waiting } else { :lapsed }
     _ if @is_closed => :taken_down
-    _ if replaced_by is some(id) => :replaced(id)
-    :passed | :approved(_) if has_said_no => :must_come_down(:said_no)
+    _ if overrides.replaced_by is some(id) => :replaced(id)
+    :passed | :approved(_) if overrides.has_said_no => :must_come_down(:said_no)
     _ if permission.is_withdrawn => :must_come_down(:withdrawn)
     :revoked => :must_come_down(:revoked)
     :passed => @standing_by_terms(permission, today)
@@ -113,14 +113,13 @@ pub fn Use.standing(
 // Whether changing the permission from `before` to `after` makes this use have to come down.
 pub fn Use.is_brought_down(
   self,
-  replaced_by: Text?,
-  has_said_no: Bool,
+  overrides: Overrides,
   before: Permission,
   after: Permission,
   today: Date,
 ) -> Bool {
-  @standing(replaced_by, has_said_no, before, today) is :cleared(_)
-    and @standing(replaced_by, has_said_no, after, today) is :must_come_down(_)
+  @standing(overrides, before, today) is :cleared(_)
+    and @standing(overrides, after, today) is :must_come_down(_)
 }
 
 fn Use.standing_by_terms(self, permission: Permission, today: Date) -> Standing {
@@ -190,21 +189,21 @@ pub proof fn an_approval_is_honored(use: Use, permission: Permission, today: Dat
   require use.approved_in == permission.revisions.latest and permission.revisions.is_valid()
   require not permission.is_withdrawn and today <= permission.terms.last_day
 
-  claim use.standing(none, false, permission, today) == :cleared(permission.terms.last_day)
+  claim use.standing(no_overrides, permission, today) == :cleared(permission.terms.last_day)
 }
 
 // Waiting never brings back a use that had lost its permission.
 pub proof fn time_clears_nothing(use: Use, permission: Permission, today: Date, later: Date) {
-  require today <= later and use.standing(none, false, permission, later) is :cleared(_)
+  require today <= later and use.standing(no_overrides, permission, later) is :cleared(_)
 
-  claim use.standing(none, false, permission, today) is :cleared(_)
+  claim use.standing(no_overrides, permission, today) is :cleared(_)
 }
 
 // Unticking a channel stops every use on it, unless they approved that use as an exception to
 // terms that already left the channel out.
 pub proof fn a_removed_channel_is_respected(use: Use, permission: Permission, today: Date) {
   require not permission.terms.channels.has(use.channel)
-  require use.standing(none, false, permission, today) is :cleared(_)
+  require use.standing(no_overrides, permission, today) is :cleared(_)
 
   claim use.consent is :approved(seen) and not seen.channels.has(use.channel)
   claim use.is_exception_to(:not_on(use.channel), permission)

@@ -11,13 +11,13 @@ fn approved(channel: Channel = :website) -> Use {
 fn after_change(use: Use, today: Int, change: fn(edit Permission)) -> Standing {
   var changed = sample_permission()
   change(edit changed)
-  use.standing(none, false, changed, march(today))
+  use.standing(no_overrides, changed, march(today))
 }
 
 test "a use is cleared through the last day, and must then come down" {
   use = each(passed(), approved())
-  expect use.standing(none, false, sample_permission(), march(10)) == :cleared(march(10))
-  expect use.standing(none, false, sample_permission(), march(11))
+  expect use.standing(no_overrides, sample_permission(), march(10)) == :cleared(march(10))
+  expect use.standing(no_overrides, sample_permission(), march(11))
     == :must_come_down(:ended(march(10)))
 }
 
@@ -49,16 +49,15 @@ test "a request is never cleared by the terms, even ones that would now pass it"
     (Consent.declined, Standing.declined, Standing.declined),
     (Consent.revoked, Standing.must_come_down(:revoked), Standing.taken_down),
   )
-  expect Use { ..passed(), consent }.standing(none, false, sample_permission(), march(1)) == open
+  expect Use { ..passed(), consent }.standing(no_overrides, sample_permission(), march(1)) == open
   expect Use { ..passed(), consent, is_closed: true }.standing(
-    none,
-    false,
+    no_overrides,
     sample_permission(),
     march(1),
   ) == closed
 }
 
-expect Use { ..passed(), consent: :asked }.standing(none, false, sample_permission(), march(11))
+expect Use { ..passed(), consent: :asked }.standing(no_overrides, sample_permission(), march(11))
   == :lapsed
 
 // An older book may have an approval that a later no didn't take back.
@@ -66,6 +65,7 @@ test "a no brings a use down, and is the reason that's given whatever else has h
   var given = sample_permission()
   given.terms.channels = each([Channel.website], [Channel.email])
   given.is_withdrawn = each(true, false)
-  expect each(passed(), approved()).standing(none, true, given, march(each(1, 11)))
+  after_a_no = Overrides { replaced_by: none, has_said_no: true }
+  expect each(passed(), approved()).standing(after_a_no, given, march(each(1, 11)))
     == :must_come_down(:said_no)
 }

@@ -10,8 +10,8 @@ import ./book
 import ./notices
 import ./quotations { advance }
 import ./records { Quotation, Statement, Step }
-import ./refusals
 import ./replacements
+import ./standings
 import ./state { State }
 
 // A quotation never changes, so its id says what the customer saw of it. The terms can, and they
@@ -103,14 +103,14 @@ fn is_use_cleared(
 
   key = quotation.use_key()
   uses = access.quotations_of(db, user, quotation.statement_id)
-  (replaced_by, refused) = (replacements.among(db, uses), refusals.among(db, uses))
+  overrides = standings.overrides_among(db, uses)
   for done, it in uses {
     invariant every i in 0..done {
       not (uses[i].row.is_same_use(quotation) and book.is_cleared(db, uses[i].id, today))
     }
 
     if it.row.use_key() != key { continue }
-    standing = it.row.use.standing(replaced_by.get(it.id), refused.has(it.id), given, today)
+    standing = it.row.use.standing(overrides.of(it.id), given, today)
     prove identical(db.quotation(it.id), some(it.row)) and it.row.is_same_use(quotation)
     prove book.agrees_with(db, it.id, today, standing)
     if standing is :cleared(_) { return true }

@@ -2,7 +2,7 @@
 // can look at every row and never run. The code finds the same answers by lists and indexes.
 import time { Date }
 import ../share/renewal { is_ever_permitted }
-import ../share/standing { Consent, Standing }
+import ../share/standing { Consent, Overrides, Standing }
 import ./records { Quotation }
 import ./state { State }
 
@@ -50,6 +50,12 @@ pub spec fn is_approved_after(db: State, id: Str, quotation: Quotation) -> Bool 
       and later.is_same_use(quotation)
       and later.use.consent is :approved(_)
   }
+}
+
+// Whether `overrides` are the true ones for `quotation`, which is saved under `id`.
+pub spec fn has_overrides(db: State, id: Str, quotation: Quotation, overrides: Overrides) -> Bool {
+  (overrides.replaced_by is not none) == is_replaced(db, id)
+    and overrides.has_said_no == has_said_no(db, quotation)
 }
 
 pub spec fn has_permission(db: State, id: Str, today: Date) -> Bool {

@@ -10,7 +10,7 @@ import ./notices
 import ./quotations { add, advance, is_repeat }
 import ./records { Quotation }
 import ./refusals
-import ./replacements
+import ./standings
 import ./state { State }
 
 pub type Place = records.Place
@@ -96,9 +96,8 @@ fn check_is_cleared(
     == (access.may_see_statement(db, user, found.row.statement_id)
       and book.is_cleared(db, found.id, today))
 
-  replaced_by = replacements.of(db, user, found)
-  has_said_no = refusals.stands_against(db, user, found.row)
-  if found.row.use.standing(replaced_by, has_said_no, given, today) is not :cleared(_) {
+  overrides = standings.overrides_of(db, user, found)
+  if found.row.use.standing(overrides, given, today) is not :cleared(_) {
     fail calls.invalid("This use isn't cleared now, so it can't be moved.")
   }
 }
@@ -111,7 +110,7 @@ fn check_passes(db: State, user: User, moved: Quotation, given: Permission, toda
     and given.is_in_force(today)
 
   has_said_no = refusals.stands_against(db, user, moved)
-  if is_repeat(db, user, moved, has_said_no, given, today) {
+  if is_repeat(db, user, moved, given, today) {
     fail calls.invalid(
       "This quotation is already waiting or cleared in that place.",
       field: "place",

@@ -13,9 +13,8 @@ import ../share/renewal { is_warning_due }
 import ./access { Visible }
 import ./book
 import ./mail_settings
-import ./refusals
-import ./replacements
 import ./roles { Role }
+import ./standings
 import ./state { database, State }
 
 // A request and an answer have their quotation's id, and those about a renewal have its id.
@@ -93,7 +92,7 @@ pub fn needs_on(db: State, today: Date) -> Needs {
     Visible { id, customer_id: stored.owner, row: copy row }
   })
 
-  (replaced_by, refused) = (replacements.among(db, quotations), refusals.among(db, quotations))
+  overrides = standings.overrides_among(db, quotations)
   prove every id: Text {
     if db.quotation(id) is not none { access.has_id(quotations, id) }
   }
@@ -111,7 +110,7 @@ pub fn needs_on(db: State, today: Date) -> Needs {
     prove identical(db.quotation(it.id), some(it.row))
     quoted = db.statements.get(it.row.statement_id) else continue
     given = (quoted.read(private_rows.read_as(it.customer_id)) else continue).permission
-    standing = it.row.use.standing(replaced_by.get(it.id), refused.has(it.id), given, today)
+    standing = it.row.use.standing(overrides.of(it.id), given, today)
     prove if db.is_valid() { book.agrees_with(db, it.id, today, standing) }
     prove if standing is :cleared(last_day) { book.last_day(db, it.id) == last_day }
     if standing is :must_come_down(_) { needs.reminder = true }

@@ -14,6 +14,7 @@ import ./records { Note, Place, Quotation, Step }
 import ./refusals
 import ./replacements
 import ./shown { ShownQuotation }
+import ./standings
 import ./state { State }
 
 export query list(user: User, now: Now, db: State) -> List<ShownQuotation> {
@@ -47,8 +48,7 @@ export query one(user: User, now: Now, db: State, id: Text) -> ShownQuotation {
   claim if succeeds { result.id == id and result.is_true_to(db, time.date(now)) }
 
   found = access.quotation(db, user, id)
-  has_said_no = refusals.stands_against(db, user, found.row)
-  shown.quotation(db, user, time.date(now), found, replacements.of(db, user, found), has_said_no)
+  shown.quotation(db, user, time.date(now), found, standings.overrides_of(db, user, found))
 }
 
 fn show_all(
@@ -69,8 +69,8 @@ fn show_all(
     result.all(it => it.is_true_to(db, today))
   }
 
-  (replaced_by, refused) = (replacements.among(db, all), refusals.among(db, all))
-  all.map(it => shown.quotation(db, user, today, it, replaced_by.get(it.id), refused.has(it.id)))
+  overrides = standings.overrides_among(db, all)
+  all.map(it => shown.quotation(db, user, today, it, overrides.of(it.id)))
 }
 
 pub data Proposal {
@@ -138,7 +138,7 @@ export mutation submit(
     quotation.note = ""  // The form hides that field, but still sends what was typed in it.
   }
 
-  if is_repeat(db, user, quotation, has_said_no, given, today) {
+  if is_repeat(db, user, quotation, given, today) {
     fail calls.invalid("That quotation has already been submitted for that place.")
   }
 
@@ -186,14 +186,12 @@ pub fn is_repeat(
   db: State,
   user: User,
   quotation: Quotation,
-  has_said_no: Bool,
   given: Permission,
   today: time.Date,
 ) -> Bool {
   proved require db.statement(quotation.statement_id) is some(quoted)
     and identical(quoted.permission, given)
     and given.is_in_force(today)
-  proved require has_said_no == book.has_said_no(db, quotation)
 
   claim if succeeds and not result {
     every id: Text { not book.is_open_request_for(db, id, quotation) }
@@ -206,7 +204,7 @@ pub fn is_repeat(
   key = quotation.use_key()
   others = access.quotations_of(db, user, quotation.statement_id)
   earlier = others.filter(other => other.row.use_key() == key)
-  replaced_by = replacements.among(db, earlier)
+  overrides = standings.overrides_among(db, earlier)
   prove replacements.has_whole_uses(db, earlier)
   prove every id: Text {
     if book.is_repeated_by(db, id, quotation, today) { access.has_id(earlier, id) }
@@ -215,7 +213,7 @@ pub fn is_repeat(
   for done, it in earlier {
     invariant every i in 0..done { not book.is_repeated_by(db, earlier[i].id, quotation, today) }
 
-    standing = it.row.use.standing(replaced_by.get(it.id), has_said_no, given, today)
+    standing = it.row.use.standing(overrides.of(it.id), given, today)
     prove identical(db.quotation(it.id), some(it.row)) and it.row.is_same_use(quotation)
     prove book.agrees_with(db, it.id, today, standing)
     prove (standing is :waiting | :cleared(_)) == book.is_repeated_by(db, it.id, quotation, today)

@@ -4,6 +4,7 @@ import time { Date }
 import server/backend { Now, Tx, User }
 import ../share/permission { Terms }
 import ../share/renewal { is_extension, renewed }
+import ../share/standing { no_overrides }
 import ./access { Visible }
 import ./book
 import ./history
@@ -31,7 +32,7 @@ export query uses(user: User, now: Now, db: State, id: Text) -> List<ShownQuotat
 
   statement = access.statement(db, user, access.renewal(db, user, id).row.statement_id)
   renewable_uses(db, user, statement)
-    .map(it => shown.quotation(db, user, time.date(now), it, none, false))
+    .map(it => shown.quotation(db, user, time.date(now), it, no_overrides))
 }
 
 // `seen` has the number of the last change of terms that the customer saw, and `ticked` has the ids

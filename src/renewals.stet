@@ -10,9 +10,8 @@ import ./book
 import ./history
 import ./notices
 import ./records { Quotation, Renewal, RenewalStep, Statement }
-import ./refusals
-import ./replacements
 import ./shown { ShownRenewal }
+import ./standings
 import ./state { State }
 import ./statements { day_has_passed }
 
@@ -160,7 +159,7 @@ pub fn renewable_uses(
   }
 
   uses = access.quotations_of(db, user, statement.id)
-  (replaced_by, refused) = (replacements.among(db, uses), refusals.among(db, uses))
+  overrides = standings.overrides_among(db, uses)
   given = statement.row.permission
   var found = List<Visible<Quotation>>()
   for done, it in uses {
@@ -170,7 +169,7 @@ pub fn renewable_uses(
         == (book.is_renewable(db, id) and any i in 0..done { uses[i].id == id })
     }
 
-    is_kept = is_renewable(it.row.use, replaced_by.get(it.id), refused.has(it.id), given)
+    is_kept = is_renewable(it.row.use, overrides.of(it.id), given)
     prove identical(db.quotation(it.id), some(it.row))
     prove is_kept == book.is_renewable(db, it.id)
     if is_kept { found.push(it) }

@@ -22,21 +22,13 @@ pub fn among(db: State, quotations: [Visible<Quotation>]) -> Map<Text, Text> {
   pair_up(quotations)
 }
 
-// Returns the id of the quotation that replaced this one.
-pub fn of(db: State, user: User, found: Visible<Quotation>) -> Text? {
-  proved require identical(db.quotation(found.id), some(found.row))
-  claim if succeeds { (result is not none) == is_replaced(db, found.id) }
-
-  copy try among(db, access.quotations_of(db, user, found.row.statement_id)).get(found.id)
-}
-
 pub fn check_not_replaced(db: State, user: User, found: Visible<Quotation>) {
   proved require identical(db.quotation(found.id), some(found.row))
   claim succeeds
     == (access.may_see_statement(db, user, found.row.statement_id)
       and not is_replaced(db, found.id))
 
-  if of(db, user, found) is not none {
+  if among(db, access.quotations_of(db, user, found.row.statement_id)).has(found.id) {
     fail calls.invalid("This has been replaced by a later quotation.")
   }
 }

@@ -3,7 +3,7 @@ import time { Date }
 import server/backend { User }
 import ../share/permission { Channel, Permission }
 import ../share/renewal { RenewalStanding, is_running_out }
-import ../share/standing { Consent, Standing }
+import ../share/standing { Consent, Overrides, Standing, no_overrides }
 import ./access { Visible }
 import ./account
 import ./book
@@ -86,31 +86,25 @@ pub fn quotation(
   user: User,
   today: Date,
   found: Visible<Quotation>,
-  replaced_by: Text?,
-  has_said_no: Bool,
+  overrides: Overrides,
 ) -> ShownQuotation {
   proved require identical(db.quotation(found.id), some(found.row))
 
   claim succeeds == access.may_see_statement(db, user, found.row.statement_id)
   claim if succeeds { result.id == found.id }
-  claim if succeeds
-      and (replaced_by is not none) == book.is_replaced(db, found.id)
-      and has_said_no == book.has_said_no(db, found.row) {
+  claim if succeeds and book.has_overrides(db, found.id, found.row, overrides) {
     result.is_true_to(db, today)
   }
 
   // If only a last day could stop the use, its standing has that day.
-  claim if succeeds
-      and replaced_by is none
-      and not has_said_no
-      and book.is_renewable(db, found.id) {
+  claim if succeeds and overrides == no_overrides and book.is_renewable(db, found.id) {
     result.has_last_day_in(db)
   }
 
   (saved, use) = (found.row, found.row.use)
   quoted = access.statement(db, user, saved.statement_id)
-  standing = use.standing(replaced_by, has_said_no, quoted.row.permission, today)
-  is_open = not use.is_closed and replaced_by is none
+  standing = use.standing(overrides, quoted.row.permission, today)
+  is_open = not use.is_closed and overrides.replaced_by is none
   may_close = access.is_staff(user) and is_open
   ShownQuotation {
     id: found.id,
@@ -124,7 +118,7 @@ pub fn quotation(
     standing,
     consent: use.consent,
     approved_in: use.approved_in,
-    has_said_no,
+    has_said_no: overrides.has_said_no,
     is_running_out: is_running_out(standing, today),
     may_answer: found.is_about(user) and standing is :waiting,
     may_revoke: found.is_about(user) and use.consent is :approved(_) and is_open,

@@ -6,15 +6,15 @@ import server/backend { Now, Tx, User }
 import server/private_rows { Private }
 import ../share/permission { Channel, Permission, Terms, Wording }
 import ../share/sentences { tidy }
+import ../share/standing { no_overrides }
 import ./access { Visible }
 import ./account
 import ./book
 import ./history
 import ./notices
 import ./records { Happening, Statement }
-import ./refusals
-import ./replacements
 import ./shown { ShownStatement }
+import ./standings
 import ./state { max_statements, State }
 import ./withdrawals
 
@@ -118,7 +118,8 @@ export mutation change_terms(
           and was.permission.terms.channels.has(it.use.channel)
           and not result.channels.has(it.use.channel) {
         db.statement(id) is some(now)
-          and it.use.standing(none, false, now.permission, time.date(old tx.now)) is not :cleared(_)
+          and it.use.standing(no_overrides, now.permission, time.date(old tx.now))
+            is not :cleared(_)
       }
     }
   }
@@ -195,17 +196,9 @@ fn brings_any_down(
   }
 
   uses = access.quotations_of(db, user, found.id)
-  (replaced_by, refused) = (replacements.among(db, uses), refusals.among(db, uses))
+  overrides = standings.overrides_among(db, uses)
   saved = found.row.permission
-  uses.any(
-    it => it.row.use.is_brought_down(
-      replaced_by.get(it.id),
-      refused.has(it.id),
-      saved,
-      changed,
-      today,
-    )
-  )
+  uses.any(it => it.row.use.is_brought_down(overrides.of(it.id), saved, changed, today))
 }
 
 // Returns the terms with their lists in order, and with nothing in them twice.

@@ -4,7 +4,7 @@ import locale
 import router
 import time { Date }
 import ../../share/permission { Permission, Terms }
-import ../../share/standing { Use }
+import ../../share/standing { Use, no_overrides }
 import ../../src/quotations
 import ../../src/shown { ShownQuotation }
 import ../../src/statements
@@ -63,7 +63,8 @@ fn places_lost(uses: [ShownQuotation], given: Permission, terms: Terms, today: D
       approved_in: it.approved_in,
     }
 
-    if use.is_brought_down(none, it.has_said_no, given, changed, today) {
+    // It's cleared, so it isn't replaced, and the customer hasn't said no to it.
+    if use.is_brought_down(no_overrides, given, changed, today) {
       some("“{it.place}”")
     } else {
       none
