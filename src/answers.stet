@@ -2,7 +2,7 @@
 import calls { Seen }
 import time { Date }
 import server/backend { Tx, User }
-import ../share/permission { Permission, Terms }
+import ../share/permission { Terms }
 import ../share/standing { Use }
 import ./access { Visible }
 import ./answer_order
@@ -76,7 +76,7 @@ export mutation decline(user: User, edit db: State, edit tx: Tx, id: Text) {
   today = time.date(tx.now)
   spec before = db
   check_is_waiting(found.row, statement, today)
-  if is_use_cleared(db, user, found.row, statement.permission, today) {
+  if standings.of_use(db, user, found.row, statement.permission, today).is_cleared {
     notices.tell_staff_to_take_down(edit tx)
   }
 
@@ -87,36 +87,6 @@ export mutation decline(user: User, edit db: State, edit tx: Tx, id: Text) {
   save_answer(edit db, edit tx, found, Use { ..found.row.use, consent: :declined }, :declined)
   notices.tell(edit tx, found.row.marketer_id, :answer(id))
   proof book.replacing_lasts(before, db)
-}
-
-fn is_use_cleared(
-  db: State,
-  user: User,
-  quotation: Quotation,
-  given: Permission,
-  today: Date,
-) -> Bool {
-  proved require db.statement(quotation.statement_id) is some(quoted)
-    and identical(quoted.permission, given)
-
-  claim if succeeds { result == book.is_use_cleared(db, quotation, today) }
-
-  key = quotation.use_key()
-  uses = access.quotations_of(db, user, quotation.statement_id)
-  overrides = standings.overrides_among(db, uses)
-  for done, it in uses {
-    invariant every i in 0..done {
-      not (uses[i].row.is_same_use(quotation) and book.is_cleared(db, uses[i].id, today))
-    }
-
-    if it.row.use_key() != key { continue }
-    standing = it.row.use.standing(overrides.of(it.id), given, today)
-    prove identical(db.quotation(it.id), some(it.row)) and it.row.is_same_use(quotation)
-    prove book.agrees_with(db, it.id, today, standing)
-    if standing is :cleared(_) { return true }
-  }
-
-  false
 }
 
 // Finds the approval that this quotation's use rests on.

@@ -106,6 +106,12 @@ pub spec fn is_waiting(db: State, id: Str, today: Date) -> Bool {
     and statement.permission.is_in_force(today)
 }
 
+pub spec fn is_use_waiting(db: State, quotation: Quotation, today: Date) -> Bool {
+  any id: Text {
+    db.quotation(id) is some(other) and other.is_same_use(quotation) and is_waiting(db, id, today)
+  }
+}
+
 // Whether `id` has the same use as `quotation`, and its request hasn't been answered or canceled.
 pub spec fn is_open_request_for(db: State, id: Str, quotation: Quotation) -> Bool {
   db.quotation(id) is some(other)

@@ -7,9 +7,8 @@ import ../share/standing { Use }
 import ./access { Visible }
 import ./book
 import ./notices
-import ./quotations { add, advance, is_repeat }
+import ./quotations { add, advance }
 import ./records { Quotation }
-import ./refusals
 import ./standings
 import ./state { State }
 
@@ -109,15 +108,15 @@ fn check_passes(db: State, user: User, moved: Quotation, given: Permission, toda
     and identical(quoted.permission, given)
     and given.is_in_force(today)
 
-  has_said_no = refusals.stands_against(db, user, moved)
-  if is_repeat(db, user, moved, given, today) {
+  there = standings.of_use(db, user, moved, given, today)
+  if there.is_waiting or there.is_cleared {
     fail calls.invalid(
       "This quotation is already waiting or cleared in that place.",
       field: "place",
     )
   }
 
-  if has_said_no {
+  if there.has_said_no {
     fail calls.invalid(
       "The customer has said no to this quotation in that place. Submit it to ask them again.",
       field: "place",

@@ -3,7 +3,7 @@ import calls { Seen }
 import time
 import server/backend { Now, Tx, User }
 import server/private_rows { Private }
-import ../share/permission { Channel, Permission, Terms, Wording }
+import ../share/permission { Channel, Terms, Wording }
 import ../share/sentences { tidy }
 import ../share/standing { Use }
 import ./access { Visible }
@@ -11,7 +11,6 @@ import ./book
 import ./history
 import ./notices
 import ./records { Note, Place, Quotation, Step }
-import ./refusals
 import ./replacements
 import ./shown { ShownQuotation }
 import ./standings
@@ -98,9 +97,9 @@ export mutation submit(
     and quoted.permission.is_in_force(time.date(old tx.now))
     and quoted.permission.terms == seen.value
   claim if is_valid {
-    succeeds
-      or is_repeat returned true
-      or (proposal.is_expected_to_pass and refusals.stands_against returned true)
+    succeeds or any standings.of_use returned it {
+      it.is_waiting or it.is_cleared or (proposal.is_expected_to_pass and it.has_said_no)
+    }
   }
 
   // What's saved is what was proposed.
@@ -132,17 +131,17 @@ export mutation submit(
     submitted_at: tx.now,
   }
 
-  has_said_no = refusals.stands_against(db, user, quotation)
-  if given.passes(wording, proposal.channel, today) and not has_said_no {
+  so_far = standings.of_use(db, user, quotation, given, today)
+  if given.passes(wording, proposal.channel, today) and not so_far.has_said_no {
     quotation.use.consent = :passed
     quotation.note = ""  // The form hides that field, but still sends what was typed in it.
   }
 
-  if is_repeat(db, user, quotation, given, today) {
+  if so_far.is_waiting or so_far.is_cleared {
     fail calls.invalid("That quotation has already been submitted for that place.")
   }
 
-  if has_said_no and proposal.is_expected_to_pass {
+  if so_far.has_said_no and proposal.is_expected_to_pass {
     fail calls.invalid("The customer has just said no to this use, so it now needs their approval.")
   }
 
@@ -180,45 +179,4 @@ pub fn advance(edit db: State, edit tx: Tx, found: Visible<Quotation>, use: Use,
   Visible { id, customer_id, row } = found
   db.quotations.put(id, Private(customer_id, Quotation { ..row, use }))
   history.record(edit db, edit tx, customer_id, row.statement_id, :quotation(id, step))
-}
-
-pub fn is_repeat(
-  db: State,
-  user: User,
-  quotation: Quotation,
-  given: Permission,
-  today: time.Date,
-) -> Bool {
-  proved require db.statement(quotation.statement_id) is some(quoted)
-    and identical(quoted.permission, given)
-    and given.is_in_force(today)
-
-  claim if succeeds and not result {
-    every id: Text { not book.is_open_request_for(db, id, quotation) }
-  }
-
-  claim if succeeds {
-    result == any id: Text { book.is_repeated_by(db, id, quotation, today) }
-  }
-
-  key = quotation.use_key()
-  others = access.quotations_of(db, user, quotation.statement_id)
-  earlier = others.filter(other => other.row.use_key() == key)
-  overrides = standings.overrides_among(db, earlier)
-  prove replacements.has_whole_uses(db, earlier)
-  prove every id: Text {
-    if book.is_repeated_by(db, id, quotation, today) { access.has_id(earlier, id) }
-  }
-
-  for done, it in earlier {
-    invariant every i in 0..done { not book.is_repeated_by(db, earlier[i].id, quotation, today) }
-
-    standing = it.row.use.standing(overrides.of(it.id), given, today)
-    prove identical(db.quotation(it.id), some(it.row)) and it.row.is_same_use(quotation)
-    prove book.agrees_with(db, it.id, today, standing)
-    prove (standing is :waiting | :cleared(_)) == book.is_repeated_by(db, it.id, quotation, today)
-    if standing is :waiting | :cleared(_) { return true }
-  }
-
-  false
 }

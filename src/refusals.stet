@@ -56,12 +56,17 @@ pub fn among(db: State, quotations: [Visible<Quotation>]) -> Set<Text> {
   ids
 }
 
-// Whether a no stands against this quotation's use. It needn't have been saved yet.
-pub fn stands_against(db: State, user: User, quotation: Quotation) -> Bool {
-  claim succeeds == access.may_see_statement(db, user, quotation.statement_id)
-  claim if succeeds { result == has_said_no(db, quotation) }
+// Whether a no stands against this quotation's use. It needn't have been saved yet, but `listed`
+// has every saved quotation of that use.
+pub fn stands_against(db: State, listed: [Visible<Quotation>], quotation: Quotation) -> Bool {
+  proved require access.are_saved(db, listed) and access.are_newest_first(listed)
+  proved require has_whole_use(db, listed, quotation)
 
-  of_statement(user, db, quotation.statement_id).has(quotation.use_key())
+  claim result == has_said_no(db, quotation)
+
+  key = quotation.use_key()
+  proof list_agrees_with_book(db, listed, quotation, key)
+  refused_uses(db, listed).has(key)
 }
 
 fn refused_uses(db: State, quotations: [Visible<Quotation>]) -> Set<UseKey> {
@@ -113,6 +118,14 @@ fn is_after(answer: Int?, number: Int) -> Bool { answer is some(later) and later
 
 // ## What the claims say of a list
 
+pub spec fn has_whole_use(db: State, listed: [Visible<Quotation>], quotation: Quotation) -> Bool {
+  every id: Text {
+    if db.quotation(id) is some(other) and other.is_same_use(quotation) {
+      access.has_id(listed, id)
+    }
+  }
+}
+
 spec fn is_standing_no(db: State, listed: [Visible<Quotation>], at: Int, key: UseKey) -> Bool {
   listed[at].row.has_key(key)
     and listed[at].row.use.consent is :declined | :revoked
@@ -143,11 +156,7 @@ proof fn list_agrees_with_book(
   require access.are_saved(db, listed)
     and access.are_newest_first(listed)
     and quotation.has_key(key)
-  require every id: Text {
-    if db.quotation(id) is some(other) and other.is_same_use(quotation) {
-      access.has_id(listed, id)
-    }
-  }
+  require has_whole_use(db, listed, quotation)
 
   claim has_said_no(db, quotation) == any i in 0..listed.size { is_standing_no(db, listed, i, key) }
 
