@@ -39,34 +39,26 @@ pub data Overrides { replaced_by: Text?, has_said_no: Bool }
 pub const no_overrides = Overrides { replaced_by: none, has_said_no: false }
 
 pub fn Use.standing(self, overrides: Overrides, permission: Permission, today: Date) -> Standing {
-  // Nothing is cleared over the customer's no.
-  claim if overrides.has_said_no { result is not :cleared(_) }
+  // A use is cleared for just as long as it has permission, unless it's closed or overridden.
+  claim (result is :cleared(_))
+    == (not @is_closed
+      and overrides.replaced_by is none
+      and not overrides.has_said_no
+      and @is_permitted(permission, today))
 
-  // Nothing is cleared after a withdrawal, or for a day past the customer's last.
+  // The day that's shown is the sooner of the statement's last and an approval's own.
+  claim if result is :cleared(last_day) {
+    if @consent is :approved(seen) and seen.last_day < permission.terms.last_day {
+      last_day == seen.last_day
+    } else {
+      last_day == permission.terms.last_day
+    }
+  }
+
+  // Whatever `is_permitted` says, nothing is cleared after a withdrawal, or for a day past the
+  // customer's last.
   claim if result is :cleared(last_day) {
     not permission.is_withdrawn and today <= last_day and last_day <= permission.terms.last_day
-  }
-
-  // What's cleared would either pass today, or has an approval that hasn't run out.
-  claim if result is :cleared(last_day) {
-    (@consent is :passed and permission.passes(@wording, @channel, today))
-      or (@consent is :approved(seen) and last_day <= seen.last_day)
-  }
-
-  // A use that passed stays cleared for as long as it would pass again, unless it's replaced or the
-  // customer has said no to it.
-  claim if @consent is :passed and not @is_closed and permission.passes(@wording, @channel, today) {
-    result is :cleared(_) or overrides.replaced_by is not none or overrides.has_said_no
-  }
-
-  // A use is cleared for just as long as it has permission, and the sooner last day is shown.
-  claim if not @is_closed and overrides.replaced_by is none {
-    (result is :cleared(_)) == (not overrides.has_said_no and @is_permitted(permission, today))
-  }
-
-  claim if result is :cleared(last_day) {
-    last_day == permission.terms.last_day
-      or (@consent is :approved(seen) and last_day == seen.last_day)
   }
 
   // The reason that's given for a takedown fits what has happened.
