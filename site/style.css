@@ -48,4 +48,3 @@ h2 { font: 500 1.35rem/1.3 var(--font-heading) }
 .sign-in-again[open] { display: grid; gap: 1rem }
 .sign-in-again > .row { order: -1 }
 .sign-in-again::backdrop { background: var(--background) }
-fieldset[name=code] { display: contents }

@@ -1,13 +1,9 @@
 import test_tabs { css, open_tab }
-import server/scenarios { Reply, anonymous, checkpoint, wait }
-import ./helpers { invited, mailed_code, sign_in_by_form, signed_in }
+import server/scenarios { anonymous, checkpoint, wait }
+import ./helpers { invited, sign_in_by_form, signed_in }
 import ./main { play }
 import ./people
 import ./reset
-
-fn post_join(name: Str, code: Text?) -> Reply {
-  anonymous().post_call(Server.account.join(name, "{name}@example.com", "a-password", code))
-}
 
 test "signing in takes the right password, which its owner can change" with scenarios, test_tabs {
   play(() => {
@@ -23,23 +19,13 @@ test "signing in takes the right password, which its owner can change" with scen
   })
 }
 
-test "nobody joins without the code that was mailed to their address" with scenarios {
-  play(() => {
-    since = checkpoint()
-    _ = post_join("ann", none)
-    code = if anyone_may_join { mailed_code("ann", since) } else { "" }
-    refusal = if anyone_may_join { "That code is wrong" } else { "You need an invitation" }
-    expect post_join("bo", code).contains(refusal)
-    expect anonymous().send(Server.account.sign_in("bo@example.com", "a-password")) fails _
-  })
-}
-
 test "a stranger can't create an account" with scenarios, test_tabs {
   play(() => {
-    since = checkpoint()
-    joining =
-      Server.account.join("mal", "mal@example.com", "a-password", each(none, some("123456")))
-    expect anonymous().send(joining) fails e and e.kind is :forbidden
+    (since, code) = (checkpoint(), each(none, some(""), some("123456")))
+    joining = Server.account.join("mal", "mal@example.com", "a-password", code)
+    expect anonymous().send(joining) fails e
+      and (e.kind, e.message) == (:forbidden, "You need an invitation to join.")
+    expect anonymous().send(Server.account.sign_in("mal@example.com", "a-password")) fails _
     anonymous().send(Server.reset.send_link("mal@example.com"))
     wait(1m)
     expect since.outgoing_calls("MAIL").is_empty()

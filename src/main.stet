@@ -36,11 +36,7 @@ claim never uses private_rows.read_as except [
 claim never uses members.disable except [people.set_disabled]
 
 // Apart from the mail about one's own account, that's the one function that sends any.
-claim never uses mail.try_send except [
-  notices.send_to,
-  account_mail.send_codes,
-  account_mail.send_links,
-]
+claim never uses mail.try_send except [notices.send_to, account_mail.send_links]
 
 fn main() {
   system.private_file_modes()  // so that this machine's other users can't read what it saves

@@ -41,7 +41,6 @@ pub fn add(edit router: backend.Router) {
   takedowns.add_routes(edit router)
   backend.add_sign_out(edit router, database)
   notices.add_jobs(edit router)
-  router.background(() => account_mail.send_codes(database))
   router.background(() => account_mail.send_links(database))
 }
 
