@@ -33,7 +33,7 @@ pub fn split(text: Str) -> List<Text> {
   sentences
 }
 
-fn words_of(text: Str) -> List<Str> {
+pub fn words_of(text: Str) -> List<Str> {
   unicode.split_where(text, is_space).filter(word => not word.is_empty())
 }
 

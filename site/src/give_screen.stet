@@ -1,13 +1,12 @@
 // A customer gives a statement in two steps: first its words, and then its terms.
-import diff
 import editing { Draft }
 import router
 import time { Date }
 import unicode
 import widgets/toasts
 import ../../share/permission { Channel, Terms, Wording }
-import ../../share/sentences { has_doubtful_end, split, tidy }
 import ../../src/statements { Credit }
+import ./division { Division }
 import ./layout { Shell }
 import ./terms_fields { TermsFields }
 
@@ -70,19 +69,12 @@ view GiveScreen() at "/give" in Shell {
 
 view WordsStep(name: Str, on.done: Written) {
   var text = ""
-  var joined: List<Gap> = []
-  var separated: List<Gap> = []
-  live sentences = divide(@text, @joined, @separated)
+  var division = Division()
+  live sentences = @division.divide(@text)
 
   // These types make the form check its fields.
   fn finish(words: Wording, credit: Credit) {
-    on.done(Written { sentences: divide(words, @joined, @separated).map(it => it.text), credit })
-  }
-
-  fn separate(at: Int) {
-    words = words_in(@text)
-    @joined.retain(gap => not gap.positions_in(words).has(at))
-    @separated.push(Gap { words, at })
+    on.done(Written { sentences: @division.divide(words).map(it => it.text), credit })
   }
 
   // allow(unchecked-edit): The name is only a suggestion for a new statement.
@@ -115,7 +107,11 @@ view WordsStep(name: Str, on.done: Written) {
               if not sentence.doubts.is_empty() {
                 <p class="row">
                   for doubt in sentence.doubts {
-                    <button type="button" class="small" on.click={separate(doubt.at)}>
+                    <button
+                      type="button"
+                      class="small"
+                      on.click={@division.separate(@text, doubt.at)}
+                    >
                       <span>
                         "Separate after "
                         <span dir="auto">"“{unicode.truncate_start(doubt.word, 10)}”"</span>
@@ -130,7 +126,7 @@ view WordsStep(name: Str, on.done: Written) {
                 type="button"
                 class="ghost small"
                 aria-label="Join sentence {i + 1} to the one above"
-                on.click={@joined.push(Gap { words: words_in(@text), at: sentence.start })}
+                on.click={@division.join(@text, sentence.start)}
               >
                 "Join to above"
               </button>
@@ -139,9 +135,11 @@ view WordsStep(name: Str, on.done: Written) {
         }
       </ol>
     }
-    if @sentences.size < divide(@text, [], @separated).size {
+    if @sentences.size < @division.without_joins().divide(@text).size {
       <p>
-        <button type="button" class="link" on.click={@joined.clear()}>"Separate them again"</button>
+        <button type="button" class="link" on.click={@division = @division.without_joins()}>
+          "Separate them again"
+        </button>
       </p>
     }
     <div>
@@ -152,53 +150,6 @@ view WordsStep(name: Str, on.done: Written) {
     </div>
     <footer><button class="primary">"Choose your terms"</button></footer>
   </form>
-}
-
-// The space before `words[at]`, when those were the statement's words.
-data Gap { words: List<Text>, at: Int }
-
-// Where that is now, once for each of the two words beside it that's still there.
-fn Gap.positions_in(self, words: [Text]) -> List<Int> {
-  diff.items(@words, words).filter_map(change => match change {
-    :same(was, now) if was == @at => some(Int(now))
-    :same(was, now) if was + 1 == @at => some(Int(now) + 1)
-    else => none
-  })
-}
-
-fn words_in(text: Str) -> List<Text> { tidy(text).words().list().map(word => Text(word)) }
-
-// `start` is its first word's position in the statement.
-data Sentence { text: Text, start: Int, doubts: List<Doubt> = [] }
-
-// A doubtful end that's joined. It comes after `word`, and before the statement's word `at`.
-data Doubt { key at: Int, word: Text }
-
-// A join lasts while either word beside it does. A separation needs both, since otherwise it could
-// end up at a doubtful end that the customer never looked at.
-fn divide(text: Str, joined: [Gap], separated: [Gap]) -> List<Sentence> {
-  words = words_in(text)
-  joins = joined.flat_map(gap => gap.positions_in(words))
-  breaks = separated.filter_map(gap => match gap.positions_in(words) {
-    [after_one, before_other] if after_one == before_other => some(after_one)
-    else => none
-  })
-
-  var whole = List<Sentence>(), at = 0, is_doubtful = false
-  for part in split(text) {
-    if at > 0 and (joins.has(at) or (is_doubtful and not breaks.has(at))) {
-      edit last = whole[whole.size - 1]
-      last.text += " {part}"
-      if is_doubtful { last.doubts.push(Doubt { at, word: words[at - 1] }) }
-    } else {
-      whole.push(Sentence { text: part, start: at })
-    }
-
-    at += part.words().list().size
-    is_doubtful = has_doubtful_end(part)
-  }
-
-  whole
 }
 
 view TermsStep(written: Written, chosen: Chosen, last_day: Date, on.back: Chosen) {
