@@ -34,11 +34,12 @@ pub fn split(text: Str) -> List<Text> {
 }
 
 pub fn words_of(text: Str) -> List<Str> {
-  unicode.split_where(text, is_space).filter(word => not word.is_empty())
+  unicode.split_where(text, is_wording_space).filter(word => not word.is_empty())
 }
 
-// Pasted text often has the rarer ones.
-fn is_space(c: Char) -> Bool {
+// Pasted text often has the rarer ones. places.stet also counts U+1680, U+205F and U+2800. Don't
+// add any here, since saved wordings were tidied by this list, and new ones are compared with them.
+fn is_wording_space(c: Char) -> Bool {
   c is '\t'..='\r' | ' ' | '\u{85}' | '\u{a0}' | '\u{2000}'..='\u{200a}' | '\u{2028}' | '\u{2029}'
     | '\u{202f}' | '\u{3000}'
 }
@@ -84,53 +85,76 @@ spec fn has_run(parts: [Text], sentence: Str) -> Bool {
 
 // ## Brackets and quotation marks
 
-// A sentence doesn't end inside any of these. Languages disagree about which quotation mark opens,
-// so `usually_closing` only counts for a mark that doesn't start a word.
-table Pair | marks: Str | usually_closing: Str {
-  round    | "()（）"   | ")）"
-  square   | "[]"       | "]"
-  curly    | "\{\}"     | "\}"
-  corner   | "「」『』" | "」』"
-  double   | `"“”„`     | "”"
-  angle    | "«»‹›"     | "»›"
-  single   | "'‘’‚"     | "'‘’‚"
-  other    | ""         | ""  // the rest of Unicode's brackets, such as 【】 and 《》
-}
+// A sentence doesn't end inside any of these. Each mark is only matched with those of its own pair.
+type Pair = round | square | curly | corner | rare_bracket | double | angle | single
 
 fn pair_of(c: Char) -> Pair? {
   if is_in_word(c) { return none }
-  if Pair.all.first_where(it => it.marks.contains("{c}")) is some(pair) { return pair }
-  if unicode.category(c) is :open_punctuation | :close_punctuation { :other } else { none }
+  match c {
+    '(' | ')' | '（' | '）' => :round
+    '[' | ']' => :square
+    '{' | '}' => :curly
+    '「' | '」' | '『' | '』' => :corner
+    '"' | '“' | '”' | '„' => :double
+    '«' | '»' | '‹' | '›' => :angle
+    '\'' | '‘' | '’' | '‚' => :single
+    _ if unicode.category(c) is :open_punctuation | :close_punctuation => :rare_bracket
+    else => none
+  }
 }
+
+// Where a mark is among its word's letters and digits.
+type Spot =
+  | starts_word        // (It
+  | ends_word          // works.)
+  | after_punctuation  // said,'It. Only a quotation mark counts as this.
+  | elsewhere          // works)and, or with no letter beside it
 
 type Mark {
   pair: Pair,
   word: Int,  // the position of the word that it's in
-  starts_word: Bool,
-  ends_word: Bool,
+  spot: Spot,
   is_usually_closing: Bool,
-  may_start_quotation: Bool,  // right after punctuation, as in "said,'It" and "said...»It"
 }
 
-// What looks like a closing mark may be an inch mark, a smiley or an apostrophe. So if another
-// follows it, the text between the two is enclosed as well.
+// Languages disagree about which quotation mark opens, so its spot counts for more than its shape.
+fn Mark.opens(self, is_inside_pair: Bool) -> Bool {
+  match @spot {
+    :starts_word => true
+    :after_punctuation => not is_inside_pair
+    :ends_word | :elsewhere => not is_inside_pair and not @is_usually_closing
+  }
+}
+
+// Whether a mark that's taken to open may really close what `previous` began.
+fn Mark.may_close(self, previous: Mark) -> Bool {
+  match @spot {
+    :starts_word => false
+    :ends_word => true
+    :after_punctuation | :elsewhere => previous.spot is :after_punctuation
+  }
+}
+
+// `marks` are this pair's, in order. What looked like a closing mark may have been an inch mark, a
+// smiley or an apostrophe. So if the next one may close too, the text between them is also
+// enclosed.
 fn Pair.enclose(self, marks: [Mark], edit is_enclosed: List<Bool>) {
-  var depth = 0, previous: Mark? = none
+  var depth = 0
+  var last: Mark? = none  // This stays none until a mark has opened.
   for mark in marks {
-    may_open = mark.may_start_quotation or not mark.is_usually_closing
-    opens = mark.starts_word or (depth == 0 and may_open)
-    if previous is some(last) {
-      may_close = mark.ends_word or (last.may_start_quotation and not mark.starts_word)
-      if depth > 0 or not opens or may_close { is_enclosed[last.word..mark.word].fill(true) }
+    is_inside_pair = depth > 0
+    opens = mark.opens(is_inside_pair)
+    if last is some(previous) and (is_inside_pair or not opens or mark.may_close(previous)) {
+      is_enclosed[previous.word..mark.word].fill(true)
     }
 
     depth = if opens { depth + 1 } else { max(0, depth - 1) }
-    if opens or previous is not none { previous = mark }
+    if opens or last is not none { last = mark }
   }
 
-  // A single mark that's never closed is an apostrophe, as in '90s.
-  if depth > 0 and self is not :single and previous is some(last) {
-    is_enclosed[last.word..].fill(true)
+  // What's never closed encloses the rest, unless it's a single mark, as in '90s.
+  if depth > 0 and self is not :single and last is some(mark) {
+    is_enclosed[mark.word..].fill(true)
   }
 }
 
@@ -139,26 +163,28 @@ fn marks_in(words: [Str]) -> List<Mark> {
   for i, word in words {
     for (at, c) in unicode.char_indices(word) {
       pair = pair_of(c) else continue
-      (before, after) = (word[..at], word[at + "{c}".size..])
-      follows_text = has_text(before) and not [":", "—", "–"].any(it => before.ends_with(it))
-      if pair is :single and follows_text and is_apostrophe(before, after) { continue }
-      is_quotation_mark = pair is :double | :angle | :single
-      found.push(Mark {
-        pair,
-        word: i,
-        starts_word: has_text(after) and not follows_text,
-        ends_word: has_text(before) and not has_text(after),
-        is_usually_closing: pair.usually_closing.contains("{c}")
-          or unicode.category(c) is :close_punctuation,
-        may_start_quotation: is_quotation_mark
-          and follows_text
-          and not ends_in_word(before)
-          and has_text(after),
-      })
+      spot = spot_between(word[..at], word[at + "{c}".size..], pair) else continue
+      is_usually_closing =
+        pair is :single or c is '”' | '»' | '›' or unicode.category(c) is :close_punctuation
+      found.push(Mark { pair, word: i, spot, is_usually_closing })
     }
   }
 
   found
+}
+
+// `before` and `after` are the rest of the mark's word. Returns none for an apostrophe.
+fn spot_between(before: Str, after: Str, pair: Pair) -> Spot? {
+  // A colon or a dash begins a new word, as in "said:“It".
+  follows_text = has_text(before) and not [":", "—", "–"].any(it => before.ends_with(it))
+  if pair is :single and follows_text and is_apostrophe(before, after) { return none }
+  if not has_text(after) {
+    return if has_text(before) { :ends_word } else { :elsewhere }
+  }
+
+  if not follows_text { return :starts_word }
+  is_quotation_mark = pair is :double | :angle | :single
+  if is_quotation_mark and not ends_in_word(before) { :after_punctuation } else { :elsewhere }
 }
 
 // An apostrophe is inside a word, or makes a possessive such as "Inc.'s".

@@ -149,6 +149,6 @@ test "splitting loses nothing, and adds nothing" (picks: List<u8>, rest: Text) {
 test "only what's blank is tidied away" {
   for code in 0..=0x3000 {
     c = Char.of(code) else never
-    expect not is_space(c) or "{c}".is_blank()
+    expect not is_wording_space(c) or "{c}".is_blank()
   }
 }
