@@ -16,7 +16,7 @@ import server/private_rows
 import server/saved_state
 import ./access
 import ./account_mail
-import ./answer_order
+import ./earlier_releases
 import ./notices
 import ./people
 import ./privacy
@@ -26,7 +26,7 @@ import ./state { database }
 // Only these can look inside a customer's rows, and only the first can return what it finds.
 claim never uses private_rows.read_as except [
   access.open,
-  answer_order.answered_in_history,
+  earlier_releases.answered_in_history,
   notices.needs_on,
   state.State.rules,
   state.State.invariants,
@@ -47,7 +47,7 @@ fn main() {
   with saved_state.Store = database.open(state.store_options) {
     // After a deploy, a returning visitor then downloads only what has changed in the scripts.
     earlier_pages.remember(edit page, database.upload_folder().path)
-    answer_order.number_saved_answers()
+    earlier_releases.number_saved_answers()
     people.add_first_admin()
 
     // Up to four cores serve requests. They share what's provided above, and each has its own

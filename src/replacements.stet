@@ -9,8 +9,7 @@ import ./state { State }
 
 // Maps each replaced quotation's id to the id of the one that replaced it. `quotations` has the
 // newest first, and all of a use's or none. A use can't be submitted while a request for it
-// waits, so that's also the order in which they were allowed, except at two spellings in a saved
-// book.
+// waits, so that's also the order in which they were allowed.
 pub fn among(db: State, quotations: [Visible<Quotation>]) -> Map<Text, Text> {
   proved require access.are_saved(db, quotations) and access.are_newest_first(quotations)
   proved require if db.is_valid() { has_whole_uses(db, quotations) }

@@ -6,6 +6,7 @@ import ../share/permission { Revisions, Terms }
 import ../share/standing { Use }
 import ./answer_order
 import ./book
+import ./earlier_releases
 import ./records { Quotation }
 import ./roles { Role }
 import ./state { max_daily_changes, max_statements, State }
@@ -150,7 +151,6 @@ pub fn fitting_quotations_pass(before: State, after: State, today: Date) -> Bool
   })
 }
 
-// This only looks at new quotations, since a saved book may have such notes.
 pub fn notes_go_with_requests(before: State, after: State) -> Bool {
   after.quotations.all_changes(before.quotations, (_, old_row, new_row) => {
     if old_row is not none { return true }
@@ -253,9 +253,9 @@ pub fn answers_are_numbered(before: State, after: State) -> Bool {
       or after.answer_number(id) > answer_order.last_number(before, quotation.statement_id)
   })
 
-  // An earlier release's book has all of its answers numbered at once.
+  // Nothing but a new answer changes a number.
   are_last
-    and (before.answer_numbers.size() == 0
+    and (earlier_releases.may_number_all_at_once(before)
       or after.answer_numbers.all_changes(
         before.answer_numbers,
         (id, _, _) => has_new_answer(before, after, id),
