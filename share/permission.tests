@@ -14,21 +14,21 @@ pub fn sample_permission() -> Permission {
 }
 
 test "a quotation passes through the last day, unless the permission is withdrawn" {
-  var given = sample_permission()
-  expect given.passes("It's slow.", :email, march(10))
-  expect not given.passes("It's slow.", :email, march(11))
-  expect not given.passes("It's slow.", :print, march(10))
-  given.is_withdrawn = true
-  expect not given.passes("It's slow.", :email, march(1))
+  var permission = sample_permission()
+  expect permission.passes("It's slow.", :email, march(10))
+  expect not permission.passes("It's slow.", :email, march(11))
+  expect not permission.passes("It's slow.", :print, march(10))
+  permission.is_withdrawn = true
+  expect not permission.passes("It's slow.", :email, march(1))
 }
 
 test "each reason to ask the customer is named" {
-  given = sample_permission()
-  expect given.concerns("I love it. It's slow.", :website).is_empty()
-  expect given.concerns("I love it. It's slow.", :ads) == [:new_channel]
-  expect given.concerns("I love it.", :website) == [:drops_required]
-  expect given.concerns("It's slow. I love it.", :website) == [:reworded]
-  expect given.concerns("I love it!", :ads) == [:reworded, :drops_required, :new_channel]
+  permission = sample_permission()
+  expect permission.concerns("I love it. It's slow.", :website).is_empty()
+  expect permission.concerns("I love it. It's slow.", :ads) == [:new_channel]
+  expect permission.concerns("I love it.", :website) == [:drops_required]
+  expect permission.concerns("It's slow. I love it.", :website) == [:reworded]
+  expect permission.concerns("I love it!", :ads) == [:reworded, :drops_required, :new_channel]
 }
 
 // Each of these is one whole sentence, whichever others are around it.
@@ -49,17 +49,18 @@ test "a wording has a sentence just if that's a run of its own" (
   run = wanted[..min(wanted.size, 3)].map(pick => whole_sentences[pick % 3])
   if run.is_empty() { return }
 
-  var given = sample_permission()
-  given.sentences[1] = run.join(" ")
+  var permission = sample_permission()
+  permission.sentences[1] = run.join(" ")
   wording = written.join(" ") + " Wow."
   is_there = List.filled_by(written.size, i => written[i..].starts_with(run)).has(true)
-  expect given.concerns(wording, :website).has(:drops_required) == not is_there
+  expect permission.concerns(wording, :website).has(:drops_required) == not is_there
 }
 
 test "an excerpt passes even where its breaks would be missed" {
-  var given = sample_permission()
-  given.sentences[0] = "I asked my Dr."
+  var permission = sample_permission()
+  permission.sentences[0] = "I asked my Dr."
   wording = "I asked my Dr. It's slow."
-  expect given.lacking([1], wording) == [1]
-  expect given.passes(wording, :website, march(1)) and given.concerns(wording, :website).is_empty()
+  expect permission.lacking([1], wording) == [1]
+  expect permission.passes(wording, :website, march(1))
+    and permission.concerns(wording, :website).is_empty()
 }

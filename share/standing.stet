@@ -29,6 +29,7 @@ pub type Standing =
   | taken_down
   | replaced(by_id: Text)  // A later quotation says where this use stands.
 
+// Whether the quotation ever passed or was approved. Taking an approval back doesn't change that.
 pub fn Consent.was_given(self) -> Bool { self is :passed | :approved(_) | :revoked }
 
 // What outweighs a quotation's own consent: a later quotation that has replaced it, and a no that

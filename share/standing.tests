@@ -62,10 +62,10 @@ expect Use { ..passed(), consent: :asked }.standing(no_overrides, sample_permiss
 
 // An older book may have an approval that a later no didn't take back.
 test "a no brings a use down, and is the reason that's given whatever else has happened" {
-  var given = sample_permission()
-  given.terms.channels = each([Channel.website], [Channel.email])
-  given.is_withdrawn = each(true, false)
+  var permission = sample_permission()
+  permission.terms.channels = each([Channel.website], [Channel.email])
+  permission.is_withdrawn = each(true, false)
   after_a_no = Overrides { replaced_by: none, has_said_no: true }
-  expect each(passed(), approved()).standing(after_a_no, given, march(each(1, 11)))
+  expect each(passed(), approved()).standing(after_a_no, permission, march(each(1, 11)))
     == :must_come_down(:said_no)
 }

@@ -83,11 +83,11 @@ pub spec fn must_come_down(db: State, id: Str, today: Date) -> Bool {
 // The sooner of the statement's last day and the approval's own.
 pub spec fn last_day(db: State, id: Str) -> Date? {
   quotation = try db.quotation(id)
-  given = (try db.statement(quotation.statement_id)).permission.terms.last_day
-  if quotation.use.consent is :approved(own) and own.last_day < given {
+  statement_day = (try db.statement(quotation.statement_id)).permission.terms.last_day
+  if quotation.use.consent is :approved(own) and own.last_day < statement_day {
     own.last_day
   } else {
-    given
+    statement_day
   }
 }
 

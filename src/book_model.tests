@@ -44,7 +44,7 @@ type Answer = yes | no
 data Request { id: Text, last_day: Date }
 
 // One statement, and its uses.
-data Given {
+data Statement {
   id: Text,
   customer: Customer,
   terms: Terms,
@@ -57,17 +57,19 @@ data Given {
   quiet_until: Date = march(1),
 }
 
-fn Given.is_in_force(self, today: Date) -> Bool { not @is_withdrawn and today <= @terms.last_day }
+fn Statement.is_in_force(self, today: Date) -> Bool {
+  not @is_withdrawn and today <= @terms.last_day
+}
 
-fn Given.is_refused(self, use: Sample) -> Bool { @last_answers.get(use) is some(:no) }
+fn Statement.is_refused(self, use: Sample) -> Bool { @last_answers.get(use) is some(:no) }
 
-fn Given.lacks(self, use: Sample) -> List<Lack> {
+fn Statement.lacks(self, use: Sample) -> List<Lack> {
   var found = @terms.required.filter(it => not use.kept.has(it)).map(it => Lack.sentence(it))
   if not @terms.channels.has(use.channel) { found.push(:channel) }
   found
 }
 
-fn Given.set_terms(edit self, terms: Terms) {
+fn Statement.set_terms(edit self, terms: Terms) {
   @terms = terms
   for use in @may_be_up.keys() {
     lacks = @lacks(use)
@@ -78,7 +80,7 @@ fn Given.set_terms(edit self, terms: Terms) {
 }
 
 // Returns none unless the use is cleared.
-fn Given.cleared_through(self, use: Sample, today: Date) -> Date? {
+fn Statement.cleared_through(self, use: Sample, today: Date) -> Date? {
   if not @is_in_force(today) or @is_refused(use) { return none }
   match (try @may_be_up.get(use)).kind {
     :passed if @lacks(use).is_empty() => @terms.last_day
@@ -93,12 +95,12 @@ fn Given.cleared_through(self, use: Sample, today: Date) -> Date? {
   }
 }
 
-fn Given.is_renewal_waiting(self, today: Date) -> Bool {
+fn Statement.is_renewal_waiting(self, today: Date) -> Bool {
   not @is_withdrawn and @renewal is some(request) and today <= request.last_day
 }
 
 // The uses that nothing but a last day could stop.
-fn Given.renewable(self) -> List<Sample> {
+fn Statement.renewable(self) -> List<Sample> {
   @may_be_up.keys().filter(use => {
     not @is_refused(use) and match (@may_be_up.get(use) else never).kind {
       :passed => @lacks(use).is_empty()
@@ -109,7 +111,7 @@ fn Given.renewable(self) -> List<Sample> {
 }
 
 // Returns none unless the use is an approval that would be offered in a renewal.
-fn Given.offered_day(self, use: Sample) -> Date? {
+fn Statement.offered_day(self, use: Sample) -> Date? {
   :approved(own_day, _) = (try @may_be_up.get(use)).kind else return none
   if @renewable().has(use) { own_day } else { none }
 }
@@ -133,14 +135,14 @@ fn Lists.sorted(self) -> Lists {
   }
 }
 
-fn expected_lists(book: [Given], today: Date) -> Lists {
+fn expected_lists(book: [Statement], today: Date) -> Lists {
   var lists = Lists {}
-  for given in book {
-    lists.all.extend(given.submitted.map(((_, id)) => copy id))
-    if given.is_in_force(today) { lists.waiting.extend(given.requests.values()) }
-    for use, agreement in given.may_be_up {
+  for statement in book {
+    lists.all.extend(statement.submitted.map(((_, id)) => copy id))
+    if statement.is_in_force(today) { lists.waiting.extend(statement.requests.values()) }
+    for use, agreement in statement.may_be_up {
       if agreement.kind is :approved(_, _) { lists.approved.push(agreement.id) }
-      if given.cleared_through(use, today) is some(last_day) {
+      if statement.cleared_through(use, today) is some(last_day) {
         lists.cleared.push((agreement.id, last_day))
       } else {
         lists.due.push(agreement.id)
@@ -178,7 +180,7 @@ data Scene {
   clients: Map<Customer, TestClient>,  // A customer has none while their account is disabled.
   dice: Rng,
   today: Date = march(1),
-  book: List<Given> = [],
+  book: List<Statement> = [],
 }
 
 fn Scene.client_for(self, at: Int) -> TestClient? { copy try @clients.get(@book[at].customer) }
@@ -193,7 +195,7 @@ fn Scene.give(edit self, customer: Customer) {
   terms = Terms { ..sample.terms, last_day: @today.plus_days(9) else never }
   client = @clients.get(customer) else never
   id = client.send(Server.statements.give("A customer", sample.sentences, terms))
-  @book.push(Given { id, customer, terms })
+  @book.push(Statement { id, customer, terms })
 }
 
 fn Scene.spell_place(edit self, use: Sample) -> Text {
@@ -207,43 +209,47 @@ fn Scene.spell_place(edit self, use: Sample) -> Text {
 
 fn Scene.submit(edit self, at: Int, use: Sample) {
   place = @spell_place(use)
-  edit given = @book[at]
-  if not given.is_in_force(@today)
-      or given.requests.has(use)
-      or given.cleared_through(use, @today) is not none {
-    expect quote(@mia, given.id, use.wording, use.channel, place) fails e and e.kind is :invalid
+  edit statement = @book[at]
+  if not statement.is_in_force(@today)
+      or statement.requests.has(use)
+      or statement.cleared_through(use, @today) is not none {
+    expect quote(@mia, statement.id, use.wording, use.channel, place) fails e and e.kind is :invalid
     return
   }
 
   var id = ""
-  told = mailed(() => { id = quote(@mia, given.id, use.wording, use.channel, place) })
-  given.submitted.push((use, id))
-  if use.is_cut and given.lacks(use).is_empty() and not given.is_refused(use) {
+  told = mailed(() => {
+    id = quote(@mia, statement.id, use.wording, use.channel, place)
+  })
+
+  statement.submitted.push((use, id))
+  if use.is_cut and statement.lacks(use).is_empty() and not statement.is_refused(use) {
     expect told.is_empty()
-    given.may_be_up[use] = Agreement { id, kind: :passed }
+    statement.may_be_up[use] = Agreement { id, kind: :passed }
   } else {
-    expect told == ["{given.customer.name} /uses/{id}"]
-    given.requests[use] = id
+    expect told == ["{statement.customer.name} /uses/{id}"]
+    statement.requests[use] = id
   }
 }
 
 fn Scene.answer(edit self, at: Int, use: Sample) {
   customer = @client_for(at) else return
-  edit given = @book[at]
-  id = copy (given.requests.get(use) else return)
-  if not given.is_in_force(@today) {
+  edit statement = @book[at]
+  id = copy (statement.requests.get(use) else return)
+  if not statement.is_in_force(@today) {
     expect approve(customer, id) fails e and e.kind is :invalid
     return
   }
 
-  _ = given.requests.swap_remove(use)
+  _ = statement.requests.swap_remove(use)
 
   // It's rare to be asked about a use that may already be up, so a no is likelier then.
-  match @dice.below(if given.may_be_up.has(use) { 3 } else { 6 }) {
+  match @dice.below(if statement.may_be_up.has(use) { 3 } else { 6 }) {
     0 => {
-      was_cleared = given.cleared_through(use, @today) is not none
-      given.last_answers[use] = :no
-      if edit given.may_be_up.get(use) is some(agreement) and agreement.kind is :approved(_, _) {
+      was_cleared = statement.cleared_through(use, @today) is not none
+      statement.last_answers[use] = :no
+      if edit statement.may_be_up.get(use) is some(agreement)
+          and agreement.kind is :approved(_, _) {
         agreement.kind = :taken_back
       }
 
@@ -254,9 +260,9 @@ fn Scene.answer(edit self, at: Int, use: Sample) {
     1 => @mia.send(Server.takedowns.cancel_request(id))
     else => {
       approve(customer, id)
-      given.last_answers[use] = :yes
-      kind = Kind.approved(given.terms.last_day, given.lacks(use))
-      given.may_be_up[use] = Agreement { id, kind }
+      statement.last_answers[use] = :yes
+      kind = Kind.approved(statement.terms.last_day, statement.lacks(use))
+      statement.may_be_up[use] = Agreement { id, kind }
     }
   }
 }
@@ -284,27 +290,27 @@ fn Scene.move(edit self, at: Int, use: Sample) {
   }
 
   place = @spell_place(to)
-  edit given = @book[at]
-  id = copy (given.may_be_up.get(use) else return).id
-  is_taken = given.requests.has(to) or given.cleared_through(to, @today) is not none
-  needs_approval = not to.is_cut or not given.lacks(to).is_empty() or given.is_refused(to)
-  if given.cleared_through(use, @today) is none or is_taken or needs_approval {
+  edit statement = @book[at]
+  id = copy (statement.may_be_up.get(use) else return).id
+  is_taken = statement.requests.has(to) or statement.cleared_through(to, @today) is not none
+  needs_approval = not to.is_cut or not statement.lacks(to).is_empty() or statement.is_refused(to)
+  if statement.cleared_through(use, @today) is none or is_taken or needs_approval {
     expect move_to_place(@mia, id, place) fails e and e.kind is :invalid
     return
   }
 
   var new_id = ""
   expect mailed(() => { new_id = move_to_place(@mia, id, place) }).is_empty()
-  _ = given.may_be_up.swap_remove(use)
-  given.may_be_up[to] = Agreement { id: new_id, kind: :passed }
-  given.submitted.push((to, new_id))
+  _ = statement.may_be_up.swap_remove(use)
+  statement.may_be_up[to] = Agreement { id: new_id, kind: :passed }
+  statement.submitted.push((to, new_id))
 }
 
 // Only the quotation that says where a use stands can be taken back, taken down or moved.
 fn Scene.try_the_others(self, at: Int, use: Sample) {
-  given = @book[at]
-  for (its_use, id) in given.submitted {
-    if its_use != use or given.may_be_up.get(use)?.id == id { continue }
+  statement = @book[at]
+  for (its_use, id) in statement.submitted {
+    if its_use != use or statement.may_be_up.get(use)?.id == id { continue }
     expect @mia.send(Server.takedowns.mark_taken_down(id)) fails e and e.kind is :invalid
     expect move_to_place(@mia, id, "Elsewhere") fails e and e.kind is :invalid
     customer = @client_for(at) else continue
@@ -313,7 +319,7 @@ fn Scene.try_the_others(self, at: Int, use: Sample) {
 }
 
 // The team is mailed only if a use that was cleared now has to come down.
-fn Scene.change_permissions(edit self, in_model: fn(edit List<Given>), on_server: fn()) {
+fn Scene.change_permissions(edit self, in_model: fn(edit List<Statement>), on_server: fn()) {
   were_cleared = expected_lists(@book, @today).cleared.map(((id, _)) => copy id)
   in_model(edit @book)
   is_any_down = expected_lists(@book, @today).due.any(id => were_cleared.has(id))
@@ -346,24 +352,24 @@ fn Scene.near_day(edit self) -> Date { @today.plus_days(@dice.below(11) - 1) els
 
 fn Scene.ask_to_renew(edit self, at: Int) {
   last_day = if @dice.below(3) == 0 { @book[at].terms.last_day } else { @near_day() }
-  edit given = @book[at]
-  asking = Server.renewals.ask(given.id, last_day, "")
-  is_longer = last_day > given.terms.last_day
-    or Sample.all.any(use => given.offered_day(use) is some(own_day) and last_day > own_day)
-  if given.is_withdrawn
-      or given.is_renewal_waiting(@today)
+  edit statement = @book[at]
+  asking = Server.renewals.ask(statement.id, last_day, "")
+  is_longer = last_day > statement.terms.last_day
+    or Sample.all.any(use => statement.offered_day(use) is some(own_day) and last_day > own_day)
+  if statement.is_withdrawn
+      or statement.is_renewal_waiting(@today)
       or last_day < @today
-      or last_day < given.terms.last_day
+      or last_day < statement.terms.last_day
       or not is_longer
-      or @today < given.quiet_until {
+      or @today < statement.quiet_until {
     expect @mia.send(asking) fails e and e.kind is :invalid
     return
   }
 
   var id = ""
   told = mailed(() => { id = @mia.send(asking) })
-  expect told == ["{given.customer.name} /renewals/{id}"]
-  given.renewal = Request { id, last_day }
+  expect told == ["{statement.customer.name} /renewals/{id}"]
+  statement.renewal = Request { id, last_day }
 }
 
 fn Scene.answer_renewal(edit self, at: Int) {
@@ -390,24 +396,24 @@ fn Scene.answer_renewal(edit self, at: Int) {
 // Now and then the customer ticks something that isn't offered.
 fn Scene.try_to_accept(edit self, at: Int, customer: TestClient, id: Str) -> Bool {
   last_day = if @dice.below(3) == 0 { @book[at].terms.last_day } else { @near_day() }
-  edit given = @book[at]
+  edit statement = @book[at]
   expect shown_uses(customer, id).sorted()
-    == given.renewable().map(use => copy (given.may_be_up.get(use) else never).id).sorted()
+    == statement.renewable().map(use => copy (statement.may_be_up.get(use) else never).id).sorted()
 
-  ticked = given.may_be_up.keys()
-    .filter(use => @dice.below(8) < if given.offered_day(use) is none { 1 } else { 6 })
-  ids = ticked.map(use => copy (given.may_be_up.get(use) else never).id)
+  ticked = statement.may_be_up.keys()
+    .filter(use => @dice.below(8) < if statement.offered_day(use) is none { 1 } else { 6 })
+  ids = ticked.map(use => copy (statement.may_be_up.get(use) else never).id)
   if last_day < @today
-      or last_day < given.terms.last_day
-      or ticked.any(use => given.offered_day(use) is none) {
+      or last_day < statement.terms.last_day
+      or ticked.any(use => statement.offered_day(use) is none) {
     expect accept_for(customer, id, last_day, ids) fails e and e.kind is :invalid
     return false
   }
 
   expect mailed(() => accept_for(customer, id, last_day, ids)) == ["mia /renewals/{id}"]
-  given.terms.last_day = last_day
+  statement.terms.last_day = last_day
   for use in ticked {
-    if edit given.may_be_up.get(use) is some(agreement)
+    if edit statement.may_be_up.get(use) is some(agreement)
         and agreement.kind is :approved(own_day, excused)
         and own_day < last_day {
       agreement.kind = :approved(last_day, excused)
@@ -429,8 +435,8 @@ fn Scene.disable(edit self, customer: Customer) {
   _ = @clients.swap_remove(customer) else return
   mia = copy @mia
   @change_permissions(
-    book => for edit given in book {
-      if given.customer == customer { given.is_withdrawn = true }
+    book => for edit statement in book {
+      if statement.customer == customer { statement.is_withdrawn = true }
     },
     () => mia.send(Server.people.set_disabled(id_of(mia, customer.name), true)),
   )

@@ -94,8 +94,8 @@ test "what a customer has joined or ticked stays with its words, whichever sente
 
     tab.type(words, sentences.join(" "))
     for step in ["Choose your terms", "Give permission"] { tab.click(step) }
-    given = copy ann.send(Server.statements.mine())[0].permission
-    expect given.sentences == sentences and given.terms.required == [caveat]
+    permission = copy ann.send(Server.statements.mine())[0].permission
+    expect permission.sentences == sentences and permission.terms.required == [caveat]
   })
 }
 

@@ -19,9 +19,9 @@ fn save(customer: TestClient, tab: BrowserTab, sentences: List<Text>) -> Text {
   for step in ["Choose your terms", "Website"] { tab.click(step) }
   tab.type("Last day", "2027-03-31")
   tab.click("Give permission")
-  given = copy customer.send(Server.statements.mine())[0]
-  expect given.permission.sentences == sentences
-  given.id
+  saved = copy customer.send(Server.statements.mine())[0]
+  expect saved.permission.sentences == sentences
+  saved.id
 }
 
 fn give(customer: TestClient, sentences: List<Text>) -> Text {

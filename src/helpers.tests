@@ -205,8 +205,8 @@ pub fn open_book(book: [u8], credit: Str, scene: fn(TestClient, TestClient, Text
     // Every scene's calls have the same idempotency keys, so let the saved ones expire.
     wait(48h)
     ann = signed_in("ann")
-    given = ann.send(Server.statements.mine()).first_where(it => it.credit == credit) else never
-    scene(ann, signed_in("mia"), given.id)
+    statement = ann.send(Server.statements.mine()).first_where(it => it.credit == credit) else never
+    scene(ann, signed_in("mia"), statement.id)
   })
 }
 

@@ -56,8 +56,8 @@ export mutation move_to(user: User, edit db: State, edit tx: Tx, id: Text, place
 
   found = access.quotation_to_close(db, user, id)
   statement = access.statement(db, user, found.row.statement_id)
-  (given, today) = (statement.row.permission, time.date(tx.now))
-  check_is_cleared(db, user, found, given, today)
+  (permission, today) = (statement.row.permission, time.date(tx.now))
+  check_is_cleared(db, user, found, permission, today)
 
   moved = Quotation {
     statement_id: statement.id,
@@ -72,7 +72,7 @@ export mutation move_to(user: User, edit db: State, edit tx: Tx, id: Text, place
     fail calls.invalid("It's already in that place.", field: "place")
   }
 
-  check_passes(db, user, moved, given, today)
+  check_passes(db, user, moved, permission, today)
   spec before = db
   advance(edit db, edit tx, found, Use { ..found.row.use, is_closed: true }, :moved_to(place))
   new_id = add(edit db, edit tx, statement.customer_id, moved, :moved_from(found.row.place))
@@ -84,31 +84,31 @@ fn check_is_cleared(
   db: State,
   user: User,
   found: Visible<Quotation>,
-  given: Permission,
+  permission: Permission,
   today: Date,
 ) {
   proved require identical(db.quotation(found.id), some(found.row))
   proved require db.statement(found.row.statement_id) is some(quoted)
-    and identical(quoted.permission, given)
+    and identical(quoted.permission, permission)
 
   claim succeeds
     == (access.may_see_statement(db, user, found.row.statement_id)
       and book.is_cleared(db, found.id, today))
 
   overrides = standings.overrides_of(db, user, found)
-  if found.row.use.standing(overrides, given, today) is not :cleared(_) {
+  if found.row.use.standing(overrides, permission, today) is not :cleared(_) {
     fail calls.invalid("This use isn't cleared now, so it can't be moved.")
   }
 }
 
 // An approval covers just the place that the customer saw, so the new quotation has to pass by
 // itself, as it would if it were submitted.
-fn check_passes(db: State, user: User, moved: Quotation, given: Permission, today: Date) {
+fn check_passes(db: State, user: User, moved: Quotation, permission: Permission, today: Date) {
   proved require db.statement(moved.statement_id) is some(quoted)
-    and identical(quoted.permission, given)
-    and given.is_in_force(today)
+    and identical(quoted.permission, permission)
+    and permission.is_in_force(today)
 
-  there = standings.of_use(db, user, moved, given, today)
+  there = standings.of_use(db, user, moved, permission, today)
   if there.is_waiting or there.is_cleared {
     fail calls.invalid(
       "This quotation is already waiting or cleared in that place.",
@@ -123,7 +123,7 @@ fn check_passes(db: State, user: User, moved: Quotation, given: Permission, toda
     )
   }
 
-  if not given.passes(moved.use.wording, moved.use.channel, today) {
+  if not permission.passes(moved.use.wording, moved.use.channel, today) {
     fail calls.invalid(
       "The customer approved this for one place only. Submit it for the new place to ask them."
     )

@@ -109,8 +109,8 @@ pub fn needs_on(db: State, today: Date) -> Needs {
 
     prove identical(db.quotation(it.id), some(it.row))
     quoted = db.statements.get(it.row.statement_id) else continue
-    given = (quoted.read(private_rows.read_as(it.customer_id)) else continue).permission
-    standing = it.row.use.standing(overrides.of(it.id), given, today)
+    permission = (quoted.read(private_rows.read_as(it.customer_id)) else continue).permission
+    standing = it.row.use.standing(overrides.of(it.id), permission, today)
     prove if db.is_valid() { book.agrees_with(db, it.id, today, standing) }
     prove if standing is :cleared(last_day) { book.last_day(db, it.id) == last_day }
     if standing is :must_come_down(_) { needs.reminder = true }

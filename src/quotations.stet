@@ -114,10 +114,10 @@ export mutation submit(
 
   access.check_is_staff(user)
   statement = access.statement(db, user, statement_id)
-  (given, today) = (statement.row.permission, time.date(tx.now))
+  (permission, today) = (statement.row.permission, time.date(tx.now))
   statement.row.check_in_force(today)
   seen.check_unchanged(
-    given.terms,
+    permission.terms,
     "The customer has just changed their terms. Check them, and try again.",
   )
 
@@ -131,8 +131,8 @@ export mutation submit(
     submitted_at: tx.now,
   }
 
-  so_far = standings.of_use(db, user, quotation, given, today)
-  if given.passes(wording, proposal.channel, today) and not so_far.has_said_no {
+  so_far = standings.of_use(db, user, quotation, permission, today)
+  if permission.passes(wording, proposal.channel, today) and not so_far.has_said_no {
     quotation.use.consent = :passed
     quotation.note = ""  // The form hides that field, but still sends what was typed in it.
   }

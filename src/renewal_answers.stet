@@ -80,20 +80,20 @@ export mutation accept(
 
   found = access.renewal_to_answer(db, user, id)
   statement = access.own_statement(db, user, found.row.statement_id)
-  (given, today) = (statement.row.permission, time.date(tx.now))
+  (permission, today) = (statement.row.permission, time.date(tx.now))
   check_is_waiting(db, user, found.row, today)
   seen.check_unchanged(
-    given.revisions.latest,
+    permission.revisions.latest,
     "Your terms have changed since this was shown. Check them, and try again.",
   )
 
   renewable = renewable_uses(db, user, statement)
   check_are_offered(ticked, renewable)
   prove every use_id in ticked { book.is_offered(db, use_id, statement.id) }
-  check_day(last_day, given, today)
+  check_day(last_day, permission, today)
 
-  if last_day > given.terms.last_day {
-    terms = Terms { ..given.terms, last_day }
+  if last_day > permission.terms.last_day {
+    terms = Terms { ..permission.terms, last_day }
 
     // A later day brings nothing down, so the staff needn't be told.
     _ = statements.save(
@@ -101,7 +101,7 @@ export mutation accept(
       edit db,
       edit tx,
       statement,
-      given.with_terms(terms),
+      permission.with_terms(terms),
       :terms_changed(terms),
     )
     record_passed_uses(edit db, edit tx, renewable, last_day)

@@ -55,13 +55,13 @@ export mutation ask(
 
   access.check_is_staff(user)
   statement = access.statement(db, user, statement_id)
-  (given, today) = (statement.row.permission, time.date(tx.now))
-  if given.is_withdrawn {
+  (permission, today) = (statement.row.permission, time.date(tx.now))
+  if permission.is_withdrawn {
     fail calls.invalid("The permission to quote this statement has been withdrawn.")
   }
 
   earlier = access.renewals_of(db, user, statement_id)
-  if earlier.any(it => it.row.standing(given, today) is :waiting) {
+  if earlier.any(it => it.row.standing(permission, today) is :waiting) {
     fail calls.invalid("A renewal of this statement is already waiting for an answer.")
   }
 
@@ -71,8 +71,9 @@ export mutation ask(
     fail calls.invalid("The customer declined to renew this fewer than {days_of_quiet} days ago.")
   }
 
-  check_day(last_day, given, today)
-  if last_day == given.terms.last_day and not extends_an_approval(db, user, statement, last_day) {
+  check_day(last_day, permission, today)
+  if last_day == permission.terms.last_day
+      and not extends_an_approval(db, user, statement, last_day) {
     fail calls.invalid(
       "That day would extend neither the statement nor any approval.",
       field: "last_day",
@@ -160,7 +161,7 @@ pub fn renewable_uses(
 
   uses = access.quotations_of(db, user, statement.id)
   overrides = standings.overrides_among(db, uses)
-  given = statement.row.permission
+  permission = statement.row.permission
   var found = List<Visible<Quotation>>()
   for done, it in uses {
     invariant access.are_saved(db, found)
@@ -169,7 +170,7 @@ pub fn renewable_uses(
         == (book.is_renewable(db, id) and any i in 0..done { uses[i].id == id })
     }
 
-    is_kept = is_renewable(it.row.use, overrides.of(it.id), given)
+    is_kept = is_renewable(it.row.use, overrides.of(it.id), permission)
     prove identical(db.quotation(it.id), some(it.row))
     prove is_kept == book.is_renewable(db, it.id)
     if is_kept { found.push(it) }
@@ -178,9 +179,9 @@ pub fn renewable_uses(
   found
 }
 
-pub fn check_day(last_day: Date, given: Permission, today: Date) {
+pub fn check_day(last_day: Date, permission: Permission, today: Date) {
   if last_day < today { fail day_has_passed() }
-  if last_day < given.terms.last_day {
+  if last_day < permission.terms.last_day {
     fail calls.invalid(
       "That's before the statement's last day. Choose a later one.",
       field: "last_day",
@@ -201,11 +202,12 @@ pub fn check_is_waiting(db: State, user: User, asked: Renewal, today: Date) {
 
 spec fn may_ask(db: State, statement_id: Str, last_day: Date, today: Date) -> Bool {
   statement = db.statement(statement_id) else return false
-  given = statement.permission
-  not given.is_withdrawn
+  permission = statement.permission
+  not permission.is_withdrawn
     and last_day >= today
-    and last_day >= given.terms.last_day
-    and (last_day > given.terms.last_day or offers_one_that_ends_before(db, statement_id, last_day))
+    and last_day >= permission.terms.last_day
+    and (last_day > permission.terms.last_day
+      or offers_one_that_ends_before(db, statement_id, last_day))
     and every id: Text {
       if db.renewal(id) is some(earlier) and earlier.statement_id == statement_id {
         not book.is_renewal_waiting(db, id, today)

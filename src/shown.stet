@@ -25,21 +25,21 @@ pub data ShownStatement {
 }
 
 pub fn statement(db: State, user: User, today: Date, found: Visible<Statement>) -> ShownStatement {
-  given = found.row.permission
+  permission = found.row.permission
   waiting = access.unanswered_renewals_of(db, user, found.id)
-    .first_where(it => it.row.standing(given, today) is :waiting)
+    .first_where(it => it.row.standing(permission, today) is :waiting)
   ShownStatement {
     id: found.id,
     customer: account.name_of(db, found.customer_id),
     email: found.row.email,
     credit: found.row.credit,
-    permission: given,
-    is_in_force: given.is_in_force(today),
+    permission: permission,
+    is_in_force: permission.is_in_force(today),
     is_own: found.is_about(user),
-    may_change: found.is_about(user) and not given.is_withdrawn,
-    may_quote: access.is_staff(user) and given.is_in_force(today),
+    may_change: found.is_about(user) and not permission.is_withdrawn,
+    may_quote: access.is_staff(user) and permission.is_in_force(today),
     renewal_id: waiting?.id,
-    may_ask_to_renew: access.is_staff(user) and not given.is_withdrawn and waiting is none,
+    may_ask_to_renew: access.is_staff(user) and not permission.is_withdrawn and waiting is none,
   }
 }
 

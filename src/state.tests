@@ -184,8 +184,9 @@ test "only the customer can change their terms" {
   expect not may_edit_statement(each("bo", "admin", ""), "given", it => remove_channels(edit it))
 }
 
-fn remove_channels(edit given: Statement) {
-  given.permission = given.permission.with_terms(Terms { ..given.permission.terms, channels: [] })
+fn remove_channels(edit revised: Statement) {
+  revised.permission =
+    revised.permission.with_terms(Terms { ..revised.permission.terms, channels: [] })
 }
 
 test "each change of terms notes the restrictions that it brings in" {

@@ -28,20 +28,20 @@ pub view Comparison(permission: Permission, wording: Str) {
 
 // The reasons why a quotation needs the customer's approval.
 pub view Concerns(statement: ShownStatement, wording: Str, channel: Channel, has_said_no: Bool) {
-  live given = statement.permission
+  live permission = statement.permission
   live who = if statement.is_own { "You" } else { statement.customer }
 
   <ul class="concerns">
     if has_said_no {
       <Concern>"{@who} said no to this use before, and only a new yes changes that."</Concern>
     }
-    for concern in @given.concerns(wording, channel) {
+    for concern in @permission.concerns(wording, channel) {
       <Concern>
         match concern {
           :reworded => "It isn't whole sentences, unchanged and in order."
           :drops_required => {
             "It lacks what must stay in:"
-            for i, sentence in missing(@given, wording) key i {
+            for i, sentence in missing(@permission, wording) key i {
               " " <span dir="auto">"“{sentence}”"</span>
             }
           }

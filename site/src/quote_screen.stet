@@ -36,7 +36,7 @@ view QuoteForm(statement: ShownStatement, refused: Set<UseKey>) {
   var typed = statement.permission.text()
   var channel = statement.permission.terms.channels.first() else Channel.website
   var place = ""
-  live given = statement.permission
+  live permission = statement.permission
   live wording = tidy(@typed)
   live has_said_no = refused.has(UseKey {
     statement_id: statement.id,
@@ -45,8 +45,8 @@ view QuoteForm(statement: ShownStatement, refused: Set<UseKey>) {
     place: place_key(@place),
   })
 
-  live will_pass = not @has_said_no and @given.concerns(@wording, @channel).is_empty()
-  live decision = calls.deciding_on(@given.terms)
+  live will_pass = not @has_said_no and @permission.concerns(@wording, @channel).is_empty()
+  live decision = calls.deciding_on(@permission.terms)
 
   <form
     on.submit={
@@ -55,7 +55,7 @@ view QuoteForm(statement: ShownStatement, refused: Set<UseKey>) {
     }
   >
     <div class="stack">
-      <SentencePicker permission={@given} typed={edit @typed}/>
+      <SentencePicker permission={@permission} typed={edit @typed}/>
       <div>
         <label>
           "Quotation"
@@ -72,7 +72,7 @@ view QuoteForm(statement: ShownStatement, refused: Set<UseKey>) {
         "Channel"
         <select name="channel" value={edit @channel}>
           for option in Channel.all {
-            suffix = if @given.terms.channels.has(option) { "" } else { " (needs approval)" }
+            suffix = if @permission.terms.channels.has(option) { "" } else { " (needs approval)" }
             <option value={option.name}>"{option.label}{suffix}"</option>
           }
         </select>
@@ -87,11 +87,11 @@ view QuoteForm(statement: ShownStatement, refused: Set<UseKey>) {
     </div>
     <div class="card stack preview">
       <h2>"Against the original"</h2>
-      <Comparison permission={@given} wording={@wording}/>
+      <Comparison permission={@permission} wording={@wording}/>
       <div class="stack verdict" class.passes={@will_pass} role="status">
         if @will_pass {
           <strong class="row success"><Icon name={icons.circle_check}/>"This passes"</strong>
-          <p>"You can use it through {locale.date(@given.terms.last_day)}."</p>
+          <p>"You can use it through {locale.date(@permission.terms.last_day)}."</p>
         } else {
           <strong>"This needs {statement.customer}'s approval"</strong>
           <Concerns

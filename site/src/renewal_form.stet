@@ -9,7 +9,7 @@ import ../../src/shown { ShownQuotation, ShownRenewal }
 import ./use_parts { UseCard }
 
 pub view RenewalForm(renewal: ShownRenewal, uses: [ShownQuotation], today: Date) {
-  live given = renewal.statement.permission
+  live permission = renewal.statement.permission
 
   // These don't follow the queries. If the terms change, or a ticked approval drops off the list,
   // the server is still sent what the customer went by, and refuses it.
@@ -70,7 +70,7 @@ pub view RenewalForm(renewal: ShownRenewal, uses: [ShownQuotation], today: Date)
               "Renew my approval"
             </label>
           }
-          if @last_day is some(day) and day >= today and day >= @given.terms.last_day {
+          if @last_day is some(day) and day >= today and day >= @permission.terms.last_day {
             <p class="runs-through">
               {outlook(runs_through(use.consent, @ticked.has(use.id), day), today)}
             </p>

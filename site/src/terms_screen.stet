@@ -20,16 +20,16 @@ view TermsScreen(id: Text) at "/statements/{id}/terms" in Shell {
   <div class="stack long-form">
     <h1>"Change your terms"</h1>
     if @statement.may_change {
-      <TermsForm key={id} id={id} given={@statement.permission} uses={@uses} today={@today}/>
+      <TermsForm key={id} id={id} permission={@statement.permission} uses={@uses} today={@today}/>
     } else {
       <p class="alert warning">"You can't change this statement's terms."</p>
     }
   </div>
 }
 
-view TermsForm(id: Str, given: Permission, uses: [ShownQuotation], today: Date) {
-  var draft = Draft.of(given.terms)
-  live lost = places_lost(uses, given, @draft.value() else given.terms, today)
+view TermsForm(id: Str, permission: Permission, uses: [ShownQuotation], today: Date) {
+  var draft = Draft.of(permission.terms)
+  live lost = places_lost(uses, permission, @draft.value() else permission.terms, today)
 
   <form
     class="card"
@@ -40,7 +40,7 @@ view TermsForm(id: Str, given: Permission, uses: [ShownQuotation], today: Date) 
       router.push("/statements/{id}")
     }
   >
-    <TermsFields sentences={given.sentences} terms={edit @draft}/>
+    <TermsFields sentences={permission.sentences} terms={edit @draft}/>
     if not @lost.is_empty() {
       <p class="alert warning" role="status">
         "Your words will have to come down from {locale.list(@lost)}."
@@ -53,8 +53,13 @@ view TermsForm(id: Str, given: Permission, uses: [ShownQuotation], today: Date) 
   </form>
 }
 
-fn places_lost(uses: [ShownQuotation], given: Permission, terms: Terms, today: Date) -> List<Text> {
-  changed = given.with_terms(terms)
+fn places_lost(
+  uses: [ShownQuotation],
+  permission: Permission,
+  terms: Terms,
+  today: Date,
+) -> List<Text> {
+  changed = permission.with_terms(terms)
   uses.filter(it => it.standing is :cleared(_)).filter_map(it => {
     use = Use {
       wording: it.wording,
@@ -64,7 +69,7 @@ fn places_lost(uses: [ShownQuotation], given: Permission, terms: Terms, today: D
     }
 
     // It's cleared, so it isn't replaced, and the customer hasn't said no to it.
-    if use.is_brought_down(no_overrides, given, changed, today) {
+    if use.is_brought_down(no_overrides, permission, changed, today) {
       some("“{it.place}”")
     } else {
       none

@@ -38,7 +38,7 @@ pub view UseRow(use: ShownQuotation, children: view()) {
 
 // A quotation beside what it changes, with all that the customer needs in order to answer.
 pub view UseCard(use: ShownQuotation, children: view()) {
-  live given = use.statement.permission
+  live permission = use.statement.permission
 
   <div class="card stack use">
     <div class="row">
@@ -57,7 +57,7 @@ pub view UseCard(use: ShownQuotation, children: view()) {
       </div>
       <div>
         <h4>"Against the original"</h4>
-        <Comparison permission={@given} wording={use.wording}/>
+        <Comparison permission={@permission} wording={use.wording}/>
       </div>
     </div>
     if use.standing is :waiting {
