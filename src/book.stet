@@ -38,9 +38,9 @@ pub spec fn has_said_no(db: State, quotation: Quotation) -> Bool {
 }
 
 pub spec fn is_no_to(db: State, id: Str, quotation: Quotation) -> Bool {
-  db.quotation(id) is some(refused)
-    and refused.is_same_use(quotation)
-    and refused.use.consent is :declined | :revoked
+  db.quotation(id) is some(answered)
+    and answered.is_same_use(quotation)
+    and answered.use.consent is :declined | :revoked
 }
 
 pub spec fn is_approved_after(db: State, id: Str, quotation: Quotation) -> Bool {

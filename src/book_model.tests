@@ -61,7 +61,7 @@ fn Statement.is_in_force(self, today: Date) -> Bool {
   not @is_withdrawn and today <= @terms.last_day
 }
 
-fn Statement.is_refused(self, use: Sample) -> Bool { @last_answers.get(use) is some(:no) }
+fn Statement.has_a_no(self, use: Sample) -> Bool { @last_answers.get(use) is some(:no) }
 
 fn Statement.lacks(self, use: Sample) -> List<Lack> {
   var found = @terms.required.filter(it => not use.kept.has(it)).map(it => Lack.sentence(it))
@@ -81,7 +81,7 @@ fn Statement.set_terms(edit self, terms: Terms) {
 
 // Returns none unless the use is cleared.
 fn Statement.cleared_through(self, use: Sample, today: Date) -> Date? {
-  if not @is_in_force(today) or @is_refused(use) { return none }
+  if not @is_in_force(today) or @has_a_no(use) { return none }
   match (try @may_be_up.get(use)).kind {
     :passed if @lacks(use).is_empty() => @terms.last_day
     :approved(last_day, excused)
@@ -102,7 +102,7 @@ fn Statement.is_renewal_waiting(self, today: Date) -> Bool {
 // The uses that nothing but a last day could stop.
 fn Statement.renewable(self) -> List<Sample> {
   @may_be_up.keys().filter(use => {
-    not @is_refused(use) and match (@may_be_up.get(use) else never).kind {
+    not @has_a_no(use) and match (@may_be_up.get(use) else never).kind {
       :passed => @lacks(use).is_empty()
       :approved(_, excused) => @lacks(use).all(it => excused.has(it))
       :taken_back => false
@@ -223,7 +223,7 @@ fn Scene.submit(edit self, at: Int, use: Sample) {
   })
 
   statement.submitted.push((use, id))
-  if use.is_cut and statement.lacks(use).is_empty() and not statement.is_refused(use) {
+  if use.is_cut and statement.lacks(use).is_empty() and not statement.has_a_no(use) {
     expect told.is_empty()
     statement.may_be_up[use] = Agreement { id, kind: :passed }
   } else {
@@ -293,7 +293,7 @@ fn Scene.move(edit self, at: Int, use: Sample) {
   edit statement = @book[at]
   id = copy (statement.may_be_up.get(use) else return).id
   is_taken = statement.requests.has(to) or statement.cleared_through(to, @today) is not none
-  needs_approval = not to.is_cut or not statement.lacks(to).is_empty() or statement.is_refused(to)
+  needs_approval = not to.is_cut or not statement.lacks(to).is_empty() or statement.has_a_no(to)
   if statement.cleared_through(use, @today) is none or is_taken or needs_approval {
     expect move_to_place(@mia, id, place) fails e and e.kind is :invalid
     return

@@ -23,7 +23,8 @@ import ./privacy
 import ./routes
 import ./state { database }
 
-// Only these can look inside a customer's rows, and only the first can return what it finds.
+// Only these can look inside a customer's rows. `access.open` returns a row to a user who may see
+// it. The others return only quotations' ids, which mail is due, or whether a rule holds.
 claim never uses private_rows.read_as except [
   access.open,
   earlier_releases.answered_in_history,

@@ -54,14 +54,14 @@ test "a place that won't do is refused with the reason" with scenarios, test_tab
     it = quoted_once()
     _ = quote(it.mia, it.statement_id, "I love it.", :website, "About us")
     tab = open_move(it.mia, it.at("Home page"))
-    refusals: List<(Text, Text)> = [
+    bad_places: List<(Text, Text)> = [
       (" home  PAGE", "It's already in that place."),
       ("  ", "Say where it will appear, in up to 200 characters."),
       ("about us", "This quotation is already waiting or cleared in that place."),
       ("é".repeat(201), "Say where it will appear, in up to 200 characters."),
     ]
 
-    for (place, reason) in refusals {
+    for (place, reason) in bad_places {
       send(tab, place)
       expect tab.is_visible(reason)
     }

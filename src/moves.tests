@@ -13,7 +13,7 @@ import ./quotations
 import ./takedowns
 
 // Returns the reason, having checked that nothing changed and nobody was mailed.
-fn refusal(it: Quoted, id: Str, place: Place) -> Text {
+fn why_not_moved(it: Quoted, id: Str, place: Place) -> Text {
   uses = it.ann.send(Server.quotations.list())
   entries = it.ann.send(Server.history.of_statement(it.statement_id))
   var reason = ""
@@ -78,13 +78,13 @@ test "a move to the same place, or to one where the use is cleared or waiting, i
     with scenarios {
   play(() => {
     it = quoted_once()
-    expect refusal(it, it.at("Home page"), " home  PAGE") == "It's already in that place."
+    expect why_not_moved(it, it.at("Home page"), " home  PAGE") == "It's already in that place."
 
     _ = quote(it.mia, it.statement_id, "I love it.", :website, "About us")
     set_terms(it.ann, it.statement_id, terms => { terms.channels = [:email] })
     _ = quote(it.mia, it.statement_id, "I love it.", :website, "Blog")
     set_terms(it.ann, it.statement_id, terms => { terms.channels = [:website] })
-    expect refusal(it, it.at("Home page"), each("about us", "blog"))
+    expect why_not_moved(it, it.at("Home page"), each("about us", "blog"))
       .contains("already waiting or cleared")
     expect places(it.mia) == [
       ("Home page", :cleared(march(31))),
@@ -98,21 +98,21 @@ test "only a use that's cleared today can be moved" with scenarios {
   play(() => {
     var it = quoted_once()
     set_terms(it.ann, it.statement_id, terms => { terms.required = [1] })
-    expect refusal(it, it.at("Home page"), "Pricing page").contains("isn't cleared")
+    expect why_not_moved(it, it.at("Home page"), "Pricing page").contains("isn't cleared")
     expect to_take_down(it.mia) == [it.at("Home page")]
 
     // A request isn't moved, even once the terms would pass it.
     asked = quote(it.mia, it.statement_id, "Buy it.")
     set_terms(it.ann, it.statement_id, terms => terms.required.clear())
     expect standing_of(it.mia, it.at("Home page")) == :cleared(march(31))
-    expect refusal(it, asked, "Pricing page").contains("isn't cleared")
+    expect why_not_moved(it, asked, "Pricing page").contains("isn't cleared")
 
     it.wait_days(31)
-    expect refusal(it, it.at("Home page"), "Pricing page").contains("isn't cleared")
+    expect why_not_moved(it, it.at("Home page"), "Pricing page").contains("isn't cleared")
   })
 }
 
-test "a quotation that fits the terms isn't moved once it's refused or replaced" with scenarios {
+test "a quotation that fits the terms isn't moved over a no, or once it's replaced" with scenarios {
   play(() => {
     it = quoted_once()
     set_terms(it.ann, it.statement_id, terms => { terms.channels = [:email] })
@@ -124,7 +124,7 @@ test "a quotation that fits the terms isn't moved once it's refused or replaced"
     }
 
     set_terms(it.ann, it.statement_id, terms => { terms.channels = [:website] })
-    expect refusal(it, it.at("Home page"), "Pricing page").contains("isn't cleared")
+    expect why_not_moved(it, it.at("Home page"), "Pricing page").contains("isn't cleared")
   })
 }
 
@@ -165,7 +165,7 @@ test "an approval doesn't move to a place that the customer never saw" with scen
     }
 
     approve(it.ann, approved)
-    expect refusal(it, approved, "Poster").contains("approved this for one place only")
+    expect why_not_moved(it, approved, "Poster").contains("approved this for one place only")
   })
 }
 
@@ -198,7 +198,7 @@ test "a use isn't moved to a place where the customer has said no to it" with sc
     }
 
     set_terms(it.ann, it.statement_id, terms => { terms.channels = [:website] })
-    expect refusal(it, it.at("Home page"), "pricing PAGE").contains("has said no")
+    expect why_not_moved(it, it.at("Home page"), "pricing PAGE").contains("has said no")
   })
 }
 

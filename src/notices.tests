@@ -101,7 +101,7 @@ test "a former marketer gets neither an answer nor takedown mail that was held u
 }
 
 // Each thing that makes the server mail Mia.
-type Event = approval | refusal | withdrawal | reminder | warning | renewal | renewal_refusal
+type Event = approval | decline | withdrawal | reminder | warning | renewal | renewal_decline
 
 test "the team's mail goes just to those who are on the staff when it's sent" with scenarios {
   set_time_limit(2m)
@@ -122,11 +122,11 @@ test "the team's mail goes just to those who are on the staff when it's sent" wi
       if is_held_up { set_peer("smtp", :down) } else { admin.send(setting_role) }
       match event {
         :approval => approve(ann, asked)
-        :refusal => ann.send(Server.answers.decline(asked))
+        :decline => ann.send(Server.answers.decline(asked))
         :withdrawal => ann.send(Server.statements.withdraw(id))
         :reminder | :warning => {}  // Midnight is ten minutes away.
         :renewal => accept_for(ann, renewing, march(20), [])
-        :renewal_refusal => ann.send(Server.renewal_answers.decline(renewing))
+        :renewal_decline => ann.send(Server.renewal_answers.decline(renewing))
       }
 
       wait(15m)
@@ -138,10 +138,10 @@ test "the team's mail goes just to those who are on the staff when it's sent" wi
     })
 
     to_staff: List<Text> = match event {
-      :approval | :refusal => ["mia /uses/{asked}"]
+      :approval | :decline => ["mia /uses/{asked}"]
       :withdrawal | :reminder => to_the_team
       :warning => warnings
-      :renewal | :renewal_refusal => ["mia /renewals/{renewing}"]
+      :renewal | :renewal_decline => ["mia /renewals/{renewing}"]
     }
 
     expect told == to_staff.filter(it => role is :admin or not it.starts_with("mia"))

@@ -55,11 +55,11 @@ pub fn hides_statement(
   }
 
   var empty = State {}
-  refusal = statement_refusal(edit db, user, now, edit tx, id, call)
+  error = statement_call_error(edit db, user, now, edit tx, id, call)
 
-  // allow(lost-edit): only the refusal matters.
-  if_empty = statement_refusal(edit empty, user, now, edit tx, id, call)
-  proof_only(refusal is not none and identical(refusal, if_empty))
+  // allow(lost-edit): only the error matters.
+  if_empty = statement_call_error(edit empty, user, now, edit tx, id, call)
+  proof_only(error is not none and identical(error, if_empty))
 }
 
 pub fn hides_quotation(
@@ -77,11 +77,11 @@ pub fn hides_quotation(
   }
 
   var empty = State {}
-  refusal = quotation_refusal(edit db, user, now, edit tx, id, call)
+  error = quotation_call_error(edit db, user, now, edit tx, id, call)
 
-  // allow(lost-edit): only the refusal matters.
-  if_empty = quotation_refusal(edit empty, user, now, edit tx, id, call)
-  proof_only(refusal is not none and identical(refusal, if_empty))
+  // allow(lost-edit): only the error matters.
+  if_empty = quotation_call_error(edit empty, user, now, edit tx, id, call)
+  proof_only(error is not none and identical(error, if_empty))
 }
 
 pub fn hides_renewal(
@@ -99,15 +99,15 @@ pub fn hides_renewal(
   }
 
   var empty = State {}
-  refusal = renewal_refusal(edit db, user, now, edit tx, id, call)
+  error = renewal_call_error(edit db, user, now, edit tx, id, call)
 
-  // allow(lost-edit): only the refusal matters.
-  if_empty = renewal_refusal(edit empty, user, now, edit tx, id, call)
-  proof_only(refusal is not none and identical(refusal, if_empty))
+  // allow(lost-edit): only the error matters.
+  if_empty = renewal_call_error(edit empty, user, now, edit tx, id, call)
+  proof_only(error is not none and identical(error, if_empty))
 }
 
 // These three return none unless the call is refused.
-fn statement_refusal(
+fn statement_call_error(
   edit db: State,
   user: User,
   now: Now,
@@ -125,13 +125,13 @@ fn statement_refusal(
     :quote(seen, proposal) => _ = quotations.submit(user, edit db, edit tx, id, seen, proposal)
     :ask_to_renew(last_day, note) => _ = renewals.ask(user, edit db, edit tx, id, last_day, note)
   } catch failure {
-    if failure is CallError(refusal) { return refusal }
+    if failure is CallError(error) { return error }
   }
 
   none
 }
 
-fn quotation_refusal(
+fn quotation_call_error(
   edit db: State,
   user: User,
   now: Now,
@@ -148,13 +148,13 @@ fn quotation_refusal(
     :cancel => takedowns.cancel_request(user, edit db, edit tx, id)
     :move_to(place) => _ = moves.move_to(user, edit db, edit tx, id, place)
   } catch failure {
-    if failure is CallError(refusal) { return refusal }
+    if failure is CallError(error) { return error }
   }
 
   none
 }
 
-fn renewal_refusal(
+fn renewal_call_error(
   edit db: State,
   user: User,
   now: Now,
@@ -170,7 +170,7 @@ fn renewal_refusal(
     :decline => renewal_answers.decline(user, edit db, edit tx, id)
     :cancel => renewals.cancel(user, edit db, edit tx, id)
   } catch failure {
-    if failure is CallError(refusal) { return refusal }
+    if failure is CallError(error) { return error }
   }
 
   none

@@ -1,5 +1,7 @@
 // The uses that a customer has said no to. A no stands until they approve the same use. Like a
 // standing, this is worked out each time and never saved.
+//
+// A "refusal" is only ever a customer's no. What a call fails with is an "error".
 import server/backend { User }
 import ./access { Visible }
 import ./book { has_said_no }
@@ -22,7 +24,7 @@ export query of_statement(user: User, db: State, id: Text) -> Set<UseKey> {
     }
   }
 
-  refused_uses(db, access.quotations_of(db, user, id))
+  uses_with_a_no(db, access.quotations_of(db, user, id))
 }
 
 // Returns the ids of the quotations whose use has a no standing. `quotations` has the newest first,
@@ -34,7 +36,7 @@ pub fn among(db: State, quotations: [Visible<Quotation>]) -> Set<Text> {
     every found in quotations { result.has(found.id) == has_said_no(db, found.row) }
   }
 
-  refused = refused_uses(db, quotations)
+  with_a_no = uses_with_a_no(db, quotations)
   var ids = Set<Text>()
   for at, found in quotations {
     invariant if has_whole_uses(db, quotations) {
@@ -46,11 +48,13 @@ pub fn among(db: State, quotations: [Visible<Quotation>]) -> Set<Text> {
     }
 
     key = found.row.use_key()
-    prove if has_whole_uses(db, quotations) { refused.has(key) == has_said_no(db, found.row) } by {
+    prove if has_whole_uses(db, quotations) {
+      with_a_no.has(key) == has_said_no(db, found.row)
+    } by {
       if has_whole_uses(db, quotations) { list_agrees_with_book(db, quotations, found.row, key) }
     }
 
-    if refused.has(key) { ids.add(found.id) }
+    if with_a_no.has(key) { ids.add(found.id) }
   }
 
   ids
@@ -66,27 +70,27 @@ pub fn stands_against(db: State, listed: [Visible<Quotation>], quotation: Quotat
 
   key = quotation.use_key()
   proof list_agrees_with_book(db, listed, quotation, key)
-  refused_uses(db, listed).has(key)
+  uses_with_a_no(db, listed).has(key)
 }
 
-fn refused_uses(db: State, quotations: [Visible<Quotation>]) -> Set<UseKey> {
+fn uses_with_a_no(db: State, quotations: [Visible<Quotation>]) -> Set<UseKey> {
   claim every key: UseKey {
     result.has(key) == any i in 0..quotations.size { is_standing_no(db, quotations, i, key) }
   }
 
   last_yes = last_approvals(db, quotations)
-  var refused = Set<UseKey>()
+  var with_a_no = Set<UseKey>()
   for at, found in quotations {
     invariant every key: UseKey {
-      refused.has(key) == any i in 0..at { is_standing_no(db, quotations, i, key) }
+      with_a_no.has(key) == any i in 0..at { is_standing_no(db, quotations, i, key) }
     }
 
     if found.row.use.consent is not :declined | :revoked { continue }
     key = found.row.use_key()
-    if not is_after(last_yes.get(key), db.answer_number(found.id)) { refused.add(key) }
+    if not is_after(last_yes.get(key), db.answer_number(found.id)) { with_a_no.add(key) }
   }
 
-  refused
+  with_a_no
 }
 
 // Returns the highest number among each use's approvals.

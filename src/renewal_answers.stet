@@ -162,7 +162,7 @@ fn record_passed_uses(
   }
 }
 
-// The refusal is the same whatever the id is, so it tells nothing of anyone else's quotations.
+// The error is the same whatever the id is, so it tells nothing of anyone else's quotations.
 fn check_are_offered(ticked: Set<Text>, renewable: [Visible<Quotation>]) {
   claim succeeds == every id in ticked {
     any it in renewable { it.id == id and it.row.use.consent is :approved(_) }

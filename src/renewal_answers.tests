@@ -299,7 +299,7 @@ test "whoever asked isn't told the answer once they've become a customer" with s
   })
 }
 
-test "of an acceptance, a refusal and a cancellation at once, just one counts" with scenarios {
+test "of accepting, declining and canceling at once, just one counts" with scenarios {
   play(() => {
     it = quoted_three_times()
     id = it.ask_to_renew(date(6, 30))

@@ -224,7 +224,7 @@ spec fn offers_one_that_ends_before(db: State, statement_id: Str, last_day: Date
   }
 }
 
-// A use's standing comes from these two tables alone.
+// A use's standing comes from these three tables alone.
 pub spec fn changes_no_use(before: State, after: State) -> Bool {
   identical(after.statements, before.statements)
     and identical(after.quotations, before.quotations)

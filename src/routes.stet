@@ -20,7 +20,8 @@ import ./takedowns
 // To keep one user from filling the server, add `calls_per_tenant` (`stet doc OVERLOAD`).
 pub fn config() -> http.Config {
   http.Config {
-    max_body: 64 << 10,     // The largest real request is a fraction of this.
+    // Only accepting a renewal can reach this, with over about 1,800 approvals ticked.
+    max_body: 64 << 10,
     logged_params: ["id"],  // The log shows each mutation's id, so it mustn't be a secret.
   }
 }

@@ -159,7 +159,7 @@ pub fn notes_go_with_requests(before: State, after: State) -> Bool {
   })
 }
 
-pub fn refused_uses_are_asked(before: State, after: State) -> Bool {
+pub fn uses_with_a_no_are_asked(before: State, after: State) -> Bool {
   after.quotations.all_changes(before.quotations, (_, old_row, new_row) => {
     if old_row is not none { return true }
     quotation = inside(new_row) else return true

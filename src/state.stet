@@ -206,7 +206,7 @@ pub State is saved_state.Stored {
 
     kept_refusals = tx.keeps_rule(
       "nothing passes over the customer's no",
-      rules.refused_uses_are_asked(before, after),
+      rules.uses_with_a_no_are_asked(before, after),
     )
     proved require kept_refusals
 

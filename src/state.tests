@@ -291,7 +291,7 @@ test "a quotation that fits passes at once, unless a no stands" {
 }
 
 test "nothing passes over the customer's no" {
-  (place, is_refused) = each(
+  (place, has_a_no) = each(
     ("DECLINED", true),
     ("revoked", true),
     ("Poster", false),
@@ -302,7 +302,7 @@ test "nothing passes over the customer's no" {
   expect may_submit(it => {
     it.place = Place.of(place) else never
     it.use.consent = consent
-  }) == (is_refused == (consent is :asked))
+  }) == (has_a_no == (consent is :asked))
 }
 
 test "a quotation that passes has no note" {

@@ -17,7 +17,7 @@ import ./statement_parts { StatementCard }
 
 view QuoteScreen(id: Text) at "/statements/{id}/quote" in Shell {
   live statement = await Server.statements.one(id)
-  live refused = await Server.refusals.of_statement(id)
+  live uses_with_a_no = await Server.refusals.of_statement(id)
 
   <title>"Quote {@statement.customer}"</title>
   <hgroup>
@@ -25,20 +25,20 @@ view QuoteScreen(id: Text) at "/statements/{id}/quote" in Shell {
     <p>"To be credited as {@statement.credit} · {@statement.email}"</p>
   </hgroup>
   if @statement.may_quote {
-    <QuoteForm key={id} statement={@statement} refused={@refused}/>
+    <QuoteForm key={id} statement={@statement} uses_with_a_no={@uses_with_a_no}/>
   } else {
     <p class="alert warning">"You can't quote this statement."</p>
     <StatementCard statement={@statement}/>
   }
 }
 
-view QuoteForm(statement: ShownStatement, refused: Set<UseKey>) {
+view QuoteForm(statement: ShownStatement, uses_with_a_no: Set<UseKey>) {
   var typed = statement.permission.text()
   var channel = statement.permission.terms.channels.first() else Channel.website
   var place = ""
   live permission = statement.permission
   live wording = tidy(@typed)
-  live has_said_no = refused.has(UseKey {
+  live has_said_no = uses_with_a_no.has(UseKey {
     statement_id: statement.id,
     wording: @wording,
     channel: @channel,

@@ -21,19 +21,14 @@ pub view RenewalForm(renewal: ShownRenewal, uses: [ShownQuotation], today: Date)
     day = @last_day else return
 
     // allow(unchecked-edit): no refresh changes `revision`, which is the one that they first saw.
-    await Server.renewal_answers.accept(
-      renewal.id,
-      Seen.of(@revision),
-      day,
-      @ticked,
-    ) catch refusal {
-      if refusal.code is some("changed_elsewhere" | "not_offered") {
+    await Server.renewal_answers.accept(renewal.id, Seen.of(@revision), day, @ticked) catch error {
+      if error.code is some("changed_elsewhere" | "not_offered") {
         fresh = await Server.renewals.one(renewal.id)
         (@revision, @last_day) = (fresh.statement.permission.revisions.latest, suggested_day(fresh))
         @ticked = Set()
       }
 
-      fail refusal
+      fail error
     }
   }
 
