@@ -18,7 +18,7 @@ These use the words as [README.md](README.md#the-words-it-uses) defines them. A 
 7. No statement, quotation or line of history is ever deleted, and history is never edited.
 
 ### Quotations
-8. A quotation passes automatically only if it's made of whole sentences of the statement, unchanged and in order, with every required one included, for a channel that the customer allows, and with no *no* standing against its use. It's then saved with no note.
+8. A quotation passes automatically only if it's made of whole sentences of the statement, unchanged and in order, with every required one included, for a channel that the customer allows, and their last answer about that use wasn't no. It's then saved with no note.
 9. Only the quoted customer can approve anything else.
 10. Separate permissions never combine. A quotation is judged by one statement alone, and an approval covers just the use that the customer saw. It never helps another quotation to pass.
 11. Nothing is submitted or approved once the permission has ended or been withdrawn.
